@@ -1,0 +1,95 @@
+// Weighted random bits, 64 to a word.
+//
+// Each cell rolls a number of 24 binary digits, and wins if that's below the odds. One random word
+// supplies the same digit of the rolls of a whole row. Comparing from the top digit down settles
+// half of the undecided cells with each word, so most digits are never needed.
+//
+// A word is a hash of where it's used, and there's no generator to advance. That's why skipping a
+// digit, a row or a whole tile can't change any other cell's luck.
+
+import ./plane { Offset, Plane, all_ones, side }
+
+const digits = 24
+
+// The rows that are rolled together, in vector registers.
+const band = 8
+
+// Asking whether a band is settled costs about as much as a digit, so it isn't asked after each.
+const digits_per_round = 4
+
+// SplitMix64's increment.
+const gamma: u64 = 0x9e37_79b9_7f4a_7c15
+
+const certain = 1 << digits
+
+// How many of the 2^24 possible rolls win.
+pub type Odds = Int where 0 <= it <= certain
+
+pub type Chance = F64 where 0.0 <= it <= 1.0
+
+// Rounds up, so that only a chance of zero never happens.
+pub fn odds_of(chance: Chance) -> Odds {
+  (chance * F64(certain)).ceil().to_int(0, certain) else panic("a chance is from 0 to 1")
+}
+
+// The same dice always give the same rolls. Use `derive` to get others.
+pub type Dice { key: u64 }
+
+pub fn Dice.new(seed: u64) -> Dice { Dice { key: mix(seed) } }
+
+// Returns dice that are independent of those for any other label.
+pub inline fn Dice.derive(self, label: Int) -> Dice { Dice { key: @word(label) } }
+
+// Returns the cells of `among` that win their rolls.
+pub simd fn Dice.winners(self, odds: Odds, among: Plane) -> Plane {
+  if odds == certain { return among }
+
+  // Once the rest of the odds' digits are zeros, no undecided roll can come out below them.
+  needed = digits - (odds | certain).trailing_zeros()
+  var winners: Plane = [0; side]
+  for top in 0..side by band {
+    var undecided = [u64(0); band], won = [u64(0); band], counter = [u64(0); band]
+    for k in 0..band { undecided[k] = among[top + k] }
+    for k in 0..band { counter[k] = @counter(top + k) }
+
+    var digit = 0
+    while digit < needed and has_any(undecided) {
+      for i in 0..digits_per_round {
+        odds_digit = if (odds << (digit + i)) & (certain / 2) != 0 { all_ones } else { 0 }
+        for k in 0..band {
+          differs = mix(counter[k]) ^ odds_digit
+          won[k] |= undecided[k] & differs & odds_digit
+          undecided[k] &= ~differs
+          counter[k] +%= gamma *% side
+        }
+      }
+
+      digit += digits_per_round
+    }
+
+    for k in 0..band { winners[top + k] = won[k] }
+  }
+
+  winners
+}
+
+// One digit of the rolls of row y. Digit 0 is the highest.
+pub inline fn Dice.digit(self, digit: u8, y: Offset) -> u64 { @word(Int(digit) * side + y) }
+
+inline fn Dice.word(self, index: Int) -> u64 { mix(@counter(index)) }
+
+inline fn Dice.counter(self, index: Int) -> u64 { @key +% (u64.wrap(index) +% 1) *% gamma }
+
+// SplitMix64's output function.
+inline fn mix(counter: u64) -> u64 {
+  var word = counter
+  word = (word ^ (word >> 30)) *% 0xbf58_476d_1ce4_e5b9
+  word = (word ^ (word >> 27)) *% 0x94d0_49bb_1331_11eb
+  word ^ (word >> 31)
+}
+
+inline fn has_any(rows: [u64; band]) -> Bool {
+  var found: u64 = 0
+  for k in 0..band { found |= rows[k] }
+  found != 0
+}

@@ -1,0 +1,22 @@
+// A plane holds one bit for each cell of a tile. Bit x of word y is the cell at (x, y).
+
+// The cells along each side of a tile, which is also the bits in a word.
+pub const side = 64
+
+// A cell's column or row within its tile.
+pub type Offset = Int where 0 <= it < side
+
+pub type Plane = [u64; side]
+
+pub const all_ones: u64 = 0xffff_ffff_ffff_ffff
+pub const empty: Plane = [0; side]
+
+pub inline fn of_rows(row: fn(Offset) -> u64) -> Plane {
+  var rows: Plane = [0; side]
+  for y in 0..side { rows[y] = row(y) }
+  rows
+}
+
+pub inline fn is_set(row: u64, x: Offset) -> Bool { (row >> x) & 1 == 1 }
+
+pub fn count(cells: Plane) -> Int { cells.sum(row => row.count_ones()) }
