@@ -1,0 +1,106 @@
+// Arithmetic on 64 small numbers at once. Each number has one bit in each of three words, so a few
+// logical operations add, subtract or compare them all.
+
+import ./plane { Offset, Plane, all_ones }
+
+pub const max_level = 7
+
+pub type Level = Int where 0 <= it <= max_level
+
+// A level for each cell of a row.
+pub data Levels { ones: u64, twos: u64, fours: u64 }
+
+pub inline fn Levels.filled(level: Level) -> Levels {
+  claim every x in 0..64 { result.at(x) == level }
+
+  Levels {
+    ones: if level & 1 != 0 { all_ones } else { 0 },
+    twos: if level & 2 != 0 { all_ones } else { 0 },
+    fours: if level & 4 != 0 { all_ones } else { 0 },
+  }
+}
+
+pub inline fn Levels.at(self, x: Offset) -> Level {
+  Int(((@ones >> x) & 1) | (((@twos >> x) & 1) << 1) | (((@fours >> x) & 1) << 2))
+}
+
+pub inline fn Levels.nonzero(self) -> u64 {
+  claim every x in 0..64 { has_bit(result, x) == (@at(x) > 0) }
+
+  @ones | @twos | @fours
+}
+
+// Returns the cells whose level is lower here than in `other`.
+pub inline fn Levels.below(self, other: Levels) -> u64 {
+  claim every x in 0..64 { has_bit(result, x) == (@at(x) < other.at(x)) }
+
+  by_ones = ~@ones & other.ones
+  by_twos = choose(@twos ^ other.twos, other.twos, by_ones)
+  choose(@fours ^ other.fours, other.fours, by_twos)
+}
+
+// Returns the cells whose level isn't the same in `other`.
+pub inline fn Levels.differing(self, other: Levels) -> u64 {
+  claim every x in 0..64 { has_bit(result, x) == (@at(x) != other.at(x)) }
+
+  (@ones ^ other.ones) | (@twos ^ other.twos) | (@fours ^ other.fours)
+}
+
+// Gives `cells` the levels that they have in `other`.
+pub inline fn Levels.replaced(self, cells: u64, other: Levels) -> Levels {
+  claim every x in 0..64 {
+    result.at(x) == if has_bit(cells, x) { other.at(x) } else { @at(x) }
+  }
+
+  Levels {
+    ones: choose(cells, other.ones, @ones),
+    twos: choose(cells, other.twos, @twos),
+    fours: choose(cells, other.fours, @fours),
+  }
+}
+
+// Adds one to each of `cells` that isn't at the top level.
+pub inline fn Levels.raised(self, cells: u64) -> Levels {
+  claim every x in 0..64 {
+    result.at(x) == if has_bit(cells, x) and @at(x) < 7 { @at(x) + 1 } else { @at(x) }
+  }
+
+  carry = cells & ~(@ones & @twos & @fours)
+  Levels {
+    ones: @ones ^ carry,
+    twos: @twos ^ (carry & @ones),
+    fours: @fours ^ (carry & @ones & @twos),
+  }
+}
+
+// Takes one from each of `cells` that isn't at zero.
+pub inline fn Levels.lowered(self, cells: u64) -> Levels {
+  claim every x in 0..64 {
+    result.at(x) == if has_bit(cells, x) and @at(x) > 0 { @at(x) - 1 } else { @at(x) }
+  }
+
+  borrow = cells & @nonzero()
+  Levels {
+    ones: @ones ^ borrow,
+    twos: @twos ^ (borrow & ~@ones),
+    fours: @fours ^ (borrow & ~@ones & ~@twos),
+  }
+}
+
+inline fn choose(mask: u64, if_set: u64, if_clear: u64) -> u64 {
+  (mask & if_set) | (~mask & if_clear)
+}
+
+// A level for each cell of a tile. Each bit has its own plane, so that a vector can load the same
+// bit of several rows.
+pub data Layer { ones: Plane = plane.empty, twos: Plane = plane.empty, fours: Plane = plane.empty }
+
+pub inline fn Layer.row(self, y: Offset) -> Levels {
+  Levels { ones: @ones[y], twos: @twos[y], fours: @fours[y] }
+}
+
+pub inline fn Layer.set_row(edit self, y: Offset, row: Levels) {
+  @ones[y] = row.ones
+  @twos[y] = row.twos
+  @fours[y] = row.fours
+}

@@ -1,0 +1,28 @@
+// Between them, these two rows hold every pair of levels.
+const low = Levels {
+  ones: 0xaaaa_aaaa_aaaa_aaaa,
+  twos: 0xcccc_cccc_cccc_cccc,
+  fours: 0xf0f0_f0f0_f0f0_f0f0,
+}
+
+const high = Levels {
+  ones: 0xff00_ff00_ff00_ff00,
+  twos: 0xffff_0000_ffff_0000,
+  fours: 0xffff_ffff_0000_0000,
+}
+
+test "a cell's level is read from its bit of each word" {
+  for x in 0..64 { expect low.at(x) == x % 8 and high.at(x) == x / 8 }
+}
+
+test "a level stops at each end of its range" {
+  expect low.lowered(all_ones).at(0) == 0 and low.lowered(all_ones).at(4) == 3
+  expect low.raised(all_ones).at(7) == 7 and low.raised(all_ones).at(3) == 4
+}
+
+test "a layer keeps its rows apart" {
+  var layer = Layer {}
+  layer.set_row(0, low)
+  layer.set_row(63, high)
+  expect layer.row(0) == low and layer.row(63) == high and layer.row(1) == Levels.filled(0)
+}
