@@ -1,0 +1,14 @@
+import ../bits/levels { Level }
+
+// What a cell starts with.
+pub data Ground { fuel: Level, dampness: Level = 0 }
+
+pub data Cell {
+  fuel: Level = 0,
+  planted: Level = 0,  // The fuel that it grows back to.
+  dampness: Level = 0,
+  burn_age: Level = 0,  // 0 if it isn't burning. Otherwise its ticks alight, which stop at 7.
+  smoke: Level = 0,
+}
+
+pub fn Cell.is_burning(self) -> Bool { @burn_age > 0 }

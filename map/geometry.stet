@@ -1,0 +1,43 @@
+// x grows to the east and y to the south, from (0, 0) in the map's north-west corner.
+pub data Point { x: Int, y: Int }
+
+pub fn Point.new(x: Int, y: Int) -> Point { Point { x, y } }
+
+// A rectangle of cells, which stops just short of `right` and `bottom`.
+pub data Region { left: Int, top: Int, right: Int, bottom: Int }
+
+pub fn Region.new(left: Int, top: Int, right: Int, bottom: Int) -> Region {
+  Region { left, top, right, bottom }
+}
+
+// The square that reaches `radius` cells to each side of `center`. It's cut off at the ends of
+// Int's range, which no map comes near.
+pub fn Region.around(center: Point, radius: Size = 0) -> Region {
+  Region {
+    left: center.x.saturating_sub(radius),
+    top: center.y.saturating_sub(radius),
+    right: center.x.saturating_add(radius + 1),
+    bottom: center.y.saturating_add(radius + 1),
+  }
+}
+
+pub fn Region.has(self, point: Point) -> Bool {
+  @left <= point.x < @right and @top <= point.y < @bottom
+}
+
+pub fn Region.is_empty(self) -> Bool { @right <= @left or @bottom <= @top }
+
+pub fn Region.intersection(self, other: Region) -> Region {
+  claim every point: Point { result.has(point) == (@has(point) and other.has(point)) }
+
+  Region {
+    left: max(@left, other.left),
+    top: max(@top, other.top),
+    right: min(@right, other.right),
+    bottom: min(@bottom, other.bottom),
+  }
+}
+
+expect Region.around(Point(5, 9), 2) == Region(3, 7, 8, 12)
+expect Region.around(Point(Int.max_value(), Int.min_value()), 2).left == Int.max_value() - 2
+expect Region(0, 0, 4, 4).intersection(Region(4, 0, 8, 4)).is_empty()

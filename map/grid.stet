@@ -1,0 +1,75 @@
+// A map's tiles, numbered row by row. Tiles are shared, so a copy of a grid costs one pointer for
+// each. Those on the east and south edges may reach past the map, and their cells there stay blank.
+
+import ../bits/levels { Levels }
+import ../bits/plane { side }
+import ./cell { Cell, Ground }
+import ./geometry { Point, Region }
+import ./tile { Row, Tile }
+
+// A map's width or height, in cells.
+pub type Extent = Size where it >= 1
+
+pub type Grid {
+  pub readonly width: Extent,
+  pub readonly height: Extent,
+  pub readonly columns: Extent,
+  pub readonly tiles: List<Frozen<Tile>>,
+}
+
+pub fn Grid.new(width: Extent, height: Extent, ground_at: fn(Point) -> Ground) -> Grid {
+  var grid = Grid { width, height, columns: width.ceil_div(side), tiles: [] }
+  for index in 0..grid.columns * height.ceil_div(side) {
+    area = grid.area_of(index)
+    grid.tiles.push(Frozen.of(Tile.of_rows(y => new_row(area, area.top + y, ground_at))))
+  }
+
+  grid
+}
+
+fn new_row(area: Region, y: Int, ground_at: fn(Point) -> Ground) -> Row {
+  var fuel = Levels.filled(0), dampness = Levels.filled(0)
+  if y < area.bottom {
+    for x in area.left..area.right {
+      ground = ground_at(Point(x, y))
+      bit = u64(1) << (x - area.left)
+      fuel = fuel.replaced(bit, Levels.filled(ground.fuel))
+      dampness = dampness.replaced(bit, Levels.filled(ground.dampness))
+    }
+  }
+
+  Row(fuel, dampness)
+}
+
+pub fn Grid.bounds(self) -> Region { Region(0, 0, @width, @height) }
+
+// The part of the map that a tile covers.
+pub fn Grid.area_of(self, index: Size) -> Region {
+  left = index % @columns * side
+  top = index / @columns * side
+  Region(left, top, left + side, top + side).intersection(@bounds())
+}
+
+pub fn Grid.index_at(self, point: Point) -> Size {
+  require @bounds().has(point)
+
+  point.y / side * @columns + point.x / side
+}
+
+pub fn Grid.cell(self, point: Point) -> Cell? {
+  if not @bounds().has(point) { return none }
+  @tiles[@index_at(point)].row(point.y % side).cell(point.x % side)
+}
+
+pub fn Grid.each_cell<E>(self, region: Region, visit: fn(Point, Cell) fails E) fails E {
+  area = region.intersection(@bounds())
+  for y in area.top..area.bottom {
+    var start = area.left
+    while start < area.right {
+      row = @tiles[@index_at(Point(start, y))].row(y % side)
+      end = min(start - start % side + side, area.right)
+      for x in start..end { visit(Point(x, y), row.cell(x % side)) }
+      start = end
+    }
+  }
+}

@@ -1,0 +1,72 @@
+// The cells of a 64 by 64 square, as bit planes. Only this module can change them, so the claims on
+// its two types hold for every cell of every world.
+
+import ../bits/levels { Layer, Levels }
+import ../bits/plane { Offset, side }
+import ./cell { Cell }
+
+// One row of a tile.
+pub type Row {
+  pub readonly fuel: Levels,
+  pub readonly planted: Levels,
+  pub readonly dampness: Levels,
+  pub readonly age: Levels,
+  pub readonly smoke: Levels,
+}
+  claim is_sound(@fuel, @planted, @age)
+
+// No cell burns without fuel, and none has more fuel than was planted.
+spec fn is_sound(fuel: Levels, planted: Levels, age: Levels) -> Bool {
+  age.nonzero() & ~fuel.nonzero() == 0 and planted.below(fuel) == 0
+}
+
+// A row that's fully grown, with no fire or smoke.
+pub inline fn Row.new(fuel: Levels, dampness: Levels) -> Row {
+  Row { fuel, planted: fuel, dampness, age: Levels.filled(0), smoke: Levels.filled(0) }
+}
+
+pub inline fn Row.cell(self, x: Offset) -> Cell {
+  claim if result.burn_age > 0 { result.fuel > 0 }
+  claim result.fuel <= result.planted
+
+  Cell {
+    fuel: @fuel.at(x),
+    planted: @planted.at(x),
+    dampness: @dampness.at(x),
+    burn_age: @age.at(x),
+    smoke: @smoke.at(x),
+  }
+}
+
+pub type Tile {
+  fuel: Layer = Layer {},
+  planted: Layer = Layer {},
+  dampness: Layer = Layer {},
+  age: Layer = Layer {},
+  smoke: Layer = Layer {},
+}
+  claim every y in 0..side { is_sound(@fuel.row(y), @planted.row(y), @age.row(y)) }
+
+pub inline fn Tile.of_rows(row_at: fn(Offset) -> Row) -> Tile {
+  var tile = Tile {}
+  for y in 0..side { tile.set_row(y, row_at(y)) }
+  tile
+}
+
+pub inline fn Tile.row(self, y: Offset) -> Row {
+  Row {
+    fuel: @fuel.row(y),
+    planted: @planted.row(y),
+    dampness: @dampness.row(y),
+    age: @age.row(y),
+    smoke: @smoke.row(y),
+  }
+}
+
+inline fn Tile.set_row(edit self, y: Offset, row: Row) {
+  @fuel.set_row(y, row.fuel)
+  @planted.set_row(y, row.planted)
+  @dampness.set_row(y, row.dampness)
+  @age.set_row(y, row.age)
+  @smoke.set_row(y, row.smoke)
+}
