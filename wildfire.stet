@@ -14,6 +14,12 @@ pub type Level = levels.Level
 pub type Point = geometry.Point
 pub type Region = geometry.Region
 
+pub data OffMap { point: Point }
+
+OffMap is Shown {
+  fn text(self) -> Text { "({@point.x}, {@point.y}) is off the map" }
+}
+
 pub type World { seed: u64, grid: Grid }
 
 // Makes a fully grown map with no fire. `ground_at` is called once for each cell.
@@ -43,4 +49,35 @@ pub fn World.cell(self, point: Point) -> Cell? {
 // for each.
 pub fn World.each_cell<E>(self, region: Region, visit: fn(Point, Cell) fails E) fails E {
   @grid.each_cell(region, visit)
+}
+
+// Sets fire to each cell of a region that has fuel, however damp it is.
+pub fn World.ignite(edit self, region: Region) {
+  @grid.edit_rows(region, (row, chosen) => row.ignited(chosen))
+}
+
+// Puts out a region's fire, and leaves its fuel.
+pub fn World.extinguish(edit self, region: Region) {
+  @grid.edit_rows(region, (row, chosen) => row.extinguished(chosen))
+}
+
+// Sets both the fuel that a region has now, and the fuel that it grows back to.
+pub fn World.plant(edit self, region: Region, fuel: Level) {
+  @grid.edit_rows(region, (row, chosen) => row.replanted(chosen, fuel))
+}
+
+pub fn World.set_dampness(edit self, region: Region, dampness: Level) {
+  @grid.edit_rows(region, (row, chosen) => row.dampened(chosen, dampness))
+}
+
+// Clears the ground along straight lines from each point of `path` to the next, and for `radius`
+// cells to each side. It stays bare until it's planted. Only embers can cross it, even at radius 0.
+pub fn World.cut_firebreak(edit self, path: [Point], radius: Size = 0) fails OffMap {
+  claim fails == path.any(point => not (old self).bounds().has(point))
+  claim if fails { identical(self, old self) }
+
+  if path.first_where(point => not @bounds().has(point)) is some(point) { fail OffMap { point } }
+  for i, end in path {
+    for point in geometry.line(path[max(i - 1, 0)], end) { @plant(Region.around(point, radius), 0) }
+  }
 }

@@ -31,3 +31,59 @@ test "each_cell visits the part of a region that's on the map, in order" (region
   world.each_cell(region, (point, cell) => visited.push((point, cell)))
   expect visited == expected
 }
+
+fn forest(width: Extent, height: Extent, seed: u64 = 1) -> World {
+  World(width, height, seed, _ => Ground { fuel: 7 })
+}
+
+// Draws a burning cell as a star, and any other as its fuel.
+fn World.picture(self, region: Region) -> List<Text> {
+  var rows = List<Text>.filled(region.bottom - region.top, "")
+  @each_cell(
+    region,
+    (point, cell) => rows[point.y - region.top].add(
+      if cell.is_burning() { "*" } else { "{cell.fuel}" }
+    ),
+  )
+  rows
+}
+
+test "edits reach across the corner where four tiles meet" {
+  var world = forest(100, 100)
+  world.plant(Region(63, 63, 65, 65), 0)
+  world.plant(Region(65, 0, 66, 100), 3)
+  world.ignite(Region(62, 62, 66, 65))
+  world.extinguish(Region.around(Point(65, 64)))
+  expect world.picture(Region(61, 62, 67, 66)) == ["7****7", "7*00*7", "7*0037", "777737"]
+}
+
+test "an edit is cut off at the map's edges" {
+  var world = forest(70, 3)
+  world.set_dampness(Region(Int.min_value(), 1, Int.max_value(), Int.max_value()), 5)
+  world.ignite(Region(70, 0, 90, 3))
+  world.ignite(Region(9, 2, 3, 1))
+  world.each_cell(world.bounds(), (point, cell) => {
+    expect cell == Cell { fuel: 7, planted: 7, dampness: if point.y == 0 { 0 } else { 5 } }
+  })
+}
+
+test "a firebreak follows its path, and puts out the fire on it" {
+  var world = forest(6, 4)
+  world.ignite(Region(0, 0, 6, 1))
+  world.cut_firebreak([Point(0, 0), Point(3, 3), Point(5, 3)])
+  expect world.picture(world.bounds()) == ["0*****", "707777", "770777", "777000"]
+}
+
+test "a firebreak of one point is a square" {
+  var world = forest(4, 4)
+  world.cut_firebreak([])
+  world.cut_firebreak([Point(0, 2)], radius: 1)
+  expect world.picture(world.bounds()) == ["7777", "0077", "0077", "0077"]
+}
+
+test "a firebreak that leaves the map is refused" {
+  var world = forest(4, 4)
+  expect world.cut_firebreak([Point(0, 0), Point(4, 0)]) fails OffMap {
+    point: Point { x: 4, y: 0 },
+  }
+}

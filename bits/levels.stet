@@ -59,6 +59,15 @@ pub inline fn Levels.replaced(self, cells: u64, other: Levels) -> Levels {
   }
 }
 
+// Sets every cell but `cells` to zero.
+pub inline fn Levels.only(self, cells: u64) -> Levels {
+  claim every x in 0..64 {
+    result.at(x) == if has_bit(cells, x) { @at(x) } else { 0 }
+  }
+
+  Levels { ones: @ones & cells, twos: @twos & cells, fours: @fours & cells }
+}
+
 // Adds one to each of `cells` that isn't at the top level.
 pub inline fn Levels.raised(self, cells: u64) -> Levels {
   claim every x in 0..64 {

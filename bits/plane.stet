@@ -20,3 +20,10 @@ pub inline fn of_rows(row: fn(Offset) -> u64) -> Plane {
 pub inline fn is_set(row: u64, x: Offset) -> Bool { (row >> x) & 1 == 1 }
 
 pub fn count(cells: Plane) -> Int { cells.sum(row => row.count_ones()) }
+
+// The bits of a row from `first` to `last`, inclusive.
+pub inline fn span(first: Offset, last: Offset) -> u64 {
+  claim every x in 0..64 { has_bit(result, x) == (first <= x <= last) }
+
+  (all_ones <<% first) & (all_ones >> (side - 1 - last))
+}

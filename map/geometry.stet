@@ -38,6 +38,22 @@ pub fn Region.intersection(self, other: Region) -> Region {
   }
 }
 
+// The cells nearest to a straight line, with both ends. Each touches the next at a side or a
+// corner.
+pub fn line(start: Point, end: Point) -> List<Point> {
+  steps = max((end.x - start.x).abs(), (end.y - start.y).abs())
+  if steps == 0 { return [start] }
+  List.filled_by(
+    steps + 1,
+    step => Point(partway(start.x, end.x, step, steps), partway(start.y, end.y, step, steps)),
+  )
+}
+
+fn partway(start: Int, end: Int, step: Int, steps: Int) -> Int {
+  start + (2 * (end - start) * step + steps).floor_div(2 * steps)
+}
+
+expect line(Point(3, 0), Point(0, 1)) == [Point(3, 0), Point(2, 0), Point(1, 1), Point(0, 1)]
 expect Region.around(Point(5, 9), 2) == Region(3, 7, 8, 12)
 expect Region.around(Point(Int.max_value(), Int.min_value()), 2).left == Int.max_value() - 2
 expect Region(0, 0, 4, 4).intersection(Region(4, 0, 8, 4)).is_empty()

@@ -73,3 +73,32 @@ pub fn Grid.each_cell<E>(self, region: Region, visit: fn(Point, Cell) fails E) f
     }
   }
 }
+
+// The tiles that a region touches, each with the part of the region that's in it.
+pub fn Grid.parts_of(self, region: Region) -> List<(Size, Region)> {
+  area = region.intersection(@bounds())
+  var parts = List<(Size, Region)>()
+  if area.is_empty() { return parts }
+
+  for row in area.top / side..area.bottom.ceil_div(side) {
+    for column in area.left / side..area.right.ceil_div(side) {
+      index = row * @columns + column
+      parts.push((index, area.intersection(@area_of(index))))
+    }
+  }
+
+  parts
+}
+
+// The bits of a row that a part of one tile covers.
+pub fn mask_of(part: Region) -> u64 { plane.span(part.left % side, (part.right - 1) % side) }
+
+// Replaces each row that a region touches. `change` is also given the row's cells in the region.
+pub fn Grid.edit_rows(edit self, region: Region, change: pure fn(Row, u64) -> Row) {
+  for (index, part) in @parts_of(region) {
+    cells = mask_of(part)
+    @tiles[index].edit_value((edit tile) => {
+      for y in part.top..part.bottom { tile.set_row(y % side, change(tile.row(y % side), cells)) }
+    })
+  }
+}

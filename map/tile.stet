@@ -1,7 +1,7 @@
 // The cells of a 64 by 64 square, as bit planes. Only this module can change them, so the claims on
 // its two types hold for every cell of every world.
 
-import ../bits/levels { Layer, Levels }
+import ../bits/levels { Layer, Level, Levels }
 import ../bits/plane { Offset, side }
 import ./cell { Cell }
 
@@ -38,6 +38,26 @@ pub inline fn Row.cell(self, x: Offset) -> Cell {
   }
 }
 
+pub inline fn Row.burning(self) -> u64 { @age.nonzero() }
+
+// The cells that could catch fire.
+pub inline fn Row.flammable(self) -> u64 { @fuel.nonzero() & ~@burning() }
+
+pub inline fn Row.ignited(self, cells: u64) -> Row {
+  Row { ..self, age: @age.raised(cells & @flammable()) }
+}
+
+pub inline fn Row.extinguished(self, cells: u64) -> Row { Row { ..self, age: @age.only(~cells) } }
+
+pub inline fn Row.replanted(self, cells: u64, level: Level) -> Row {
+  fuel = @fuel.replaced(cells, Levels.filled(level))
+  Row { ..self, fuel, planted: @planted.replaced(cells, fuel), age: @age.only(fuel.nonzero()) }
+}
+
+pub inline fn Row.dampened(self, cells: u64, level: Level) -> Row {
+  Row { ..self, dampness: @dampness.replaced(cells, Levels.filled(level)) }
+}
+
 pub type Tile {
   fuel: Layer = Layer {},
   planted: Layer = Layer {},
@@ -63,7 +83,7 @@ pub inline fn Tile.row(self, y: Offset) -> Row {
   }
 }
 
-inline fn Tile.set_row(edit self, y: Offset, row: Row) {
+pub inline fn Tile.set_row(edit self, y: Offset, row: Row) {
   @fuel.set_row(y, row.fuel)
   @planted.set_row(y, row.planted)
   @dampness.set_row(y, row.dampness)
