@@ -2,17 +2,25 @@
 
 pub module
 
+import parallel
+import ./bits/dice
 import ./bits/levels
 import ./map/cell as cells
 import ./map/geometry
 import ./map/grid as grids { Grid }
+import ./tick/rules
+import ./tick/tick { Tick }
 
 pub type Cell = cells.Cell
+pub type Chance = dice.Chance
 pub type Extent = grids.Extent
 pub type Ground = cells.Ground
 pub type Level = levels.Level
 pub type Point = geometry.Point
 pub type Region = geometry.Region
+pub type Rules = rules.Rules
+pub type Speed = rules.Speed
+pub type Wind = rules.Wind
 
 pub data OffMap { point: Point }
 
@@ -20,7 +28,14 @@ OffMap is Shown {
   fn text(self) -> Text { "({@point.x}, {@point.y}) is off the map" }
 }
 
-pub type World { seed: u64, grid: Grid }
+// The game may change the wind and the rules between any two ticks.
+pub type World {
+  pub wind: Wind = Wind {},
+  pub rules: Rules = Rules {},
+  pub readonly ticks: Size = 0,  // How many have been stepped.
+  seed: u64,
+  grid: Grid,
+}
 
 // Makes a fully grown map with no fire. `ground_at` is called once for each cell.
 pub fn World.new(
@@ -49,6 +64,14 @@ pub fn World.cell(self, point: Point) -> Cell? {
 // for each.
 pub fn World.each_cell<E>(self, region: Region, visit: fn(Point, Cell) fails E) fails E {
   @grid.each_cell(region, visit)
+}
+
+// Advances the world by one tick.
+pub fn World.step(edit self) {
+  tick = Tick(@seed, @ticks, @rules, @wind)
+  tiles = parallel.filled_by(@grid.tiles.size, index => tick.next_tile(@grid, index))
+  for index, tile in take tiles { @grid.set_tile(index, tile) }
+  @ticks += 1
 }
 
 // Sets fire to each cell of a region that has fuel, however damp it is.

@@ -1,3 +1,5 @@
+import ./tests/helpers { forest }
+
 fn patchwork(point: Point) -> Ground {
   Ground { fuel: (point.x + 3 * point.y) % 8, dampness: (point.x / 5 + point.y) % 7 }
 }
@@ -30,10 +32,6 @@ test "each_cell visits the part of a region that's on the map, in order" (region
 
   world.each_cell(region, (point, cell) => visited.push((point, cell)))
   expect visited == expected
-}
-
-fn forest(width: Extent, height: Extent, seed: u64 = 1) -> World {
-  World(width, height, seed, _ => Ground { fuel: 7 })
 }
 
 // Draws a burning cell as a star, and any other as its fuel.

@@ -19,6 +19,15 @@ pub inline fn of_rows(row: fn(Offset) -> u64) -> Plane {
 
 pub inline fn is_set(row: u64, x: Offset) -> Bool { (row >> x) & 1 == 1 }
 
+// The columns that have a cell in any row.
+pub inline fn columns(cells: Plane) -> u64 {
+  var found: u64 = 0
+  for y in 0..side { found |= cells[y] }
+  found
+}
+
+pub inline fn is_empty(cells: Plane) -> Bool { columns(cells) == 0 }
+
 pub fn count(cells: Plane) -> Int { cells.sum(row => row.count_ones()) }
 
 // The bits of a row from `first` to `last`, inclusive.

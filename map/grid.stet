@@ -5,6 +5,7 @@ import ../bits/levels { Levels }
 import ../bits/plane { side }
 import ./cell { Cell, Ground }
 import ./geometry { Point, Region }
+import ./neighborhood { Neighborhood, Strip }
 import ./tile { Row, Tile }
 
 // A map's width or height, in cells.
@@ -13,13 +14,17 @@ pub type Extent = Size where it >= 1
 pub type Grid {
   pub readonly width: Extent,
   pub readonly height: Extent,
-  pub readonly columns: Extent,
+  columns: Extent,
+  rows: Extent,
   pub readonly tiles: List<Frozen<Tile>>,
+  blank: Frozen<Tile>,  // Stands in for the tiles beyond the edges.
 }
 
 pub fn Grid.new(width: Extent, height: Extent, ground_at: fn(Point) -> Ground) -> Grid {
-  var grid = Grid { width, height, columns: width.ceil_div(side), tiles: [] }
-  for index in 0..grid.columns * height.ceil_div(side) {
+  (columns, rows) = (width.ceil_div(side), height.ceil_div(side))
+  blank = Frozen.of(Tile.of_rows(_ => Row(Levels.filled(0), Levels.filled(0))))
+  var grid = Grid { width, height, columns, rows, tiles: [], blank }
+  for index in 0..columns * rows {
     area = grid.area_of(index)
     grid.tiles.push(Frozen.of(Tile.of_rows(y => new_row(area, area.top + y, ground_at))))
   }
@@ -55,6 +60,33 @@ pub fn Grid.index_at(self, point: Point) -> Size {
 
   point.y / side * @columns + point.x / side
 }
+
+pub fn Grid.neighborhood(self, index: Size) -> Neighborhood {
+  (column, row) = (index % @columns, index / @columns)
+  Neighborhood {
+    north: @strip(column, row - 1),
+    middle: @strip(column, row),
+    south: @strip(column, row + 1),
+  }
+}
+
+fn Grid.strip(self, column: Int, row: Int) -> Strip {
+  Strip {
+    west: @tile_at(column - 1, row),
+    middle: @tile_at(column, row),
+    east: @tile_at(column + 1, row),
+  }
+}
+
+fn Grid.tile_at(self, column: Int, row: Int) -> read Tile {
+  if 0 <= column < @columns and 0 <= row < @rows {
+    @tiles[row * @columns + column].value
+  } else {
+    @blank.value
+  }
+}
+
+pub fn Grid.set_tile(edit self, index: Size, take tile: Frozen<Tile>) { @tiles[index] = tile }
 
 pub fn Grid.cell(self, point: Point) -> Cell? {
   if not @bounds().has(point) { return none }

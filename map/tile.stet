@@ -47,6 +47,15 @@ pub inline fn Row.ignited(self, cells: u64) -> Row {
   Row { ..self, age: @age.raised(cells & @flammable()) }
 }
 
+// Ages each fire by a tick. Those in `consumed` use a level of fuel, and go out if it was the last.
+pub inline fn Row.burned(self, consumed: u64) -> Row {
+  // Fuel at zero doesn't wrap around to the top level.
+  claim every x in 0..64 { @fuel.at(x) - 1 <= result.fuel.at(x) <= @fuel.at(x) }
+
+  fuel = @fuel.lowered(consumed & @burning())
+  Row { ..self, fuel, age: @age.raised(@burning()).only(fuel.nonzero()) }
+}
+
 pub inline fn Row.extinguished(self, cells: u64) -> Row { Row { ..self, age: @age.only(~cells) } }
 
 pub inline fn Row.replanted(self, cells: u64, level: Level) -> Row {

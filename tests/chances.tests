@@ -1,0 +1,70 @@
+// Counts how often things happen, against chances that were worked out by hand.
+
+import wildfire { Ground, Point, Region, Rules, Wind, World }
+import ./helpers { count, forest, is_likely, run }
+
+const blocks = 10_000
+
+// A map of 3 by 3 blocks, each with a fire at the given places.
+fn with_fires(ground: Ground, places: [Point]) -> World {
+  var world = World(300, 300, 5, _ => ground)
+  for block in 0..blocks {
+    for place in places {
+      world.ignite(Region.around(Point(block % 100 * 3 + place.x, block / 100 * 3 + place.y)))
+    }
+  }
+
+  world
+}
+
+fn burning_at(world: World, place: Point) -> Int {
+  count(world, (point, cell) => cell.is_burning() and Point(point.x % 3, point.y % 3) == place)
+}
+
+test "each neighbor's chance follows the wind" {
+  var world = with_fires(Ground { fuel: 7 }, [Point(1, 1)])
+  world.rules = Rules { spread: 0.2 }
+  world.wind = Wind { east: 1.0, south: -0.5 }
+  world.step()
+  for y, row in [[0.0558, 0.3906, 0.3584], [0.025, 1.0, 0.675], [0.0104, 0.0844, 0.163]] {
+    for x, chance in row {
+      expect is_likely(burning_at(world, Point(x, y)), blocks, chance)
+    }
+  }
+}
+
+test "thin or damp fuel is less likely to catch" {
+  (fuel, dampness, chance) = each((7, 0, 1.0), (1, 0, 0.25), (7, 7, 0.125), (4, 2, 0.46875))
+  var world = with_fires(Ground { fuel, dampness }, [Point(1, 1)])
+  world.rules = Rules { spread: 1.0 }
+  world.step()
+  expect is_likely(burning_at(world, Point(2, 1)), blocks, chance)
+}
+
+test "two burning neighbors have a chance each" {
+  var world = with_fires(Ground { fuel: 7 }, [Point(0, 1), Point(2, 1)])
+  world.rules = Rules { spread: 0.3 }
+  world.step()
+  expect is_likely(burning_at(world, Point(1, 1)), blocks, 1.0 - 0.7 * 0.7)
+}
+
+test "fuel is used up at the rules' rate" {
+  var world = forest(100, 100)
+  world.rules = Rules { burn: 0.4 }
+  world.ignite(world.bounds())
+  world.step()
+  expect is_likely(count(world, (_, cell) => cell.fuel == 6), 10_000, 0.4)
+}
+
+test "a fire ages, and goes out with the last of its fuel" {
+  var world = forest(1, 1)
+  world.rules = Rules { burn: 1.0 }
+  world.ignite(world.bounds())
+  for age in 1..=7 {
+    expect world.cell(Point(0, 0)) is some(cell) and cell.burn_age == age and cell.fuel == 8 - age
+    world.step()
+  }
+
+  run(edit world, each(0, 3))
+  expect world.cell(Point(0, 0)) is some(cell) and cell.burn_age == 0 and cell.fuel == 0
+}
