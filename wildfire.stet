@@ -33,7 +33,7 @@ pub type World {
   pub wind: Wind = Wind {},
   pub rules: Rules = Rules {},
   pub readonly ticks: Size = 0,  // How many have been stepped.
-  seed: u64,
+  pub readonly seed: u64,
   grid: Grid,
 }
 

@@ -19,3 +19,9 @@ pub fn is_likely(wins: Int, tries: Int, chance: F64) -> Bool {
   mean = F64(tries) * chance
   (F64(wins) - mean).abs() <= 5.0 * (mean * (1.0 - chance)).sqrt()
 }
+
+pub fn cells_of(world: World) -> List<Cell> {
+  var cells = List<Cell>()
+  world.each_cell(world.bounds(), (_, cell) => cells.push(cell))
+  cells
+}

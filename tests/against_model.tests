@@ -1,0 +1,44 @@
+import random
+import ./games { Action, any_actions, any_world }
+import ./helpers { cells_of }
+import ./model { Model }
+
+fn apply(action: Action, edit plain: Model) {
+  match action {
+    :wait => {}
+    :ignite(region) => plain.edit_cells(region, (edit cell) => {
+      if cell.fuel > 0 and cell.burn_age == 0 { cell.burn_age = 1 }
+    })
+    :extinguish(region) => plain.edit_cells(region, (edit cell) => { cell.burn_age = 0 })
+    :plant(region, fuel) => plain.edit_cells(region, (edit cell) => {
+      (cell.fuel, cell.planted) = (fuel, fuel)
+      if fuel == 0 { cell.burn_age = 0 }
+    })
+    :set_dampness(region, level) =>
+      plain.edit_cells(region, (edit cell) => { cell.dampness = level })
+    :set_weather(rules, wind) => (plain.rules, plain.wind) = (rules, wind)
+  }
+}
+
+test "every cell agrees with the plain model after every tick" (seed: u64) {
+  set_time_limit(120s)
+  var rng = random.new(seed)
+  (width, height) = [(72, 70), (135, 6), (5, 135), (128, 3), (64, 65)][rng.below(5)]
+  var world = any_world(edit rng, width, height)
+  var plain = Model {
+    width,
+    height,
+    seed: world.seed,
+    cells: cells_of(world),
+    rules: world.rules,
+    wind: world.wind,
+  }
+
+  for action in any_actions(edit rng, world.bounds(), 40) {
+    action.apply(edit world)
+    apply(action, edit plain)
+    world.step()
+    plain.step()
+    expect cells_of(world) == plain.cells
+  }
+}

@@ -1,0 +1,77 @@
+// Random games. Their maps are small and ragged, and the action is mostly where tiles meet.
+
+import random { Rng }
+import wildfire { Cell, Chance, Ground, Level, Point, Region, Rules, Speed, Wind, World }
+
+pub type Action =
+  | wait
+  | ignite(Region)
+  | extinguish(Region)
+  | plant(Region, Level)
+  | set_dampness(Region, Level)
+  | set_weather(Rules, Wind)
+
+pub fn any_world(edit rng: Rng, width: Int, height: Int) -> World {
+  grounds = List.filled_by(width * height, _ => Ground {
+    fuel: min(rng.below(12), 7),
+    dampness: max(rng.below(16) - 8, 0),
+  })
+
+  var world = World(width, height, rng.next(), point => grounds[point.y * width + point.x])
+  world.rules = any_rules(edit rng)
+  world.wind = any_wind(edit rng)
+  world
+}
+
+// One action for each tick. The first starts a fire.
+pub fn any_actions(edit rng: Rng, bounds: Region, ticks: Size) -> List<Action> {
+  List.filled_by(ticks, tick => match if tick == 0 { 0 } else { rng.below(24) } {
+    0 | 1 => Action.ignite(any_region(edit rng, bounds))
+    2 => :extinguish(any_region(edit rng, bounds))
+    3 => :plant(any_region(edit rng, bounds), rng.below(8))
+    4 => :set_dampness(any_region(edit rng, bounds), rng.below(8))
+    5 => :set_weather(any_rules(edit rng), any_wind(edit rng))
+    else => :wait
+  })
+}
+
+pub fn Action.apply(self, edit world: World) {
+  match self {
+    :wait => {}
+    :ignite(region) => world.ignite(region)
+    :extinguish(region) => world.extinguish(region)
+    :plant(region, fuel) => world.plant(region, fuel)
+    :set_dampness(region, dampness) => world.set_dampness(region, dampness)
+    :set_weather(rules, wind) => (world.rules, world.wind) = (rules, wind)
+  }
+}
+
+fn any_rules(edit rng: Rng) -> Rules {
+  Rules { spread: any_chance(edit rng), burn: any_chance(edit rng) }
+}
+
+fn any_chance(edit rng: Rng) -> Chance {
+  match rng.below(8) {
+    0 => 0.0
+    1 => 1.0
+    else => rng.float()
+  }
+}
+
+pub fn any_wind(edit rng: Rng) -> Wind {
+  Wind { east: any_speed(edit rng), south: any_speed(edit rng) }
+}
+
+fn any_speed(edit rng: Rng) -> Speed { 2.0 * any_chance(edit rng) - 1.0 }
+
+fn any_region(edit rng: Rng, bounds: Region) -> Region {
+  Region.around(
+    Point(near_seam(edit rng, bounds.right), near_seam(edit rng, bounds.bottom)),
+    rng.below(5),
+  )
+}
+
+fn near_seam(edit rng: Rng, extent: Int) -> Int {
+  if extent < 64 or rng.chance(0.25) { return rng.below(extent) }
+  64 * (1 + rng.below(extent / 64)) + rng.below(12) - 6
+}

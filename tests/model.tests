@@ -1,0 +1,98 @@
+// A slow, plain world that's stepped a cell at a time. It uses the package's records, and none of
+// its code. It rolls the same dice, so the two have to agree on every cell.
+
+import wildfire { Cell, Point, Region, Rules, Wind }
+
+pub data Model {
+  width: Int,
+  height: Int,
+  seed: u64,
+  cells: List<Cell>,
+  rules: Rules,
+  wind: Wind,
+  ticks: Int = 0,
+}
+
+const neighbors = [(-1, -1), (0, -1), (1, -1), (-1, 0), (1, 0), (-1, 1), (0, 1), (1, 1)]
+
+// The labels of the dice.
+const spread = 0
+const burn = 1
+
+pub fn Model.step(edit self) {
+  @cells = List.filled_by(@cells.size, i => @next_cell(i % @width, i / @width))
+  @ticks += 1
+}
+
+fn Model.next_cell(self, x: Int, y: Int) -> Cell {
+  var cell = @at(x, y)
+  if cell.burn_age > 0 {
+    if @wins(x, y, [burn], @rules.burn) { cell.fuel -= 1 }
+    cell.burn_age = if cell.fuel == 0 { 0 } else { min(cell.burn_age + 1, 7) }
+  } else if cell.fuel > 0 and @is_sparked(x, y) {
+    if @roll(x, y, [spread, 8], 3) <= cell.fuel and @roll(x, y, [spread, 9], 3) >= cell.dampness {
+      cell.burn_age = 1
+    }
+  }
+
+  cell
+}
+
+fn Model.is_sparked(self, x: Int, y: Int) -> Bool {
+  for label, (dx, dy) in neighbors {
+    if @at(x + dx, y + dy).burn_age == 0 { continue }
+    is_diagonal = dx != 0 and dy != 0
+    if is_diagonal and @at(x + dx, y).fuel == 0 and @at(x, y + dy).fuel == 0 { continue }
+    chance = @rules.spread * @boost(dx, dy)
+    if @wins(x, y, [spread, label], if is_diagonal { chance / 2.0 } else { chance }) { return true }
+  }
+
+  false
+}
+
+fn Model.boost(self, dx: Int, dy: Int) -> F64 {
+  headwind = (F64(dx) * @wind.east + F64(dy) * @wind.south) / F64(dx * dx + dy * dy).sqrt()
+  (1.0 - headwind / 2.0).powi(3)
+}
+
+fn Model.has(self, x: Int, y: Int) -> Bool { 0 <= x < @width and 0 <= y < @height }
+
+fn Model.at(self, x: Int, y: Int) -> Cell {
+  if @has(x, y) { @cells[y * @width + x] } else { Cell {} }
+}
+
+pub fn Model.edit_cells(edit self, region: Region, change: fn(edit Cell)) {
+  for y in max(region.top, 0)..min(region.bottom, @height) {
+    for x in max(region.left, 0)..min(region.right, @width) { change(edit @cells[y * @width + x]) }
+  }
+}
+
+fn Model.wins(self, x: Int, y: Int, labels: [Int], chance: F64) -> Bool {
+  F64(@roll(x, y, labels, 24)) < chance * F64(1 << 24)
+}
+
+fn Model.roll(self, x: Int, y: Int, labels: [Int], digits: Int) -> Int {
+  key = @key(x, y, labels)
+  var roll = 0
+  for digit in 0..digits {
+    roll = 2 * roll + Int((hash(key, digit * 64 + y % 64) >> (x % 64)) & 1)
+  }
+
+  roll
+}
+
+fn Model.key(self, x: Int, y: Int, labels: [Int]) -> u64 {
+  var key = hash(hash(mix(@seed), @ticks), @tile_of(x, y))
+  for label in labels { key = hash(key, label) }
+  key
+}
+
+fn Model.tile_of(self, x: Int, y: Int) -> Int { y / 64 * @width.ceil_div(64) + x / 64 }
+
+fn hash(key: u64, label: Int) -> u64 { mix(key +% u64(label + 1) *% 0x9e37_79b9_7f4a_7c15) }
+
+fn mix(word: u64) -> u64 {
+  first = (word ^ (word >> 30)) *% 0xbf58_476d_1ce4_e5b9
+  second = (first ^ (first >> 27)) *% 0x94d0_49bb_1331_11eb
+  second ^ (second >> 31)
+}
