@@ -1,7 +1,7 @@
 // Arithmetic on 64 small numbers at once. Each number has one bit in each of three words, so a few
 // logical operations add, subtract or compare them all.
 
-import ./plane { Offset, Plane, all_ones }
+import ./plane { Offset, Plane, all_ones, choose }
 
 pub const max_level = 7
 
@@ -94,10 +94,6 @@ pub inline fn Levels.lowered(self, cells: u64) -> Levels {
     twos: @twos ^ (borrow & ~@ones),
     fours: @fours ^ (borrow & ~@ones & ~@twos),
   }
-}
-
-inline fn choose(mask: u64, if_set: u64, if_clear: u64) -> u64 {
-  (mask & if_set) | (~mask & if_clear)
 }
 
 // A level for each cell of a tile. Each bit has its own plane, so that a vector can load the same

@@ -19,6 +19,10 @@ pub inline fn of_rows(row: fn(Offset) -> u64) -> Plane {
 
 pub inline fn is_set(row: u64, x: Offset) -> Bool { (row >> x) & 1 == 1 }
 
+pub inline fn choose(mask: u64, if_set: u64, if_clear: u64) -> u64 {
+  (mask & if_set) | (~mask & if_clear)
+}
+
 // The columns that have a cell in any row.
 pub inline fn columns(cells: Plane) -> u64 {
   var found: u64 = 0

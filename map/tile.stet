@@ -1,7 +1,7 @@
 // The cells of a 64 by 64 square, as bit planes. Only this module can change them, so the claims on
 // its two types hold for every cell of every world.
 
-import ../bits/levels { Layer, Level, Levels }
+import ../bits/levels { Layer, Level, Levels, max_level }
 import ../bits/plane { Offset, side }
 import ./cell { Cell }
 
@@ -54,6 +54,11 @@ pub inline fn Row.burned(self, consumed: u64) -> Row {
 
   fuel = @fuel.lowered(consumed & @burning())
   Row { ..self, fuel, age: @age.raised(@burning()).only(fuel.nonzero()) }
+}
+
+// Takes the smoke that has drifted here, and adds that of the row's own fires.
+pub inline fn Row.smoked(self, drifted: Levels) -> Row {
+  Row { ..self, smoke: drifted.replaced(@burning(), Levels.filled(max_level)) }
 }
 
 pub inline fn Row.extinguished(self, cells: u64) -> Row { Row { ..self, age: @age.only(~cells) } }

@@ -68,3 +68,18 @@ test "a fire ages, and goes out with the last of its fuel" {
   run(edit world, each(0, 3))
   expect world.cell(Point(0, 0)) is some(cell) and cell.burn_age == 0 and cell.fuel == 0
 }
+
+test "smoke blows downwind, over bare ground, and clears when the fire is out" {
+  var world = World(140, 40, 1, _ => Ground { fuel: 0 })
+  world.rules = Rules { burn: 0.0 }
+  world.wind = Wind { east: -0.8 }
+  world.plant(Region(80, 15, 90, 25), 7)
+  world.ignite(world.bounds())
+  run(edit world, 60)
+  expect count(world, (point, cell) => cell.smoke > 0 and point.x < 64) > 100
+  expect count(world, (point, cell) => cell.smoke > 0 and point.x > 92) == 0
+
+  world.extinguish(world.bounds())
+  run(edit world, 200)
+  expect count(world, (_, cell) => cell.smoke > 0) == 0
+}

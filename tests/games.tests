@@ -47,7 +47,11 @@ pub fn Action.apply(self, edit world: World) {
 }
 
 fn any_rules(edit rng: Rng) -> Rules {
-  Rules { spread: any_chance(edit rng), burn: any_chance(edit rng) }
+  Rules {
+    spread: any_chance(edit rng),
+    burn: any_chance(edit rng),
+    smoke_fade: any_chance(edit rng),
+  }
 }
 
 fn any_chance(edit rng: Rng) -> Chance {

@@ -18,6 +18,7 @@ const neighbors = [(-1, -1), (0, -1), (1, -1), (-1, 0), (1, 0), (-1, 1), (0, 1),
 // The labels of the dice.
 const spread = 0
 const burn = 1
+const smoke = 2
 
 pub fn Model.step(edit self) {
   @cells = List.filled_by(@cells.size, i => @next_cell(i % @width, i / @width))
@@ -35,7 +36,26 @@ fn Model.next_cell(self, x: Int, y: Int) -> Cell {
     }
   }
 
+  cell.smoke = if cell.burn_age > 0 { 7 } else { @drifted_smoke(x, y) }
   cell
+}
+
+fn Model.drifted_smoke(self, x: Int, y: Int) -> Int {
+  sides = [(-1, 0), (1, 0), (0, -1), (0, 1)]
+  if sides.all(((dx, dy)) => @at(x + dx, y + dy).smoke == 0) { return 0 }
+  (west, east) = (@boost(-1, 0).powi(2), @boost(1, 0).powi(2))
+  (north, south) = (@boost(0, -1).powi(2), @boost(0, 1).powi(2))
+  source = if @wins(x, y, [smoke, 0], (west + east) / ((west + east) + (north + south))) {
+    @at(if @wins(x, y, [smoke, 1], west / (west + east)) { x - 1 } else { x + 1 }, y)
+  } else {
+    @at(x, if @wins(x, y, [smoke, 2], north / (north + south)) { y - 1 } else { y + 1 })
+  }
+
+  if source.smoke > 0 and @wins(x, y, [smoke, 3], @rules.smoke_fade) {
+    source.smoke - 1
+  } else {
+    source.smoke
+  }
 }
 
 fn Model.is_sparked(self, x: Int, y: Int) -> Bool {

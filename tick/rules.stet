@@ -11,6 +11,8 @@ pub data Rules {
   spread: Chance = 0.1,
   // That a burning cell uses up a level of fuel, in each tick.
   burn: Chance = 0.25,
+  // That a cell's smoke thins by a level, in each tick.
+  smoke_fade: Chance = 0.125,
 }
 
 // How much likelier than in still air it is for something to come from the neighbor at `source`.
