@@ -43,6 +43,13 @@ pub inline fn Row.burning(self) -> u64 { @age.nonzero() }
 // The cells that could catch fire.
 pub inline fn Row.flammable(self) -> u64 { @fuel.nonzero() & ~@burning() }
 
+// The cells that could grow.
+pub inline fn Row.depleted(self) -> u64 { @fuel.below(@planted) & ~@burning() }
+
+pub inline fn Row.regrown(self, cells: u64) -> Row {
+  Row { ..self, fuel: @fuel.raised(cells & @depleted()) }
+}
+
 pub inline fn Row.ignited(self, cells: u64) -> Row {
   Row { ..self, age: @age.raised(cells & @flammable()) }
 }

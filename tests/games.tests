@@ -51,6 +51,7 @@ fn any_rules(edit rng: Rng) -> Rules {
     spread: any_chance(edit rng),
     burn: any_chance(edit rng),
     smoke_fade: any_chance(edit rng),
+    regrowth: any_chance(edit rng),
   }
 }
 

@@ -19,6 +19,7 @@ const neighbors = [(-1, -1), (0, -1), (1, -1), (-1, 0), (1, 0), (-1, 1), (0, 1),
 const spread = 0
 const burn = 1
 const smoke = 2
+const regrowth = 3
 
 pub fn Model.step(edit self) {
   @cells = List.filled_by(@cells.size, i => @next_cell(i % @width, i / @width))
@@ -36,8 +37,17 @@ fn Model.next_cell(self, x: Int, y: Int) -> Cell {
     }
   }
 
+  if @grows(x, y) { cell.fuel += 1 }
   cell.smoke = if cell.burn_age > 0 { 7 } else { @drifted_smoke(x, y) }
   cell
+}
+
+fn Model.grows(self, x: Int, y: Int) -> Bool {
+  cell = @at(x, y)
+  cell.burn_age == 0
+    and cell.fuel < cell.planted
+    and (@ticks + @tile_of(x, y)) % 16 == 0
+    and @wins(x, y, [regrowth], @rules.regrowth)
 }
 
 fn Model.drifted_smoke(self, x: Int, y: Int) -> Int {

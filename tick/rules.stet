@@ -13,6 +13,8 @@ pub data Rules {
   burn: Chance = 0.25,
   // That a cell's smoke thins by a level, in each tick.
   smoke_fade: Chance = 0.125,
+  // That a cell which has lost fuel, and isn't burning, gains a level back, once in 16 ticks.
+  regrowth: Chance = 0.02,
 }
 
 // How much likelier than in still air it is for something to come from the neighbor at `source`.
