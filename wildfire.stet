@@ -2,7 +2,6 @@
 
 pub module
 
-import parallel
 import ./bits/dice
 import ./bits/levels
 import ./map/cell as cells
@@ -68,9 +67,7 @@ pub fn World.each_cell<E>(self, region: Region, visit: fn(Point, Cell) fails E) 
 
 // Advances the world by one tick.
 pub fn World.step(edit self) {
-  tick = Tick(@seed, @ticks, @rules, @wind)
-  tiles = parallel.filled_by(@grid.tiles.size, index => tick.next_tile(@grid, index))
-  for index, tile in take tiles { @grid.set_tile(index, tile) }
+  Tick(@seed, @ticks, @rules, @wind).advance(edit @grid)
   @ticks += 1
 }
 

@@ -7,6 +7,7 @@
 // A word is a hash of where it's used, and there's no generator to advance. That's why skipping a
 // digit, a row or a whole tile can't change any other cell's luck.
 
+import ./levels { Level }
 import ./plane { Offset, Plane, all_ones, side }
 
 const digits = 24
@@ -75,6 +76,12 @@ pub simd fn Dice.winners(self, odds: Odds, among: Plane) -> Plane {
 
 // One digit of the rolls of row y. Digit 0 is the highest.
 pub inline fn Dice.digit(self, digit: u8, y: Offset) -> u64 { @word(Int(digit) * side + y) }
+
+// A single roll, from 0 up to just below 1.
+pub fn Dice.fraction(self, label: Int) -> F64 { F64(@word(label) >> 11) / F64(1 << 53) }
+
+// A single roll, with each level equally likely.
+pub fn Dice.level(self, label: Int) -> Level { Int(@word(label) >> 61) }
 
 inline fn Dice.word(self, index: Int) -> u64 { mix(@counter(index)) }
 

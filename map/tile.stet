@@ -40,6 +40,9 @@ pub inline fn Row.cell(self, x: Offset) -> Cell {
 
 pub inline fn Row.burning(self) -> u64 { @age.nonzero() }
 
+// The cells whose burn age is 4 or more.
+pub inline fn Row.blazing(self) -> u64 { @age.fours }
+
 // The cells that could catch fire.
 pub inline fn Row.flammable(self) -> u64 { @fuel.nonzero() & ~@burning() }
 

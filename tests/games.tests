@@ -52,6 +52,8 @@ fn any_rules(edit rng: Rng) -> Rules {
     burn: any_chance(edit rng),
     smoke_fade: any_chance(edit rng),
     regrowth: any_chance(edit rng),
+    embers: any_chance(edit rng).powi(4),
+    ember_reach: rng.below(100),
   }
 }
 

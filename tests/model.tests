@@ -20,10 +20,36 @@ const spread = 0
 const burn = 1
 const smoke = 2
 const regrowth = 3
+const embers = 4
 
 pub fn Model.step(edit self) {
-  @cells = List.filled_by(@cells.size, i => @next_cell(i % @width, i / @width))
+  var next = List.filled_by(@cells.size, i => @next_cell(i % @width, i / @width))
+  for i, cell in @cells {
+    (x, y) = (i % @width, i / @width)
+    if cell.burn_age >= 4 and @wins(x, y, [embers, 0], @rules.embers) {
+      @throw_ember(x, y, edit next)
+    }
+  }
+
+  @cells = next
   @ticks += 1
+}
+
+fn Model.throw_ember(self, x: Int, y: Int, edit next: [Cell]) {
+  key = @key(x, y, [embers, 1, y % 64 * 64 + x % 64])
+  rolls = List.filled_by(5, label => F64(hash(key, label) >> 11) / F64(1 << 53))
+  to_x = x + @flown(@wind.east * rolls[0], rolls[1])
+  to_y = y + @flown(@wind.south * rolls[0], rolls[2])
+  if not @has(to_x, to_y) { return }
+
+  edit cell = next[to_y * @width + to_x]
+  takes_hold = rolls[3] < F64(cell.fuel + 1) / 8.0 and rolls[4] >= F64(cell.dampness) / 8.0
+  if takes_hold and cell.fuel > 0 and cell.burn_age == 0 { cell.burn_age = 1 }
+}
+
+fn Model.flown(self, downwind: F64, stray: F64) -> Int {
+  cells = F64(@rules.ember_reach) * (downwind + (stray - 0.5) / 4.0)
+  cells.round().to_int() else panic("a test's reach is short")
 }
 
 fn Model.next_cell(self, x: Int, y: Int) -> Cell {

@@ -15,6 +15,10 @@ pub data Rules {
   smoke_fade: Chance = 0.125,
   // That a cell which has lost fuel, and isn't burning, gains a level back, once in 16 ticks.
   regrowth: Chance = 0.02,
+  // That a cell whose burn age is 4 or more throws an ember, in each tick. 0.0 turns embers off.
+  embers: Chance = 0.0005,
+  // How many cells a gale can carry an ember. It may stray by an eighth of that, even in still air.
+  ember_reach: Size = 32,
 }
 
 // How much likelier than in still air it is for something to come from the neighbor at `source`.

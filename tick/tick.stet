@@ -1,21 +1,32 @@
-// What one tick does to one tile. It only reads the map as it was when the tick began, and its luck
-// depends only on the seed, the tick and the tile. So tiles can be stepped in any order.
+// One tick. A tile only reads the map as it was when the tick began, and its luck depends only on
+// the seed, the tick and the tile. So tiles can be stepped in any order.
 
+import parallel
 import ../bits/dice { Dice, Odds, odds_of }
 import ../bits/plane { Plane }
+import ../map/geometry { Region }
 import ../map/grid { Grid }
 import ../map/tile { Tile }
+import ./embers { Ember, Flight }
 import ./fire { Spread }
 import ./rules { Rules, Wind }
 import ./smoke { Drift }
 
 // Each has dice of its own. Reordering them would change every seed's world.
-type Purpose = spread | burn | smoke | regrowth
+type Purpose = spread | burn | smoke | regrowth | embers
 
 // A scar takes thousands of ticks to heal. Tiles take turns to grow, so that it's quiet for most.
 const growth_period = 16
 
-pub type Tick { number: Size, dice: Dice, spread: Spread, burn: Odds, drift: Drift, regrowth: Odds }
+pub type Tick {
+  number: Size,
+  dice: Dice,
+  spread: Spread,
+  burn: Odds,
+  drift: Drift,
+  regrowth: Odds,
+  flight: Flight,
+}
 
 pub fn Tick.new(seed: u64, number: Size, rules: Rules, wind: Wind) -> Tick {
   Tick {
@@ -25,6 +36,33 @@ pub fn Tick.new(seed: u64, number: Size, rules: Rules, wind: Wind) -> Tick {
     burn: odds_of(rules.burn),
     drift: Drift(rules.smoke_fade, wind),
     regrowth: odds_of(rules.regrowth),
+    flight: Flight(rules.embers, rules.ember_reach, wind),
+  }
+}
+
+// Steps each tile, and then lands the embers. One ember can't change whether another takes hold in
+// a different cell, so their order doesn't matter.
+pub fn Tick.advance(self, edit grid: Grid) {
+  outcomes = parallel.filled_by(grid.tiles.size, index => @outcome(grid, index))
+  var embers = List<Ember>()
+  for index, outcome in take outcomes {
+    grid.set_tile(index, outcome.tile)
+    embers.extend(outcome.embers)
+  }
+
+  for ember in embers {
+    if grid.cell(ember.lands_at) is some(cell) and ember.lights(cell) {
+      grid.edit_rows(Region.around(ember.lands_at), (row, chosen) => row.ignited(chosen))
+    }
+  }
+}
+
+data Outcome { tile: Frozen<Tile>, embers: List<Ember> }
+
+fn Tick.outcome(self, grid: Grid, index: Size) -> Outcome {
+  Outcome {
+    tile: @next_tile(grid, index),
+    embers: @flight.embers(grid.tiles[index].value, grid.area_of(index), @dice_for(index, :embers)),
   }
 }
 
@@ -34,7 +72,7 @@ fn Tick.dice_for(self, index: Size, purpose: Purpose) -> Dice {
   @dice.derive(index).derive(Int(purpose))
 }
 
-pub simd fn Tick.next_tile(self, grid: Grid, index: Size) -> Frozen<Tile> {
+simd fn Tick.next_tile(self, grid: Grid, index: Size) -> Frozen<Tile> {
   around = grid.neighborhood(index)
   tile = around.center()
   caught = @spread.caught(around, @dice_for(index, :spread))
