@@ -65,11 +65,26 @@ pub fn World.each_cell<E>(self, region: Region, visit: fn(Point, Cell) fails E) 
   @grid.each_cell(region, visit)
 }
 
+// Counts the cells that are on fire, without visiting them.
+pub fn World.burning_cells(self) -> Int { @grid.slots.sum(slot => Int(slot.activity.burning)) }
+
+// How many tiles of 64 by 64 cells the next `step` has to work on. The rest are asleep.
+pub fn World.awake_tiles(self) -> Size { @next_tick().awake_tiles(@grid).size }
+
 // Advances the world by one tick.
-pub fn World.step(edit self) {
-  Tick(@seed, @ticks, @rules, @wind).advance(edit @grid)
+pub fn World.step(edit self) { @step_tiles(@next_tick().awake_tiles(@grid)) }
+
+// Gives the same world as `step`, but lets no tile sleep. It's there to check `step` against.
+pub fn World.step_every_tile(edit self) {
+  @step_tiles(List.filled_by(@grid.slots.size, index => index))
+}
+
+fn World.step_tiles(edit self, tiles: [Size]) {
+  @next_tick().advance(edit @grid, tiles)
   @ticks += 1
 }
+
+fn World.next_tick(self) -> Tick { Tick(@seed, @ticks, @rules, @wind) }
 
 // Sets fire to each cell of a region that has fuel, however damp it is.
 pub fn World.ignite(edit self, region: Region) {

@@ -1,11 +1,13 @@
 // A map's tiles, numbered row by row. Tiles are shared, so a copy of a grid costs one pointer for
 // each. Those on the east and south edges may reach past the map, and their cells there stay blank.
 
+import bitset { BitSet }
 import ../bits/levels { Levels }
 import ../bits/plane { side }
 import ./cell { Cell, Ground }
 import ./geometry { Point, Region }
 import ./neighborhood { Neighborhood, Strip }
+import ./slot { Slot }
 import ./tile { Row, Tile }
 
 // A map's width or height, in cells.
@@ -16,17 +18,17 @@ pub type Grid {
   pub readonly height: Extent,
   columns: Extent,
   rows: Extent,
-  pub readonly tiles: List<Frozen<Tile>>,
+  pub readonly slots: List<Slot>,
   blank: Frozen<Tile>,  // Stands in for the tiles beyond the edges.
 }
 
 pub fn Grid.new(width: Extent, height: Extent, ground_at: fn(Point) -> Ground) -> Grid {
   (columns, rows) = (width.ceil_div(side), height.ceil_div(side))
   blank = Frozen.of(Tile.of_rows(_ => Row(Levels.filled(0), Levels.filled(0))))
-  var grid = Grid { width, height, columns, rows, tiles: [], blank }
+  var grid = Grid { width, height, columns, rows, slots: [], blank }
   for index in 0..columns * rows {
     area = grid.area_of(index)
-    grid.tiles.push(Frozen.of(Tile.of_rows(y => new_row(area, area.top + y, ground_at))))
+    grid.slots.push(Slot(Frozen.of(Tile.of_rows(y => new_row(area, area.top + y, ground_at)))))
   }
 
   grid
@@ -80,17 +82,38 @@ fn Grid.strip(self, column: Int, row: Int) -> Strip {
 
 fn Grid.tile_at(self, column: Int, row: Int) -> read Tile {
   if 0 <= column < @columns and 0 <= row < @rows {
-    @tiles[row * @columns + column].value
+    @tile(row * @columns + column)
   } else {
     @blank.value
   }
 }
 
-pub fn Grid.set_tile(edit self, index: Size, take tile: Frozen<Tile>) { @tiles[index] = tile }
+pub fn Grid.tile(self, index: Size) -> read Tile { @slots[index].tile.value }
+
+pub fn Grid.set_slot(edit self, index: Size, take slot: Slot) { @slots[index] = slot }
+
+// The tiles that have fire or smoke in them, or in a cell beside them.
+pub fn Grid.stirred(self) -> BitSet {
+  var stirred = BitSet()
+  for index, slot in @slots {
+    activity = slot.activity
+    if not activity.is_stirring { continue }
+    (column, row) = (index % @columns, index / @columns)
+    west = if activity.at_west and column > 0 { column - 1 } else { column }
+    east = if activity.at_east and column + 1 < @columns { column + 1 } else { column }
+    north = if activity.at_north and row > 0 { row - 1 } else { row }
+    south = if activity.at_south and row + 1 < @rows { row + 1 } else { row }
+    for near_row in north..=south {
+      for near_column in west..=east { stirred.add(near_row * @columns + near_column) }
+    }
+  }
+
+  stirred
+}
 
 pub fn Grid.cell(self, point: Point) -> Cell? {
   if not @bounds().has(point) { return none }
-  @tiles[@index_at(point)].row(point.y % side).cell(point.x % side)
+  @tile(@index_at(point)).row(point.y % side).cell(point.x % side)
 }
 
 pub fn Grid.each_cell<E>(self, region: Region, visit: fn(Point, Cell) fails E) fails E {
@@ -98,7 +121,7 @@ pub fn Grid.each_cell<E>(self, region: Region, visit: fn(Point, Cell) fails E) f
   for y in area.top..area.bottom {
     var start = area.left
     while start < area.right {
-      row = @tiles[@index_at(Point(start, y))].row(y % side)
+      row = @tile(@index_at(Point(start, y))).row(y % side)
       end = min(start - start % side + side, area.right)
       for x in start..end { visit(Point(x, y), row.cell(x % side)) }
       start = end
@@ -129,7 +152,7 @@ pub fn mask_of(part: Region) -> u64 { plane.span(part.left % side, (part.right -
 pub fn Grid.edit_rows(edit self, region: Region, change: pure fn(Row, u64) -> Row) {
   for (index, part) in @parts_of(region) {
     cells = mask_of(part)
-    @tiles[index].edit_value((edit tile) => {
+    @slots[index].edit_tile((edit tile) => {
       for y in part.top..part.bottom { tile.set_row(y % side, change(tile.row(y % side), cells)) }
     })
   }

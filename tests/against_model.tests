@@ -40,5 +40,6 @@ test "every cell agrees with the plain model after every tick" (seed: u64) {
     world.step()
     plain.step()
     expect cells_of(world) == plain.cells
+    expect world.burning_cells() == plain.cells.count(cell => cell.burn_age > 0)
   }
 }

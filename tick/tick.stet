@@ -6,6 +6,7 @@ import ../bits/dice { Dice, Odds, odds_of }
 import ../bits/plane { Plane }
 import ../map/geometry { Region }
 import ../map/grid { Grid }
+import ../map/slot { Slot }
 import ../map/tile { Tile }
 import ./embers { Ember, Flight }
 import ./fire { Spread }
@@ -40,13 +41,24 @@ pub fn Tick.new(seed: u64, number: Size, rules: Rules, wind: Wind) -> Tick {
   }
 }
 
-// Steps each tile, and then lands the embers. One ember can't change whether another takes hold in
-// a different cell, so their order doesn't matter.
-pub fn Tick.advance(self, edit grid: Grid) {
-  outcomes = parallel.filled_by(grid.tiles.size, index => @outcome(grid, index))
+// The tiles that stepping could change, in order. An ember lands on a tile whether it's awake or
+// not.
+pub fn Tick.awake_tiles(self, grid: Grid) -> List<Size> {
+  var awake = grid.stirred()
+  for index, slot in grid.slots {
+    if @is_turn_to_grow(index) and slot.activity.is_depleted { awake.add(index) }
+  }
+
+  awake.list()
+}
+
+// Steps the given tiles, and then lands their embers. One ember can't change whether another takes
+// hold in a different cell, so their order doesn't matter.
+pub fn Tick.advance(self, edit grid: Grid, tiles: [Size]) {
+  outcomes = parallel.map(tiles, index => @outcome(grid, index))
   var embers = List<Ember>()
-  for index, outcome in take outcomes {
-    grid.set_tile(index, outcome.tile)
+  for at, outcome in take outcomes {
+    grid.set_slot(tiles[at], outcome.slot)
     embers.extend(outcome.embers)
   }
 
@@ -57,12 +69,12 @@ pub fn Tick.advance(self, edit grid: Grid) {
   }
 }
 
-data Outcome { tile: Frozen<Tile>, embers: List<Ember> }
+data Outcome { slot: Slot, embers: List<Ember> }
 
 fn Tick.outcome(self, grid: Grid, index: Size) -> Outcome {
   Outcome {
-    tile: @next_tile(grid, index),
-    embers: @flight.embers(grid.tiles[index].value, grid.area_of(index), @dice_for(index, :embers)),
+    slot: Slot(@next_tile(grid, index)),
+    embers: @flight.embers(grid.tile(index), grid.area_of(index), @dice_for(index, :embers)),
   }
 }
 
