@@ -71,17 +71,21 @@ pub fn World.burning_cells(self) -> Int { @grid.slots.sum(slot => Int(slot.activ
 // How many tiles of 64 by 64 cells the next `step` has to work on. The rest are asleep.
 pub fn World.awake_tiles(self) -> Size { @next_tick().awake_tiles(@grid).size }
 
-// Advances the world by one tick.
-pub fn World.step(edit self) { @step_tiles(@next_tick().awake_tiles(@grid)) }
+// Advances the world by one tick. Returns regions that hold every cell that has changed since the
+// last step, whether by this tick or by an edit. They're on the map, and don't overlap.
+pub fn World.step(edit self) -> ignorable List<Region> {
+  @step_tiles(@next_tick().awake_tiles(@grid))
+}
 
 // Gives the same world as `step`, but lets no tile sleep. It's there to check `step` against.
-pub fn World.step_every_tile(edit self) {
+pub fn World.step_every_tile(edit self) -> ignorable List<Region> {
   @step_tiles(List.filled_by(@grid.slots.size, index => index))
 }
 
-fn World.step_tiles(edit self, tiles: [Size]) {
+fn World.step_tiles(edit self, tiles: [Size]) -> List<Region> {
   @next_tick().advance(edit @grid, tiles)
   @ticks += 1
+  @grid.take_changes()
 }
 
 fn World.next_tick(self) -> Tick { Tick(@seed, @ticks, @rules, @wind) }

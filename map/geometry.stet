@@ -38,6 +38,20 @@ pub fn Region.intersection(self, other: Region) -> Region {
   }
 }
 
+// A region that holds both. If neither is empty, it's the smallest that does.
+pub fn Region.hull(self, other: Region) -> Region {
+  claim every point: Point {
+    if @has(point) or other.has(point) { result.has(point) }
+  }
+
+  Region {
+    left: min(@left, other.left),
+    top: min(@top, other.top),
+    right: max(@right, other.right),
+    bottom: max(@bottom, other.bottom),
+  }
+}
+
 // The cells nearest to a straight line, with both ends. Each touches the next at a side or a
 // corner.
 pub fn line(start: Point, end: Point) -> List<Point> {

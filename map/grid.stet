@@ -3,7 +3,7 @@
 
 import bitset { BitSet }
 import ../bits/levels { Levels }
-import ../bits/plane { side }
+import ../bits/plane { Plane, side }
 import ./cell { Cell, Ground }
 import ./geometry { Point, Region }
 import ./neighborhood { Neighborhood, Strip }
@@ -20,6 +20,8 @@ pub type Grid {
   rows: Extent,
   pub readonly slots: List<Slot>,
   blank: Frozen<Tile>,  // Stands in for the tiles beyond the edges.
+  // For each tile that has changed, a region around the change.
+  changes: Map<Size, Region> = Map(),
 }
 
 pub fn Grid.new(width: Extent, height: Extent, ground_at: fn(Point) -> Ground) -> Grid {
@@ -90,7 +92,45 @@ fn Grid.tile_at(self, column: Int, row: Int) -> read Tile {
 
 pub fn Grid.tile(self, index: Size) -> read Tile { @slots[index].tile.value }
 
-pub fn Grid.set_slot(edit self, index: Size, take slot: Slot) { @slots[index] = slot }
+// A tile's new contents, and the region around the cells that differ.
+pub type Update { index: Size, slot: Slot, changed: Region }
+
+// Returns none if `next` is the same as the tile that's there, which other worlds can then go on
+// sharing. It's apart from `apply` so that tiles can be compared in parallel.
+pub simd fn Grid.update_to(self, index: Size, take next: Frozen<Tile>) -> Update? {
+  tile = @tile(index)
+  differing = plane.of_rows(y => tile.row(y).differing(next.row(y)))
+  changed = try region_around(differing, @area_of(index))
+  Update { index, slot: Slot(next), changed }
+}
+
+// The smallest region that has all the given cells of the tile that covers `area`.
+fn region_around(cells: Plane, area: Region) -> Region? {
+  columns = plane.columns(cells)
+  Region {
+    left: area.left + columns.trailing_zeros(),
+    top: area.top + (try cells.find_where(row => row != 0)),
+    right: area.left + columns.bit_width(),
+    bottom: area.top + (try cells.find_last_where(row => row != 0)) + 1,
+  }
+}
+
+pub fn Grid.apply(edit self, take update: Update) {
+  @note_change(update.index, update.changed)
+  @slots[update.index] = update.slot
+}
+
+fn Grid.note_change(edit self, index: Size, region: Region) {
+  edit noted = @changes.get_or_insert(index, region)
+  noted = noted.hull(region)
+}
+
+// Returns the regions that have changed since the last call.
+pub fn Grid.take_changes(edit self) -> List<Region> {
+  regions = @changes.values()
+  @changes.clear()
+  regions
+}
 
 // The tiles that have fire or smoke in them, or in a cell beside them.
 pub fn Grid.stirred(self) -> BitSet {
@@ -151,6 +191,7 @@ pub fn mask_of(part: Region) -> u64 { plane.span(part.left % side, (part.right -
 // Replaces each row that a region touches. `change` is also given the row's cells in the region.
 pub fn Grid.edit_rows(edit self, region: Region, change: pure fn(Row, u64) -> Row) {
   for (index, part) in @parts_of(region) {
+    @note_change(index, part)
     cells = mask_of(part)
     @slots[index].edit_tile((edit tile) => {
       for y in part.top..part.bottom { tile.set_row(y % side, change(tile.row(y % side), cells)) }

@@ -38,6 +38,17 @@ pub inline fn Row.cell(self, x: Offset) -> Cell {
   }
 }
 
+// The cells that aren't the same in `other`.
+pub inline fn Row.differing(self, other: Row) -> u64 {
+  claim every x in 0..64 { has_bit(result, x) == (@cell(x) != other.cell(x)) }
+
+  @fuel.differing(other.fuel)
+    | @planted.differing(other.planted)
+    | @dampness.differing(other.dampness)
+    | @age.differing(other.age)
+    | @smoke.differing(other.smoke)
+}
+
 pub inline fn Row.burning(self) -> u64 { @age.nonzero() }
 
 // The cells whose burn age is 4 or more.

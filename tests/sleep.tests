@@ -12,8 +12,8 @@ test "skipping sleeping tiles gives the same world as stepping them all" (seed: 
   for action in any_actions(edit rng, world.bounds(), 50) {
     action.apply(edit world)
     action.apply(edit sleepless)
-    world.step()
-    sleepless.step_every_tile()
+    changed = world.step()
+    expect sleepless.step_every_tile() == changed
     expect world == sleepless
   }
 }

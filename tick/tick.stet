@@ -5,8 +5,7 @@ import parallel
 import ../bits/dice { Dice, Odds, odds_of }
 import ../bits/plane { Plane }
 import ../map/geometry { Region }
-import ../map/grid { Grid }
-import ../map/slot { Slot }
+import ../map/grid { Grid, Update }
 import ../map/tile { Tile }
 import ./embers { Ember, Flight }
 import ./fire { Spread }
@@ -57,9 +56,9 @@ pub fn Tick.awake_tiles(self, grid: Grid) -> List<Size> {
 pub fn Tick.advance(self, edit grid: Grid, tiles: [Size]) {
   outcomes = parallel.map(tiles, index => @outcome(grid, index))
   var embers = List<Ember>()
-  for at, outcome in take outcomes {
-    grid.set_slot(tiles[at], outcome.slot)
+  for outcome in take outcomes {
     embers.extend(outcome.embers)
+    if take outcome.update is some(update) { grid.apply(update) }
   }
 
   for ember in embers {
@@ -69,11 +68,11 @@ pub fn Tick.advance(self, edit grid: Grid, tiles: [Size]) {
   }
 }
 
-data Outcome { slot: Slot, embers: List<Ember> }
+data Outcome { update: Update?, embers: List<Ember> }
 
 fn Tick.outcome(self, grid: Grid, index: Size) -> Outcome {
   Outcome {
-    slot: Slot(@next_tile(grid, index)),
+    update: grid.update_to(index, @next_tile(grid, index)),
     embers: @flight.embers(grid.tile(index), grid.area_of(index), @dice_for(index, :embers)),
   }
 }
