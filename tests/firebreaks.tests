@@ -1,0 +1,65 @@
+import random
+import wildfire { Point, Region, Rules, Wind, World }
+import ./games { any_wind }
+import ./helpers { count, forest, run }
+
+// Every spark catches, and no fire goes out. So it gets through any gap that there is.
+const fiercest = Rules { spread: 1.0, burn: 0.0, regrowth: 1.0, embers: 0.0 }
+
+fn is_burning_at(world: World, point: Point) -> Bool {
+  world.cell(point) is some(cell) and cell.is_burning()
+}
+
+test "without embers, fire never crosses a firebreak from one edge to the other" (seed: u64) {
+  set_time_limit(120s)
+  var rng = random.new(seed)
+  var world = forest(130, 70, seed)
+  (world.rules, world.wind) = (fiercest, any_wind(edit rng))
+  var path = [0, rng.below(70), rng.below(70), 69].map(y => Point(rng.between(1, 128), y))
+  world.cut_firebreak(path, radius: rng.below(4) / 3)
+  (start, far_side) = if rng.chance(0.5) { (0, 129) } else { (129, 0) }
+  world.ignite(Region(start, 0, start + 1, 70))
+  run(edit world, 400)
+  expect count(world, (point, cell) => point.x == far_side and cell.is_burning()) == 0
+}
+
+test "fire fills a diamond of thin diagonal firebreaks, and stays in it" {
+  var world = forest(128, 128)
+  world.rules = fiercest
+  radius = each(1, 2, 30)
+  center = Point(each(63, 64), each(63, 64))
+  corners = [(0, -1), (1, 0), (0, 1), (-1, 0), (0, -1)]
+  world.cut_firebreak(
+    corners.map(((dx, dy)) => Point(center.x + dx * radius, center.y + dy * radius))
+  )
+  world.ignite(Region.around(center))
+  run(edit world, 60)
+  world.each_cell(world.bounds(), (point, cell) => {
+    expect cell.is_burning() == ((point.x - center.x).abs() + (point.y - center.y).abs() < radius)
+  })
+}
+
+// A map with a fire to the west of a diagonal firebreak.
+fn divided(rules: Rules) -> World {
+  var world = forest(100, 40)
+  (world.rules, world.wind) = (rules, Wind { east: 0.8 })
+  world.cut_firebreak([Point(44, 0), Point(83, 39)])
+  world.ignite(Region(0, 0, 1, 40))
+  world
+}
+
+test "fire gets through a gap of one cell" {
+  var world = divided(fiercest)
+  run(edit world, 200)
+  expect not is_burning_at(world, Point(99, 20))
+
+  world.plant(Region.around(Point(64, 20)), 7)
+  run(edit world, 100)
+  expect is_burning_at(world, Point(99, 20))
+}
+
+test "embers cross a firebreak" {
+  var world = divided(Rules { ..fiercest, embers: 0.001 })
+  run(edit world, 200)
+  expect is_burning_at(world, Point(99, 20))
+}
