@@ -2,8 +2,10 @@
 
 pub module
 
+import parallel
 import ./bits/dice
 import ./bits/levels
+import ./forecast as forecasts { Scar }
 import ./map/cell as cells
 import ./map/geometry
 import ./map/grid as grids { Grid }
@@ -13,6 +15,8 @@ import ./tick/tick { Tick }
 pub type Cell = cells.Cell
 pub type Chance = dice.Chance
 pub type Extent = grids.Extent
+pub type Forecast = forecasts.Forecast
+pub type FutureCount = forecasts.FutureCount
 pub type Ground = cells.Ground
 pub type Level = levels.Level
 pub type Point = geometry.Point
@@ -35,6 +39,8 @@ pub type World {
   pub readonly seed: u64,
   grid: Grid,
 }
+
+World is Equal
 
 // Makes a fully grown map with no fire. `ground_at` is called once for each cell.
 pub fn World.new(
@@ -119,4 +125,32 @@ pub fn World.cut_firebreak(edit self, path: [Point], radius: Size = 0) fails Off
   for i, end in path {
     for point in geometry.line(path[max(i - 1, 0)], end) { @plant(Region.around(point, radius), 0) }
   }
+}
+
+// Returns a copy to try things on. It shares each tile until either world changes it. Future 0 has
+// this world's luck, so the same actions give the same results, and each other has its own.
+pub fn World.future(self, number: Size = 0) -> World {
+  claim if number == 0 { identical(result, self) }
+  claim identical(result, World { ..self, seed: result.seed })
+
+  World { ..self, seed: if number == 0 { @seed } else { dice.other_seed(@seed, number) } }
+}
+
+// Runs the first few futures for `ticks` ticks, with the wind and the rules as they are now. To
+// see what a firebreak would do, cut it in `future()`, and forecast that too. Both forecasts then
+// roll the same dice, so they only differ by the firebreak.
+pub fn World.forecast(self, ticks: Size, futures: FutureCount = 1) -> Forecast {
+  forecasts.combine(@grid, parallel.filled_by(futures, number => @future(number).scar_after(ticks)))
+}
+
+fn World.scar_after(take self, ticks: Size) -> Scar {
+  var scar = Scar()
+  scar.add_fires(@grid)
+  for _ in 0..ticks {
+    if @burning_cells() == 0 { break }
+    @step()
+    scar.add_fires(@grid)
+  }
+
+  scar
 }

@@ -33,6 +33,9 @@ pub fn odds_of(chance: Chance) -> Odds {
   (chance * F64(certain)).ceil().to_int(0, certain) else panic("a chance is from 0 to 1")
 }
 
+// Returns a seed that's unrelated to `seed`, and to the one for any other number.
+pub fn other_seed(seed: u64, number: Size) -> u64 { Dice(seed).word(-1 - number) }
+
 // The same dice always give the same rolls. Use `derive` to get others.
 pub type Dice { key: u64 }
 

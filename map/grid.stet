@@ -24,6 +24,8 @@ pub type Grid {
   changes: Map<Size, Region> = Map(),
 }
 
+Grid is Equal
+
 pub fn Grid.new(width: Extent, height: Extent, ground_at: fn(Point) -> Ground) -> Grid {
   (columns, rows) = (width.ceil_div(side), height.ceil_div(side))
   blank = Frozen.of(Tile.of_rows(_ => Row(Levels.filled(0), Levels.filled(0))))

@@ -18,6 +18,8 @@ pub data Activity {
 pub type Slot { pub readonly tile: Frozen<Tile>, pub readonly activity: Activity }
   claim @activity == activity_of(@tile.value)
 
+Slot is Equal
+
 pub fn Slot.new(take tile: Frozen<Tile>) -> Slot {
   Slot { activity: activity_of(tile.value), tile }
 }

@@ -102,6 +102,8 @@ pub type Tile {
 }
   claim every y in 0..side { is_sound(@fuel.row(y), @planted.row(y), @age.row(y)) }
 
+Tile is Equal
+
 pub inline fn Tile.of_rows(row_at: fn(Offset) -> Row) -> Tile {
   var tile = Tile {}
   for y in 0..side { tile.set_row(y, row_at(y)) }
