@@ -28,19 +28,24 @@ pub type Bordered { shifted: [[u64; side + 2]; 3] }
 
 pub inline fn Neighborhood.bordered(self, bits: fn(Row) -> u64) -> Bordered {
   var bordered = Bordered { shifted: [[0; side + 2]; 3] }
-  bordered.set_row(0, @north, side - 1, bits)
-  for y in 0..side { bordered.set_row(y + 1, @middle, y, bits) }
-  bordered.set_row(side + 1, @south, 0, bits)
+  for dx in -1..=1 {
+    edit rows = bordered.shifted[dx + 1]
+    rows[0] = @north.shifted(side - 1, dx, bits)
+    for y in 0..side { rows[y + 1] = @middle.shifted(y, dx, bits) }
+    rows[side + 1] = @south.shifted(0, dx, bits)
+  }
+
   bordered
 }
 
-inline fn Bordered.set_row(edit self, at: Size, strip: Strip, y: Offset, bits: fn(Row) -> u64) {
-  require at < side + 2
-
-  middle = bits(strip.middle.row(y))
-  @shifted[0][at] = (middle <<% 1) | (bits(strip.west.row(y)) >> (side - 1))
-  @shifted[1][at] = middle
-  @shifted[2][at] = (middle >> 1) | (bits(strip.east.row(y)) <<% (side - 1))
+// Bit x of the result is the cell at (x + dx, y).
+inline fn Strip.shifted(self, y: Offset, dx: Step, bits: fn(Row) -> u64) -> u64 {
+  middle = bits(@middle.row(y))
+  match dx {
+    -1 => (middle <<% 1) | (bits(@west.row(y)) >> (side - 1))
+    0 => middle
+    1 => (middle >> 1) | (bits(@east.row(y)) <<% (side - 1))
+  }
 }
 
 // Bit x of the result is the cell at (x + dx, y + dy).

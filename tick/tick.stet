@@ -3,7 +3,8 @@
 
 import parallel
 import ../bits/dice { Dice, Odds, odds_of }
-import ../bits/plane { Plane }
+import ../bits/levels { Layer }
+import ../bits/plane { Plane, side }
 import ../map/geometry { Region }
 import ../map/grid { Grid, Update }
 import ../map/tile { Tile }
@@ -90,9 +91,17 @@ simd fn Tick.next_tile(self, grid: Grid, index: Size) -> Frozen<Tile> {
   consumed = @dice_for(index, :burn).winners(@burn, plane.of_rows(y => tile.row(y).burning()))
   drifted = @drift.smoke(around, grid.area_of(index), @dice_for(index, :smoke))
   grown = @grown(tile, index)
-  Frozen.of(Tile.of_rows(y => {
-    tile.row(y).regrown(grown[y]).burned(consumed[y]).ignited(caught[y]).smoked(drifted.row(y))
-  }))
+  var next = grid.slots[index].tile
+  next.edit_value((edit cells) => apply_rolls(edit cells, grown, consumed, caught, drifted))
+  next
+}
+
+// It edits a copy in place, since a loop that builds a new tile isn't vectorized.
+simd fn apply_rolls(edit tile: Tile, grown: Plane, consumed: Plane, caught: Plane, drifted: Layer) {
+  for y in 0..side {
+    row = tile.row(y).regrown(grown[y]).burned(consumed[y]).ignited(caught[y])
+    tile.set_row(y, row.smoked(drifted.row(y)))
+  }
 }
 
 simd fn Tick.grown(self, tile: Tile, index: Size) -> Plane {
