@@ -79,17 +79,19 @@ pub fn World.awake_tiles(self) -> Size { @next_tick().awake_tiles(@grid).size }
 
 // Advances the world by one tick. Returns regions that hold every cell that has changed since the
 // last step, whether by this tick or by an edit. They're on the map, and don't overlap.
-pub fn World.step(edit self) -> ignorable List<Region> {
-  @step_tiles(@next_tick().awake_tiles(@grid))
-}
+pub fn World.step(edit self) -> ignorable List<Region> { @step_awake_tiles(@next_tick()) }
 
 // Gives the same world as `step`, but lets no tile sleep. It's there to check `step` against.
 pub fn World.step_every_tile(edit self) -> ignorable List<Region> {
-  @step_tiles(List.filled_by(@grid.slots.size, index => index))
+  @step_tiles(@next_tick(), List.filled_by(@grid.slots.size, index => index))
 }
 
-fn World.step_tiles(edit self, tiles: [Size]) -> List<Region> {
-  @next_tick().advance(edit @grid, tiles)
+fn World.step_awake_tiles(edit self, tick: Tick) -> List<Region> {
+  @step_tiles(tick, tick.awake_tiles(@grid))
+}
+
+fn World.step_tiles(edit self, tick: Tick, tiles: [Size]) -> List<Region> {
+  tick.advance(edit @grid, tiles)
   @ticks += 1
   @grid.take_changes()
 }
@@ -148,7 +150,7 @@ fn World.scar_after(take self, ticks: Size) -> Scar {
   scar.add_fires(@grid)
   for _ in 0..ticks {
     if @burning_cells() == 0 { break }
-    @step()
+    _ = @step_awake_tiles(@next_tick().without_drift())
     scar.add_fires(@grid)
   }
 

@@ -24,7 +24,7 @@ pub type Tick {
   dice: Dice,
   spread: Spread,
   burn: Odds,
-  drift: Drift,
+  drift: Drift?,
   regrowth: Odds,
   flight: Flight,
 }
@@ -78,6 +78,9 @@ fn Tick.outcome(self, grid: Grid, index: Size) -> Outcome {
   }
 }
 
+// A quicker tick, in which smoke stays over the fire. Smoke affects nothing else.
+pub fn Tick.without_drift(self) -> Tick { Tick { ..self, drift: none } }
+
 fn Tick.is_turn_to_grow(self, index: Size) -> Bool { (@number + index) % growth_period == 0 }
 
 fn Tick.dice_for(self, index: Size, purpose: Purpose) -> Dice {
@@ -89,7 +92,11 @@ simd fn Tick.next_tile(self, grid: Grid, index: Size) -> Frozen<Tile> {
   tile = around.center()
   caught = @spread.caught(around, @dice_for(index, :spread))
   consumed = @dice_for(index, :burn).winners(@burn, plane.of_rows(y => tile.row(y).burning()))
-  drifted = @drift.smoke(around, grid.area_of(index), @dice_for(index, :smoke))
+  drifted = match @drift {
+    some(drift) => drift.smoke(around, grid.area_of(index), @dice_for(index, :smoke))
+    none => Layer {}
+  }
+
   grown = @grown(tile, index)
   var next = grid.slots[index].tile
   next.edit_value((edit cells) => apply_rolls(edit cells, grown, consumed, caught, drifted))
