@@ -1,0 +1,17 @@
+#!/bin/sh
+# Runs optimized builds of the large map's checks and of the demo.
+set -e
+
+work=$(mktemp -d)
+trap 'rm -r "$work"' EXIT
+
+stet build bench/large_map.stet -o "$work/large_map"
+"$work/large_map"
+
+# A seed gives the same picture on any number of cores.
+stet build demo/main.stet -o "$work/demo"
+"$work/demo" "$work/many.bmp" > "$work/report"
+STET_CORES=1 "$work/demo" "$work/one.bmp" | cmp - "$work/report"
+cmp "$work/one.bmp" "$work/many.bmp"
+grep -q '^With no firebreak: .* burn, [1-9][0-9,]* of them in the village' "$work/report"
+grep -q '^With the firebreak: .* burn, 0 of them in the village' "$work/report"
