@@ -55,8 +55,23 @@ pub fn Region.hull(self, other: Region) -> Region {
 // The cells nearest to a straight line, with both ends. Each touches the next at a side or a
 // corner.
 pub fn line(start: Point, end: Point) -> List<Point> {
+  claim result.first() == start and result.last() == end
+
+  // A firebreak has no gaps.
+  claim every i in 1..result.size {
+    -1 <= result[i].x - result[i - 1].x <= 1 and -1 <= result[i].y - result[i - 1].y <= 1
+  }
+
   steps = max((end.x - start.x).abs(), (end.y - start.y).abs())
   if steps == 0 { return [start] }
+  prove every i in 1..=steps {
+    -1 <= partway(start.x, end.x, i, steps) - partway(start.x, end.x, i - 1, steps) <= 1
+      and -1 <= partway(start.y, end.y, i, steps) - partway(start.y, end.y, i - 1, steps) <= 1
+  } by {
+    moves_by_one(end.x - start.x, i, steps)
+    moves_by_one(end.y - start.y, i, steps)
+  }
+
   List.filled_by(
     steps + 1,
     step => Point(partway(start.x, end.x, step, steps), partway(start.y, end.y, step, steps)),
@@ -65,6 +80,15 @@ pub fn line(start: Point, end: Point) -> List<Point> {
 
 fn partway(start: Int, end: Int, step: Int, steps: Int) -> Int {
   start + (2 * (end - start) * step + steps).floor_div(2 * steps)
+}
+
+proof fn moves_by_one(distance: Int, step: Int, steps: Int) {
+  require steps > 0, -steps <= distance <= steps
+
+  claim -1
+    <= (2 * distance * step + steps).floor_div(2 * steps)
+      - (2 * distance * (step - 1) + steps).floor_div(2 * steps)
+    <= 1
 }
 
 expect line(Point(3, 0), Point(0, 1)) == [Point(3, 0), Point(2, 0), Point(1, 1), Point(0, 1)]

@@ -72,6 +72,9 @@ pub inline fn Row.ignited(self, cells: u64) -> Row {
 pub inline fn Row.burned(self, consumed: u64) -> Row {
   // Fuel at zero doesn't wrap around to the top level.
   claim every x in 0..64 { @fuel.at(x) - 1 <= result.fuel.at(x) <= @fuel.at(x) }
+  claim every x in 0..64 {
+    (result.fuel.at(x) < @fuel.at(x)) == (has_bit(consumed, x) and @age.at(x) > 0)
+  }
 
   fuel = @fuel.lowered(consumed & @burning())
   Row { ..self, fuel, age: @age.raised(@burning()).only(fuel.nonzero()) }
