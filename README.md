@@ -1,4 +1,98 @@
 # wildfire
 
-A game package that spreads fire, smoke and regrowth across millions of cells. SPEC.md says what it
-is for, and NOTES.md has the rules that it keeps.
+A game package that spreads fire, smoke and regrowth across millions of cells. It keeps the map as
+bit planes in tiles of 64 by 64 cells, rolls each chance for 64 cells at once, and lets quiet tiles
+sleep. The same seed and the same actions give the same world, on any number of cores.
+
+## Using it
+Add it to your program with `stet add PATH_TO_THIS_FOLDER games/wildfire`.
+
+```stet
+import games/wildfire { Ground, Point, Region, Wind, World }
+
+fn main() {
+  var world = World(2048, 2048, seed: 7, ground_at: _ => Ground { fuel: 6, dampness: 1 })
+  world.wind = Wind { east: 0.7 }
+  world.ignite(Region.around(Point(900, 1000), 2))
+
+  // Each tick says what to redraw.
+  var redrawn = 0
+  for _ in 0..100 {
+    for region in world.step() {
+      world.each_cell(region, (_point, _cell) => { redrawn += 1 })
+    }
+  }
+
+  Console.print("{world.burning_cells()} cells are burning, after {redrawn} were redrawn")
+
+  // Would a firebreak save the town? Try it on a copy.
+  town = Region(1100, 950, 1200, 1050)
+  var plan = world.future()
+  plan.cut_firebreak([Point(1050, 700), Point(1050, 1300)], radius: 12)
+  before = world.forecast(ticks: 400, futures: 8).mean_burned(town)
+  after = plan.forecast(ticks: 400, futures: 8).mean_burned(town)
+  Console.print("The town loses {before} cells without it, and {after} with it")
+}
+```
+
+| To | Call |
+|-|-|
+| Advance a tick, and get the regions that changed | `step()` |
+| Read the map | `cell(point)`, `each_cell(region, visit)`, `burning_cells()`, `awake_tiles()` |
+| Change the map | `ignite`, `extinguish`, `plant`, `set_dampness`, `cut_firebreak` |
+| Change the weather or the rates | Set `wind` or `rules` (tick/rules.stet has the defaults) |
+| Get a cheap copy to try things on | `future()`, or `future(n)` for other luck |
+| See where the fire may go | `forecast(ticks, futures)`, and its `risk(point)`, `mean_burned(region)` and `regions()` |
+
+The demo forecasts a fire with and without a firebreak, plays it out, and draws all that in a picture:
+
+    stet build demo/main.stet -o tmp/demo && tmp/demo tmp/fire.bmp
+
+## The rules of a tick
+A cell's fuel, dampness, burn age and smoke are each a level from 0 to 7.
+- **Spread.** Each of a cell's eight neighbors that's burning sparks it with a chance of
+  `spread × (1 + tailwind / 2)³`, halved for a diagonal. The tailwind is the part of the wind that
+  blows from that neighbor to the cell. A sparked cell that has fuel then catches with a chance of
+  `(fuel + 1) / 8 × (8 − dampness) / 8`.
+- **Burning.** A burning cell loses a level of fuel with the chance `burn`, and goes out with its last.
+- **Embers.** A cell whose burn age is 4 or more throws one with the chance `embers`. It lands up to
+  `ember_reach × wind` cells downwind, give or take an eighth of `ember_reach`, and catches as a
+  spark does. `embers: 0.0` turns them off.
+- **Smoke.** A burning cell has smoke 7. Any other takes the smoke of a cell beside it, most likely
+  the one upwind, and that thins by a level with the chance `smoke_fade`.
+- **Regrowth.** Once in 16 ticks, a cell that has less fuel than was planted, and isn't burning,
+  gains a level with the chance `regrowth`.
+
+## Speed
+A map takes just under 2 bytes a cell, and up to twice that during a tick in which every tile
+changes. These times are for 4096 by 4096 cells on a server with AVX-512. To measure your own, run
+`stet build bench/main.stet -o tmp/bench && tmp/bench`.
+
+| | 1 core | 4 cores |
+|-|-:|-:|
+| A tick with no fire | 0.003 ms | 0.003 ms |
+| A tick with one fire of 21,000 cells | 0.25 ms | 0.11 ms |
+| A tick with 4 million cells burning, all over the map | 21 ms | 7 ms |
+| `future()` | 0.03 ms | 0.03 ms |
+| A forecast of that one fire, with 8 futures of 200 ticks | 300 ms | 85 ms |
+
+## What's proved, and what's tested
+Proved:
+- A cell without fuel never burns, and no cell has more fuel than was planted, whatever the game does.
+- Fuel never drops below zero. Burning takes one level, from just the burning cells that were picked
+  to lose one. Picking them is only tested.
+- The line that a firebreak follows reaches both of its ends, and has no gaps. Clearing the cells
+  along it is only tested. A firebreak is refused just when a point of its path is off the map, and
+  then nothing changes.
+
+Only tested:
+- Without embers, fire never crosses an unbroken firebreak, even a diagonal one that's one cell wide.
+- Skipping sleeping tiles gives exactly the same world as `step_every_tile()`, in random games and on
+  16 million cells.
+- Each tick follows the rules above. Random games are compared, cell by cell, with a plain model, and
+  counts of what happens are compared with the chances.
+- The changed regions hold every changed cell.
+- A forecast matches what happens in its futures, and leaves the real world alone.
+
+Chances, wind speeds, levels and the map's size have ranges in their types. Passing a value that's
+outside one panics. Indexes and sums that aren't proved safe are checked at run time.
