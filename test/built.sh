@@ -1,5 +1,5 @@
 #!/bin/sh
-# Runs optimized builds of the large map's checks and of the demo.
+# Runs optimized builds of the large map's checks, the demo and the long game.
 set -e
 
 work=$(mktemp -d)
@@ -15,3 +15,7 @@ STET_CORES=1 "$work/demo" "$work/one.bmp" | cmp - "$work/report"
 cmp "$work/one.bmp" "$work/many.bmp"
 grep -q '^With no firebreak: .* burn, [1-9][0-9,]* of them in the village' "$work/report"
 grep -q '^With the firebreak: .* burn, 0 of them in the village' "$work/report"
+
+# The long game has the answers that it had before the package was tuned.
+stet build bench/long_game.stet -o "$work/long_game"
+"$work/long_game" | cmp - test/long_game.txt
