@@ -85,3 +85,19 @@ test "a firebreak that leaves the map is refused" {
     point: Point { x: 4, y: 0 },
   }
 }
+
+test "worlds with the same cells are equal, however they got there" {
+  var burned = forest(100, 70), untouched = forest(100, 70)
+  burned.rules = Rules { spread: 0.0, burn: 1.0, smoke_fade: 1.0, regrowth: 1.0, embers: 0.0 }
+  untouched.rules = burned.rules
+  burned.ignite(Region(60, 60, 70, 70))
+  burned.set_dampness(Region(3, 3, 80, 9), 4)
+  burned.set_dampness(burned.bounds(), 0)
+  for tick in 0..130 {
+    if tick == 3 { burned.plant(Region(0, 0, 64, 64), 7) }
+    burned.step()
+    untouched.step()
+  }
+
+  expect burned == untouched
+}

@@ -20,7 +20,7 @@ fn apply(action: Action, edit plain: Model) {
   }
 }
 
-test "every cell agrees with the plain model after every tick" (seed: u64) {
+test "every cell and changed region agrees with the plain model after every tick" (seed: u64) {
   set_time_limit(120s)
   var rng = random.new(seed)
   (width, height) = [(72, 70), (135, 6), (5, 135), (128, 3), (64, 65)][rng.below(5)]
@@ -37,8 +37,7 @@ test "every cell agrees with the plain model after every tick" (seed: u64) {
   for action in any_actions(edit rng, world.bounds(), 40) {
     action.apply(edit world)
     apply(action, edit plain)
-    world.step()
-    plain.step()
+    expect world.step() == plain.step()
     expect cells_of(world) == plain.cells
     expect world.burning_cells() == plain.cells.count(cell => cell.burn_age > 0)
   }

@@ -46,6 +46,32 @@ test "a forecast tells what happens in each future" (seed: u64) {
   expect forecast.mean_burned(region) == F64(in_region) / F64(futures)
 }
 
+test "a forecast's regions are in the order that fire reaches them, future by future" (seed: u64) {
+  set_time_limit(120s)
+  var world = forest(130, 70, seed)
+  world.rules = Rules { spread: 0.3, embers: 0.02, ember_reach: 64 }
+  world.ignite(Region.around(Point(68, 60)))
+  tiles = List.filled_by(6, i => {
+    Region(i % 3 * 64, i / 3 * 64, i % 3 * 64 + 64, i / 3 * 64 + 64).intersection(world.bounds())
+  })
+
+  var reached = List<Region>()
+  for number in 0..2 {
+    var future = world.future(number)
+    for _ in 0..=9 {
+      for tile in tiles {
+        future.each_cell(tile, (_, cell) => {
+          if cell.is_burning() { reached.push_unique(tile) }
+        })
+      }
+
+      future.step()
+    }
+  }
+
+  expect world.forecast(9, 2).regions() == reached
+}
+
 fn windy_fire() -> World {
   var world = forest(150, 70)
   (world.rules, world.wind) = (Rules { embers: 0.0 }, Wind { east: 0.8 })

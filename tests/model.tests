@@ -11,6 +11,7 @@ pub data Model {
   rules: Rules,
   wind: Wind,
   ticks: Int = 0,
+  changes: Map<Int, Region> = Map(),  // By tile, in the order that they're reported.
 }
 
 const neighbors = [(-1, -1), (0, -1), (1, -1), (-1, 0), (1, 0), (-1, 1), (0, 1), (1, 1)]
@@ -22,20 +23,45 @@ const smoke = 2
 const regrowth = 3
 const embers = 4
 
-pub fn Model.step(edit self) {
+// Returns the regions that changed: the edited tiles, those that the tick changed, and then those
+// that only an ember did.
+pub fn Model.step(edit self) -> List<Region> {
   var next = List.filled_by(@cells.size, i => @next_cell(i % @width, i / @width))
-  for i, cell in @cells {
-    (x, y) = (i % @width, i / @width)
-    if cell.burn_age >= 4 and @wins(x, y, [embers, 0], @rules.embers) {
+  points = @points_by_tile(Region(0, 0, @width, @height))
+  for (x, y) in points {
+    if next[y * @width + x] != @at(x, y) { @note_change(x, y) }
+  }
+
+  for (x, y) in points {
+    if @at(x, y).burn_age >= 4 and @wins(x, y, [embers, 0], @rules.embers) {
       @throw_ember(x, y, edit next)
     }
   }
 
   @cells = next
   @ticks += 1
+  replace(edit @changes, Map()).values()
 }
 
-fn Model.throw_ember(self, x: Int, y: Int, edit next: [Cell]) {
+// The cells of a region that are on the map, a tile at a time.
+fn Model.points_by_tile(self, region: Region) -> List<(Int, Int)> {
+  var points = List<(Int, Int)>()
+  for y in max(region.top, 0)..min(region.bottom, @height) {
+    for x in max(region.left, 0)..min(region.right, @width) { points.push((x, y)) }
+  }
+
+  points.sort_by_int(((x, y)) => @tile_of(x, y))
+  points
+}
+
+fn Model.note_change(edit self, x: Int, y: Int) {
+  tile = @tile_of(x, y)
+  edit noted = @changes.get_or_insert(tile, Region(x, y, x + 1, y + 1))
+  (noted.left, noted.right) = (min(noted.left, x), max(noted.right, x + 1))
+  (noted.top, noted.bottom) = (min(noted.top, y), max(noted.bottom, y + 1))
+}
+
+fn Model.throw_ember(edit self, x: Int, y: Int, edit next: [Cell]) {
   key = @key(x, y, [embers, 1, y % 64 * 64 + x % 64])
   rolls = List.filled_by(5, label => F64(hash(key, label) >> 11) / F64(1 << 53))
   to_x = x + @flown(@wind.east * rolls[0], rolls[1])
@@ -44,7 +70,10 @@ fn Model.throw_ember(self, x: Int, y: Int, edit next: [Cell]) {
 
   edit cell = next[to_y * @width + to_x]
   takes_hold = rolls[3] < F64(cell.fuel + 1) / 8.0 and rolls[4] >= F64(cell.dampness) / 8.0
-  if takes_hold and cell.fuel > 0 and cell.burn_age == 0 { cell.burn_age = 1 }
+  if takes_hold and cell.fuel > 0 and cell.burn_age == 0 {
+    cell.burn_age = 1
+    @note_change(to_x, to_y)
+  }
 }
 
 fn Model.flown(self, downwind: F64, stray: F64) -> Int {
@@ -118,8 +147,9 @@ fn Model.at(self, x: Int, y: Int) -> Cell {
 }
 
 pub fn Model.edit_cells(edit self, region: Region, change: fn(edit Cell)) {
-  for y in max(region.top, 0)..min(region.bottom, @height) {
-    for x in max(region.left, 0)..min(region.right, @width) { change(edit @cells[y * @width + x]) }
+  for (x, y) in @points_by_tile(region) {
+    change(edit @cells[y * @width + x])
+    @note_change(x, y)
   }
 }
 
