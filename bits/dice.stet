@@ -7,13 +7,12 @@
 // A word is a hash of where it's used, and there's no generator to advance. That's why skipping a
 // digit, a row or a whole tile can't change any other cell's luck.
 
+import arrays
+import ./band { Band, Place }
 import ./levels { Level }
 import ./plane { Offset, Plane, all_ones, side }
 
-const digits = 24
-
-// The rows that are rolled together, in vector registers.
-const band = 8
+pub const digits = 24
 
 // Asking whether a band is settled costs about as much as a digit, so it isn't asked after each.
 const digits_per_round = 4
@@ -21,7 +20,10 @@ const digits_per_round = 4
 // SplitMix64's increment.
 const gamma: u64 = 0x9e37_79b9_7f4a_7c15
 
-const certain = 1 << digits
+// What takes a row's counter from one digit to the next.
+pub const digit_step = gamma *% side
+
+pub const certain = 1 << digits
 
 // How many of the 2^24 possible rolls win.
 pub type Odds = Int where 0 <= it <= certain
@@ -51,16 +53,18 @@ pub simd fn Dice.winners(self, odds: Odds, among: Plane) -> Plane {
   // Once the rest of the odds' digits are zeros, no undecided roll can come out below them.
   needed = digits - (odds | certain).trailing_zeros()
   var winners: Plane = [0; side]
-  for top in 0..side by band {
-    var undecided = [u64(0); band], won = [u64(0); band], counter = [u64(0); band]
-    for k in 0..band { undecided[k] = among[top + k] }
-    for k in 0..band { counter[k] = @counter(top + k) }
+  for top in 0..side by band.height {
+    var undecided = [u64(0); band.height]
+    var won = [u64(0); band.height]
+    var counter = [u64(0); band.height]
+    for k in 0..band.height { undecided[k] = among[top + k] }
+    for k in 0..band.height { counter[k] = @counter(top + k) }
 
     var digit = 0
     while digit < needed and has_any(undecided) {
       for i in 0..digits_per_round {
         odds_digit = if (odds << (digit + i)) & (certain / 2) != 0 { all_ones } else { 0 }
-        for k in 0..band {
+        for k in 0..band.height {
           differs = mix(counter[k]) ^ odds_digit
           won[k] |= undecided[k] & differs & odds_digit
           undecided[k] &= ~differs
@@ -71,11 +75,20 @@ pub simd fn Dice.winners(self, odds: Odds, among: Plane) -> Plane {
       digit += digits_per_round
     }
 
-    for k in 0..band { winners[top + k] = won[k] }
+    for k in 0..band.height { winners[top + k] = won[k] }
   }
 
   winners
 }
+
+// What `mix` turns into the first digit of each row of a band.
+pub inline fn Dice.counters(self, place: Place) -> Band {
+  band.of_rows(k => @key +% row_steps[place][k])
+}
+
+const row_steps = arrays.filled_by<band.count, Band>(
+  place => band.of_rows(k => u64(place * band.height + k + 1) *% gamma)
+)
 
 // One digit of the rolls of row y. Digit 0 is the highest.
 pub inline fn Dice.digit(self, digit: u8, y: Offset) -> u64 { @word(Int(digit) * side + y) }
@@ -91,15 +104,15 @@ inline fn Dice.word(self, index: Int) -> u64 { mix(@counter(index)) }
 inline fn Dice.counter(self, index: Int) -> u64 { @key +% (u64.wrap(index) +% 1) *% gamma }
 
 // SplitMix64's output function.
-inline fn mix(counter: u64) -> u64 {
+pub inline fn mix(counter: u64) -> u64 {
   var word = counter
   word = (word ^ (word >> 30)) *% 0xbf58_476d_1ce4_e5b9
   word = (word ^ (word >> 27)) *% 0x94d0_49bb_1331_11eb
   word ^ (word >> 31)
 }
 
-inline fn has_any(rows: [u64; band]) -> Bool {
+inline fn has_any(rows: [u64; band.height]) -> Bool {
   var found: u64 = 0
-  for k in 0..band { found |= rows[k] }
+  for k in 0..band.height { found |= rows[k] }
   found != 0
 }

@@ -1,0 +1,63 @@
+// A band is eight rows of a tile, which fill one vector of 64 bytes. Fire and smoke seldom cover a
+// whole tile, so a tick works on just the bands that they reach.
+
+import ./plane { side }
+
+pub const height = 8
+
+// How many bands a tile has.
+pub const count = side / height
+
+// A row's place in its band.
+pub type Lane = Int where 0 <= it < height
+
+// A band's place in its tile.
+pub type Place = Int where 0 <= it < count
+
+pub type Band = [u64; height]
+
+pub const empty: Band = [0; height]
+
+pub inline fn of_rows(row: fn(Lane) -> u64) -> Band {
+  var rows = [u64(0); height]
+  for k in 0..height { rows[k] = row(k) }
+  rows
+}
+
+// Bit k of the result says whether row k has any cell.
+pub inline fn occupied(cells: Band) -> u8 {
+  var found: u8 = 0
+  for k in 0..height {
+    found |= if cells[k] != 0 { u8(1) << k } else { 0 }
+  }
+
+  found
+}
+
+pub inline fn is_empty(cells: Band) -> Bool { occupied(cells) == 0 }
+
+// For each set of lanes, those lanes in order.
+const packing_orders = make_packing_orders()
+
+fn make_packing_orders() -> [Band; 256] {
+  var orders = [empty; 256]
+  for lanes in 0..256 {
+    var packed = 0
+    for k in 0..height {
+      if (lanes >> k) & 1 == 0 { continue }
+      orders[lanes][packed] = u64(k)
+      packed += 1
+    }
+  }
+
+  orders
+}
+
+// Lists the lanes whose bits are set, followed by zeros.
+pub inline fn packing_order(lanes: u8) -> Band { of_rows(k => packing_orders[lanes][k]) }
+
+// Lane k of the result is lane `order[k]` of `rows`. With AVX-512, it's one instruction.
+pub inline fn shuffled(rows: Band, order: Band) -> Band { of_rows(k => rows[Int(order[k] & 7)]) }
+
+expect occupied([0, 5, 0, 0, 1, 0, 0, 1 << 63]) == 0b1001_0010
+expect shuffled([10, 11, 12, 13, 14, 15, 16, 17], packing_order(0b1001_0010))[..3] == [11, 14, 17]
