@@ -4,21 +4,9 @@ import ./bits/dice { Chance }
 import ./bits/plane { Plane, side }
 import ./map/geometry { Point, Region }
 import ./map/grid as grids { Grid }
+import ./tick/future { Scar }
 
 pub type FutureCount = Size where it >= 1
-
-// The cells that have been alight in one future, for each tile that has any.
-pub type Scar { tiles: Map<Size, Plane> = Map() }
-
-pub fn Scar.new() -> Scar { Scar {} }
-
-pub simd fn Scar.add_fires(edit self, grid: Grid) {
-  for index, slot in grid.slots {
-    if slot.activity.burning == 0 { continue }
-    edit cells = @tiles.get_or_insert(index, plane.empty)
-    for y in 0..side { cells[y] |= slot.tile.row(y).burning() }
-  }
-}
 
 // One tile's part of a forecast. It has a plane for each future in which fire reached it.
 data Threat { area: Region, planes: List<Plane> = [] }
@@ -29,10 +17,10 @@ pub type Forecast {
 }
 
 // It's a plain function so that the package's users, who get Forecast's methods, don't get it.
-pub fn combine(grid: Grid, scars: [Scar]) -> Forecast {
+pub fn combine(grid: Grid, scars: [List<Scar>]) -> Forecast {
   var threats = Map<Point, Threat>()
-  for scar in scars {
-    for index, cells in scar.tiles {
+  for future in scars {
+    for Scar { index, cells } in future {
       area = grid.area_of(index)
       threats.get_or_insert(Point(area.left, area.top), Threat { area }).planes.push(cells)
     }

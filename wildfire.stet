@@ -5,10 +5,11 @@ pub module
 import parallel
 import ./bits/dice
 import ./bits/levels
-import ./forecast as forecasts { Scar }
+import ./forecast as forecasts
 import ./map/cell as cells
 import ./map/geometry
 import ./map/grid as grids { Grid }
+import ./tick/future
 import ./tick/rules
 import ./tick/tick { Tick }
 
@@ -79,15 +80,14 @@ pub fn World.awake_tiles(self) -> Size { @next_tick().awake_tiles(@grid).size }
 
 // Advances the world by one tick. Returns regions that hold every cell that has changed since the
 // last step, whether by this tick or by an edit. They're on the map, and don't overlap.
-pub fn World.step(edit self) -> ignorable List<Region> { @step_awake_tiles(@next_tick()) }
+pub fn World.step(edit self) -> ignorable List<Region> {
+  tick = @next_tick()
+  @step_tiles(tick, tick.awake_tiles(@grid))
+}
 
 // Gives the same world as `step`, but lets no tile sleep. It's there to check `step` against.
 pub fn World.step_every_tile(edit self) -> ignorable List<Region> {
   @step_tiles(@next_tick(), List.filled_by(@grid.slots.size, index => index))
-}
-
-fn World.step_awake_tiles(edit self, tick: Tick) -> List<Region> {
-  @step_tiles(tick, tick.awake_tiles(@grid))
 }
 
 fn World.step_tiles(edit self, tick: Tick, tiles: [Size]) -> List<Region> {
@@ -135,24 +135,18 @@ pub fn World.future(self, number: Size = 0) -> World {
   claim if number == 0 { identical(result, self) }
   claim identical(result, World { ..self, seed: result.seed })
 
-  World { ..self, seed: if number == 0 { @seed } else { dice.other_seed(@seed, number) } }
+  World { ..self, seed: @seed_of(number) }
+}
+
+fn World.seed_of(self, number: Size) -> u64 {
+  if number == 0 { @seed } else { dice.other_seed(@seed, number) }
 }
 
 // Runs the first few futures for `ticks` ticks, with the wind and the rules as they are now. To
 // see what a firebreak would do, cut it in `future()`, and forecast that too. Both forecasts then
 // roll the same dice, so they only differ by the firebreak.
 pub fn World.forecast(self, ticks: Size, futures: FutureCount = 1) -> Forecast {
-  forecasts.combine(@grid, parallel.filled_by(futures, number => @future(number).scar_after(ticks)))
-}
-
-fn World.scar_after(take self, ticks: Size) -> Scar {
-  var scar = Scar()
-  scar.add_fires(@grid)
-  for _ in 0..ticks {
-    if @burning_cells() == 0 { break }
-    _ = @step_awake_tiles(@next_tick().without_drift())
-    scar.add_fires(@grid)
-  }
-
-  scar
+  forecasts.combine(@grid, parallel.filled_by(futures, number => {
+    future.scars_after(@grid, Tick(@seed_of(number), @ticks, @rules, @wind), ticks)
+  }))
 }

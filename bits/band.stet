@@ -61,3 +61,54 @@ pub inline fn shuffled(rows: Band, order: Band) -> Band { of_rows(k => rows[Int(
 
 expect occupied([0, 5, 0, 0, 1, 0, 0, 1 << 63]) == 0b1001_0010
 expect shuffled([10, 11, 12, 13, 14, 15, 16, 17], packing_order(0b1001_0010))[..3] == [11, 14, 17]
+
+// Visits each band that has any of a tile's `rows`, from north to south.
+pub inline fn each(rows: u64, visit: fn(Place)) {
+  var rest = rows
+  while rest != 0 {
+    place = first(rest)
+    rest = after(rest, place)
+    visit(place)
+  }
+}
+
+// The first band that has any of a tile's `rows`.
+pub inline fn first(rows: u64) -> Place {
+  require rows != 0
+
+  rows.trailing_zeros() / height
+}
+
+pub inline fn last(rows: u64) -> Place {
+  require rows != 0
+
+  (rows.bit_width() - 1) / height
+}
+
+// Those of a tile's `rows` that come after a band.
+pub inline fn after(rows: u64, place: Place) -> u64 { rows & (~u64(0xff) <<% (place * height)) }
+
+// Replaces a band's eight bits, in a word that has a bit for each row of a tile.
+pub inline fn with_bits(word: u64, place: Place, bits: u8) -> u64 {
+  (word & ~(u64(0xff) << (place * height))) | (u64(bits) << (place * height))
+}
+
+// In these four, each cell takes the bit of its neighbor. What comes in from outside the band is a
+// row, or a column with a bit for each row of the tile.
+pub inline fn from_north(cells: Band, row: u64) -> Band {
+  of_rows(k => if k == 0 { row } else { cells[(k + height - 1) % height] })
+}
+
+pub inline fn from_south(cells: Band, row: u64) -> Band {
+  of_rows(k => if k == height - 1 { row } else { cells[(k + 1) % height] })
+}
+
+pub inline fn from_west(cells: Band, column: u64, place: Place) -> Band {
+  bits = column >> (place * height)
+  of_rows(k => (cells[k] <<% 1) | ((bits >> k) & 1))
+}
+
+pub inline fn from_east(cells: Band, column: u64, place: Place) -> Band {
+  bits = column >> (place * height)
+  of_rows(k => (cells[k] >> 1) | ((bits >> k) <<% (side - 1)))
+}

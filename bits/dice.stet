@@ -9,7 +9,7 @@
 
 import arrays
 import ./band { Band, Place }
-import ./levels { Level }
+import ./levels { Level, LevelBand }
 import ./plane { Offset, Plane, all_ones, side }
 
 pub const digits = 24
@@ -81,6 +81,25 @@ pub simd fn Dice.winners(self, odds: Odds, among: Plane) -> Plane {
   winners
 }
 
+// Returns the cells of one band that win their rolls. It suits a band that's mostly in play.
+pub inline fn Dice.band_winners(self, odds: Odds, place: Place, among: Band) -> Band {
+  if odds == certain { return among }
+
+  var won = band.empty, undecided = among, counters = @counters(place), rest = left_aligned(odds)
+  while rest != 0 and not band.is_empty(undecided) {
+    for _ in 0..digits_per_round {
+      for k in 0..band.height {
+        compare(mix(counters[k]), top_digit(rest), edit won[k], edit undecided[k])
+        counters[k] +%= digit_step
+      }
+
+      rest <<%= 1
+    }
+  }
+
+  won
+}
+
 // What `mix` turns into the first digit of each row of a band.
 pub inline fn Dice.counters(self, place: Place) -> Band {
   band.of_rows(k => @key +% row_steps[place][k])
@@ -93,11 +112,39 @@ const row_steps = arrays.filled_by<band.count, Band>(
 // One digit of the rolls of row y. Digit 0 is the highest.
 pub inline fn Dice.digit(self, digit: u8, y: Offset) -> u64 { @word(Int(digit) * side + y) }
 
+// A level for each cell of a band, with each level equally likely.
+pub inline fn Dice.levels(self, place: Place) -> LevelBand {
+  counters = @counters(place)
+  LevelBand {
+    fours: band.of_rows(k => mix(counters[k])),
+    twos: band.of_rows(k => mix(counters[k] +% digit_step)),
+    ones: band.of_rows(k => mix(counters[k] +% digit_step *% 2)),
+  }
+}
+
+// The dice for labels 0 to 7.
+pub inline fn Dice.first_eight(self) -> [Dice; 8] {
+  counters = @counters(0)
+  keys = band.of_rows(k => mix(counters[k]))
+  arrays.map(keys, key => Dice { key })
+}
+
 // A single roll, from 0 up to just below 1.
 pub fn Dice.fraction(self, label: Int) -> F64 { F64(@word(label) >> 11) / F64(1 << 53) }
 
 // A single roll, with each level equally likely.
 pub fn Dice.level(self, label: Int) -> Level { Int(@word(label) >> 61) }
+
+// Compares one digit of a row's rolls with the same digit of their odds.
+pub inline fn compare(rolled: u64, odds_digit: u64, edit won: u64, edit undecided: u64) {
+  won |= undecided & ~rolled & odds_digit
+  undecided &= ~(rolled ^ odds_digit)
+}
+
+pub inline fn left_aligned(odds: Odds) -> u64 { u64(odds) <<% (64 - digits) }
+
+// Fills a word with the highest bit of `odds`.
+pub inline fn top_digit(odds: u64) -> u64 { u64.wrap(Int.wrap(odds) >> 63) }
 
 inline fn Dice.word(self, index: Int) -> u64 { mix(@counter(index)) }
 

@@ -1,6 +1,7 @@
 // Arithmetic on 64 small numbers at once. Each number has one bit in each of three words, so a few
 // logical operations add, subtract or compare them all.
 
+import ./band { Band, Lane }
 import ./plane { Offset, Plane, all_ones, choose }
 
 pub const max_level = 7
@@ -108,4 +109,29 @@ pub inline fn Layer.set_row(edit self, y: Offset, row: Levels) {
   @ones[y] = row.ones
   @twos[y] = row.twos
   @fours[y] = row.fours
+}
+
+// A level for each cell of a band. Each bit has its own vector.
+pub data LevelBand { ones: Band = band.empty, twos: Band = band.empty, fours: Band = band.empty }
+
+pub inline fn LevelBand.of_rows(row_at: fn(Lane) -> Levels) -> LevelBand {
+  var levels = LevelBand {}
+  for k in 0..band.height { levels.set_row(k, row_at(k)) }
+  levels
+}
+
+pub inline fn LevelBand.row(self, k: Lane) -> Levels {
+  Levels { ones: @ones[k], twos: @twos[k], fours: @fours[k] }
+}
+
+pub inline fn LevelBand.set_row(edit self, k: Lane, row: Levels) {
+  @ones[k] = row.ones
+  @twos[k] = row.twos
+  @fours[k] = row.fours
+}
+
+pub inline fn LevelBand.prefetch(self) {
+  @ones.prefetch(0)
+  @twos.prefetch(0)
+  @fours.prefetch(0)
 }

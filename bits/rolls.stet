@@ -6,7 +6,7 @@
 // no branch depends on luck.
 
 import ./band { Band, Place }
-import ./dice { Dice, Odds, certain, digit_step, digits, mix }
+import ./dice { Dice, Odds, certain, compare, digit_step, digits, left_aligned, mix, top_digit }
 
 // How many bands of winners it can hold. Each has a ticket.
 pub const ticket_count = 256
@@ -19,7 +19,6 @@ type Column = [u64; capacity + band.height]
 const digits_per_pass = 3
 
 // A tag has the unused digits of a row's odds at its top, and where its winners go at its bottom.
-const odds_shift = 64 - digits
 const row_bits: u64 = ticket_count * band.height - 1
 
 pub type Rolls {
@@ -147,17 +146,6 @@ pub simd fn Rolls.settle(edit self) {
   // Any roll that's left equals its odds, and so has lost.
   @waiting = 0
 }
-
-// Compares one digit of a row's rolls with the same digit of their odds.
-inline fn compare(rolled: u64, odds_digit: u64, edit won: u64, edit undecided: u64) {
-  won |= undecided & ~rolled & odds_digit
-  undecided &= ~(rolled ^ odds_digit)
-}
-
-inline fn left_aligned(odds: Odds) -> u64 { u64(odds) <<% odds_shift }
-
-// Fills a word with the highest bit of `odds`.
-inline fn top_digit(odds: u64) -> u64 { u64.wrap(Int.wrap(odds) >> 63) }
 
 inline fn load(column: Column, at: Int) -> Band {
   require 0 <= at <= capacity

@@ -1,10 +1,13 @@
 // A map's tiles, numbered row by row. Tiles are shared, so a copy of a grid costs one pointer for
 // each. Those on the east and south edges may reach past the map, and their cells there stay blank.
 
+import arrays
 import bitset { BitSet }
-import ../bits/levels { Levels }
+import ../bits/band
+import ../bits/levels { LevelBand, Levels }
 import ../bits/plane { Plane, side }
 import ./cell { Cell, Ground }
+import ./fire { Fire }
 import ./geometry { Point, Region }
 import ./neighborhood { Neighborhood, Strip }
 import ./slot { Slot }
@@ -16,7 +19,7 @@ pub type Extent = Size where it >= 1
 pub type Grid {
   pub readonly width: Extent,
   pub readonly height: Extent,
-  columns: Extent,
+  pub readonly columns: Extent,
   rows: Extent,
   pub readonly slots: List<Slot>,
   blank: Frozen<Tile>,  // Stands in for the tiles beyond the edges.
@@ -93,6 +96,30 @@ fn Grid.tile_at(self, column: Int, row: Int) -> read Tile {
 }
 
 pub fn Grid.tile(self, index: Size) -> read Tile { @slots[index].tile.value }
+
+pub fn Grid.has_tile(self, column: Int, row: Int) -> Bool {
+  0 <= column < @columns and 0 <= row < @rows
+}
+
+// A copy of what a fire needs of a tile.
+pub fn Grid.fire_of(self, index: Size) -> Fire {
+  var copied = Fire()
+  copied.edit_bands(plane.all_ones, (place, edit cells) => {
+    for k in 0..band.height {
+      row = @tile(index).row(place * band.height + k)
+      cells.set_row(k, fire.Row(row.fuel, row.age))
+      cells.dampness.set_row(k, row.dampness)
+    }
+  })
+
+  copied
+}
+
+pub simd fn Grid.planted_of(self, index: Size) -> [LevelBand; band.count] {
+  arrays.filled_by<band.count, LevelBand>(
+    place => LevelBand.of_rows(k => @tile(index).row(place * band.height + k).planted)
+  )
+}
 
 // A tile's new contents, and the region around the cells that differ.
 pub type Update { index: Size, slot: Slot, changed: Region }

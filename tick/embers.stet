@@ -1,6 +1,7 @@
 // Embers, which carry fire over the cells in between. They're rare, so once a word of rolls has
 // picked the cells that throw one, each is followed by itself.
 
+import ../bits/band { Band, Place }
 import ../bits/dice { Chance, Dice, Odds, odds_of }
 import ../bits/levels { Level }
 import ../bits/plane { side }
@@ -45,6 +46,28 @@ pub simd fn Flight.embers(self, tile: Tile, area: Region, dice: Dice) -> List<Em
   })
 
   embers
+}
+
+pub fn throw_dice(dice: Dice) -> Dice { dice.derive(throw_label) }
+
+// Adds an ember for each of a band's cells in `thrown`. Its tile covers `area` of the map.
+pub fn Flight.throw(
+  self,
+  area: Region,
+  place: Place,
+  thrown: Band,
+  dice: Dice,
+  edit embers: List<Ember>,
+) {
+  for k in 0..band.height {
+    var rest = thrown[k]
+    while rest != 0 {
+      (x, y) = (rest.trailing_zeros(), place * band.height + k)
+      path_dice = dice.derive(path_label).derive(y * side + x)
+      embers.push(@ember(Point(area.left + x, area.top + y), path_dice))
+      rest &= rest - 1
+    }
+  }
 }
 
 fn Flight.ember(self, start: Point, dice: Dice) -> Ember {

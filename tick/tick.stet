@@ -3,11 +3,14 @@
 
 import parallel
 import ../bits/dice { Dice, Odds, odds_of }
-import ../bits/levels { Layer }
+import ../bits/band { Band, Place }
+import ../bits/levels { Layer, LevelBand }
 import ../bits/plane { Plane, side }
 import ../map/geometry { Region }
 import ../map/grid { Grid, Update }
 import ../map/tile { Tile }
+import ../map/fire as fires { Fire }
+import ./burning { Burning, FireDice }
 import ./embers { Ember, Flight }
 import ./fire { Spread }
 import ./rules { Rules, Wind }
@@ -17,21 +20,25 @@ import ./smoke { Drift }
 type Purpose = spread | burn | smoke | regrowth | embers
 
 // A scar takes thousands of ticks to heal. Tiles take turns to grow, so that it's quiet for most.
-const growth_period = 16
+pub const growth_period = 16
 
 pub type Tick {
-  number: Size,
+  seed: u64,
+  pub readonly number: Size,
+  pub readonly burning: Burning,
   dice: Dice,
   spread: Spread,
   burn: Odds,
-  drift: Drift?,
+  drift: Drift,
   regrowth: Odds,
   flight: Flight,
 }
 
 pub fn Tick.new(seed: u64, number: Size, rules: Rules, wind: Wind) -> Tick {
   Tick {
+    seed,
     number,
+    burning: Burning(rules, wind),
     dice: Dice(seed).derive(number),
     spread: Spread(rules.spread, wind),
     burn: odds_of(rules.burn),
@@ -78,8 +85,47 @@ fn Tick.outcome(self, grid: Grid, index: Size) -> Outcome {
   }
 }
 
-// A quicker tick, in which smoke stays over the fire. Smoke affects nothing else.
-pub fn Tick.without_drift(self) -> Tick { Tick { ..self, drift: none } }
+// Another tick, with the same seed, rules and wind.
+pub fn Tick.at(self, number: Size) -> Tick {
+  Tick { ..self, number, dice: Dice(@seed).derive(number) }
+}
+
+pub fn Tick.next(self) -> Tick { @at(@number + 1) }
+
+pub inline fn Tick.fire_dice(self, index: Size) -> FireDice {
+  FireDice {
+    spread: @dice_for(index, :spread),
+    burn: @dice_for(index, :burn),
+    throw: embers.throw_dice(@dice_for(index, :embers)),
+  }
+}
+
+pub fn Tick.throw(
+  self,
+  index: Size,
+  area: Region,
+  place: Place,
+  thrown: Band,
+  edit flying: List<Ember>,
+) {
+  @flight.throw(area, place, thrown, @dice_for(index, :embers), edit flying)
+}
+
+// The first tick from `number` on that's a tile's turn to grow.
+pub fn first_turn(index: Size, number: Size) -> Size {
+  number + (-(number + index)).floor_mod(growth_period)
+}
+
+pub simd fn Tick.grow(self, index: Size, edit fire: Fire, planted: [LevelBand; band.count]) {
+  dice = @dice_for(index, :regrowth)
+  fire.edit_bands(plane.all_ones, (place, edit cells) => {
+    depleted = band.of_rows(k => cells.row(k).depleted(planted[place].row(k)))
+    grown = dice.band_winners(@regrowth, place, depleted)
+    for k in 0..band.height {
+      cells.set_row(k, cells.row(k).regrown(grown[k], planted[place].row(k)))
+    }
+  })
+}
 
 fn Tick.is_turn_to_grow(self, index: Size) -> Bool { (@number + index) % growth_period == 0 }
 
@@ -92,11 +138,7 @@ simd fn Tick.next_tile(self, grid: Grid, index: Size) -> Frozen<Tile> {
   tile = around.center()
   caught = @spread.caught(around, @dice_for(index, :spread))
   consumed = @dice_for(index, :burn).winners(@burn, plane.of_rows(y => tile.row(y).burning()))
-  drifted = match @drift {
-    some(drift) => drift.smoke(around, grid.area_of(index), @dice_for(index, :smoke))
-    none => Layer {}
-  }
-
+  drifted = @drift.smoke(around, grid.area_of(index), @dice_for(index, :smoke))
   grown = @grown(tile, index)
   var next = grid.slots[index].tile
   next.edit_value((edit cells) => apply_rolls(edit cells, grown, consumed, caught, drifted))

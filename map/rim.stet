@@ -1,0 +1,19 @@
+import ../bits/band { Band, Place }
+import ../bits/plane { side }
+
+// The outermost cells of a plane. A tile keeps its rims up to date, so that the tiles around it
+// needn't read its bands. A column has a bit for each row.
+pub data Rim { north: u64 = 0, south: u64 = 0, west: u64 = 0, east: u64 = 0 }
+
+// Call it for each band that has changed.
+pub inline fn Rim.update(edit self, place: Place, cells: Band) {
+  @west = band.with_bits(@west, place, band.occupied(band.of_rows(k => cells[k] & 1)))
+  @east = band.with_bits(@east, place, band.occupied(band.of_rows(k => cells[k] >> (side - 1))))
+  @north = if place == 0 { cells[0] } else { @north }
+  @south = if place == band.count - 1 { cells[band.height - 1] } else { @south }
+}
+
+// The cells that lie around a tile, given the rims of the tiles at its four sides.
+pub inline fn Rim.facing(north: Rim, south: Rim, west: Rim, east: Rim) -> Rim {
+  Rim { north: north.south, south: south.north, west: west.east, east: east.west }
+}
