@@ -99,13 +99,17 @@ pub inline fn Levels.lowered(self, cells: u64) -> Levels {
 
 // A level for each cell of a tile. Each bit has its own plane, so that a vector can load the same
 // bit of several rows.
-pub data Layer { ones: Plane = plane.empty, twos: Plane = plane.empty, fours: Plane = plane.empty }
+pub data PlaneLayer {
+  ones: Plane = plane.empty,
+  twos: Plane = plane.empty,
+  fours: Plane = plane.empty,
+}
 
-pub inline fn Layer.row(self, y: Offset) -> Levels {
+pub inline fn PlaneLayer.row(self, y: Offset) -> Levels {
   Levels { ones: @ones[y], twos: @twos[y], fours: @fours[y] }
 }
 
-pub inline fn Layer.set_row(edit self, y: Offset, row: Levels) {
+pub inline fn PlaneLayer.set_row(edit self, y: Offset, row: Levels) {
   @ones[y] = row.ones
   @twos[y] = row.twos
   @fours[y] = row.fours
@@ -135,3 +139,8 @@ pub inline fn LevelBand.prefetch(self) {
   @twos.prefetch(0)
   @fours.prefetch(0)
 }
+
+// A level for each cell of a tile.
+pub type Layer = [LevelBand; band.count]
+
+pub const blank: Layer = [LevelBand {}; band.count]

@@ -21,7 +21,7 @@ test "a level stops at each end of its range" {
 }
 
 test "a layer keeps its rows apart" {
-  var layer = Layer {}
+  var layer = PlaneLayer {}
   layer.set_row(0, low)
   layer.set_row(63, high)
   expect layer.row(0) == low and layer.row(63) == high and layer.row(1) == Levels.filled(0)

@@ -50,3 +50,12 @@ pub inline fn span(first: Offset, last: Offset) -> u64 {
 
   (all_ones <<% first) & (all_ones >> (side - 1 - last))
 }
+
+// Visits the bits of a word that are set, from the lowest.
+pub inline fn each_bit(word: u64, visit: fn(Offset)) {
+  var rest = word
+  while rest != 0 {
+    visit(rest.trailing_zeros())
+    rest &= rest - 1
+  }
+}

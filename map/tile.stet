@@ -1,7 +1,7 @@
 // The cells of a 64 by 64 square, as bit planes. Only this module can change them, so the claims on
 // its two types hold for every cell of every world.
 
-import ../bits/levels { Layer, Level, Levels, max_level }
+import ../bits/levels { PlaneLayer, Level, Levels, max_level }
 import ../bits/plane { Offset, side }
 import ./cell { Cell }
 
@@ -97,11 +97,11 @@ pub inline fn Row.dampened(self, cells: u64, level: Level) -> Row {
 }
 
 pub type Tile {
-  fuel: Layer = Layer {},
-  planted: Layer = Layer {},
-  dampness: Layer = Layer {},
-  age: Layer = Layer {},
-  smoke: Layer = Layer {},
+  fuel: PlaneLayer = PlaneLayer {},
+  planted: PlaneLayer = PlaneLayer {},
+  dampness: PlaneLayer = PlaneLayer {},
+  age: PlaneLayer = PlaneLayer {},
+  smoke: PlaneLayer = PlaneLayer {},
 }
   claim every y in 0..side { is_sound(@fuel.row(y), @planted.row(y), @age.row(y)) }
 

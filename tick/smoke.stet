@@ -2,7 +2,7 @@
 // with upwind the likeliest. That both carries a plume downwind and widens it.
 
 import ../bits/dice { Chance, Dice, Odds, odds_of }
-import ../bits/levels { Layer }
+import ../bits/levels { PlaneLayer }
 import ../bits/plane { Offset, Plane, choose, side }
 import ../map/geometry { Region }
 import ../map/grid
@@ -38,7 +38,7 @@ fn odds_between(first: F64, second: F64) -> Odds { odds_of(first / (first + seco
 
 // Returns the middle tile's smoke once it has moved and faded. Any that leaves `area`, the part of
 // that tile that's on the map, is gone.
-pub simd fn Drift.smoke(self, around: Neighborhood, area: Region, dice: Dice) -> Layer {
+pub simd fn Drift.smoke(self, around: Neighborhood, area: Region, dice: Dice) -> PlaneLayer {
   ones = around.bordered(row => row.smoke.ones)
   twos = around.bordered(row => row.smoke.twos)
   fours = around.bordered(row => row.smoke.fours)
@@ -54,7 +54,7 @@ pub simd fn Drift.smoke(self, around: Neighborhood, area: Region, dice: Dice) ->
     from_north: dice.derive(north_label).winners(@from_north, reached),
   }
 
-  var smoke = Layer {
+  var smoke = PlaneLayer {
     ones: plane.of_rows(y => reached[y] & picks.row(ones, y)),
     twos: plane.of_rows(y => reached[y] & picks.row(twos, y)),
     fours: plane.of_rows(y => reached[y] & picks.row(fours, y)),

@@ -4,7 +4,7 @@
 import parallel
 import ../bits/dice { Dice, Odds, odds_of }
 import ../bits/band { Band, Place }
-import ../bits/levels { Layer, LevelBand }
+import ../bits/levels { PlaneLayer, LevelBand }
 import ../bits/plane { Plane, side }
 import ../map/geometry { Region }
 import ../map/grid { Grid, Update }
@@ -146,7 +146,13 @@ simd fn Tick.next_tile(self, grid: Grid, index: Size) -> Frozen<Tile> {
 }
 
 // It edits a copy in place, since a loop that builds a new tile isn't vectorized.
-simd fn apply_rolls(edit tile: Tile, grown: Plane, consumed: Plane, caught: Plane, drifted: Layer) {
+simd fn apply_rolls(
+  edit tile: Tile,
+  grown: Plane,
+  consumed: Plane,
+  caught: Plane,
+  drifted: PlaneLayer,
+) {
   for y in 0..side {
     row = tile.row(y).regrown(grown[y]).burned(consumed[y]).ignited(caught[y])
     tile.set_row(y, row.smoked(drifted.row(y)))
