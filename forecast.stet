@@ -3,7 +3,7 @@
 import ./bits/dice { Chance }
 import ./bits/plane { Plane, side }
 import ./map/geometry { Point, Region }
-import ./map/grid as grids { Grid }
+import ./map/tiling as tilings { Tiling }
 import ./tick/future { Scar }
 
 pub type FutureCount = Size where it >= 1
@@ -17,12 +17,12 @@ pub type Forecast {
 }
 
 // It's a plain function so that the package's users, who get Forecast's methods, don't get it.
-pub fn combine(grid: Grid, scars: [List<Scar>]) -> Forecast {
+pub fn combine(tiling: Tiling, scars: [List<Scar>]) -> Forecast {
   var threats = Map<Point, Threat>()
   for future in scars {
     for Scar { index, cells } in future {
-      area = grid.area_of(index)
-      threats.get_or_insert(Point(area.left, area.top), Threat { area }).planes.push(cells)
+      area = tiling.area_of(index)
+      threats.get_or_insert(Point(area.left, area.top), Threat { area }).planes.push(cells.value)
     }
   }
 
@@ -42,7 +42,7 @@ pub fn Forecast.mean_burned(self, region: Region) -> F64 {
   for _, threat in @threats {
     part = threat.area.intersection(region)
     if part.is_empty() { continue }
-    mask = grids.mask_of(part)
+    mask = tilings.columns_of(part)
     for cells in threat.planes {
       for y in part.top..part.bottom { burned += (cells[y % side] & mask).count_ones() }
     }

@@ -8,14 +8,16 @@ import ./bits/levels
 import ./forecast as forecasts
 import ./map/cell as cells
 import ./map/geometry
-import ./map/grid as grids { Grid }
+import ./map/grid { Grid }
+import ./map/tiling
 import ./tick/future
 import ./tick/rules
+import ./tick/step as stepping
 import ./tick/tick { Tick }
 
 pub type Cell = cells.Cell
 pub type Chance = dice.Chance
-pub type Extent = grids.Extent
+pub type Extent = tiling.Extent
 pub type Forecast = forecasts.Forecast
 pub type FutureCount = forecasts.FutureCount
 pub type Ground = cells.Ground
@@ -61,7 +63,7 @@ pub fn World.cell(self, point: Point) -> Cell? {
 
   // A cell without fuel never burns.
   claim if result is some(cell) and cell.fuel == 0 { cell.burn_age == 0 and not cell.is_burning() }
-  claim if result is some(cell) { 0 <= cell.fuel <= cell.planted }
+  tested claim if result is some(cell) { 0 <= cell.fuel <= cell.planted }
 
   @grid.cell(point)
 }
@@ -73,48 +75,45 @@ pub fn World.each_cell<E>(self, region: Region, visit: fn(Point, Cell) fails E) 
 }
 
 // Counts the cells that are on fire, without visiting them.
-pub fn World.burning_cells(self) -> Int { @grid.slots.sum(slot => Int(slot.activity.burning)) }
+pub fn World.burning_cells(self) -> Int { @grid.burning_cells() }
 
 // How many tiles of 64 by 64 cells the next `step` has to work on. The rest are asleep.
-pub fn World.awake_tiles(self) -> Size { @next_tick().awake_tiles(@grid).size }
+pub fn World.awake_tiles(self) -> Size { stepping.awake_tiles(@grid, @next_tick()).size }
 
 // Advances the world by one tick. Returns regions that hold every cell that has changed since the
 // last step, whether by this tick or by an edit. They're on the map, and don't overlap.
 pub fn World.step(edit self) -> ignorable List<Region> {
   tick = @next_tick()
-  @step_tiles(tick, tick.awake_tiles(@grid))
+  @ticks += 1
+  stepping.step(edit @grid, tick)
 }
 
 // Gives the same world as `step`, but lets no tile sleep. It's there to check `step` against.
 pub fn World.step_every_tile(edit self) -> ignorable List<Region> {
-  @step_tiles(@next_tick(), List.filled_by(@grid.slots.size, index => index))
-}
-
-fn World.step_tiles(edit self, tick: Tick, tiles: [Size]) -> List<Region> {
-  tick.advance(edit @grid, tiles)
+  tick = @next_tick()
   @ticks += 1
-  @grid.take_changes()
+  stepping.step_every_tile(edit @grid, tick)
 }
 
 fn World.next_tick(self) -> Tick { Tick(@seed, @ticks, @rules, @wind) }
 
 // Sets fire to each cell of a region that has fuel, however damp it is.
 pub fn World.ignite(edit self, region: Region) {
-  @grid.edit_rows(region, (row, chosen) => row.ignited(chosen))
+  @grid.edit_region(region, (edit tile, chosen) => tile.ignite(chosen))
 }
 
 // Puts out a region's fire, and leaves its fuel.
 pub fn World.extinguish(edit self, region: Region) {
-  @grid.edit_rows(region, (row, chosen) => row.extinguished(chosen))
+  @grid.edit_region(region, (edit tile, chosen) => tile.extinguish(chosen))
 }
 
 // Sets both the fuel that a region has now, and the fuel that it grows back to.
 pub fn World.plant(edit self, region: Region, fuel: Level) {
-  @grid.edit_rows(region, (row, chosen) => row.replanted(chosen, fuel))
+  @grid.edit_region(region, (edit tile, chosen) => tile.plant(chosen, fuel))
 }
 
 pub fn World.set_dampness(edit self, region: Region, dampness: Level) {
-  @grid.edit_rows(region, (row, chosen) => row.dampened(chosen, dampness))
+  @grid.edit_region(region, (edit tile, chosen) => tile.dampen(chosen, dampness))
 }
 
 // Clears the ground along straight lines from each point of `path` to the next, and for `radius`
@@ -124,9 +123,14 @@ pub fn World.cut_firebreak(edit self, path: [Point], radius: Size = 0) fails Off
   claim if fails { identical(self, old self) }
 
   if path.first_where(point => not @bounds().has(point)) is some(point) { fail OffMap { point } }
+  var squares = List<Region>()
   for i, end in path {
-    for point in geometry.line(path[max(i - 1, 0)], end) { @plant(Region.around(point, radius), 0) }
+    for point in geometry.line(path[max(i - 1, 0)], end) {
+      squares.push(Region.around(point, radius))
+    }
   }
+
+  @grid.edit_tiles(squares, (edit tile, chosen) => tile.plant(chosen, 0))
 }
 
 // Returns a copy to try things on. It shares each tile until either world changes it. Future 0 has
@@ -146,7 +150,7 @@ fn World.seed_of(self, number: Size) -> u64 {
 // see what a firebreak would do, cut it in `future()`, and forecast that too. Both forecasts then
 // roll the same dice, so they only differ by the firebreak.
 pub fn World.forecast(self, ticks: Size, futures: FutureCount = 1) -> Forecast {
-  forecasts.combine(@grid, parallel.filled_by(futures, number => {
+  forecasts.combine(@grid.tiling, parallel.filled_by(futures, number => {
     future.scars_after(@grid, Tick(@seed_of(number), @ticks, @rules, @wind), ticks)
   }))
 }

@@ -1,7 +1,7 @@
 // A band is eight rows of a tile, which fill one vector of 64 bytes. Fire and smoke seldom cover a
 // whole tile, so a tick works on just the bands that they reach.
 
-import ./plane { side }
+import ./plane { Plane, side }
 
 pub const height = 8
 
@@ -79,11 +79,7 @@ pub inline fn first(rows: u64) -> Place {
   rows.trailing_zeros() / height
 }
 
-pub inline fn last(rows: u64) -> Place {
-  require rows != 0
-
-  (rows.bit_width() - 1) / height
-}
+pub inline fn has_any(rows: u64, place: Place) -> Bool { (rows >> (place * height)) & 0xff != 0 }
 
 // Those of a tile's `rows` that come after a band.
 pub inline fn after(rows: u64, place: Place) -> u64 { rows & (~u64(0xff) <<% (place * height)) }
@@ -112,3 +108,35 @@ pub inline fn from_east(cells: Band, column: u64, place: Place) -> Band {
   bits = column >> (place * height)
   of_rows(k => (cells[k] >> 1) | ((bits >> k) <<% (side - 1)))
 }
+
+// The first row of the next band that has any of `rows`, or `last` if there's none. Where `rows`
+// are all that have something in them or beside them, a band that's skipped is blank, and so are
+// the rows beside it. So the other bands can be treated as if they touched.
+pub inline fn row_below(rows: u64, place: Place, last: u64, first_row: fn(Place) -> u64) -> u64 {
+  later = after(rows, place)
+
+  // It's read in any case, which costs less than a branch.
+  row = first_row(first(if later == 0 { rows } else { later }))
+  if later == 0 { last } else { row }
+}
+
+pub inline fn of(cells: Plane, place: Place) -> Band { of_rows(k => cells[place * height + k]) }
+
+pub inline fn join(band_at: fn(Place) -> Band) -> Plane {
+  var cells = plane.empty
+  for place in 0..count {
+    rows = band_at(place)
+    for k in 0..height { cells[place * height + k] = rows[k] }
+  }
+
+  cells
+}
+
+// A bit for each row of a plane that has any cell.
+pub inline fn occupied_rows(cells: Plane) -> u64 {
+  var rows: u64 = 0
+  for place in 0..count { rows |= u64(occupied(of(cells, place))) << (place * height) }
+  rows
+}
+
+pub inline fn count_cells(cells: Band) -> Int { cells.sum(row => row.count_ones()) }

@@ -46,43 +46,13 @@ pub fn Dice.new(seed: u64) -> Dice { Dice { key: mix(seed) } }
 // Returns dice that are independent of those for any other label.
 pub inline fn Dice.derive(self, label: Int) -> Dice { Dice { key: @word(label) } }
 
-// Returns the cells of `among` that win their rolls.
+// Returns the cells of `among` that win their rolls. It suits a plane that's mostly in play, and
+// rolls.stet is quicker for scattered cells.
 pub simd fn Dice.winners(self, odds: Odds, among: Plane) -> Plane {
-  if odds == certain { return among }
-
-  // Once the rest of the odds' digits are zeros, no undecided roll can come out below them.
-  needed = digits - (odds | certain).trailing_zeros()
-  var winners: Plane = [0; side]
-  for top in 0..side by band.height {
-    var undecided = [u64(0); band.height]
-    var won = [u64(0); band.height]
-    var counter = [u64(0); band.height]
-    for k in 0..band.height { undecided[k] = among[top + k] }
-    for k in 0..band.height { counter[k] = @counter(top + k) }
-
-    var digit = 0
-    while digit < needed and has_any(undecided) {
-      for i in 0..digits_per_round {
-        odds_digit = if (odds << (digit + i)) & (certain / 2) != 0 { all_ones } else { 0 }
-        for k in 0..band.height {
-          differs = mix(counter[k]) ^ odds_digit
-          won[k] |= undecided[k] & differs & odds_digit
-          undecided[k] &= ~differs
-          counter[k] +%= gamma *% side
-        }
-      }
-
-      digit += digits_per_round
-    }
-
-    for k in 0..band.height { winners[top + k] = won[k] }
-  }
-
-  winners
+  band.join(place => @band_winners(odds, place, band.of(among, place)))
 }
 
-// Returns the cells of one band that win their rolls. It suits a band that's mostly in play.
-pub inline fn Dice.band_winners(self, odds: Odds, place: Place, among: Band) -> Band {
+inline fn Dice.band_winners(self, odds: Odds, place: Place, among: Band) -> Band {
   if odds == certain { return among }
 
   var won = band.empty, undecided = among, counters = @counters(place), rest = left_aligned(odds)
@@ -156,10 +126,4 @@ pub inline fn mix(counter: u64) -> u64 {
   word = (word ^ (word >> 30)) *% 0xbf58_476d_1ce4_e5b9
   word = (word ^ (word >> 27)) *% 0x94d0_49bb_1331_11eb
   word ^ (word >> 31)
-}
-
-inline fn has_any(rows: [u64; band.height]) -> Bool {
-  var found: u64 = 0
-  for k in 0..band.height { found |= rows[k] }
-  found != 0
 }

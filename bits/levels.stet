@@ -2,7 +2,7 @@
 // logical operations add, subtract or compare them all.
 
 import ./band { Band, Lane }
-import ./plane { Offset, Plane, all_ones, choose }
+import ./plane { Offset, all_ones, choose }
 
 pub const max_level = 7
 
@@ -97,24 +97,6 @@ pub inline fn Levels.lowered(self, cells: u64) -> Levels {
   }
 }
 
-// A level for each cell of a tile. Each bit has its own plane, so that a vector can load the same
-// bit of several rows.
-pub data PlaneLayer {
-  ones: Plane = plane.empty,
-  twos: Plane = plane.empty,
-  fours: Plane = plane.empty,
-}
-
-pub inline fn PlaneLayer.row(self, y: Offset) -> Levels {
-  Levels { ones: @ones[y], twos: @twos[y], fours: @fours[y] }
-}
-
-pub inline fn PlaneLayer.set_row(edit self, y: Offset, row: Levels) {
-  @ones[y] = row.ones
-  @twos[y] = row.twos
-  @fours[y] = row.fours
-}
-
 // A level for each cell of a band. Each bit has its own vector.
 pub data LevelBand { ones: Band = band.empty, twos: Band = band.empty, fours: Band = band.empty }
 
@@ -133,6 +115,8 @@ pub inline fn LevelBand.set_row(edit self, k: Lane, row: Levels) {
   @twos[k] = row.twos
   @fours[k] = row.fours
 }
+
+pub inline fn LevelBand.nonzero(self) -> Band { band.of_rows(k => @row(k).nonzero()) }
 
 pub inline fn LevelBand.prefetch(self) {
   @ones.prefetch(0)

@@ -20,9 +20,9 @@ test "a level stops at each end of its range" {
   expect low.raised(all_ones).at(7) == 7 and low.raised(all_ones).at(3) == 4
 }
 
-test "a layer keeps its rows apart" {
-  var layer = PlaneLayer {}
-  layer.set_row(0, low)
-  layer.set_row(63, high)
-  expect layer.row(0) == low and layer.row(63) == high and layer.row(1) == Levels.filled(0)
+test "a band keeps its rows apart" {
+  var rows = LevelBand {}
+  rows.set_row(0, low)
+  rows.set_row(7, high)
+  expect rows.row(0) == low and rows.row(7) == high and rows.row(1) == Levels.filled(0)
 }

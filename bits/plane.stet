@@ -34,16 +34,6 @@ pub inline fn is_empty(cells: Plane) -> Bool { columns(cells) == 0 }
 
 pub fn count(cells: Plane) -> Int { cells.sum(row => row.count_ones()) }
 
-pub inline fn each_cell(cells: Plane, visit: fn(Offset, Offset)) {
-  for y in 0..side {
-    var rest = cells[y]
-    while rest != 0 {
-      visit(rest.trailing_zeros(), y)
-      rest &= rest - 1
-    }
-  }
-}
-
 // The bits of a row from `first` to `last`, inclusive.
 pub inline fn span(first: Offset, last: Offset) -> u64 {
   claim every x in 0..64 { has_bit(result, x) == (first <= x <= last) }

@@ -49,6 +49,9 @@ pub inline fn Rolls.make_room(edit self, rolls: Int) {
   if @waiting > capacity - rolls * band.height { @settle() }
 }
 
+// How a band's rolls stand after their first digits.
+pub data Standing { won: Band, undecided: Band }
+
 // Rolls for the cells of `among`, whose winners replace the ticket's. The first `eager` digits are
 // rolled at once, which is quicker for as long as most rows need them.
 pub inline fn Rolls.roll<eager>(
@@ -58,10 +61,10 @@ pub inline fn Rolls.roll<eager>(
   odds: Odds,
   place: Place,
   among: Band,
-) {
+) -> ignorable Standing {
   if odds == certain {
     @set_winners(ticket, among)
-    return
+    return Standing { won: among, undecided: band.empty }
   }
 
   var won = band.empty, undecided = among, counters = dice.counters(place)
@@ -75,6 +78,7 @@ pub inline fn Rolls.roll<eager>(
 
   @set_winners(ticket, won)
   @enqueue(ticket, left_aligned(odds) <<% eager, counters, undecided)
+  Standing { won, undecided }
 }
 
 // Rolls for the cells of `among`, whose winners are added to the ticket's.

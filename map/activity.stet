@@ -17,6 +17,9 @@ const at_east: Activity = 4
 const at_north: Activity = 8
 const at_south: Activity = 16
 
+// It isn't burning, and has cells that could grow.
+pub const scarred: Activity = 32
+
 // The activity of a fire or a smoke that's in `rows`.
 pub inline fn of(rows: u64, rim: Rim) -> Activity {
   flag(rows != 0, stirring)
@@ -30,7 +33,7 @@ inline fn flag(is_set: Bool, activity: Activity) -> Activity { u8(Int(is_set)) *
 
 // Returns a byte for each tile of a map, which is `stirring` if there's fire or smoke in it or in a
 // cell beside it.
-pub fn stirred(activities: [Activity], columns: Size) -> List<Activity> {
+pub simd fn stirred(activities: [Activity], columns: Size) -> List<Activity> {
   var marks = List.filled(activities.size, asleep), row_start = 0
   each_with(activities, stirring, index => {
     while index >= row_start + columns { row_start += columns }
@@ -50,7 +53,7 @@ pub fn stirred(activities: [Activity], columns: Size) -> List<Activity> {
 }
 
 // Visits the tiles that have any of some flags, in order.
-pub inline fn each_with(activities: [Activity], flags: Activity, visit: fn(Size)) {
+inline fn each_with(activities: [Activity], flags: Activity, visit: fn(Size)) {
   whole = activities.size / 64 * 64
   for start in 0..whole by 64 {
     block = activities[start..start + 64]
@@ -66,8 +69,9 @@ pub inline fn each_with(activities: [Activity], flags: Activity, visit: fn(Size)
   }
 }
 
+// The tiles that aren't asleep, in order.
 pub simd fn list(marks: [Activity]) -> List<Size> {
   var tiles = List<Size>()
-  each_with(marks, stirring, index => tiles.push(index))
+  each_with(marks, ~asleep, index => tiles.push(index))
   tiles
 }

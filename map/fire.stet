@@ -1,9 +1,11 @@
 // What a fire needs of a tile, laid out by bands. Only this module can change those cells, so its
 // claims hold for every fire.
 
+import arrays
 import ../bits/band { Band, Lane, Place }
-import ../bits/levels { LevelBand, Levels }
-import ../bits/plane { Offset, all_ones }
+import ../bits/dice { Dice, Odds }
+import ../bits/levels { Layer, Level, LevelBand, Levels }
+import ../bits/plane { Plane, all_ones }
 import ./rim { Rim }
 
 // The fuel and the burn ages of one row.
@@ -13,9 +15,7 @@ pub type Row { pub readonly fuel: Levels, pub readonly age: Levels }
 // No cell burns without fuel.
 spec fn is_sound(fuel: Levels, age: Levels) -> Bool { age.nonzero() & ~fuel.nonzero() == 0 }
 
-pub inline fn Row.new(fuel: Levels, age: Levels) -> Row {
-  Row { fuel, age: age.only(fuel.nonzero()) }
-}
+pub inline fn Row.unlit(fuel: Levels) -> Row { Row { fuel, age: Levels.filled(0) } }
 
 pub inline fn Row.burning(self) -> u64 { @age.nonzero() }
 
@@ -28,9 +28,7 @@ pub inline fn Row.flammable(self) -> u64 { @fuel.nonzero() & ~@burning() }
 // The cells that could grow.
 pub inline fn Row.depleted(self, planted: Levels) -> u64 { @fuel.below(planted) & ~@burning() }
 
-pub inline fn Row.regrown(self, cells: u64, planted: Levels) -> Row {
-  Row { ..self, fuel: @fuel.raised(cells & @depleted(planted)) }
-}
+pub inline fn Row.regrown(self, cells: u64) -> Row { Row { ..self, fuel: @fuel.raised(cells) } }
 
 pub inline fn Row.ignited(self, cells: u64) -> Row {
   Row { ..self, age: Levels { ..@age, ones: @age.ones | (cells & @flammable()) } }
@@ -44,15 +42,34 @@ pub inline fn Row.burned(self, consumed: u64) -> Row {
     (result.fuel.at(x) < @fuel.at(x)) == (has_bit(consumed, x) and @age.at(x) > 0)
   }
 
-  Row(@fuel.lowered(consumed & @burning()), @age.raised(@burning()))
+  fuel = @fuel.lowered(consumed & @burning())
+  Row { fuel, age: @age.raised(@burning()).only(fuel.nonzero()) }
+}
+
+pub inline fn Row.extinguished(self, cells: u64) -> Row { Row { ..self, age: @age.only(~cells) } }
+
+pub inline fn Row.refueled(self, cells: u64, level: Level) -> Row {
+  fuel = @fuel.replaced(cells, Levels.filled(level))
+  Row { fuel, age: @age.only(fuel.nonzero()) }
+}
+
+// The cells that aren't the same in `other`.
+pub inline fn Row.differing(self, other: Row) -> u64 {
+  claim every x in 0..64 {
+    has_bit(result, x) == (@fuel.at(x) != other.fuel.at(x) or @age.at(x) != other.age.at(x))
+  }
+
+  @fuel.differing(other.fuel) | @age.differing(other.age)
 }
 
 pub type FireBand {
-  fuel: LevelBand = LevelBand {},
+  pub readonly fuel: LevelBand = LevelBand {},
   age: LevelBand = LevelBand {},
   pub dampness: LevelBand = LevelBand {},
 }
   claim every k in 0..band.height { is_sound(@fuel.row(k), @age.row(k)) }
+
+FireBand is Equal
 
 pub inline fn FireBand.row(self, k: Lane) -> Row { Row { fuel: @fuel.row(k), age: @age.row(k) } }
 
@@ -80,7 +97,18 @@ pub type Fire {
   pub readonly burning_rows: u64 = 0,  // A bit for each row that has a burning cell.
 }
 
+Fire is Equal
+
 pub fn Fire.new() -> Fire { Fire {} }
+
+pub simd fn Fire.unlit(fuel: Layer, dampness: Layer) -> Fire {
+  var fire = Fire()
+  fire.edit_bands(all_ones, (place, edit cells) => {
+    cells = FireBand { fuel: fuel[place], dampness: dampness[place] }
+  })
+
+  fire
+}
 
 // Changes each band that has any of `rows`.
 pub inline fn Fire.edit_bands(edit self, rows: u64, change: fn(Place, edit FireBand)) {
@@ -97,16 +125,50 @@ pub inline fn Fire.edit_bands(edit self, rows: u64, change: fn(Place, edit FireB
   (@rims, @burning_rows) = (rims, burning_rows)
 }
 
-pub inline fn Fire.row(self, y: Offset) -> Row { @bands[y / band.height].row(y % band.height) }
-
-pub inline fn Fire.dampness(self, y: Offset) -> Levels {
-  @bands[y / band.height].dampness.row(y % band.height)
-}
-
-// Sets fire to one cell, if it could catch.
-pub simd fn Fire.ignite(edit self, x: Offset, y: Offset) {
-  @edit_bands(u64(1) << y, (_, edit cells) => {
-    k = y % band.height
-    cells.set_row(k, cells.row(k).ignited(u64(1) << x))
+// Replaces each row that's in a band with any of `cells`. `change` is also given the row's part of
+// them.
+inline fn Fire.edit_rows(edit self, cells: Plane, change: fn(Row, u64) -> Row) {
+  @edit_bands(band.occupied_rows(cells), (place, edit rows) => {
+    for k in 0..band.height {
+      rows.set_row(k, change(rows.row(k), cells[place * band.height + k]))
+    }
   })
 }
+
+pub simd fn Fire.ignite(edit self, cells: Plane) {
+  @edit_rows(cells, (row, chosen) => row.ignited(chosen))
+}
+
+pub simd fn Fire.extinguish(edit self, cells: Plane) {
+  @edit_rows(cells, (row, chosen) => row.extinguished(chosen))
+}
+
+pub simd fn Fire.refuel(edit self, cells: Plane, level: Level) {
+  @edit_rows(cells, (row, chosen) => row.refueled(chosen, level))
+}
+
+pub fn Fire.set_dampness(edit self, dampness: Layer) {
+  for place in 0..band.count { @bands[place].dampness = dampness[place] }
+}
+
+// Adds a level of fuel to each cell that could grow and wins its roll. Returns those cells.
+pub simd fn Fire.grow(edit self, planted: Layer, dice: Dice, odds: Odds) -> ignorable Plane {
+  depleted =
+    band.join(place => band.of_rows(k => @bands[place].row(k).depleted(planted[place].row(k))))
+  grown = dice.winners(odds, depleted)
+  @edit_rows(grown, (row, chosen) => row.regrown(chosen))
+  grown
+}
+
+pub inline fn Fire.burning(self, place: Place) -> Band {
+  // A band with no fire is seldom in the cache, so its rows aren't read.
+  if band.has_any(@burning_rows, place) { @bands[place].burning() } else { band.empty }
+}
+
+pub simd fn Fire.burning_cells(self) -> u16 {
+  var cells = 0
+  band.each(@burning_rows, place => { cells += band.count_cells(@bands[place].burning()) })
+  u16(cells)
+}
+
+pub fn Fire.fuel(self) -> Layer { arrays.map(@bands, cells => cells.fuel) }

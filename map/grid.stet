@@ -1,188 +1,67 @@
-// A map's tiles, numbered row by row. Tiles are shared, so a copy of a grid costs one pointer for
-// each. Those on the east and south edges may reach past the map, and their cells there stay blank.
+// A map's tiles, a summary of each, and the edits that haven't been reported yet. A copy of a grid
+// shares the tiles' cells.
 
-import arrays
-import bitset { BitSet }
+import parallel
 import ../bits/band
-import ../bits/levels { LevelBand, Levels }
+import ../bits/levels { Levels }
 import ../bits/plane { Plane, side }
+import ./activity { Activity }
 import ./cell { Cell, Ground }
-import ./fire { Fire }
 import ./geometry { Point, Region }
-import ./neighborhood { Neighborhood, Strip }
-import ./slot { Slot }
-import ./tile { Row, Tile }
-
-// A map's width or height, in cells.
-pub type Extent = Size where it >= 1
+import ./tile { Tile }
+import ./tiling as tilings { Extent, Tiling }
 
 pub type Grid {
-  pub readonly width: Extent,
-  pub readonly height: Extent,
-  pub readonly columns: Extent,
-  rows: Extent,
-  pub readonly slots: List<Slot>,
-  blank: Frozen<Tile>,  // Stands in for the tiles beyond the edges.
-  // For each tile that has changed, a region around the change.
-  changes: Map<Size, Region> = Map(),
+  pub readonly tiling: Tiling,
+  pub readonly tiles: List<Tile>,
+  pub readonly activities: List<Activity>,
+  burning: List<u16>,  // How many of each tile's cells are.
+  // For each tile that has been edited, a region around the edits.
+  edits: Map<Size, Region> = Map(),
 }
 
 Grid is Equal
 
 pub fn Grid.new(width: Extent, height: Extent, ground_at: fn(Point) -> Ground) -> Grid {
-  (columns, rows) = (width.ceil_div(side), height.ceil_div(side))
-  blank = Frozen.of(Tile.of_rows(_ => Row(Levels.filled(0), Levels.filled(0))))
-  var grid = Grid { width, height, columns, rows, slots: [], blank }
-  for index in 0..columns * rows {
-    area = grid.area_of(index)
-    grid.slots.push(Slot(Frozen.of(Tile.of_rows(y => new_row(area, area.top + y, ground_at)))))
+  tiling = Tiling(width, height)
+  Grid {
+    tiling,
+    tiles: List.filled_by(tiling.count(), index => new_tile(tiling.area_of(index), ground_at)),
+    activities: List.filled(tiling.count(), activity.asleep),
+    burning: List.filled(tiling.count(), u16(0)),
   }
-
-  grid
 }
 
-fn new_row(area: Region, y: Int, ground_at: fn(Point) -> Ground) -> Row {
-  var fuel = Levels.filled(0), dampness = Levels.filled(0)
-  if y < area.bottom {
+fn new_tile(area: Region, ground_at: fn(Point) -> Ground) -> Tile {
+  var fuels = levels.blank, dampnesses = levels.blank
+  for y in area.top..area.bottom {
+    var fuel = Levels.filled(0), dampness = Levels.filled(0)
     for x in area.left..area.right {
       ground = ground_at(Point(x, y))
       bit = u64(1) << (x - area.left)
       fuel = fuel.replaced(bit, Levels.filled(ground.fuel))
       dampness = dampness.replaced(bit, Levels.filled(ground.dampness))
     }
+
+    fuels[y % side / band.height].set_row(y % band.height, fuel)
+    dampnesses[y % side / band.height].set_row(y % band.height, dampness)
   }
 
-  Row(fuel, dampness)
+  Tile(fuels, dampnesses)
 }
 
-pub fn Grid.bounds(self) -> Region { Region(0, 0, @width, @height) }
+pub fn Grid.bounds(self) -> Region { @tiling.bounds() }
 
-// The part of the map that a tile covers.
-pub fn Grid.area_of(self, index: Size) -> Region {
-  left = index % @columns * side
-  top = index / @columns * side
-  Region(left, top, left + side, top + side).intersection(@bounds())
+// Returns none beyond the map's edges.
+pub inline fn Grid.tile_at(self, column: Int, row: Int) -> read Tile? {
+  @tiles[try @tiling.index_of(column, row)]
 }
 
-pub fn Grid.index_at(self, point: Point) -> Size {
-  require @bounds().has(point)
+pub fn Grid.burning_cells(self) -> Int { @burning.sum(cells => Int(cells)) }
 
-  point.y / side * @columns + point.x / side
-}
-
-pub fn Grid.neighborhood(self, index: Size) -> Neighborhood {
-  (column, row) = (index % @columns, index / @columns)
-  Neighborhood {
-    north: @strip(column, row - 1),
-    middle: @strip(column, row),
-    south: @strip(column, row + 1),
-  }
-}
-
-fn Grid.strip(self, column: Int, row: Int) -> Strip {
-  Strip {
-    west: @tile_at(column - 1, row),
-    middle: @tile_at(column, row),
-    east: @tile_at(column + 1, row),
-  }
-}
-
-fn Grid.tile_at(self, column: Int, row: Int) -> read Tile {
-  if 0 <= column < @columns and 0 <= row < @rows {
-    @tile(row * @columns + column)
-  } else {
-    @blank.value
-  }
-}
-
-pub fn Grid.tile(self, index: Size) -> read Tile { @slots[index].tile.value }
-
-pub fn Grid.has_tile(self, column: Int, row: Int) -> Bool {
-  0 <= column < @columns and 0 <= row < @rows
-}
-
-// A copy of what a fire needs of a tile.
-pub fn Grid.fire_of(self, index: Size) -> Fire {
-  var copied = Fire()
-  copied.edit_bands(plane.all_ones, (place, edit cells) => {
-    for k in 0..band.height {
-      row = @tile(index).row(place * band.height + k)
-      cells.set_row(k, fire.Row(row.fuel, row.age))
-      cells.dampness.set_row(k, row.dampness)
-    }
-  })
-
-  copied
-}
-
-pub simd fn Grid.planted_of(self, index: Size) -> [LevelBand; band.count] {
-  arrays.filled_by<band.count, LevelBand>(
-    place => LevelBand.of_rows(k => @tile(index).row(place * band.height + k).planted)
-  )
-}
-
-// A tile's new contents, and the region around the cells that differ.
-pub type Update { index: Size, slot: Slot, changed: Region }
-
-// Returns none if `next` is the same as the tile that's there, which other worlds can then go on
-// sharing. It's apart from `apply` so that tiles can be compared in parallel.
-pub simd fn Grid.update_to(self, index: Size, take next: Frozen<Tile>) -> Update? {
-  tile = @tile(index)
-  differing = plane.of_rows(y => tile.row(y).differing(next.row(y)))
-  changed = try region_around(differing, @area_of(index))
-  Update { index, slot: Slot(next), changed }
-}
-
-// The smallest region that has all the given cells of the tile that covers `area`.
-fn region_around(cells: Plane, area: Region) -> Region? {
-  columns = plane.columns(cells)
-  Region {
-    left: area.left + columns.trailing_zeros(),
-    top: area.top + (try cells.find_where(row => row != 0)),
-    right: area.left + columns.bit_width(),
-    bottom: area.top + (try cells.find_last_where(row => row != 0)) + 1,
-  }
-}
-
-pub fn Grid.apply(edit self, take update: Update) {
-  @note_change(update.index, update.changed)
-  @slots[update.index] = update.slot
-}
-
-fn Grid.note_change(edit self, index: Size, region: Region) {
-  edit noted = @changes.get_or_insert(index, region)
-  noted = noted.hull(region)
-}
-
-// Returns the regions that have changed since the last call.
-pub fn Grid.take_changes(edit self) -> List<Region> {
-  regions = @changes.values()
-  @changes.clear()
-  regions
-}
-
-// The tiles that have fire or smoke in them, or in a cell beside them.
-pub fn Grid.stirred(self) -> BitSet {
-  var stirred = BitSet()
-  for index, slot in @slots {
-    activity = slot.activity
-    if not activity.is_stirring { continue }
-    (column, row) = (index % @columns, index / @columns)
-    west = if activity.at_west and column > 0 { column - 1 } else { column }
-    east = if activity.at_east and column + 1 < @columns { column + 1 } else { column }
-    north = if activity.at_north and row > 0 { row - 1 } else { row }
-    south = if activity.at_south and row + 1 < @rows { row + 1 } else { row }
-    for near_row in north..=south {
-      for near_column in west..=east { stirred.add(near_row * @columns + near_column) }
-    }
-  }
-
-  stirred
-}
-
-pub fn Grid.cell(self, point: Point) -> Cell? {
+pub inline fn Grid.cell(self, point: Point) -> Cell? {
   if not @bounds().has(point) { return none }
-  @tile(@index_at(point)).row(point.y % side).cell(point.x % side)
+  @tiles[@tiling.index_at(point)].row(point.y % side).at(point.x % side)
 }
 
 pub fn Grid.each_cell<E>(self, region: Region, visit: fn(Point, Cell) fails E) fails E {
@@ -190,40 +69,76 @@ pub fn Grid.each_cell<E>(self, region: Region, visit: fn(Point, Cell) fails E) f
   for y in area.top..area.bottom {
     var start = area.left
     while start < area.right {
-      row = @tile(@index_at(Point(start, y))).row(y % side)
+      row = @tiles[@tiling.index_at(Point(start, y))].row(y % side)
       end = min(start - start % side + side, area.right)
-      for x in start..end { visit(Point(x, y), row.cell(x % side)) }
+      for x in start..end { visit(Point(x, y), row.at(x % side)) }
       start = end
     }
   }
 }
 
-// The tiles that a region touches, each with the part of the region that's in it.
-pub fn Grid.parts_of(self, region: Region) -> List<(Size, Region)> {
-  area = region.intersection(@bounds())
-  var parts = List<(Size, Region)>()
-  if area.is_empty() { return parts }
+// Changes each tile that some regions touch. `change` is also given the tile's cells in them.
+pub fn Grid.edit_tiles(edit self, regions: [Region], change: pure fn(edit Tile, Plane)) {
+  var chosen = Map<Size, Plane>()
+  for region in regions {
+    @tiling.each_part(region, (index, part) => {
+      edit noted = @edits.get_or_insert(index, part)
+      noted = noted.hull(part)
+      add_part(edit chosen.get_or_insert(index, plane.empty), part)
+    })
+  }
 
-  for row in area.top / side..area.bottom.ceil_div(side) {
-    for column in area.left / side..area.right.ceil_div(side) {
-      index = row * @columns + column
-      parts.push((index, area.intersection(@area_of(index))))
+  for index, cells in chosen { @edit_tile(index, (edit tile) => change(edit tile, cells)) }
+}
+
+// Changes each tile that a region touches. `change` is also given the tile's cells in it.
+pub fn Grid.edit_region(edit self, region: Region, change: pure fn(edit Tile, Plane)) {
+  tiling = @tiling
+  tiling.each_part(region, (index, part) => {
+    edit noted = @edits.get_or_insert(index, part)
+    noted = noted.hull(part)
+    @edit_tile(index, (edit tile) => change(edit tile, cells_of(part)))
+  })
+}
+
+pub fn cells_of(part: Region) -> Plane {
+  var cells = plane.empty
+  add_part(edit cells, part)
+  cells
+}
+
+fn add_part(edit cells: Plane, part: Region) {
+  columns = tilings.columns_of(part)
+  for y in part.top..part.bottom { cells[y % side] |= columns }
+}
+
+// Changes a tile, and doesn't note that as an edit.
+pub inline fn Grid.edit_tile(edit self, index: Size, change: fn(edit Tile)) {
+  edit tile = @tiles[index]
+  change(edit tile)
+  @activities[index] = tile.activity()
+  @burning[index] = tile.fire().burning_cells()
+}
+
+// Returns the edits since the last call.
+pub fn Grid.take_edits(edit self) -> Map<Size, Region> { replace(edit @edits, Map()) }
+
+// What a tick has made of one tile.
+pub data Outcome { index: Size, changed: Region?, activity: Activity, burning: u16 }
+
+// Steps the runs of tiles between `bounds` in parallel. `step` is given a run's number and its
+// tiles, and returns the outcome of each that it worked on, with anything else.
+pub inline fn Grid.step_parts<T: Owned>(
+  edit self,
+  bounds: [Int],
+  step: pure fn(Int, edit [Tile]) -> (List<Outcome>, T),
+) -> List<(List<Outcome>, T)> {
+  parts = parallel.map_parts(edit @tiles, bounds, step)
+  for (outcomes, _) in parts {
+    for outcome in outcomes {
+      (@activities[outcome.index], @burning[outcome.index]) = (outcome.activity, outcome.burning)
     }
   }
 
   parts
-}
-
-// The bits of a row that a part of one tile covers.
-pub fn mask_of(part: Region) -> u64 { plane.span(part.left % side, (part.right - 1) % side) }
-
-// Replaces each row that a region touches. `change` is also given the row's cells in the region.
-pub fn Grid.edit_rows(edit self, region: Region, change: pure fn(Row, u64) -> Row) {
-  for (index, part) in @parts_of(region) {
-    @note_change(index, part)
-    cells = mask_of(part)
-    @slots[index].edit_tile((edit tile) => {
-      for y in part.top..part.bottom { tile.set_row(y % side, change(tile.row(y % side), cells)) }
-    })
-  }
 }

@@ -17,3 +17,21 @@ pub inline fn Rim.update(edit self, place: Place, cells: Band) {
 pub inline fn Rim.facing(north: Rim, south: Rim, west: Rim, east: Rim) -> Rim {
   Rim { north: north.south, south: south.north, west: west.east, east: east.west }
 }
+
+pub inline fn Rim.union(self, other: Rim) -> Rim {
+  Rim {
+    north: @north | other.north,
+    south: @south | other.south,
+    west: @west | other.west,
+    east: @east | other.east,
+  }
+}
+
+// The rows of a tile that have something in them or beside them, if this rim lies around the tile
+// and `rows` have it inside.
+pub inline fn Rim.rows_reached(self, rows: u64) -> u64 {
+  near = rows | @west | @east
+  top = u64(Int(@north != 0))
+  bottom = u64(Int(@south != 0)) << (side - 1)
+  near | (near <<% 1) | (near >> 1) | top | bottom
+}

@@ -1,132 +1,191 @@
-// The cells of a 64 by 64 square, as bit planes. Only this module can change them, so the claims on
-// its two types hold for every cell of every world.
+// The cells of a 64 by 64 square. Most tiles have no fire, smoke or scar, and hold only their
+// packed terrain. Each part is shared with the world's copies until one of them changes it.
 
-import ../bits/levels { PlaneLayer, Level, Levels, max_level }
-import ../bits/plane { Offset, side }
+import ../bits/band
+import ../bits/dice { Dice, Odds }
+import ../bits/levels { Layer, Level, Levels }
+import ../bits/packed { Packed }
+import ../bits/plane { Offset, Plane }
+import ./activity { Activity }
 import ./cell { Cell }
+import ./fire as fires { Fire, Row }
+import ./smoke { Smoke }
 
-// One row of a tile.
-pub type Row {
-  pub readonly fuel: Levels,
-  pub readonly planted: Levels,
-  pub readonly dampness: Levels,
-  pub readonly age: Levels,
-  pub readonly smoke: Levels,
+// `edit_value` copies what's in a Frozen even if it has one owner, so this makes that one pointer.
+type Shared<T> = Frozen<Box<T>>
+
+// What only the game changes.
+data Terrain { planted: Packed, dampness: Packed }
+
+// Between ticks and edits, a tile has the first of these that fits, and has smoke only if some cell
+// does. So tiles with the same cells are equal.
+type Land =
+  | grown                   // Every cell has the fuel that was planted.
+  | scarred(Frozen<Layer>)  // Nothing is burning, and this is the fuel.
+  | alight(Shared<Fire>)
+
+pub type Tile { terrain: Frozen<Terrain>, land: Land = :grown, smoke: Shared<Smoke>? = none }
+
+Tile is Equal
+
+// A tile that's fully grown, with no fire or smoke.
+pub fn Tile.new(fuel: Layer, dampness: Layer) -> Tile {
+  Tile { terrain: Frozen.of(Terrain { planted: Packed(fuel), dampness: Packed(dampness) }) }
 }
-  claim is_sound(@fuel, @planted, @age)
 
-// No cell burns without fuel, and none has more fuel than was planted.
-spec fn is_sound(fuel: Levels, planted: Levels, age: Levels) -> Bool {
-  age.nonzero() & ~fuel.nonzero() == 0 and planted.below(fuel) == 0
-}
+// All that there is to know about one row.
+pub data Cells { fire: Row, planted: Levels, dampness: Levels, smoke: Levels }
 
-// A row that's fully grown, with no fire or smoke.
-pub inline fn Row.new(fuel: Levels, dampness: Levels) -> Row {
-  Row { fuel, planted: fuel, dampness, age: Levels.filled(0), smoke: Levels.filled(0) }
-}
-
-pub inline fn Row.cell(self, x: Offset) -> Cell {
+pub inline fn Cells.at(self, x: Offset) -> Cell {
   claim if result.burn_age > 0 { result.fuel > 0 }
-  claim result.fuel <= result.planted
 
   Cell {
-    fuel: @fuel.at(x),
+    fuel: @fire.fuel.at(x),
     planted: @planted.at(x),
     dampness: @dampness.at(x),
-    burn_age: @age.at(x),
+    burn_age: @fire.age.at(x),
     smoke: @smoke.at(x),
   }
 }
 
-// The cells that aren't the same in `other`.
-pub inline fn Row.differing(self, other: Row) -> u64 {
-  claim every x in 0..64 { has_bit(result, x) == (@cell(x) != other.cell(x)) }
-
-  @fuel.differing(other.fuel)
-    | @planted.differing(other.planted)
-    | @dampness.differing(other.dampness)
-    | @age.differing(other.age)
-    | @smoke.differing(other.smoke)
-}
-
-pub inline fn Row.burning(self) -> u64 { @age.nonzero() }
-
-// The cells whose burn age is 4 or more.
-pub inline fn Row.blazing(self) -> u64 { @age.fours }
-
-// The cells that could catch fire.
-pub inline fn Row.flammable(self) -> u64 { @fuel.nonzero() & ~@burning() }
-
-// The cells that could grow.
-pub inline fn Row.depleted(self) -> u64 { @fuel.below(@planted) & ~@burning() }
-
-pub inline fn Row.regrown(self, cells: u64) -> Row {
-  Row { ..self, fuel: @fuel.raised(cells & @depleted()) }
-}
-
-pub inline fn Row.ignited(self, cells: u64) -> Row {
-  Row { ..self, age: @age.raised(cells & @flammable()) }
-}
-
-// Ages each fire by a tick. Those in `consumed` use a level of fuel, and go out if it was the last.
-pub inline fn Row.burned(self, consumed: u64) -> Row {
-  // Fuel at zero doesn't wrap around to the top level.
-  claim every x in 0..64 { @fuel.at(x) - 1 <= result.fuel.at(x) <= @fuel.at(x) }
-  claim every x in 0..64 {
-    (result.fuel.at(x) < @fuel.at(x)) == (has_bit(consumed, x) and @age.at(x) > 0)
-  }
-
-  fuel = @fuel.lowered(consumed & @burning())
-  Row { ..self, fuel, age: @age.raised(@burning()).only(fuel.nonzero()) }
-}
-
-// Takes the smoke that has drifted here, and adds that of the row's own fires.
-pub inline fn Row.smoked(self, drifted: Levels) -> Row {
-  Row { ..self, smoke: drifted.replaced(@burning(), Levels.filled(max_level)) }
-}
-
-pub inline fn Row.extinguished(self, cells: u64) -> Row { Row { ..self, age: @age.only(~cells) } }
-
-pub inline fn Row.replanted(self, cells: u64, level: Level) -> Row {
-  fuel = @fuel.replaced(cells, Levels.filled(level))
-  Row { ..self, fuel, planted: @planted.replaced(cells, fuel), age: @age.only(fuel.nonzero()) }
-}
-
-pub inline fn Row.dampened(self, cells: u64, level: Level) -> Row {
-  Row { ..self, dampness: @dampness.replaced(cells, Levels.filled(level)) }
-}
-
-pub type Tile {
-  fuel: PlaneLayer = PlaneLayer {},
-  planted: PlaneLayer = PlaneLayer {},
-  dampness: PlaneLayer = PlaneLayer {},
-  age: PlaneLayer = PlaneLayer {},
-  smoke: PlaneLayer = PlaneLayer {},
-}
-  claim every y in 0..side { is_sound(@fuel.row(y), @planted.row(y), @age.row(y)) }
-
-Tile is Equal
-
-pub inline fn Tile.of_rows(row_at: fn(Offset) -> Row) -> Tile {
-  var tile = Tile {}
-  for y in 0..side { tile.set_row(y, row_at(y)) }
-  tile
-}
-
-pub inline fn Tile.row(self, y: Offset) -> Row {
-  Row {
-    fuel: @fuel.row(y),
-    planted: @planted.row(y),
-    dampness: @dampness.row(y),
-    age: @age.row(y),
-    smoke: @smoke.row(y),
+pub inline fn Tile.row(self, y: Offset) -> Cells {
+  (place, k) = (y / band.height, y % band.height)
+  planted = @terrain.planted.row(y)
+  Cells {
+    fire: match @land {
+      :grown => Row.unlit(planted)
+      :scarred(fuel) => Row.unlit(fuel.value[place].row(k))
+      :alight(fire) => fire.bands[place].row(k)
+    },
+    planted,
+    dampness: @terrain.dampness.row(y),
+    smoke: if @smoke is some(smoke) { smoke.bands[place].row(k) } else { Levels.filled(0) },
   }
 }
 
-pub inline fn Tile.set_row(edit self, y: Offset, row: Row) {
-  @fuel.set_row(y, row.fuel)
-  @planted.set_row(y, row.planted)
-  @dampness.set_row(y, row.dampness)
-  @age.set_row(y, row.age)
-  @smoke.set_row(y, row.smoke)
+const no_fire = Fire()
+const no_smoke = Smoke()
+
+// It's blank unless the tile is burning, or `kindle` has been called.
+pub inline fn Tile.fire(self) -> read Fire {
+  if @land is :alight(fire) { fire.value.value } else { no_fire }
+}
+
+pub inline fn Tile.haze(self) -> read Smoke {
+  if @smoke is some(smoke) { smoke.value.value } else { no_smoke }
+}
+
+pub inline fn Tile.activity(self) -> Activity {
+  activity.of(@fire().burning_rows, @fire().rims.burning)
+    | activity.of(@haze().smoky_rows, @haze().rims.nonzero())
+    | if @land is :scarred(_) { activity.scarred } else { activity.asleep }
+}
+
+// Unpacks what a fire needs. Call `rest` once the tick or the edit is over.
+pub inline fn Tile.kindle(edit self) {
+  if @land is not :alight(_) { @land = :alight(Frozen.of(@unpacked())) }
+}
+
+// A copy of what a fire needs of the tile.
+pub fn Tile.unpacked(self) -> Box<Fire> {
+  match @land {
+    :grown => Box.of(Fire.unlit(@planted(), @terrain.dampness.unpacked()))
+    :scarred(fuel) => Box.of(Fire.unlit(fuel.value, @terrain.dampness.unpacked()))
+    :alight(fire) => fire.value
+  }
+}
+
+pub fn Tile.planted(self) -> Layer { @terrain.planted.unpacked() }
+
+// Packs the tile away again if nothing in it is burning.
+pub inline fn Tile.rest(edit self) {
+  if @land is :alight(fire) and fire.burning_rows == 0 { @leave_fuel(fire.fuel()) }
+}
+
+// Leaves the tile with no fire, and with this fuel.
+pub fn Tile.leave_fuel(edit self, fuel: Layer) {
+  @land = if fuel == @planted() { :grown } else { :scarred(Frozen.of(fuel)) }
+}
+
+// Changes the fire, if the tile is burning or has been kindled.
+pub inline fn Tile.edit_fire(edit self, change: nonblocking fn(edit Fire)) {
+  if edit @land is :alight(fire) { fire.edit_value((edit boxed) => change(edit boxed.value)) }
+}
+
+// Changes the smoke, given the tile's fire.
+pub inline fn Tile.edit_smoke(edit self, change: nonblocking fn(edit Smoke, Fire)) {
+  var smoke = @smoke.take() else Frozen.of(Box.of(Smoke()))
+  smoke.edit_value((edit boxed) => change(edit boxed.value, @fire()))
+  if smoke.smoky_rows != 0 { @smoke = smoke }
+}
+
+// Adds a level of fuel to each cell that could grow and wins its roll. Returns those cells.
+pub fn Tile.grow(edit self, dice: Dice, odds: Odds) -> ignorable Plane {
+  var grown = plane.empty
+  match @land {
+    :grown => {}
+    :scarred(scar) => {
+      var fuel = copy scar.value
+      planted = @planted()
+      grown = grow_scar(edit fuel, planted, dice, odds)
+      if not plane.is_empty(grown) {
+        @land = if fuel == planted { :grown } else { :scarred(Frozen.of(fuel)) }
+      }
+    }
+    :alight(_) => {
+      planted = @planted()
+      @edit_fire((edit fire) => { grown = fire.grow(planted, dice, odds) })
+    }
+  }
+
+  grown
+}
+
+simd fn grow_scar(edit fuel: Layer, planted: Layer, dice: Dice, odds: Odds) -> Plane {
+  depleted = band.join(place => band.of_rows(k => fuel[place].row(k).below(planted[place].row(k))))
+  grown = dice.winners(odds, depleted)
+  for place in 0..band.count {
+    for k in 0..band.height {
+      fuel[place].set_row(k, fuel[place].row(k).raised(grown[place * band.height + k]))
+    }
+  }
+
+  grown
+}
+
+pub fn Tile.ignite(edit self, cells: Plane) {
+  @kindle()
+  @edit_fire((edit fire) => fire.ignite(cells))
+  @rest()
+}
+
+pub fn Tile.extinguish(edit self, cells: Plane) {
+  @edit_fire((edit fire) => fire.extinguish(cells))
+  @rest()
+}
+
+pub fn Tile.plant(edit self, cells: Plane, level: Level) {
+  planted = Packed(painted(@planted(), cells, level))
+  @terrain.edit_value((edit terrain) => { terrain.planted = planted })
+  if @land is :scarred(fuel) { @leave_fuel(painted(fuel.value, cells, level)) }
+  @edit_fire((edit fire) => fire.refuel(cells, level))
+  @rest()
+}
+
+pub fn Tile.dampen(edit self, cells: Plane, level: Level) {
+  dampness = painted(@terrain.dampness.unpacked(), cells, level)
+  @terrain.edit_value((edit terrain) => { terrain.dampness = Packed(dampness) })
+  @edit_fire((edit fire) => fire.set_dampness(dampness))
+}
+
+// Gives `cells` a level.
+simd fn painted(take layer: Layer, cells: Plane, level: Level) -> Layer {
+  for place in 0..band.count {
+    for k in 0..band.height {
+      row = layer[place].row(k).replaced(cells[place * band.height + k], Levels.filled(level))
+      layer[place].set_row(k, row)
+    }
+  }
+
+  layer
 }

@@ -3,10 +3,11 @@
 
 import ../bits/band { Band, Place }
 import ../bits/dice { Dice, Odds, odds_of }
-import ../bits/plane { side }
+import ../bits/levels { Levels }
+import ../bits/plane { Offset, side }
 import ../bits/rolls { Rolls, Ticket }
+import ../map/direction { Direction, Step }
 import ../map/fire { Fire, Rims }
-import ../map/neighborhood { Direction, Step }
 import ../map/rim { Rim }
 import ./rules { Rules, Wind, spark_chance }
 
@@ -21,25 +22,55 @@ pub data Border {
   south_east: u64,
 }
 
-// `rims_at` gives those of the tile that's one step away.
-pub inline fn Border.new(rims_at: fn(Step, Step) -> Rims) -> Border {
+// `rims_at` gives the rims of the tile that's one step away, which may be blank if it isn't
+// burning. `fuel_at` gives a row of that tile's fuel.
+pub inline fn Border.new(
+  rims_at: fn(Step, Step) -> Rims,
+  fuel_at: fn(Step, Step, Offset) -> Levels,
+) -> Border {
   (north, south, west, east) = (rims_at(0, -1), rims_at(0, 1), rims_at(-1, 0), rims_at(1, 0))
-  Border {
+  var border = Border {
     burning: Rim.facing(north.burning, south.burning, west.burning, east.burning),
     fueled: Rim.facing(north.fueled, south.fueled, west.fueled, east.fueled),
-    north_west: rims_at(-1, -1).burning.south >> (side - 1),
+    north_west: rims_at(-1, -1).burning.south >> last,
     north_east: rims_at(1, -1).burning.south & 1,
-    south_west: rims_at(-1, 1).burning.north >> (side - 1),
+    south_west: rims_at(-1, 1).burning.north >> last,
     south_east: rims_at(1, 1).burning.north & 1,
   }
+
+  // Fire from beyond a corner passes between two other tiles, whose fuel matters even if they
+  // aren't burning.
+  edit fueled = border.fueled
+  if border.north_west & ~(fueled.north | fueled.west) != 0 {
+    fueled.north |= fuel_at(0, -1, last).nonzero()
+    fueled.west |= fuel_at(-1, 0, 0).nonzero() >> last
+  }
+
+  if border.north_east & ~((fueled.north >> last) | fueled.east) != 0 {
+    fueled.north |= fuel_at(0, -1, last).nonzero()
+    fueled.east |= fuel_at(1, 0, 0).nonzero() & 1
+  }
+
+  if border.south_west & ~(fueled.south | (fueled.west >> last)) != 0 {
+    fueled.south |= fuel_at(0, 1, 0).nonzero()
+    fueled.west |= (fuel_at(-1, 0, last).nonzero() >> last) << last
+  }
+
+  if border.south_east & ~((fueled.south | fueled.east) >> last) != 0 {
+    fueled.south |= fuel_at(0, 1, 0).nonzero()
+    fueled.east |= fuel_at(1, 0, last).nonzero() <<% last
+  }
+
+  border
 }
+
+// A tile's last row or column.
+const last = side - 1
 
 // The rows that have a fire in them or beside them. No other row can burn or catch.
 pub inline fn Border.rows_at_risk(self, burning_rows: u64) -> u64 {
-  rows = burning_rows | @burning.west | @burning.east
-  top = u64(Int(@burning.north | @north_west | @north_east != 0))
-  bottom = u64(Int(@burning.south | @south_west | @south_east != 0)) << (side - 1)
-  rows | (rows <<% 1) | (rows >> 1) | top | bottom
+  corners = @north_west | @north_east | ((@south_west | @south_east) <<% last)
+  @burning.rows_reached(burning_rows) | corners
 }
 
 // A tile's dice for one tick.
@@ -82,15 +113,18 @@ pub simd fn Burning.roll(
   (fuel_dice, dampness_dice) = (dice.spread.derive(fuel_label), dice.spread.derive(dampness_label))
   rolls.make_room(10 * band.count)
 
-  // No row beside a skipped band is burning, so the others can be treated as if they touched.
   var burning_above = border.burning.north, fueled_above = border.fueled.north
   band.each(rows, place => {
     cells = fire.bands[place]
     (burning, fueled) = (cells.burning(), cells.fueled())
-    later = band.after(rows, place)
-    next = fire.bands[band.first(if later == 0 { rows } else { later })].row(0)
-    burning_below = if later == 0 { border.burning.south } else { next.burning() }
-    fueled_below = if later == 0 { border.fueled.south } else { next.fuel.nonzero() }
+    burning_below =
+      band.row_below(rows, place, border.burning.south, next => fire.bands[next].row(0).burning())
+    fueled_below = band.row_below(
+      rows,
+      place,
+      border.fueled.south,
+      next => fire.bands[next].fuel.row(0).nonzero(),
+    )
 
     // A spark takes hold with a chance of (fuel + 1) / 8 times (8 - dampness) / 8. Rolling that
     // first leaves fewer sparks to roll.
@@ -127,13 +161,13 @@ pub simd fn Burning.roll(
       band.from_west(burning, west, place),
       band.from_east(burning, east, place),
       across_corner(
-        band.from_west(south, (west >> 1) | (border.south_west <<% (side - 1)), place),
+        band.from_west(south, (west >> 1) | (border.south_west <<% last), place),
         fuel_south,
         fuel_west,
       ),
       south,
       across_corner(
-        band.from_east(south, (east >> 1) | (border.south_east <<% (side - 1)), place),
+        band.from_east(south, (east >> 1) | (border.south_east <<% last), place),
         fuel_south,
         fuel_east,
       ),
@@ -157,7 +191,11 @@ inline fn across_corner(burning: Band, one_side: Band, other_side: Band) -> Band
 }
 
 // What happened in a band.
-pub data Events { caught: Band, consumed: Band, thrown: Band }
+pub data Events {
+  changed: Band,
+  burning: Band,  // By the end of the tick.
+  thrown: Band,   // The cells that throw an ember.
+}
 
 // Acts on the rolls that `roll` started for the same `rows` and `ticket`, once they're settled.
 pub inline fn apply(
@@ -168,17 +206,18 @@ pub inline fn apply(
   report: fn(Place, Events),
 ) {
   fire.edit_bands(rows, (place, edit cells) => {
-    events = Events {
-      caught: rolls.winners_of(ticket + caught_ticket),
-      consumed: rolls.winners_of(ticket + consumed_ticket),
-      thrown: rolls.winners_of(ticket + thrown_ticket),
-    }
-
+    caught = rolls.winners_of(ticket + caught_ticket)
+    consumed = rolls.winners_of(ticket + consumed_ticket)
+    var changed = band.empty
     for k in 0..band.height {
-      cells.set_row(k, cells.row(k).burned(events.consumed[k]).ignited(events.caught[k]))
+      before = cells.row(k)
+      after = before.burned(consumed[k]).ignited(caught[k])
+      cells.set_row(k, after)
+      changed[k] = after.differing(before)
     }
 
-    report(place, events)
+    thrown = rolls.winners_of(ticket + thrown_ticket)
+    report(place, Events { changed, burning: cells.burning(), thrown })
     ticket += tickets_per_band
   })
 }

@@ -2,12 +2,11 @@
 // picked the cells that throw one, each is followed by itself.
 
 import ../bits/band { Band, Place }
-import ../bits/dice { Chance, Dice, Odds, odds_of }
+import ../bits/dice { Dice }
 import ../bits/levels { Level }
 import ../bits/plane { side }
 import ../map/cell { Cell }
 import ../map/geometry { Point, Region }
-import ../map/tile { Tile }
 import ./rules { Wind }
 
 pub data Ember {
@@ -24,7 +23,7 @@ pub fn Ember.lights(self, cell: Cell) -> Bool {
     and cell.dampness <= @most_dampness
 }
 
-pub type Flight { throw: Odds, reach: F64, wind: Wind }
+pub type Flight { reach: F64, wind: Wind }
 
 // How far an ember may stray from the wind's line, as a part of its reach.
 const scatter = 0.125
@@ -32,23 +31,10 @@ const scatter = 0.125
 const throw_label = 0
 const path_label = 1
 
-pub fn Flight.new(throw: Chance, reach: Size, wind: Wind) -> Flight {
-  Flight { throw: odds_of(throw), reach: F64(reach), wind }
-}
+pub fn Flight.new(reach: Size, wind: Wind) -> Flight { Flight { reach: F64(reach), wind } }
 
-// Returns the embers that leave a tile, which covers `area` of the map.
-pub simd fn Flight.embers(self, tile: Tile, area: Region, dice: Dice) -> List<Ember> {
-  blazing = plane.of_rows(y => tile.row(y).blazing())
-  var embers = List<Ember>()
-  plane.each_cell(dice.derive(throw_label).winners(@throw, blazing), (x, y) => {
-    path_dice = dice.derive(path_label).derive(y * side + x)
-    embers.push(@ember(Point(area.left + x, area.top + y), path_dice))
-  })
-
-  embers
-}
-
-pub fn throw_dice(dice: Dice) -> Dice { dice.derive(throw_label) }
+// The dice that pick the cells that throw one.
+pub inline fn throw_dice(dice: Dice) -> Dice { dice.derive(throw_label) }
 
 // Adds an ember for each of a band's cells in `thrown`. Its tile covers `area` of the map.
 pub fn Flight.throw(
@@ -60,13 +46,11 @@ pub fn Flight.throw(
   edit embers: List<Ember>,
 ) {
   for k in 0..band.height {
-    var rest = thrown[k]
-    while rest != 0 {
-      (x, y) = (rest.trailing_zeros(), place * band.height + k)
+    y = place * band.height + k
+    plane.each_bit(thrown[k], x => {
       path_dice = dice.derive(path_label).derive(y * side + x)
       embers.push(@ember(Point(area.left + x, area.top + y), path_dice))
-      rest &= rest - 1
-    }
+    })
   }
 }
 

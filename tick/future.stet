@@ -2,163 +2,250 @@
 // scar doesn't grow until the fire comes back to it. It then catches up on the turns that it
 // missed.
 
-import ../bits/band { Band }
-import ../bits/plane { Plane, all_ones, side }
+import ../bits/band
+import ../bits/levels { Levels }
+import ../bits/plane { Offset, Plane, side }
 import ../bits/rolls as rolling { Rolls }
 import ../map/activity { Activity }
 import ../map/cell { Cell }
 import ../map/fire { Fire, Rims }
-import ../map/grid { Grid }
+import ../map/geometry { Region }
+import ../map/grid as grids { Grid }
+import ../map/tile { Tile }
+import ../map/tiling { Tiling }
 import ./burning { Border }
 import ./embers { Ember }
-import ./tick { Tick }
+import ./tick as ticks { Tick }
 
 // The cells of a tile that have been alight.
-pub data Scar { index: Size, cells: Plane }
+pub data Scar { index: Size, cells: Box<Plane> }
 
 // A tile that the fire has come near.
 type Site {
-  fire: Fire,
-  scar: Plane,
+  index: Size,
+  tile: Tile,
+  // While there's a fire, this stands in for the tile's fuel, and isn't shared.
+  fire: Box<Fire>? = none,
+  // These two are the fire's. They're kept here too, since the sites are more often in the cache.
+  rims: Rims = Rims {},
+  burning_rows: u64 = 0,
   grown_until: Size,  // The first tick whose growth it hasn't had.
-  lit_at: Size?,      // The first tick that began with fire in it.
+  scar: Box<Plane>? = none,
+  lit_at: Size? = none,  // The first tick that began with fire in it.
 }
 
-type Future { grid: read Grid, start: Size, sites: List<Box<Site>?>, activities: List<Activity> }
+// Gives the site the turns to grow that it has missed before a tick.
+inline fn Site.grow(edit self, until: Size, tick: Tick) {
+  if ticks.first_turn(@index, @grown_until) < until { @catch_up(until, tick) }
+}
 
-// Returns the scars in the order that they were lit.
-pub fn scars_after(grid: Grid, first: Tick, ticks: Size) -> List<Scar> {
-  var future = Future {
-    grid,
-    start: first.number,
-    sites: List.filled_by(grid.slots.size, _ => none),
-    activities: List.filled(grid.slots.size, activity.asleep),
-  }
-
-  for index, slot in grid.slots {
-    if slot.activity.burning > 0 {
-      future.wake(index, first)
-      future.note_fire(index, first.number)
+fn Site.catch_up(edit self, until: Size, tick: Tick) {
+  for turn in ticks.first_turn(@index, @grown_until)..until by ticks.growth_period {
+    dice = tick.at(turn).growth_dice(@index)
+    if edit @fire is some(fire) {
+      fire.grow(@tile.planted(), dice, tick.regrowth)
+    } else {
+      @tile.grow(dice, tick.regrowth)
     }
   }
 
+  @grown_until = until
+}
+
+inline fn Site.kindle(edit self) -> edit Fire {
+  if @fire is none { @unpack() }
+  (@fire else panic("it was just unpacked")).value
+}
+
+fn Site.unpack(edit self) {
+  fire = @tile.unpacked()
+  if @scar is none { @scar = Box.of(band.join(place => fire.burning(place))) }
+  @fire = fire
+}
+
+// Takes note of how the fire stands at the start of a tick, and packs it away if it's out.
+inline fn Site.review(edit self, number: Size) -> Activity {
+  fire = @fire else return activity.asleep
+  (@rims, @burning_rows) = (fire.rims, fire.burning_rows)
+  if @burning_rows == 0 { @pack() } else if @lit_at is none { @lit_at = number }
+
+  activity.of(@burning_rows, @rims.burning)
+}
+
+fn Site.pack(edit self) {
+  if @fire.take() is some(fire) { @tile.leave_fuel(fire.fuel()) }
+  @rims = Rims {}
+}
+
+// All but the cell's smoke and what was planted in it.
+fn Site.cell(self, x: Offset, y: Offset) -> Cell {
+  fire = @fire else return @tile.row(y).at(x)
+  cells = fire.bands[y / band.height]
+  k = y % band.height
+  Cell {
+    fuel: cells.row(k).fuel.at(x),
+    burn_age: cells.row(k).age.at(x),
+    dampness: cells.dampness.row(k).at(x),
+  }
+}
+
+fn Site.fuel(self, y: Offset) -> Levels {
+  fire = @fire else return @tile.row(y).fire.fuel
+  fire.bands[y / band.height].fuel.row(y % band.height)
+}
+
+type Future {
+  grid: read Grid,
+  start: Size,
+  // Each tile's place in `sites`. The first site is blank, and stands in for those that have none.
+  places: List<Size>,
+  sites: List<Site>,
+  activities: List<Activity>,
+}
+
+// Returns the scars in the order that they were lit.
+pub fn scars_after(grid: Grid, first: Tick, count: Size) -> List<Scar> {
+  var future = Future {
+    grid,
+    start: first.number,
+    places: List.filled(grid.tiles.size, 0),
+    sites: [Site { index: 0, tile: grid.tiles[0], grown_until: 0 }],
+    activities: List.filled(grid.tiles.size, activity.asleep),
+  }
+
+  for index in activity.list(grid.activities) {
+    if grid.tiles[index].fire().burning_rows == 0 { continue }
+    edit site = future.sites[future.place_of(index)]
+    site.unpack()
+    future.activities[index] = site.review(first.number)
+  }
+
   var rolls = Box.of(Rolls()), tick = first
-  for _ in 0..ticks {
-    awake = activity.list(activity.stirred(future.activities, grid.columns))
+  for _ in 0..count {
+    awake = activity.list(activity.stirred(future.activities, grid.tiling.columns))
     if awake.is_empty() { break }
     future.advance(tick, awake, edit rolls.value)
     tick = tick.next()
   }
 
-  var lit = List<(Size, Size)>()
-  for index, site in future.sites {
-    if site?.lit_at is some(number) { lit.push((number, index)) }
+  var sites = take future.sites
+  sites.retain(site => site.lit_at is not none)
+  sites.sort_by(site => (site.lit_at else 0, site.index))
+  var scars = List<Scar>()
+  for edit site in sites {
+    if site.scar.take() is some(cells) { scars.push(Scar { index: site.index, cells }) }
   }
 
-  lit.sort()
-  lit.map(((_, index)) => Scar { index, cells: future.site(index).scar })
+  scars
 }
 
-fn Future.site(self, index: Size) -> edit Site {
-  (@sites[index] else panic("a tile is woken before it's used")).value
-}
-
-// Brings a tile up to the start of a tick.
-fn Future.wake(edit self, index: Size, tick: Tick) {
-  if @sites[index] is none {
-    fire = @grid.fire_of(index)
-    @sites[index] = Box.of(Site {
-      scar: plane.of_rows(y => fire.row(y).burning()),
-      fire,
-      grown_until: @start,
-      lit_at: none,
-    })
+// Makes a site for the tile if it has none.
+inline fn Future.place_of(edit self, index: Size) -> Size {
+  if @places[index] == 0 {
+    @places[index] = @sites.size
+    @sites.push(Site { index, tile: @grid.tiles[index], grown_until: @start })
   }
 
-  @grow(index, tick)
+  @places[index]
 }
 
-inline fn Future.grow(edit self, index: Size, until: Tick) {
-  var turn = tick.first_turn(index, @site(index).grown_until)
-  while turn < until.number {
-    planted = @grid.planted_of(index)
-    until.at(turn).grow(index, edit @site(index).fire, planted)
-    turn += tick.growth_period
-    @site(index).grown_until = turn
+data Job { place: Size, rows: u64, border: Border }
+
+fn Future.advance(edit self, now: Tick, awake: [Size], edit rolls: Rolls) {
+  for index in awake {
+    place = @place_of(index)
+    @sites[place].grow(now.number, now)
   }
-}
 
-inline fn Future.note_fire(edit self, index: Size, number: Size) {
-  edit site = @site(index)
-  if site.lit_at is none and site.fire.burning_rows != 0 { site.lit_at = number }
-  @activities[index] = activity.of(site.fire.burning_rows, site.fire.rims.burning)
-}
+  var jobs = List<Job>(), embers = List<Ember>(), done = 0
+  jobs.reserve(awake.size)
+  for index in awake {
+    job = @job(index)
+    if job.rows != 0 { jobs.push(job) }
+  }
 
-data Job { index: Size, rows: u64, border: Border }
-
-simd fn Future.advance(edit self, now: Tick, awake: [Size], edit rolls: Rolls) {
-  for index in awake { @wake(index, now) }
-  jobs = awake.map(index => @job(index))
-  var embers = List<Ember>(), done = 0
-  next = now.next()
+  tiling = @grid.tiling
   while done < jobs.size {
     var ticket = 0, end = done
     while end < jobs.size and ticket <= rolling.ticket_count - burning.most_tickets {
       job = jobs[end]
-      dice = now.fire_dice(job.index)
-      now.burning.roll(@site(job.index).fire, job.border, job.rows, dice, edit rolls, edit ticket)
+      edit site = @sites[job.place]
+      dice = now.fire_dice(site.index)
+      now.burning.roll(site.kindle(), job.border, job.rows, dice, edit rolls, edit ticket)
       end += 1
     }
 
     rolls.settle()
     ticket = 0
     for job in jobs[done..end] {
-      @grow(job.index, next)
-      edit site = @site(job.index)
-      burning.apply(edit site.fire, job.rows, rolls, edit ticket, (place, events) => {
-        for k in 0..band.height { site.scar[place * band.height + k] |= events.caught[k] }
-        if not band.is_empty(events.thrown) {
-          now.throw(job.index, @grid.area_of(job.index), place, events.thrown, edit embers)
-        }
-      })
+      edit site = @sites[job.place]
+      site.grow(now.number + 1, now)
+      if edit site.fire is some(fire) and edit site.scar is some(scar) {
+        burn(
+          now,
+          tiling,
+          site.index,
+          job.rows,
+          edit fire.value,
+          edit scar.value,
+          rolls,
+          edit ticket,
+          edit embers,
+        )
+      }
 
-      @note_fire(job.index, next.number)
+      @activities[site.index] = site.review(now.number + 1)
     }
 
     done = end
   }
 
-  for ember in embers { @land(ember, next) }
+  for ember in embers { @land(ember, now) }
 }
 
 inline fn Future.job(self, index: Size) -> Job {
-  (column, row) = (index % @grid.columns, index / @grid.columns)
-  border = Border((dx, dy) => {
-    if @grid.has_tile(column + dx, row + dy)
-        and @sites[index + dy * @grid.columns + dx] is some(site) {
-      site.fire.rims
-    } else {
-      Rims {}
-    }
-  })
+  tiling = @grid.tiling
+  (column, row) = (index % tiling.columns, index / tiling.columns)
+  border = Border(
+    (dx, dy) => @sites[
+      if tiling.index_of(column + dx, row + dy) is some(near) { @places[near] } else { 0 }
+    ].rims,
+    (dx, dy, y) => @sites[@places[index + dy * tiling.columns + dx]].fuel(y),
+  )
 
-  Job { index, rows: border.rows_at_risk(@site(index).fire.burning_rows), border }
+  place = @places[index]
+  Job { place, rows: border.rows_at_risk(@sites[place].burning_rows), border }
 }
 
-fn Future.land(edit self, ember: Ember, next: Tick) {
+simd fn burn(
+  tick: Tick,
+  tiling: Tiling,
+  index: Size,
+  rows: u64,
+  edit fire: Fire,
+  edit scar: Plane,
+  rolls: Rolls,
+  edit ticket: Int,
+  edit embers: List<Ember>,
+) {
+  burning.apply(edit fire, rows, rolls, edit ticket, (place, events) => {
+    for k in 0..band.height { scar[place * band.height + k] |= events.burning[k] }
+    if not band.is_empty(events.thrown) {
+      tick.throw(tiling, index, place, events.thrown, edit embers)
+    }
+  })
+}
+
+fn Future.land(edit self, ember: Ember, now: Tick) {
   if not @grid.bounds().has(ember.lands_at) { return }
-  index = @grid.index_at(ember.lands_at)
+  index = @grid.tiling.index_at(ember.lands_at)
   (x, y) = (ember.lands_at.x % side, ember.lands_at.y % side)
-  @wake(index, next)
-  edit site = @site(index)
-  row = site.fire.row(y)
-  if ember.lights(Cell {
-    fuel: row.fuel.at(x),
-    burn_age: row.age.at(x),
-    dampness: site.fire.dampness(y).at(x),
-  }) {
-    site.fire.ignite(x, y)
-    site.scar[y] |= u64(1) << x
-    @note_fire(index, next.number)
-  }
+  place = @place_of(index)
+  edit site = @sites[place]
+  site.grow(now.number + 1, now)
+  if not ember.lights(site.cell(x, y)) { return }
+
+  site.kindle().ignite(grids.cells_of(Region.around(ember.lands_at)))
+  if edit site.scar is some(scar) { scar.value[y] |= u64(1) << x }
+  @activities[index] = site.review(now.number + 1)
 }

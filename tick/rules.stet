@@ -1,5 +1,5 @@
 import ../bits/dice { Chance }
-import ../map/neighborhood { Direction }
+import ../map/direction { Direction }
 
 pub type Speed = F64 where -1.0 <= it <= 1.0
 

@@ -1,0 +1,286 @@
+// Steps the real world, on all cores. First each awake tile notes what lies along its borders.
+// After that no tile needs another, so each is changed in place.
+
+import parallel
+import ../bits/band { Band, Place }
+import ../bits/plane { Plane, all_ones }
+import ../bits/rolls as rolling { Rolls }
+import ../map/activity
+import ../map/fire { Fire, Rims }
+import ../map/geometry { Region }
+import ../map/grid as grids { Grid, Outcome }
+import ../map/smoke { Smoke, SmokeRims }
+import ../map/tile { Tile }
+import ../map/tiling { Tiling }
+import ./burning { Border }
+import ./drift
+import ./embers { Ember }
+import ./tick as ticks { Tick }
+
+// The tiles that stepping could change, in order. An ember lands on a tile whether it's awake or
+// not.
+pub fn awake_tiles(grid: Grid, tick: Tick) -> List<Size> {
+  var marks = activity.stirred(grid.activities, grid.tiling.columns)
+  for index in ticks.first_turn(tick.number, 0)..marks.size by ticks.growth_period {
+    marks[index] |= grid.activities[index] & activity.scarred
+  }
+
+  activity.list(marks)
+}
+
+// Steps the tiles that are awake, and just the bands of those that could change. Returns the
+// regions that have changed since the last step.
+pub fn step(edit grid: Grid, tick: Tick) -> List<Region> {
+  advance(edit grid, tick, awake_tiles(grid, tick), 0)
+}
+
+pub fn step_every_tile(edit grid: Grid, tick: Tick) -> List<Region> {
+  advance(edit grid, tick, List.filled_by(grid.tiles.size, index => index), all_ones)
+}
+
+// The tiles that a core takes at a time. Fewer wouldn't be worth handing over.
+const tiles_per_part = 64
+
+// Each tile works on `least_rows`, besides those that could change.
+fn advance(edit grid: Grid, tick: Tick, tiles: [Size], least_rows: u64) -> List<Region> {
+  parts = tiles.chunks(tiles_per_part).list()
+  jobs = parallel.map(parts, part => part.map(index => Job(grid, index, least_rows)))
+  var bounds: List<Int> = parts.map(part => part[0])
+  bounds.push(grid.tiles.size)
+  tiling = grid.tiling
+  stepped =
+    grid.step_parts(bounds, (part, edit run) => step_part(tick, tiling, jobs[part], edit run))
+
+  var changes = Changes(grid.take_edits())
+  for (outcomes, _) in stepped { changes.add_stepped(outcomes) }
+  for (_, embers) in stepped {
+    for ember in embers { land(ember, edit grid, edit changes) }
+  }
+
+  changes.regions()
+}
+
+// One ember can't change whether another takes hold in a different cell, so the order in which they
+// land doesn't matter to the cells.
+fn land(ember: Ember, edit grid: Grid, edit changes: Changes) {
+  if grid.cell(ember.lands_at) is some(cell) and ember.lights(cell) {
+    (index, spot) = (grid.tiling.index_at(ember.lands_at), Region.around(ember.lands_at))
+    grid.edit_tile(index, (edit tile) => tile.ignite(grids.cells_of(spot)))
+    changes.add(index, spot)
+  }
+}
+
+// What a tile needs to know of the others, and which of its rows could change.
+data Job { index: Size, fire_rows: u64, smoke_rows: u64, border: Border, smoke_border: SmokeRims }
+
+inline fn Job.new(grid: Grid, index: Size, least_rows: u64) -> Job {
+  (column, row) = (index % grid.tiling.columns, index / grid.tiling.columns)
+  border = Border(
+    (dx, dy) => if grid.tile_at(column + dx, row + dy) is some(near) {
+      near.fire().rims
+    } else {
+      Rims {}
+    },
+    (dx, dy, y) => grid.tiles[index + dy * grid.tiling.columns + dx].row(y).fire.fuel,
+  )
+
+  smoke_border = drift.border((dx, dy) => {
+    if grid.tile_at(column + dx, row + dy) is some(near) { near.haze().rims } else { SmokeRims {} }
+  })
+
+  tile = grid.tiles[index]
+  fire_rows = border.rows_at_risk(tile.fire().burning_rows) | least_rows
+  smoke_rows = smoke_border.nonzero().rows_reached(tile.haze().smoky_rows) | fire_rows
+  Job { index, fire_rows, smoke_rows, border, smoke_border }
+}
+
+// Steps a run of tiles, which begins with the first job's.
+fn step_part(
+  tick: Tick,
+  tiling: Tiling,
+  jobs: [Job],
+  edit run: [Tile],
+) -> (List<Outcome>, List<Ember>) {
+  var outcomes = List<Outcome>(), embers = List<Ember>(), rolls = Rolls(), done = 0
+  outcomes.reserve(jobs.size)
+  while done < jobs.size {
+    var ticket = 0, end = done
+    while end < jobs.size
+        and ticket <= rolling.ticket_count - burning.most_tickets - drift.most_tickets {
+      roll(tick, jobs[end], edit run[jobs[end].index - jobs[0].index], edit rolls, edit ticket)
+      end += 1
+    }
+
+    rolls.settle()
+    ticket = 0
+    for job in jobs[done..end] {
+      edit tile = run[job.index - jobs[0].index]
+      outcomes.push(apply(tick, tiling, job, edit tile, rolls, edit ticket, edit embers))
+    }
+
+    done = end
+  }
+
+  (outcomes, embers)
+}
+
+inline fn roll(tick: Tick, job: Job, edit tile: Tile, edit rolls: Rolls, edit ticket: Int) {
+  if job.fire_rows != 0 {
+    tile.kindle()
+    dice = tick.fire_dice(job.index)
+    tick.burning.roll(tile.fire(), job.border, job.fire_rows, dice, edit rolls, edit ticket)
+  }
+
+  if job.smoke_rows != 0 {
+    dice = tick.smoke_dice(job.index)
+    tick.drift.roll(tile.haze(), job.smoke_border, job.smoke_rows, dice, edit rolls, edit ticket)
+  }
+}
+
+fn apply(
+  tick: Tick,
+  tiling: Tiling,
+  job: Job,
+  edit tile: Tile,
+  rolls: Rolls,
+  edit ticket: Int,
+  edit embers: List<Ember>,
+) -> Outcome {
+  area = tiling.area_of(job.index)
+  var changed = Footprint {}, burning_cells = 0
+  if ticks.first_turn(job.index, tick.number) == tick.number {
+    changed.add_plane(tile.grow(tick.growth_dice(job.index), tick.regrowth))
+  }
+
+  if job.fire_rows != 0 {
+    tile.edit_fire((edit fire) => {
+      burning_cells =
+        burn(tick, tiling, job, edit fire, rolls, edit ticket, edit changed, edit embers)
+    })
+
+    tile.rest()
+  }
+
+  if job.smoke_rows != 0 {
+    tile.edit_smoke(
+      (edit smoke, fire) => blow(job, area, edit smoke, fire, rolls, edit ticket, edit changed)
+    )
+  }
+
+  Outcome {
+    index: job.index,
+    changed: changed.region(area),
+    activity: tile.activity(),
+    burning: u16(burning_cells),
+  }
+}
+
+// Returns how many cells are then burning.
+simd fn burn(
+  tick: Tick,
+  tiling: Tiling,
+  job: Job,
+  edit fire: Fire,
+  rolls: Rolls,
+  edit ticket: Int,
+  edit changed: Footprint,
+  edit embers: List<Ember>,
+) -> Int {
+  var burning_cells = 0
+  burning.apply(edit fire, job.fire_rows, rolls, edit ticket, (place, events) => {
+    changed.add(place, events.changed)
+    burning_cells += band.count_cells(events.burning)
+    if not band.is_empty(events.thrown) {
+      tick.throw(tiling, job.index, place, events.thrown, edit embers)
+    }
+  })
+
+  burning_cells
+}
+
+simd fn blow(
+  job: Job,
+  area: Region,
+  edit smoke: Smoke,
+  fire: Fire,
+  rolls: Rolls,
+  edit ticket: Int,
+  edit changed: Footprint,
+) {
+  drift.apply(
+    edit smoke,
+    fire,
+    job.smoke_border,
+    job.smoke_rows,
+    area,
+    rolls,
+    edit ticket,
+    (place, cells) => changed.add(place, cells),
+  )
+}
+
+// The rows and columns that some of a tile's cells are in.
+data Footprint { rows: u64 = 0, columns: Band = band.empty }
+
+inline fn Footprint.add(edit self, place: Place, cells: Band) {
+  @rows |= u64(band.occupied(cells)) << (place * band.height)
+  for k in 0..band.height { @columns[k] |= cells[k] }
+}
+
+simd fn Footprint.add_plane(edit self, cells: Plane) {
+  for place in 0..band.count { @add(place, band.of(cells, place)) }
+}
+
+// The smallest region that has them all, if their tile covers `area`.
+inline fn Footprint.region(self, area: Region) -> Region? {
+  if @rows == 0 { return none }
+  var columns: u64 = 0
+  for k in 0..band.height { columns |= @columns[k] }
+  Region {
+    left: area.left + columns.trailing_zeros(),
+    top: area.top + @rows.trailing_zeros(),
+    right: area.left + columns.bit_width(),
+    bottom: area.top + @rows.bit_width(),
+  }
+}
+
+// A region around what has changed in each tile. Edited tiles come first, then those that stepping
+// changed, and then those that only an ember did.
+type Changes {
+  edited: Map<Size, Region>,
+  stepped: List<(Size, Region)> = [],  // In order of their tiles.
+  sparked: Map<Size, Region> = Map(),
+}
+
+fn Changes.new(take edited: Map<Size, Region>) -> Changes { Changes { edited } }
+
+fn Changes.add_stepped(edit self, outcomes: [Outcome]) {
+  for outcome in outcomes {
+    region = outcome.changed else continue
+    if edit @edited.get(outcome.index) is some(noted) {
+      noted = noted.hull(region)
+    } else {
+      @stepped.push((outcome.index, region))
+    }
+  }
+}
+
+fn Changes.add(edit self, index: Size, region: Region) {
+  at = @stepped.partition_point(((tile, _)) => tile < index)
+  if edit @edited.get(index) is some(noted) {
+    noted = noted.hull(region)
+  } else if at < @stepped.size and @stepped[at].0 == index {
+    @stepped[at].1 = @stepped[at].1.hull(region)
+  } else {
+    edit noted = @sparked.get_or_insert(index, region)
+    noted = noted.hull(region)
+  }
+}
+
+fn Changes.regions(self) -> List<Region> {
+  var regions = @edited.values()
+  regions.reserve(@stepped.size + @sparked.size)
+  for (_, region) in @stepped { regions.push(region) }
+  for _, region in @sparked { regions.push(region) }
+  regions
+}
