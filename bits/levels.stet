@@ -1,8 +1,9 @@
 // Arithmetic on 64 small numbers at once. Each number has one bit in each of three words, so a few
 // logical operations add, subtract or compare them all.
 
+import masks
 import ./band { Band, Lane }
-import ./plane { Offset, all_ones, choose }
+import ./plane { Offset, all_ones, choose, side }
 
 pub const max_level = 7
 
@@ -94,6 +95,30 @@ pub inline fn Levels.lowered(self, cells: u64) -> Levels {
     ones: @ones ^ borrow,
     twos: @twos ^ (borrow & ~@ones),
     fours: @fours ^ (borrow & ~@ones & ~@twos),
+  }
+}
+
+// A row's levels with a byte for each, which is quicker for going through them one at a time.
+pub type LevelBytes = [u8; side]
+
+pub inline fn Levels.bytes(self) -> LevelBytes {
+  var bytes = [u8(0); side]
+  for x in 0..side {
+    bytes[x] = worth(@ones, x, 1) | worth(@twos, x, 2) | worth(@fours, x, 4)
+  }
+
+  bytes
+}
+
+inline fn worth(row: u64, x: Offset, value: u8) -> u8 {
+  if (row >> x) & 1 != 0 { value } else { 0 }
+}
+
+pub inline fn Levels.of_bytes(bytes: LevelBytes) -> Levels {
+  Levels {
+    ones: masks.bitmask_x64(x => bytes[x] & 1 != 0),
+    twos: masks.bitmask_x64(x => bytes[x] & 2 != 0),
+    fours: masks.bitmask_x64(x => bytes[x] & 4 != 0),
   }
 }
 

@@ -26,3 +26,8 @@ test "a band keeps its rows apart" {
   rows.set_row(7, high)
   expect rows.row(0) == low and rows.row(7) == high and rows.row(1) == Levels.filled(0)
 }
+
+test "a row's bytes are its levels" (row: Levels) {
+  for x in 0..64 { expect Int(row.bytes()[x]) == row.at(x) }
+  expect Levels.of_bytes(row.bytes()) == row
+}

@@ -32,19 +32,17 @@ pub fn Grid.new(width: Extent, height: Extent, ground_at: fn(Point) -> Ground) -
   }
 }
 
-fn new_tile(area: Region, ground_at: fn(Point) -> Ground) -> Tile {
+simd fn new_tile(area: Region, ground_at: fn(Point) -> Ground) -> Tile {
   var fuels = levels.blank, dampnesses = levels.blank
+  var fuel = [u8(0); side], dampness = [u8(0); side]
   for y in area.top..area.bottom {
-    var fuel = Levels.filled(0), dampness = Levels.filled(0)
-    for x in area.left..area.right {
-      ground = ground_at(Point(x, y))
-      bit = u64(1) << (x - area.left)
-      fuel = fuel.replaced(bit, Levels.filled(ground.fuel))
-      dampness = dampness.replaced(bit, Levels.filled(ground.dampness))
+    for x in 0..area.right - area.left {
+      ground = ground_at(Point(area.left + x, y))
+      (fuel[x], dampness[x]) = (u8(ground.fuel), u8(ground.dampness))
     }
 
-    fuels[y % side / band.height].set_row(y % band.height, fuel)
-    dampnesses[y % side / band.height].set_row(y % band.height, dampness)
+    fuels[y % side / band.height].set_row(y % band.height, Levels.of_bytes(fuel))
+    dampnesses[y % side / band.height].set_row(y % band.height, Levels.of_bytes(dampness))
   }
 
   Tile(fuels, dampnesses)
@@ -64,15 +62,16 @@ pub inline fn Grid.cell(self, point: Point) -> Cell? {
   @tiles[@tiling.index_at(point)].row(point.y % side).at(point.x % side)
 }
 
-pub fn Grid.each_cell<E>(self, region: Region, visit: fn(Point, Cell) fails E) fails E {
+pub simd fn Grid.each_cell<E>(self, region: Region, visit: fn(Point, Cell) fails E) fails E {
   area = region.intersection(@bounds())
+  if area.is_empty() { return }
+
   for y in area.top..area.bottom {
-    var start = area.left
-    while start < area.right {
-      row = @tiles[@tiling.index_at(Point(start, y))].row(y % side)
-      end = min(start - start % side + side, area.right)
-      for x in start..end { visit(Point(x, y), row.at(x % side)) }
-      start = end
+    for column in area.left / side..area.right.ceil_div(side) {
+      left = column * side
+      row = @tiles[y / side * @tiling.columns + column].row(y % side)
+      (first, end) = (max(area.left - left, 0), min(area.right - left, side))
+      row.each(first, end, (x, cell) => visit(Point(left + x, y), cell))
     }
   }
 }

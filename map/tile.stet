@@ -5,7 +5,7 @@ import ../bits/band
 import ../bits/dice { Dice, Odds }
 import ../bits/levels { Layer, Level, Levels }
 import ../bits/packed { Packed }
-import ../bits/plane { Offset, Plane }
+import ../bits/plane { Offset, Plane, side }
 import ./activity { Activity }
 import ./cell { Cell }
 import ./fire as fires { Fire, Row }
@@ -47,6 +47,27 @@ pub inline fn Cells.at(self, x: Offset) -> Cell {
     smoke: @smoke.at(x),
   }
 }
+
+// Visits the cells from `first` up to `end`.
+pub inline fn Cells.each<E>(self, first: Offset, end: Int, visit: fn(Offset, Cell) fails E)
+    fails E {
+  require end <= side
+
+  (fuel, planted, dampness) = (@fire.fuel.bytes(), @planted.bytes(), @dampness.bytes())
+  (burn_age, smoke) = (@fire.age.bytes(), @smoke.bytes())
+  for x in first..end {
+    visit(x, Cell {
+      fuel: level(fuel[x]),
+      planted: level(planted[x]),
+      dampness: level(dampness[x]),
+      burn_age: level(burn_age[x]),
+      smoke: level(smoke[x]),
+    })
+  }
+}
+
+// The byte is known to fit. The mask tells the compiler so, for the sake of the caller's loop.
+inline fn level(byte: u8) -> Level { Int(byte & 7) }
 
 pub inline fn Tile.row(self, y: Offset) -> Cells {
   (place, k) = (y / band.height, y % band.height)
