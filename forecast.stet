@@ -1,50 +1,91 @@
 // Where fire went, in each of several futures.
 
 import ./bits/dice { Chance }
-import ./bits/plane { Plane, side }
+import ./bits/plane { side }
 import ./map/geometry { Point, Region }
 import ./map/tiling as tilings { Tiling }
 import ./tick/future { Scar }
 
 pub type FutureCount = Size where it >= 1
 
-// One tile's part of a forecast. It has a plane for each future in which fire reached it.
-data Threat { area: Region, planes: List<Plane> = [] }
-
+// It counts the futures in which each cell was on fire, in binary, with a word for each digit of a
+// row's counts.
 pub type Forecast {
   pub readonly futures: FutureCount,
-  threats: Map<Point, Threat>,  // By the tile's north-west corner.
+  tiling: Tiling,
+  threatened: List<Size> = [],  // The tiles that fire reached.
+  // Where each tile's rows begin in `words`. The first rows are blank, for the tiles that it
+  // didn't.
+  starts: List<Size>,
+  words: List<u64> = [],
+  digits: Size,
 }
 
 // It's a plain function so that the package's users, who get Forecast's methods, don't get it.
 pub fn combine(tiling: Tiling, scars: [List<Scar>]) -> Forecast {
-  var threats = Map<Point, Threat>()
+  digits = scars.size.bit_width()
+  var forecast = Forecast {
+    futures: scars.size,
+    tiling,
+    starts: List.filled(tiling.count(), 0),
+    digits,
+  }
+
   for future in scars {
-    for Scar { index, cells } in future {
-      area = tiling.area_of(index)
-      threats.get_or_insert(Point(area.left, area.top), Threat { area }).planes.push(cells.value)
+    for scar in future {
+      if forecast.starts[scar.index] != 0 { continue }
+      forecast.threatened.push(scar.index)
+      forecast.starts[scar.index] = forecast.threatened.size * side * digits
     }
   }
 
-  Forecast { futures: scars.size, threats }
+  forecast.words = List.filled((forecast.threatened.size + 1) * side * digits, u64(0))
+  for future in scars {
+    for scar in future {
+      for y in 0..side {
+        start = forecast.starts[scar.index] + y * digits
+        add_one(edit forecast.words[start..start + digits], scar.cells[y])
+      }
+    }
+  }
+
+  forecast
+}
+
+inline fn add_one(edit counts: [u64], cells: u64) {
+  var carry = cells
+  for edit digit in counts { (digit, carry) = (digit ^ carry, digit & carry) }
+}
+
+// The digits of the counts in one row of the map and one tile, from the lowest.
+inline fn Forecast.counts(self, index: Size, y: Int) -> [u64] {
+  start = @starts[index] + y % side * @digits
+  @words[start..start + @digits]
 }
 
 // The share of the futures in which a cell was on fire at any time, including the start.
-pub fn Forecast.risk(self, point: Point) -> Chance {
-  (x, y) = (point.x.floor_mod(side), point.y.floor_mod(side))
-  threat = @threats.get(Point(point.x - x, point.y - y)) else return 0.0
-  F64(threat.planes.count(cells => plane.is_set(cells[y], x))) / F64(@futures)
+pub inline fn Forecast.risk(self, point: Point) -> Chance {
+  if not @tiling.bounds().has(point) { return 0.0 }
+  index = @tiling.index_at(point)
+  if @starts[index] == 0 { return 0.0 }
+
+  var times: u64 = 0
+  for digit in reverse @counts(index, point.y) {
+    times = (times <<% 1) | ((digit >> (point.x % side)) & 1)
+  }
+
+  F64(times) / F64(@futures)
 }
 
 // How many of a region's cells were on fire at any time, on average.
 pub fn Forecast.mean_burned(self, region: Region) -> F64 {
   var burned = 0
-  for _, threat in @threats {
-    part = threat.area.intersection(region)
+  for index in @threatened {
+    part = @tiling.area_of(index).intersection(region)
     if part.is_empty() { continue }
-    mask = tilings.columns_of(part)
-    for cells in threat.planes {
-      for y in part.top..part.bottom { burned += (cells[y % side] & mask).count_ones() }
+    columns = tilings.columns_of(part)
+    for y in part.top..part.bottom {
+      for power, digit in @counts(index, y) { burned += (digit & columns).count_ones() << power }
     }
   }
 
@@ -52,4 +93,4 @@ pub fn Forecast.mean_burned(self, region: Region) -> F64 {
 }
 
 // Regions that hold every cell with any risk. They're on the map, and don't overlap.
-pub fn Forecast.regions(self) -> List<Region> { @threats.map((_, threat) => threat.area) }
+pub fn Forecast.regions(self) -> List<Region> { @threatened.map(index => @tiling.area_of(index)) }
