@@ -39,13 +39,13 @@ pub inline fn is_empty(cells: Band) -> Bool { occupied(cells) == 0 }
 // For each set of lanes, those lanes in order.
 const packing_orders = make_packing_orders()
 
-fn make_packing_orders() -> [Band; 256] {
-  var orders = [empty; 256]
+fn make_packing_orders() -> [[u8; height]; 256] {
+  var orders = [[u8(0); height]; 256]
   for lanes in 0..256 {
     var packed = 0
     for k in 0..height {
       if (lanes >> k) & 1 == 0 { continue }
-      orders[lanes][packed] = u64(k)
+      orders[lanes][packed] = u8(k)
       packed += 1
     }
   }
@@ -54,7 +54,7 @@ fn make_packing_orders() -> [Band; 256] {
 }
 
 // Lists the lanes whose bits are set, followed by zeros.
-pub inline fn packing_order(lanes: u8) -> Band { of_rows(k => packing_orders[lanes][k]) }
+pub inline fn packing_order(lanes: u8) -> Band { of_rows(k => u64(packing_orders[lanes][k])) }
 
 // Lane k of the result is lane `order[k]` of `rows`. With AVX-512, it's one instruction.
 pub inline fn shuffled(rows: Band, order: Band) -> Band { of_rows(k => rows[Int(order[k] & 7)]) }
@@ -70,6 +70,20 @@ pub inline fn each(rows: u64, visit: fn(Place)) {
     rest = after(rest, place)
     visit(place)
   }
+}
+
+// Does what `each` does, and alongside it goes through the bands of the next tile that have any of
+// `next_rows`. Fetching those a band at a time keeps the processor from waiting for memory.
+pub inline fn each_fetching(rows: u64, next_rows: u64, fetch: fn(Place), visit: fn(Place)) {
+  var unfetched = next_rows
+  each(rows, place => {
+    ahead = first(unfetched | (1 << (side - 1)))
+    fetch(ahead)
+    unfetched = after(unfetched, ahead)
+    visit(place)
+  })
+
+  each(unfetched, fetch)
 }
 
 // The first band that has any of a tile's `rows`.

@@ -16,21 +16,52 @@ pub type Ticket = Int where 0 <= it < ticket_count
 const capacity = 2048
 type Column = [u64; capacity + band.height]
 
-const digits_per_pass = 3
+const blank: Column = [0; capacity + band.height]
+
+const digits_per_pass = 2
 
 // A tag has the unused digits of a row's odds at its top, and where its winners go at its bottom.
 const row_bits: u64 = ticket_count * band.height - 1
 
+// Rows that are waiting for their next digits.
+data Queue { undecided: Column = blank, counters: Column = blank, tags: Column = blank }
+
+// Adds the rows that have an undecided cell, and moves `size` past them.
+inline fn Queue.add(edit self, edit size: Size, undecided: Band, counters: Band, tags: Band) {
+  lanes = band.occupied(undecided)
+  order = band.packing_order(lanes)
+  store(edit @undecided, size, band.shuffled(undecided, order))
+  store(edit @counters, size, band.shuffled(counters, order))
+  store(edit @tags, size, band.shuffled(tags, order))
+  size += lanes.count_ones()
+}
+
+// The same, for the rows of one band.
+inline fn Queue.add_band(
+  edit self,
+  edit size: Size,
+  undecided: Band,
+  counters: Band,
+  ticket: Ticket,
+  odds: u64,
+) {
+  lanes = band.occupied(undecided)
+  order = band.packing_order(lanes)
+  store(edit @undecided, size, band.shuffled(undecided, order))
+  store(edit @counters, size, band.shuffled(counters, order))
+  first_tag = odds | u64(ticket * band.height)
+  store(edit @tags, size, band.of_rows(k => first_tag | order[k]))
+  size += lanes.count_ones()
+}
+
 pub type Rolls {
   winners: [u64; ticket_count * band.height] = [0; ticket_count * band.height],
-  waiting: Int where 0 <= it <= capacity = 0,
-  // For each row that's waiting:
-  undecided: Column = [0; capacity + band.height],
-  counters: Column = [0; capacity + band.height],
-  tags: Column = [0; capacity + band.height],
-  // For each row that has just won:
-  late_winners: Column = [0; capacity + band.height],
-  late_tags: Column = [0; capacity + band.height],
+  // The next two digits of these rows' odds are zeros, so their cells can only lose or stay
+  // undecided. That's quicker to work out, and it's most of a fire's rolls.
+  long_shots: Queue = Queue {},
+  others: Queue = Queue {},
+  long_shot_count: Size = 0,
+  other_count: Size = 0,
 }
 
 pub fn Rolls.new() -> Rolls { Rolls {} }
@@ -46,7 +77,7 @@ pub inline fn Rolls.set_winners(edit self, ticket: Ticket, cells: Band) {
 
 // Call this before every few rolls, with their number.
 pub inline fn Rolls.make_room(edit self, rolls: Int) {
-  if @waiting > capacity - rolls * band.height { @settle() }
+  if @long_shot_count + @other_count > capacity - rolls * band.height { @settle() }
 }
 
 // How a band's rolls stand after their first digits.
@@ -62,22 +93,29 @@ pub inline fn Rolls.roll<eager>(
   place: Place,
   among: Band,
 ) -> ignorable Standing {
-  if odds == certain {
-    @set_winners(ticket, among)
-    return Standing { won: among, undecided: band.empty }
-  }
-
   var won = band.empty, undecided = among, counters = dice.counters(place)
-  for digit in 0..eager {
-    odds_digit = top_digit(left_aligned(odds) <<% digit)
-    for k in 0..band.height {
-      compare(mix(counters[k]), odds_digit, edit won[k], edit undecided[k])
-      counters[k] +%= digit_step
+  if odds < certain >> eager {
+    for _ in 0..eager { sift(edit undecided, edit counters) }
+  } else if odds == certain {
+    (won, undecided) = (among, band.empty)
+  } else {
+    for digit in 0..eager {
+      odds_digit = top_digit(left_aligned(odds) <<% digit)
+      for k in 0..band.height {
+        compare(mix(counters[k]), odds_digit, edit won[k], edit undecided[k])
+        counters[k] +%= digit_step
+      }
     }
   }
 
   @set_winners(ticket, won)
-  @enqueue(ticket, left_aligned(odds) <<% eager, counters, undecided)
+
+  // Once the rest of the odds' digits are zeros, no undecided roll can come out below them.
+  rest = left_aligned(odds) <<% eager
+  if rest != 0 {
+    @others.add_band(edit @other_count, undecided, counters, ticket, rest)
+  }
+
   Standing { won, undecided }
 }
 
@@ -90,65 +128,72 @@ pub inline fn Rolls.add_roll(
   place: Place,
   among: Band,
 ) {
-  if odds == certain {
-    for k in 0..band.height { @winners[ticket * band.height + k] |= among[k] }
+  counters = dice.counters(place)
+  if odds < certain >> digits_per_pass {
+    rest = left_aligned(odds) <<% digits_per_pass
+    @long_shots.add_band(edit @long_shot_count, among, counters, ticket, rest)
+  } else if odds < certain {
+    @others.add_band(edit @other_count, among, counters, ticket, left_aligned(odds))
   } else {
-    @enqueue(ticket, left_aligned(odds), dice.counters(place), among)
+    for k in 0..band.height { @winners[ticket * band.height + k] |= among[k] }
   }
-}
-
-inline fn Rolls.enqueue(edit self, ticket: Ticket, odds: u64, counters: Band, undecided: Band) {
-  // Once the rest of the odds' digits are zeros, no undecided roll can come out below them.
-  if odds == 0 { return }
-
-  lanes = band.occupied(undecided)
-  order = band.packing_order(lanes)
-  first_tag = odds | u64(ticket * band.height)
-  store(edit @undecided, @waiting, band.shuffled(undecided, order))
-  store(edit @counters, @waiting, band.shuffled(counters, order))
-  store(edit @tags, @waiting, band.of_rows(k => first_tag | order[k]))
-  @waiting += lanes.count_ones()
 }
 
 // Finishes every roll that has been started.
 pub simd fn Rolls.settle(edit self) {
-  var waiting = @waiting
-  for first_digit in 0..digits by digits_per_pass {
-    if waiting == 0 { break }
-    store(edit @undecided, waiting, band.empty)
-    var kept = 0, late = 0
+  var waiting = @other_count
+  store(edit @long_shots.undecided, @long_shot_count, band.empty)
+  for at in 0..@long_shot_count by band.height {
+    var undecided = load(@long_shots.undecided, at), counters = load(@long_shots.counters, at)
+    for _ in 0..digits_per_pass { sift(edit undecided, edit counters) }
+    @others.add(edit waiting, undecided, counters, load(@long_shots.tags, at))
+  }
+
+  // The long shots' queue is free now, so it holds the rows that have just won.
+  edit late = @long_shots
+  var first_digit = 0
+  while waiting > 0 and first_digit < digits {
+    store(edit @others.undecided, waiting, band.empty)
+    var kept: Size = 0, late_count: Size = 0
     for at in 0..waiting by band.height {
-      var won = band.empty, undecided = load(@undecided, at), counters = load(@counters, at)
-      tags = load(@tags, at)
-      var odds = band.of_rows(k => tags[k] <<% first_digit)
-      for _ in 0..digits_per_pass {
+      var undecided = load(@others.undecided, at), counters = load(@others.counters, at)
+      tags = load(@others.tags, at)
+      var won = band.empty
+      for digit in 0..digits_per_pass {
         for k in 0..band.height {
-          compare(mix(counters[k]), top_digit(odds[k]), edit won[k], edit undecided[k])
+          compare(
+            mix(counters[k]),
+            top_digit(tags[k] <<% (first_digit + digit)),
+            edit won[k],
+            edit undecided[k],
+          )
           counters[k] +%= digit_step
-          odds[k] +%= odds[k]
         }
       }
 
-      still_undecided = band.occupied(undecided)
-      order = band.packing_order(still_undecided)
-      store(edit @undecided, kept, band.shuffled(undecided, order))
-      store(edit @counters, kept, band.shuffled(counters, order))
-      store(edit @tags, kept, band.shuffled(tags, order))
-      kept += still_undecided.count_ones()
-
-      winning = band.occupied(won)
-      winning_order = band.packing_order(winning)
-      store(edit @late_winners, late, band.shuffled(won, winning_order))
-      store(edit @late_tags, late, band.shuffled(tags, winning_order))
-      late += winning.count_ones()
+      @others.add(edit kept, undecided, counters, tags)
+      lanes = band.occupied(won)
+      order = band.packing_order(lanes)
+      store(edit late.undecided, late_count, band.shuffled(won, order))
+      store(edit late.tags, late_count, band.shuffled(tags, order))
+      late_count += lanes.count_ones()
     }
 
-    for i in 0..late { @winners[Int(@late_tags[i] & row_bits)] |= @late_winners[i] }
+    for i in 0..late_count { @winners[Int(late.tags[i] & row_bits)] |= late.undecided[i] }
     waiting = kept
+    first_digit += digits_per_pass
   }
 
   // Any roll that's left equals its odds, and so has lost.
-  @waiting = 0
+  (@long_shot_count, @other_count) = (0, 0)
+}
+
+// Rolls one digit against a zero in the odds.
+inline fn sift(edit undecided: Band, edit counters: Band) {
+  for k in 0..band.height {
+    undecided[k] &= ~mix(counters[k])
+    counters[k] +%= digit_step
+  }
 }
 
 inline fn load(column: Column, at: Int) -> Band {

@@ -100,6 +100,7 @@ pub fn Burning.new(rules: Rules, wind: Wind) -> Burning {
 }
 
 // Starts the rolls for each band that has any of `rows`, and moves `ticket` past those it takes.
+// The last two arguments say what to fetch for the next call.
 pub simd fn Burning.roll(
   self,
   fire: Fire,
@@ -108,80 +109,87 @@ pub simd fn Burning.roll(
   dice: FireDice,
   edit rolls: Rolls,
   edit ticket: Int,
+  next_fire: Fire,
+  next_rows: u64,
 ) {
   spark_dice = dice.spread.first_eight()
   (fuel_dice, dampness_dice) = (dice.spread.derive(fuel_label), dice.spread.derive(dampness_label))
   rolls.make_room(10 * band.count)
 
   var burning_above = border.burning.north, fueled_above = border.fueled.north
-  band.each(rows, place => {
-    cells = fire.bands[place]
-    (burning, fueled) = (cells.burning(), cells.fueled())
-    burning_below =
-      band.row_below(rows, place, border.burning.south, next => fire.bands[next].row(0).burning())
-    fueled_below = band.row_below(
-      rows,
-      place,
-      border.fueled.south,
-      next => fire.bands[next].fuel.row(0).nonzero(),
-    )
+  band.each_fetching(
+    rows,
+    next_rows,
+    place => next_fire.bands[place].prefetch(),
+    place => {
+      cells = fire.bands[place]
+      (burning, fueled) = (cells.burning(), cells.fueled())
+      burning_below =
+        band.row_below(rows, place, border.burning.south, next => fire.bands[next].row(0).burning())
+      fueled_below = band.row_below(
+        rows,
+        place,
+        border.fueled.south,
+        next => fire.bands[next].fuel.row(0).nonzero(),
+      )
 
-    // A spark takes hold with a chance of (fuel + 1) / 8 times (8 - dampness) / 8. Rolling that
-    // first leaves fewer sparks to roll.
-    (least_fuel, most_dampness) = (fuel_dice.levels(place), dampness_dice.levels(place))
-    ready = band.of_rows(k => {
-      too_sparse = cells.row(k).fuel.below(least_fuel.row(k))
-      too_damp = most_dampness.row(k).below(cells.dampness.row(k))
-      cells.row(k).flammable() & ~too_sparse & ~too_damp
-    })
+      // A spark takes hold with a chance of (fuel + 1) / 8 times (8 - dampness) / 8. Rolling that
+      // first leaves fewer sparks to roll.
+      (least_fuel, most_dampness) = (fuel_dice.levels(place), dampness_dice.levels(place))
+      ready = band.of_rows(k => {
+        too_sparse = cells.row(k).fuel.below(least_fuel.row(k))
+        too_damp = most_dampness.row(k).below(cells.dampness.row(k))
+        cells.row(k).flammable() & ~too_sparse & ~too_damp
+      })
 
-    rolls.roll<2>(ticket + consumed_ticket, dice.burn, @burn, place, burning)
-    blazing = band.of_rows(k => cells.row(k).blazing())
-    rolls.roll<4>(ticket + thrown_ticket, dice.throw, @throw, place, blazing)
+      rolls.roll<2>(ticket + consumed_ticket, dice.burn, @burn, place, burning)
+      blazing = band.of_rows(k => cells.row(k).blazing())
+      rolls.roll<4>(ticket + thrown_ticket, dice.throw, @throw, place, blazing)
 
-    (north, south) =
-      (band.from_north(burning, burning_above), band.from_south(burning, burning_below))
-    (west, east) = (border.burning.west, border.burning.east)
-    fuel_north = band.from_north(fueled, fueled_above)
-    fuel_south = band.from_south(fueled, fueled_below)
-    fuel_west = band.from_west(fueled, border.fueled.west, place)
-    fuel_east = band.from_east(fueled, border.fueled.east, place)
-    sources = [
-      across_corner(
-        band.from_west(north, (west <<% 1) | border.north_west, place),
-        fuel_north,
-        fuel_west,
-      ),
-      north,
-      across_corner(
-        band.from_east(north, (east <<% 1) | border.north_east, place),
-        fuel_north,
-        fuel_east,
-      ),
-      band.from_west(burning, west, place),
-      band.from_east(burning, east, place),
-      across_corner(
-        band.from_west(south, (west >> 1) | (border.south_west <<% last), place),
-        fuel_south,
-        fuel_west,
-      ),
-      south,
-      across_corner(
-        band.from_east(south, (east >> 1) | (border.south_east <<% last), place),
-        fuel_south,
-        fuel_east,
-      ),
-    ]
+      (north, south) =
+        (band.from_north(burning, burning_above), band.from_south(burning, burning_below))
+      (west, east) = (border.burning.west, border.burning.east)
+      fuel_north = band.from_north(fueled, fueled_above)
+      fuel_south = band.from_south(fueled, fueled_below)
+      fuel_west = band.from_west(fueled, border.fueled.west, place)
+      fuel_east = band.from_east(fueled, border.fueled.east, place)
+      sources = [
+        across_corner(
+          band.from_west(north, (west <<% 1) | border.north_west, place),
+          fuel_north,
+          fuel_west,
+        ),
+        north,
+        across_corner(
+          band.from_east(north, (east <<% 1) | border.north_east, place),
+          fuel_north,
+          fuel_east,
+        ),
+        band.from_west(burning, west, place),
+        band.from_east(burning, east, place),
+        across_corner(
+          band.from_west(south, (west >> 1) | (border.south_west <<% last), place),
+          fuel_south,
+          fuel_west,
+        ),
+        south,
+        across_corner(
+          band.from_east(south, (east >> 1) | (border.south_east <<% last), place),
+          fuel_south,
+          fuel_east,
+        ),
+      ]
 
-    rolls.set_winners(ticket + caught_ticket, band.empty)
-    for source in 0..8 {
-      exposed = band.of_rows(k => ready[k] & sources[source][k])
-      rolls.add_roll(ticket + caught_ticket, spark_dice[source], @sparks[source], place, exposed)
-    }
+      rolls.set_winners(ticket + caught_ticket, band.empty)
+      for source in 0..8 {
+        exposed = band.of_rows(k => ready[k] & sources[source][k])
+        rolls.add_roll(ticket + caught_ticket, spark_dice[source], @sparks[source], place, exposed)
+      }
 
-    (burning_above, fueled_above) = (burning[band.height - 1], fueled[band.height - 1])
-    ticket += tickets_per_band
-  })
+      (burning_above, fueled_above) = (burning[band.height - 1], fueled[band.height - 1])
+      ticket += tickets_per_band
+    },
+  )
 }
 
 // Fire can't slip between two bare cells that touch at a corner, or it would cross a diagonal

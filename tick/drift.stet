@@ -57,6 +57,7 @@ const tickets_per_band = 4
 pub const most_tickets = tickets_per_band * band.count
 
 // Starts the rolls for each band that has any of `rows`, and moves `ticket` past those it takes.
+// The last two arguments say what to fetch for the next call.
 pub simd fn Drift.roll(
   self,
   smoke: Smoke,
@@ -65,30 +66,37 @@ pub simd fn Drift.roll(
   dice: Dice,
   edit rolls: Rolls,
   edit ticket: Int,
+  next_smoke: Smoke,
+  next_rows: u64,
 ) {
   (sideways_dice, fade_dice) = (dice.derive(sideways_label), dice.derive(fade_label))
   (west_dice, north_dice) = (dice.derive(west_label), dice.derive(north_label))
   rolls.make_room(most_tickets)
   rim = outside.nonzero()
   var above = rim.north
-  band.each(rows, place => {
-    smoky = smoke.bands[place].nonzero()
-    below = band.row_below(rows, place, rim.south, next => smoke.bands[next].row(0).nonzero())
-    sides = Sides(smoky, above, below, rim, place)
-    horizontal = band.of_rows(k => sides.west[k] | sides.east[k])
-    vertical = band.of_rows(k => sides.north[k] | sides.south[k])
-    reached = band.of_rows(k => horizontal[k] | vertical[k])
+  band.each_fetching(
+    rows,
+    next_rows,
+    place => next_smoke.bands[place].prefetch(),
+    place => {
+      smoky = smoke.bands[place].nonzero()
+      below = band.row_below(rows, place, rim.south, next => smoke.bands[next].row(0).nonzero())
+      sides = Sides(smoky, above, below, rim, place)
+      horizontal = band.of_rows(k => sides.west[k] | sides.east[k])
+      vertical = band.of_rows(k => sides.north[k] | sides.south[k])
+      reached = band.of_rows(k => horizontal[k] | vertical[k])
 
-    // A cell only rolls for an end of the axis that it may have picked.
-    so_far = rolls.roll<6>(ticket + sideways_label, sideways_dice, @sideways, place, reached)
-    across = band.of_rows(k => horizontal[k] & (so_far.won[k] | so_far.undecided[k]))
-    along = band.of_rows(k => vertical[k] & ~so_far.won[k])
-    rolls.roll<5>(ticket + west_label, west_dice, @from_west, place, across)
-    rolls.roll<5>(ticket + north_label, north_dice, @from_north, place, along)
-    rolls.roll<3>(ticket + fade_label, fade_dice, @fade, place, reached)
-    above = smoky[band.height - 1]
-    ticket += tickets_per_band
-  })
+      // A cell only rolls for an end of the axis that it may have picked.
+      so_far = rolls.roll<6>(ticket + sideways_label, sideways_dice, @sideways, place, reached)
+      across = band.of_rows(k => horizontal[k] & (so_far.won[k] | so_far.undecided[k]))
+      along = band.of_rows(k => vertical[k] & ~so_far.won[k])
+      rolls.roll<5>(ticket + west_label, west_dice, @from_west, place, across)
+      rolls.roll<5>(ticket + north_label, north_dice, @from_north, place, along)
+      rolls.roll<3>(ticket + fade_label, fade_dice, @fade, place, reached)
+      above = smoky[band.height - 1]
+      ticket += tickets_per_band
+    },
+  )
 }
 
 // Moves and thins a tile's smoke by the rolls that `roll` started for the same `rows` and `ticket`,

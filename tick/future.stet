@@ -52,9 +52,12 @@ fn Site.catch_up(edit self, until: Size, tick: Tick) {
   @grown_until = until
 }
 
-inline fn Site.kindle(edit self) -> edit Fire {
+inline fn Site.kindle(edit self) {
   if @fire is none { @unpack() }
-  (@fire else panic("it was just unpacked")).value
+}
+
+inline fn Site.kindled(self) -> edit Fire {
+  (@fire else panic("a site is kindled before it burns")).value
 }
 
 fn Site.unpack(edit self) {
@@ -152,7 +155,8 @@ inline fn Future.place_of(edit self, index: Size) -> Size {
 data Job { place: Size, rows: u64, border: Border }
 
 fn Future.advance(edit self, now: Tick, awake: [Size], edit rolls: Rolls) {
-  for index in awake {
+  for i, index in awake {
+    @sites.prefetch(@places[awake[min(i + 8, awake.size - 1)]])
     place = @place_of(index)
     @sites[place].grow(now.number, now)
   }
@@ -161,17 +165,16 @@ fn Future.advance(edit self, now: Tick, awake: [Size], edit rolls: Rolls) {
   jobs.reserve(awake.size)
   for index in awake {
     job = @job(index)
-    if job.rows != 0 { jobs.push(job) }
+    if job.rows == 0 { continue }
+    @sites[job.place].kindle()
+    jobs.push(job)
   }
 
   tiling = @grid.tiling
   while done < jobs.size {
     var ticket = 0, end = done
     while end < jobs.size and ticket <= rolling.ticket_count - burning.most_tickets {
-      job = jobs[end]
-      edit site = @sites[job.place]
-      dice = now.fire_dice(site.index)
-      now.burning.roll(site.kindle(), job.border, job.rows, dice, edit rolls, edit ticket)
+      @roll(now, jobs[end], jobs[min(end + 1, jobs.size - 1)], edit rolls, edit ticket)
       end += 1
     }
 
@@ -201,6 +204,26 @@ fn Future.advance(edit self, now: Tick, awake: [Size], edit rolls: Rolls) {
   }
 
   for ember in embers { @land(ember, now) }
+}
+
+inline fn Future.roll(self, now: Tick, job: Job, next: Job, edit rolls: Rolls, edit ticket: Int) {
+  site = @sites[job.place]
+  if site.scar is some(scar) {
+    band.each(job.rows, place => scar.value.prefetch(place * band.height))
+  }
+
+  dice = now.fire_dice(site.index)
+  next_fire = @sites[next.place].kindled()
+  now.burning.roll(
+    site.kindled(),
+    job.border,
+    job.rows,
+    dice,
+    edit rolls,
+    edit ticket,
+    next_fire,
+    next.rows,
+  )
 }
 
 inline fn Future.job(self, index: Size) -> Job {
@@ -245,7 +268,8 @@ fn Future.land(edit self, ember: Ember, now: Tick) {
   site.grow(now.number + 1, now)
   if not ember.lights(site.cell(x, y)) { return }
 
-  site.kindle().ignite(grids.cells_of(Region.around(ember.lands_at)))
+  site.kindle()
+  site.kindled().ignite(grids.cells_of(Region.around(ember.lands_at)))
   if edit site.scar is some(scar) { scar.value[y] |= u64(1) << x }
   @activities[index] = site.review(now.number + 1)
 }

@@ -103,18 +103,32 @@ fn step_part(
 ) -> (List<Outcome>, List<Ember>) {
   var outcomes = List<Outcome>(), embers = List<Ember>(), rolls = Rolls(), done = 0
   outcomes.reserve(jobs.size)
+  first = jobs[0].index
+  for job in jobs {
+    if job.fire_rows != 0 { run[job.index - first].kindle() }
+  }
+
   while done < jobs.size {
     var ticket = 0, end = done
     while end < jobs.size
         and ticket <= rolling.ticket_count - burning.most_tickets - drift.most_tickets {
-      roll(tick, jobs[end], edit run[jobs[end].index - jobs[0].index], edit rolls, edit ticket)
+      (job, next) = (jobs[end], jobs[min(end + 1, jobs.size - 1)])
+      roll(
+        tick,
+        job,
+        run[job.index - first],
+        next,
+        run[next.index - first],
+        edit rolls,
+        edit ticket,
+      )
       end += 1
     }
 
     rolls.settle()
     ticket = 0
     for job in jobs[done..end] {
-      edit tile = run[job.index - jobs[0].index]
+      edit tile = run[job.index - first]
       outcomes.push(apply(tick, tiling, job, edit tile, rolls, edit ticket, edit embers))
     }
 
@@ -124,16 +138,41 @@ fn step_part(
   (outcomes, embers)
 }
 
-inline fn roll(tick: Tick, job: Job, edit tile: Tile, edit rolls: Rolls, edit ticket: Int) {
+inline fn roll(
+  tick: Tick,
+  job: Job,
+  tile: Tile,
+  next_job: Job,
+  next: Tile,
+  edit rolls: Rolls,
+  edit ticket: Int,
+) {
   if job.fire_rows != 0 {
-    tile.kindle()
     dice = tick.fire_dice(job.index)
-    tick.burning.roll(tile.fire(), job.border, job.fire_rows, dice, edit rolls, edit ticket)
+    tick.burning.roll(
+      tile.fire(),
+      job.border,
+      job.fire_rows,
+      dice,
+      edit rolls,
+      edit ticket,
+      next.fire(),
+      next_job.fire_rows,
+    )
   }
 
   if job.smoke_rows != 0 {
     dice = tick.smoke_dice(job.index)
-    tick.drift.roll(tile.haze(), job.smoke_border, job.smoke_rows, dice, edit rolls, edit ticket)
+    tick.drift.roll(
+      tile.haze(),
+      job.smoke_border,
+      job.smoke_rows,
+      dice,
+      edit rolls,
+      edit ticket,
+      next.haze(),
+      next_job.smoke_rows,
+    )
   }
 }
 
