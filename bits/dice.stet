@@ -84,12 +84,9 @@ pub inline fn Dice.digit(self, digit: u8, y: Offset) -> u64 { @word(Int(digit) *
 
 // A level for each cell of a band, with each level equally likely.
 pub inline fn Dice.levels(self, place: Place) -> LevelBand {
-  counters = @counters(place)
-  LevelBand {
-    fours: band.of_rows(k => mix(counters[k])),
-    twos: band.of_rows(k => mix(counters[k] +% digit_step)),
-    ones: band.of_rows(k => mix(counters[k] +% digit_step *% 2)),
-  }
+  var counters = @counters(place)
+  words = next_digits<3>(edit counters)
+  LevelBand { fours: words[0], twos: words[1], ones: words[2] }
 }
 
 // The dice for labels 0 to 7.
@@ -119,6 +116,19 @@ pub inline fn top_digit(odds: u64) -> u64 { u64.wrap(Int.wrap(odds) >> 63) }
 inline fn Dice.word(self, index: Int) -> u64 { mix(@counter(index)) }
 
 inline fn Dice.counter(self, index: Int) -> u64 { @key +% (u64.wrap(index) +% 1) *% gamma }
+
+// Returns the next few digits of each row's rolls, and moves the counters past them.
+pub inline fn next_digits<n>(edit counters: Band) -> [Band; n] {
+  var words = [band.empty; n]
+  for digit in 0..n {
+    for k in 0..band.height {
+      words[digit][k] = mix(counters[k])
+      counters[k] +%= digit_step
+    }
+  }
+
+  words
+}
 
 // SplitMix64's output function.
 pub inline fn mix(counter: u64) -> u64 {

@@ -51,6 +51,8 @@ pub inline fn Packed.band(self, place: Place) -> LevelBand {
   LevelBand { ones: @rows(@ones, place), twos: @rows(@twos, place), fours: @rows(@fours, place) }
 }
 
+pub inline fn Packed.prefetch(self) { @words.prefetch(0) }
+
 pub simd fn Packed.unpacked(self) -> Layer {
   var layer = levels.blank
   for place in 0..band.count { layer[place] = @band(place) }

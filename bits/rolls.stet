@@ -6,14 +6,16 @@
 // no branch depends on luck.
 
 import ./band { Band, Place }
-import ./dice { Dice, Odds, certain, compare, digit_step, digits, left_aligned, mix, top_digit }
+import ./dice {
+  Dice, Odds, certain, compare, digit_step, digits, left_aligned, mix, next_digits, top_digit,
+}
 
 // How many bands of winners it can hold. Each has a ticket.
-pub const ticket_count = 256
+pub const ticket_count = 128
 pub type Ticket = Int where 0 <= it < ticket_count
 
 // How many rows can wait, with a band's room to spare after them.
-const capacity = 2048
+const capacity = 1536
 type Column = [u64; capacity + band.height]
 
 const blank: Column = [0; capacity + band.height]
@@ -94,16 +96,18 @@ pub inline fn Rolls.roll<eager>(
   among: Band,
 ) -> ignorable Standing {
   var won = band.empty, undecided = among, counters = dice.counters(place)
+  words = next_digits<eager>(edit counters)
   if odds < certain >> eager {
-    for _ in 0..eager { sift(edit undecided, edit counters) }
+    for digit in 0..eager {
+      for k in 0..band.height { undecided[k] &= ~words[digit][k] }
+    }
   } else if odds == certain {
     (won, undecided) = (among, band.empty)
   } else {
     for digit in 0..eager {
       odds_digit = top_digit(left_aligned(odds) <<% digit)
       for k in 0..band.height {
-        compare(mix(counters[k]), odds_digit, edit won[k], edit undecided[k])
-        counters[k] +%= digit_step
+        compare(words[digit][k], odds_digit, edit won[k], edit undecided[k])
       }
     }
   }

@@ -118,6 +118,14 @@ pub fn Tile.unpacked(self) -> Box<Fire> {
 
 pub fn Tile.planted(self) -> Layer { @terrain.planted.unpacked() }
 
+// Call it some time before the tile grows.
+pub inline fn Tile.prefetch_growth(self) {
+  @terrain.planted.prefetch()
+  if @land is :scarred(fuel) {
+    for place in 0..band.count { fuel.value[place].prefetch() }
+  }
+}
+
 // Packs the tile away again if nothing in it is burning.
 pub inline fn Tile.rest(edit self) {
   if @land is :alight(fire) and fire.burning_rows == 0 { @leave_fuel(fire.fuel()) }

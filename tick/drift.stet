@@ -91,7 +91,7 @@ pub simd fn Drift.roll(
       across = band.of_rows(k => horizontal[k] & (so_far.won[k] | so_far.undecided[k]))
       along = band.of_rows(k => vertical[k] & ~so_far.won[k])
       rolls.roll<5>(ticket + west_label, west_dice, @from_west, place, across)
-      rolls.roll<5>(ticket + north_label, north_dice, @from_north, place, along)
+      rolls.roll<4>(ticket + north_label, north_dice, @from_north, place, along)
       rolls.roll<3>(ticket + fade_label, fade_dice, @fade, place, reached)
       above = smoky[band.height - 1]
       ticket += tickets_per_band

@@ -208,17 +208,17 @@ fn Future.advance(edit self, now: Tick, awake: [Size], edit rolls: Rolls) {
 
 inline fn Future.roll(self, now: Tick, job: Job, next: Job, edit rolls: Rolls, edit ticket: Int) {
   site = @sites[job.place]
+  if now.is_turn_to_grow(site.index) { site.tile.prefetch_growth() }
   if site.scar is some(scar) {
     band.each(job.rows, place => scar.value.prefetch(place * band.height))
   }
 
-  dice = now.fire_dice(site.index)
   next_fire = @sites[next.place].kindled()
   now.burning.roll(
     site.kindled(),
     job.border,
     job.rows,
-    dice,
+    now.fire_dice(site.index),
     edit rolls,
     edit ticket,
     next_fire,

@@ -38,12 +38,13 @@ pub fn step_every_tile(edit grid: Grid, tick: Tick) -> List<Region> {
   advance(edit grid, tick, List.filled_by(grid.tiles.size, index => index), all_ones)
 }
 
-// The tiles that a core takes at a time. Fewer wouldn't be worth handing over.
-const tiles_per_part = 64
+// How many tiles a core takes at a time. Each part costs a few microseconds to set up, and there
+// should be enough of them to keep the cores evenly busy.
+fn part_size(tiles: Size) -> Size { tiles.ceil_div(20).clamp(24, 256) }
 
 // Each tile works on `least_rows`, besides those that could change.
 fn advance(edit grid: Grid, tick: Tick, tiles: [Size], least_rows: u64) -> List<Region> {
-  parts = tiles.chunks(tiles_per_part).list()
+  parts = tiles.chunks(part_size(tiles.size)).list()
   jobs = parallel.map(parts, part => part.map(index => Job(grid, index, least_rows)))
   var bounds: List<Int> = parts.map(part => part[0])
   bounds.push(grid.tiles.size)
@@ -147,6 +148,7 @@ inline fn roll(
   edit rolls: Rolls,
   edit ticket: Int,
 ) {
+  if tick.is_turn_to_grow(job.index) { tile.prefetch_growth() }
   if job.fire_rows != 0 {
     dice = tick.fire_dice(job.index)
     tick.burning.roll(
@@ -187,7 +189,7 @@ fn apply(
 ) -> Outcome {
   area = tiling.area_of(job.index)
   var changed = Footprint {}, burning_cells = 0
-  if ticks.first_turn(job.index, tick.number) == tick.number {
+  if tick.is_turn_to_grow(job.index) {
     changed.add_plane(tile.grow(tick.growth_dice(job.index), tick.regrowth))
   }
 

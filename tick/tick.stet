@@ -76,4 +76,8 @@ pub inline fn first_turn(index: Size, number: Size) -> Size {
   number + (-(number + index)).floor_mod(growth_period)
 }
 
+pub inline fn Tick.is_turn_to_grow(self, index: Size) -> Bool {
+  (@number + index) % growth_period == 0
+}
+
 pub inline fn Tick.growth_dice(self, index: Size) -> Dice { @dice_for(index, :regrowth) }
