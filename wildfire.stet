@@ -58,7 +58,7 @@ pub fn World.new(
 pub fn World.bounds(self) -> Region { @grid.bounds() }
 
 // Returns none for a point that's off the map.
-pub fn World.cell(self, point: Point) -> Cell? {
+pub inline fn World.cell(self, point: Point) -> Cell? {
   claim (result is not none) == @bounds().has(point)
 
   // A cell without fuel never burns.

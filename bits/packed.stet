@@ -44,6 +44,7 @@ inline fn Runs.end(self) -> Size { Int(@offset) + @starts.count_ones() }
 inline fn Runs.followed_by(self, starts: u64) -> Runs { Runs { starts, offset: u8(@end()) } }
 
 pub inline fn Packed.row(self, y: Offset) -> Levels {
+  if @words is [ones, twos, fours] { return Levels { ones, twos, fours } }
   Levels { ones: @word(@ones, y), twos: @word(@twos, y), fours: @word(@fours, y) }
 }
 

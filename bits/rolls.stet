@@ -16,9 +16,8 @@ pub type Ticket = Int where 0 <= it < ticket_count
 
 // How many rows can wait, with a band's room to spare after them.
 const capacity = 1536
-type Column = [u64; capacity + band.height]
-
-const blank: Column = [0; capacity + band.height]
+const column_size = capacity + band.height
+type Column = [u64; column_size]
 
 const digits_per_pass = 2
 
@@ -26,7 +25,11 @@ const digits_per_pass = 2
 const row_bits: u64 = ticket_count * band.height - 1
 
 // Rows that are waiting for their next digits.
-data Queue { undecided: Column = blank, counters: Column = blank, tags: Column = blank }
+data Queue {
+  undecided: Column = [0; column_size],
+  counters: Column = [0; column_size],
+  tags: Column = [0; column_size],
+}
 
 // Adds the rows that have an undecided cell, and moves `size` past them.
 inline fn Queue.add(edit self, edit size: Size, undecided: Band, counters: Band, tags: Band) {
@@ -66,7 +69,7 @@ pub type Rolls {
   other_count: Size = 0,
 }
 
-pub fn Rolls.new() -> Rolls { Rolls {} }
+pub inline fn Rolls.new() -> Rolls { Rolls {} }
 
 // The cells that have won under a ticket. Call `settle` first.
 pub inline fn Rolls.winners_of(self, ticket: Ticket) -> Band {

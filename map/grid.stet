@@ -59,7 +59,7 @@ pub fn Grid.burning_cells(self) -> Int { @burning.sum(cells => Int(cells)) }
 
 pub inline fn Grid.cell(self, point: Point) -> Cell? {
   if not @bounds().has(point) { return none }
-  @tiles[@tiling.index_at(point)].row(point.y % side).at(point.x % side)
+  @tiles[@tiling.index_at(point)].cell(point.x % side, point.y % side)
 }
 
 pub simd fn Grid.each_cell<E>(self, region: Region, visit: fn(Point, Cell) fails E) fails E {

@@ -36,18 +36,6 @@ pub fn Tile.new(fuel: Layer, dampness: Layer) -> Tile {
 // All that there is to know about one row.
 pub data Cells { fire: Row, planted: Levels, dampness: Levels, smoke: Levels }
 
-pub inline fn Cells.at(self, x: Offset) -> Cell {
-  claim if result.burn_age > 0 { result.fuel > 0 }
-
-  Cell {
-    fuel: @fire.fuel.at(x),
-    planted: @planted.at(x),
-    dampness: @dampness.at(x),
-    burn_age: @fire.age.at(x),
-    smoke: @smoke.at(x),
-  }
-}
-
 // Visits the cells from `first` up to `end`.
 pub inline fn Cells.each<E>(self, first: Offset, end: Int, visit: fn(Offset, Cell) fails E)
     fails E {
@@ -82,6 +70,26 @@ pub inline fn Tile.row(self, y: Offset) -> Cells {
     dampness: @terrain.dampness.row(y),
     smoke: if @smoke is some(smoke) { smoke.bands[place].row(k) } else { Levels.filled(0) },
   }
+}
+
+// It gives what `row` has for one cell, and is quicker where there's no fire or smoke.
+pub inline fn Tile.cell(self, x: Offset, y: Offset) -> Cell {
+  claim if result.burn_age > 0 { result.fuel > 0 }
+
+  (place, k) = (y / band.height, y % band.height)
+  planted = @terrain.planted.row(y).at(x)
+  var cell = Cell { fuel: planted, planted, dampness: @terrain.dampness.row(y).at(x) }
+  match @land {
+    :grown => {}
+    :scarred(fuel) => cell.fuel = fuel.value[place].row(k).at(x)
+    :alight(fire) => {
+      row = fire.bands[place].row(k)
+      (cell.fuel, cell.burn_age) = (row.fuel.at(x), row.age.at(x))
+    }
+  }
+
+  if @smoke is some(smoke) { cell.smoke = smoke.bands[place].row(k).at(x) }
+  cell
 }
 
 const no_fire = Fire()

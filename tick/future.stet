@@ -82,7 +82,7 @@ fn Site.pack(edit self) {
 
 // All but the cell's smoke and what was planted in it.
 fn Site.cell(self, x: Offset, y: Offset) -> Cell {
-  fire = @fire else return @tile.row(y).at(x)
+  fire = @fire else return @tile.cell(x, y)
   cells = fire.bands[y / band.height]
   k = y % band.height
   Cell {
