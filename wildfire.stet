@@ -130,7 +130,7 @@ pub fn World.cut_firebreak(edit self, path: [Point], radius: Size = 0) fails Off
     }
   }
 
-  @grid.edit_tiles(squares, (edit tile, chosen) => tile.plant(chosen, 0))
+  @grid.edit_regions(squares, (edit tile, chosen) => tile.plant(chosen, 0))
 }
 
 // Returns a copy to try things on. It shares each tile until either world changes it. Future 0 has

@@ -10,7 +10,7 @@
 import arrays
 import ./band { Band, Place }
 import ./levels { Level, LevelBand }
-import ./plane { Offset, Plane, all_ones, side }
+import ./plane { Offset, Plane, side }
 
 pub const digits = 24
 
@@ -55,15 +55,15 @@ pub simd fn Dice.winners(self, odds: Odds, among: Plane) -> Plane {
 inline fn Dice.band_winners(self, odds: Odds, place: Place, among: Band) -> Band {
   if odds == certain { return among }
 
-  var won = band.empty, undecided = among, counters = @counters(place), rest = left_aligned(odds)
-  while rest != 0 and not band.is_empty(undecided) {
-    for _ in 0..digits_per_round {
+  var won = band.empty, undecided = among, counters = @counters(place)
+  for first_digit in 0..digits by digits_per_round {
+    rest = left_aligned(odds) <<% first_digit
+    if rest == 0 or band.is_empty(undecided) { break }
+    words = next_digits<digits_per_round>(edit counters)
+    for digit in 0..digits_per_round {
       for k in 0..band.height {
-        compare(mix(counters[k]), top_digit(rest), edit won[k], edit undecided[k])
-        counters[k] +%= digit_step
+        compare(words[digit][k], top_digit(rest <<% digit), edit won[k], edit undecided[k])
       }
-
-      rest <<%= 1
     }
   }
 
@@ -79,7 +79,7 @@ const row_steps = arrays.filled_by<band.count, Band>(
   place => band.of_rows(k => u64(place * band.height + k + 1) *% gamma)
 )
 
-// One digit of the rolls of row y. Digit 0 is the highest.
+// One digit of the rolls of row y. Digit 0 is the highest. It's the plain form of `next_digits`.
 pub inline fn Dice.digit(self, digit: u8, y: Offset) -> u64 { @word(Int(digit) * side + y) }
 
 // A level for each cell of a band, with each level equally likely.

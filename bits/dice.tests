@@ -1,3 +1,5 @@
+import ./plane { all_ones }
+
 const everywhere: Plane = [all_ones; side]
 
 // A cell's whole roll, put together a digit at a time.
@@ -48,7 +50,7 @@ test "cells win as often as their chance says" {
   chance = each(0.0, 0.0005, 0.125, 0.3, 0.5, 0.99, 1.0)
   var wins = 0
   for label in 0..100 {
-    wins += plane.count(Dice(1).derive(label).winners(odds_of(chance), everywhere))
+    wins += Dice(1).derive(label).winners(odds_of(chance), everywhere).sum(row => row.count_ones())
   }
 
   expect is_likely(wins, 100 * side * side, chance)

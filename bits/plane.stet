@@ -11,28 +11,17 @@ pub type Plane = [u64; side]
 pub const all_ones: u64 = 0xffff_ffff_ffff_ffff
 pub const empty: Plane = [0; side]
 
-pub inline fn of_rows(row: fn(Offset) -> u64) -> Plane {
-  var rows: Plane = [0; side]
-  for y in 0..side { rows[y] = row(y) }
-  rows
-}
-
 pub inline fn is_set(row: u64, x: Offset) -> Bool { (row >> x) & 1 == 1 }
 
 pub inline fn choose(mask: u64, if_set: u64, if_clear: u64) -> u64 {
   (mask & if_set) | (~mask & if_clear)
 }
 
-// The columns that have a cell in any row.
-pub inline fn columns(cells: Plane) -> u64 {
+pub inline fn is_empty(cells: Plane) -> Bool {
   var found: u64 = 0
   for y in 0..side { found |= cells[y] }
-  found
+  found == 0
 }
-
-pub inline fn is_empty(cells: Plane) -> Bool { columns(cells) == 0 }
-
-pub fn count(cells: Plane) -> Int { cells.sum(row => row.count_ones()) }
 
 // The bits of a row from `first` to `last`, inclusive.
 pub inline fn span(first: Offset, last: Offset) -> u64 {

@@ -3,6 +3,7 @@
 
 import masks
 import ./rim { Rim }
+import ./tiling { Extent }
 
 pub type Activity = u8
 
@@ -33,10 +34,10 @@ inline fn flag(is_set: Bool, activity: Activity) -> Activity { u8(Int(is_set)) *
 
 // Returns a byte for each tile of a map, which is `stirring` if there's fire or smoke in it or in a
 // cell beside it.
-pub simd fn stirred(activities: [Activity], columns: Size) -> List<Activity> {
+pub simd fn stirred(activities: [Activity], columns: Extent) -> List<Activity> {
   var marks = List.filled(activities.size, asleep), row_start = 0
   each_with(activities, stirring, index => {
-    while index >= row_start + columns { row_start += columns }
+    if index >= row_start + columns { row_start = index - index % columns }
     activity = activities[index]
     west = Int((activity & at_west != 0) & (index > row_start))
     east = Int((activity & at_east != 0) & (index + 1 < row_start + columns))

@@ -80,6 +80,8 @@ pub inline fn FireBand.set_row(edit self, k: Lane, row: Row) {
 
 pub inline fn FireBand.burning(self) -> Band { band.of_rows(k => @row(k).burning()) }
 
+pub inline fn FireBand.blazing(self) -> Band { band.of_rows(k => @row(k).blazing()) }
+
 pub inline fn FireBand.fueled(self) -> Band { band.of_rows(k => @fuel.row(k).nonzero()) }
 
 pub inline fn FireBand.prefetch(self) {

@@ -76,13 +76,13 @@ pub simd fn Grid.each_cell<E>(self, region: Region, visit: fn(Point, Cell) fails
   }
 }
 
-// Changes each tile that some regions touch. `change` is also given the tile's cells in them.
-pub fn Grid.edit_tiles(edit self, regions: [Region], change: pure fn(edit Tile, Plane)) {
+// Changes each tile that some regions touch, just once. `change` is also given the tile's cells in
+// them.
+pub fn Grid.edit_regions(edit self, regions: [Region], change: pure fn(edit Tile, Plane)) {
   var chosen = Map<Size, Plane>()
   for region in regions {
     @tiling.each_part(region, (index, part) => {
-      edit noted = @edits.get_or_insert(index, part)
-      noted = noted.hull(part)
+      note_edit(edit @edits, index, part)
       add_part(edit chosen.get_or_insert(index, plane.empty), part)
     })
   }
@@ -94,12 +94,17 @@ pub fn Grid.edit_tiles(edit self, regions: [Region], change: pure fn(edit Tile, 
 pub fn Grid.edit_region(edit self, region: Region, change: pure fn(edit Tile, Plane)) {
   tiling = @tiling
   tiling.each_part(region, (index, part) => {
-    edit noted = @edits.get_or_insert(index, part)
-    noted = noted.hull(part)
+    note_edit(edit @edits, index, part)
     @edit_tile(index, (edit tile) => change(edit tile, cells_of(part)))
   })
 }
 
+fn note_edit(edit edits: Map<Size, Region>, index: Size, part: Region) {
+  edit noted = edits.get_or_insert(index, part)
+  noted = noted.hull(part)
+}
+
+// The cells of its tile that a part covers.
 pub fn cells_of(part: Region) -> Plane {
   var cells = plane.empty
   add_part(edit cells, part)

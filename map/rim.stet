@@ -35,3 +35,16 @@ pub inline fn Rim.rows_reached(self, rows: u64) -> u64 {
   bottom = u64(Int(@south != 0)) << (side - 1)
   near | (near <<% 1) | (near >> 1) | top | bottom
 }
+
+// One plane's bits for the four cells beside each cell of a band.
+pub data Sides { north: Band, south: Band, west: Band, east: Band }
+
+// `above` and `below` are the rows beside the band, and `outside` lies around its tile.
+pub inline fn Sides.new(cells: Band, above: u64, below: u64, outside: Rim, place: Place) -> Sides {
+  Sides {
+    north: band.from_north(cells, above),
+    south: band.from_south(cells, below),
+    west: band.from_west(cells, outside.west, place),
+    east: band.from_east(cells, outside.east, place),
+  }
+}

@@ -48,7 +48,5 @@ pub inline fn Tiling.each_part(self, region: Region, visit: fn(Size, Region)) {
   }
 }
 
-// The columns of its tile that a part covers, and the rows.
+// The columns of its tile that a part covers.
 pub fn columns_of(part: Region) -> u64 { plane.span(part.left % side, (part.right - 1) % side) }
-
-pub fn rows_of(part: Region) -> u64 { plane.span(part.top % side, (part.bottom - 1) % side) }

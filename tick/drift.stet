@@ -9,7 +9,7 @@ import ../bits/rolls { Rolls }
 import ../map/direction { Direction, Step }
 import ../map/fire { Fire }
 import ../map/geometry { Region }
-import ../map/rim { Rim }
+import ../map/rim { Rim, Sides }
 import ../map/smoke { Smoke, SmokeRims }
 import ../map/tiling
 import ./rules { Wind, wind_boost }
@@ -151,18 +151,6 @@ pub inline fn apply(
     ticket += tickets_per_band
     after
   })
-}
-
-// One plane's bits for the four cells beside each cell of a band.
-data Sides { north: Band, south: Band, west: Band, east: Band }
-
-inline fn Sides.new(cells: Band, above: u64, below: u64, outside: Rim, place: Place) -> Sides {
-  Sides {
-    north: band.from_north(cells, above),
-    south: band.from_south(cells, below),
-    west: band.from_west(cells, outside.west, place),
-    east: band.from_east(cells, outside.east, place),
-  }
 }
 
 // Where each cell takes its smoke from.

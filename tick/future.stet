@@ -3,99 +3,21 @@
 // missed.
 
 import ../bits/band
-import ../bits/levels { Levels }
-import ../bits/plane { Offset, Plane, side }
+import ../bits/plane { Plane, side }
 import ../bits/rolls as rolling { Rolls }
 import ../map/activity { Activity }
-import ../map/cell { Cell }
-import ../map/fire { Fire, Rims }
+import ../map/fire { Fire }
 import ../map/geometry { Region }
 import ../map/grid as grids { Grid }
-import ../map/tile { Tile }
 import ../map/tiling { Tiling }
-import ./burning { Border }
+import ./border { Border }
+import ./burning
 import ./embers { Ember }
-import ./tick as ticks { Tick }
+import ./site { Site }
+import ./tick { Tick }
 
 // The cells of a tile that have been alight.
 pub data Scar { index: Size, cells: Box<Plane> }
-
-// A tile that the fire has come near.
-type Site {
-  index: Size,
-  tile: Tile,
-  // While there's a fire, this stands in for the tile's fuel, and isn't shared.
-  fire: Box<Fire>? = none,
-  // These two are the fire's. They're kept here too, since the sites are more often in the cache.
-  rims: Rims = Rims {},
-  burning_rows: u64 = 0,
-  grown_until: Size,  // The first tick whose growth it hasn't had.
-  scar: Box<Plane>? = none,
-  lit_at: Size? = none,  // The first tick that began with fire in it.
-}
-
-// Gives the site the turns to grow that it has missed before a tick.
-inline fn Site.grow(edit self, until: Size, tick: Tick) {
-  if ticks.first_turn(@index, @grown_until) < until { @catch_up(until, tick) }
-}
-
-fn Site.catch_up(edit self, until: Size, tick: Tick) {
-  for turn in ticks.first_turn(@index, @grown_until)..until by ticks.growth_period {
-    dice = tick.at(turn).growth_dice(@index)
-    if edit @fire is some(fire) {
-      fire.grow(@tile.planted(), dice, tick.regrowth)
-    } else {
-      @tile.grow(dice, tick.regrowth)
-    }
-  }
-
-  @grown_until = until
-}
-
-inline fn Site.kindle(edit self) {
-  if @fire is none { @unpack() }
-}
-
-inline fn Site.kindled(self) -> edit Fire {
-  (@fire else panic("a site is kindled before it burns")).value
-}
-
-fn Site.unpack(edit self) {
-  fire = @tile.unpacked()
-  if @scar is none { @scar = Box.of(band.join(place => fire.burning(place))) }
-  @fire = fire
-}
-
-// Takes note of how the fire stands at the start of a tick, and packs it away if it's out.
-inline fn Site.review(edit self, number: Size) -> Activity {
-  fire = @fire else return activity.asleep
-  (@rims, @burning_rows) = (fire.rims, fire.burning_rows)
-  if @burning_rows == 0 { @pack() } else if @lit_at is none { @lit_at = number }
-
-  activity.of(@burning_rows, @rims.burning)
-}
-
-fn Site.pack(edit self) {
-  if @fire.take() is some(fire) { @tile.leave_fuel(fire.fuel()) }
-  @rims = Rims {}
-}
-
-// All but the cell's smoke and what was planted in it.
-fn Site.cell(self, x: Offset, y: Offset) -> Cell {
-  fire = @fire else return @tile.cell(x, y)
-  cells = fire.bands[y / band.height]
-  k = y % band.height
-  Cell {
-    fuel: cells.row(k).fuel.at(x),
-    burn_age: cells.row(k).age.at(x),
-    dampness: cells.dampness.row(k).at(x),
-  }
-}
-
-fn Site.fuel(self, y: Offset) -> Levels {
-  fire = @fire else return @tile.row(y).fire.fuel
-  fire.bands[y / band.height].fuel.row(y % band.height)
-}
 
 type Future {
   grid: read Grid,

@@ -2,8 +2,8 @@
 // After that no tile needs another, so each is changed in place.
 
 import parallel
-import ../bits/band { Band, Place }
-import ../bits/plane { Plane, all_ones }
+import ../bits/band
+import ../bits/plane { all_ones }
 import ../bits/rolls as rolling { Rolls }
 import ../map/activity
 import ../map/fire { Fire, Rims }
@@ -12,7 +12,9 @@ import ../map/grid as grids { Grid, Outcome }
 import ../map/smoke { Smoke, SmokeRims }
 import ../map/tile { Tile }
 import ../map/tiling { Tiling }
-import ./burning { Border }
+import ./border { Border }
+import ./burning
+import ./changes { Changes, Footprint }
 import ./drift
 import ./embers { Ember }
 import ./tick as ticks { Tick }
@@ -258,70 +260,4 @@ simd fn blow(
     edit ticket,
     (place, cells) => changed.add(place, cells),
   )
-}
-
-// The rows and columns that some of a tile's cells are in.
-data Footprint { rows: u64 = 0, columns: Band = band.empty }
-
-inline fn Footprint.add(edit self, place: Place, cells: Band) {
-  @rows |= u64(band.occupied(cells)) << (place * band.height)
-  for k in 0..band.height { @columns[k] |= cells[k] }
-}
-
-simd fn Footprint.add_plane(edit self, cells: Plane) {
-  for place in 0..band.count { @add(place, band.of(cells, place)) }
-}
-
-// The smallest region that has them all, if their tile covers `area`.
-inline fn Footprint.region(self, area: Region) -> Region? {
-  if @rows == 0 { return none }
-  var columns: u64 = 0
-  for k in 0..band.height { columns |= @columns[k] }
-  Region {
-    left: area.left + columns.trailing_zeros(),
-    top: area.top + @rows.trailing_zeros(),
-    right: area.left + columns.bit_width(),
-    bottom: area.top + @rows.bit_width(),
-  }
-}
-
-// A region around what has changed in each tile. Edited tiles come first, then those that stepping
-// changed, and then those that only an ember did.
-type Changes {
-  edited: Map<Size, Region>,
-  stepped: List<(Size, Region)> = [],  // In order of their tiles.
-  sparked: Map<Size, Region> = Map(),
-}
-
-fn Changes.new(take edited: Map<Size, Region>) -> Changes { Changes { edited } }
-
-fn Changes.add_stepped(edit self, outcomes: [Outcome]) {
-  for outcome in outcomes {
-    region = outcome.changed else continue
-    if edit @edited.get(outcome.index) is some(noted) {
-      noted = noted.hull(region)
-    } else {
-      @stepped.push((outcome.index, region))
-    }
-  }
-}
-
-fn Changes.add(edit self, index: Size, region: Region) {
-  at = @stepped.partition_point(((tile, _)) => tile < index)
-  if edit @edited.get(index) is some(noted) {
-    noted = noted.hull(region)
-  } else if at < @stepped.size and @stepped[at].0 == index {
-    @stepped[at].1 = @stepped[at].1.hull(region)
-  } else {
-    edit noted = @sparked.get_or_insert(index, region)
-    noted = noted.hull(region)
-  }
-}
-
-fn Changes.regions(self) -> List<Region> {
-  var regions = @edited.values()
-  regions.reserve(@stepped.size + @sparked.size)
-  for (_, region) in @stepped { regions.push(region) }
-  for _, region in @sparked { regions.push(region) }
-  regions
 }
