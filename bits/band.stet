@@ -66,6 +66,8 @@ expect shuffled([10, 11, 12, 13, 14, 15, 16, 17], packing_order(0b1001_0010))[..
 pub inline fn each(rows: u64, visit: fn(Place)) {
   var rest = rows
   while rest != 0 {
+    decreases rest
+
     place = first(rest)
     rest = after(rest, place)
     visit(place)

@@ -1,4 +1,5 @@
-import random
+import random { Rng }
+import wildfire { Point, Region, World }
 import ./games { Action, any_actions, any_world }
 import ./helpers { cells_of }
 import ./model { Model }
@@ -20,25 +21,45 @@ fn apply(action: Action, edit plain: Model) {
   }
 }
 
-test "every cell and changed region agrees with the plain model after every tick" (seed: u64) {
-  set_time_limit(120s)
-  var rng = random.new(seed)
-  (width, height) = [(72, 70), (135, 6), (5, 135), (128, 3), (64, 65)][rng.below(5)]
-  var world = any_world(edit rng, width, height)
+// Plays a random game in both, and compares them after every tick.
+fn compare(edit rng: Rng, edit world: World, ticks: Size) {
   var plain = Model {
-    width,
-    height,
+    width: world.bounds().right,
+    height: world.bounds().bottom,
     seed: world.seed,
     cells: cells_of(world),
     rules: world.rules,
     wind: world.wind,
+    ticks: world.ticks,
   }
 
-  for action in any_actions(edit rng, world.bounds(), 40) {
+  for action in any_actions(edit rng, world.bounds(), ticks) {
     action.apply(edit world)
     apply(action, edit plain)
     expect world.step() == plain.step()
     expect cells_of(world) == plain.cells
     expect world.burning_cells() == plain.cells.count(cell => cell.burn_age > 0)
   }
+}
+
+test "every cell and changed region agrees with the plain model after every tick" (seed: u64) {
+  set_time_limit(120s)
+  var rng = random.new(seed)
+  (width, height) = [(72, 70), (135, 6), (5, 135), (128, 3), (64, 65)][rng.below(5)]
+  var world = any_world(edit rng, width, height)
+  compare(edit rng, edit world, 40)
+}
+
+// A step hands its tiles out in parts, and settles each part's rolls in batches.
+test "a map with fire in several parts and batches agrees with the plain model" (seed: u64) {
+  set_time_limit(120s)
+  var rng = random.new(seed)
+  (width, height) = [(2, 1700), (1700, 2)][rng.below(2)]
+  var world = any_world(edit rng, width, height)
+  for _ in 0..100 {
+    world.ignite(Region.around(Point(rng.below(width), rng.below(height)), 1))
+  }
+
+  world.step()
+  compare(edit rng, edit world, 8)
 }

@@ -39,6 +39,22 @@ test "fire fills a diamond of thin diagonal firebreaks, and stays in it" {
   })
 }
 
+test "where four tiles meet, fire passes diagonally unless both cells beside it are bare" {
+  (from_x, from_y) = (each(63, 64), each(63, 64))
+  (to_x, to_y) = (127 - from_x, 127 - from_y)
+  (beside, below) = (each(0, 7), each(0, 7))
+  var world = forest(128, 128)
+  (world.rules, world.wind) =
+    (fiercest, Wind { east: F64(to_x - from_x), south: F64(to_y - from_y) })
+  world.plant(Region.around(Point(to_x, from_y)), beside)
+  world.plant(Region.around(Point(from_x, to_y)), below)
+  world.ignite(Region.around(Point(from_x, from_y)))
+  risk = world.forecast(1).risk(Point(to_x, to_y))
+  world.step()
+  expect is_burning_at(world, Point(to_x, to_y)) == (beside + below > 0)
+  expect risk == if beside + below > 0 { 1.0 } else { 0.0 }
+}
+
 // A map with a fire to the west of a diagonal firebreak.
 fn divided(rules: Rules) -> World {
   var world = forest(100, 40)

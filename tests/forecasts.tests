@@ -1,5 +1,5 @@
 import random
-import wildfire { Point, Region, Rules, Wind, World }
+import wildfire { Ground, Point, Region, Rules, Wind, World }
 import ./games { any_actions, any_world }
 import ./helpers { cells_of, forest, is_likely, run }
 
@@ -72,6 +72,23 @@ test "a forecast's regions are in the order that fire reaches them, future by fu
   expect world.forecast(9, 2).regions() == reached
 }
 
+test "a forecast's fire finds the fuel that has grown back in its way" (seed: u64) {
+  set_time_limit(120s)
+  var world = World(200, 3, seed, _ => Ground { fuel: 7 })
+  world.rules = Rules { spread: 0.0, burn: 1.0, regrowth: 0.0, embers: 0.0 }
+  world.ignite(Region(60, 0, 200, 3))
+  run(edit world, 7)
+
+  world.rules = Rules { spread: 0.9, burn: 0.1, regrowth: 0.5, embers: 0.01, ember_reach: 16 }
+  world.wind = Wind { east: 1.0 }
+  world.ignite(Region(0, 0, 2, 3))
+  forecast = world.forecast(130)
+  expect forecast.mean_burned(Region(64, 0, 200, 3)) > 0.0
+  for i, has_burned in ever_burning(world, 130) {
+    expect forecast.risk(Point(i % 200, i / 200)) == if has_burned { 1.0 } else { 0.0 }
+  }
+}
+
 fn windy_fire() -> World {
   var world = forest(150, 70)
   (world.rules, world.wind) = (Rules { embers: 0.0 }, Wind { east: 0.8 })
@@ -108,4 +125,14 @@ test "nothing is at risk off the map" {
   x = each(Int.min_value(), -64, -1, 10, 64, Int.max_value())
   expect forecast.risk(Point(x, 0)) == 0.0 and forecast.risk(Point(0, x)) == 0.0
   expect forecast.regions() == [world.bounds()]
+}
+
+test "a copy stays as it was while the real world is stepped and edited in place" {
+  var world = windy_fire()
+  expected = windy_fire()
+  plan = world.future()
+  world.set_dampness(Region(50, 30, 70, 40), 3)
+  world.plant(Region(55, 0, 57, 70), 2)
+  run(edit world, 20)
+  expect plan == expected and cells_of(plan) == cells_of(expected)
 }
