@@ -7,7 +7,6 @@
 // A word is a hash of where it's used, and there's no generator to advance. That's why skipping a
 // digit, a row or a whole tile can't change any other cell's luck.
 
-import arrays
 import ./band { Band, Place }
 import ./levels { Level, LevelBand }
 import ./plane { Offset, Plane, side }
@@ -75,9 +74,16 @@ pub inline fn Dice.counters(self, place: Place) -> Band {
   band.of_rows(k => @key +% row_steps[place][k])
 }
 
-const row_steps = arrays.filled_by<band.count, Band>(
-  place => band.of_rows(k => u64(place * band.height + k + 1) *% gamma)
-)
+const row_steps = make_row_steps()
+
+fn make_row_steps() -> [Band; band.count] {
+  var steps = [band.empty; band.count]
+  for y in 0..side {
+    steps[y / band.height][y % band.height] = u64(y + 1) *% gamma
+  }
+
+  steps
+}
 
 // One digit of the rolls of row y. Digit 0 is the highest. It's the plain form of `next_digits`.
 pub inline fn Dice.digit(self, digit: u8, y: Offset) -> u64 { @word(Int(digit) * side + y) }
@@ -93,7 +99,9 @@ pub inline fn Dice.levels(self, place: Place) -> LevelBand {
 pub inline fn Dice.first_eight(self) -> [Dice; 8] {
   counters = @counters(0)
   keys = band.of_rows(k => mix(counters[k]))
-  arrays.map(keys, key => Dice { key })
+  var derived = [self; 8]
+  for label in 0..8 { derived[label].key = keys[label] }
+  derived
 }
 
 // A single roll, from 0 up to just below 1.

@@ -1,7 +1,6 @@
 // What a fire needs of a tile, laid out by bands. Only this module can change those cells, so its
 // claims hold for every fire.
 
-import arrays
 import ../bits/band { Band, Lane, Place }
 import ../bits/dice { Dice, Odds }
 import ../bits/levels { Layer, Level, LevelBand, Levels }
@@ -173,4 +172,8 @@ pub simd fn Fire.burning_cells(self) -> u16 {
   u16(cells)
 }
 
-pub fn Fire.fuel(self) -> Layer { arrays.map(@bands, cells => cells.fuel) }
+pub fn Fire.fuel(self) -> Layer {
+  var fuel = levels.blank
+  for place in 0..band.count { fuel[place] = @bands[place].fuel }
+  fuel
+}
