@@ -40,6 +40,11 @@ fn compare(edit rng: Rng, edit world: World, ticks: Size) {
     expect cells_of(world) == plain.cells
     expect world.burning_cells() == plain.cells.count(cell => cell.burn_age > 0)
   }
+
+  // `cell` has its own way of reading a tile.
+  for i, cell in plain.cells {
+    expect world.cell(Point(i % plain.width, i / plain.width)) == cell
+  }
 }
 
 test "every cell and changed region agrees with the plain model after every tick" (seed: u64) {
