@@ -64,21 +64,31 @@ A cell's fuel, dampness, burn age and smoke are each a level from 0 to 7.
   gains a level with the chance `regrowth`.
 
 ## Speed
-A map takes just under 2 bytes a cell, and up to twice that during a tick in which every tile
-changes. These times are for 4096 by 4096 cells on a server with AVX-512. To measure your own, run
+Memory goes mostly to what's happening. A quiet tile of 64 by 64 cells takes about 200 bytes where
+its ground is level, and up to about 3 KB where every row differs. A scar adds 1.5 KB to its tile
+until it heals. A fire adds 4.7 KB in place of that, and smoke 1.6 KB. While a forecast runs, each
+core has its own copy of the tiles that are burning.
+
+These times are for 4096 by 4096 cells on a shared server with AVX-512. With only AVX2, a large fire
+takes about twice as long. To measure your own, run
 `stet build bench/main.stet -o tmp/bench && tmp/bench`.
 
 | | 1 core | 4 cores |
 |-|-:|-:|
-| A tick with no fire | 0.003 ms | 0.003 ms |
-| A tick with one fire of 21,000 cells | 0.25 ms | 0.11 ms |
-| A tick with 4 million cells burning, all over the map | 21 ms | 7 ms |
-| `future()` | 0.03 ms | 0.03 ms |
-| A forecast of that one fire, with 8 futures of 200 ticks | 300 ms | 85 ms |
+| A tick with no fire | under 0.001 ms | under 0.001 ms |
+| A tick with one fire of 21,000 cells | 0.15 ms | 0.08 ms |
+| A tick with 4 million cells burning, all over the map | 10 ms | 3.2 ms |
+| `future()` | 0.05 ms | 0.04 ms |
+| A forecast of that one fire, with 8 futures of 200 ticks | 82 ms | 33 ms |
+
+bench/long_game.stet plays 1,500 ticks on 8192 by 8192 cells, with up to 440,000 burning at once. It
+draws a view of 1920 by 1080 cells, and makes six forecasts of 8 futures and 200 ticks. On 4 cores
+that takes 5 to 6 seconds and 110 MB. A tick is about 1 ms of it, and a forecast 0.6 s.
 
 ## What's proved, and what's tested
 Proved:
-- A cell without fuel never burns, and no cell has more fuel than was planted, whatever the game does.
+- A cell without fuel never burns, whatever the game does. That's proved of how cells are stored and
+  of what `cell` returns. That `each_cell` gives the same cells is only tested.
 - Fuel never drops below zero. Burning takes one level, from just the burning cells that were picked
   to lose one. Picking them is only tested.
 - The line that a firebreak follows reaches both of its ends, and has no gaps. Clearing the cells
@@ -86,11 +96,13 @@ Proved:
   then nothing changes.
 
 Only tested:
+- No cell has more fuel than was planted.
 - Without embers, fire never crosses an unbroken firebreak, even a diagonal one that's one cell wide.
 - Skipping sleeping tiles gives exactly the same world as `step_every_tile()`, in random games and on
   16 million cells.
 - Each tick follows the rules above. Random games are compared, cell by cell, with a plain model, and
-  counts of what happens are compared with the chances.
+  counts of what happens are compared with the chances. The long game is compared with what an
+  earlier, plainer version of the package printed.
 - The changed regions hold every changed cell.
 - A forecast matches what happens in its futures, and leaves the real world alone.
 
