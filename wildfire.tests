@@ -34,6 +34,14 @@ test "each_cell visits the part of a region that's on the map, in order" (region
   expect visited == expected
 }
 
+test "each_cell visits a single column in order" {
+  world = World(130, 66, 1, patchwork)
+  x = each(0, 63, 64, 129)
+  var visited = List<(Point, Cell?)>()
+  world.each_cell(Region(x, -1, x + 1, 70), (point, cell) => visited.push((point, cell)))
+  expect visited == List.filled_by(66, y => (Point(x, y), world.cell(Point(x, y))))
+}
+
 // Draws a burning cell as a star, and any other as its fuel.
 fn World.picture(self, region: Region) -> List<Text> {
   var rows = List<Text>.filled(region.bottom - region.top, "")

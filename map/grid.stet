@@ -66,6 +66,16 @@ pub simd fn Grid.each_cell<E>(self, region: Region, visit: fn(Point, Cell) fails
   area = region.intersection(@bounds())
   if area.is_empty() { return }
 
+  // Unpacking whole rows doesn't pay for a single column.
+  if area.right - area.left == 1 {
+    for y in area.top..area.bottom {
+      point = Point(area.left, y)
+      visit(point, @tiles[@tiling.index_at(point)].cell(point.x % side, y % side))
+    }
+
+    return
+  }
+
   for y in area.top..area.bottom {
     for column in area.left / side..area.right.ceil_div(side) {
       left = column * side
