@@ -4,7 +4,8 @@
 import ../bits/band { Band, Lane, Place }
 import ../bits/dice { Dice, Odds }
 import ../bits/levels { Layer, Level, LevelBand, Levels }
-import ../bits/plane { Plane, all_ones }
+import ../bits/plane { Offset, Plane, all_ones }
+import ./cell { Cell }
 import ./rim { Rim }
 
 // The fuel and the burn ages of one row.
@@ -164,6 +165,17 @@ pub simd fn Fire.grow(edit self, planted: Layer, dice: Dice, odds: Odds) -> igno
 pub inline fn Fire.burning(self, place: Place) -> Band {
   // A band with no fire is seldom in the cache, so its rows aren't read.
   if band.has_any(@burning_rows, place) { @bands[place].burning() } else { band.empty }
+}
+
+// A cell's fuel, burn age and dampness, which decide whether it can catch.
+pub inline fn Fire.tinder(self, x: Offset, y: Offset) -> Cell {
+  cells = @bands[y / band.height]
+  k = y % band.height
+  Cell {
+    fuel: cells.fuel.row(k).at(x),
+    burn_age: cells.age.row(k).at(x),
+    dampness: cells.dampness.row(k).at(x),
+  }
 }
 
 pub simd fn Fire.burning_cells(self) -> u16 {

@@ -92,6 +92,11 @@ pub inline fn Tile.cell(self, x: Offset, y: Offset) -> Cell {
   cell
 }
 
+// What decides whether a cell can catch. Its smoke and what was planted may be left out.
+pub inline fn Tile.tinder(self, x: Offset, y: Offset) -> Cell {
+  if @land is :alight(fire) { fire.tinder(x, y) } else { @cell(x, y) }
+}
+
 const no_fire = Fire()
 const no_smoke = Smoke()
 

@@ -188,7 +188,7 @@ fn Future.land(edit self, ember: Ember, now: Tick) {
   place = @place_of(index)
   edit site = @sites[place]
   site.grow(now.number + 1, now)
-  if not ember.lights(site.cell(x, y)) { return }
+  if not ember.lights(site.tinder(x, y)) { return }
 
   site.kindle()
   site.kindled().ignite(grids.cells_of(Region.around(ember.lands_at)))

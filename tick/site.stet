@@ -67,16 +67,8 @@ fn Site.pack(edit self) {
   @rims = Rims {}
 }
 
-// All but the cell's smoke and what was planted in it.
-pub fn Site.cell(self, x: Offset, y: Offset) -> Cell {
-  fire = @fire else return @tile.cell(x, y)
-  cells = fire.bands[y / band.height]
-  k = y % band.height
-  Cell {
-    fuel: cells.row(k).fuel.at(x),
-    burn_age: cells.row(k).age.at(x),
-    dampness: cells.dampness.row(k).at(x),
-  }
+pub inline fn Site.tinder(self, x: Offset, y: Offset) -> Cell {
+  if @fire is some(fire) { fire.tinder(x, y) } else { @tile.tinder(x, y) }
 }
 
 pub fn Site.fuel(self, y: Offset) -> Levels {

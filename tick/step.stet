@@ -3,7 +3,7 @@
 
 import parallel
 import ../bits/band
-import ../bits/plane { all_ones }
+import ../bits/plane { all_ones, side }
 import ../bits/rolls as rolling { Rolls }
 import ../map/activity
 import ../map/fire { Fire, Rims }
@@ -66,11 +66,15 @@ fn advance(edit grid: Grid, tick: Tick, tiles: [Size], least_rows: u64) -> List<
 // One ember can't change whether another takes hold in a different cell, so the order in which they
 // land doesn't matter to the cells.
 fn land(ember: Ember, edit grid: Grid, edit changes: Changes) {
-  if grid.cell(ember.lands_at) is some(cell) and ember.lights(cell) {
-    (index, spot) = (grid.tiling.index_at(ember.lands_at), Region.around(ember.lands_at))
-    grid.edit_tile(index, (edit tile) => tile.ignite(grids.cells_of(spot)))
-    changes.add(index, spot)
+  if not grid.bounds().has(ember.lands_at) { return }
+  index = grid.tiling.index_at(ember.lands_at)
+  if not ember.lights(grid.tiles[index].tinder(ember.lands_at.x % side, ember.lands_at.y % side)) {
+    return
   }
+
+  spot = Region.around(ember.lands_at)
+  grid.edit_tile(index, (edit tile) => tile.ignite(grids.cells_of(spot)))
+  changes.add(index, spot)
 }
 
 // What a tile needs to know of the others, and which of its rows could change.
