@@ -14,6 +14,21 @@ fn ever_burning(take world: World, ticks: Size) -> List<Bool> {
   burned
 }
 
+fn expect_to_come_true(world: World, ticks: Size) {
+  forecast = world.forecast(ticks)
+  width = world.bounds().right
+  for i, has_burned in ever_burning(world, ticks) {
+    expect forecast.risk(Point(i % width, i / width)) == if has_burned { 1.0 } else { 0.0 }
+  }
+}
+
+// Burns up the fuel of some regions, and no other.
+fn burn_out(edit world: World, regions: [Region]) {
+  world.rules = Rules { spread: 0.0, burn: 1.0, regrowth: 0.0, embers: 0.0 }
+  for region in regions { world.ignite(region) }
+  run(edit world, 7)
+}
+
 test "a forecast tells what happens in each future" (seed: u64) {
   set_time_limit(120s)
   var rng = random.new(seed)
@@ -75,18 +90,64 @@ test "a forecast's regions are in the order that fire reaches them, future by fu
 test "a forecast's fire finds the fuel that has grown back in its way" (seed: u64) {
   set_time_limit(120s)
   var world = World(200, 3, seed, _ => Ground { fuel: 7 })
-  world.rules = Rules { spread: 0.0, burn: 1.0, regrowth: 0.0, embers: 0.0 }
-  world.ignite(Region(60, 0, 200, 3))
-  run(edit world, 7)
+  burn_out(edit world, [Region(60, 0, 200, 3)])
 
   world.rules = Rules { spread: 0.9, burn: 0.1, regrowth: 0.5, embers: 0.01, ember_reach: 16 }
   world.wind = Wind { east: 1.0 }
   world.ignite(Region(0, 0, 2, 3))
-  forecast = world.forecast(130)
-  expect forecast.mean_burned(Region(64, 0, 200, 3)) > 0.0
-  for i, has_burned in ever_burning(world, 130) {
-    expect forecast.risk(Point(i % 200, i / 200)) == if has_burned { 1.0 } else { 0.0 }
+  expect world.forecast(130).mean_burned(Region(64, 0, 200, 3)) > 0.0
+  expect_to_come_true(world, 130)
+}
+
+// Fire moves at most a cell in a tick, so it takes over 600 to reach the scar. That heals so slowly
+// that some of its cells have fuel only because of their first turns to grow.
+test "a forecast's fire finds all that has grown, however long it takes to get there" (seed: u64) {
+  set_time_limit(120s)
+  var world = forest(720, 3, seed)
+  scar = Region(660, 0, 720, 3)
+  burn_out(edit world, [Region { ..scar, bottom: 1 }, Region { ..scar, top: 2 }])
+
+  world.rules = Rules { spread: 1.0, burn: 0.1, smoke_fade: 1.0, regrowth: 0.02, embers: 0.0 }
+  world.wind = Wind { east: 1.0 }
+  world.ignite(Region(0, 0, 1, 3))
+  expect world.forecast(740).mean_burned(scar) > 60.0
+  expect_to_come_true(world, 740)
+}
+
+// A fire at one of the four cells where tiles meet, in a gale that blows toward the opposite one.
+fn light_corner(edit world: World, from: Point, regrowth: F64) {
+  world.rules = Rules { spread: 1.0, burn: 0.0, regrowth, embers: 0.0 }
+  world.wind = Wind { east: F64(127 - 2 * from.x), south: F64(127 - 2 * from.y) }
+  world.ignite(Region.around(from))
+}
+
+test "where four tiles meet, a forecast's fire doesn't pass between two burned-out cells" {
+  from = Point(each(63, 64), each(63, 64))
+  to = Point(127 - from.x, 127 - from.y)
+  sides = [Region.around(Point(to.x, from.y)), Region.around(Point(from.x, to.y))]
+  (first, end) = each((0, 2), (0, 1), (1, 2))
+  var world = forest(66, 66)
+  burn_out(edit world, sides[first..end])
+  light_corner(edit world, from, regrowth: 0.0)
+  expect world.forecast(1).risk(to) == if end - first == 2 { 0.0 } else { 1.0 }
+  expect_to_come_true(world, 1)
+}
+
+test "a forecast's fire passes between two burned-out cells just when one has grown back" {
+  from = Point(each(63, 64), each(63, 64))
+  to = Point(127 - from.x, 127 - from.y)
+  var world = World(66, 66, 1, _ => Ground { fuel: 0 })
+  world.plant(Region(63, 63, 65, 65), 7)
+  burn_out(edit world, [Region.around(Point(to.x, from.y)), Region.around(Point(from.x, to.y))])
+  light_corner(edit world, from, regrowth: 1.0)
+  start = world.future()
+  for ticks in 1..=17 {
+    world.step()
+    has_caught = world.cell(to) is some(cell) and cell.is_burning()
+    expect start.forecast(ticks).risk(to) == if has_caught { 1.0 } else { 0.0 }
   }
+
+  expect start.forecast(1).risk(to) == 0.0 and start.forecast(17).risk(to) == 1.0
 }
 
 fn windy_fire() -> World {
