@@ -11,13 +11,12 @@ fn apply(action: Action, edit plain: Model) {
       if cell.fuel > 0 and cell.burn_age == 0 { cell.burn_age = 1 }
     })
     :extinguish(region) => plain.edit_cells(region, (edit cell) => { cell.burn_age = 0 })
-    :plant(region, fuel) => plain.edit_cells(region, (edit cell) => {
-      (cell.fuel, cell.planted) = (fuel, fuel)
-      if fuel == 0 { cell.burn_age = 0 }
-    })
+    :plant(region, fuel) => plain.plant(region, fuel)
     :set_dampness(region, level) =>
       plain.edit_cells(region, (edit cell) => { cell.dampness = level })
     :set_weather(rules, wind) => (plain.rules, plain.wind) = (rules, wind)
+    :cut_firebreak(path, radius) => plain.cut_firebreak(path, radius)
+    :switch_to_future(number) => plain.switch_to_future(number)
   }
 }
 

@@ -1,6 +1,6 @@
 import random
 import wildfire { Ground, Point, Region, Rules, Wind, World }
-import ./games { any_actions, any_world }
+import ./games { any_actions, any_world, play }
 import ./helpers { cells_of, forest, is_likely, run }
 
 // Steps a world, and returns whether each of its cells was ever on fire.
@@ -34,10 +34,7 @@ test "a forecast tells what happens in each future" (seed: u64) {
   var rng = random.new(seed)
   (width, height) = [(72, 70), (135, 10), (5, 135)][rng.below(3)]
   var world = any_world(edit rng, width, height)
-  for action in any_actions(edit rng, world.bounds(), 8) {
-    action.apply(edit world)
-    world.step()
-  }
+  play(edit world, any_actions(edit rng, world.bounds(), rng.between(8, 40)))
 
   (ticks, futures) = (rng.below(25), rng.between(1, 3))
   forecast = world.forecast(ticks, futures)
@@ -196,4 +193,28 @@ test "a copy stays as it was while the real world is stepped and edited in place
   world.plant(Region(55, 0, 57, 70), 2)
   run(edit world, 20)
   expect plan == expected and cells_of(plan) == cells_of(expected)
+}
+
+test "a world and its future play on as if neither had the other" (seed: u64) {
+  set_time_limit(120s)
+  var rng = random.new(seed)
+  (width, height) = [(72, 70), (135, 10), (5, 135)][rng.below(3)]
+  bounds = Region(0, 0, width, height)
+
+  // The first two share their tiles. Each has a twin that was made apart, and shares none.
+  opening = any_actions(edit rng, bounds, 10)
+  var worlds = List.filled_by(3, _ => {
+    var same_rng = random.new(seed)
+    any_world(edit same_rng, width, height)
+  })
+
+  for edit world in worlds { play(edit world, opening) }
+  worlds.insert(1, worlds[0].future())
+  for turn in 0..6 {
+    actions = any_actions(edit rng, bounds, 7)[1..].filter(action => action is not :wait) + [:wait]
+    play(edit worlds[turn % 2], actions)
+    play(edit worlds[turn % 2 + 2], actions)
+    _ = worlds[turn % 2].forecast(20, 2)
+    expect worlds[..2] == worlds[2..]
+  }
 }

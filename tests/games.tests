@@ -10,6 +10,8 @@ pub type Action =
   | plant(Region, Level)
   | set_dampness(Region, Level)
   | set_weather(Rules, Wind)
+  | cut_firebreak(List<Point>, Size)
+  | switch_to_future(Size)
 
 pub fn any_world(edit rng: Rng, width: Int, height: Int) -> World {
   grounds = List.filled_by(width * height, _ => Ground {
@@ -31,6 +33,8 @@ pub fn any_actions(edit rng: Rng, bounds: Region, ticks: Size) -> List<Action> {
     3 => :plant(any_region(edit rng, bounds), rng.below(8))
     4 => :set_dampness(any_region(edit rng, bounds), rng.below(8))
     5 => :set_weather(any_rules(edit rng), any_wind(edit rng))
+    6 => :cut_firebreak(any_path(edit rng, bounds), [0, 0, 0, 1, 2, 40][rng.below(6)])
+    7 => :switch_to_future(rng.below(3))
     else => :wait
   })
 }
@@ -43,10 +47,19 @@ pub fn Action.apply(self, edit world: World) {
     :plant(region, fuel) => world.plant(region, fuel)
     :set_dampness(region, dampness) => world.set_dampness(region, dampness)
     :set_weather(rules, wind) => (world.rules, world.wind) = (rules, wind)
+    :cut_firebreak(path, radius) => world.cut_firebreak(path, radius)
+    :switch_to_future(number) => world = world.future(number)
   }
 }
 
-fn any_rules(edit rng: Rng) -> Rules {
+pub fn play(edit world: World, actions: [Action]) {
+  for action in actions {
+    action.apply(edit world)
+    world.step()
+  }
+}
+
+pub fn any_rules(edit rng: Rng) -> Rules {
   Rules {
     spread: any_chance(edit rng),
     burn: any_chance(edit rng),
@@ -71,11 +84,33 @@ pub fn any_wind(edit rng: Rng) -> Wind {
 
 fn any_speed(edit rng: Rng) -> Speed { 2.0 * any_chance(edit rng) - 1.0 }
 
+// Most are small squares. The rest have any shape, and may cover whole tiles or leave the map.
 fn any_region(edit rng: Rng, bounds: Region) -> Region {
-  Region.around(
-    Point(near_seam(edit rng, bounds.right), near_seam(edit rng, bounds.bottom)),
-    rng.below(5),
-  )
+  if rng.chance(0.7) {
+    return Region.around(any_point(edit rng, bounds), rng.below(5))
+  }
+
+  (left, right) = any_span(edit rng, bounds.right)
+  (top, bottom) = any_span(edit rng, bounds.bottom)
+  Region(left, top, right, bottom)
+}
+
+fn any_span(edit rng: Rng, extent: Int) -> (Int, Int) {
+  if rng.chance(0.25) { return (-rng.below(2), extent + rng.below(2)) }
+  (first, second) = (rng.below(extent), rng.below(extent))
+  (min(first, second), max(first, second) + 1)
+}
+
+fn any_path(edit rng: Rng, bounds: Region) -> List<Point> {
+  List.filled_by(rng.below(5), _ => {
+    Point { x, y } = any_point(edit rng, bounds)
+    Point(min(x, bounds.right - 1), min(y, bounds.bottom - 1))
+  })
+}
+
+// It may be just past the map's east or south edge.
+fn any_point(edit rng: Rng, bounds: Region) -> Point {
+  Point(near_seam(edit rng, bounds.right), near_seam(edit rng, bounds.bottom))
 }
 
 fn near_seam(edit rng: Rng, extent: Int) -> Int {

@@ -153,6 +153,36 @@ pub fn Model.edit_cells(edit self, region: Region, change: fn(edit Cell)) {
   }
 }
 
+pub fn Model.plant(edit self, region: Region, fuel: Int) {
+  @edit_cells(region, (edit cell) => {
+    (cell.fuel, cell.planted) = (fuel, fuel)
+    if fuel == 0 { cell.burn_age = 0 }
+  })
+}
+
+pub fn Model.cut_firebreak(edit self, path: [Point], radius: Int) {
+  var from = path.first() else return
+  for to in path {
+    steps = max(max((to.x - from.x).abs(), (to.y - from.y).abs()), 1)
+    for step in 0..=steps {
+      x = from.x + nearest(F64((to.x - from.x) * step) / F64(steps))
+      y = from.y + nearest(F64((to.y - from.y) * step) / F64(steps))
+      @plant(Region(x - radius, y - radius, x + radius + 1, y + radius + 1), 0)
+    }
+
+    from = to
+  }
+}
+
+// A tie goes to the east or the south.
+fn nearest(cells: F64) -> Int {
+  (cells + 0.5).floor().to_int() else panic("a test's map is small")
+}
+
+pub fn Model.switch_to_future(edit self, number: Int) {
+  if number > 0 { @seed = hash(mix(@seed), -1 - number) }
+}
+
 fn Model.wins(self, x: Int, y: Int, labels: [Int], chance: F64) -> Bool {
   F64(@roll(x, y, labels, 24)) < chance * F64(1 << 24)
 }
@@ -175,7 +205,7 @@ fn Model.key(self, x: Int, y: Int, labels: [Int]) -> u64 {
 
 fn Model.tile_of(self, x: Int, y: Int) -> Int { y / 64 * @width.ceil_div(64) + x / 64 }
 
-fn hash(key: u64, label: Int) -> u64 { mix(key +% u64(label + 1) *% 0x9e37_79b9_7f4a_7c15) }
+fn hash(key: u64, label: Int) -> u64 { mix(key +% u64.wrap(label + 1) *% 0x9e37_79b9_7f4a_7c15) }
 
 fn mix(word: u64) -> u64 {
   first = (word ^ (word >> 30)) *% 0xbf58_476d_1ce4_e5b9
