@@ -22,16 +22,7 @@ fn apply(action: Action, edit plain: Model) {
 
 // Plays a random game in both, and compares them after every tick.
 fn compare(edit rng: Rng, edit world: World, ticks: Size) {
-  var plain = Model {
-    width: world.bounds().right,
-    height: world.bounds().bottom,
-    seed: world.seed,
-    cells: cells_of(world),
-    rules: world.rules,
-    wind: world.wind,
-    ticks: world.ticks,
-  }
-
+  var plain = Model.of(world)
   for action in any_actions(edit rng, world.bounds(), ticks) {
     action.apply(edit world)
     apply(action, edit plain)

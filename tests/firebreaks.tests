@@ -1,7 +1,8 @@
 import random
 import wildfire { Point, Region, Rules, Wind, World }
-import ./games { any_wind }
+import ./games { any_point_on, any_rules, any_wind, any_world }
 import ./helpers { count, forest, run }
+import ./model { Model }
 
 // Every spark catches, and no fire goes out. So it gets through any gap that there is.
 const fiercest = Rules { spread: 1.0, burn: 0.0, regrowth: 1.0, embers: 0.0 }
@@ -10,17 +11,74 @@ fn is_burning_at(world: World, point: Point) -> Bool {
   world.cell(point) is some(cell) and cell.is_burning()
 }
 
+// For each cell, whether one could walk there from `start` once a firebreak is cut, by steps north,
+// south, east and west on planted ground. The firebreak's cells are the plain model's.
+fn within_reach(world: World, path: [Point], radius: Size, start: Region) -> List<Bool> {
+  bounds = world.bounds()
+  var plain = Model.of(world), reached = List.filled(plain.cells.size, false)
+  plain.cut_firebreak(path, radius)
+  var next = List<Point>()
+  world.each_cell(start, (point, _) => next.push(point))
+  while next.pop() is some(point) {
+    i = point.y * bounds.right + point.x
+    if not bounds.has(point) or reached[i] or plain.cells[i].planted == 0 { continue }
+    reached[i] = true
+    for (dx, dy) in [(-1, 0), (1, 0), (0, -1), (0, 1)] {
+      next.push(Point(point.x + dx, point.y + dy))
+    }
+  }
+
+  reached
+}
+
 test "without embers, fire never crosses a firebreak from one edge to the other" (seed: u64) {
   set_time_limit(120s)
   var rng = random.new(seed)
   var world = forest(130, 70, seed)
   (world.rules, world.wind) = (fiercest, any_wind(edit rng))
   var path = [0, rng.below(70), rng.below(70), 69].map(y => Point(rng.between(1, 128), y))
-  world.cut_firebreak(path, radius: rng.below(4) / 3)
-  (start, far_side) = if rng.chance(0.5) { (0, 129) } else { (129, 0) }
-  world.ignite(Region(start, 0, start + 1, 70))
+  radius = rng.below(4) / 3
+  (near_side, far_side) = if rng.chance(0.5) { (0, 129) } else { (129, 0) }
+  start = Region(near_side, 0, near_side + 1, 70)
+  reach = within_reach(world, path, radius, start)
+  world.cut_firebreak(path, radius)
+  world.ignite(start)
+  forecast = world.forecast(400, futures: 2)
   run(edit world, 400)
   expect count(world, (point, cell) => point.x == far_side and cell.is_burning()) == 0
+  world.each_cell(world.bounds(), (point, cell) => {
+    if cell.is_burning() { expect forecast.risk(point) > 0.0 }
+    if forecast.risk(point) > 0.0 { expect reach[point.y * 130 + point.x] }
+  })
+}
+
+test "without embers, fire stays on its side of a ring, as it burns out and grows back" (
+  seed: u64,
+) {
+  set_time_limit(120s)
+  var rng = random.new(seed)
+  var world = any_world(edit rng, 80, 72)
+  var path = List.filled_by(rng.between(3, 6), _ => any_point_on(edit rng, world.bounds()))
+  path.push(path[0])
+  start = Region.around(any_point_on(edit rng, world.bounds()))
+  world.plant(start, 7)
+  reach = within_reach(world, path, 0, start)
+  world.cut_firebreak(path)
+  for _ in 0..4 {
+    world.rules = Rules { ..any_rules(edit rng), spread: 1.0, embers: 0.0 }
+    world.wind = any_wind(edit rng)
+    world.ignite(start)
+    forecast = world.forecast(60, futures: 2)
+    for i, is_reached in reach {
+      expect is_reached or forecast.risk(Point(i % 80, i / 80)) == 0.0
+    }
+
+    for _ in 0..20 {
+      world.step()
+      expect count(world, (point, cell) => cell.is_burning() and not reach[point.y * 80 + point.x])
+        == 0
+    }
+  }
 }
 
 test "fire fills a diamond of thin diagonal firebreaks, and stays in it" {

@@ -102,10 +102,12 @@ fn any_span(edit rng: Rng, extent: Int) -> (Int, Int) {
 }
 
 fn any_path(edit rng: Rng, bounds: Region) -> List<Point> {
-  List.filled_by(rng.below(5), _ => {
-    Point { x, y } = any_point(edit rng, bounds)
-    Point(min(x, bounds.right - 1), min(y, bounds.bottom - 1))
-  })
+  List.filled_by(rng.below(5), _ => any_point_on(edit rng, bounds))
+}
+
+pub fn any_point_on(edit rng: Rng, bounds: Region) -> Point {
+  Point { x, y } = any_point(edit rng, bounds)
+  Point(min(x, bounds.right - 1), min(y, bounds.bottom - 1))
 }
 
 // It may be just past the map's east or south edge.

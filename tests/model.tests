@@ -1,7 +1,8 @@
 // A slow, plain world that's stepped a cell at a time. It uses the package's records, and none of
 // its code. It rolls the same dice, so the two have to agree on every cell.
 
-import wildfire { Cell, Point, Region, Rules, Wind }
+import wildfire { Cell, Point, Region, Rules, Wind, World }
+import ./helpers { cells_of }
 
 pub data Model {
   width: Int,
@@ -12,6 +13,19 @@ pub data Model {
   wind: Wind,
   ticks: Int = 0,
   changes: Map<Int, Region> = Map(),  // By tile, in the order that they're reported.
+}
+
+// A model that starts from what a world shows now.
+pub fn Model.of(world: World) -> Model {
+  Model {
+    width: world.bounds().right,
+    height: world.bounds().bottom,
+    seed: world.seed,
+    cells: cells_of(world),
+    rules: world.rules,
+    wind: world.wind,
+    ticks: world.ticks,
+  }
 }
 
 const neighbors = [(-1, -1), (0, -1), (1, -1), (-1, 0), (1, 0), (-1, 1), (0, 1), (1, 1)]
