@@ -69,7 +69,9 @@ pub inline fn each(rows: u64, visit: fn(Place)) {
     decreases rest
 
     place = first(rest)
-    rest = after(rest, place)
+
+    // `after` clears the lowest bit anyway. Doing that first shows a build that the loop ends.
+    rest = after(rest & (rest - 1), place)
     visit(place)
   }
 }
