@@ -26,6 +26,8 @@ pub inline fn of_rows(row: fn(Lane) -> u64) -> Band {
 
 // Bit k of the result says whether row k has any cell.
 pub inline fn occupied(cells: Band) -> u8 {
+  claim every k in 0..8 { has_bit(u64(result), k) == (cells[k] != 0) }
+
   var found: u8 = 0
   for k in 0..height {
     found |= if cells[k] != 0 { u8(1) << k } else { 0 }
@@ -62,18 +64,46 @@ pub inline fn shuffled(rows: Band, order: Band) -> Band { of_rows(k => rows[Int(
 expect occupied([0, 5, 0, 0, 1, 0, 0, 1 << 63]) == 0b1001_0010
 expect shuffled([10, 11, 12, 13, 14, 15, 16, 17], packing_order(0b1001_0010))[..3] == [11, 14, 17]
 
-// Visits each band that has any of a tile's `rows`, from north to south.
-pub inline fn each(rows: u64, visit: fn(Place)) {
-  var rest = rows
-  while rest != 0 {
-    decreases rest
+// The bands that have any of a tile's `rows`, from north to south.
+pub inline fn places(rows: u64) -> Places {
+  claim result.rows == rows and result.passed == 0
 
-    place = first(rest)
+  Places { rest: rows, rows: proof_only(rows), passed: proof_only(0) }
+}
 
-    // `after` clears the lowest bit anyway. Doing that first shows a build that the loop ends.
-    rest = after(rest & (rest - 1), place)
-    visit(place)
+pub type Places {
+  rest: u64,
+  pub readonly rows: ProofOnly<u64>,
+  pub readonly passed: ProofOnly<Int>,  // How many bands have been visited or skipped.
+}
+  claim 0 <= @passed <= count
+  claim every place in 0..8 {
+    has_any(@rest, place) == (place >= @passed and has_any(@rows, place))
   }
+
+pub Places is Iterator {
+  inline fn next(edit self) -> Place? {
+    claim @rows == old @rows
+    claim if result is some(place) {
+      has_any(@rows, place) and place >= old @passed and @passed == place + 1
+    }
+
+    claim every place in 0..8 {
+      if old @passed <= place < (result else count) { not has_any(@rows, place) }
+    }
+
+    if @rest == 0 { return none }
+    place = first(@rest)
+
+    // `after` clears the lowest bit anyway. Doing that first shows a build that a loop ends.
+    @rest = after(@rest & (@rest - 1), place)
+    @passed = proof_only(place + 1)
+    place
+  }
+}
+
+pub inline fn each(rows: u64, visit: fn(Place)) {
+  for place in places(rows) { visit(place) }
 }
 
 // Does what `each` does, and alongside it goes through the bands of the next tile that have any of
@@ -94,16 +124,34 @@ pub inline fn each_fetching(rows: u64, next_rows: u64, fetch: fn(Place), visit: 
 pub inline fn first(rows: u64) -> Place {
   require rows != 0
 
+  claim has_any(rows, result)
+  claim every place in 0..8 {
+    if place < result { not has_any(rows, place) }
+  }
+
+  claim after(rows & (rows -% 1), result) == after(rows, result)
+
   rows.trailing_zeros() / height
 }
 
 pub inline fn has_any(rows: u64, place: Place) -> Bool { (rows >> (place * height)) & 0xff != 0 }
 
 // Those of a tile's `rows` that come after a band.
-pub inline fn after(rows: u64, place: Place) -> u64 { rows & (~u64(0xff) <<% (place * height)) }
+pub inline fn after(rows: u64, place: Place) -> u64 {
+  claim every other in 0..8 {
+    has_any(result, other) == (other > place and has_any(rows, other))
+  }
+
+  rows & (~u64(0xff) <<% (place * height))
+}
 
 // Replaces a band's eight bits, in a word that has a bit for each row of a tile.
 pub inline fn with_bits(word: u64, place: Place, bits: u8) -> u64 {
+  claim every y in 0..64 {
+    has_bit(result, y)
+      == if y / height == place { has_bit(u64(bits), y % height) } else { has_bit(word, y) }
+  }
+
   (word & ~(u64(0xff) << (place * height))) | (u64(bits) << (place * height))
 }
 

@@ -153,3 +153,7 @@ pub inline fn LevelBand.prefetch(self) {
 pub type Layer = [LevelBand; band.count]
 
 pub const blank: Layer = [LevelBand {}; band.count]
+
+pub spec fn row_of(layer: Layer, y: Offset) -> Levels {
+  layer[y / band.height].row(y % band.height)
+}

@@ -4,7 +4,7 @@
 import ../bits/band { Band, Lane, Place }
 import ../bits/dice { Dice, Odds }
 import ../bits/levels { Layer, Level, LevelBand, Levels }
-import ../bits/plane { Offset, Plane, all_ones }
+import ../bits/plane { Offset, Plane }
 import ./cell { Cell }
 import ./rim { Rim }
 
@@ -98,6 +98,17 @@ pub type Fire {
   pub readonly rims: Rims = Rims {},
   pub readonly burning_rows: u64 = 0,  // A bit for each row that has a burning cell.
 }
+  claim every y in 0..64 {
+    has_bit(@burning_rows, y) == (row_in(@bands, y).burning() != 0)
+  }
+  claim every y in 0..64 { @rims.burning.matches(y, row_in(@bands, y).burning()) }
+  claim every y in 0..64 { @rims.fueled.matches(y, row_in(@bands, y).fuel.nonzero()) }
+
+spec fn row_in(bands: [FireBand; band.count], y: Offset) -> Row {
+  bands[y / band.height].row(y % band.height)
+}
+
+pub spec fn Fire.row(self, y: Offset) -> Row { row_in(@bands, y) }
 
 Fire is Equal
 
@@ -105,36 +116,38 @@ pub fn Fire.new() -> Fire { Fire {} }
 
 pub simd fn Fire.unlit(fuel: Layer, dampness: Layer) -> Fire {
   var fire = Fire()
-  fire.edit_bands(all_ones, (place, edit cells) => {
-    cells = FireBand { fuel: fuel[place], dampness: dampness[place] }
-  })
+  for place in 0..band.count {
+    fire.set_band(place, FireBand { fuel: fuel[place], dampness: dampness[place] })
+  }
 
   fire
 }
 
-// Changes each band that has any of `rows`.
-pub inline fn Fire.edit_bands(edit self, rows: u64, change: fn(Place, edit FireBand)) {
-  var rims = @rims, burning_rows = @burning_rows
-  band.each(rows, place => {
-    edit cells = @bands[place]
-    change(place, edit cells)
-    burning = cells.burning()
-    burning_rows = band.with_bits(burning_rows, place, band.occupied(burning))
-    rims.burning.update(place, burning)
-    rims.fueled.update(place, cells.fueled())
-  })
+pub inline fn Fire.set_band(edit self, place: Place, cells: FireBand) {
+  claim every other in 0..8 {
+    @bands[other] == if other == place { cells } else { (old @bands)[other] }
+  }
 
-  (@rims, @burning_rows) = (rims, burning_rows)
+  burning = cells.burning()
+  var rims = @rims
+  rims.burning.update(place, burning)
+  rims.fueled.update(place, cells.fueled())
+  @rims = rims
+  @burning_rows = band.with_bits(@burning_rows, place, band.occupied(burning))
+  @bands[place] = cells
 }
 
 // Replaces each row that's in a band with any of `cells`. `change` is also given the row's part of
 // them.
 inline fn Fire.edit_rows(edit self, cells: Plane, change: fn(Row, u64) -> Row) {
-  @edit_bands(band.occupied_rows(cells), (place, edit rows) => {
+  for place in band.places(band.occupied_rows(cells)) {
+    var rows = copy @bands[place]
     for k in 0..band.height {
       rows.set_row(k, change(rows.row(k), cells[place * band.height + k]))
     }
-  })
+
+    @set_band(place, rows)
+  }
 }
 
 pub simd fn Fire.ignite(edit self, cells: Plane) {

@@ -5,8 +5,27 @@ import ../bits/plane { side }
 // needn't read its bands. A column has a bit for each row.
 pub data Rim { north: u64 = 0, south: u64 = 0, west: u64 = 0, east: u64 = 0 }
 
+// Whether the rim is right about row y, which holds `cells`.
+pub spec fn Rim.matches(self, y: Int, cells: u64) -> Bool {
+  has_bit(@west, y) == has_bit(cells, 0)
+    and has_bit(@east, y) == has_bit(cells, side - 1)
+    and (y != 0 or @north == cells)
+    and (y != side - 1 or @south == cells)
+}
+
 // Call it for each band that has changed.
 pub inline fn Rim.update(edit self, place: Place, cells: Band) {
+  claim every y in 0..64 {
+    if y / band.height == place {
+      @matches(y, cells[y % band.height])
+    } else {
+      has_bit(@west, y) == has_bit(old @west, y) and has_bit(@east, y) == has_bit(old @east, y)
+    }
+  }
+
+  claim place == 0 or @north == old @north
+  claim place == band.count - 1 or @south == old @south
+
   @west = band.with_bits(@west, place, band.occupied(band.of_rows(k => cells[k] & 1)))
   @east = band.with_bits(@east, place, band.occupied(band.of_rows(k => cells[k] >> (side - 1))))
   @north = if place == 0 { cells[0] } else { @north }

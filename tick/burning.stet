@@ -143,7 +143,8 @@ pub inline fn apply(
   edit ticket: Int,
   report: fn(Place, Events),
 ) {
-  fire.edit_bands(rows, (place, edit cells) => {
+  for place in band.places(rows) {
+    var cells = copy fire.bands[place]
     caught = rolls.winners_of(ticket + caught_ticket)
     consumed = rolls.winners_of(ticket + consumed_ticket)
     var changed = band.empty
@@ -156,6 +157,7 @@ pub inline fn apply(
 
     thrown = rolls.winners_of(ticket + thrown_ticket)
     report(place, Events { changed, burning: cells.burning(), thrown })
+    fire.set_band(place, cells)
     ticket += tickets_per_band
-  })
+  }
 }

@@ -119,7 +119,8 @@ pub inline fn apply(
     fours: outside.fours.north,
   }
 
-  smoke.replace_bands(rows, (place, bands) => {
+  for place in band.places(rows) {
+    bands = smoke.bands[..]
     before = bands[place]
     picks = Picks {
       sideways: rolls.winners_of(ticket + sideways_label),
@@ -149,8 +150,8 @@ pub inline fn apply(
     report(place, band.of_rows(k => after.row(k).differing(before.row(k))))
     above = before.row(band.height - 1)
     ticket += tickets_per_band
-    after
-  })
+    smoke.set_band(place, after)
+  }
 }
 
 // Where each cell takes its smoke from.
