@@ -19,6 +19,8 @@ pub type Band = [u64; height]
 pub const empty: Band = [0; height]
 
 pub inline fn of_rows(row: fn(Lane) -> u64) -> Band {
+  claim every k in 0..8 { result[k] == row(k) }
+
   var rows = [u64(0); height]
   for k in 0..height { rows[k] = row(k) }
   rows
@@ -155,9 +157,23 @@ pub inline fn with_bits(word: u64, place: Place, bits: u8) -> u64 {
   (word & ~(u64(0xff) << (place * height))) | (u64(bits) << (place * height))
 }
 
+// The same, but it keeps those of the band's bits that are set.
+pub inline fn add_bits(word: u64, place: Place, bits: u8) -> u64 {
+  claim every y in 0..64 {
+    has_bit(result, y)
+      == (has_bit(word, y) or (y / height == place and has_bit(u64(bits), y % height)))
+  }
+
+  word | (u64(bits) << (place * height))
+}
+
 // In these four, each cell takes the bit of its neighbor. What comes in from outside the band is a
 // row, or a column with a bit for each row of the tile.
 pub inline fn from_north(cells: Band, row: u64) -> Band {
+  claim every k in 0..8 {
+    result[k] == if k == 0 { row } else { cells[k - 1] }
+  }
+
   of_rows(k => if k == 0 { row } else { cells[(k + height - 1) % height] })
 }
 

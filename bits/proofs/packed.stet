@@ -1,0 +1,54 @@
+part of packed
+
+// How many of a word's lowest n bits are set.
+spec fn bits_below(word: u64, n: Int) -> Int {
+  claim 0 <= result <= max(n, 0)
+  claim if n > 0 and has_bit(word, 0) { result > 0 }
+
+  if n <= 0 { 0 } else { bits_below(word, n - 1) + Int(has_bit(word, n - 1)) }
+}
+
+// Where a plane's words end.
+spec fn Runs.stop(self) -> Int { @offset + bits_below(@starts, side) }
+
+spec fn Runs.word_in(self, words: [u64], y: Int) -> u64 {
+  words.get(@offset + bits_below(@starts, y + 1) - 1) else 0
+}
+
+proof fn more_bits_below(word: u64, n: Int, m: Int) {
+  about bits_below(word, n), bits_below(word, m)
+  claim if n <= m { bits_below(word, n) <= bits_below(word, m) }
+}
+
+proof fn counts_bits(word: u64, n: Int) {
+  require 1 <= n <= 64
+  decreases n
+  claim (word <<% (64 - n)).count_ones() == bits_below(word, n)
+
+  top_bit_counts(word <<% (64 - n))
+  prove has_bit(word <<% (64 - n), 63) == has_bit(word, n - 1) by bits
+  if n > 1 {
+    counts_bits(word, n - 1)
+    prove (word <<% (64 - n)) <<% 1 == word <<% (64 - (n - 1)) by bits
+  } else {
+    prove (word <<% 63) <<% 1 == 0 by bits
+  }
+}
+
+proof fn top_bit_counts(word: u64) {
+  claim word.count_ones() == (word <<% 1).count_ones() + Int(has_bit(word, 63)) by bits
+}
+
+proof fn lowest_bit(word: u64) {
+  require word != 0
+
+  spec (at, rest) = (word.trailing_zeros(), word & (word -% 1))
+  claim has_bit(word, at) and at < rest.trailing_zeros()
+  claim every y in 0..64 {
+    if y > at { has_bit(rest, y) == has_bit(word, y) }
+  }
+
+  claim every y in 0..64 {
+    if y < rest.trailing_zeros() { not has_bit(rest, y) }
+  }
+}
