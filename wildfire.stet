@@ -63,7 +63,9 @@ pub inline fn World.cell(self, point: Point) -> Cell? {
 
   // A cell without fuel never burns.
   claim if result is some(cell) and cell.fuel == 0 { cell.burn_age == 0 and not cell.is_burning() }
-  tested claim if result is some(cell) { 0 <= cell.fuel <= cell.planted }
+
+  // Fuel never drops below zero, and never grows past what was planted.
+  claim if result is some(cell) { 0 <= cell.fuel <= cell.planted }
 
   @grid.cell(point)
 }

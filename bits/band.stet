@@ -136,7 +136,13 @@ pub inline fn first(rows: u64) -> Place {
   rows.trailing_zeros() / height
 }
 
-pub inline fn has_any(rows: u64, place: Place) -> Bool { (rows >> (place * height)) & 0xff != 0 }
+pub inline fn has_any(rows: u64, place: Place) -> Bool {
+  claim every y in 0..64 {
+    if has_bit(rows, y) and y / height == place { result }
+  }
+
+  (rows >> (place * height)) & 0xff != 0
+}
 
 // Those of a tile's `rows` that come after a band.
 pub inline fn after(rows: u64, place: Place) -> u64 {
@@ -205,8 +211,12 @@ pub inline fn row_below(rows: u64, place: Place, last: u64, first_row: fn(Place)
 pub inline fn of(cells: Plane, place: Place) -> Band { of_rows(k => cells[place * height + k]) }
 
 pub inline fn join(band_at: fn(Place) -> Band) -> Plane {
+  claim every y in 0..64 { result[y] == band_at(y / height)[y % height] }
+
   var cells = plane.empty
   for place in 0..count {
+    invariant every y in 0..place * height { cells[y] == band_at(y / height)[y % height] }
+
     rows = band_at(place)
     for k in 0..height { cells[place * height + k] = rows[k] }
   }
@@ -216,8 +226,15 @@ pub inline fn join(band_at: fn(Place) -> Band) -> Plane {
 
 // A bit for each row of a plane that has any cell.
 pub inline fn occupied_rows(cells: Plane) -> u64 {
+  claim every y in 0..64 { has_bit(result, y) == (cells[y] != 0) }
+
   var rows: u64 = 0
-  for place in 0..count { rows |= u64(occupied(of(cells, place))) << (place * height) }
+  for place in 0..count {
+    invariant every y in 0..64 { has_bit(rows, y) == (y < place * height and cells[y] != 0) }
+
+    rows = add_bits(rows, place, occupied(of(cells, place)))
+  }
+
   rows
 }
 

@@ -9,7 +9,7 @@
 
 import ./band { Band, Place }
 import ./levels { Level, LevelBand }
-import ./plane { Offset, Plane, side }
+import ./plane { Offset, Plane, is_within, side }
 
 pub const digits = 24
 
@@ -48,19 +48,29 @@ pub inline fn Dice.derive(self, label: Int) -> Dice { Dice { key: @word(label) }
 // Returns the cells of `among` that win their rolls. It suits a plane that's mostly in play, and
 // rolls.stet is quicker for scattered cells.
 pub simd fn Dice.winners(self, odds: Odds, among: Plane) -> Plane {
+  claim every y in 0..64 { is_within(result[y], among[y]) }
+
   band.join(place => @band_winners(odds, place, band.of(among, place)))
 }
 
 inline fn Dice.band_winners(self, odds: Odds, place: Place, among: Band) -> Band {
+  claim every k in 0..8 { is_within(result[k], among[k]) }
+
   if odds == certain { return among }
 
   var won = band.empty, undecided = among, counters = @counters(place)
   for first_digit in 0..digits by digits_per_round {
+    invariant every j in 0..8 { is_within(won[j] | undecided[j], among[j]) }
+
     rest = left_aligned(odds) <<% first_digit
     if rest == 0 or band.is_empty(undecided) { break }
     words = next_digits<digits_per_round>(edit counters)
     for digit in 0..digits_per_round {
+      invariant every j in 0..8 { is_within(won[j] | undecided[j], among[j]) }
+
       for k in 0..band.height {
+        invariant every j in 0..8 { is_within(won[j] | undecided[j], among[j]) }
+
         compare(words[digit][k], top_digit(rest <<% digit), edit won[k], edit undecided[k])
       }
     }

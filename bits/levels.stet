@@ -41,6 +41,11 @@ pub inline fn Levels.below(self, other: Levels) -> u64 {
   choose(@fours ^ other.fours, other.fours, by_twos)
 }
 
+// Whether no cell's level is higher here than in `other`.
+pub spec fn Levels.is_at_most(self, other: Levels) -> Bool {
+  every x in 0..64 { @at(x) <= other.at(x) }
+}
+
 // Returns the cells whose level isn't the same in `other`.
 pub inline fn Levels.differing(self, other: Levels) -> u64 {
   claim every x in 0..64 { has_bit(result, x) == (@at(x) != other.at(x)) }
@@ -126,6 +131,8 @@ pub inline fn Levels.of_bytes(bytes: LevelBytes) -> Levels {
 pub data LevelBand { ones: Band = band.empty, twos: Band = band.empty, fours: Band = band.empty }
 
 pub inline fn LevelBand.of_rows(row_at: fn(Lane) -> Levels) -> LevelBand {
+  claim every k in 0..8 { result.row(k) == row_at(k) }
+
   var levels = LevelBand {}
   for k in 0..band.height { levels.set_row(k, row_at(k)) }
   levels

@@ -13,6 +13,9 @@ pub const empty: Plane = [0; side]
 
 pub inline fn is_set(row: u64, x: Offset) -> Bool { (row >> x) & 1 == 1 }
 
+// Whether each of some cells is one of `others`.
+pub spec fn is_within(cells: u64, others: u64) -> Bool { cells & ~others == 0 }
+
 pub inline fn choose(mask: u64, if_set: u64, if_clear: u64) -> u64 {
   (mask & if_set) | (~mask & if_clear)
 }

@@ -3,7 +3,7 @@
 
 import ../bits/band { Band, Lane, Place }
 import ../bits/dice { Dice, Odds }
-import ../bits/levels { Layer, Level, LevelBand, Levels }
+import ../bits/levels { Layer, Level, LevelBand, Levels, row_of }
 import ../bits/plane { Offset, Plane }
 import ./cell { Cell }
 import ./rim { Rim }
@@ -28,9 +28,16 @@ pub inline fn Row.flammable(self) -> u64 { @fuel.nonzero() & ~@burning() }
 // The cells that could grow.
 pub inline fn Row.depleted(self, planted: Levels) -> u64 { @fuel.below(planted) & ~@burning() }
 
-pub inline fn Row.regrown(self, cells: u64) -> Row { Row { ..self, fuel: @fuel.raised(cells) } }
+pub inline fn Row.regrown(self, cells: u64) -> Row {
+  claim if cells == 0 { result == self }
+
+  Row { ..self, fuel: @fuel.raised(cells) }
+}
 
 pub inline fn Row.ignited(self, cells: u64) -> Row {
+  claim if cells == 0 { result == self }
+  claim result.fuel == @fuel and result.burning() == @burning() | (cells & @fuel.nonzero())
+
   Row { ..self, age: Levels { ..@age, ones: @age.ones | (cells & @flammable()) } }
 }
 
@@ -46,9 +53,15 @@ pub inline fn Row.burned(self, consumed: u64) -> Row {
   Row { fuel, age: @age.raised(@burning()).only(fuel.nonzero()) }
 }
 
-pub inline fn Row.extinguished(self, cells: u64) -> Row { Row { ..self, age: @age.only(~cells) } }
+pub inline fn Row.extinguished(self, cells: u64) -> Row {
+  claim if cells == 0 { result == self }
+
+  Row { ..self, age: @age.only(~cells) }
+}
 
 pub inline fn Row.refueled(self, cells: u64, level: Level) -> Row {
+  claim if cells == 0 { result == self }
+
   fuel = @fuel.replaced(cells, Levels.filled(level))
   Row { fuel, age: @age.only(fuel.nonzero()) }
 }
@@ -74,6 +87,10 @@ FireBand is Equal
 pub inline fn FireBand.row(self, k: Lane) -> Row { Row { fuel: @fuel.row(k), age: @age.row(k) } }
 
 pub inline fn FireBand.set_row(edit self, k: Lane, row: Row) {
+  claim every j in 0..8 {
+    @row(j) == if j == k { row } else { (old self).row(j) }
+  }
+
   @fuel.set_row(k, row.fuel)
   @age.set_row(k, row.age)
 }
@@ -115,8 +132,12 @@ Fire is Equal
 pub fn Fire.new() -> Fire { Fire {} }
 
 pub simd fn Fire.unlit(fuel: Layer, dampness: Layer) -> Fire {
+  claim every y in 0..64 { result.row(y) == Row.unlit(row_of(fuel, y)) }
+
   var fire = Fire()
   for place in 0..band.count {
+    invariant every y in 0..place * 8 { fire.row(y) == Row.unlit(row_of(fuel, y)) }
+
     fire.set_band(place, FireBand { fuel: fuel[place], dampness: dampness[place] })
   }
 
@@ -124,8 +145,8 @@ pub simd fn Fire.unlit(fuel: Layer, dampness: Layer) -> Fire {
 }
 
 pub inline fn Fire.set_band(edit self, place: Place, cells: FireBand) {
-  claim every other in 0..8 {
-    @bands[other] == if other == place { cells } else { (old @bands)[other] }
+  claim every y in 0..64 {
+    @row(y) == if y / 8 == place { cells.row(y % 8) } else { (old self).row(y) }
   }
 
   burning = cells.burning()
@@ -140,37 +161,74 @@ pub inline fn Fire.set_band(edit self, place: Place, cells: FireBand) {
 // Replaces each row that's in a band with any of `cells`. `change` is also given the row's part of
 // them.
 inline fn Fire.edit_rows(edit self, cells: Plane, change: fn(Row, u64) -> Row) {
-  for place in band.places(band.occupied_rows(cells)) {
+  chosen_rows = band.occupied_rows(cells)
+  prove every y in 0..64 { band.has_any(chosen_rows, y / 8) or cells[y] == 0 }
+  prove every y in 0..64 {
+    band.has_any(chosen_rows, y / 8) or change(@row(y), cells[y]) == @row(y)
+  }
+
+  for place in band.places(chosen_rows) {
+    invariant _rest.rows == chosen_rows
+    invariant every y in 0.._rest.passed * 8 { @row(y) == change((old self).row(y), cells[y]) }
+    invariant every y in _rest.passed * 8..64 { @row(y) == (old self).row(y) }
+
     var rows = copy @bands[place]
     for k in 0..band.height {
+      invariant every j in 0..k {
+        rows.row(j) == change(@bands[place].row(j), cells[place * 8 + j])
+      }
+
+      invariant every j in k..8 { rows.row(j) == @bands[place].row(j) }
+
       rows.set_row(k, change(rows.row(k), cells[place * band.height + k]))
     }
 
+    prove every y in place * 8..place * 8 + 8 { rows.row(y % 8) == change(@row(y), cells[y]) }
     @set_band(place, rows)
   }
 }
 
 pub simd fn Fire.ignite(edit self, cells: Plane) {
+  claim every y in 0..64 { @row(y) == (old self).row(y).ignited(cells[y]) }
+
   @edit_rows(cells, (row, chosen) => row.ignited(chosen))
 }
 
 pub simd fn Fire.extinguish(edit self, cells: Plane) {
+  claim every y in 0..64 { @row(y) == (old self).row(y).extinguished(cells[y]) }
+
   @edit_rows(cells, (row, chosen) => row.extinguished(chosen))
 }
 
 pub simd fn Fire.refuel(edit self, cells: Plane, level: Level) {
+  claim every y in 0..64 { @row(y) == (old self).row(y).refueled(cells[y], level) }
+
   @edit_rows(cells, (row, chosen) => row.refueled(chosen, level))
 }
 
 pub fn Fire.set_dampness(edit self, dampness: Layer) {
+  claim every y in 0..64 { @row(y) == (old self).row(y) }
+
   for place in 0..band.count { @bands[place].dampness = dampness[place] }
 }
 
 // Adds a level of fuel to each cell that could grow and wins its roll. Returns those cells.
 pub simd fn Fire.grow(edit self, planted: Layer, dice: Dice, odds: Odds) -> ignorable Plane {
+  claim every y in 0..64 { @row(y) == (old self).row(y).regrown(result[y]) }
+  claim every y in 0..64 {
+    plane.is_within(result[y], (old self).row(y).fuel.below(row_of(planted, y)))
+  }
+
   depleted =
     band.join(place => band.of_rows(k => @bands[place].row(k).depleted(planted[place].row(k))))
   grown = dice.winners(odds, depleted)
+  prove every y in 0..64 {
+    plane.is_within(grown[y], @row(y).fuel.below(row_of(planted, y)))
+  } by {
+    prove depleted[y] == @row(y).fuel.below(row_of(planted, y)) & ~@row(y).burning()
+    prove plane.is_within(grown[y], depleted[y])
+  }
+
   @edit_rows(grown, (row, chosen) => row.regrown(chosen))
   grown
 }
@@ -198,6 +256,8 @@ pub simd fn Fire.burning_cells(self) -> u16 {
 }
 
 pub fn Fire.fuel(self) -> Layer {
+  claim every y in 0..64 { row_of(result, y) == @row(y).fuel }
+
   var fuel = levels.blank
   for place in 0..band.count { fuel[place] = @bands[place].fuel }
   fuel

@@ -3,7 +3,7 @@
 
 import ../bits/band
 import ../bits/dice { Dice, Odds }
-import ../bits/levels { Layer, Level, Levels }
+import ../bits/levels { Layer, Level, LevelBand, Levels, row_of }
 import ../bits/packed { Packed }
 import ../bits/plane { Offset, Plane, side }
 import ./activity { Activity }
@@ -12,7 +12,7 @@ import ./fire as fires { Fire, Row }
 import ./smoke { Smoke }
 
 // `edit_value` copies what's in a Frozen even if it has one owner, so this makes that one pointer.
-type Shared<T> = Frozen<Box<T>>
+pub type Shared<T> = Frozen<Box<T>>
 
 // What only the game changes.
 data Terrain { planted: Packed, dampness: Packed }
@@ -24,7 +24,40 @@ type Land =
   | scarred(Frozen<Layer>)  // Nothing is burning, and this is the fuel.
   | alight(Shared<Fire>)
 
+spec fn Land.row(self, y: Offset, planted: Packed) -> Row {
+  match self {
+    :grown => Row.unlit(planted.at(y))
+    :scarred(fuel) => Row.unlit(row_of(fuel.value, y))
+    :alight(fire) => fire.row(y)
+  }
+}
+
+// Land that has no fire.
+fn Land.unlit(fuel: Layer, planted: Layer) -> Land {
+  if fuel == planted { :grown } else { :scarred(Frozen.of(fuel)) }
+}
+
+// Changes the fire, if the land is burning or has been kindled.
+inline fn Land.edit_fire(edit self, change: nonblocking fn(edit Fire)) {
+  if edit self is :alight(fire) { fire.edit_value((edit boxed) => change(edit boxed.value)) }
+}
+
 pub type Tile { terrain: Frozen<Terrain>, land: Land = :grown, smoke: Shared<Smoke>? = none }
+  // No cell has more fuel than was planted.
+  claim every y in 0..64 {
+    @land.row(y, @terrain.planted).fuel.is_at_most(@terrain.planted.at(y))
+  }
+
+// The fuel and the burn ages of a row.
+pub spec fn Tile.fire_row(self, y: Offset) -> Row { @land.row(y, @terrain.planted) }
+
+pub spec fn Tile.planted_row(self, y: Offset) -> Levels { @terrain.planted.at(y) }
+
+spec fn Tile.has_cells_of(self, other: Tile) -> Bool {
+  identical(@terrain, other.terrain)
+    and identical(@smoke, other.smoke)
+    and every y in 0..64 { @fire_row(y) == other.fire_row(y) }
+}
 
 Tile is Equal
 
@@ -75,6 +108,7 @@ pub inline fn Tile.row(self, y: Offset) -> Cells {
 // It gives what `row` has for one cell, and is quicker where there's no fire or smoke.
 pub inline fn Tile.cell(self, x: Offset, y: Offset) -> Cell {
   claim if result.burn_age > 0 { result.fuel > 0 }
+  claim result.fuel <= result.planted
 
   (place, k) = (y / band.height, y % band.height)
   planted = @terrain.planted.row(y).at(x)
@@ -117,11 +151,15 @@ pub inline fn Tile.activity(self) -> Activity {
 
 // Unpacks what a fire needs. Call `rest` once the tick or the edit is over.
 pub inline fn Tile.kindle(edit self) {
+  claim @has_cells_of(old self)
+
   if @land is not :alight(_) { @land = :alight(Frozen.of(@unpacked())) }
 }
 
 // A copy of what a fire needs of the tile.
 pub fn Tile.unpacked(self) -> Box<Fire> {
+  claim every y in 0..64 { result.row(y) == @fire_row(y) }
+
   match @land {
     :grown => Box.of(Fire.unlit(@planted(), @terrain.dampness.unpacked()))
     :scarred(fuel) => Box.of(Fire.unlit(fuel.value, @terrain.dampness.unpacked()))
@@ -141,17 +179,29 @@ pub inline fn Tile.prefetch_growth(self) {
 
 // Packs the tile away again if nothing in it is burning.
 pub inline fn Tile.rest(edit self) {
+  claim @has_cells_of(old self)
+
   if @land is :alight(fire) and fire.burning_rows == 0 { @leave_fuel(fire.fuel()) }
 }
 
 // Leaves the tile with no fire, and with this fuel.
 pub fn Tile.leave_fuel(edit self, fuel: Layer) {
-  @land = if fuel == @planted() { :grown } else { :scarred(Frozen.of(fuel)) }
+  proved require every y in 0..64 { row_of(fuel, y).is_at_most(@planted_row(y)) }
+
+  @land = Land.unlit(fuel, @planted())
 }
 
-// Changes the fire, if the tile is burning or has been kindled.
-pub inline fn Tile.edit_fire(edit self, change: nonblocking fn(edit Fire)) {
-  if edit @land is :alight(fire) { fire.edit_value((edit boxed) => change(edit boxed.value)) }
+// Takes the fire out of a tile that's burning or has been kindled. Call `put_fire` to put it back.
+pub inline fn Tile.take_fire(edit self) -> Shared<Fire> {
+  :alight(fire) = replace(edit @land, :grown) else panic("a tile is kindled before it burns")
+  fire
+}
+
+pub inline fn Tile.put_fire(edit self, take fire: Shared<Fire>) {
+  proved require every y in 0..64 { fire.row(y).fuel.is_at_most(@planted_row(y)) }
+
+  @land = :alight(fire)
+  @rest()
 }
 
 // Changes the smoke, given the tile's fire.
@@ -170,13 +220,11 @@ pub fn Tile.grow(edit self, dice: Dice, odds: Odds) -> ignorable Plane {
       var fuel = copy scar.value
       planted = @planted()
       grown = grow_scar(edit fuel, planted, dice, odds)
-      if not plane.is_empty(grown) {
-        @land = if fuel == planted { :grown } else { :scarred(Frozen.of(fuel)) }
-      }
+      if not plane.is_empty(grown) { @land = Land.unlit(fuel, planted) }
     }
     :alight(_) => {
       planted = @planted()
-      @edit_fire((edit fire) => { grown = fire.grow(planted, dice, odds) })
+      @land.edit_fire((edit fire) => { grown = fire.grow(planted, dice, odds) })
     }
   }
 
@@ -184,50 +232,72 @@ pub fn Tile.grow(edit self, dice: Dice, odds: Odds) -> ignorable Plane {
 }
 
 simd fn grow_scar(edit fuel: Layer, planted: Layer, dice: Dice, odds: Odds) -> Plane {
-  depleted = band.join(place => band.of_rows(k => fuel[place].row(k).below(planted[place].row(k))))
-  grown = dice.winners(odds, depleted)
-  for place in 0..band.count {
-    for k in 0..band.height {
-      fuel[place].set_row(k, fuel[place].row(k).raised(grown[place * band.height + k]))
-    }
+  claim every y in 0..64 { row_of(fuel, y) == row_of(old fuel, y).raised(result[y]) }
+  claim every y in 0..64 {
+    plane.is_within(result[y], row_of(old fuel, y).below(row_of(planted, y)))
   }
 
+  depleted = band.join(place => band.of_rows(k => fuel[place].row(k).below(planted[place].row(k))))
+  grown = dice.winners(odds, depleted)
+  edit_rows(edit fuel, grown, (row, chosen) => row.raised(chosen))
   grown
 }
 
 pub fn Tile.ignite(edit self, cells: Plane) {
   @kindle()
-  @edit_fire((edit fire) => fire.ignite(cells))
+  @land.edit_fire((edit fire) => fire.ignite(cells))
   @rest()
 }
 
 pub fn Tile.extinguish(edit self, cells: Plane) {
-  @edit_fire((edit fire) => fire.extinguish(cells))
+  @land.edit_fire((edit fire) => fire.extinguish(cells))
   @rest()
 }
 
 pub fn Tile.plant(edit self, cells: Plane, level: Level) {
-  planted = Packed(painted(@planted(), cells, level))
-  @terrain.edit_value((edit terrain) => { terrain.planted = planted })
-  if @land is :scarred(fuel) { @leave_fuel(painted(fuel.value, cells, level)) }
-  @edit_fire((edit fire) => fire.refuel(cells, level))
+  planted = painted(@planted(), cells, level)
+  @terrain.edit_value((edit terrain) => { terrain.planted = Packed(planted) })
+  if @land is :scarred(fuel) {
+    @land = Land.unlit(painted(fuel.value, cells, level), planted)
+  }
+
+  @land.edit_fire((edit fire) => fire.refuel(cells, level))
+  prove every y in 0..64 {
+    @terrain.planted.at(y) == (old self).planted_row(y).replaced(cells[y], Levels.filled(level))
+  }
+
+  prove every y in 0..64 {
+    @land.row(y, @terrain.planted) == (old self).fire_row(y).refueled(cells[y], level)
+  }
+
   @rest()
 }
 
 pub fn Tile.dampen(edit self, cells: Plane, level: Level) {
   dampness = painted(@terrain.dampness.unpacked(), cells, level)
   @terrain.edit_value((edit terrain) => { terrain.dampness = Packed(dampness) })
-  @edit_fire((edit fire) => fire.set_dampness(dampness))
+  @land.edit_fire((edit fire) => fire.set_dampness(dampness))
 }
 
 // Gives `cells` a level.
 simd fn painted(take layer: Layer, cells: Plane, level: Level) -> Layer {
-  for place in 0..band.count {
-    for k in 0..band.height {
-      row = layer[place].row(k).replaced(cells[place * band.height + k], Levels.filled(level))
-      layer[place].set_row(k, row)
-    }
+  claim every y in 0..64 {
+    row_of(result, y) == row_of(layer, y).replaced(cells[y], Levels.filled(level))
   }
 
+  edit_rows(edit layer, cells, (row, chosen) => row.replaced(chosen, Levels.filled(level)))
   layer
+}
+
+// Replaces each row. `change` is also given the row's part of `cells`.
+inline fn edit_rows(edit layer: Layer, cells: Plane, change: fn(Levels, u64) -> Levels) {
+  for place in 0..band.count {
+    invariant every y in 0..64 {
+      row_of(layer, y)
+        == if y < place * 8 { change(row_of(old layer, y), cells[y]) } else { row_of(old layer, y) }
+    }
+
+    layer[place] =
+      LevelBand.of_rows(k => change(layer[place].row(k), cells[place * band.height + k]))
+  }
 }

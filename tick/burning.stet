@@ -135,6 +135,11 @@ pub data Events {
   thrown: Band,   // The cells that throw an ember.
 }
 
+// Burning adds no fuel.
+pub spec fn has_burned(before: Fire, after: Fire) -> Bool {
+  every y in 0..64 { after.row(y).fuel.is_at_most(before.row(y).fuel) }
+}
+
 // Acts on the rolls that `roll` started for the same `rows` and `ticket`, once they're settled.
 pub inline fn apply(
   edit fire: Fire,
@@ -143,21 +148,40 @@ pub inline fn apply(
   edit ticket: Int,
   report: fn(Place, Events),
 ) {
+  claim has_burned(old fire, fire)
+
   for place in band.places(rows) {
+    invariant every y in 0..64 { fire.row(y).fuel.is_at_most((old fire).row(y).fuel) }
+
     var cells = copy fire.bands[place]
     caught = rolls.winners_of(ticket + caught_ticket)
-    consumed = rolls.winners_of(ticket + consumed_ticket)
-    var changed = band.empty
-    for k in 0..band.height {
-      before = cells.row(k)
-      after = before.burned(consumed[k]).ignited(caught[k])
-      cells.set_row(k, after)
-      changed[k] = after.differing(before)
-    }
-
+    changed = burn_band(edit cells, caught, rolls.winners_of(ticket + consumed_ticket))
     thrown = rolls.winners_of(ticket + thrown_ticket)
     report(place, Events { changed, burning: cells.burning(), thrown })
     fire.set_band(place, cells)
     ticket += tickets_per_band
   }
+}
+
+// Returns the cells that change.
+inline fn burn_band(edit cells: FireBand, caught: Band, consumed: Band) -> Band {
+  claim every k in 0..8 {
+    cells.row(k) == (old cells).row(k).burned(consumed[k]).ignited(caught[k])
+  }
+
+  var changed = band.empty
+  for k in 0..band.height {
+    invariant every j in 0..k {
+      cells.row(j) == (old cells).row(j).burned(consumed[j]).ignited(caught[j])
+    }
+
+    invariant every j in k..8 { cells.row(j) == (old cells).row(j) }
+
+    before = cells.row(k)
+    after = before.burned(consumed[k]).ignited(caught[k])
+    cells.set_row(k, after)
+    changed[k] = after.differing(before)
+  }
+
+  changed
 }

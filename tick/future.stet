@@ -6,10 +6,7 @@ import ../bits/band
 import ../bits/plane { Plane, side }
 import ../bits/rolls as rolling { Rolls }
 import ../map/activity { Activity }
-import ../map/fire { Fire }
-import ../map/geometry { Region }
-import ../map/grid as grids { Grid }
-import ../map/tiling { Tiling }
+import ../map/grid { Grid }
 import ./border { Border }
 import ./burning
 import ./embers { Ember }
@@ -34,7 +31,7 @@ pub fn scars_after(grid: Grid, first: Tick, count: Size) -> List<Scar> {
     grid,
     start: first.number,
     places: List.filled(grid.tiles.size, 0),
-    sites: [Site { index: 0, tile: grid.tiles[0], grown_until: 0 }],
+    sites: [Site(0, grid.tiles[0], grown_until: 0)],
     activities: List.filled(grid.tiles.size, activity.asleep),
   }
 
@@ -68,7 +65,7 @@ pub fn scars_after(grid: Grid, first: Tick, count: Size) -> List<Scar> {
 inline fn Future.place_of(edit self, index: Size) -> Size {
   if @places[index] == 0 {
     @places[index] = @sites.size
-    @sites.push(Site { index, tile: @grid.tiles[index], grown_until: @start })
+    @sites.push(Site(index, @grid.tiles[index], grown_until: @start))
   }
 
   @places[index]
@@ -105,20 +102,7 @@ fn Future.advance(edit self, now: Tick, awake: [Size], edit rolls: Rolls) {
     for job in jobs[done..end] {
       edit site = @sites[job.place]
       site.grow(now.number + 1, now)
-      if edit site.fire is some(fire) and edit site.scar is some(scar) {
-        burn(
-          now,
-          tiling,
-          site.index,
-          job.rows,
-          edit fire.value,
-          edit scar.value,
-          rolls,
-          edit ticket,
-          edit embers,
-        )
-      }
-
+      site.burn(now, tiling, job.rows, rolls, edit ticket, edit embers)
       @activities[site.index] = site.review(now.number + 1)
     }
 
@@ -162,25 +146,6 @@ inline fn Future.job(self, index: Size) -> Job {
   Job { place, rows: border.rows_at_risk(@sites[place].burning_rows), border }
 }
 
-simd fn burn(
-  tick: Tick,
-  tiling: Tiling,
-  index: Size,
-  rows: u64,
-  edit fire: Fire,
-  edit scar: Plane,
-  rolls: Rolls,
-  edit ticket: Int,
-  edit embers: List<Ember>,
-) {
-  burning.apply(edit fire, rows, rolls, edit ticket, (place, events) => {
-    for k in 0..band.height { scar[place * band.height + k] |= events.burning[k] }
-    if not band.is_empty(events.thrown) {
-      tick.throw(tiling, index, place, events.thrown, edit embers)
-    }
-  })
-}
-
 fn Future.land(edit self, ember: Ember, now: Tick) {
   if not @grid.bounds().has(ember.lands_at) { return }
   index = @grid.tiling.index_at(ember.lands_at)
@@ -190,8 +155,6 @@ fn Future.land(edit self, ember: Ember, now: Tick) {
   site.grow(now.number + 1, now)
   if not ember.lights(site.tinder(x, y)) { return }
 
-  site.kindle()
-  site.kindled().ignite(grids.cells_of(Region.around(ember.lands_at)))
-  if edit site.scar is some(scar) { scar.value[y] |= u64(1) << x }
+  site.light(ember.lands_at)
   @activities[index] = site.review(now.number + 1)
 }

@@ -1,24 +1,37 @@
 import ../bits/band
 import ../bits/levels { Levels }
-import ../bits/plane { Offset, Plane }
+import ../bits/plane { Offset, Plane, side }
+import ../bits/rolls { Rolls }
 import ../map/activity { Activity }
 import ../map/cell { Cell }
 import ../map/fire { Fire, Rims }
+import ../map/geometry { Point, Region }
+import ../map/grid
 import ../map/tile { Tile }
+import ../map/tiling { Tiling }
+import ./burning
+import ./embers { Ember }
 import ./tick as ticks { Tick }
 
 // A tile that a future's fire has come near.
-pub data Site {
-  index: Size,
-  tile: Tile,
+pub type Site {
+  pub readonly index: Size,
+  pub readonly tile: Tile,
   // While there's a fire, this stands in for the tile's fuel, and isn't shared.
   fire: Box<Fire>? = none,
   // These two are the fire's. They're kept here too, since the sites are more often in the cache.
-  rims: Rims = Rims {},
-  burning_rows: u64 = 0,
+  pub readonly rims: Rims = Rims {},
+  pub readonly burning_rows: u64 = 0,
   grown_until: Size,  // The first tick whose growth it hasn't had.
-  scar: Box<Plane>? = none,
-  lit_at: Size? = none,  // The first tick that began with fire in it.
+  pub scar: Box<Plane>? = none,
+  pub readonly lit_at: Size? = none,  // The first tick that began with fire in it.
+}
+  claim if @fire is some(fire) {
+    every y in 0..64 { fire.row(y).fuel.is_at_most(@tile.planted_row(y)) }
+  }
+
+pub inline fn Site.new(index: Size, take tile: Tile, grown_until: Size) -> Site {
+  Site { index, tile, grown_until }
 }
 
 // Gives the site the turns to grow that it has missed before a tick.
@@ -43,8 +56,63 @@ pub inline fn Site.kindle(edit self) {
   if @fire is none { @unpack() }
 }
 
-pub inline fn Site.kindled(self) -> edit Fire {
+pub inline fn Site.kindled(self) -> read Fire {
   (@fire else panic("a site is kindled before it burns")).value
+}
+
+// Acts on the rolls that were started for the same `rows` and `ticket`.
+pub inline fn Site.burn(
+  edit self,
+  tick: Tick,
+  tiling: Tiling,
+  rows: u64,
+  rolls: Rolls,
+  edit ticket: Int,
+  edit embers: List<Ember>,
+) {
+  if edit @fire is some(fire) and edit @scar is some(scar) {
+    burn(
+      tick,
+      tiling,
+      @index,
+      rows,
+      edit fire.value,
+      edit scar.value,
+      rolls,
+      edit ticket,
+      edit embers,
+    )
+  }
+}
+
+simd fn burn(
+  tick: Tick,
+  tiling: Tiling,
+  index: Size,
+  rows: u64,
+  edit fire: Fire,
+  edit scar: Plane,
+  rolls: Rolls,
+  edit ticket: Int,
+  edit embers: List<Ember>,
+) {
+  claim burning.has_burned(old fire, fire)
+
+  burning.apply(edit fire, rows, rolls, edit ticket, (place, events) => {
+    for k in 0..band.height { scar[place * band.height + k] |= events.burning[k] }
+    if not band.is_empty(events.thrown) {
+      tick.throw(tiling, index, place, events.thrown, edit embers)
+    }
+  })
+}
+
+// Sets fire to the cell at a point of the map.
+pub fn Site.light(edit self, point: Point) {
+  @kindle()
+  if edit @fire is some(fire) and edit @scar is some(scar) {
+    fire.ignite(grid.cells_of(Region.around(point)))
+    scar.value[point.y % side] |= u64(1) << (point.x % side)
+  }
 }
 
 pub fn Site.unpack(edit self) {

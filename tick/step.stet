@@ -200,12 +200,12 @@ fn apply(
   }
 
   if job.fire_rows != 0 {
-    tile.edit_fire((edit fire) => {
-      burning_cells =
-        burn(tick, tiling, job, edit fire, rolls, edit ticket, edit changed, edit embers)
+    var fire = tile.take_fire()
+    burning_cells = fire.edit_value((edit boxed) => {
+      burn(tick, tiling, job, edit boxed.value, rolls, edit ticket, edit changed, edit embers)
     })
 
-    tile.rest()
+    tile.put_fire(fire)
   }
 
   if job.smoke_rows != 0 {
@@ -233,6 +233,8 @@ simd fn burn(
   edit changed: Footprint,
   edit embers: List<Ember>,
 ) -> Int {
+  claim burning.has_burned(old fire, fire)
+
   var burning_cells = 0
   burning.apply(edit fire, job.fire_rows, rolls, edit ticket, (place, events) => {
     changed.add(place, events.changed)
