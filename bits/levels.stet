@@ -107,8 +107,12 @@ pub inline fn Levels.lowered(self, cells: u64) -> Levels {
 pub type LevelBytes = [u8; side]
 
 pub inline fn Levels.bytes(self) -> LevelBytes {
+  claim every x in 0..64 { result[x] == @at(x) }
+
   var bytes = [u8(0); side]
   for x in 0..side {
+    invariant every done in 0..x { bytes[done] == @at(done) }
+
     bytes[x] = worth(@ones, x, 1) | worth(@twos, x, 2) | worth(@fours, x, 4)
   }
 

@@ -19,6 +19,13 @@ pub type Grid {
   // For each tile that has been edited, a region around the edits.
   edits: Map<Size, Region> = Map(),
 }
+  claim @tiles.size == @tiling.columns * @tiling.rows
+
+// The cell at any point. It's blank where there's no tile.
+pub spec fn Grid.at(self, x: Int, y: Int) -> Cell {
+  if x < 0 or y < 0 or not @tiling.has_tile(x / side, y / side) { return Cell {} }
+  @tiles[@tiling.number(x / side, y / side)].at(x % side, y % side)
+}
 
 Grid is Equal
 
@@ -58,6 +65,9 @@ pub inline fn Grid.tile_at(self, column: Int, row: Int) -> read Tile? {
 pub fn Grid.burning_cells(self) -> Int { @burning.sum(cells => Int(cells)) }
 
 pub inline fn Grid.cell(self, point: Point) -> Cell? {
+  claim (result is not none) == @bounds().has(point)
+  claim if result is some(cell) { cell == @at(point.x, point.y) }
+
   if not @bounds().has(point) { return none }
   @tiles[@tiling.index_at(point)].cell(point.x % side, point.y % side)
 }

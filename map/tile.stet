@@ -53,6 +53,26 @@ pub spec fn Tile.fire_row(self, y: Offset) -> Row { @land.row(y, @terrain.plante
 
 pub spec fn Tile.planted_row(self, y: Offset) -> Levels { @terrain.planted.at(y) }
 
+pub spec fn Tile.dampness_row(self, y: Offset) -> Levels { @terrain.dampness.at(y) }
+
+pub spec fn Tile.smoke_row(self, y: Offset) -> Levels {
+  if @smoke is some(smoke) { row_of(smoke.bands, y) } else { Levels.filled(0) }
+}
+
+// The cell that each way of reading a tile has to give.
+pub spec fn Tile.at(self, x: Offset, y: Offset) -> Cell {
+  claim if result.burn_age > 0 { result.fuel > 0 }
+  claim result.fuel <= result.planted
+
+  Cell {
+    fuel: @fire_row(y).fuel.at(x),
+    planted: @planted_row(y).at(x),
+    dampness: @dampness_row(y).at(x),
+    burn_age: @fire_row(y).age.at(x),
+    smoke: @smoke_row(y).at(x),
+  }
+}
+
 spec fn Tile.has_cells_of(self, other: Tile) -> Bool {
   identical(@terrain, other.terrain)
     and identical(@smoke, other.smoke)
@@ -91,6 +111,9 @@ pub inline fn Cells.each<E>(self, first: Offset, end: Int, visit: fn(Offset, Cel
 inline fn level(byte: u8) -> Level { Int(byte & 7) }
 
 pub inline fn Tile.row(self, y: Offset) -> Cells {
+  claim result.fire == @fire_row(y) and result.planted == @planted_row(y)
+  claim result.dampness == @dampness_row(y) and result.smoke == @smoke_row(y)
+
   (place, k) = (y / band.height, y % band.height)
   planted = @terrain.planted.row(y)
   Cells {
@@ -107,8 +130,7 @@ pub inline fn Tile.row(self, y: Offset) -> Cells {
 
 // It gives what `row` has for one cell, and is quicker where there's no fire or smoke.
 pub inline fn Tile.cell(self, x: Offset, y: Offset) -> Cell {
-  claim if result.burn_age > 0 { result.fuel > 0 }
-  claim result.fuel <= result.planted
+  claim result == @at(x, y)
 
   (place, k) = (y / band.height, y % band.height)
   planted = @terrain.planted.row(y).at(x)

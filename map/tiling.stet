@@ -7,7 +7,29 @@ import ./geometry { Point, Region }
 // A map's width or height, in cells.
 pub type Extent = Size where it >= 1
 
-pub data Tiling { width: Extent, height: Extent, columns: Extent, rows: Extent }
+pub type Tiling {
+  width: Extent,
+  height: Extent,
+  pub readonly columns: Extent,
+  pub readonly rows: Extent,
+}
+  claim @columns == @width.ceil_div(side) and @rows == @height.ceil_div(side)
+
+Tiling is Equal
+
+pub spec fn Tiling.has_tile(self, column: Int, row: Int) -> Bool {
+  0 <= column < @columns and 0 <= row < @rows
+}
+
+pub spec fn Tiling.number(self, column: Int, row: Int) -> Int {
+  opaque
+
+  claim if @has_tile(column, row) {
+    0 <= result < @columns * @rows and result % @columns == column and result / @columns == row
+  }
+
+  row * @columns + column
+}
 
 pub fn Tiling.new(width: Extent, height: Extent) -> Tiling {
   Tiling { width, height, columns: width.ceil_div(side), rows: height.ceil_div(side) }
@@ -27,11 +49,16 @@ pub inline fn Tiling.area_of(self, index: Size) -> Region {
 pub inline fn Tiling.index_at(self, point: Point) -> Size {
   require @bounds().has(point)
 
+  claim result == @number(point.x / side, point.y / side)
+
   point.y / side * @columns + point.x / side
 }
 
 // Returns none beyond the map's edges.
 pub inline fn Tiling.index_of(self, column: Int, row: Int) -> Size? {
+  claim (result is not none) == @has_tile(column, row)
+  claim if result is some(index) { index == @number(column, row) }
+
   if 0 <= column < @columns and 0 <= row < @rows { row * @columns + column } else { none }
 }
 
