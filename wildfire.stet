@@ -15,6 +15,8 @@ import ./tick/rules
 import ./tick/step as stepping
 import ./tick/tick { Tick }
 
+pub type Edit = cells.Edit
+
 pub type Cell = cells.Cell
 pub type Chance = dice.Chance
 pub type Extent = tiling.Extent
@@ -57,9 +59,13 @@ pub fn World.new(
 
 pub fn World.bounds(self) -> Region { @grid.bounds() }
 
+// The cell at a point, for claims.
+pub spec fn World.at(self, x: Int, y: Int) -> Cell { @grid.at(x, y) }
+
 // Returns none for a point that's off the map.
 pub inline fn World.cell(self, point: Point) -> Cell? {
   claim (result is not none) == @bounds().has(point)
+  claim if result is some(cell) { cell == @at(point.x, point.y) }
 
   // A cell without fuel never burns.
   claim if result is some(cell) and cell.fuel == 0 { cell.burn_age == 0 and not cell.is_burning() }
@@ -99,23 +105,38 @@ pub fn World.step_every_tile(edit self) -> ignorable List<Region> {
 
 fn World.next_tick(self) -> Tick { Tick(@seed, @ticks, @rules, @wind) }
 
+// Whether its cells are those of `before`, with an edit made to just those in a region.
+spec fn World.is_edited(self, before: World, change: cells.Edit, region: Region) -> Bool {
+  @bounds() == before.bounds() and every point: Point {
+    @grid.is_edited(before.grid, change, point, region.has(point) and @bounds().has(point))
+  }
+}
+
 // Sets fire to each cell of a region that has fuel, however damp it is.
 pub fn World.ignite(edit self, region: Region) {
-  @grid.edit_region(region, (edit tile, chosen) => tile.ignite(chosen))
+  claim @is_edited(old self, :ignite, region)
+
+  @grid.edit_region(region, :ignite)
 }
 
 // Puts out a region's fire, and leaves its fuel.
 pub fn World.extinguish(edit self, region: Region) {
-  @grid.edit_region(region, (edit tile, chosen) => tile.extinguish(chosen))
+  claim @is_edited(old self, :extinguish, region)
+
+  @grid.edit_region(region, :extinguish)
 }
 
 // Sets both the fuel that a region has now, and the fuel that it grows back to.
 pub fn World.plant(edit self, region: Region, fuel: Level) {
-  @grid.edit_region(region, (edit tile, chosen) => tile.plant(chosen, fuel))
+  claim @is_edited(old self, :plant(fuel), region)
+
+  @grid.edit_region(region, :plant(fuel))
 }
 
 pub fn World.set_dampness(edit self, region: Region, dampness: Level) {
-  @grid.edit_region(region, (edit tile, chosen) => tile.dampen(chosen, dampness))
+  claim @is_edited(old self, :dampen(dampness), region)
+
+  @grid.edit_region(region, :dampen(dampness))
 }
 
 // Clears the ground along straight lines from each point of `path` to the next, and for `radius`
@@ -124,15 +145,22 @@ pub fn World.cut_firebreak(edit self, path: [Point], radius: Size = 0) fails Off
   claim fails == path.any(point => not (old self).bounds().has(point))
   claim if fails { identical(self, old self) }
 
-  if path.first_where(point => not @bounds().has(point)) is some(point) { fail OffMap { point } }
-  var squares = List<Region>()
-  for i, end in path {
-    for point in geometry.line(path[max(i - 1, 0)], end) {
-      squares.push(Region.around(point, radius))
+  // It clears each cell that's within `radius` of its trail, and changes no other.
+  claim if succeeds and geometry.trail(path) returns trail {
+    every point: Point {
+      was = (old self).at(point.x, point.y)
+      is_cut = @bounds().has(point) and any center in trail {
+        (point.x - center.x).abs() <= radius and (point.y - center.y).abs() <= radius
+      }
+
+      @at(point.x, point.y)
+        == if is_cut { Cell { ..was, fuel: 0, planted: 0, burn_age: 0 } } else { was }
     }
   }
 
-  @grid.edit_regions(squares, (edit tile, chosen) => tile.plant(chosen, 0))
+  if path.first_where(point => not @bounds().has(point)) is some(point) { fail OffMap { point } }
+  squares = geometry.trail(path).map(center => Region.around(center, radius))
+  @grid.edit_regions(squares, :plant(0))
 }
 
 // Returns a copy to try things on. It shares each tile until either world changes it. Future 0 has

@@ -26,6 +26,13 @@ pub inline fn is_empty(cells: Plane) -> Bool {
   found == 0
 }
 
+// A plane that has just one cell.
+pub inline fn of_cell(x: Offset, y: Offset) -> Plane {
+  var cells = empty
+  cells[y] = u64(1) << x
+  cells
+}
+
 // The bits of a row from `first` to `last`, inclusive.
 pub inline fn span(first: Offset, last: Offset) -> u64 {
   claim every x in 0..64 { has_bit(result, x) == (first <= x <= last) }

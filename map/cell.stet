@@ -12,3 +12,20 @@ pub data Cell {
 }
 
 pub fn Cell.is_burning(self) -> Bool { @burn_age > 0 }
+
+// What a game can do to a cell.
+pub type Edit = ignite | extinguish | plant(Level) | dampen(Level)
+
+pub spec fn Cell.after(self, change: Edit) -> Cell {
+  match change {
+    :ignite => if @fuel > 0 and @burn_age == 0 { Cell { ..self, burn_age: 1 } } else { self }
+    :extinguish => Cell { ..self, burn_age: 0 }
+    :plant(fuel) => Cell {
+      ..self,
+      fuel,
+      planted: fuel,
+      burn_age: if fuel > 0 { @burn_age } else { 0 },
+    }
+    :dampen(dampness) => Cell { ..self, dampness }
+  }
+}

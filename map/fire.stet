@@ -37,6 +37,10 @@ pub inline fn Row.regrown(self, cells: u64) -> Row {
 pub inline fn Row.ignited(self, cells: u64) -> Row {
   claim if cells == 0 { result == self }
   claim result.fuel == @fuel and result.burning() == @burning() | (cells & @fuel.nonzero())
+  claim every x in 0..64 {
+    result.age.at(x)
+      == if has_bit(cells, x) and @fuel.at(x) > 0 { max(@age.at(x), 1) } else { @age.at(x) }
+  }
 
   Row { ..self, age: Levels { ..@age, ones: @age.ones | (cells & @flammable()) } }
 }

@@ -25,6 +25,11 @@ pub fn Region.has(self, point: Point) -> Bool {
   @left <= point.x < @right and @top <= point.y < @bottom
 }
 
+// The same, for a proof's numbers, which have no limit.
+pub spec fn Region.covers(self, x: Int, y: Int) -> Bool {
+  @left <= x < @right and @top <= y < @bottom
+}
+
 pub fn Region.is_empty(self) -> Bool { @right <= @left or @bottom <= @top }
 
 pub fn Region.intersection(self, other: Region) -> Region {
@@ -52,15 +57,36 @@ pub fn Region.hull(self, other: Region) -> Region {
   }
 }
 
+// The cells along the lines from each point of a path to the next.
+pub fn trail(path: [Point]) -> List<Point> {
+  claim result.first() == path.first() and result.last() == path.last()
+  claim every point in path { result.has(point) }
+
+  // A firebreak has no gaps, even where it turns.
+  claim every i in 1..result.size { touch(result[i - 1], result[i]) }
+
+  var points = List<Point>()
+  for done, end in path {
+    invariant points.first() == path[..done].first() and points.last() == path[..done].last()
+    invariant every point in path[..done] { points.has(point) }
+    invariant every i in 1..points.size { touch(points[i - 1], points[i]) }
+
+    points.append(line(path[max(done - 1, 0)], end))
+  }
+
+  points
+}
+
+// Whether two cells are the same, or meet at a side or a corner.
+spec fn touch(a: Point, b: Point) -> Bool { -1 <= b.x - a.x <= 1 and -1 <= b.y - a.y <= 1 }
+
 // The cells nearest to a straight line, with both ends. Each touches the next at a side or a
 // corner.
 pub fn line(start: Point, end: Point) -> List<Point> {
   claim result.first() == start and result.last() == end
 
   // A firebreak has no gaps.
-  claim every i in 1..result.size {
-    -1 <= result[i].x - result[i - 1].x <= 1 and -1 <= result[i].y - result[i - 1].y <= 1
-  }
+  claim every i in 1..result.size { touch(result[i - 1], result[i]) }
 
   steps = max((end.x - start.x).abs(), (end.y - start.y).abs())
   if steps == 0 { return [start] }

@@ -6,10 +6,10 @@ import ../bits/band
 import ../bits/levels { Levels }
 import ../bits/plane { Plane, side }
 import ./activity { Activity }
-import ./cell { Cell, Ground }
+import ./cell { Cell, Edit, Ground }
 import ./geometry { Point, Region }
 import ./tile { Tile }
-import ./tiling as tilings { Extent, Tiling }
+import ./tiling as tilings { Extent, Tiling, is_part, part_has }
 
 pub type Grid {
   pub readonly tiling: Tiling,
@@ -23,8 +23,8 @@ pub type Grid {
 
 // The cell at any point. It's blank where there's no tile.
 pub spec fn Grid.at(self, x: Int, y: Int) -> Cell {
-  if x < 0 or y < 0 or not @tiling.has_tile(x / side, y / side) { return Cell {} }
-  @tiles[@tiling.number(x / side, y / side)].at(x % side, y % side)
+  index = @tiling.tile_of(x, y)
+  if index < 0 { Cell {} } else { @tiles[index].at(x % side, y % side) }
 }
 
 Grid is Equal
@@ -96,27 +96,116 @@ pub simd fn Grid.each_cell<E>(self, region: Region, visit: fn(Point, Cell) fails
   }
 }
 
-// Changes each tile that some regions touch, just once. `change` is also given the tile's cells in
-// them.
-pub fn Grid.edit_regions(edit self, regions: [Region], change: pure fn(edit Tile, Plane)) {
-  var chosen = Map<Size, Plane>()
-  for region in regions {
-    @tiling.each_part(region, (index, part) => {
-      note_edit(edit @edits, index, part)
-      add_part(edit chosen.get_or_insert(index, plane.empty), part)
-    })
+// Makes an edit to the cells of some regions. Each tile that they touch is changed just once.
+pub fn Grid.edit_regions(edit self, regions: [Region], change: Edit) {
+  claim @tiling == old @tiling
+  claim every point: Point {
+    @is_edited(old self, change, point, any region in regions { @tiling.clips(region, point) })
   }
 
-  for index, cells in chosen { @edit_tile(index, (edit tile) => change(edit tile, cells)) }
+  var chosen = Map<Size, Plane>()
+  for done, region in regions {
+    invariant every point: Point {
+      is_chosen(@tiling, chosen, point) == any i in 0..done { @tiling.clips(regions[i], point) }
+    }
+
+    choose(@tiling, region, edit chosen, edit @edits)
+  }
+
+  for index, cells in chosen {
+    invariant @tiling == old @tiling
+    invariant every point: Point {
+      is_done = not _rest.has(@tiling.tile_of(point.x, point.y))
+      @is_edited(old self, change, point, is_done and is_chosen(@tiling, chosen, point))
+    }
+
+    @edit_tile(index, change, cells)
+  }
 }
 
-// Changes each tile that a region touches. `change` is also given the tile's cells in it.
-pub fn Grid.edit_region(edit self, region: Region, change: pure fn(edit Tile, Plane)) {
-  tiling = @tiling
-  tiling.each_part(region, (index, part) => {
-    note_edit(edit @edits, index, part)
-    @edit_tile(index, (edit tile) => change(edit tile, cells_of(part)))
-  })
+// Whether a point's cell is what `before` has there, with an edit made to it if it was picked.
+pub spec fn Grid.is_edited(
+  self,
+  before: Grid,
+  change: Edit,
+  point: Point,
+  is_picked: Bool,
+) -> Bool {
+  cell = before.at(point.x, point.y)
+  @at(point.x, point.y) == if is_picked { cell.after(change) } else { cell }
+}
+
+// Adds a region's cells to those that are chosen in each tile.
+fn choose(
+  tiling: Tiling,
+  region: Region,
+  edit chosen: Map<Size, Plane>,
+  edit edits: Map<Size, Region>,
+) {
+  claim every point: Point {
+    is_chosen(tiling, chosen, point)
+      == (is_chosen(tiling, old chosen, point) or tiling.clips(region, point))
+  }
+
+  touched = tiling.tiles_under(region)
+  for row in touched.top..touched.bottom {
+    invariant every point: Point {
+      is_added = tiling.clips(region, point) and point.y / side < row
+      is_chosen(tiling, chosen, point) == (is_chosen(tiling, old chosen, point) or is_added)
+    }
+
+    for column in touched.left..touched.right {
+      invariant every point: Point {
+        is_added = tiling.clips(region, point) and is_before(point, column, row)
+        is_chosen(tiling, chosen, point) == (is_chosen(tiling, old chosen, point) or is_added)
+      }
+
+      (index, part) = tiling.part(region, column, row)
+      note_edit(edit edits, index, part)
+      add_part(edit chosen.get_or_insert(index, plane.empty), part)
+    }
+  }
+}
+
+spec fn is_chosen(tiling: Tiling, chosen: Map<Size, Plane>, point: Point) -> Bool {
+  chosen.get(tiling.tile_of(point.x, point.y)) is some(cells) and has_point(cells, point)
+}
+
+pub spec fn has_point(cells: Plane, point: Point) -> Bool {
+  point.y >= 0 and has_bit(cells[point.y % side], point.x % side)
+}
+
+// Whether a point's tile comes before the one at `column` and `row`.
+spec fn is_before(point: Point, column: Int, row: Int) -> Bool {
+  point.y / side < row or (point.y / side == row and point.x / side < column)
+}
+
+// Makes an edit to the cells of a region.
+pub fn Grid.edit_region(edit self, region: Region, change: Edit) {
+  claim @tiling == old @tiling
+  claim every point: Point {
+    @is_edited(old self, change, point, @tiling.clips(region, point))
+  }
+
+  touched = @tiling.tiles_under(region)
+  for row in touched.top..touched.bottom {
+    invariant @tiling == old @tiling
+    invariant every point: Point {
+      @is_edited(old self, change, point, @tiling.clips(region, point) and point.y / side < row)
+    }
+
+    for column in touched.left..touched.right {
+      invariant @tiling == old @tiling
+      invariant every point: Point {
+        is_done = @tiling.clips(region, point) and is_before(point, column, row)
+        @is_edited(old self, change, point, is_done)
+      }
+
+      (index, part) = @tiling.part(region, column, row)
+      note_edit(edit @edits, index, part)
+      @edit_tile(index, change, cells_of(part))
+    }
+  }
 }
 
 fn note_edit(edit edits: Map<Size, Region>, index: Size, part: Region) {
@@ -125,21 +214,46 @@ fn note_edit(edit edits: Map<Size, Region>, index: Size, part: Region) {
 }
 
 // The cells of its tile that a part covers.
-pub fn cells_of(part: Region) -> Plane {
+fn cells_of(part: Region) -> Plane {
+  proved require is_part(part)
+  claim every y in 0..64 {
+    every x in 0..64 { has_bit(result[y], x) == part_has(part, x, y) }
+  }
+
   var cells = plane.empty
   add_part(edit cells, part)
   cells
 }
 
 fn add_part(edit cells: Plane, part: Region) {
+  proved require is_part(part)
+  claim every y in 0..64 {
+    every x in 0..64 {
+      has_bit(cells[y], x) == (has_bit((old cells)[y], x) or part_has(part, x, y))
+    }
+  }
+
   columns = tilings.columns_of(part)
-  for y in part.top..part.bottom { cells[y % side] |= columns }
+  top = part.top % side
+  for y in top..(part.bottom - 1) % side + 1 {
+    invariant every row in 0..64 {
+      cells[row] == if top <= row < y { (old cells)[row] | columns } else { (old cells)[row] }
+    }
+
+    cells[y] |= columns
+  }
 }
 
-// Changes a tile, and doesn't note that as an edit.
-pub inline fn Grid.edit_tile(edit self, index: Size, change: fn(edit Tile)) {
+// Changes some of a tile's cells, and doesn't note that as an edit.
+pub fn Grid.edit_tile(edit self, index: Size, change: Edit, cells: Plane) {
+  claim @tiling == old @tiling
+  claim every point: Point {
+    is_picked = @tiling.tile_of(point.x, point.y) == index and has_point(cells, point)
+    @is_edited(old self, change, point, is_picked)
+  }
+
   edit tile = @tiles[index]
-  change(edit tile)
+  tile.apply(change, cells)
   @activities[index] = tile.activity()
   @burning[index] = tile.fire().burning_cells()
 }

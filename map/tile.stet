@@ -7,7 +7,7 @@ import ../bits/levels { Layer, Level, LevelBand, Levels, row_of }
 import ../bits/packed { Packed }
 import ../bits/plane { Offset, Plane, side }
 import ./activity { Activity }
-import ./cell { Cell }
+import ./cell { Cell, Edit }
 import ./fire as fires { Fire, Row }
 import ./smoke { Smoke }
 
@@ -61,6 +61,8 @@ pub spec fn Tile.smoke_row(self, y: Offset) -> Levels {
 
 // The cell that each way of reading a tile has to give.
 pub spec fn Tile.at(self, x: Offset, y: Offset) -> Cell {
+  opaque
+
   claim if result.burn_age > 0 { result.fuel > 0 }
   claim result.fuel <= result.planted
 
@@ -265,18 +267,49 @@ simd fn grow_scar(edit fuel: Layer, planted: Layer, dice: Dice, odds: Odds) -> P
   grown
 }
 
-pub fn Tile.ignite(edit self, cells: Plane) {
+pub fn Tile.apply(edit self, change: Edit, cells: Plane) {
+  claim @is_edited(old self, change, cells)
+
+  match change {
+    :ignite => @ignite(cells)
+    :extinguish => @extinguish(cells)
+    :plant(level) => @plant(cells, level)
+    :dampen(level) => @dampen(cells, level)
+  }
+}
+
+// Whether it's `before` with an edit made to some cells, and to no others.
+pub spec fn Tile.is_edited(self, before: Tile, change: Edit, cells: Plane) -> Bool {
+  every y in 0..64 {
+    every x in 0..64 {
+      @at(x, y)
+        == if has_bit(cells[y], x) { before.at(x, y).after(change) } else { before.at(x, y) }
+    }
+  }
+}
+
+fn Tile.ignite(edit self, cells: Plane) {
+  claim @is_edited(old self, :ignite, cells)
+
   @kindle()
   @land.edit_fire((edit fire) => fire.ignite(cells))
   @rest()
+  prove every y in 0..64 { @fire_row(y) == (old self).fire_row(y).ignited(cells[y]) }
 }
 
-pub fn Tile.extinguish(edit self, cells: Plane) {
+fn Tile.extinguish(edit self, cells: Plane) {
+  claim @is_edited(old self, :extinguish, cells)
+
   @land.edit_fire((edit fire) => fire.extinguish(cells))
   @rest()
+  prove every y in 0..64 {
+    @fire_row(y) == (old self).fire_row(y).extinguished(cells[y])
+  }
 }
 
-pub fn Tile.plant(edit self, cells: Plane, level: Level) {
+fn Tile.plant(edit self, cells: Plane, level: Level) {
+  claim @is_edited(old self, :plant(level), cells)
+
   planted = painted(@planted(), cells, level)
   @terrain.edit_value((edit terrain) => { terrain.planted = Packed(planted) })
   if @land is :scarred(fuel) {
@@ -295,10 +328,16 @@ pub fn Tile.plant(edit self, cells: Plane, level: Level) {
   @rest()
 }
 
-pub fn Tile.dampen(edit self, cells: Plane, level: Level) {
+fn Tile.dampen(edit self, cells: Plane, level: Level) {
+  claim @is_edited(old self, :dampen(level), cells)
+
   dampness = painted(@terrain.dampness.unpacked(), cells, level)
   @terrain.edit_value((edit terrain) => { terrain.dampness = Packed(dampness) })
   @land.edit_fire((edit fire) => fire.set_dampness(dampness))
+  prove every y in 0..64 { @fire_row(y) == (old self).fire_row(y) }
+  prove every y in 0..64 {
+    @dampness_row(y) == (old self).dampness_row(y).replaced(cells[y], Levels.filled(level))
+  }
 }
 
 // Gives `cells` a level.

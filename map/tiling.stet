@@ -31,6 +31,11 @@ pub spec fn Tiling.number(self, column: Int, row: Int) -> Int {
   row * @columns + column
 }
 
+// The number of the tile that has a point, or -1 if none does.
+pub spec fn Tiling.tile_of(self, x: Int, y: Int) -> Int {
+  if x >= 0 and y >= 0 and @has_tile(x / side, y / side) { @number(x / side, y / side) } else { -1 }
+}
+
 pub fn Tiling.new(width: Extent, height: Extent) -> Tiling {
   Tiling { width, height, columns: width.ceil_div(side), rows: height.ceil_div(side) }
 }
@@ -62,17 +67,44 @@ pub inline fn Tiling.index_of(self, column: Int, row: Int) -> Size? {
   if 0 <= column < @columns and 0 <= row < @rows { row * @columns + column } else { none }
 }
 
-// Visits the tiles that a region touches, each with the part of the region that's in it.
-pub inline fn Tiling.each_part(self, region: Region, visit: fn(Size, Region)) {
+// The columns and rows of the tiles that a region touches.
+pub inline fn Tiling.tiles_under(self, region: Region) -> Region {
   area = region.intersection(@bounds())
-  if area.is_empty() { return }
+  if area.is_empty() { return Region(0, 0, 0, 0) }
+  Region(area.left / side, area.top / side, area.right.ceil_div(side), area.bottom.ceil_div(side))
+}
 
-  for row in area.top / side..area.bottom.ceil_div(side) {
-    for column in area.left / side..area.right.ceil_div(side) {
-      tile = Region(column * side, row * side, (column + 1) * side, (row + 1) * side)
-      visit(row * @columns + column, area.intersection(tile))
-    }
+// The number of one of those tiles, and the part of the region that's in it and on the map.
+pub inline fn Tiling.part(self, region: Region, column: Int, row: Int) -> (Size, Region) {
+  proved require @tiles_under(region).covers(column, row)
+  claim @has_tile(column, row) and result.0 == @number(column, row) and is_part(result.1)
+  claim every point: Point {
+    (@tile_of(point.x, point.y) == result.0 and part_has(result.1, point.x % side, point.y % side))
+      == (@clips(region, point) and point.x / side == column and point.y / side == row)
   }
+
+  tile = Region(column * side, row * side, (column + 1) * side, (row + 1) * side)
+  prove @has_tile(column, row) and @number(column, row) == row * @columns + column
+  (row * @columns + column, region.intersection(@bounds()).intersection(tile))
+}
+
+// Whether a point is both in a region and on the map.
+pub spec fn Tiling.clips(self, region: Region, point: Point) -> Bool {
+  region.has(point) and @bounds().has(point)
+}
+
+// A part has some cells, and they're all in one tile.
+pub spec fn is_part(part: Region) -> Bool {
+  0 <= part.left < part.right
+    and 0 <= part.top < part.bottom
+    and part.left / side == (part.right - 1) / side
+    and part.top / side == (part.bottom - 1) / side
+}
+
+// Whether a part has the cell that's at (x, y) within its tile.
+pub spec fn part_has(part: Region, x: Int, y: Int) -> Bool {
+  part.left % side <= x <= (part.right - 1) % side
+    and part.top % side <= y <= (part.bottom - 1) % side
 }
 
 // The columns of its tile that a part covers.

@@ -155,6 +155,6 @@ fn Future.land(edit self, ember: Ember, now: Tick) {
   site.grow(now.number + 1, now)
   if not ember.lights(site.tinder(x, y)) { return }
 
-  site.light(ember.lands_at)
+  site.light(x, y)
   @activities[index] = site.review(now.number + 1)
 }

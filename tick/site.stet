@@ -1,12 +1,10 @@
 import ../bits/band
 import ../bits/levels { Levels }
-import ../bits/plane { Offset, Plane, side }
+import ../bits/plane { Offset, Plane }
 import ../bits/rolls { Rolls }
 import ../map/activity { Activity }
 import ../map/cell { Cell }
 import ../map/fire { Fire, Rims }
-import ../map/geometry { Point, Region }
-import ../map/grid
 import ../map/tile { Tile }
 import ../map/tiling { Tiling }
 import ./burning
@@ -106,12 +104,11 @@ simd fn burn(
   })
 }
 
-// Sets fire to the cell at a point of the map.
-pub fn Site.light(edit self, point: Point) {
+pub fn Site.light(edit self, x: Offset, y: Offset) {
   @kindle()
   if edit @fire is some(fire) and edit @scar is some(scar) {
-    fire.ignite(grid.cells_of(Region.around(point)))
-    scar.value[point.y % side] |= u64(1) << (point.x % side)
+    fire.ignite(plane.of_cell(x, y))
+    scar.value[y] |= u64(1) << x
   }
 }
 

@@ -68,13 +68,11 @@ fn advance(edit grid: Grid, tick: Tick, tiles: [Size], least_rows: u64) -> List<
 fn land(ember: Ember, edit grid: Grid, edit changes: Changes) {
   if not grid.bounds().has(ember.lands_at) { return }
   index = grid.tiling.index_at(ember.lands_at)
-  if not ember.lights(grid.tiles[index].tinder(ember.lands_at.x % side, ember.lands_at.y % side)) {
-    return
-  }
+  (x, y) = (ember.lands_at.x % side, ember.lands_at.y % side)
+  if not ember.lights(grid.tiles[index].tinder(x, y)) { return }
 
-  spot = Region.around(ember.lands_at)
-  grid.edit_tile(index, (edit tile) => tile.ignite(grids.cells_of(spot)))
-  changes.add(index, spot)
+  grid.edit_tile(index, :ignite, plane.of_cell(x, y))
+  changes.add(index, Region.around(ember.lands_at))
 }
 
 // What a tile needs to know of the others, and which of its rows could change.
