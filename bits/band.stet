@@ -38,7 +38,13 @@ pub inline fn occupied(cells: Band) -> u8 {
   found
 }
 
-pub inline fn is_empty(cells: Band) -> Bool { occupied(cells) == 0 }
+pub inline fn is_empty(cells: Band) -> Bool {
+  claim if result {
+    every k in 0..8 { cells[k] == 0 }
+  }
+
+  occupied(cells) == 0
+}
 
 // For each set of lanes, those lanes in order.
 const packing_orders = make_packing_orders()

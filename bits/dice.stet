@@ -7,9 +7,9 @@
 // A word is a hash of where it's used, and there's no generator to advance. That's why skipping a
 // digit, a row or a whole tile can't change any other cell's luck.
 
-import ./band { Band, Place }
+import ./band { Band, Lane, Place }
 import ./levels { Level, LevelBand }
-import ./plane { Offset, Plane, is_within, side }
+import ./plane { Offset, Plane, side }
 
 pub const digits = 24
 
@@ -31,6 +31,8 @@ pub type Chance = F64 where 0.0 <= it <= 1.0
 
 // Rounds up, so that only a chance of zero never happens.
 pub fn odds_of(chance: Chance) -> Odds {
+  claim if chance == 0.0 { result == 0 }
+
   (chance * F64(certain)).ceil().to_int(0, certain) else panic("a chance is from 0 to 1")
 }
 
@@ -45,42 +47,195 @@ pub fn Dice.new(seed: u64) -> Dice { Dice { key: mix(seed) } }
 // Returns dice that are independent of those for any other label.
 pub inline fn Dice.derive(self, label: Int) -> Dice { Dice { key: @word(label) } }
 
+// The cells of row y that win their rolls. Every way of rolling has to agree with it.
+pub spec fn Dice.winning(self, odds: Odds, y: Offset) -> u64 {
+  opaque
+
+  // A chance of zero never wins, and a chance of one always does.
+  claim if odds == 0 { result == 0 }
+  claim if odds == certain { result == plane.all_ones }
+
+  if odds == certain { plane.all_ones } else { rolls_below(@first_counter(y), left_aligned(odds)) }
+}
+
+pub spec fn Dice.wins(self, odds: Odds, x: Offset, y: Offset) -> Bool {
+  has_bit(@winning(odds, y), x)
+}
+
+// The cells whose digits, from `counter` on, make a smaller number than the bits of `odds` do.
+pub spec fn rolls_below(counter: u64, odds: u64) -> u64 {
+  opaque
+
+  decreases 64 - odds.trailing_zeros()
+  claim if odds == 0 { result == 0 }
+
+  if odds == 0 { return 0 }
+  (rolled, digit) = (mix(counter), top_digit(odds))
+  (~rolled & digit) | (~(rolled ^ digit) & rolls_below(counter +% digit_step, odds <<% 1))
+}
+
+pub spec fn Dice.first_counter(self, y: Offset) -> u64 {
+  opaque
+
+  @key +% row_steps[y / band.height][y % band.height]
+}
+
 // Returns the cells of `among` that win their rolls. It suits a plane that's mostly in play, and
 // rolls.stet is quicker for scattered cells.
 pub simd fn Dice.winners(self, odds: Odds, among: Plane) -> Plane {
-  claim every y in 0..64 { is_within(result[y], among[y]) }
+  claim every y in 0..64 { result[y] == among[y] & @winning(odds, y) }
 
   band.join(place => @band_winners(odds, place, band.of(among, place)))
 }
 
 inline fn Dice.band_winners(self, odds: Odds, place: Place, among: Band) -> Band {
-  claim every k in 0..8 { is_within(result[k], among[k]) }
+  claim every k in 0..8 { result[k] == among[k] & @winning(odds, place * 8 + k) }
 
   if odds == certain { return among }
 
-  var won = band.empty, undecided = among, counters = @counters(place)
-  for first_digit in 0..digits by digits_per_round {
-    invariant every j in 0..8 { is_within(won[j] | undecided[j], among[j]) }
-
-    rest = left_aligned(odds) <<% first_digit
-    if rest == 0 or band.is_empty(undecided) { break }
-    words = next_digits<digits_per_round>(edit counters)
-    for digit in 0..digits_per_round {
-      invariant every j in 0..8 { is_within(won[j] | undecided[j], among[j]) }
-
-      for k in 0..band.height {
-        invariant every j in 0..8 { is_within(won[j] | undecided[j], among[j]) }
-
-        compare(words[digit][k], top_digit(rest <<% digit), edit won[k], edit undecided[k])
-      }
+  var standing = @start(place, among), rest = left_aligned(odds)
+  for round in 0..digits / digits_per_round {
+    invariant rest == left_aligned(odds) <<% (round * digits_per_round)
+    invariant every k in 0..8 {
+      standing.winners(k, rest) == among[k] & @winning(odds, place * 8 + k)
     }
+
+    if rest == 0 or band.is_empty(standing.undecided) { break }
+    standing.roll<digits_per_round>(_ => rest)
+    rest = rest <<% digits_per_round
   }
 
-  won
+  standing.won
+}
+
+// How a band's rolls stand after their first digits.
+pub data Standing { won: Band = band.empty, undecided: Band, counters: Band }
+
+// The cells of row k that will have won in the end, if `odds` has the digits that are left.
+pub spec fn Standing.winners(self, k: Lane, odds: u64) -> u64 {
+  outcome(@won[k], @undecided[k], @counters[k], odds)
+}
+
+pub spec fn outcome(won: u64, undecided: u64, counter: u64, odds: u64) -> u64 {
+  opaque
+
+  won | (undecided & rolls_below(counter, odds))
+}
+
+pub inline fn Dice.start(self, place: Place, among: Band) -> Standing {
+  Standing { undecided: among, counters: @counters(place) }
+}
+
+// Compares the next n digits of each row's rolls with the highest bits of its odds.
+pub inline fn Standing.roll<n>(edit self, odds_of_row: fn(Lane) -> u64) {
+  claim every k in 0..8 {
+    @winners(k, odds_of_row(k) <<% n) == (old self).winners(k, odds_of_row(k))
+  }
+
+  for digit in 0..n {
+    invariant every k in 0..8 {
+      @winners(k, odds_of_row(k) <<% digit) == (old self).winners(k, odds_of_row(k))
+    }
+
+    prove every k in 0..8 {
+      (odds_of_row(k) <<% digit) <<% 1 == odds_of_row(k) <<% (digit + 1)
+    }
+
+    @roll_digit(k => odds_of_row(k) <<% digit)
+  }
+}
+
+inline fn Standing.roll_digit(edit self, odds_of_row: fn(Lane) -> u64) {
+  claim every k in 0..8 {
+    @winners(k, odds_of_row(k) <<% 1) == (old self).winners(k, odds_of_row(k))
+  }
+
+  for k in 0..band.height {
+    invariant every j in 0..k {
+      @winners(j, odds_of_row(j) <<% 1) == (old self).winners(j, odds_of_row(j))
+    }
+
+    invariant every j in k..8 {
+      @winners(j, odds_of_row(j)) == (old self).winners(j, odds_of_row(j))
+    }
+
+    compare(edit @won[k], edit @undecided[k], edit @counters[k], odds_of_row(k))
+  }
+}
+
+// The same, for odds whose next n digits are zeros, so that a cell can only lose or stay undecided.
+pub inline fn Standing.sift<n>(edit self, odds: ProofOnly<Band>) {
+  proved require every k in 0..8 { odds[k] >> (64 - n) == 0 }
+  claim @won == old @won
+  claim every k in 0..8 { @winners(k, odds[k] <<% n) == (old self).winners(k, odds[k]) }
+
+  for digit in 0..n {
+    invariant every k in 0..8 {
+      @winners(k, odds[k] <<% digit) == (old self).winners(k, odds[k])
+    }
+
+    for k in 0..band.height {
+      invariant every j in 0..k {
+        @winners(j, odds[j] <<% (digit + 1)) == (old self).winners(j, odds[j])
+      }
+
+      invariant every j in k..8 {
+        @winners(j, odds[j] <<% digit) == (old self).winners(j, odds[j])
+      }
+
+      prove (odds[k] <<% digit) <<% 1 == odds[k] <<% (digit + 1)
+      compare_with_zero(
+        @won[k],
+        edit @undecided[k],
+        edit @counters[k],
+        proof_only(odds[k] <<% digit),
+      )
+    }
+  }
+}
+
+// Rolls one digit for a row, against the highest bit of its odds.
+inline fn compare(edit won: u64, edit undecided: u64, edit counter: u64, odds: u64) {
+  claim outcome(won, undecided, counter, odds <<% 1)
+    == outcome(old won, old undecided, old counter, odds)
+
+  spec later = rolls_below(counter +% digit_step, odds <<% 1)
+  (rolled, digit) = (mix(counter), top_digit(odds))
+  prove rolls_below(counter, odds) == (~rolled & digit) | (~(rolled ^ digit) & later)
+  proof one_digit(won, undecided, rolled, digit, later)
+  won |= undecided & ~rolled & digit
+  undecided &= ~(rolled ^ digit)
+  counter +%= digit_step
+}
+
+inline fn compare_with_zero(
+  won: u64,
+  edit undecided: u64,
+  edit counter: u64,
+  odds: ProofOnly<u64>,
+) {
+  proved require odds >> 63 == 0
+  claim outcome(won, undecided, counter, odds <<% 1)
+    == outcome(won, old undecided, old counter, odds)
+
+  spec later = rolls_below(counter +% digit_step, odds <<% 1)
+  rolled = mix(counter)
+  prove top_digit(odds) == 0
+  prove rolls_below(counter, odds) == (~rolled & 0) | (~(rolled ^ 0) & later)
+  proof one_digit(won, undecided, rolled, 0, later)
+  undecided &= ~rolled
+  counter +%= digit_step
+}
+
+proof fn one_digit(won: u64, undecided: u64, rolled: u64, digit: u64, later: u64) {
+  claim won | (undecided & ((~rolled & digit) | (~(rolled ^ digit) & later)))
+    == (won | (undecided & ~rolled & digit)) | ((undecided & ~(rolled ^ digit)) & later)
 }
 
 // What `mix` turns into the first digit of each row of a band.
 pub inline fn Dice.counters(self, place: Place) -> Band {
+  claim every k in 0..8 { result[k] == @first_counter(place * 8 + k) }
+
   band.of_rows(k => @key +% row_steps[place][k])
 }
 
@@ -120,12 +275,6 @@ pub fn Dice.fraction(self, label: Int) -> F64 { F64(@word(label) >> 11) / F64(1 
 // A single roll, with each level equally likely.
 pub fn Dice.level(self, label: Int) -> Level { Int(@word(label) >> 61) }
 
-// Compares one digit of a row's rolls with the same digit of their odds.
-pub inline fn compare(rolled: u64, odds_digit: u64, edit won: u64, edit undecided: u64) {
-  won |= undecided & ~rolled & odds_digit
-  undecided &= ~(rolled ^ odds_digit)
-}
-
 pub inline fn left_aligned(odds: Odds) -> u64 { u64(odds) <<% (64 - digits) }
 
 // Fills a word with the highest bit of `odds`.
@@ -136,7 +285,7 @@ inline fn Dice.word(self, index: Int) -> u64 { mix(@counter(index)) }
 inline fn Dice.counter(self, index: Int) -> u64 { @key +% (u64.wrap(index) +% 1) *% gamma }
 
 // Returns the next few digits of each row's rolls, and moves the counters past them.
-pub inline fn next_digits<n>(edit counters: Band) -> [Band; n] {
+inline fn next_digits<n>(edit counters: Band) -> [Band; n] {
   var words = [band.empty; n]
   for digit in 0..n {
     for k in 0..band.height {

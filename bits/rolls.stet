@@ -6,9 +6,8 @@
 // no branch depends on luck.
 
 import ./band { Band, Place }
-import ./dice {
-  Dice, Odds, certain, compare, digit_step, digits, left_aligned, mix, next_digits, top_digit,
-}
+import ./dice { Dice, Odds, Standing, certain, digits, left_aligned }
+import ./plane
 
 // How many bands of winners it can hold. Each has a ticket.
 pub const ticket_count = 128
@@ -23,6 +22,7 @@ const digits_per_pass = 2
 
 // A tag has the unused digits of a row's odds at its top, and where its winners go at its bottom.
 const row_bits: u64 = ticket_count * band.height - 1
+const odds_bits = plane.all_ones <<% (64 - digits)
 
 // Rows that are waiting for their next digits.
 data Queue {
@@ -85,9 +85,6 @@ pub inline fn Rolls.make_room(edit self, rolls: Int) {
   if @long_shot_count + @other_count > capacity - rolls * band.height { @settle() }
 }
 
-// How a band's rolls stand after their first digits.
-pub data Standing { won: Band, undecided: Band }
-
 // Rolls for the cells of `among`, whose winners replace the ticket's. The first `eager` digits are
 // rolled at once, which is quicker for as long as most rows need them.
 pub inline fn Rolls.roll<eager>(
@@ -98,32 +95,24 @@ pub inline fn Rolls.roll<eager>(
   place: Place,
   among: Band,
 ) -> ignorable Standing {
-  var won = band.empty, undecided = among, counters = dice.counters(place)
-  words = next_digits<eager>(edit counters)
+  var standing = dice.start(place, among)
   if odds < certain >> eager {
-    for digit in 0..eager {
-      for k in 0..band.height { undecided[k] &= ~words[digit][k] }
-    }
+    standing.sift<eager>(proof_only([left_aligned(odds); 8]))
   } else if odds == certain {
-    (won, undecided) = (among, band.empty)
+    (standing.won, standing.undecided) = (among, band.empty)
   } else {
-    for digit in 0..eager {
-      odds_digit = top_digit(left_aligned(odds) <<% digit)
-      for k in 0..band.height {
-        compare(words[digit][k], odds_digit, edit won[k], edit undecided[k])
-      }
-    }
+    standing.roll<eager>(_ => left_aligned(odds))
   }
 
-  @set_winners(ticket, won)
+  @set_winners(ticket, standing.won)
 
   // Once the rest of the odds' digits are zeros, no undecided roll can come out below them.
   rest = left_aligned(odds) <<% eager
   if rest != 0 {
-    @others.add_band(edit @other_count, undecided, counters, ticket, rest)
+    @others.add_band(edit @other_count, standing.undecided, standing.counters, ticket, rest)
   }
 
-  Standing { won, undecided }
+  standing
 }
 
 // Rolls for the cells of `among`, whose winners are added to the ticket's.
@@ -151,9 +140,10 @@ pub simd fn Rolls.settle(edit self) {
   var waiting = @other_count
   store(edit @long_shots.undecided, @long_shot_count, band.empty)
   for at in 0..@long_shot_count by band.height {
-    var undecided = load(@long_shots.undecided, at), counters = load(@long_shots.counters, at)
-    for _ in 0..digits_per_pass { sift(edit undecided, edit counters) }
-    @others.add(edit waiting, undecided, counters, load(@long_shots.tags, at))
+    var standing = @long_shots.standing(at)
+    tags = load(@long_shots.tags, at)
+    standing.sift<digits_per_pass>(proof_only(band.of_rows(k => (tags[k] & odds_bits) >> 2)))
+    @others.add(edit waiting, standing.undecided, standing.counters, tags)
   }
 
   // The long shots' queue is free now, so it holds the rows that have just won.
@@ -163,22 +153,11 @@ pub simd fn Rolls.settle(edit self) {
     store(edit @others.undecided, waiting, band.empty)
     var kept: Size = 0, late_count: Size = 0
     for at in 0..waiting by band.height {
-      var undecided = load(@others.undecided, at), counters = load(@others.counters, at)
+      var standing = @others.standing(at)
       tags = load(@others.tags, at)
-      var won = band.empty
-      for digit in 0..digits_per_pass {
-        for k in 0..band.height {
-          compare(
-            mix(counters[k]),
-            top_digit(tags[k] <<% (first_digit + digit)),
-            edit won[k],
-            edit undecided[k],
-          )
-          counters[k] +%= digit_step
-        }
-      }
-
-      @others.add(edit kept, undecided, counters, tags)
+      standing.roll<digits_per_pass>(k => (tags[k] & odds_bits) <<% first_digit)
+      @others.add(edit kept, standing.undecided, standing.counters, tags)
+      won = standing.won
       lanes = band.occupied(won)
       order = band.packing_order(lanes)
       store(edit late.undecided, late_count, band.shuffled(won, order))
@@ -195,12 +174,8 @@ pub simd fn Rolls.settle(edit self) {
   (@long_shot_count, @other_count) = (0, 0)
 }
 
-// Rolls one digit against a zero in the odds.
-inline fn sift(edit undecided: Band, edit counters: Band) {
-  for k in 0..band.height {
-    undecided[k] &= ~mix(counters[k])
-    counters[k] +%= digit_step
-  }
+inline fn Queue.standing(self, at: Int) -> Standing {
+  Standing { undecided: load(@undecided, at), counters: load(@counters, at) }
 }
 
 inline fn load(column: Column, at: Int) -> Band {
