@@ -63,11 +63,44 @@ fn make_packing_orders() -> [[u8; height]; 256] {
   orders
 }
 
+// The build checks the table, so that proofs can rely on it.
+const is_packing_right: Bool = packs_lanes(packing_orders)
+
+fn packs_lanes(orders: [[u8; height]; 256]) -> Bool {
+  claim if result {
+    every lanes: u8 { packs(orders[lanes], lanes) }
+  }
+
+  every lanes in 0..256 { packs(orders[lanes], u8(lanes)) }
+}
+
+fn packs(order: [u8; height], lanes: u8) -> Bool {
+  size = lanes.count_ones()
+  (every at in 0..height { order[at] < height }) and every k in 0..height {
+    ((lanes >> k) & 1 == 1) == any at in 0..height { at < size and order[at] == k }
+  }
+}
+
 // Lists the lanes whose bits are set, followed by zeros.
-pub inline fn packing_order(lanes: u8) -> Band { of_rows(k => u64(packing_orders[lanes][k])) }
+pub inline fn packing_order(lanes: u8) -> Band {
+  claim every at in 0..8 { result[at] < 8 }
+  claim every k in 0..8 {
+    has_bit(u64(lanes), k) == any at in 0..8 { at < lanes.count_ones() and result[at] == k }
+  }
+
+  prove is_packing_right
+  prove packs(packing_orders[lanes], lanes)
+  of_rows(k => u64(packing_orders[lanes][k]))
+}
 
 // Lane k of the result is lane `order[k]` of `rows`. With AVX-512, it's one instruction.
-pub inline fn shuffled(rows: Band, order: Band) -> Band { of_rows(k => rows[Int(order[k] & 7)]) }
+pub inline fn shuffled(rows: Band, order: Band) -> Band {
+  claim every k in 0..8 {
+    if order[k] < 8 { result[k] == rows[Int(order[k])] }
+  }
+
+  of_rows(k => rows[Int(order[k] & 7)])
+}
 
 expect occupied([0, 5, 0, 0, 1, 0, 0, 1 << 63]) == 0b1001_0010
 expect shuffled([10, 11, 12, 13, 14, 15, 16, 17], packing_order(0b1001_0010))[..3] == [11, 14, 17]

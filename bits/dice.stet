@@ -9,7 +9,7 @@
 
 import ./band { Band, Lane, Place }
 import ./levels { Level, LevelBand }
-import ./plane { Offset, Plane, side }
+import ./plane { Offset, Plane, is_within, side }
 
 pub const digits = 24
 
@@ -124,6 +124,31 @@ pub spec fn outcome(won: u64, undecided: u64, counter: u64, odds: u64) -> u64 {
 
 pub inline fn Dice.start(self, place: Place, among: Band) -> Standing {
   Standing { undecided: among, counters: @counters(place) }
+}
+
+// Whether the winners may turn out to be `cells`.
+pub spec fn Standing.allows(self, cells: Band) -> Bool {
+  every k in 0..8 {
+    is_within(@won[k], cells[k]) and is_within(cells[k], @won[k] | @undecided[k])
+  }
+}
+
+// Rolls the first n digits for the cells of `among`.
+pub inline fn Dice.first_digits<n>(self, odds: Odds, place: Place, among: Band) -> Standing {
+  claim every k in 0..8 {
+    result.winners(k, left_aligned(odds) <<% n) == among[k] & @winning(odds, place * 8 + k)
+  }
+
+  var standing = @start(place, among)
+  if odds < certain >> n {
+    standing.sift<n>(proof_only([left_aligned(odds); 8]))
+  } else if odds == certain {
+    (standing.won, standing.undecided) = (among, band.empty)
+  } else {
+    standing.roll<n>(_ => left_aligned(odds))
+  }
+
+  standing
 }
 
 // Compares the next n digits of each row's rolls with the highest bits of its odds.

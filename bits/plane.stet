@@ -16,6 +16,12 @@ pub inline fn is_set(row: u64, x: Offset) -> Bool { (row >> x) & 1 == 1 }
 // Whether each of some cells is one of `others`.
 pub spec fn is_within(cells: u64, others: u64) -> Bool { cells & ~others == 0 }
 
+pub proof fn same_bits(cells: u64, others: u64) {
+  require every x in 0..64 { has_bit(cells, x) == has_bit(others, x) }
+
+  claim cells == others by bits
+}
+
 pub inline fn choose(mask: u64, if_set: u64, if_clear: u64) -> u64 {
   (mask & if_set) | (~mask & if_clear)
 }

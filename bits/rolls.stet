@@ -7,86 +7,74 @@
 
 import ./band { Band, Place }
 import ./dice { Dice, Odds, Standing, certain, digits, left_aligned }
+import ./queue { Queue, Spot, Stage, Winners, digits_per_pass, winner_rows }
 import ./plane
 
-// How many bands of winners it can hold. Each has a ticket.
-pub const ticket_count = 128
+// How many bands of winners it can hold. Each has a ticket, and those are taken in order.
+pub const ticket_count = winner_rows / band.height
 pub type Ticket = Int where 0 <= it < ticket_count
 
-// How many rows can wait, with a band's room to spare after them.
-const capacity = 1536
-const column_size = capacity + band.height
-type Column = [u64; column_size]
-
-const digits_per_pass = 2
-
-// A tag has the unused digits of a row's odds at its top, and where its winners go at its bottom.
-const row_bits: u64 = ticket_count * band.height - 1
-const odds_bits = plane.all_ones <<% (64 - digits)
-
-// Rows that are waiting for their next digits.
-data Queue {
-  undecided: Column = [0; column_size],
-  counters: Column = [0; column_size],
-  tags: Column = [0; column_size],
-}
-
-// Adds the rows that have an undecided cell, and moves `size` past them.
-inline fn Queue.add(edit self, edit size: Size, undecided: Band, counters: Band, tags: Band) {
-  lanes = band.occupied(undecided)
-  order = band.packing_order(lanes)
-  store(edit @undecided, size, band.shuffled(undecided, order))
-  store(edit @counters, size, band.shuffled(counters, order))
-  store(edit @tags, size, band.shuffled(tags, order))
-  size += lanes.count_ones()
-}
-
-// The same, for the rows of one band.
-inline fn Queue.add_band(
-  edit self,
-  edit size: Size,
-  undecided: Band,
-  counters: Band,
-  ticket: Ticket,
-  odds: u64,
-) {
-  lanes = band.occupied(undecided)
-  order = band.packing_order(lanes)
-  store(edit @undecided, size, band.shuffled(undecided, order))
-  store(edit @counters, size, band.shuffled(counters, order))
-  first_tag = odds | u64(ticket * band.height)
-  store(edit @tags, size, band.of_rows(k => first_tag | order[k]))
-  size += lanes.count_ones()
-}
-
 pub type Rolls {
-  winners: [u64; ticket_count * band.height] = [0; ticket_count * band.height],
-  // The next two digits of these rows' odds are zeros, so their cells can only lose or stay
-  // undecided. That's quicker to work out, and it's most of a fire's rolls.
-  long_shots: Queue = Queue {},
-  others: Queue = Queue {},
-  long_shot_count: Size = 0,
-  other_count: Size = 0,
+  table: Table = Table {},
+  // For each ticket that has been taken, the cells that will have won once it's settled.
+  pub readonly outcomes: ProofOnly<List<Band>> = proof_only([]),
 }
+  claim every spot: Spot {
+    if spot.row / 8 < @outcomes.size {
+      @table.will_win(spot) == has_bit(@outcomes[spot.row / 8][spot.row % 8], spot.x)
+    } else {
+      not @table.is_queued(spot)
+    }
+  }
+
+pub spec fn Rolls.is_settled(self) -> Bool { @table.is_settled() }
 
 pub inline fn Rolls.new() -> Rolls { Rolls {} }
 
-// The cells that have won under a ticket. Call `settle` first.
-pub inline fn Rolls.winners_of(self, ticket: Ticket) -> Band {
-  band.of_rows(k => @winners[ticket * band.height + k])
+// Returns the first ticket. Once the rolls are settled, the tickets can all be taken again.
+pub inline fn Rolls.first_ticket(edit self) -> Int {
+  proved require @is_settled()
+  claim result == 0 and @outcomes.size == 0
+
+  @outcomes = proof_only([])
+  0
 }
 
+// The cells that have won under a ticket. Call `settle` first.
+pub inline fn Rolls.winners_of(self, ticket: Ticket) -> Band {
+  claim if @is_settled() and ticket < @outcomes.size { result == @outcomes[ticket] } by {
+    prove every k in 0..8 { result[k] == @outcomes[ticket][k] } by {
+      prove every x in 0..64 { has_bit(result[k], x) == has_bit(@outcomes[ticket][k], x) } by {
+        prove @table.will_win(Spot { row: ticket * 8 + k, x }) == has_bit(result[k], x)
+      }
+
+      plane.same_bits(result[k], @outcomes[ticket][k])
+    }
+  }
+
+  band.of_rows(k => @table.winners[ticket * band.height + k])
+}
+
+// Takes the next ticket, whose cells win with no roll.
 pub inline fn Rolls.set_winners(edit self, ticket: Ticket, cells: Band) {
-  for k in 0..band.height { @winners[ticket * band.height + k] = cells[k] }
+  proved require ticket == @outcomes.size
+  claim @outcomes == old @outcomes + [cells]
+
+  set_winners(edit @table.winners, ticket, cells)
+  @outcomes = proof_only(@outcomes + [cells])
 }
 
 // Call this before every few rolls, with their number.
 pub inline fn Rolls.make_room(edit self, rolls: Int) {
-  if @long_shot_count + @other_count > capacity - rolls * band.height { @settle() }
+  claim @outcomes == old @outcomes
+
+  if @table.long_shot_count + @table.other_count > queue.capacity - rolls * band.height {
+    @settle()
+  }
 }
 
-// Rolls for the cells of `among`, whose winners replace the ticket's. The first `eager` digits are
-// rolled at once, which is quicker for as long as most rows need them.
+// Takes the next ticket, and rolls for the cells of `among`. The first `eager` digits are rolled at
+// once, which is quicker for as long as most rows need them. Returns how the rolls then stand.
 pub inline fn Rolls.roll<eager>(
   edit self,
   ticket: Ticket,
@@ -95,23 +83,13 @@ pub inline fn Rolls.roll<eager>(
   place: Place,
   among: Band,
 ) -> ignorable Standing {
-  var standing = dice.start(place, among)
-  if odds < certain >> eager {
-    standing.sift<eager>(proof_only([left_aligned(odds); 8]))
-  } else if odds == certain {
-    (standing.won, standing.undecided) = (among, band.empty)
-  } else {
-    standing.roll<eager>(_ => left_aligned(odds))
-  }
+  proved require ticket == @outcomes.size
+  claim @outcomes == old @outcomes + [winning_cells(dice, odds, place, among)]
+  claim result.allows(winning_cells(dice, odds, place, among))
 
-  @set_winners(ticket, standing.won)
-
-  // Once the rest of the odds' digits are zeros, no undecided roll can come out below them.
-  rest = left_aligned(odds) <<% eager
-  if rest != 0 {
-    @others.add_band(edit @other_count, standing.undecided, standing.counters, ticket, rest)
-  }
-
+  standing = dice.first_digits<eager>(odds, place, among)
+  @table.enter(ticket, standing, left_aligned(odds) <<% eager)
+  @outcomes = proof_only(@outcomes + [winning_cells(dice, odds, place, among)])
   standing
 }
 
@@ -124,68 +102,139 @@ pub inline fn Rolls.add_roll(
   place: Place,
   among: Band,
 ) {
-  counters = dice.counters(place)
-  if odds < certain >> digits_per_pass {
-    rest = left_aligned(odds) <<% digits_per_pass
-    @long_shots.add_band(edit @long_shot_count, among, counters, ticket, rest)
-  } else if odds < certain {
-    @others.add_band(edit @other_count, among, counters, ticket, left_aligned(odds))
-  } else {
-    for k in 0..band.height { @winners[ticket * band.height + k] |= among[k] }
-  }
+  proved require ticket < @outcomes.size
+  claim @outcomes == (old @outcomes).with_item_at(
+    ticket,
+    either((old @outcomes)[ticket], winning_cells(dice, odds, place, among)),
+  )
+
+  @table.add_roll(ticket, dice, odds, place, among)
+  spec won = either(@outcomes[ticket], winning_cells(dice, odds, place, among))
+  @outcomes = proof_only(@outcomes.with_item_at(ticket, won))
 }
 
 // Finishes every roll that has been started.
-pub simd fn Rolls.settle(edit self) {
-  var waiting = @other_count
-  store(edit @long_shots.undecided, @long_shot_count, band.empty)
-  for at in 0..@long_shot_count by band.height {
-    var standing = @long_shots.standing(at)
-    tags = load(@long_shots.tags, at)
-    standing.sift<digits_per_pass>(proof_only(band.of_rows(k => (tags[k] & odds_bits) >> 2)))
-    @others.add(edit waiting, standing.undecided, standing.counters, tags)
+pub inline fn Rolls.settle(edit self) {
+  claim @is_settled() and @outcomes == old @outcomes
+
+  @table.settle()
+}
+
+pub spec fn winning_cells(dice: Dice, odds: Odds, place: Place, among: Band) -> Band {
+  opaque
+
+  claim every k in 0..8 { result[k] == among[k] & dice.winning(odds, place * 8 + k) }
+
+  band.of_rows(k => among[k] & dice.winning(odds, place * 8 + k))
+}
+
+pub spec fn either(cells: Band, others: Band) -> Band {
+  opaque
+
+  claim every k in 0..8 { result[k] == cells[k] | others[k] }
+
+  band.of_rows(k => cells[k] | others[k])
+}
+
+// The cells that have won so far, and the rolls that are waiting.
+data Table {
+  winners: Winners = [0; winner_rows],
+  // The next two digits of these rows' odds are zeros, so their cells can only lose or stay
+  // undecided. That's quicker to work out, and it's most of a fire's rolls.
+  long_shots: Queue = Queue {},
+  others: Queue = Queue {},
+  long_shot_count: Size = 0,
+  other_count: Size = 0,
+}
+
+spec fn Table.is_settled(self) -> Bool { @long_shot_count == 0 and @other_count == 0 }
+
+// Whether a roll that's waiting will win a spot.
+spec fn Table.is_queued(self, spot: Spot) -> Bool {
+  @long_shots.wins(@long_shot_count, -digits_per_pass, spot) or @others.wins(@other_count, 0, spot)
+}
+
+spec fn Table.will_win(self, spot: Spot) -> Bool { spot.is_in(@winners) or @is_queued(spot) }
+
+inline fn set_winners(edit winners: Winners, ticket: Ticket, cells: Band) {
+  claim every row in 0..winner_rows {
+    winners[row] == if row / 8 == ticket { cells[row % 8] } else { (old winners)[row] }
   }
 
-  // The long shots' queue is free now, so it holds the rows that have just won.
-  edit late = @long_shots
-  var first_digit = 0
-  while waiting > 0 and first_digit < digits {
-    store(edit @others.undecided, waiting, band.empty)
-    var kept: Size = 0, late_count: Size = 0
-    for at in 0..waiting by band.height {
-      var standing = @others.standing(at)
-      tags = load(@others.tags, at)
-      standing.roll<digits_per_pass>(k => (tags[k] & odds_bits) <<% first_digit)
-      @others.add(edit kept, standing.undecided, standing.counters, tags)
-      won = standing.won
-      lanes = band.occupied(won)
-      order = band.packing_order(lanes)
-      store(edit late.undecided, late_count, band.shuffled(won, order))
-      store(edit late.tags, late_count, band.shuffled(tags, order))
-      late_count += lanes.count_ones()
+  for k in 0..band.height { winners[ticket * band.height + k] = cells[k] }
+}
+
+// Gives a new ticket to rolls that have `odds` left to beat.
+inline fn Table.enter(edit self, ticket: Ticket, standing: Standing, odds: u64) {
+  proved require odds & queue.odds_bits == odds
+  claim every spot: Spot {
+    if spot.row / 8 == ticket {
+      @will_win(spot)
+        == ((old self).is_queued(spot) or has_bit(standing.winners(spot.row % 8, odds), spot.x))
+    } else {
+      @will_win(spot) == (old self).will_win(spot)
+        and @is_queued(spot) == (old self).is_queued(spot)
+    }
+  }
+
+  set_winners(edit @winners, ticket, standing.won)
+
+  // Once the rest of the odds' digits are zeros, no undecided roll can come out below them.
+  prove queue.odds_at(odds, 0) == odds
+  if odds != 0 {
+    @others.add_band(edit @other_count, standing, ticket * band.height, odds)
+  }
+}
+
+inline fn Table.add_roll(
+  edit self,
+  ticket: Ticket,
+  dice: Dice,
+  odds: Odds,
+  place: Place,
+  among: Band,
+) {
+  claim every spot: Spot {
+    is_added = spot.row / 8 == ticket
+      and has_bit(winning_cells(dice, odds, place, among)[spot.row % 8], spot.x)
+    @will_win(spot) == ((old self).will_win(spot) or is_added)
+  }
+
+  claim every spot: Spot {
+    spot.row / 8 == ticket or @is_queued(spot) == (old self).is_queued(spot)
+  }
+
+  (standing, first_row) = (dice.start(place, among), ticket * band.height)
+  if odds < certain >> digits_per_pass {
+    rest = left_aligned(odds) <<% digits_per_pass
+    prove queue.odds_at(rest, -2) == left_aligned(odds)
+    @long_shots.add_band(edit @long_shot_count, standing, first_row, rest)
+  } else if odds < certain {
+    prove queue.odds_at(left_aligned(odds), 0) == left_aligned(odds)
+    @others.add_band(edit @other_count, standing, first_row, left_aligned(odds))
+  } else {
+    set_winners(edit @winners, ticket, band.of_rows(k => @winners[first_row + k] | among[k]))
+  }
+}
+
+simd fn Table.settle(edit self) {
+  claim @is_settled()
+  claim every spot: Spot { spot.is_in(@winners) == (old self).will_win(spot) }
+
+  var waiting = @other_count, stage: Stage = 0
+  @long_shots.sift(@long_shot_count, edit @others, edit waiting)
+  while waiting > 0 and stage <= digits - digits_per_pass {
+    invariant stage >= 0 and stage % digits_per_pass == 0
+    invariant every spot: Spot {
+      (spot.is_in(@winners) or @others.wins(waiting, stage, spot)) == (old self).will_win(spot)
     }
 
-    for i in 0..late_count { @winners[Int(late.tags[i] & row_bits)] |= late.undecided[i] }
-    waiting = kept
-    first_digit += digits_per_pass
+    // The long shots' queue is free now, so it holds the rows that have just won.
+    late_count = @others.roll(edit waiting, stage, edit @long_shots)
+    @long_shots.pay_out(late_count, edit @winners)
+    stage += digits_per_pass
   }
 
   // Any roll that's left equals its odds, and so has lost.
   (@long_shot_count, @other_count) = (0, 0)
-}
-
-inline fn Queue.standing(self, at: Int) -> Standing {
-  Standing { undecided: load(@undecided, at), counters: load(@counters, at) }
-}
-
-inline fn load(column: Column, at: Int) -> Band {
-  require 0 <= at <= capacity
-
-  band.of_rows(k => column[at + k])
-}
-
-inline fn store(edit column: Column, at: Int, rows: Band) {
-  require 0 <= at <= capacity
-
-  for k in 0..band.height { column[at + k] = rows[k] }
 }

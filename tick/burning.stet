@@ -53,6 +53,9 @@ pub simd fn Burning.roll(
   next_fire: Fire,
   next_rows: u64,
 ) {
+  proved require ticket == rolls.outcomes.size
+  claim ticket == rolls.outcomes.size
+
   spark_dice = dice.spread.first_eight()
   (fuel_dice, dampness_dice) = (dice.spread.derive(fuel_label), dice.spread.derive(dampness_label))
   rolls.make_room(rolls_per_band * band.count)
@@ -76,13 +79,13 @@ pub simd fn Burning.roll(
 
       // Rolling for this first leaves fewer sparks to roll for.
       ready = ready_to_catch(cells, fuel_dice.levels(place), dampness_dice.levels(place))
+      rolls.set_winners(ticket + caught_ticket, band.empty)
       rolls.roll<2>(ticket + consumed_ticket, dice.burn, @burn, place, burning)
       rolls.roll<4>(ticket + thrown_ticket, dice.throw, @throw, place, cells.blazing())
 
       fires = Sides(burning, burning_above, burning_below, border.burning, place)
       fuels = Sides(fueled, fueled_above, fueled_below, border.fueled, place)
       sources = spark_sources(fires, fuels, border, place)
-      rolls.set_winners(ticket + caught_ticket, band.empty)
       for source in 0..8 {
         exposed = band.of_rows(k => ready[k] & sources[source][k])
         rolls.add_roll(ticket + caught_ticket, spark_dice[source], @sparks[source], place, exposed)

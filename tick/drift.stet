@@ -69,6 +69,9 @@ pub simd fn Drift.roll(
   next_smoke: Smoke,
   next_rows: u64,
 ) {
+  proved require ticket == rolls.outcomes.size
+  claim ticket == rolls.outcomes.size
+
   (sideways_dice, fade_dice) = (dice.derive(sideways_label), dice.derive(fade_label))
   (west_dice, north_dice) = (dice.derive(west_label), dice.derive(north_label))
   rolls.make_room(most_tickets)

@@ -74,6 +74,9 @@ inline fn Future.place_of(edit self, index: Size) -> Size {
 data Job { place: Size, rows: u64, border: Border }
 
 fn Future.advance(edit self, now: Tick, awake: [Size], edit rolls: Rolls) {
+  proved require rolls.is_settled()
+  claim rolls.is_settled()
+
   for i, index in awake {
     @sites.prefetch(@places[awake[min(i + 8, awake.size - 1)]])
     place = @place_of(index)
@@ -91,7 +94,9 @@ fn Future.advance(edit self, now: Tick, awake: [Size], edit rolls: Rolls) {
 
   tiling = @grid.tiling
   while done < jobs.size {
-    var ticket = 0, end = done
+    invariant rolls.is_settled()
+
+    var ticket = rolls.first_ticket(), end = done
     while end < jobs.size and ticket <= rolling.ticket_count - burning.most_tickets {
       @roll(now, jobs[end], jobs[min(end + 1, jobs.size - 1)], edit rolls, edit ticket)
       end += 1
@@ -113,6 +118,9 @@ fn Future.advance(edit self, now: Tick, awake: [Size], edit rolls: Rolls) {
 }
 
 inline fn Future.roll(self, now: Tick, job: Job, next: Job, edit rolls: Rolls, edit ticket: Int) {
+  proved require ticket == rolls.outcomes.size
+  claim ticket == rolls.outcomes.size
+
   site = @sites[job.place]
   if now.is_turn_to_grow(site.index) { site.tile.prefetch_growth() }
   if site.scar is some(scar) {

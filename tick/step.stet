@@ -114,7 +114,9 @@ fn step_part(
   }
 
   while done < jobs.size {
-    var ticket = 0, end = done
+    invariant rolls.is_settled()
+
+    var ticket = rolls.first_ticket(), end = done
     while end < jobs.size
         and ticket <= rolling.ticket_count - burning.most_tickets - drift.most_tickets {
       (job, next) = (jobs[end], jobs[min(end + 1, jobs.size - 1)])
@@ -152,6 +154,9 @@ inline fn roll(
   edit rolls: Rolls,
   edit ticket: Int,
 ) {
+  proved require ticket == rolls.outcomes.size
+  claim ticket == rolls.outcomes.size
+
   if tick.is_turn_to_grow(job.index) { tile.prefetch_growth() }
   if job.fire_rows != 0 {
     dice = tick.fire_dice(job.index)
