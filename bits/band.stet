@@ -133,6 +133,15 @@ pub Places is Iterator {
       if old @passed <= place < (result else count) { not has_any(@rows, place) }
     }
 
+    claim count_before(@rows, result else count) == count_before(@rows, old @passed)
+    claim if result is some(place) {
+      count_before(@rows, @passed) == count_before(@rows, place) + 1
+    }
+
+    prove every n in @passed..(if @rest == 0 { count } else { first(@rest) }) + 1 {
+      count_before(@rows, n) == count_before(@rows, @passed)
+    }
+
     if @rest == 0 { return none }
     place = first(@rest)
 
@@ -143,22 +152,26 @@ pub Places is Iterator {
   }
 }
 
-pub inline fn each(rows: u64, visit: fn(Place)) {
-  for place in places(rows) { visit(place) }
+// How many of the first n bands have any of a tile's `rows`.
+pub spec fn count_before(rows: u64, n: Int) -> Int {
+  claim 0 <= result <= max(n, 0)
+  claim every place in 0..8 {
+    if place < n and has_any(rows, place) { count_before(rows, place) < result }
+  }
+
+  if n <= 0 {
+    0
+  } else {
+    count_before(rows, n - 1) + Int(n <= count and has_any(rows, n - 1))
+  }
 }
 
-// Does what `each` does, and alongside it goes through the bands of the next tile that have any of
-// `next_rows`. Fetching those a band at a time keeps the processor from waiting for memory.
-pub inline fn each_fetching(rows: u64, next_rows: u64, fetch: fn(Place), visit: fn(Place)) {
-  var unfetched = next_rows
-  each(rows, place => {
-    ahead = first(unfetched | (1 << (side - 1)))
-    fetch(ahead)
-    unfetched = after(unfetched, ahead)
-    visit(place)
-  })
-
-  each(unfetched, fetch)
+// Removes the first band from a tile's `rows`, and returns it. With none left, it gives the last
+// band. Fetching the next tile's bands one at a time keeps the processor from waiting for memory.
+pub inline fn next_to_fetch(edit rows: u64) -> Place {
+  place = first(rows | (1 << (side - 1)))
+  rows = after(rows, place)
+  place
 }
 
 // The first band that has any of a tile's `rows`.
@@ -223,15 +236,33 @@ pub inline fn from_north(cells: Band, row: u64) -> Band {
 }
 
 pub inline fn from_south(cells: Band, row: u64) -> Band {
+  claim every k in 0..8 {
+    result[k] == if k == 7 { row } else { cells[k + 1] }
+  }
+
   of_rows(k => if k == height - 1 { row } else { cells[(k + 1) % height] })
 }
 
 pub inline fn from_west(cells: Band, column: u64, place: Place) -> Band {
+  claim every k in 0..8 {
+    every x in 0..64 {
+      has_bit(result[k], x)
+        == if x == 0 { has_bit(column, place * 8 + k) } else { has_bit(cells[k], x - 1) }
+    }
+  }
+
   bits = column >> (place * height)
   of_rows(k => (cells[k] <<% 1) | ((bits >> k) & 1))
 }
 
 pub inline fn from_east(cells: Band, column: u64, place: Place) -> Band {
+  claim every k in 0..8 {
+    every x in 0..64 {
+      has_bit(result[k], x)
+        == if x == 63 { has_bit(column, place * 8 + k) } else { has_bit(cells[k], x + 1) }
+    }
+  }
+
   bits = column >> (place * height)
   of_rows(k => (cells[k] >> 1) | ((bits >> k) <<% (side - 1)))
 }
@@ -240,6 +271,13 @@ pub inline fn from_east(cells: Band, column: u64, place: Place) -> Band {
 // are all that have something in them or beside them, a band that's skipped is blank, and so are
 // the rows beside it. So the other bands can be treated as if they touched.
 pub inline fn row_below(rows: u64, place: Place, last: u64, first_row: fn(Place) -> u64) -> u64 {
+  claim place < 7 or result == last
+  claim if place < 7 and has_any(rows, place + 1) { result == first_row(place + 1) }
+  claim if place < 7 and not has_any(rows, place + 1) {
+    (not has_any(rows, 7) and result == last)
+      or any next in 1..8 { not has_any(rows, next - 1) and result == first_row(next) }
+  }
+
   later = after(rows, place)
 
   // It's read in any case, which costs less than a branch.

@@ -285,6 +285,12 @@ pub inline fn Dice.levels(self, place: Place) -> LevelBand {
   LevelBand { fours: words[0], twos: words[1], ones: words[2] }
 }
 
+pub spec fn Dice.level_at(self, x: Offset, y: Offset) -> Level {
+  opaque
+
+  @levels(y / band.height).row(y % band.height).at(x)
+}
+
 // The dice for labels 0 to 7.
 pub inline fn Dice.first_eight(self) -> [Dice; 8] {
   counters = @counters(0)

@@ -120,6 +120,11 @@ pub inline fn Rolls.settle(edit self) {
   @table.settle()
 }
 
+// The winners in row k of a ticket's band.
+pub spec fn row_won(outcomes: [Band], ticket: Int, k: band.Lane) -> u64 {
+  if 0 <= ticket < outcomes.size { outcomes[ticket][k] } else { 0 }
+}
+
 pub spec fn winning_cells(dice: Dice, odds: Odds, place: Place, among: Band) -> Band {
   opaque
 

@@ -20,7 +20,11 @@ pub inline fn Row.unlit(fuel: Levels) -> Row { Row { fuel, age: Levels.filled(0)
 pub inline fn Row.burning(self) -> u64 { @age.nonzero() }
 
 // The cells whose burn age is 4 or more.
-pub inline fn Row.blazing(self) -> u64 { @age.fours }
+pub inline fn Row.blazing(self) -> u64 {
+  claim every x in 0..64 { has_bit(result, x) == (@age.at(x) >= 4) }
+
+  @age.fours
+}
 
 // The cells that could catch fire.
 pub inline fn Row.flammable(self) -> u64 { @fuel.nonzero() & ~@burning() }
@@ -130,6 +134,10 @@ spec fn row_in(bands: [FireBand; band.count], y: Offset) -> Row {
 }
 
 pub spec fn Fire.row(self, y: Offset) -> Row { row_in(@bands, y) }
+
+pub spec fn Fire.dampness_row(self, y: Offset) -> Levels {
+  @bands[y / band.height].dampness.row(y % band.height)
+}
 
 Fire is Equal
 
@@ -255,7 +263,7 @@ pub inline fn Fire.tinder(self, x: Offset, y: Offset) -> Cell {
 
 pub simd fn Fire.burning_cells(self) -> u16 {
   var cells = 0
-  band.each(@burning_rows, place => { cells += band.count_cells(@bands[place].burning()) })
+  for place in band.places(@burning_rows) { cells += band.count_cells(@bands[place].burning()) }
   u16(cells)
 }
 

@@ -49,10 +49,21 @@ pub inline fn Rim.union(self, other: Rim) -> Rim {
 // The rows of a tile that have something in them or beside them, if this rim lies around the tile
 // and `rows` have it inside.
 pub inline fn Rim.rows_reached(self, rows: u64) -> u64 {
+  claim every y in 0..64 {
+    has_bit(result, y)
+      == (@is_in_row(rows, y - 1) or @is_in_row(rows, y) or @is_in_row(rows, y + 1))
+  }
+
   near = rows | @west | @east
   top = u64(Int(@north != 0))
   bottom = u64(Int(@south != 0)) << (side - 1)
   near | (near <<% 1) | (near >> 1) | top | bottom
+}
+
+pub spec fn Rim.is_in_row(self, rows: u64, y: Int) -> Bool {
+  if y < 0 { return @north != 0 }
+  if y >= side { return @south != 0 }
+  has_bit(rows, y) or has_bit(@west, y) or has_bit(@east, y)
 }
 
 // One plane's bits for the four cells beside each cell of a band.

@@ -76,30 +76,28 @@ pub simd fn Drift.roll(
   (west_dice, north_dice) = (dice.derive(west_label), dice.derive(north_label))
   rolls.make_room(most_tickets)
   rim = outside.nonzero()
-  var above = rim.north
-  band.each_fetching(
-    rows,
-    next_rows,
-    place => next_smoke.bands[place].prefetch(),
-    place => {
-      smoky = smoke.bands[place].nonzero()
-      below = band.row_below(rows, place, rim.south, next => smoke.bands[next].row(0).nonzero())
-      sides = Sides(smoky, above, below, rim, place)
-      horizontal = band.of_rows(k => sides.west[k] | sides.east[k])
-      vertical = band.of_rows(k => sides.north[k] | sides.south[k])
-      reached = band.of_rows(k => horizontal[k] | vertical[k])
+  var above = rim.north, unfetched = next_rows
+  for place in band.places(rows) {
+    next_smoke.bands[band.next_to_fetch(edit unfetched)].prefetch()
+    smoky = smoke.bands[place].nonzero()
+    below = band.row_below(rows, place, rim.south, next => smoke.bands[next].row(0).nonzero())
+    sides = Sides(smoky, above, below, rim, place)
+    horizontal = band.of_rows(k => sides.west[k] | sides.east[k])
+    vertical = band.of_rows(k => sides.north[k] | sides.south[k])
+    reached = band.of_rows(k => horizontal[k] | vertical[k])
 
-      // A cell only rolls for an end of the axis that it may have picked.
-      so_far = rolls.roll<6>(ticket + sideways_label, sideways_dice, @sideways, place, reached)
-      across = band.of_rows(k => horizontal[k] & (so_far.won[k] | so_far.undecided[k]))
-      along = band.of_rows(k => vertical[k] & ~so_far.won[k])
-      rolls.roll<5>(ticket + west_label, west_dice, @from_west, place, across)
-      rolls.roll<4>(ticket + north_label, north_dice, @from_north, place, along)
-      rolls.roll<3>(ticket + fade_label, fade_dice, @fade, place, reached)
-      above = smoky[band.height - 1]
-      ticket += tickets_per_band
-    },
-  )
+    // A cell only rolls for an end of the axis that it may have picked.
+    so_far = rolls.roll<6>(ticket + sideways_label, sideways_dice, @sideways, place, reached)
+    across = band.of_rows(k => horizontal[k] & (so_far.won[k] | so_far.undecided[k]))
+    along = band.of_rows(k => vertical[k] & ~so_far.won[k])
+    rolls.roll<5>(ticket + west_label, west_dice, @from_west, place, across)
+    rolls.roll<4>(ticket + north_label, north_dice, @from_north, place, along)
+    rolls.roll<3>(ticket + fade_label, fade_dice, @fade, place, reached)
+    above = smoky[band.height - 1]
+    ticket += tickets_per_band
+  }
+
+  for place in band.places(unfetched) { next_smoke.bands[place].prefetch() }
 }
 
 // Moves and thins a tile's smoke by the rolls that `roll` started for the same `rows` and `ticket`,

@@ -124,7 +124,7 @@ inline fn Future.roll(self, now: Tick, job: Job, next: Job, edit rolls: Rolls, e
   site = @sites[job.place]
   if now.is_turn_to_grow(site.index) { site.tile.prefetch_growth() }
   if site.scar is some(scar) {
-    band.each(job.rows, place => scar.value.prefetch(place * band.height))
+    for place in band.places(job.rows) { scar.value.prefetch(place * band.height) }
   }
 
   next_fire = @sites[next.place].kindled()
