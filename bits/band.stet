@@ -274,8 +274,9 @@ pub inline fn row_below(rows: u64, place: Place, last: u64, first_row: fn(Place)
   claim place < 7 or result == last
   claim if place < 7 and has_any(rows, place + 1) { result == first_row(place + 1) }
   claim if place < 7 and not has_any(rows, place + 1) {
-    (not has_any(rows, 7) and result == last)
-      or any next in 1..8 { not has_any(rows, next - 1) and result == first_row(next) }
+    (not has_any(rows, 7) and result == last) or any next in 1..8 {
+      next > place and not has_any(rows, next - 1) and result == first_row(next)
+    }
   }
 
   later = after(rows, place)

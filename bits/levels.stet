@@ -12,6 +12,8 @@ pub type Level = Int where 0 <= it <= max_level
 // A level for each cell of a row.
 pub data Levels { ones: u64, twos: u64, fours: u64 }
 
+pub const zeros = Levels { ones: 0, twos: 0, fours: 0 }
+
 pub inline fn Levels.filled(level: Level) -> Levels {
   claim every x in 0..64 { result.at(x) == level }
 
@@ -23,6 +25,8 @@ pub inline fn Levels.filled(level: Level) -> Levels {
 }
 
 pub inline fn Levels.at(self, x: Offset) -> Level {
+  claim result == Int(has_bit(@ones, x)) + 2 * Int(has_bit(@twos, x)) + 4 * Int(has_bit(@fours, x))
+
   Int(((@ones >> x) & 1) | (((@twos >> x) & 1) << 1) | (((@fours >> x) & 1) << 2))
 }
 

@@ -246,6 +246,8 @@ pub simd fn Fire.grow(edit self, planted: Layer, dice: Dice, odds: Odds) -> igno
 }
 
 pub inline fn Fire.burning(self, place: Place) -> Band {
+  claim every k in 0..8 { result[k] == @row(place * 8 + k).burning() }
+
   // A band with no fire is seldom in the cache, so its rows aren't read.
   if band.has_any(@burning_rows, place) { @bands[place].burning() } else { band.empty }
 }

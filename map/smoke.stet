@@ -1,5 +1,5 @@
 import ../bits/band { Place }
-import ../bits/levels { Layer, LevelBand, Levels, row_of }
+import ../bits/levels { Layer, Level, LevelBand, Levels, row_of }
 import ./rim { Rim }
 
 // The rim of each of a layer's planes.
@@ -10,6 +10,42 @@ pub inline fn SmokeRims.nonzero(self) -> Rim { @ones.union(@twos).union(@fours) 
 
 pub spec fn SmokeRims.matches(self, y: Int, row: Levels) -> Bool {
   @ones.matches(y, row.ones) and @twos.matches(y, row.twos) and @fours.matches(y, row.fours)
+}
+
+// These three take the rims to lie around a tile, whose smoke is `bands`.
+pub spec fn SmokeRims.row(self, bands: Layer, y: Int) -> Levels {
+  opaque
+
+  if y < 0 {
+    return Levels { ones: @ones.north, twos: @twos.north, fours: @fours.north }
+  }
+
+  if y > 63 {
+    return Levels { ones: @ones.south, twos: @twos.south, fours: @fours.south }
+  }
+
+  row_of(bands, y)
+}
+
+// The smoke of a cell that's in the tile, or at one of its sides.
+pub spec fn SmokeRims.level(self, bands: Layer, x: Int, y: Int) -> Level {
+  opaque
+
+  if 0 <= x < 64 { return @row(bands, y).at(x) }
+  if not (0 <= y < 64) { return 0 }
+  if x < 0 {
+    return Levels { ones: @ones.west, twos: @twos.west, fours: @fours.west }.at(y)
+  }
+
+  Levels { ones: @ones.east, twos: @twos.east, fours: @fours.east }.at(y)
+}
+
+// Whether each band that `rows` skips is clear, and so are the rows beside it.
+pub spec fn SmokeRims.skips_none(self, bands: Layer, rows: u64) -> Bool {
+  every place in 0..8 {
+    band.has_any(rows, place)
+      or every y in place * 8 - 1..place * 8 + 9 { @row(bands, y) == levels.zeros }
+  }
 }
 
 // A tile's smoke.
