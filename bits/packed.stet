@@ -64,7 +64,7 @@ inline fn Runs.store(self, edit words: List<u64>, row_at: fn(Offset) -> u64) {
     invariant every y in 0..done { @word_in(words, y) == row_at(y) }
 
     spec start = rest.trailing_zeros()
-    proof lowest_bit(rest)
+    proof plane.lowest_bit(rest)
     words.push(row_at(rest.trailing_zeros()))
     rest &= rest - 1
     prove every y in start..rest.trailing_zeros() {

@@ -27,8 +27,19 @@ pub inline fn choose(mask: u64, if_set: u64, if_clear: u64) -> u64 {
 }
 
 pub inline fn is_empty(cells: Plane) -> Bool {
+  claim if result {
+    every y in 0..64 { cells[y] == 0 }
+  }
+
   var found: u64 = 0
-  for y in 0..side { found |= cells[y] }
+  for y in 0..side {
+    invariant if found == 0 {
+      every done in 0..y { cells[done] == 0 }
+    }
+
+    found |= cells[y]
+  }
+
   found == 0
 }
 
@@ -46,11 +57,51 @@ pub inline fn span(first: Offset, last: Offset) -> u64 {
   (all_ones <<% first) & (all_ones >> (side - 1 - last))
 }
 
-// Visits the bits of a word that are set, from the lowest.
-pub inline fn each_bit(word: u64, visit: fn(Offset)) {
-  var rest = word
-  while rest != 0 {
-    visit(rest.trailing_zeros())
-    rest &= rest - 1
+// The bits of a word that are set, from the lowest.
+pub inline fn bits_of(word: u64) -> Bits {
+  claim result.word == word and result.passed == 0
+
+  Bits { rest: word, word: proof_only(word), passed: proof_only(0) }
+}
+
+pub type Bits {
+  rest: u64,
+  pub readonly word: ProofOnly<u64>,
+  pub readonly passed: ProofOnly<Int>,  // How many bits have been visited or skipped.
+}
+  claim 0 <= @passed <= side
+  claim every x in 0..64 { has_bit(@rest, x) == (x >= @passed and has_bit(@word, x)) }
+
+pub Bits is Iterator {
+  inline fn next(edit self) -> Offset? {
+    claim @word == old @word
+    claim if result is some(x) { has_bit(@word, x) and x >= old @passed and @passed == x + 1 }
+    claim every x in old @passed..(result else side) { not has_bit(@word, x) }
+
+    if @rest == 0 { return none }
+    x = @rest.trailing_zeros()
+    proof lowest_bit(@rest)
+    @rest &= @rest - 1
+    @passed = proof_only(x + 1)
+    x
+  }
+}
+
+// What a loop over the bits of a word knows about each pass.
+pub proof fn lowest_bit(word: u64) {
+  require word != 0
+
+  spec (at, rest) = (word.trailing_zeros(), word & (word -% 1))
+  claim every y in 0..64 {
+    if y < at { not has_bit(word, y) }
+  }
+
+  claim has_bit(word, at) and at < rest.trailing_zeros()
+  claim every y in 0..64 {
+    if y > at { has_bit(rest, y) == has_bit(word, y) }
+  }
+
+  claim every y in 0..64 {
+    if y < rest.trailing_zeros() { not has_bit(rest, y) }
   }
 }

@@ -29,3 +29,14 @@ pub spec fn Cell.after(self, change: Edit) -> Cell {
     :dampen(dampness) => Cell { ..self, dampness }
   }
 }
+
+// The cell after its turn to grow.
+pub spec fn Cell.grown(self, is_lucky: Bool) -> Cell {
+  if is_lucky and @burn_age == 0 and @fuel < @planted {
+    Cell { ..self, fuel: @fuel + 1 }
+  } else {
+    self
+  }
+}
+
+pub spec fn Cell.is_stirring(self) -> Bool { @burn_age > 0 or @smoke > 0 }

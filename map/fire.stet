@@ -5,6 +5,7 @@ import ../bits/band { Band, Lane, Place }
 import ../bits/dice { Dice, Odds }
 import ../bits/levels { Layer, Level, LevelBand, Levels, row_of }
 import ../bits/plane { Offset, Plane }
+import ./activity { Activity }
 import ./cell { Cell }
 import ./rim { Rim }
 
@@ -36,6 +37,20 @@ pub inline fn Row.regrown(self, cells: u64) -> Row {
   claim if cells == 0 { result == self }
 
   Row { ..self, fuel: @fuel.raised(cells) }
+}
+
+// The row once those of `winners` that could grow have done so.
+pub spec fn Row.grown(self, planted: Levels, winners: u64) -> Row {
+  opaque
+
+  claim result.age == @age
+  claim if @fuel == planted { result == self }
+  claim every x in 0..64 {
+    result.fuel.at(x)
+      == @fuel.at(x) + Int(has_bit(winners, x) and @age.at(x) == 0 and @fuel.at(x) < planted.at(x))
+  }
+
+  @regrown(@depleted(planted) & winners)
 }
 
 pub inline fn Row.ignited(self, cells: u64) -> Row {
@@ -95,6 +110,7 @@ FireBand is Equal
 pub inline fn FireBand.row(self, k: Lane) -> Row { Row { fuel: @fuel.row(k), age: @age.row(k) } }
 
 pub inline fn FireBand.set_row(edit self, k: Lane, row: Row) {
+  claim @dampness == old @dampness
   claim every j in 0..8 {
     @row(j) == if j == k { row } else { (old self).row(j) }
   }
@@ -139,15 +155,21 @@ pub spec fn Fire.dampness_row(self, y: Offset) -> Levels {
   @bands[y / band.height].dampness.row(y % band.height)
 }
 
+pub spec fn Fire.is_as_damp_as(self, other: Fire) -> Bool {
+  every y in 0..64 { @dampness_row(y) == other.dampness_row(y) }
+}
+
 Fire is Equal
 
 pub fn Fire.new() -> Fire { Fire {} }
 
 pub simd fn Fire.unlit(fuel: Layer, dampness: Layer) -> Fire {
+  claim every y in 0..64 { result.dampness_row(y) == row_of(dampness, y) }
   claim every y in 0..64 { result.row(y) == Row.unlit(row_of(fuel, y)) }
 
   var fire = Fire()
   for place in 0..band.count {
+    invariant every y in 0..place * 8 { fire.dampness_row(y) == row_of(dampness, y) }
     invariant every y in 0..place * 8 { fire.row(y) == Row.unlit(row_of(fuel, y)) }
 
     fire.set_band(place, FireBand { fuel: fuel[place], dampness: dampness[place] })
@@ -157,6 +179,11 @@ pub simd fn Fire.unlit(fuel: Layer, dampness: Layer) -> Fire {
 }
 
 pub inline fn Fire.set_band(edit self, place: Place, cells: FireBand) {
+  claim every y in 0..64 {
+    @dampness_row(y)
+      == if y / 8 == place { cells.dampness.row(y % 8) } else { (old self).dampness_row(y) }
+  }
+
   claim every y in 0..64 {
     @row(y) == if y / 8 == place { cells.row(y % 8) } else { (old self).row(y) }
   }
@@ -180,7 +207,7 @@ inline fn Fire.edit_rows(edit self, cells: Plane, change: fn(Row, u64) -> Row) {
   }
 
   for place in band.places(chosen_rows) {
-    invariant _rest.rows == chosen_rows
+    invariant _rest.rows == chosen_rows and @is_as_damp_as(old self)
     invariant every y in 0.._rest.passed * 8 { @row(y) == change((old self).row(y), cells[y]) }
     invariant every y in _rest.passed * 8..64 { @row(y) == (old self).row(y) }
 
@@ -190,6 +217,7 @@ inline fn Fire.edit_rows(edit self, cells: Plane, change: fn(Row, u64) -> Row) {
         rows.row(j) == change(@bands[place].row(j), cells[place * 8 + j])
       }
 
+      invariant rows.dampness == @bands[place].dampness
       invariant every j in k..8 { rows.row(j) == @bands[place].row(j) }
 
       rows.set_row(k, change(rows.row(k), cells[place * band.height + k]))
@@ -201,24 +229,28 @@ inline fn Fire.edit_rows(edit self, cells: Plane, change: fn(Row, u64) -> Row) {
 }
 
 pub simd fn Fire.ignite(edit self, cells: Plane) {
+  claim @is_as_damp_as(old self)
   claim every y in 0..64 { @row(y) == (old self).row(y).ignited(cells[y]) }
 
   @edit_rows(cells, (row, chosen) => row.ignited(chosen))
 }
 
 pub simd fn Fire.extinguish(edit self, cells: Plane) {
+  claim @is_as_damp_as(old self)
   claim every y in 0..64 { @row(y) == (old self).row(y).extinguished(cells[y]) }
 
   @edit_rows(cells, (row, chosen) => row.extinguished(chosen))
 }
 
 pub simd fn Fire.refuel(edit self, cells: Plane, level: Level) {
+  claim @is_as_damp_as(old self)
   claim every y in 0..64 { @row(y) == (old self).row(y).refueled(cells[y], level) }
 
   @edit_rows(cells, (row, chosen) => row.refueled(chosen, level))
 }
 
 pub fn Fire.set_dampness(edit self, dampness: Layer) {
+  claim every y in 0..64 { @dampness_row(y) == row_of(dampness, y) }
   claim every y in 0..64 { @row(y) == (old self).row(y) }
 
   for place in 0..band.count { @bands[place].dampness = dampness[place] }
@@ -226,21 +258,15 @@ pub fn Fire.set_dampness(edit self, dampness: Layer) {
 
 // Adds a level of fuel to each cell that could grow and wins its roll. Returns those cells.
 pub simd fn Fire.grow(edit self, planted: Layer, dice: Dice, odds: Odds) -> ignorable Plane {
-  claim every y in 0..64 { @row(y) == (old self).row(y).regrown(result[y]) }
+  claim @burning_rows == old @burning_rows by { plane.same_bits(@burning_rows, old @burning_rows) }
+  claim @is_as_damp_as(old self)
   claim every y in 0..64 {
-    plane.is_within(result[y], (old self).row(y).fuel.below(row_of(planted, y)))
+    @row(y) == (old self).row(y).grown(row_of(planted, y), dice.winning(odds, y))
   }
 
   depleted =
     band.join(place => band.of_rows(k => @bands[place].row(k).depleted(planted[place].row(k))))
   grown = dice.winners(odds, depleted)
-  prove every y in 0..64 {
-    plane.is_within(grown[y], @row(y).fuel.below(row_of(planted, y)))
-  } by {
-    prove depleted[y] == @row(y).fuel.below(row_of(planted, y)) & ~@row(y).burning()
-    prove plane.is_within(grown[y], depleted[y])
-  }
-
   @edit_rows(grown, (row, chosen) => row.regrown(chosen))
   grown
 }
@@ -275,4 +301,17 @@ pub fn Fire.fuel(self) -> Layer {
   var fuel = levels.blank
   for place in 0..band.count { fuel[place] = @bands[place].fuel }
   fuel
+}
+
+pub inline fn Fire.activity(self) -> Activity {
+  claim @burning_rows == 0 or result & activity.stirring != 0
+  claim every y in 0..64 {
+    every x in 0..64 {
+      if has_bit(@row(y).burning(), x) { activity.tells_of(result, x, y) }
+    }
+  } by {
+    activity.tells_of_row(@burning_rows, @rims.burning, @row(y).burning(), x, y)
+  }
+
+  activity.of(@burning_rows, @rims.burning)
 }

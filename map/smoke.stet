@@ -1,5 +1,6 @@
 import ../bits/band { Place }
 import ../bits/levels { Layer, Level, LevelBand, Levels, row_of }
+import ./activity { Activity }
 import ./rim { Rim }
 
 // The rim of each of a layer's planes.
@@ -75,4 +76,16 @@ pub inline fn Smoke.set_band(edit self, place: Place, smoke: LevelBand) {
   @rims = rims
   @smoky_rows = band.with_bits(@smoky_rows, place, band.occupied(smoke.nonzero()))
   @bands[place] = smoke
+}
+
+pub inline fn Smoke.activity(self) -> Activity {
+  claim every y in 0..64 {
+    every x in 0..64 {
+      if has_bit(row_of(@bands, y).nonzero(), x) { activity.tells_of(result, x, y) }
+    }
+  } by {
+    activity.tells_of_row(@smoky_rows, @rims.nonzero(), row_of(@bands, y).nonzero(), x, y)
+  }
+
+  activity.of(@smoky_rows, @rims.nonzero())
 }

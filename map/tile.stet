@@ -47,6 +47,17 @@ pub type Tile { terrain: Frozen<Terrain>, land: Land = :grown, smoke: Shared<Smo
   claim every y in 0..64 {
     @land.row(y, @terrain.planted).fuel.is_at_most(@terrain.planted.at(y))
   }
+  // A fire's copy of the dampness is never stale.
+  claim if @land is :alight(fire) {
+    every y in 0..64 { fire.dampness_row(y) == @terrain.dampness.at(y) }
+  }
+
+pub spec fn Tile.is_kindled(self) -> Bool { @land is :alight(_) }
+
+// Between ticks and edits, a tile is only kindled if it's burning.
+pub spec fn Tile.is_at_rest(self) -> Bool {
+  not (@land is :alight(fire) and fire.burning_rows == 0)
+}
 
 // The fuel and the burn ages of a row.
 pub spec fn Tile.fire_row(self, y: Offset) -> Row { @land.row(y, @terrain.planted) }
@@ -75,7 +86,7 @@ pub spec fn Tile.at(self, x: Offset, y: Offset) -> Cell {
   }
 }
 
-spec fn Tile.has_cells_of(self, other: Tile) -> Bool {
+pub spec fn Tile.has_cells_of(self, other: Tile) -> Bool {
   identical(@terrain, other.terrain)
     and identical(@smoke, other.smoke)
     and every y in 0..64 { @fire_row(y) == other.fire_row(y) }
@@ -152,6 +163,8 @@ pub inline fn Tile.cell(self, x: Offset, y: Offset) -> Cell {
 
 // What decides whether a cell can catch. Its smoke and what was planted may be left out.
 pub inline fn Tile.tinder(self, x: Offset, y: Offset) -> Cell {
+  claim result == Cell { ..@at(x, y), planted: result.planted, smoke: result.smoke }
+
   if @land is :alight(fire) { fire.tinder(x, y) } else { @cell(x, y) }
 }
 
@@ -160,21 +173,53 @@ const no_smoke = Smoke()
 
 // It's blank unless the tile is burning, or `kindle` has been called.
 pub inline fn Tile.fire(self) -> read Fire {
+  claim every y in 0..64 { result.row(y).age == @fire_row(y).age }
+  claim every y in 0..64 {
+    if @is_kindled() {
+      result.row(y) == @fire_row(y) and result.dampness_row(y) == @dampness_row(y)
+    } else {
+      result.row(y).fuel == levels.zeros
+    }
+  }
+
   if @land is :alight(fire) { fire.value.value } else { no_fire }
 }
 
 pub inline fn Tile.haze(self) -> read Smoke {
+  claim every y in 0..64 { row_of(result.bands, y) == @smoke_row(y) }
+
   if @smoke is some(smoke) { smoke.value.value } else { no_smoke }
 }
 
 pub inline fn Tile.activity(self) -> Activity {
-  activity.of(@fire().burning_rows, @fire().rims.burning)
-    | activity.of(@haze().smoky_rows, @haze().rims.nonzero())
-    | if @land is :scarred(_) { activity.scarred } else { activity.asleep }
+  claim every y in 0..64 {
+    every x in 0..64 {
+      if @at(x, y).is_stirring() { activity.tells_of(result, x, y) }
+    }
+  } by {
+    prove has_bit(@fire().row(y).burning(), x) or has_bit(row_of(@haze().bands, y).nonzero(), x)
+    prove if has_bit(@fire().row(y).burning(), x) { activity.tells_of(@fire().activity(), x, y) }
+    prove if has_bit(row_of(@haze().bands, y).nonzero(), x) {
+      activity.tells_of(@haze().activity(), x, y)
+    }
+  }
+
+  claim every y in 0..64 {
+    every x in 0..64 {
+      if @is_at_rest() and @at(x, y).fuel < @at(x, y).planted {
+        result & (activity.stirring | activity.scarred) != 0
+      }
+    }
+  } by {
+    prove @fire_row(y).fuel.at(x) < @planted_row(y).at(x) and @land is not :grown
+  }
+
+  activity.joined(@fire().activity(), @haze().activity(), @land is :scarred(_))
 }
 
 // Unpacks what a fire needs. Call `rest` once the tick or the edit is over.
 pub inline fn Tile.kindle(edit self) {
+  claim @is_kindled()
   claim @has_cells_of(old self)
 
   if @land is not :alight(_) { @land = :alight(Frozen.of(@unpacked())) }
@@ -182,6 +227,7 @@ pub inline fn Tile.kindle(edit self) {
 
 // A copy of what a fire needs of the tile.
 pub fn Tile.unpacked(self) -> Box<Fire> {
+  claim every y in 0..64 { result.dampness_row(y) == @dampness_row(y) }
   claim every y in 0..64 { result.row(y) == @fire_row(y) }
 
   match @land {
@@ -203,6 +249,7 @@ pub inline fn Tile.prefetch_growth(self) {
 
 // Packs the tile away again if nothing in it is burning.
 pub inline fn Tile.rest(edit self) {
+  claim @is_at_rest()
   claim @has_cells_of(old self)
 
   if @land is :alight(fire) and fire.burning_rows == 0 { @leave_fuel(fire.fuel()) }
@@ -222,6 +269,7 @@ pub inline fn Tile.take_fire(edit self) -> Shared<Fire> {
 }
 
 pub inline fn Tile.put_fire(edit self, take fire: Shared<Fire>) {
+  proved require every y in 0..64 { fire.dampness_row(y) == @dampness_row(y) }
   proved require every y in 0..64 { fire.row(y).fuel.is_at_most(@planted_row(y)) }
 
   @land = :alight(fire)
@@ -237,28 +285,64 @@ pub inline fn Tile.edit_smoke(edit self, change: nonblocking fn(edit Smoke, Fire
 
 // Adds a level of fuel to each cell that could grow and wins its roll. Returns those cells.
 pub fn Tile.grow(edit self, dice: Dice, odds: Odds) -> ignorable Plane {
-  var grown = plane.empty
-  match @land {
-    :grown => {}
-    :scarred(scar) => {
-      var fuel = copy scar.value
-      planted = @planted()
-      grown = grow_scar(edit fuel, planted, dice, odds)
-      if not plane.is_empty(grown) { @land = Land.unlit(fuel, planted) }
+  claim @is_kindled() == (old self).is_kindled()
+  claim if (old self).is_at_rest() { @is_at_rest() }
+  claim every y in 0..64 { @planted_row(y) == (old self).planted_row(y) }
+  claim every y in 0..64 {
+    every x in 0..64 {
+      @at(x, y) == (old self).at(x, y).grown(dice.wins(odds, x, y))
     }
-    :alight(_) => {
-      planted = @planted()
-      @land.edit_fire((edit fire) => { grown = fire.grow(planted, dice, odds) })
-    }
+  }
+
+  grown = @land.grow(@terrain.planted, dice, odds)
+  prove every y in 0..64 {
+    @fire_row(y) == (old self).fire_row(y).grown(@planted_row(y), dice.winning(odds, y))
   }
 
   grown
 }
 
+fn Land.grow(edit self, packed: Packed, dice: Dice, odds: Odds) -> Plane {
+  claim (self is :alight(_)) == (old self is :alight(_))
+  claim if self is :alight(fire) and old self is :alight(before) {
+    fire.is_as_damp_as(before.value.value) and fire.burning_rows == before.burning_rows
+  }
+
+  claim every y in 0..64 {
+    @row(y, packed) == (old self).row(y, packed).grown(packed.at(y), dice.winning(odds, y))
+  }
+
+  if self is :grown { return plane.empty }
+  planted = packed.unpacked()
+  var grown = plane.empty
+  if self is :scarred(scar) {
+    var fuel = copy scar.value
+    grown = grow_scar(edit fuel, planted, dice, odds)
+    prove every y in 0..64 {
+      Row.unlit(row_of(fuel, y)) == @row(y, packed).grown(packed.at(y), dice.winning(odds, y))
+        and (grown[y] != 0 or row_of(fuel, y) == row_of(scar.value, y))
+    } by {
+      scar_grows(row_of(scar.value, y), packed.at(y), dice.winning(odds, y))
+    }
+
+    if not plane.is_empty(grown) { self = Land.unlit(fuel, planted) }
+  } else {
+    @edit_fire((edit fire) => { grown = fire.grow(planted, dice, odds) })
+  }
+
+  grown
+}
+
+proof fn scar_grows(fuel: Levels, planted: Levels, winners: u64) {
+  claim Row.unlit(fuel.raised(fuel.below(planted) & winners))
+    == Row.unlit(fuel).grown(planted, winners)
+  claim fuel.raised(0) == fuel
+}
+
 simd fn grow_scar(edit fuel: Layer, planted: Layer, dice: Dice, odds: Odds) -> Plane {
   claim every y in 0..64 { row_of(fuel, y) == row_of(old fuel, y).raised(result[y]) }
   claim every y in 0..64 {
-    plane.is_within(result[y], row_of(old fuel, y).below(row_of(planted, y)))
+    result[y] == row_of(old fuel, y).below(row_of(planted, y)) & dice.winning(odds, y)
   }
 
   depleted = band.join(place => band.of_rows(k => fuel[place].row(k).below(planted[place].row(k))))
@@ -268,6 +352,7 @@ simd fn grow_scar(edit fuel: Layer, planted: Layer, dice: Dice, odds: Odds) -> P
 }
 
 pub fn Tile.apply(edit self, change: Edit, cells: Plane) {
+  claim if (old self).is_at_rest() { @is_at_rest() }
   claim @is_edited(old self, change, cells)
 
   match change {
@@ -289,6 +374,7 @@ pub spec fn Tile.is_edited(self, before: Tile, change: Edit, cells: Plane) -> Bo
 }
 
 fn Tile.ignite(edit self, cells: Plane) {
+  claim if (old self).is_at_rest() { @is_at_rest() }
   claim @is_edited(old self, :ignite, cells)
 
   @kindle()
@@ -298,6 +384,7 @@ fn Tile.ignite(edit self, cells: Plane) {
 }
 
 fn Tile.extinguish(edit self, cells: Plane) {
+  claim if (old self).is_at_rest() { @is_at_rest() }
   claim @is_edited(old self, :extinguish, cells)
 
   @land.edit_fire((edit fire) => fire.extinguish(cells))
@@ -308,6 +395,7 @@ fn Tile.extinguish(edit self, cells: Plane) {
 }
 
 fn Tile.plant(edit self, cells: Plane, level: Level) {
+  claim if (old self).is_at_rest() { @is_at_rest() }
   claim @is_edited(old self, :plant(level), cells)
 
   planted = painted(@planted(), cells, level)
@@ -329,6 +417,7 @@ fn Tile.plant(edit self, cells: Plane, level: Level) {
 }
 
 fn Tile.dampen(edit self, cells: Plane, level: Level) {
+  claim if (old self).is_at_rest() { @is_at_rest() }
   claim @is_edited(old self, :dampen(level), cells)
 
   dampness = painted(@terrain.dampness.unpacked(), cells, level)

@@ -400,7 +400,8 @@ pub data Events {
 
 // Burning adds no fuel.
 pub spec fn has_burned(before: Fire, after: Fire) -> Bool {
-  every y in 0..64 { after.row(y).fuel.is_at_most(before.row(y).fuel) }
+  after.is_as_damp_as(before)
+    and every y in 0..64 { after.row(y).fuel.is_at_most(before.row(y).fuel) }
 }
 
 // Acts on the rolls that `roll` started for the same `rows` and `ticket`, once they're settled.
@@ -414,6 +415,7 @@ pub inline fn apply(
   claim has_burned(old fire, fire)
 
   for place in band.places(rows) {
+    invariant fire.is_as_damp_as(old fire)
     invariant every y in 0..64 { fire.row(y).fuel.is_at_most((old fire).row(y).fuel) }
 
     var cells = copy fire.bands[place]
@@ -428,6 +430,7 @@ pub inline fn apply(
 
 // Returns the cells that change.
 inline fn burn_band(edit cells: FireBand, caught: Band, consumed: Band) -> Band {
+  claim cells.dampness == old cells.dampness
   claim every k in 0..8 {
     cells.row(k) == (old cells).row(k).burned(consumed[k]).ignited(caught[k])
   }
@@ -438,6 +441,7 @@ inline fn burn_band(edit cells: FireBand, caught: Band, consumed: Band) -> Band 
       cells.row(j) == (old cells).row(j).burned(consumed[j]).ignited(caught[j])
     }
 
+    invariant cells.dampness == old cells.dampness
     invariant every j in k..8 { cells.row(j) == (old cells).row(j) }
 
     before = cells.row(k)

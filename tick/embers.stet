@@ -47,10 +47,10 @@ pub fn Flight.throw(
 ) {
   for k in 0..band.height {
     y = place * band.height + k
-    plane.each_bit(thrown[k], x => {
+    for x in plane.bits_of(thrown[k]) {
       path_dice = dice.derive(path_label).derive(y * side + x)
       embers.push(@ember(Point(area.left + x, area.top + y), path_dice))
-    })
+    }
   }
 }
 

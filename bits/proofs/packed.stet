@@ -38,17 +38,3 @@ proof fn counts_bits(word: u64, n: Int) {
 proof fn top_bit_counts(word: u64) {
   claim word.count_ones() == (word <<% 1).count_ones() + Int(has_bit(word, 63)) by bits
 }
-
-proof fn lowest_bit(word: u64) {
-  require word != 0
-
-  spec (at, rest) = (word.trailing_zeros(), word & (word -% 1))
-  claim has_bit(word, at) and at < rest.trailing_zeros()
-  claim every y in 0..64 {
-    if y > at { has_bit(rest, y) == has_bit(word, y) }
-  }
-
-  claim every y in 0..64 {
-    if y < rest.trailing_zeros() { not has_bit(rest, y) }
-  }
-}
