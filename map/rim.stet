@@ -1,5 +1,6 @@
 import ../bits/band { Band, Place }
 import ../bits/plane { side }
+import ./direction { Step }
 
 // The outermost cells of a plane. A tile keeps its rims up to date, so that the tiles around it
 // needn't read its bands. A column has a bit for each row.
@@ -44,6 +45,39 @@ pub inline fn Rim.union(self, other: Rim) -> Rim {
     west: @west | other.west,
     east: @east | other.east,
   }
+}
+
+// Whether it has either of the two cells at one of its corners.
+pub inline fn Rim.has_corner(self, dx: Step, dy: Step) -> Bool {
+  (row, y) = if dy < 0 { (@north, 0) } else { (@south, side - 1) }
+  (column, x) = if dx < 0 { (@west, 0) } else { (@east, side - 1) }
+  plane.is_set(row, x) | plane.is_set(column, y)
+}
+
+// Adds either or both of them: the one in its north or south row, and the one in its column.
+pub inline fn Rim.add_corner(edit self, dx: Step, dy: Step, in_row: Bool, in_column: Bool) {
+  spec end_x = if dx < 0 { 0 } else { 63 }
+  spec end_y = if dy < 0 { 0 } else { 63 }
+  claim every x in 0..64 {
+    has_bit(@north, x) == (has_bit(old @north, x) or (in_row and dy < 0 and x == end_x))
+  }
+
+  claim every x in 0..64 {
+    has_bit(@south, x) == (has_bit(old @south, x) or (in_row and dy >= 0 and x == end_x))
+  }
+
+  claim every y in 0..64 {
+    has_bit(@west, y) == (has_bit(old @west, y) or (in_column and dx < 0 and y == end_y))
+  }
+
+  claim every y in 0..64 {
+    has_bit(@east, y) == (has_bit(old @east, y) or (in_column and dx >= 0 and y == end_y))
+  }
+
+  row = u64(Int(in_row)) << (if dx < 0 { 0 } else { side - 1 })
+  column = u64(Int(in_column)) << (if dy < 0 { 0 } else { side - 1 })
+  if dy < 0 { @north |= row } else { @south |= row }
+  if dx < 0 { @west |= column } else { @east |= column }
 }
 
 // The rows of a tile that have something in them or beside them, if this rim lies around the tile

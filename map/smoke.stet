@@ -9,6 +9,22 @@ pub data SmokeRims { ones: Rim = Rim {}, twos: Rim = Rim {}, fours: Rim = Rim {}
 // The cells of the rim that have any smoke.
 pub inline fn SmokeRims.nonzero(self) -> Rim { @ones.union(@twos).union(@fours) }
 
+pub spec fn SmokeRims.north(self) -> Levels {
+  Levels { ones: @ones.north, twos: @twos.north, fours: @fours.north }
+}
+
+pub spec fn SmokeRims.south(self) -> Levels {
+  Levels { ones: @ones.south, twos: @twos.south, fours: @fours.south }
+}
+
+pub spec fn SmokeRims.west(self) -> Levels {
+  Levels { ones: @ones.west, twos: @twos.west, fours: @fours.west }
+}
+
+pub spec fn SmokeRims.east(self) -> Levels {
+  Levels { ones: @ones.east, twos: @twos.east, fours: @fours.east }
+}
+
 pub spec fn SmokeRims.matches(self, y: Int, row: Levels) -> Bool {
   @ones.matches(y, row.ones) and @twos.matches(y, row.twos) and @fours.matches(y, row.fours)
 }
@@ -17,13 +33,9 @@ pub spec fn SmokeRims.matches(self, y: Int, row: Levels) -> Bool {
 pub spec fn SmokeRims.row(self, bands: Layer, y: Int) -> Levels {
   opaque
 
-  if y < 0 {
-    return Levels { ones: @ones.north, twos: @twos.north, fours: @fours.north }
-  }
+  if y < 0 { return @north() }
 
-  if y > 63 {
-    return Levels { ones: @ones.south, twos: @twos.south, fours: @fours.south }
-  }
+  if y > 63 { return @south() }
 
   row_of(bands, y)
 }
@@ -34,11 +46,9 @@ pub spec fn SmokeRims.level(self, bands: Layer, x: Int, y: Int) -> Level {
 
   if 0 <= x < 64 { return @row(bands, y).at(x) }
   if not (0 <= y < 64) { return 0 }
-  if x < 0 {
-    return Levels { ones: @ones.west, twos: @twos.west, fours: @fours.west }.at(y)
-  }
+  if x < 0 { return @west().at(y) }
 
-  Levels { ones: @ones.east, twos: @twos.east, fours: @fours.east }.at(y)
+  @east().at(y)
 }
 
 // Whether each band that `rows` skips is clear, and so are the rows beside it.

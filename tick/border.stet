@@ -1,4 +1,3 @@
-import ../bits/levels { Levels }
 import ../bits/plane { Offset, side }
 import ../map/direction { Step }
 import ../map/fire { Fire, Rims }
@@ -71,13 +70,10 @@ pub spec fn Border.has_risks(self, fire: Fire, rows: u64) -> Bool {
 }
 
 // `rims_at` gives the rims of the tile that's one step away, which may be blank if it isn't
-// burning. `fuel_at` gives a row of that tile's fuel.
-pub inline fn Border.new(
-  rims_at: fn(Step, Step) -> Rims,
-  fuel_at: fn(Step, Step, Offset) -> Levels,
-) -> Border {
+// burning. Next, call `look_past` for each corner.
+pub inline fn Border.new(rims_at: fn(Step, Step) -> Rims) -> Border {
   (north, south, west, east) = (rims_at(0, -1), rims_at(0, 1), rims_at(-1, 0), rims_at(1, 0))
-  var border = Border {
+  Border {
     burning: Rim.facing(north.burning, south.burning, west.burning, east.burning),
     fueled: Rim.facing(north.fueled, south.fueled, west.fueled, east.fueled),
     north_west: rims_at(-1, -1).burning.south >> last,
@@ -85,31 +81,35 @@ pub inline fn Border.new(
     south_west: rims_at(-1, 1).burning.north >> last,
     south_east: rims_at(1, 1).burning.north & 1,
   }
+}
 
-  // Fire from beyond a corner passes between two other tiles, whose fuel matters even if they
-  // aren't burning.
-  edit fueled = border.fueled
-  if border.north_west & ~(fueled.north | fueled.west) != 0 {
-    fueled.north |= fuel_at(0, -1, last).nonzero()
-    fueled.west |= fuel_at(-1, 0, 0).nonzero() >> last
+// Fire from beyond a corner passes between two other tiles, whose fuel matters even if they aren't
+// burning. `has_fuel` says whether a cell of the tile that's one step away does.
+pub inline fn Border.look_past(
+  edit self,
+  dx: Step,
+  dy: Step,
+  has_fuel: fn(Step, Step, Offset, Offset) -> Bool,
+) {
+  if (@corner(dx, dy) != 0) & (not @fueled.has_corner(dx, dy)) {
+    (x, y) = (if dx < 0 { 0 } else { last }, if dy < 0 { 0 } else { last })
+    @fueled.add_corner(dx, dy, has_fuel(0, dy, x, last - y), has_fuel(dx, 0, last - x, y))
+  }
+}
+
+pub inline fn Border.corner(self, dx: Step, dy: Step) -> u64 {
+  if dy < 0 {
+    return if dx < 0 { @north_west } else { @north_east }
   }
 
-  if border.north_east & ~((fueled.north >> last) | fueled.east) != 0 {
-    fueled.north |= fuel_at(0, -1, last).nonzero()
-    fueled.east |= fuel_at(1, 0, 0).nonzero() & 1
-  }
+  if dx < 0 { @south_west } else { @south_east }
+}
 
-  if border.south_west & ~(fueled.south | (fueled.west >> last)) != 0 {
-    fueled.south |= fuel_at(0, 1, 0).nonzero()
-    fueled.west |= (fuel_at(-1, 0, last).nonzero() >> last) << last
-  }
-
-  if border.south_east & ~((fueled.south | fueled.east) >> last) != 0 {
-    fueled.south |= fuel_at(0, 1, 0).nonzero()
-    fueled.east |= fuel_at(1, 0, last).nonzero() <<% last
-  }
-
-  border
+pub inline fn each_corner(visit: fn(Step, Step)) {
+  visit(-1, -1)
+  visit(1, -1)
+  visit(-1, 1)
+  visit(1, 1)
 }
 
 // A tile's last row or column.
@@ -117,7 +117,23 @@ const last = side - 1
 
 // The rows that have a fire in them or beside them. No other row can burn or catch.
 pub inline fn Border.rows_at_risk(self, burning_rows: u64) -> u64 {
+  claim every fire: Fire {
+    if fire.burning_rows == burning_rows { @has_risks(fire, result) }
+  }
+
   corners = @north_west | @north_east | ((@south_west | @south_east) <<% last)
+  prove has_bit(corners, 0) or @north_west + @north_east == 0
+  prove has_bit(corners, last) or @south_west + @south_east == 0
+  prove every fire: Fire {
+    every y in -1..65 {
+      if fire.burning_rows == burning_rows and not @burning.is_in_row(burning_rows, y) {
+        @is_dark(fire, y)
+          or (y < 0 and has_bit(corners, 0))
+          or (y > last and has_bit(corners, last))
+      }
+    }
+  }
+
   @burning.rows_reached(burning_rows) | corners
 }
 

@@ -197,10 +197,23 @@ inline fn beside_smoke(
 
   sides = Sides(smoky, above, below, rim, place)
   prove every k in 0..8 { smoky[k] == outside.row(bands, place * 8 + k).nonzero() }
+  prove every y in 0..64 { has_bit(rim.west, y) == (outside.level(bands, -1, y) > 0) }
+  prove every y in 0..64 { has_bit(rim.east, y) == (outside.level(bands, 64, y) > 0) }
+  prove every k in 0..8 {
+    every x in 0..64 {
+      has_bit(smoky[k], x) == (outside.level(bands, x, place * 8 + k) > 0)
+    }
+  }
+
   prove every k in 0..8 {
     every x in 0..64 {
       has_bit(sides.west[k], x) == (outside.level(bands, x - 1, place * 8 + k) > 0)
-        and has_bit(sides.east[k], x) == (outside.level(bands, x + 1, place * 8 + k) > 0)
+    }
+  }
+
+  prove every k in 0..8 {
+    every x in 0..64 {
+      has_bit(sides.east[k], x) == (outside.level(bands, x + 1, place * 8 + k) > 0)
     }
   }
 

@@ -7,7 +7,7 @@ import ../bits/plane { Plane, side }
 import ../bits/rolls as rolling { Rolls }
 import ../map/activity { Activity }
 import ../map/grid { Grid }
-import ./border { Border }
+import ./border as borders { Border, each_corner }
 import ./burning
 import ./embers { Ember }
 import ./site { Site }
@@ -143,12 +143,15 @@ inline fn Future.roll(self, now: Tick, job: Job, next: Job, edit rolls: Rolls, e
 inline fn Future.job(self, index: Size) -> Job {
   tiling = @grid.tiling
   (column, row) = (index % tiling.columns, index / tiling.columns)
-  border = Border(
-    (dx, dy) => @sites[
+  var border = Border((dx, dy) => {
+    @sites[
       if tiling.index_of(column + dx, row + dy) is some(near) { @places[near] } else { 0 }
-    ].rims,
-    (dx, dy, y) => @sites[@places[index + dy * tiling.columns + dx]].fuel(y),
-  )
+    ].rims
+  })
+
+  each_corner((east, south) => border.look_past(east, south, (dx, dy, x, y) => {
+    @sites[@places[index + dy * tiling.columns + dx]].fuel(y).at(x) > 0
+  }))
 
   place = @places[index]
   Job { place, rows: border.rows_at_risk(@sites[place].burning_rows), border }

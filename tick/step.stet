@@ -6,17 +6,17 @@ import ../bits/band
 import ../bits/plane { all_ones, side }
 import ../bits/rolls as rolling { Rolls }
 import ../map/activity
-import ../map/fire { Fire, Rims }
+import ../map/fire { Fire }
 import ../map/geometry { Region }
 import ../map/grid as grids { Grid, Outcome }
-import ../map/smoke { Smoke, SmokeRims }
+import ../map/smoke { Smoke }
 import ../map/tile { Tile }
 import ../map/tiling { Tiling }
-import ./border { Border }
 import ./burning
 import ./changes { Changes, Footprint }
 import ./drift
 import ./embers { Ember }
+import ./job { Job }
 import ./tick as ticks { Tick }
 
 // The tiles that stepping could change, in order. An ember lands on a tile whether it's awake or
@@ -73,30 +73,6 @@ fn land(ember: Ember, edit grid: Grid, edit changes: Changes) {
 
   grid.edit_tile(index, :ignite, plane.of_cell(x, y))
   changes.add(index, Region.around(ember.lands_at))
-}
-
-// What a tile needs to know of the others, and which of its rows could change.
-data Job { index: Size, fire_rows: u64, smoke_rows: u64, border: Border, smoke_border: SmokeRims }
-
-inline fn Job.new(grid: Grid, index: Size, least_rows: u64) -> Job {
-  (column, row) = (index % grid.tiling.columns, index / grid.tiling.columns)
-  border = Border(
-    (dx, dy) => if grid.tile_at(column + dx, row + dy) is some(near) {
-      near.fire().rims
-    } else {
-      Rims {}
-    },
-    (dx, dy, y) => grid.tiles[index + dy * grid.tiling.columns + dx].row(y).fire.fuel,
-  )
-
-  smoke_border = drift.border((dx, dy) => {
-    if grid.tile_at(column + dx, row + dy) is some(near) { near.haze().rims } else { SmokeRims {} }
-  })
-
-  tile = grid.tiles[index]
-  fire_rows = border.rows_at_risk(tile.fire().burning_rows) | least_rows
-  smoke_rows = smoke_border.nonzero().rows_reached(tile.haze().smoky_rows) | fire_rows
-  Job { index, fire_rows, smoke_rows, border, smoke_border }
 }
 
 // Steps a run of tiles, which begins with the first job's.
