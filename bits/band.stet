@@ -155,6 +155,7 @@ pub Places is Iterator {
 // How many of the first n bands have any of a tile's `rows`.
 pub spec fn count_before(rows: u64, n: Int) -> Int {
   claim 0 <= result <= max(n, 0)
+  claim rows != 0 or result == 0
   claim every place in 0..8 {
     if place < n and has_any(rows, place) { count_before(rows, place) < result }
   }

@@ -39,4 +39,14 @@ pub spec fn Cell.grown(self, is_lucky: Bool) -> Cell {
   }
 }
 
+// The cell after a tick of fire.
+pub spec fn Cell.burned(self, uses_fuel: Bool, catches: Bool) -> Cell {
+  if @burn_age == 0 {
+    return if catches { @after(:ignite) } else { self }
+  }
+
+  fuel = if uses_fuel { max(@fuel - 1, 0) } else { @fuel }
+  Cell { ..self, fuel, burn_age: if fuel == 0 { 0 } else { min(@burn_age + 1, 7) } }
+}
+
 pub spec fn Cell.is_stirring(self) -> Bool { @burn_age > 0 or @smoke > 0 }

@@ -72,6 +72,11 @@ pub inline fn Row.burned(self, consumed: u64) -> Row {
     (result.fuel.at(x) < @fuel.at(x)) == (has_bit(consumed, x) and @age.at(x) > 0)
   }
 
+  claim every x in 0..64 {
+    result.age.at(x)
+      == if @age.at(x) > 0 and result.fuel.at(x) > 0 { min(@age.at(x) + 1, 7) } else { 0 }
+  }
+
   fuel = @fuel.lowered(consumed & @burning())
   Row { fuel, age: @age.raised(@burning()).only(fuel.nonzero()) }
 }

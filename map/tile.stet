@@ -86,6 +86,8 @@ pub spec fn Tile.at(self, x: Offset, y: Offset) -> Cell {
   }
 }
 
+pub spec fn Tile.has_terrain_of(self, other: Tile) -> Bool { identical(@terrain, other.terrain) }
+
 pub spec fn Tile.has_cells_of(self, other: Tile) -> Bool {
   identical(@terrain, other.terrain)
     and identical(@smoke, other.smoke)

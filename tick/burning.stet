@@ -9,7 +9,7 @@ import ../bits/levels { LevelBand }
 import ../bits/plane { Offset }
 import ../bits/rolls { Rolls, row_won }
 import ../map/direction { Direction, Step }
-import ../map/fire { Fire, FireBand }
+import ../map/fire { Fire, FireBand, Row }
 import ../map/rim { Sides }
 import ./border { Border }
 import ./rules { Rules, Wind, spark_chance }
@@ -404,28 +404,31 @@ pub spec fn has_burned(before: Fire, after: Fire) -> Bool {
     and every y in 0..64 { after.row(y).fuel.is_at_most(before.row(y).fuel) }
 }
 
-// Acts on the rolls that `roll` started for the same `rows` and `ticket`, once they're settled.
-pub inline fn apply(
-  edit fire: Fire,
-  rows: u64,
-  rolls: Rolls,
-  edit ticket: Int,
-  report: fn(Place, Events),
-) {
-  claim has_burned(old fire, fire)
-
-  for place in band.places(rows) {
-    invariant fire.is_as_damp_as(old fire)
-    invariant every y in 0..64 { fire.row(y).fuel.is_at_most((old fire).row(y).fuel) }
-
-    var cells = copy fire.bands[place]
-    caught = rolls.winners_of(ticket + caught_ticket)
-    changed = burn_band(edit cells, caught, rolls.winners_of(ticket + consumed_ticket))
-    thrown = rolls.winners_of(ticket + thrown_ticket)
-    report(place, Events { changed, burning: cells.burning(), thrown })
-    fire.set_band(place, cells)
-    ticket += tickets_per_band
+// Acts on the rolls that `roll` started for a band, once they're settled, and moves `ticket` past
+// them.
+pub inline fn apply(edit fire: Fire, place: Place, rolls: Rolls, edit ticket: Int) -> Events {
+  spec is_ready = rolls.is_settled() and old ticket + tickets_per_band <= rolls.outcomes.size
+  claim has_burned(old fire, fire) and ticket == old ticket + tickets_per_band
+  claim every y in 0..64 { y / 8 == place or fire.row(y) == (old fire).row(y) }
+  claim every y in 0..64 {
+    if is_ready and y / 8 == place {
+      fire.row(y) == lane_luck(rolls.outcomes, old ticket, y % 8).applied((old fire).row(y))
+    }
   }
+
+  claim every k in 0..8 {
+    if is_ready {
+      result.thrown[k] == lane_luck(rolls.outcomes, old ticket, k).thrown
+    }
+  }
+
+  var cells = copy fire.bands[place]
+  caught = rolls.winners_of(ticket + caught_ticket)
+  changed = burn_band(edit cells, caught, rolls.winners_of(ticket + consumed_ticket))
+  thrown = rolls.winners_of(ticket + thrown_ticket)
+  fire.set_band(place, cells)
+  ticket += tickets_per_band
+  Events { changed, burning: cells.burning(), thrown }
 }
 
 // Returns the cells that change.

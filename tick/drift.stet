@@ -285,7 +285,19 @@ pub inline fn apply(
     and tiling.is_part(area)
   claim ticket == end
   claim if is_ready {
-    has_blown(old smoke.bands, smoke.bands, fire, outside, rows, area, rolls.outcomes, old ticket)
+    every y in 0..64 {
+      has_blown(
+        row_of(smoke.bands, y),
+        old smoke.bands,
+        fire,
+        outside,
+        rows,
+        area,
+        rolls.outcomes,
+        old ticket,
+        y,
+      )
+    }
   }
 
   (columns_on_map, height) = (tiling.columns_of(area), area.bottom - area.top)

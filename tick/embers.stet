@@ -1,10 +1,9 @@
 // Embers, which carry fire over the cells in between. They're rare, so once a word of rolls has
 // picked the cells that throw one, each is followed by itself.
 
-import ../bits/band { Band, Place }
 import ../bits/dice { Dice }
 import ../bits/levels { Level }
-import ../bits/plane { side }
+import ../bits/plane { Offset, side }
 import ../map/cell { Cell }
 import ../map/geometry { Point, Region }
 import ./rules { Wind }
@@ -28,6 +27,10 @@ pub type Flight { reach: F64, wind: Wind }
 // How far an ember may stray from the wind's line, as a part of its reach.
 const scatter = 0.125
 
+// No reach carries an ember this far, and no map is this large. The limit only shows the prover
+// that working out a flight can't panic.
+const furthest = 1 << 58
+
 const throw_label = 0
 const path_label = 1
 
@@ -36,22 +39,9 @@ pub fn Flight.new(reach: Size, wind: Wind) -> Flight { Flight { reach: F64(reach
 // The dice that pick the cells that throw one.
 pub inline fn throw_dice(dice: Dice) -> Dice { dice.derive(throw_label) }
 
-// Adds an ember for each of a band's cells in `thrown`. Its tile covers `area` of the map.
-pub fn Flight.throw(
-  self,
-  area: Region,
-  place: Place,
-  thrown: Band,
-  dice: Dice,
-  edit embers: List<Ember>,
-) {
-  for k in 0..band.height {
-    y = place * band.height + k
-    for x in plane.bits_of(thrown[k]) {
-      path_dice = dice.derive(path_label).derive(y * side + x)
-      embers.push(@ember(Point(area.left + x, area.top + y), path_dice))
-    }
-  }
+// The ember that a cell would throw. Its tile covers `area` of the map.
+pub inline fn Flight.ember_of(self, area: Region, x: Offset, y: Offset, dice: Dice) -> Ember {
+  @ember(Point(area.left + x, area.top + y), dice.derive(path_label).derive(y * side + x))
 }
 
 fn Flight.ember(self, start: Point, dice: Dice) -> Ember {
@@ -68,6 +58,8 @@ fn Flight.ember(self, start: Point, dice: Dice) -> Ember {
 
 // The cells that an ember travels along one axis.
 fn Flight.distance(self, carried: F64, stray: F64) -> Int {
+  claim -furthest <= result <= furthest
+
   cells = @reach * (carried + scatter * (2.0 * stray - 1.0))
-  cells.round().to_int() else panic("a reach is far inside Int's range")
+  cells.round().to_int_clamped(-furthest, furthest)
 }

@@ -158,7 +158,6 @@ inline fn Future.job(self, index: Size) -> Job {
 }
 
 fn Future.land(edit self, ember: Ember, now: Tick) {
-  if not @grid.bounds().has(ember.lands_at) { return }
   index = @grid.tiling.index_at(ember.lands_at)
   (x, y) = (ember.lands_at.x % side, ember.lands_at.y % side)
   place = @place_of(index)

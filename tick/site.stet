@@ -96,12 +96,15 @@ simd fn burn(
 ) {
   claim burning.has_burned(old fire, fire)
 
-  burning.apply(edit fire, rows, rolls, edit ticket, (place, events) => {
+  for place in band.places(rows) {
+    invariant burning.has_burned(old fire, fire)
+
+    events = burning.apply(edit fire, place, rolls, edit ticket)
     for k in 0..band.height { scar[place * band.height + k] |= events.burning[k] }
     if not band.is_empty(events.thrown) {
       tick.throw(tiling, index, place, events.thrown, edit embers)
     }
-  })
+  }
 }
 
 pub fn Site.light(edit self, x: Offset, y: Offset) {

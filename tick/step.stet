@@ -2,22 +2,20 @@
 // After that no tile needs another, so each is changed in place.
 
 import parallel
-import ../bits/band
 import ../bits/plane { all_ones, side }
 import ../bits/rolls as rolling { Rolls }
 import ../map/activity
-import ../map/fire { Fire }
 import ../map/geometry { Region }
 import ../map/grid as grids { Grid, Outcome }
-import ../map/smoke { Smoke }
 import ../map/tile { Tile }
 import ../map/tiling { Tiling }
 import ./burning
-import ./changes { Changes, Footprint }
+import ./changes { Changes }
 import ./drift
 import ./embers { Ember }
 import ./job { Job }
 import ./tick as ticks { Tick }
+import ./work
 
 // The tiles that stepping could change, in order. An ember lands on a tile whether it's awake or
 // not.
@@ -66,7 +64,6 @@ fn advance(edit grid: Grid, tick: Tick, tiles: [Size], least_rows: u64) -> List<
 // One ember can't change whether another takes hold in a different cell, so the order in which they
 // land doesn't matter to the cells.
 fn land(ember: Ember, edit grid: Grid, edit changes: Changes) {
-  if not grid.bounds().has(ember.lands_at) { return }
   index = grid.tiling.index_at(ember.lands_at)
   (x, y) = (ember.lands_at.x % side, ember.lands_at.y % side)
   if not ember.lights(grid.tiles[index].tinder(x, y)) { return }
@@ -96,7 +93,7 @@ fn step_part(
     while end < jobs.size
         and ticket <= rolling.ticket_count - burning.most_tickets - drift.most_tickets {
       (job, next) = (jobs[end], jobs[min(end + 1, jobs.size - 1)])
-      roll(
+      work.roll(
         tick,
         job,
         run[job.index - first],
@@ -112,137 +109,11 @@ fn step_part(
     ticket = 0
     for job in jobs[done..end] {
       edit tile = run[job.index - first]
-      outcomes.push(apply(tick, tiling, job, edit tile, rolls, edit ticket, edit embers))
+      outcomes.push(work.apply(tick, tiling, job, edit tile, rolls, edit ticket, edit embers))
     }
 
     done = end
   }
 
   (outcomes, embers)
-}
-
-inline fn roll(
-  tick: Tick,
-  job: Job,
-  tile: Tile,
-  next_job: Job,
-  next: Tile,
-  edit rolls: Rolls,
-  edit ticket: Int,
-) {
-  proved require ticket == rolls.outcomes.size
-  claim ticket == rolls.outcomes.size
-
-  if tick.is_turn_to_grow(job.index) { tile.prefetch_growth() }
-  if job.fire_rows != 0 {
-    dice = tick.fire_dice(job.index)
-    tick.burning.roll(
-      tile.fire(),
-      job.border,
-      job.fire_rows,
-      dice,
-      edit rolls,
-      edit ticket,
-      next.fire(),
-      next_job.fire_rows,
-    )
-  }
-
-  if job.smoke_rows != 0 {
-    dice = tick.smoke_dice(job.index)
-    tick.drift.roll(
-      tile.haze(),
-      job.smoke_border,
-      job.smoke_rows,
-      dice,
-      edit rolls,
-      edit ticket,
-      next.haze(),
-      next_job.smoke_rows,
-    )
-  }
-}
-
-fn apply(
-  tick: Tick,
-  tiling: Tiling,
-  job: Job,
-  edit tile: Tile,
-  rolls: Rolls,
-  edit ticket: Int,
-  edit embers: List<Ember>,
-) -> Outcome {
-  area = tiling.area_of(job.index)
-  var changed = Footprint {}, burning_cells = 0
-  if tick.is_turn_to_grow(job.index) {
-    changed.add_plane(tile.grow(tick.growth_dice(job.index), tick.regrowth))
-  }
-
-  if job.fire_rows != 0 {
-    var fire = tile.take_fire()
-    burning_cells = fire.edit_value((edit boxed) => {
-      burn(tick, tiling, job, edit boxed.value, rolls, edit ticket, edit changed, edit embers)
-    })
-
-    tile.put_fire(fire)
-  }
-
-  if job.smoke_rows != 0 {
-    tile.edit_smoke(
-      (edit smoke, fire) => blow(job, area, edit smoke, fire, rolls, edit ticket, edit changed)
-    )
-  }
-
-  Outcome {
-    index: job.index,
-    changed: changed.region(area),
-    activity: tile.activity(),
-    burning: u16(burning_cells),
-  }
-}
-
-// Returns how many cells are then burning.
-simd fn burn(
-  tick: Tick,
-  tiling: Tiling,
-  job: Job,
-  edit fire: Fire,
-  rolls: Rolls,
-  edit ticket: Int,
-  edit changed: Footprint,
-  edit embers: List<Ember>,
-) -> Int {
-  claim burning.has_burned(old fire, fire)
-
-  var burning_cells = 0
-  burning.apply(edit fire, job.fire_rows, rolls, edit ticket, (place, events) => {
-    changed.add(place, events.changed)
-    burning_cells += band.count_cells(events.burning)
-    if not band.is_empty(events.thrown) {
-      tick.throw(tiling, job.index, place, events.thrown, edit embers)
-    }
-  })
-
-  burning_cells
-}
-
-simd fn blow(
-  job: Job,
-  area: Region,
-  edit smoke: Smoke,
-  fire: Fire,
-  rolls: Rolls,
-  edit ticket: Int,
-  edit changed: Footprint,
-) {
-  drift.apply(
-    edit smoke,
-    fire,
-    job.smoke_border,
-    job.smoke_rows,
-    area,
-    rolls,
-    edit ticket,
-    (place, cells) => changed.add(place, cells),
-  )
 }

@@ -3,6 +3,7 @@
 
 import ../bits/band { Band, Place }
 import ../bits/dice { Dice, Odds, odds_of }
+import ../bits/plane { Offset }
 import ../map/tiling { Tiling }
 import ./burning { Burning, FireDice }
 import ./drift { Drift }
@@ -67,7 +68,86 @@ pub fn Tick.throw(
   thrown: Band,
   edit flying: List<Ember>,
 ) {
-  @flight.throw(tiling.area_of(index), place, thrown, @dice_for(index, :embers), edit flying)
+  claim every ember: Ember {
+    flying.has(ember)
+      == ((old flying).has(ember)
+        or any k in 0..8 { @is_from_row(ember, tiling, index, thrown[k], place * 8 + k) })
+  }
+
+  for k in 0..band.height {
+    invariant every ember: Ember {
+      flying.has(ember)
+        == ((old flying).has(ember) or any done in 0..k {
+          @is_from_row(ember, tiling, index, thrown[done], place * 8 + done)
+        })
+    }
+
+    @throw_row(tiling, index, thrown[k], place * band.height + k, edit flying)
+  }
+}
+
+inline fn Tick.throw_row(
+  self,
+  tiling: Tiling,
+  index: Size,
+  thrown: u64,
+  y: Offset,
+  edit flying: List<Ember>,
+) {
+  claim every ember: Ember {
+    flying.has(ember) == ((old flying).has(ember) or @is_from_row(ember, tiling, index, thrown, y))
+  }
+
+  for x in plane.bits_of(thrown) {
+    invariant _rest.word == thrown
+    invariant every ember: Ember {
+      flying.has(ember)
+        == ((old flying).has(ember) or any done in 0.._rest.passed {
+          has_bit(thrown, done) and @is_ember_of(ember, tiling, index, done, y)
+        })
+    }
+
+    if @ember_of(tiling, index, x, y) is some(ember) { flying.push(ember) }
+  }
+}
+
+// The ember that a cell would throw, unless that would leave the map.
+fn Tick.ember_of(self, tiling: Tiling, index: Size, x: Offset, y: Offset) -> Ember? {
+  claim never panics
+
+  ember = @flight.ember_of(tiling.area_of(index), x, y, @dice_for(index, :embers))
+  if tiling.bounds().has(ember.lands_at) { ember } else { none }
+}
+
+pub spec fn Tick.is_ember_of(
+  self,
+  ember: Ember,
+  tiling: Tiling,
+  index: Size,
+  x: Offset,
+  y: Offset,
+) -> Bool {
+  opaque
+
+  @ember_of(tiling, index, x, y) == ember
+}
+
+// Whether an ember is from one of some cells of row y.
+pub spec fn Tick.is_from_row(
+  self,
+  ember: Ember,
+  tiling: Tiling,
+  index: Size,
+  cells: u64,
+  y: Offset,
+) -> Bool {
+  opaque
+
+  claim if result { cells != 0 }
+
+  any x in 0..64 {
+    has_bit(cells, x) and @is_ember_of(ember, tiling, index, x, y)
+  }
 }
 
 // The first tick from `number` on that's a tile's turn to grow. By symmetry, it's also the first

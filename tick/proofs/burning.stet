@@ -3,6 +3,12 @@ part of burning
 // The cells of a row that catch, that use up fuel, and that throw an ember.
 pub spec data Luck { caught: u64 = 0, consumed: u64 = 0, thrown: u64 = 0 }
 
+pub spec fn Luck.applied(self, row: Row) -> Row {
+  opaque
+
+  row.burned(@consumed).ignited(@caught)
+}
+
 // What was rolled for row y of a tile, whose tickets begin at `ticket`.
 pub spec fn row_luck(outcomes: [Band], ticket: Int, rows: u64, y: Offset) -> Luck {
   if not band.has_any(rows, y / 8) { return Luck {} }

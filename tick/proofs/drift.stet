@@ -75,35 +75,23 @@ pub spec fn is_blown(
   }
 }
 
-// Whether each band that has any of `rows` has had its luck, and the others are as they were.
+// Whether row y has had its luck, or is as it was if its band has none of `rows`.
 pub spec fn has_blown(
+  row: Levels,
   before: Layer,
-  after: Layer,
   fire: Fire,
   outside: SmokeRims,
   rows: u64,
   area: Region,
   outcomes: [Band],
   ticket: Int,
+  y: Offset,
 ) -> Bool {
   opaque
 
-  every y in 0..64 {
-    if band.has_any(rows, y / 8) {
-      luck = row_luck(outcomes, ticket, rows, y)
-      is_blown(
-        row_of(after, y),
-        luck,
-        before,
-        outside,
-        fire.row(y).burning(),
-        cells_on_map(area, y),
-        y,
-      )
-    } else {
-      row_of(after, y) == row_of(before, y)
-    }
-  }
+  if not band.has_any(rows, y / 8) { return row == row_of(before, y) }
+  luck = row_luck(outcomes, ticket, rows, y)
+  is_blown(row, luck, before, outside, fire.row(y).burning(), cells_on_map(area, y), y)
 }
 
 pub spec fn cells_on_map(area: Region, y: Int) -> u64 {
