@@ -20,3 +20,15 @@ pub fn drawn_cells(world: World, region: Region) -> List<(Point, Cell)> {
 
   drawn
 }
+
+// Skipping sleeping tiles gives the same cells as stepping every tile.
+pub fn step_both_ways(world: World) -> (World, World) {
+  claim every point: Point {
+    result.0.at(point.x, point.y) == result.1.at(point.x, point.y)
+  }
+
+  var sleepy = copy world, sleepless = copy world
+  sleepy.step()
+  sleepless.step_every_tile()
+  (sleepy, sleepless)
+}

@@ -12,6 +12,7 @@ import ./map/grid { Grid }
 import ./map/tiling
 import ./tick/future
 import ./tick/rules
+import ./tick/sleep
 import ./tick/step as stepping
 import ./tick/tick { Tick }
 
@@ -44,6 +45,8 @@ pub type World {
   pub readonly seed: u64,
   grid: Grid,
 }
+  // Each tile's summary matches its cells.
+  claim @grid.is_summed_up()
 
 World is Equal
 
@@ -86,11 +89,13 @@ pub fn World.each_cell<E>(self, region: Region, visit: fn(Point, Cell) fails E) 
 pub fn World.burning_cells(self) -> Int { @grid.burning_cells() }
 
 // How many tiles of 64 by 64 cells the next `step` has to work on. The rest are asleep.
-pub fn World.awake_tiles(self) -> Size { stepping.awake_tiles(@grid, @next_tick()).size }
+pub fn World.awake_tiles(self) -> Size { sleep.awake_tiles(@grid, @next_tick()).size }
 
 // Advances the world by one tick. Returns regions that hold every cell that has changed since the
 // last step, whether by this tick or by an edit. They're on the map, and don't overlap.
 pub fn World.step(edit self) -> ignorable List<Region> {
+  claim @follows(old self)
+
   tick = @next_tick()
   @ticks += 1
   stepping.step(edit @grid, tick)
@@ -98,9 +103,18 @@ pub fn World.step(edit self) -> ignorable List<Region> {
 
 // Gives the same world as `step`, but lets no tile sleep. It's there to check `step` against.
 pub fn World.step_every_tile(edit self) -> ignorable List<Region> {
+  claim @follows(old self)
+
   tick = @next_tick()
   @ticks += 1
   stepping.step_every_tile(edit @grid, tick)
+}
+
+// Whether it's one tick on from `before`, with each cell as tick/plain.stet says.
+pub spec fn World.follows(self, before: World) -> Bool {
+  identical(self, World { ..before, ticks: @ticks, grid: @grid })
+    and @ticks == before.ticks + 1
+    and stepping.follows(@grid, before.grid, before.next_tick())
 }
 
 fn World.next_tick(self) -> Tick { Tick(@seed, @ticks, @rules, @wind) }

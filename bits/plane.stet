@@ -45,6 +45,10 @@ pub inline fn is_empty(cells: Plane) -> Bool {
 
 // A plane that has just one cell.
 pub inline fn of_cell(x: Offset, y: Offset) -> Plane {
+  claim every row in 0..64 {
+    every column in 0..64 { has_bit(result[row], column) == (column == x and row == y) }
+  }
+
   var cells = empty
   cells[y] = u64(1) << x
   cells

@@ -27,9 +27,31 @@ pub spec fn Grid.at(self, x: Int, y: Int) -> Cell {
   if index < 0 { Cell {} } else { @tiles[index].at(x % side, y % side) }
 }
 
+// Whether each tile's summary matches its cells. That's only false partway through a step.
+pub spec fn Grid.is_summed_up(self) -> Bool {
+  opaque
+
+  @activities.size == @tiles.size
+    and every index, tile in @tiles { @is_current(index) and tile.is_at_rest() }
+}
+
+pub spec fn Grid.is_current(self, index: Int) -> Bool {
+  0 <= index < @tiles.size
+    and index < @activities.size
+    and sums_up(@activities[index], @tiles[index])
+}
+
+pub spec fn sums_up(activity: Activity, tile: Tile) -> Bool {
+  opaque
+
+  activity == tile.activity()
+}
+
 Grid is Equal
 
 pub fn Grid.new(width: Extent, height: Extent, ground_at: fn(Point) -> Ground) -> Grid {
+  claim result.is_summed_up()
+
   tiling = Tiling(width, height)
   Grid {
     tiling,
@@ -40,6 +62,8 @@ pub fn Grid.new(width: Extent, height: Extent, ground_at: fn(Point) -> Ground) -
 }
 
 simd fn new_tile(area: Region, ground_at: fn(Point) -> Ground) -> Tile {
+  claim result.is_at_rest() and sums_up(activity.asleep, result)
+
   var fuels = levels.blank, dampnesses = levels.blank
   var fuel = [u8(0); side], dampness = [u8(0); side]
   for y in area.top..area.bottom {
@@ -98,6 +122,7 @@ pub simd fn Grid.each_cell<E>(self, region: Region, visit: fn(Point, Cell) fails
 
 // Makes an edit to the cells of some regions. Each tile that they touch is changed just once.
 pub fn Grid.edit_regions(edit self, regions: [Region], change: Edit) {
+  claim if (old self).is_summed_up() { @is_summed_up() }
   claim @tiling == old @tiling
   claim every point: Point {
     @is_edited(old self, change, point, any region in regions { @tiling.clips(region, point) })
@@ -114,6 +139,7 @@ pub fn Grid.edit_regions(edit self, regions: [Region], change: Edit) {
 
   for index, cells in chosen {
     invariant @tiling == old @tiling
+    invariant if (old self).is_summed_up() { @is_summed_up() }
     invariant every point: Point {
       is_done = not _rest.has(@tiling.tile_of(point.x, point.y))
       @is_edited(old self, change, point, is_done and is_chosen(@tiling, chosen, point))
@@ -182,6 +208,7 @@ spec fn is_before(point: Point, column: Int, row: Int) -> Bool {
 
 // Makes an edit to the cells of a region.
 pub fn Grid.edit_region(edit self, region: Region, change: Edit) {
+  claim if (old self).is_summed_up() { @is_summed_up() }
   claim @tiling == old @tiling
   claim every point: Point {
     @is_edited(old self, change, point, @tiling.clips(region, point))
@@ -190,12 +217,14 @@ pub fn Grid.edit_region(edit self, region: Region, change: Edit) {
   touched = @tiling.tiles_under(region)
   for row in touched.top..touched.bottom {
     invariant @tiling == old @tiling
+    invariant if (old self).is_summed_up() { @is_summed_up() }
     invariant every point: Point {
       @is_edited(old self, change, point, @tiling.clips(region, point) and point.y / side < row)
     }
 
     for column in touched.left..touched.right {
       invariant @tiling == old @tiling
+      invariant if (old self).is_summed_up() { @is_summed_up() }
       invariant every point: Point {
         is_done = @tiling.clips(region, point) and is_before(point, column, row)
         @is_edited(old self, change, point, is_done)
@@ -246,6 +275,7 @@ fn add_part(edit cells: Plane, part: Region) {
 
 // Changes some of a tile's cells, and doesn't note that as an edit.
 pub fn Grid.edit_tile(edit self, index: Size, change: Edit, cells: Plane) {
+  claim if (old self).is_summed_up() { @is_summed_up() }
   claim @tiling == old @tiling
   claim every point: Point {
     is_picked = @tiling.tile_of(point.x, point.y) == index and has_point(cells, point)
@@ -265,18 +295,38 @@ pub fn Grid.take_edits(edit self) -> Map<Size, Region> { replace(edit @edits, Ma
 pub data Outcome { index: Size, changed: Region?, activity: Activity, burning: u16 }
 
 // Steps the runs of tiles between `bounds` in parallel. `step` is given a run's number and its
-// tiles, and returns the outcome of each that it worked on, with anything else.
+// tiles. Call `record` afterward, with the outcome of each tile that it worked on.
 pub inline fn Grid.step_parts<T: Owned>(
   edit self,
   bounds: [Int],
-  step: pure fn(Int, edit [Tile]) -> (List<Outcome>, T),
-) -> List<(List<Outcome>, T)> {
-  parts = parallel.map_parts(edit @tiles, bounds, step)
-  for (outcomes, _) in parts {
-    for outcome in outcomes {
-      (@activities[outcome.index], @burning[outcome.index]) = (outcome.activity, outcome.burning)
-    }
+  step: pure fn(Int, edit [Tile]) -> T,
+) -> List<T> {
+  parallel.map_parts(edit @tiles, bounds, step)
+}
+
+pub fn Grid.record(edit self, outcomes: [Outcome]) {
+  proved require every outcome in outcomes { outcome.is_of(@tiles, 0) }
+  claim identical(@tiles, old @tiles)
+    and @tiling == old @tiling
+    and @activities.size == old @activities.size
+  claim every index in 0..@tiles.size {
+    if (old self).is_current(index) { @is_current(index) }
   }
 
-  parts
+  claim every outcome in outcomes { @is_current(outcome.index) }
+
+  for done, outcome in outcomes {
+    invariant every index in 0..@tiles.size {
+      if (old self).is_current(index) { @is_current(index) }
+    }
+
+    invariant every i in 0..done { @is_current(outcomes[i].index) }
+
+    (@activities[outcome.index], @burning[outcome.index]) = (outcome.activity, outcome.burning)
+  }
+}
+
+// Whether it sums up its tile, which is in a run that begins with tile number `first`.
+pub spec fn Outcome.is_of(self, run: [Tile], first: Int) -> Bool {
+  first <= @index < first + run.size and sums_up(@activity, run[@index - first])
 }

@@ -22,6 +22,10 @@ pub fn Ember.lights(self, cell: Cell) -> Bool {
     and cell.dampness <= @most_dampness
 }
 
+pub spec fn Ember.lights_at(self, point: Point, cell: Cell) -> Bool {
+  @lands_at == point and @lights(cell)
+}
+
 pub type Flight { reach: F64, wind: Wind }
 
 // How far an ember may stray from the wind's line, as a part of its reach.

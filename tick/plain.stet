@@ -4,9 +4,34 @@
 import ../bits/plane { Offset }
 import ../map/cell { Cell }
 import ../map/direction { Direction }
+import ../map/geometry { Point }
+import ../map/grid { Grid }
 import ../map/patch { Patch }
 import ./embers { Ember }
 import ./tick { Tick }
+
+// What a tick makes of the cell at a point.
+pub spec fn next_cell(tick: Tick, grid: Grid, point: Point) -> Cell {
+  opaque
+
+  cell = before_embers(tick, grid, point)
+  is_lit = any ember: Ember {
+    is_thrown(tick, grid, 0, grid.tiles.size, ember) and ember.lights_at(point, cell)
+  }
+
+  if is_lit { cell.after(:ignite) } else { cell }
+}
+
+pub spec fn before_embers(tick: Tick, grid: Grid, point: Point) -> Cell {
+  opaque
+
+  index = grid.tiling.tile_of(point.x, point.y)
+  if index < 0 {
+    Cell {}
+  } else {
+    stepped(tick, Patch.of(grid, index), point.x % 64, point.y % 64)
+  }
+}
 
 // A cell at the end of a tick, before any ember lands.
 pub spec fn stepped(tick: Tick, patch: Patch, x: Offset, y: Offset) -> Cell {
@@ -64,6 +89,15 @@ pub spec fn throws(tick: Tick, patch: Patch, x: Offset, y: Offset) -> Bool {
   opaque
 
   patch.at(x, y).burn_age >= 4 and tick.burning.throws(tick.fire_dice(patch.index()), x, y)
+}
+
+// Whether one of the tiles from `first` up to `end` throws this ember.
+pub spec fn is_thrown(tick: Tick, grid: Grid, first: Int, end: Int, ember: Ember) -> Bool {
+  opaque
+
+  any index in max(first, 0)..min(end, grid.tiles.size) {
+    is_thrown_from(tick, Patch.of(grid, index), ember)
+  }
 }
 
 // Whether some cell of a tile throws this ember.

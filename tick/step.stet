@@ -1,119 +1,207 @@
 // Steps the real world, on all cores. First each awake tile notes what lies along its borders.
 // After that no tile needs another, so each is changed in place.
 
+part proofs/step
+
 import parallel
 import ../bits/plane { all_ones, side }
-import ../bits/rolls as rolling { Rolls }
-import ../map/activity
-import ../map/geometry { Region }
-import ../map/grid as grids { Grid, Outcome }
+import ../map/activity { is_in_order }
+import ../map/geometry { Point, Region }
+import ../map/grid as grids { Grid }
+import ../map/patch { Patch }
 import ../map/tile { Tile }
-import ../map/tiling { Tiling }
-import ./burning
 import ./changes { Changes }
-import ./drift
 import ./embers { Ember }
 import ./job { Job }
-import ./tick as ticks { Tick }
+import ./plain
+import ./run as runs { Report }
+import ./sleep
+import ./tick { Tick }
 import ./work
 
-// The tiles that stepping could change, in order. An ember lands on a tile whether it's awake or
-// not.
-pub fn awake_tiles(grid: Grid, tick: Tick) -> List<Size> {
-  var marks = activity.stirred(grid.activities, grid.tiling.columns)
-  for index in ticks.first_turn(tick.number, 0)..marks.size by ticks.growth_period {
-    marks[index] |= grid.activities[index] & activity.scarred
+// Whether a map is what the plain rules make of the one before.
+pub spec fn follows(grid: Grid, before: Grid, tick: Tick) -> Bool {
+  grid.tiling == before.tiling and grid.is_summed_up() and every point: Point {
+    grid.at(point.x, point.y) == plain.next_cell(tick, before, point)
   }
-
-  activity.list(marks)
 }
 
 // Steps the tiles that are awake, and just the bands of those that could change. Returns the
 // regions that have changed since the last step.
 pub fn step(edit grid: Grid, tick: Tick) -> List<Region> {
-  advance(edit grid, tick, awake_tiles(grid, tick), 0)
+  proved require grid.is_summed_up()
+  claim follows(grid, old grid, tick)
+
+  advance(edit grid, tick, sleep.awake_tiles(grid, tick), 0)
 }
 
 pub fn step_every_tile(edit grid: Grid, tick: Tick) -> List<Region> {
-  advance(edit grid, tick, List.filled_by(grid.tiles.size, index => index), all_ones)
-}
+  proved require grid.is_summed_up()
+  claim follows(grid, old grid, tick)
 
-// How many tiles a core takes at a time. Each part costs a few microseconds to set up, and there
-// should be enough of them to keep the cores evenly busy.
-fn part_size(tiles: Size) -> Size { tiles.ceil_div(20).clamp(24, 256) }
+  tiles = List<Size>.filled_by(grid.tiles.size, index => index)
+  prove every index in 0..tiles.size { tiles[index] == index and tiles.has(index) }
+  advance(edit grid, tick, tiles, all_ones)
+}
 
 // Each tile works on `least_rows`, besides those that could change.
 fn advance(edit grid: Grid, tick: Tick, tiles: [Size], least_rows: u64) -> List<Region> {
-  parts = tiles.chunks(part_size(tiles.size)).list()
-  jobs = parallel.map(parts, part => part.map(index => Job(grid, index, least_rows)))
-  var bounds: List<Int> = parts.map(part => part[0])
-  bounds.push(grid.tiles.size)
-  tiling = grid.tiling
-  stepped =
-    grid.step_parts(bounds, (part, edit run) => step_part(tick, tiling, jobs[part], edit run))
+  proved require grid.is_summed_up() and skips_only_quiet(tiles, tick, grid)
+  claim follows(grid, old grid, tick)
 
+  reports = step_tiles(edit grid, tick, tiles, least_rows)
   var changes = Changes(grid.take_edits())
-  for (outcomes, _) in stepped { changes.add_stepped(outcomes) }
-  for (_, embers) in stepped {
-    for ember in embers { land(ember, edit grid, edit changes) }
+  embers = gather(reports, edit grid, edit changes)
+  proof all_have_stepped(tick, old grid, grid)
+  land(embers, edit grid, edit changes)
+  changes.regions()
+}
+
+fn step_tiles(edit grid: Grid, tick: Tick, tiles: [Size], least_rows: u64) -> List<Report> {
+  proved require grid.is_summed_up() and skips_only_quiet(tiles, tick, grid)
+  claim grid.tiling == old grid.tiling and grid.activities == old grid.activities
+  claim are_reported(tick, old grid, grid.tiles, result)
+
+  (parts, bounds) = split(tiles, grid.tiles.size)
+  jobs = parallel.map(parts, part => jobs_for(grid, part, least_rows))
+  prove every k in 0..jobs.size {
+    runs.are_jobs_for(jobs[k], tick, grid, bounds[k], bounds[k + 1])
+  } by {
+    jobs_cover(tick, grid, tiles, parts[k], jobs[k], bounds[k], bounds[k + 1])
   }
 
-  changes.regions()
+  reports = step_runs(edit grid, tick, jobs, bounds)
+  proof parts_make_whole(tick, old grid, bounds, grid.tiles, reports)
+  reports
+}
+
+fn step_runs(edit grid: Grid, tick: Tick, jobs: [List<Job>], bounds: [Int]) -> List<Report> {
+  proved require grid.is_summed_up() and bounds.size == jobs.size + 1
+  proved require every k in 0..jobs.size { 0 <= bounds[k] < bounds[k + 1] <= grid.tiles.size }
+  proved require every k in 0..jobs.size {
+    runs.are_jobs_for(jobs[k], tick, grid, bounds[k], bounds[k + 1])
+  }
+
+  claim grid.tiling == old grid.tiling and grid.activities == old grid.activities
+  claim result.size == jobs.size
+  claim every k in 0..jobs.size {
+    runs.has_stepped(tick, old grid, bounds[k], grid.tiles[bounds[k]..bounds[k + 1]], result[k])
+  }
+
+  claim every index in 0..grid.tiles.size {
+    if index < bounds[0] { identical(grid.tiles[index], (old grid.tiles)[index]) }
+  }
+
+  tiling = grid.tiling
+  before: ProofOnly<Grid> = proof_only(grid)
+  prove every k in 0..jobs.size { jobs[k].size > 0 and jobs[k][0].index == bounds[k] }
+  grid.step_parts(bounds, (k, edit run) => {
+    invariant grid.tiles.size == before.tiles.size
+    invariant every index, tile in grid.tiles {
+      index < bounds[k] or identical(tile, before.tiles[index])
+    }
+
+    runs.step(tick, tiling, jobs[k], edit run, before)
+  })
+}
+
+fn jobs_for(grid: Grid, part: [Size], least_rows: u64) -> List<Job> {
+  claim are_jobs_of(result, part, grid)
+
+  part.map(index => Job(grid, index, least_rows))
+}
+
+// Cuts some of a map's `count` tiles into the parts that a core takes at a time. It also returns
+// the first tile of each, followed by `count`.
+fn split(tiles: [Size], count: Size) -> (List<[Size]>, List<Int>) {
+  proved require is_in_order(tiles, count)
+  claim result.1.size == result.0.size + 1 and result.1.last() == count
+  claim every tile in tiles { tile >= result.1[0] }
+  claim every k, part in result.0 { is_part_of(part, tiles, result.1[k], result.1[k + 1], count) }
+
+  // Each part costs a few microseconds to set up, and there should be enough of them to keep the
+  // cores evenly busy.
+  size = tiles.size.ceil_div(20).clamp(24, 256)
+  var parts = List<[Size]>(), bounds: List<Int> = [tiles.first() else count], start = 0
+  while start < tiles.size {
+    invariant bounds.size == parts.size + 1 and bounds[0] == (tiles.first() else count)
+    invariant bounds[parts.size] == (tiles.get(start) else count)
+    invariant every k, part in parts { is_part_of(part, tiles, bounds[k], bounds[k + 1], count) }
+
+    end = min(start + size, tiles.size)
+    proof slice_is_part(tiles, start, end, count)
+    parts.push(tiles[start..end])
+    bounds.push(tiles.get(end) else count)
+    start = end
+  }
+
+  (parts, bounds)
+}
+
+// Takes note of each tile's outcome, and returns all the embers.
+fn gather(reports: [Report], edit grid: Grid, edit changes: Changes) -> List<Ember> {
+  proved require every report in reports {
+    every outcome in report.outcomes { outcome.is_of(grid.tiles, 0) }
+  }
+
+  claim has_recorded(grid, old grid, reports, reports.size)
+  claim every ember: Ember {
+    result.has(ember) == any report in reports { report.embers.has(ember) }
+  }
+
+  var embers = List<Ember>()
+  for done, report in reports {
+    invariant has_recorded(grid, old grid, reports, done)
+    invariant every ember: Ember {
+      embers.has(ember) == any k in 0..done { reports[k].embers.has(ember) }
+    }
+
+    grid.record(report.outcomes)
+    changes.add_stepped(report.outcomes)
+    embers.extend(report.embers)
+  }
+
+  embers
 }
 
 // One ember can't change whether another takes hold in a different cell, so the order in which they
 // land doesn't matter to the cells.
-fn land(ember: Ember, edit grid: Grid, edit changes: Changes) {
-  index = grid.tiling.index_at(ember.lands_at)
-  (x, y) = (ember.lands_at.x % side, ember.lands_at.y % side)
-  if not ember.lights(grid.tiles[index].tinder(x, y)) { return }
+fn land(embers: [Ember], edit grid: Grid, edit changes: Changes) {
+  proved require grid.is_summed_up()
+  claim grid.is_summed_up() and grid.tiling == old grid.tiling
+  claim every point: Point { has_landed(grid, old grid, embers, embers.size, point) }
 
-  grid.edit_tile(index, :ignite, plane.of_cell(x, y))
-  changes.add(index, Region.around(ember.lands_at))
+  for done, ember in embers {
+    invariant grid.is_summed_up() and grid.tiling == old grid.tiling
+    invariant every point: Point { has_landed(grid, old grid, embers, done, point) }
+
+    land_one(ember, edit grid, edit changes)
+  }
 }
 
-// Steps a run of tiles, which begins with the first job's.
-fn step_part(
-  tick: Tick,
-  tiling: Tiling,
-  jobs: [Job],
-  edit run: [Tile],
-) -> (List<Outcome>, List<Ember>) {
-  var outcomes = List<Outcome>(), embers = List<Ember>(), rolls = Rolls(), done = 0
-  outcomes.reserve(jobs.size)
-  first = jobs[0].index
-  for job in jobs {
-    if job.fire_rows != 0 { run[job.index - first].kindle() }
+fn land_one(ember: Ember, edit grid: Grid, edit changes: Changes) {
+  proved require grid.is_summed_up()
+  claim grid.is_summed_up() and grid.tiling == old grid.tiling
+  claim every point: Point {
+    grid.is_edited(
+      old grid,
+      :ignite,
+      point,
+      ember.lights_at(point, (old grid).at(point.x, point.y)),
+    )
   }
 
-  while done < jobs.size {
-    invariant rolls.is_settled()
+  index = grid.tiling.index_at(ember.lands_at)
+  (x, y) = (ember.lands_at.x % side, ember.lands_at.y % side)
+  prove grid.at(ember.lands_at.x, ember.lands_at.y) == grid.tiles[index].at(x, y)
+  if not ember.lights(grid.tiles[index].tinder(x, y)) { return }
 
-    var ticket = rolls.first_ticket(), end = done
-    while end < jobs.size
-        and ticket <= rolling.ticket_count - burning.most_tickets - drift.most_tickets {
-      (job, next) = (jobs[end], jobs[min(end + 1, jobs.size - 1)])
-      work.roll(
-        tick,
-        job,
-        run[job.index - first],
-        next,
-        run[next.index - first],
-        edit rolls,
-        edit ticket,
-      )
-      end += 1
-    }
-
-    rolls.settle()
-    ticket = 0
-    for job in jobs[done..end] {
-      edit tile = run[job.index - first]
-      outcomes.push(work.apply(tick, tiling, job, edit tile, rolls, edit ticket, edit embers))
-    }
-
-    done = end
+  cell = plane.of_cell(x, y)
+  prove every point: Point {
+    (grid.tiling.tile_of(point.x, point.y) == index and grids.has_point(cell, point))
+      == (point == ember.lands_at)
   }
 
-  (outcomes, embers)
+  grid.edit_tile(index, :ignite, cell)
+  changes.add(index, Region.around(ember.lands_at))
 }

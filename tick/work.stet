@@ -23,6 +23,17 @@ import ./job as jobs { Job }
 import ./plain
 import ./tick { Tick }
 
+// Call it before `roll`.
+pub inline fn kindle(job: Job, edit tile: Tile) {
+  proved require job.patch.shows(tile) and tile.is_at_rest()
+  claim is_ready(job, tile)
+
+  if job.fire_rows != 0 { tile.kindle() }
+  prove every y in 0..64 {
+    every x in 0..64 { tile.at(x, y) == (old tile).at(x, y) }
+  }
+}
+
 // Starts a tile's rolls, and moves `ticket` past those it takes. It also fetches the next tile.
 pub inline fn roll(
   tick: Tick,
@@ -87,7 +98,7 @@ pub fn apply(
   proved require rolls.is_settled() and is_rolled(tick, job, rolls.outcomes, ticket)
   claim ticket == old ticket + tickets_of(job)
   claim is_stepped(tick, job.patch, tile) and has_thrown(tick, job.patch, old embers, embers)
-  claim result.index == job.index and result.activity == tile.activity()
+  claim result.index == job.index and grid.sums_up(result.activity, tile)
 
   area = tiling.area_of(job.index)
   var changed = Footprint {}

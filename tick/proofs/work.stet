@@ -52,6 +52,8 @@ pub spec fn tickets_of(job: Job) -> Int { fire_tickets(job) + smoke_tickets(job)
 
 // Whether the tickets from `ticket` on have the luck that the plain rules give a tile.
 pub spec fn is_rolled(tick: Tick, job: Job, outcomes: [band.Band], ticket: Int) -> Bool {
+  opaque
+
   is_fire_rolled(tick, job, outcomes, ticket)
     and is_smoke_rolled(tick, job, outcomes, ticket + fire_tickets(job))
 }
