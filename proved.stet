@@ -1,7 +1,8 @@
 // The rules that take several calls to state. Nothing calls these functions: `stet prove` shows
 // that their claims hold for every world.
 
-import ./wildfire { Cell, Point, Region, World }
+import ./map/geometry { share_side }
+import ./wildfire { Cell, Point, Region, Rules, Wind, World }
 
 // What a game draws is what `cell` returns, so it keeps the same rules.
 pub fn drawn_cells(world: World, region: Region) -> List<(Point, Cell)> {
@@ -23,12 +24,61 @@ pub fn drawn_cells(world: World, region: Region) -> List<(Point, Cell)> {
 
 // Skipping sleeping tiles gives the same cells as stepping every tile.
 pub fn step_both_ways(world: World) -> (World, World) {
-  claim every point: Point {
-    result.0.at(point.x, point.y) == result.1.at(point.x, point.y)
-  }
+  claim every point: Point { result.0.at(point) == result.1.at(point) }
 
   var sleepy = copy world, sleepless = copy world
   sleepy.step()
   sleepless.step_every_tile()
   (sleepy, sleepless)
+}
+
+// Without embers, fire never crosses an unbroken firebreak, however long it burns and whatever the
+// weather does. `inside` is the cells on the fire's side of it.
+pub fn burn_behind_firebreak(
+  edit world: World,
+  weather: [(Rules, Wind)],
+  inside: ProofOnly<SpecSet<Point>>,
+) {
+  proved require every (rules, _) in weather { rules.embers == 0.0 }
+  proved require is_fenced(world, inside) and has_all_fire(world, inside)
+  claim has_all_fire(world, inside)
+
+  for (rules, wind) in weather {
+    invariant is_fenced(world, inside) and has_all_fire(world, inside)
+
+    (world.rules, world.wind) = (rules, wind)
+    spec before = world
+    prove is_fenced(before, inside) and has_all_fire(before, inside)
+    world.step()
+    prove every point: Point {
+      if world.at(point).burn_age > 0 { inside.has(point) }
+    } by {
+      stays_inside(before, inside, point)
+    }
+  }
+}
+
+// Whether each step out of some cells, to the north, south, east or west, is onto a firebreak or
+// off the map. So a firebreak is unbroken even where its cells touch only at their corners.
+pub spec fn is_fenced(world: World, inside: SpecSet<Point>) -> Bool {
+  every from: Point {
+    every to: Point {
+      if inside.has(from) and not inside.has(to) and share_side(from, to) {
+        not world.bounds().has(to) or world.at(to).planted == 0
+      }
+    }
+  }
+}
+
+pub spec fn has_all_fire(world: World, inside: SpecSet<Point>) -> Bool {
+  every point: Point {
+    if world.at(point).burn_age > 0 { inside.has(point) }
+  }
+}
+
+proof fn stays_inside(world: World, inside: SpecSet<Point>, point: Point) {
+  require is_fenced(world, inside), has_all_fire(world, inside)
+  require world.is_exposed(point), world.at(point).planted > 0
+
+  claim inside.has(point)
 }

@@ -7,12 +7,13 @@ import ./bits/dice
 import ./bits/levels
 import ./forecast as forecasts
 import ./map/cell as cells
-import ./map/geometry
+import ./map/geometry { share_side, touch }
 import ./map/grid { Grid }
 import ./map/tiling
 import ./tick/future
 import ./tick/rules
 import ./tick/sleep
+import ./tick/spread
 import ./tick/step as stepping
 import ./tick/tick { Tick }
 
@@ -47,6 +48,7 @@ pub type World {
 }
   // Each tile's summary matches its cells.
   claim @grid.is_summed_up()
+  claim @grid.is_bare_off_map()
 
 World is Equal
 
@@ -63,12 +65,19 @@ pub fn World.new(
 pub fn World.bounds(self) -> Region { @grid.bounds() }
 
 // The cell at a point, for claims.
-pub spec fn World.at(self, x: Int, y: Int) -> Cell { @grid.at(x, y) }
+pub spec fn World.at(self, point: Point) -> Cell {
+  opaque
+
+  claim 0 <= result.fuel <= result.planted and (result.fuel > 0 or result.burn_age == 0)
+  claim @bounds().has(point) or result.planted == 0
+
+  @grid.at(point.x, point.y)
+}
 
 // Returns none for a point that's off the map.
 pub inline fn World.cell(self, point: Point) -> Cell? {
   claim (result is not none) == @bounds().has(point)
-  claim if result is some(cell) { cell == @at(point.x, point.y) }
+  claim if result is some(cell) { cell == @at(point) }
 
   // A cell without fuel never burns.
   claim if result is some(cell) and cell.fuel == 0 { cell.burn_age == 0 and not cell.is_burning() }
@@ -95,6 +104,15 @@ pub fn World.awake_tiles(self) -> Size { sleep.awake_tiles(@grid, @next_tick()).
 // last step, whether by this tick or by an edit. They're on the map, and don't overlap.
 pub fn World.step(edit self) -> ignorable List<Region> {
   claim @follows(old self)
+  claim every point: Point { @at(point).planted == (old self).at(point).planted }
+
+  // Without embers, a cell catches only beside a fire.
+  claim every point: Point {
+    if old @rules.embers == 0.0 and @at(point).burn_age > 0 { (old self).is_exposed(point) }
+  } by {
+    spread.only_beside_fire((old self).next_tick(), old @grid, point)
+    is_exposed_on_grid(old self, point)
+  }
 
   tick = @next_tick()
   @ticks += 1
@@ -115,6 +133,45 @@ pub spec fn World.follows(self, before: World) -> Bool {
   identical(self, World { ..before, ticks: @ticks, grid: @grid })
     and @ticks == before.ticks + 1
     and stepping.follows(@grid, before.grid, before.next_tick())
+}
+
+// Whether a cell is burning, or one of its eight neighbors is. Fire needs fuel on its `way`, so a
+// diagonal neighbor only counts if one of the two cells between them has some.
+pub spec fn World.is_exposed(self, point: Point) -> Bool {
+  any fire: Point {
+    any way: Point {
+      @at(fire).burn_age > 0
+        and touch(fire, point)
+        and @at(way).fuel > 0
+        and share_side(fire, way)
+        and share_side(way, point)
+    }
+  }
+}
+
+proof fn is_exposed_on_grid(world: World, point: Point) {
+  require spread.is_exposed(world.grid, point.x, point.y), world.bounds().has(point)
+
+  claim world.is_exposed(point)
+
+  prove every dx in -1..2 {
+    every dy in -1..2 {
+      if spread.is_exposed_from(world.grid, point.x, point.y, dx, dy) { world.is_exposed(point) }
+    }
+  } by {
+    fire = Point(point.x + dx, point.y + dy)
+    across = Point(fire.x, point.y)
+    way = if dx == 0 or dy == 0 {
+      fire
+    } else if world.at(across).fuel > 0 {
+      across
+    } else {
+      Point(point.x, fire.y)
+    }
+
+    prove world.at(fire).burn_age > 0 and touch(fire, point) and world.at(way).fuel > 0
+    prove share_side(fire, way) and share_side(way, point)
+  }
 }
 
 fn World.next_tick(self) -> Tick { Tick(@seed, @ticks, @rules, @wind) }
@@ -162,13 +219,12 @@ pub fn World.cut_firebreak(edit self, path: [Point], radius: Size = 0) fails Off
   // It clears each cell that's within `radius` of its trail, and changes no other.
   claim if succeeds and geometry.trail(path) returns trail {
     every point: Point {
-      was = (old self).at(point.x, point.y)
+      was = (old self).at(point)
       is_cut = @bounds().has(point) and any center in trail {
         (point.x - center.x).abs() <= radius and (point.y - center.y).abs() <= radius
       }
 
-      @at(point.x, point.y)
-        == if is_cut { Cell { ..was, fuel: 0, planted: 0, burn_age: 0 } } else { was }
+      @at(point) == if is_cut { Cell { ..was, fuel: 0, planted: 0, burn_age: 0 } } else { was }
     }
   }
 

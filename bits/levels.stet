@@ -128,6 +128,8 @@ inline fn worth(row: u64, x: Offset, value: u8) -> u8 {
 }
 
 pub inline fn Levels.of_bytes(bytes: LevelBytes) -> Levels {
+  claim every x in 0..64 { result.at(x) == bytes[x] & 7 }
+
   Levels {
     ones: masks.bitmask_x64(x => bytes[x] & 1 != 0),
     twos: masks.bitmask_x64(x => bytes[x] & 2 != 0),
@@ -171,4 +173,12 @@ pub const blank: Layer = [LevelBand {}; band.count]
 
 pub spec fn row_of(layer: Layer, y: Offset) -> Levels {
   layer[y / band.height].row(y % band.height)
+}
+
+pub inline fn set_row(edit layer: Layer, y: Offset, row: Levels) {
+  claim every other in 0..64 {
+    row_of(layer, other) == if other == y { row } else { row_of(old layer, other) }
+  }
+
+  layer[y / band.height].set_row(y % band.height, row)
 }

@@ -77,8 +77,15 @@ pub fn trail(path: [Point]) -> List<Point> {
   points
 }
 
+// Whether two cells are the same, or meet at a side.
+pub spec fn share_side(a: Point, b: Point) -> Bool {
+  opaque
+
+  (a.x == b.x and -1 <= b.y - a.y <= 1) or (a.y == b.y and -1 <= b.x - a.x <= 1)
+}
+
 // Whether two cells are the same, or meet at a side or a corner.
-spec fn touch(a: Point, b: Point) -> Bool { -1 <= b.x - a.x <= 1 and -1 <= b.y - a.y <= 1 }
+pub spec fn touch(a: Point, b: Point) -> Bool { -1 <= b.x - a.x <= 1 and -1 <= b.y - a.y <= 1 }
 
 // The cells nearest to a straight line, with both ends. Each touches the next at a side or a
 // corner.

@@ -35,6 +35,12 @@ pub spec fn Grid.is_summed_up(self) -> Bool {
     and every index, tile in @tiles { @is_current(index) and tile.is_at_rest() }
 }
 
+// Whether nothing is planted where the tiles reach past the map. Fire could go round a firebreak
+// there.
+pub spec fn Grid.is_bare_off_map(self) -> Bool {
+  every point: Point { @bounds().has(point) or @at(point.x, point.y).planted == 0 }
+}
+
 pub spec fn Grid.is_current(self, index: Int) -> Bool {
   0 <= index < @tiles.size
     and index < @activities.size
@@ -51,6 +57,7 @@ Grid is Equal
 
 pub fn Grid.new(width: Extent, height: Extent, ground_at: fn(Point) -> Ground) -> Grid {
   claim result.is_summed_up()
+  claim result.is_bare_off_map()
 
   tiling = Tiling(width, height)
   Grid {
@@ -64,16 +71,32 @@ pub fn Grid.new(width: Extent, height: Extent, ground_at: fn(Point) -> Ground) -
 simd fn new_tile(area: Region, ground_at: fn(Point) -> Ground) -> Tile {
   claim result.is_at_rest() and sums_up(activity.asleep, result)
 
+  claim every y in 0..64 {
+    every x in 0..64 {
+      (x < area.right - area.left and y < area.bottom - area.top) or result.at(x, y).planted == 0
+    }
+  }
+
+  width = area.right - area.left
   var fuels = levels.blank, dampnesses = levels.blank
   var fuel = [u8(0); side], dampness = [u8(0); side]
-  for y in area.top..area.bottom {
-    for x in 0..area.right - area.left {
-      ground = ground_at(Point(area.left + x, y))
+  for y in 0..area.bottom - area.top {
+    invariant every x in 0..64 { x < width or fuel[x] == 0 }
+    invariant every row in 0..64 {
+      every x in 0..64 {
+        (x < width and row < y) or levels.row_of(fuels, row).at(x) == 0
+      }
+    }
+
+    for x in 0..width {
+      invariant every beyond in 0..64 { beyond < width or fuel[beyond] == 0 }
+
+      ground = ground_at(Point(area.left + x, area.top + y))
       (fuel[x], dampness[x]) = (u8(ground.fuel), u8(ground.dampness))
     }
 
-    fuels[y % side / band.height].set_row(y % band.height, Levels.of_bytes(fuel))
-    dampnesses[y % side / band.height].set_row(y % band.height, Levels.of_bytes(dampness))
+    levels.set_row(edit fuels, y, Levels.of_bytes(fuel))
+    levels.set_row(edit dampnesses, y, Levels.of_bytes(dampness))
   }
 
   Tile(fuels, dampnesses)

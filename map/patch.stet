@@ -2,6 +2,7 @@
 
 import ../bits/plane { side }
 import ./cell { Cell }
+import ./geometry { Point }
 import ./grid { Grid }
 import ./tile { Tile }
 
@@ -82,4 +83,14 @@ pub proof fn cells_around(patch: Patch) {
     and patch.at(64, -1) == patch.moved(1, -1).at(0, 63)
   claim patch.at(-1, 64) == patch.moved(-1, 1).at(63, 0)
     and patch.at(64, 64) == patch.moved(1, 1).at(0, 0)
+}
+
+// A cell is the same whether it's found from the map's corner or from a tile's.
+pub proof fn same_cell(grid: Grid, point: Point, dx: Int, dy: Int) {
+  spec index = grid.tiling.tile_of(point.x, point.y)
+
+  require index >= 0
+
+  claim Patch.of(grid, index).at(point.x % 64 + dx, point.y % 64 + dy)
+    == grid.at(point.x + dx, point.y + dy)
 }

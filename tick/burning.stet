@@ -74,6 +74,8 @@ pub spec fn Burning.throws(self, dice: FireDice, x: Offset, y: Offset) -> Bool {
   dice.throw.wins(@throw, x, y)
 }
 
+pub spec fn Burning.has_no_embers(self) -> Bool { @throw == 0 }
+
 // Starts the rolls for each band that has any of `rows`, and moves `ticket` past those it takes.
 // The last two arguments say what to fetch for the next call.
 pub simd fn Burning.roll(

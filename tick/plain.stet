@@ -6,13 +6,15 @@ import ../map/cell { Cell }
 import ../map/direction { Direction }
 import ../map/geometry { Point }
 import ../map/grid { Grid }
-import ../map/patch { Patch }
+import ../map/patch { Patch, same_cell }
 import ./embers { Ember }
 import ./tick { Tick }
 
 // What a tick makes of the cell at a point.
 pub spec fn next_cell(tick: Tick, grid: Grid, point: Point) -> Cell {
   opaque
+
+  claim result.planted == grid.at(point.x, point.y).planted
 
   cell = before_embers(tick, grid, point)
   is_lit = any ember: Ember {
@@ -24,6 +26,10 @@ pub spec fn next_cell(tick: Tick, grid: Grid, point: Point) -> Cell {
 
 pub spec fn before_embers(tick: Tick, grid: Grid, point: Point) -> Cell {
   opaque
+
+  claim result.planted == grid.at(point.x, point.y).planted by {
+    if grid.tiling.tile_of(point.x, point.y) >= 0 { same_cell(grid, point, 0, 0) }
+  }
 
   index = grid.tiling.tile_of(point.x, point.y)
   if index < 0 {
