@@ -317,4 +317,16 @@ pub inline fn occupied_rows(cells: Plane) -> u64 {
   rows
 }
 
-pub inline fn count_cells(cells: Band) -> Int { cells.sum(row => row.count_ones()) }
+pub inline fn count_cells(cells: Band) -> Int {
+  claim result == size_of(cells)
+
+  cells.sum(row => row.count_ones())
+}
+
+pub spec fn size_of(cells: Band) -> Int {
+  opaque
+
+  claim if every k in 0..8 { cells[k] == 0 } { result == 0 }
+
+  cells.sum(row => row.count_ones())
+}

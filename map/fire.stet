@@ -184,6 +184,7 @@ pub simd fn Fire.unlit(fuel: Layer, dampness: Layer) -> Fire {
 }
 
 pub inline fn Fire.set_band(edit self, place: Place, cells: FireBand) {
+  claim @bands == (old @bands).with_item_at(place, cells)
   claim every y in 0..64 {
     @dampness_row(y)
       == if y / 8 == place { cells.dampness.row(y % 8) } else { (old self).dampness_row(y) }
@@ -294,9 +295,54 @@ pub inline fn Fire.tinder(self, x: Offset, y: Offset) -> Cell {
   }
 }
 
+// How many cells are burning.
+pub spec fn Fire.count(self) -> Int { @count_before(band.count) }
+
+// How many cells are burning in the first n bands.
+pub spec fn Fire.count_before(self, n: Int) -> Int {
+  opaque
+
+  if 0 < n <= band.count { @count_before(n - 1) + band.size_of(@bands[n - 1].burning()) } else { 0 }
+}
+
+pub proof fn same_count(fire: Fire, other: Fire, n: Int) {
+  require every place in 0..8 { place >= n or fire.bands[place] == other.bands[place] }
+
+  claim fire.count_before(n) == other.count_before(n)
+}
+
+// The bands that a loop skips add nothing, if `rows` has all the fire.
+pub proof fn skipped_count(fire: Fire, rows: u64, first: Int, end: Int) {
+  require 0 <= first <= end <= 8
+  require every place in first..end { not band.has_any(rows, place) }
+  require every y in 0..64 { band.has_any(rows, y / 8) or fire.row(y).burning() == 0 }
+
+  claim fire.count_before(end) == fire.count_before(first)
+
+  if first < end {
+    skipped_count(fire, rows, first, end - 1)
+    prove every k in 0..8 {
+      fire.bands[end - 1].burning()[k] == fire.row((end - 1) * 8 + k).burning()
+    }
+  }
+}
+
 pub simd fn Fire.burning_cells(self) -> u16 {
+  claim result == @count()
+
   var cells = 0
-  for place in band.places(@burning_rows) { cells += band.count_cells(@bands[place].burning()) }
+  spec var passed = 0
+  for place in band.places(@burning_rows) {
+    invariant _rest.rows == @burning_rows
+      and _rest.passed == passed
+      and cells == @count_before(passed)
+
+    proof skipped_count(self, @burning_rows, passed, place)
+    cells += band.count_cells(@bands[place].burning())
+    spec passed = place + 1
+  }
+
+  proof skipped_count(self, @burning_rows, passed, 8)
   u16(cells)
 }
 

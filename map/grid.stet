@@ -15,11 +15,12 @@ pub type Grid {
   pub readonly tiling: Tiling,
   pub readonly tiles: List<Tile>,
   pub readonly activities: List<Activity>,
-  burning: List<u16>,  // How many of each tile's cells are.
+  pub readonly burning: List<u16>,  // How many of each tile's cells are.
   // For each tile that has been edited, a region around the edits.
   edits: Map<Size, Region> = Map(),
 }
   claim @tiles.size == @tiling.columns * @tiling.rows
+  claim @activities.size == @tiles.size and @burning.size == @tiles.size
 
 // The cell at any point. It's blank where there's no tile.
 pub spec fn Grid.at(self, x: Int, y: Int) -> Cell {
@@ -31,8 +32,7 @@ pub spec fn Grid.at(self, x: Int, y: Int) -> Cell {
 pub spec fn Grid.is_summed_up(self) -> Bool {
   opaque
 
-  @activities.size == @tiles.size
-    and every index, tile in @tiles { @is_current(index) and tile.is_at_rest() }
+  every index, tile in @tiles { @is_current(index) and tile.is_at_rest() }
 }
 
 // Whether nothing is planted where the tiles reach past the map. Fire could go round a firebreak
@@ -42,15 +42,13 @@ pub spec fn Grid.is_bare_off_map(self) -> Bool {
 }
 
 pub spec fn Grid.is_current(self, index: Int) -> Bool {
-  0 <= index < @tiles.size
-    and index < @activities.size
-    and sums_up(@activities[index], @tiles[index])
+  0 <= index < @tiles.size and sums_up(@activities[index], @burning[index], @tiles[index])
 }
 
-pub spec fn sums_up(activity: Activity, tile: Tile) -> Bool {
+pub spec fn sums_up(activity: Activity, burning: u16, tile: Tile) -> Bool {
   opaque
 
-  activity == tile.activity()
+  activity == tile.activity() and burning == tile.fire().count()
 }
 
 Grid is Equal
@@ -69,7 +67,7 @@ pub fn Grid.new(width: Extent, height: Extent, ground_at: fn(Point) -> Ground) -
 }
 
 simd fn new_tile(area: Region, ground_at: fn(Point) -> Ground) -> Tile {
-  claim result.is_at_rest() and sums_up(activity.asleep, result)
+  claim result.is_at_rest() and sums_up(activity.asleep, 0, result)
 
   claim every y in 0..64 {
     every x in 0..64 {
@@ -329,9 +327,8 @@ pub inline fn Grid.step_parts<T: Owned>(
 
 pub fn Grid.record(edit self, outcomes: [Outcome]) {
   proved require every outcome in outcomes { outcome.is_of(@tiles, 0) }
-  claim identical(@tiles, old @tiles)
-    and @tiling == old @tiling
-    and @activities.size == old @activities.size
+  claim identical(@tiles, old @tiles) and @tiling == old @tiling
+
   claim every index in 0..@tiles.size {
     if (old self).is_current(index) { @is_current(index) }
   }
@@ -351,5 +348,5 @@ pub fn Grid.record(edit self, outcomes: [Outcome]) {
 
 // Whether it sums up its tile, which is in a run that begins with tile number `first`.
 pub spec fn Outcome.is_of(self, run: [Tile], first: Int) -> Bool {
-  first <= @index < first + run.size and sums_up(@activity, run[@index - first])
+  first <= @index < first + run.size and sums_up(@activity, @burning, run[@index - first])
 }

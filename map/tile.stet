@@ -98,6 +98,10 @@ Tile is Equal
 
 // A tile that's fully grown, with no fire or smoke.
 pub fn Tile.new(fuel: Layer, dampness: Layer) -> Tile {
+  claim result.is_at_rest() and result.activity() == activity.asleep
+  claim result.fire().count() == 0 by { fires.skipped_count(result.fire(), 0, 0, 8) }
+  claim every y in 0..64 { result.planted_row(y) == row_of(fuel, y) }
+
   Tile { terrain: Frozen.of(Terrain { planted: Packed(fuel), dampness: Packed(dampness) }) }
 }
 
@@ -251,6 +255,13 @@ pub inline fn Tile.prefetch_growth(self) {
 
 // Packs the tile away again if nothing in it is burning.
 pub inline fn Tile.rest(edit self) {
+  claim @fire().count() == (old self).fire().count() by {
+    if (old self).fire().burning_rows == 0 {
+      fires.skipped_count((old self).fire(), 0, 0, 8)
+      fires.skipped_count(@fire(), 0, 0, 8)
+    }
+  }
+
   claim @is_at_rest()
   claim @has_cells_of(old self)
 
@@ -273,6 +284,8 @@ pub inline fn Tile.take_fire(edit self) -> Shared<Fire> {
 pub inline fn Tile.put_fire(edit self, take fire: Shared<Fire>) {
   proved require every y in 0..64 { fire.dampness_row(y) == @dampness_row(y) }
   proved require every y in 0..64 { fire.row(y).fuel.is_at_most(@planted_row(y)) }
+
+  claim @fire().count() == fire.count()
 
   @land = :alight(fire)
   @rest()

@@ -411,6 +411,11 @@ pub spec fn has_burned(before: Fire, after: Fire) -> Bool {
 pub inline fn apply(edit fire: Fire, place: Place, rolls: Rolls, edit ticket: Int) -> Events {
   spec is_ready = rolls.is_settled() and old ticket + tickets_per_band <= rolls.outcomes.size
   claim has_burned(old fire, fire) and ticket == old ticket + tickets_per_band
+  claim every other in 0..8 {
+    other == place or fire.bands[other] == (old fire.bands)[other]
+  }
+
+  claim result.burning == fire.bands[place].burning()
   claim every y in 0..64 { y / 8 == place or fire.row(y) == (old fire).row(y) }
   claim every y in 0..64 {
     if is_ready and y / 8 == place {

@@ -60,6 +60,7 @@ fn advance(edit grid: Grid, tick: Tick, tiles: [Size], least_rows: u64) -> List<
 fn step_tiles(edit grid: Grid, tick: Tick, tiles: [Size], least_rows: u64) -> List<Report> {
   proved require grid.is_summed_up() and skips_only_quiet(tiles, tick, grid)
   claim grid.tiling == old grid.tiling and grid.activities == old grid.activities
+  claim grid.burning == old grid.burning
   claim are_reported(tick, old grid, grid.tiles, result)
 
   (parts, bounds) = split(tiles, grid.tiles.size)
@@ -83,6 +84,7 @@ fn step_runs(edit grid: Grid, tick: Tick, jobs: [List<Job>], bounds: [Int]) -> L
   }
 
   claim grid.tiling == old grid.tiling and grid.activities == old grid.activities
+  claim grid.burning == old grid.burning
   claim result.size == jobs.size
   claim every k in 0..jobs.size {
     runs.has_stepped(tick, old grid, bounds[k], grid.tiles[bounds[k]..bounds[k + 1]], result[k])

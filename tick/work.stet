@@ -98,7 +98,7 @@ pub fn apply(
   proved require rolls.is_settled() and is_rolled(tick, job, rolls.outcomes, ticket)
   claim ticket == old ticket + tickets_of(job)
   claim is_stepped(tick, job.patch, tile) and has_thrown(tick, job.patch, old embers, embers)
-  claim result.index == job.index and grid.sums_up(result.activity, tile)
+  claim result.index == job.index and grid.sums_up(result.activity, result.burning, tile)
 
   area = tiling.area_of(job.index)
   var changed = Footprint {}
@@ -137,11 +137,14 @@ inline fn burn_tile(
   proved require tiling == job.patch.grid.tiling and has_grown(tick, job, tile)
   proved require rolls.is_settled() and is_fire_rolled(tick, job, rolls.outcomes, ticket)
   claim ticket == old ticket + fire_tickets(job)
+  claim result == tile.fire().count()
   claim has_burned(tick, job.patch, tile) and has_thrown(tick, job.patch, old embers, embers)
 
   proof embers_are_right(tick, job, rolls.outcomes, ticket)
+  proof no_fire_is_skipped(tick, job, tile)
   if job.fire_rows == 0 {
     proof burning_is_right(tick, job, tile, tile, rolls.outcomes, ticket)
+    proof fires.skipped_count(tile.fire(), 0, 0, 8)
     return 0
   }
 
@@ -167,6 +170,8 @@ simd fn burn(
 ) -> Int {
   proved require tiling == job.patch.grid.tiling
   proved require rolls.is_settled() and ticket + fire_tickets(job) <= rolls.outcomes.size
+  proved require has_all_fire(job.fire_rows, fire)
+  claim result == fire.count()
   claim burning.has_burned(old fire, fire) and ticket == old ticket + fire_tickets(job)
   claim every y in 0..64 {
     fire.row(y) == next_row(job, (old fire).row(y), rolls.outcomes, old ticket, y)
@@ -178,8 +183,12 @@ simd fn burn(
   }
 
   var burning_cells = 0
+  spec var passed = 0
   for place in band.places(job.fire_rows) {
     invariant _rest.rows == job.fire_rows and burning.has_burned(old fire, fire)
+    invariant _rest.passed == passed
+      and burning_cells == fire.count_before(passed)
+      and has_all_fire(job.fire_rows, fire)
     invariant ticket == old ticket + 3 * band.count_before(job.fire_rows, _rest.passed)
     invariant every y in 0.._rest.passed * 8 {
       fire.row(y) == next_row(job, (old fire).row(y), rolls.outcomes, old ticket, y)
@@ -192,9 +201,13 @@ simd fn burn(
           or is_thrown(ember, tick, job, rolls.outcomes, old ticket, _rest.passed))
     }
 
+    proof fires.skipped_count(fire, job.fire_rows, passed, place)
+    spec unburned = fire
     events = burning.apply(edit fire, place, rolls, edit ticket)
     changed.add(place, events.changed)
     burning_cells += band.count_cells(events.burning)
+    proof fires.same_count(fire, unburned, place)
+    spec passed = place + 1
     spec earlier = embers
     if not band.is_empty(events.thrown) {
       tick.throw(tiling, job.index, place, events.thrown, edit embers)
@@ -211,6 +224,7 @@ simd fn burn(
     }
   }
 
+  proof fires.skipped_count(fire, job.fire_rows, passed, 8)
   burning_cells
 }
 
@@ -225,6 +239,7 @@ inline fn blow_tile(
 ) {
   proved require is_area_of(area, job.patch) and has_burned(tick, job.patch, tile)
   proved require rolls.is_settled() and is_smoke_rolled(tick, job, rolls.outcomes, ticket)
+  claim tile.fire() == (old tile).fire()
   claim ticket == old ticket + smoke_tickets(job) and is_stepped(tick, job.patch, tile)
 
   proof smoke_rows_suffice(job, tile)

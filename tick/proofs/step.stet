@@ -150,7 +150,6 @@ proof fn parts_make_whole(
 spec fn has_recorded(grid: Grid, before: Grid, reports: [Report], n: Int) -> Bool {
   identical(grid.tiles, before.tiles)
     and grid.tiling == before.tiling
-    and grid.activities.size == before.activities.size
     and (every index in 0..grid.tiles.size {
       if before.is_current(index) { grid.is_current(index) }
     })

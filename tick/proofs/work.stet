@@ -262,6 +262,27 @@ proof fn fire_stays_rolled(
   }
 }
 
+spec fn has_all_fire(rows: u64, fire: Fire) -> Bool {
+  every y in 0..64 { band.has_any(rows, y / 8) or fire.row(y).burning() == 0 }
+}
+
+proof fn no_fire_is_skipped(tick: Tick, job: Job, tile: Tile) {
+  require has_grown(tick, job, tile)
+
+  claim has_all_fire(job.fire_rows, tile.fire())
+
+  prove every y in 0..64 {
+    if not has_bit(job.fire_rows, y) { tile.fire().row(y).burning() == 0 }
+  } by {
+    skipped_row_is_dark(tick, job, y)
+    prove every x in 0..64 { not has_bit(tile.fire().row(y).burning(), x) } by {
+      prove tile.at(x, y).burn_age == 0
+    }
+
+    plane.same_bits(tile.fire().row(y).burning(), 0)
+  }
+}
+
 // What the rolls make of row y.
 spec fn next_row(
   job: Job,
