@@ -22,14 +22,21 @@ pub fn drawn_cells(world: World, region: Region) -> List<(Point, Cell)> {
   drawn
 }
 
-// Skipping sleeping tiles gives the same cells as stepping every tile.
-pub fn step_both_ways(world: World) -> (World, World) {
-  claim every point: Point { result.0.at(point) == result.1.at(point) }
+// Skipping sleeping tiles gives the same world as stepping every tile, for any number of ticks.
+pub fn step_both_ways(edit sleepy: World, edit sleepless: World, weather: [(Rules, Wind)]) {
+  proved require sleepy.looks_like(sleepless)
+  claim sleepy.looks_like(sleepless)
 
-  var sleepy = copy world, sleepless = copy world
-  sleepy.step()
-  sleepless.step_every_tile()
-  (sleepy, sleepless)
+  for (rules, wind) in weather {
+    invariant sleepy.looks_like(sleepless)
+
+    (sleepy.rules, sleepy.wind) = (rules, wind)
+    (sleepless.rules, sleepless.wind) = (rules, wind)
+    spec (first, second) = (sleepy, sleepless)
+    sleepy.step()
+    sleepless.step_every_tile()
+    proof wildfire.still_alike(first, second, sleepy, sleepless)
+  }
 }
 
 // Without embers, fire never crosses an unbroken firebreak, however long it burns and whatever the

@@ -2,6 +2,8 @@
 
 pub module
 
+part proofs/wildfire
+
 import parallel
 import ./bits/dice
 import ./bits/levels
@@ -11,9 +13,9 @@ import ./map/geometry { share_side, touch }
 import ./map/grid { Grid }
 import ./map/tiling
 import ./tick/future
+import ./tick/laws
 import ./tick/rules
 import ./tick/sleep
-import ./tick/spread
 import ./tick/step as stepping
 import ./tick/tick { Tick }
 
@@ -76,6 +78,7 @@ pub spec fn World.at(self, point: Point) -> Cell {
 
 // Returns none for a point that's off the map.
 pub inline fn World.cell(self, point: Point) -> Cell? {
+  claim never panics
   claim (result is not none) == @bounds().has(point)
   claim if result is some(cell) { cell == @at(point) }
 
@@ -110,7 +113,7 @@ pub fn World.step(edit self) -> ignorable List<Region> {
   claim every point: Point {
     if old @rules.embers == 0.0 and @at(point).burn_age > 0 { (old self).is_exposed(point) }
   } by {
-    spread.only_beside_fire((old self).next_tick(), old @grid, point)
+    laws.only_beside_fire((old self).next_tick(), old @grid, point)
     is_exposed_on_grid(old self, point)
   }
 
@@ -132,7 +135,16 @@ pub fn World.step_every_tile(edit self) -> ignorable List<Region> {
 pub spec fn World.follows(self, before: World) -> Bool {
   identical(self, World { ..before, ticks: @ticks, grid: @grid })
     and @ticks == before.ticks + 1
+    and before.next_tick() returns _
     and stepping.follows(@grid, before.grid, before.next_tick())
+}
+
+// Whether two worlds have the same cells and the same luck, however they store them.
+pub spec fn World.looks_like(self, other: World) -> Bool {
+  @bounds() == other.bounds()
+    and @seed == other.seed
+    and @ticks == other.ticks
+    and every point: Point { @at(point) == other.at(point) }
 }
 
 // Whether a cell is burning, or one of its eight neighbors is. Fire needs fuel on its `way`, so a
@@ -146,31 +158,6 @@ pub spec fn World.is_exposed(self, point: Point) -> Bool {
         and share_side(fire, way)
         and share_side(way, point)
     }
-  }
-}
-
-proof fn is_exposed_on_grid(world: World, point: Point) {
-  require spread.is_exposed(world.grid, point.x, point.y), world.bounds().has(point)
-
-  claim world.is_exposed(point)
-
-  prove every dx in -1..2 {
-    every dy in -1..2 {
-      if spread.is_exposed_from(world.grid, point.x, point.y, dx, dy) { world.is_exposed(point) }
-    }
-  } by {
-    fire = Point(point.x + dx, point.y + dy)
-    across = Point(fire.x, point.y)
-    way = if dx == 0 or dy == 0 {
-      fire
-    } else if world.at(across).fuel > 0 {
-      across
-    } else {
-      Point(point.x, fire.y)
-    }
-
-    prove world.at(fire).burn_age > 0 and touch(fire, point) and world.at(way).fuel > 0
-    prove share_side(fire, way) and share_side(way, point)
   }
 }
 

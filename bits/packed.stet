@@ -135,12 +135,16 @@ pub simd fn Packed.unpacked(self) -> Layer {
 }
 
 inline fn Packed.word(self, runs: Runs, y: Offset) -> u64 {
-  claim result == runs.word_in(@words, y) by { counts_bits(runs.starts, y + 1) }
+  proved require runs == @ones or runs == @twos or runs == @fours
+  claim never panics
+  claim result == runs.word_in(@words, y)
 
+  proof counts_bits(runs.starts, y + 1)
   @words[Int(runs.offset) + (runs.starts <<% (side - 1 - y)).count_ones() - 1]
 }
 
 inline fn Packed.rows(self, runs: Runs, place: Place) -> Band {
+  proved require runs == @ones or runs == @twos or runs == @fours
   claim every k in 0..8 { result[k] == runs.word_in(@words, place * band.height + k) }
 
   top = place * band.height

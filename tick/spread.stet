@@ -1,55 +1,0 @@
-// What the plain rules imply about how far fire can get. None of this is compiled.
-
-import ../map/direction { Direction }
-import ../map/geometry { Point }
-import ../map/grid { Grid }
-import ../map/patch { Patch, same_cell }
-import ./embers { Ember }
-import ./plain
-import ./tick { Tick }
-
-// Whether a cell is burning, or one of its neighbors is. A diagonal one only counts if one of the
-// two cells between them has fuel.
-pub spec fn is_exposed(grid: Grid, x: Int, y: Int) -> Bool {
-  any dx in -1..2 {
-    any dy in -1..2 { is_exposed_from(grid, x, y, dx, dy) }
-  }
-}
-
-pub spec fn is_exposed_from(grid: Grid, x: Int, y: Int, dx: Int, dy: Int) -> Bool {
-  opaque
-
-  grid.at(x + dx, y + dy).burn_age > 0
-    and (dx == 0 or dy == 0 or grid.at(x + dx, y).fuel > 0 or grid.at(x, y + dy).fuel > 0)
-}
-
-pub proof fn only_beside_fire(tick: Tick, grid: Grid, point: Point) {
-  require tick.burning.has_no_embers(), plain.next_cell(tick, grid, point).burn_age > 0
-
-  claim is_exposed(grid, point.x, point.y)
-
-  prove every ember: Ember { not plain.is_thrown(tick, grid, 0, grid.tiles.size, ember) } by {
-    prove every index in 0..grid.tiles.size {
-      every y in 0..64 { not plain.is_from_row(tick, Patch.of(grid, index), ember, y) }
-    }
-  }
-
-  prove plain.before_embers(tick, grid, point).burn_age > 0
-  prove grid.tiling.tile_of(point.x, point.y) >= 0
-
-  (patch, x, y) =
-    (Patch.of(grid, grid.tiling.tile_of(point.x, point.y)), point.x % 64, point.y % 64)
-  prove patch.at(x, y).burn_age > 0 or plain.catches(tick, patch, x, y)
-  prove patch.at(x, y).burn_age == 0 or is_exposed_from(grid, point.x, point.y, 0, 0) by {
-    same_cell(grid, point, 0, 0)
-  }
-
-  prove every source: Direction {
-    patch.exposes(x, y, source.dx, source.dy)
-      == is_exposed_from(grid, point.x, point.y, source.dx, source.dy)
-  } by {
-    same_cell(grid, point, source.dx, source.dy)
-    same_cell(grid, point, source.dx, 0)
-    same_cell(grid, point, 0, source.dy)
-  }
-}
