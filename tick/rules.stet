@@ -32,6 +32,8 @@ pub fn wind_boost(wind: Wind, source: Direction) -> F64 {
 
 // The chance that a cell is sparked by a burning neighbor at `source`.
 pub fn spark_chance(spread: Chance, wind: Wind, source: Direction) -> Chance {
+  claim if spread == 0.0 { result == 0.0 }
+
   squared_distance = F64(source.dx * source.dx + source.dy * source.dy)
   min(spread * wind_boost(wind, source) / squared_distance, 1.0)
 }
