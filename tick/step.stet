@@ -152,6 +152,7 @@ fn gather(reports: [Report], edit grid: Grid, edit changes: Changes) -> List<Emb
   }
 
   var embers = List<Ember>()
+  embers.reserve(reports.sum(report => report.embers.size))
   for done, report in reports {
     invariant has_recorded(grid, old grid, reports, done)
     invariant every ember: Ember {
@@ -181,7 +182,7 @@ fn land(embers: [Ember], edit grid: Grid, edit changes: Changes) {
   }
 }
 
-fn land_one(ember: Ember, edit grid: Grid, edit changes: Changes) {
+inline fn land_one(ember: Ember, edit grid: Grid, edit changes: Changes) {
   proved require grid.is_summed_up()
   claim grid.is_summed_up() and grid.tiling == old grid.tiling
   claim every point: Point {
