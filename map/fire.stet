@@ -88,6 +88,14 @@ pub inline fn Row.extinguished(self, cells: u64) -> Row {
 }
 
 pub inline fn Row.refueled(self, cells: u64, level: Level) -> Row {
+  claim every x in 0..64 {
+    result.fuel.at(x) == if has_bit(cells, x) { level } else { @fuel.at(x) }
+  }
+
+  claim every x in 0..64 {
+    result.age.at(x) == if has_bit(cells, x) and level == 0 { 0 } else { @age.at(x) }
+  }
+
   claim if cells == 0 { result == self }
 
   fuel = @fuel.replaced(cells, Levels.filled(level))

@@ -429,6 +429,22 @@ fn Tile.plant(edit self, cells: Plane, level: Level) {
   }
 
   @rest()
+  proof is_planted(old self, self, cells, level)
+}
+
+proof fn is_planted(before: Tile, after: Tile, cells: Plane, level: Level) {
+  require every y in 0..64 {
+    after.fire_row(y) == before.fire_row(y).refueled(cells[y], level)
+  }
+
+  require every y in 0..64 {
+    after.planted_row(y) == before.planted_row(y).replaced(cells[y], Levels.filled(level))
+  }
+
+  require identical(after.terrain.dampness, before.terrain.dampness),
+    identical(after.smoke, before.smoke)
+
+  claim after.is_edited(before, :plant(level), cells)
 }
 
 fn Tile.dampen(edit self, cells: Plane, level: Level) {

@@ -152,7 +152,18 @@ pub proof fn sees_exposure(
   if dx != 0 and dy != 0 and border.is_lit(fire, x + dx, y + dy) {
     if 0 <= x + dx < 64 or 0 <= y + dy < 64 {
       prove border.is_fueled(fire, x + dx, y) == (patch.at(x + dx, y).fuel > 0)
-      prove border.is_fueled(fire, x, y + dy) == (patch.at(x, y + dy).fuel > 0)
+      prove border.is_fueled(fire, x, y + dy) == (patch.at(x, y + dy).fuel > 0) by {
+        if 0 <= y + dy < 64 {
+          prove tile.at(x, y + dy).fuel == fire.row(y + dy).fuel.at(x)
+        } else {
+          prove tells(
+            border.lit_row(fire, y + dy),
+            border.fueled_row(fire, y + dy),
+            x,
+            patch.at(x, y + dy),
+          )
+        }
+      }
     } else {
       prove (border.is_fueled(fire, x + dx, y) or border.is_fueled(fire, x, y + dy))
         == (patch.at(x + dx, y).fuel > 0 or patch.at(x, y + dy).fuel > 0)
