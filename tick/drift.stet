@@ -224,10 +224,17 @@ inline fn beside_smoke(
     }
   }
 
-  (
-    band.of_rows(k => sides.west[k] | sides.east[k]),
-    band.of_rows(k => sides.north[k] | sides.south[k]),
-  )
+  horizontal = band.of_rows(k => sides.west[k] | sides.east[k])
+  vertical = band.of_rows(k => sides.north[k] | sides.south[k])
+  prove every k in 0..8 {
+    if outside.skips_none(bands, rows) and above == outside.row(bands, place * 8 - 1).nonzero() {
+      has_smoke_beside(horizontal[k], vertical[k], bands, outside, place * 8 + k)
+    }
+  } by {
+    both_axes(sides.west[k], sides.east[k], bands, outside, place * 8 + k)
+  }
+
+  (horizontal, vertical)
 }
 
 inline fn Drift.roll_band(

@@ -132,6 +132,14 @@ spec fn has_smoke_beside(
   }
 }
 
+proof fn both_axes(west: u64, east: u64, bands: Layer, outside: SmokeRims, y: Offset) {
+  require every x in 0..64 { has_bit(west, x) == (outside.level(bands, x - 1, y) > 0) }
+  require every x in 0..64 { has_bit(east, x) == (outside.level(bands, x + 1, y) > 0) }
+
+  spec vertical = outside.row(bands, y - 1).nonzero() | outside.row(bands, y + 1).nonzero()
+  claim has_smoke_beside(west | east, vertical, bands, outside, y)
+}
+
 // Whether it's the same as `full` wherever that matters.
 spec fn Luck.agrees_with(self, full: Luck, horizontal: u64, vertical: u64) -> Bool {
   opaque
