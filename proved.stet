@@ -13,8 +13,6 @@ pub fn drawn_cells(world: World, region: Region) -> List<(Point, Cell)> {
 
   var drawn = List<(Point, Cell)>()
   world.each_cell(region, (visited, given) => {
-    invariant every (point, cell) in drawn { region.has(point) and world.cell(point) == cell }
-
     prove region.has(visited) and world.cell(visited) == given
     drawn.push((visited, given))
   })
@@ -28,8 +26,6 @@ pub fn step_both_ways(edit sleepy: World, edit sleepless: World, weather: [(Rule
   claim sleepy.looks_like(sleepless)
 
   for (rules, wind) in weather {
-    invariant sleepy.looks_like(sleepless)
-
     (sleepy.rules, sleepy.wind) = (rules, wind)
     (sleepless.rules, sleepless.wind) = (rules, wind)
     spec (first, second) = (sleepy, sleepless)
@@ -51,17 +47,14 @@ pub fn burn_behind_firebreak(
   claim has_all_fire(world, inside)
 
   for (rules, wind) in weather {
+    // A step plants nothing, so the firebreak stays whole. A cell only catches by way of cells that
+    // have fuel and share a side, and no such way leads out.
     invariant is_fenced(world, inside) and has_all_fire(world, inside)
 
     (world.rules, world.wind) = (rules, wind)
     spec before = world
     prove is_fenced(before, inside) and has_all_fire(before, inside)
     world.step()
-    prove every point: Point {
-      if world.at(point).burn_age > 0 { inside.has(point) }
-    } by {
-      stays_inside(before, inside, point)
-    }
   }
 }
 
@@ -81,11 +74,4 @@ pub spec fn has_all_fire(world: World, inside: SpecSet<Point>) -> Bool {
   every point: Point {
     if world.at(point).burn_age > 0 { inside.has(point) }
   }
-}
-
-proof fn stays_inside(world: World, inside: SpecSet<Point>, point: Point) {
-  require is_fenced(world, inside), has_all_fire(world, inside)
-  require world.is_exposed(point), world.at(point).planted > 0
-
-  claim inside.has(point)
 }

@@ -294,8 +294,6 @@ pub inline fn join(band_at: fn(Place) -> Band) -> Plane {
 
   var cells = plane.empty
   for place in 0..count {
-    invariant every y in 0..place * height { cells[y] == band_at(y / height)[y % height] }
-
     rows = band_at(place)
     for k in 0..height { cells[place * height + k] = rows[k] }
   }

@@ -176,14 +176,6 @@ inline fn Standing.roll_digit(edit self, odds_of_row: fn(Lane) -> u64) {
   }
 
   for k in 0..band.height {
-    invariant every j in 0..k {
-      @winners(j, odds_of_row(j) <<% 1) == (old self).winners(j, odds_of_row(j))
-    }
-
-    invariant every j in k..8 {
-      @winners(j, odds_of_row(j)) == (old self).winners(j, odds_of_row(j))
-    }
-
     compare(edit @won[k], edit @undecided[k], edit @counters[k], odds_of_row(k))
   }
 }
@@ -204,11 +196,6 @@ pub inline fn Standing.sift<n>(edit self, odds: ProofOnly<Band>) {
         @winners(j, odds[j] <<% (digit + 1)) == (old self).winners(j, odds[j])
       }
 
-      invariant every j in k..8 {
-        @winners(j, odds[j] <<% digit) == (old self).winners(j, odds[j])
-      }
-
-      prove (odds[k] <<% digit) <<% 1 == odds[k] <<% (digit + 1)
       compare_with_zero(
         @won[k],
         edit @undecided[k],
@@ -245,7 +232,6 @@ inline fn compare_with_zero(
 
   spec later = rolls_below(counter +% digit_step, odds <<% 1)
   rolled = mix(counter)
-  prove top_digit(odds) == 0
   prove rolls_below(counter, odds) == (~rolled & 0) | (~(rolled ^ 0) & later)
   proof one_digit(won, undecided, rolled, 0, later)
   undecided &= ~rolled

@@ -115,8 +115,6 @@ pub inline fn Levels.bytes(self) -> LevelBytes {
 
   var bytes = [u8(0); side]
   for x in 0..side {
-    invariant every done in 0..x { bytes[done] == @at(done) }
-
     bytes[x] = worth(@ones, x, 1) | worth(@twos, x, 2) | worth(@fours, x, 4)
   }
 

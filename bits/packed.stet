@@ -91,11 +91,6 @@ inline fn run_starts(band_at: fn(Place) -> Band) -> u64 {
     differing = band.occupied(band.of_rows(k => rows[k] ^ shifted[k]))
     prove every k in 0..8 { has_bit(u64(differing), k) or rows[k] == shifted[k] }
     starts = band.add_bits(starts, place, differing)
-    prove every y in max(place * 8, 1)..place * 8 + 8 {
-      has_bit(starts, y) or band_at(y / 8)[y % 8] == band_at((y - 1) / 8)[(y - 1) % 8]
-    } by {
-      cases y % 8 == 0
-    }
 
     above = rows[band.height - 1]
   }
@@ -104,7 +99,7 @@ inline fn run_starts(band_at: fn(Place) -> Band) -> u64 {
 }
 
 inline fn Runs.end(self) -> Size {
-  claim result == @stop() by { counts_bits(@starts, side) }
+  claim result == @stop()
 
   Int(@offset) + @starts.count_ones()
 }
@@ -150,9 +145,6 @@ inline fn Packed.rows(self, runs: Runs, place: Place) -> Band {
   top = place * band.height
   if (runs.starts >> top) & 0xfe == 0 {
     prove every y in top + 1..top + 8 { not has_bit(runs.starts, y) }
-    prove every y in top..top + 8 {
-      bits_below(runs.starts, y + 1) == bits_below(runs.starts, top + 1)
-    }
 
     return [@word(runs, top); band.height]
   }

@@ -32,13 +32,7 @@ pub inline fn is_empty(cells: Plane) -> Bool {
   }
 
   var found: u64 = 0
-  for y in 0..side {
-    invariant if found == 0 {
-      every done in 0..y { cells[done] == 0 }
-    }
-
-    found |= cells[y]
-  }
+  for y in 0..side { found |= cells[y] }
 
   found == 0
 }
@@ -84,7 +78,6 @@ pub Bits is Iterator {
 
     if @rest == 0 { return none }
     x = @rest.trailing_zeros()
-    proof lowest_bit(@rest)
     @rest &= @rest - 1
     @passed = proof_only(x + 1)
     x

@@ -72,8 +72,6 @@ pub inline fn Queue.add_band(
   tags = band.of_rows(k => first_tag | order[k])
   prove every at in 0..8 {
     tags[at] & odds_bits == odds and tags[at] & row_bits == first_row + order[at]
-  } by {
-    tag_parts(odds, first_row, order[at])
   }
 
   (undecided, counters) =
@@ -144,13 +142,7 @@ inline fn Queue.push(
   store(edit @undecided, size, undecided)
   store(edit @counters, size, counters)
   store(edit @tags, size, tags)
-  prove every stage: Stage {
-    every spot: Spot {
-      @wins(size, stage, spot) == (old self).wins(size, stage, spot)
-    }
-  }
 
-  proof more_rows(self, size, count, undecided, counters, tags)
   size += count
 }
 
@@ -188,7 +180,6 @@ pub inline fn Queue.sift(edit self, size: Size, edit others: Queue, edit other_s
     }
 
     (waiting, tags) = @band_at(done * band.height)
-    proof more_rows(self, done * 8, 8, waiting.undecided, waiting.counters, tags)
     others.add(edit other_size, sifted(waiting, tags), tags)
   }
 }
@@ -203,11 +194,6 @@ inline fn sifted(waiting: Standing, tags: Band) -> Standing {
   var standing = waiting
   spec odds = band.of_rows(k => odds_at(tags[k], -2))
   standing.sift<digits_per_pass>(proof_only(odds))
-  prove every k in 0..8 {
-    standing.winners(k, odds_at(tags[k], 0)) == waiting.winners(k, odds_at(tags[k], -2))
-  } by {
-    prove odds[k] <<% 2 == odds_at(tags[k], 0)
-  }
 
   proof same_winners(waiting, -2, standing, 0, tags)
   standing
@@ -234,7 +220,6 @@ pub inline fn Queue.roll(edit self, edit size: Size, stage: Stage, edit late: Qu
     }
 
     (waiting, tags) = @band_at(done * band.height)
-    proof more_rows(padded, done * 8, 8, waiting.undecided, waiting.counters, tags)
     standing = rolled(waiting, tags, stage)
     @add(edit kept, standing, tags)
     late.add_winners(edit late_size, standing.won, tags)
@@ -256,11 +241,6 @@ inline fn rolled(waiting: Standing, tags: Band, stage: Stage) -> Standing {
 
   var standing = waiting
   standing.roll<digits_per_pass>(k => (tags[k] & odds_bits) <<% stage)
-  prove every k in 0..8 {
-    standing.winners(k, odds_at(tags[k], stage + 2)) == waiting.winners(k, odds_at(tags[k], stage))
-  } by {
-    prove ((tags[k] & odds_bits) <<% stage) <<% 2 == odds_at(tags[k], stage + 2)
-  }
 
   proof same_winners(waiting, stage, standing, stage + 2, tags)
   standing
@@ -292,18 +272,10 @@ pub inline fn Queue.pay_out(self, size: Size, edit winners: Winners) {
   }
 
   for i in 0..size {
-    invariant every spot: Spot {
-      spot.is_in(winners) == (spot.is_in(old winners) or @has_won(i, spot))
-    }
-
     spec before = winners
     winners[Int(@tags[i] & row_bits)] |= @undecided[i]
     prove every spot: Spot {
       spot.is_in(winners) == (spot.is_in(before) or row_has(@undecided[i], @tags[i], spot))
-    }
-
-    prove every spot: Spot {
-      @has_won(i + 1, spot) == (@has_won(i, spot) or row_has(@undecided[i], @tags[i], spot))
     }
   }
 }

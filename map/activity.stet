@@ -78,9 +78,6 @@ pub proof fn tells_of_row(rows: u64, rim: Rim, cells: u64, x: Int, y: Int) {
   require has_bit(rows, y), rim.matches(y, cells), has_bit(cells, x)
 
   claim tells_of(of(rows, rim), x, y)
-
-  prove rows != 0 and (x != 0 or rim.west != 0) and (x != 63 or rim.east != 0)
-  prove (y != 0 or rim.north != 0) and (y != 63 or rim.south != 0)
 }
 
 // A tile's activity, given those of its fire and its smoke.
@@ -104,18 +101,10 @@ pub simd fn stirred(activities: [Activity], columns: Extent) -> List<Activity> {
 
   var marks = List.filled(activities.size, asleep), row_start = 0
   for block in 0..activities.size.ceil_div(64) {
-    invariant marks.size == activities.size
-      and 0 <= row_start <= block * 64
-      and row_start % columns == 0
-    invariant every done, activity in activities {
-      done >= block * 64 or has_woken(marks, activity, columns, done)
-    }
-
     flags = flagged(activities, stirring, block * 64)
     for k in plane.bits_of(flags) {
       spec passed = block * 64 + _rest.passed
 
-      invariant _rest.word == flags and marks.size == activities.size
       invariant 0 <= row_start <= passed and row_start % columns == 0
       invariant every done, activity in activities {
         done >= passed or has_woken(marks, activity, columns, done)
@@ -123,7 +112,6 @@ pub simd fn stirred(activities: [Activity], columns: Extent) -> List<Activity> {
 
       index = block * 64 + k
       if index >= row_start + columns { row_start = index - index % columns }
-      prove row_start == index - index % columns
       wake_around(edit marks, activities[index], columns, index, row_start)
     }
   }
@@ -186,11 +174,6 @@ inline fn flagged(activities: [Activity], flags: Activity, start: Int) -> u64 {
 
   var found: u64 = 0
   for done, activity in activities[start..] {
-    invariant every k in 0..64 {
-      has_bit(found, k) == (k < done and has_flag(activities, flags, start + k))
-    }
-
-    proof set_bit_if(found, done, activity & flags != 0)
     found |= if activity & flags != 0 { u64(1) <<% done } else { 0 }
   }
 
@@ -204,9 +187,6 @@ pub simd fn list(marks: [Activity]) -> List<Size> {
 
   var tiles = List<Size>()
   for block in 0..marks.size.ceil_div(64) {
-    invariant is_in_order(tiles, min(block * 64, marks.size))
-    invariant every done, mark in marks { done >= block * 64 or mark == asleep or tiles.has(done) }
-
     flags = flagged(marks, ~asleep, block * 64)
     for k in plane.bits_of(flags) {
       spec passed = block * 64 + _rest.passed

@@ -68,8 +68,6 @@ pub fn trail(path: [Point]) -> List<Point> {
   var points = List<Point>()
   for done, end in path {
     invariant points.first() == path[..done].first() and points.last() == path[..done].last()
-    invariant every point in path[..done] { points.has(point) }
-    invariant every i in 1..points.size { touch(points[i - 1], points[i]) }
 
     points.append(line(path[max(done - 1, 0)], end))
   }

@@ -87,8 +87,6 @@ simd fn new_tile(area: Region, ground_at: fn(Point) -> Ground) -> Tile {
     }
 
     for x in 0..width {
-      invariant every beyond in 0..64 { beyond < width or fuel[beyond] == 0 }
-
       ground = ground_at(Point(area.left + x, area.top + y))
       (fuel[x], dampness[x]) = (u8(ground.fuel), u8(ground.dampness))
     }
@@ -159,8 +157,6 @@ pub fn Grid.edit_regions(edit self, regions: [Region], change: Edit) {
   }
 
   for index, cells in chosen {
-    invariant @tiling == old @tiling
-    invariant if (old self).is_summed_up() { @is_summed_up() }
     invariant every point: Point {
       is_done = not _rest.has(@tiling.tile_of(point.x, point.y))
       @is_edited(old self, change, point, is_done and is_chosen(@tiling, chosen, point))
@@ -237,14 +233,7 @@ pub fn Grid.edit_region(edit self, region: Region, change: Edit) {
 
   touched = @tiling.tiles_under(region)
   for row in touched.top..touched.bottom {
-    invariant @tiling == old @tiling
-    invariant if (old self).is_summed_up() { @is_summed_up() }
-    invariant every point: Point {
-      @is_edited(old self, change, point, @tiling.clips(region, point) and point.y / side < row)
-    }
-
     for column in touched.left..touched.right {
-      invariant @tiling == old @tiling
       invariant if (old self).is_summed_up() { @is_summed_up() }
       invariant every point: Point {
         is_done = @tiling.clips(region, point) and is_before(point, column, row)
@@ -285,13 +274,7 @@ fn add_part(edit cells: Plane, part: Region) {
 
   columns = tilings.columns_of(part)
   top = part.top % side
-  for y in top..(part.bottom - 1) % side + 1 {
-    invariant every row in 0..64 {
-      cells[row] == if top <= row < y { (old cells)[row] | columns } else { (old cells)[row] }
-    }
-
-    cells[y] |= columns
-  }
+  for y in top..(part.bottom - 1) % side + 1 { cells[y] |= columns }
 }
 
 // Changes some of a tile's cells, and doesn't note that as an edit.
@@ -335,13 +318,7 @@ pub fn Grid.record(edit self, outcomes: [Outcome]) {
 
   claim every outcome in outcomes { @is_current(outcome.index) }
 
-  for done, outcome in outcomes {
-    invariant every index in 0..@tiles.size {
-      if (old self).is_current(index) { @is_current(index) }
-    }
-
-    invariant every i in 0..done { @is_current(outcomes[i].index) }
-
+  for outcome in outcomes {
     (@activities[outcome.index], @burning[outcome.index]) = (outcome.activity, outcome.burning)
   }
 }

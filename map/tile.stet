@@ -277,6 +277,9 @@ pub fn Tile.leave_fuel(edit self, fuel: Layer) {
 
 // Takes the fire out of a tile that's burning or has been kindled. Call `put_fire` to put it back.
 pub inline fn Tile.take_fire(edit self) -> Shared<Fire> {
+  claim result.value.value == (old self).fire()
+  claim every y in 0..64 { result.row(y) == (old self).fire_row(y) }
+
   :alight(fire) = replace(edit @land, :grown) else panic("a tile is kindled before it burns")
   fire
 }
@@ -285,6 +288,7 @@ pub inline fn Tile.put_fire(edit self, take fire: Shared<Fire>) {
   proved require every y in 0..64 { fire.dampness_row(y) == @dampness_row(y) }
   proved require every y in 0..64 { fire.row(y).fuel.is_at_most(@planted_row(y)) }
 
+  claim every y in 0..64 { @fire_row(y) == fire.row(y) }
   claim @fire().count() == fire.count()
 
   @land = :alight(fire)

@@ -84,7 +84,6 @@ pub inline fn Tiling.part(self, region: Region, column: Int, row: Int) -> (Size,
   }
 
   tile = Region(column * side, row * side, (column + 1) * side, (row + 1) * side)
-  prove @has_tile(column, row) and @number(column, row) == row * @columns + column
   (row * @columns + column, region.intersection(@bounds()).intersection(tile))
 }
 

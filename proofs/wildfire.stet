@@ -10,8 +10,6 @@ pub proof fn still_alike(first: World, second: World, next_first: World, next_se
 
   prove every point: Point {
     first.grid.at(point.x, point.y) == second.grid.at(point.x, point.y)
-  } by {
-    prove first.at(point) == second.at(point)
   }
 
   prove every point: Point { next_first.at(point) == next_second.at(point) } by {
@@ -40,6 +38,5 @@ proof fn is_exposed_on_grid(world: World, point: Point) {
     }
 
     prove world.at(fire).burn_age > 0 and touch(fire, point) and world.at(way).fuel > 0
-    prove share_side(fire, way) and share_side(way, point)
   }
 }

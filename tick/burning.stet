@@ -108,7 +108,6 @@ pub simd fn Burning.roll(
   for place in band.places(rows) {
     invariant _rest.rows == rows
       and ticket == old ticket + 3 * band.count_before(rows, _rest.passed)
-    invariant ticket == rolls.outcomes.size and (old rolls.outcomes).is_prefix_of(rolls.outcomes)
     invariant burning_above == border.lit_row(fire, _rest.passed * 8 - 1)
     invariant fueled_above == border.fueled_row(fire, _rest.passed * 8 - 1)
     invariant every y in 0.._rest.passed * 8 {
@@ -140,8 +139,6 @@ pub simd fn Burning.roll(
         @is_right(row_luck(rolls.outcomes, old ticket, rows, y), fire, border, dice, y)
       }
     } by {
-      prove row_luck(rolls.outcomes, old ticket, rows, y)
-        == lane_luck(rolls.outcomes, ticket, y % 8)
       luck_is_right(
         self,
         lane_luck(rolls.outcomes, ticket, y % 8),
@@ -249,14 +246,6 @@ inline fn exposure(
         and fueled[k] == border.fueled_row(fire, place * 8 + k)
     }
 
-    prove every k in 0..8 {
-      stands_for(fires.north[k], fuels.north[k], fire, border, place * 8 + k - 1)
-    }
-
-    prove every k in 0..8 {
-      stands_for(fires.south[k], fuels.south[k], fire, border, place * 8 + k + 1)
-    }
-
     prove is_beside(fires.west, fuels.west, fire, border, place, -1)
     prove is_beside(fires.east, fuels.east, fire, border, place, 1)
   }
@@ -279,7 +268,6 @@ inline fn row_below(fire: Fire, border: Border, rows: u64, place: Place) -> (u64
     }
 
     prove border.burning.south == border.lit_row(fire, 64)
-    cases place == 7
   }
 
   (
@@ -386,7 +374,6 @@ inline fn across_corner(
     }
   } by {
     prove stands_for(fire_row[k], one_side[k], fire, border, place * 8 + k + dy)
-    prove has_bit(burning[k], x) == border.is_lit(fire, x + dx, place * 8 + k + dy)
     prove has_bit(other_side[k], x) == border.is_fueled(fire, x + dx, place * 8 + k)
   }
 
@@ -451,7 +438,6 @@ inline fn burn_band(edit cells: FireBand, caught: Band, consumed: Band) -> Band 
       cells.row(j) == (old cells).row(j).burned(consumed[j]).ignited(caught[j])
     }
 
-    invariant cells.dampness == old cells.dampness
     invariant every j in k..8 { cells.row(j) == (old cells).row(j) }
 
     before = cells.row(k)

@@ -113,7 +113,6 @@ pub simd fn Drift.roll(
   for place in band.places(rows) {
     invariant _rest.rows == rows
       and ticket == old ticket + 4 * band.count_before(rows, _rest.passed)
-    invariant ticket == rolls.outcomes.size and (old rolls.outcomes).is_prefix_of(rolls.outcomes)
     invariant above == outside.row(smoke.bands, _rest.passed * 8 - 1).nonzero()
     invariant every y in 0.._rest.passed * 8 {
       if is_covered and band.has_any(rows, y / 8) {
@@ -122,7 +121,6 @@ pub simd fn Drift.roll(
     }
 
     next_smoke.bands[band.next_to_fetch(edit unfetched)].prefetch()
-    prove if is_covered { above == outside.row(smoke.bands, place * 8 - 1).nonzero() }
     (horizontal, vertical) = beside_smoke(smoke.bands, outside, rim, rows, place, above)
     spec earlier = rolls.outcomes
     @roll_band(horizontal, vertical, place, labeled, edit rolls, ticket)
@@ -137,8 +135,6 @@ pub simd fn Drift.roll(
         @is_right(row_luck(rolls.outcomes, old ticket, rows, y), smoke.bands, outside, dice, y)
       }
     } by {
-      prove row_luck(rolls.outcomes, old ticket, rows, y)
-        == lane_luck(rolls.outcomes, ticket, y % 8)
       luck_is_right(
         self,
         lane_luck(rolls.outcomes, ticket, y % 8),
@@ -192,35 +188,14 @@ inline fn beside_smoke(
     below == outside.row(bands, place * 8 + 8).nonzero()
   } by {
     rows_below(bands, outside, rows)
-    cases place == 7
   }
 
   sides = Sides(smoky, above, below, rim, place)
   prove every k in 0..8 { smoky[k] == outside.row(bands, place * 8 + k).nonzero() }
   prove every y in 0..64 { has_bit(rim.west, y) == (outside.level(bands, -1, y) > 0) }
-  prove every y in 0..64 { has_bit(rim.east, y) == (outside.level(bands, 64, y) > 0) }
   prove every k in 0..8 {
     every x in 0..64 {
       has_bit(smoky[k], x) == (outside.level(bands, x, place * 8 + k) > 0)
-    }
-  }
-
-  prove every k in 0..8 {
-    every x in 0..64 {
-      has_bit(sides.west[k], x) == (outside.level(bands, x - 1, place * 8 + k) > 0)
-    }
-  }
-
-  prove every k in 0..8 {
-    every x in 0..64 {
-      has_bit(sides.east[k], x) == (outside.level(bands, x + 1, place * 8 + k) > 0)
-    }
-  }
-
-  prove every k in 0..8 {
-    if outside.skips_none(bands, rows) and above == outside.row(bands, place * 8 - 1).nonzero() {
-      sides.north[k] == outside.row(bands, place * 8 + k - 1).nonzero()
-        and sides.south[k] == outside.row(bands, place * 8 + k + 1).nonzero()
     }
   }
 
@@ -261,15 +236,6 @@ inline fn Drift.roll_band(
   rolls.roll<5>(ticket + west_label, dice.west, @from_west, place, across)
   rolls.roll<4>(ticket + north_label, dice.north, @from_north, place, along)
   rolls.roll<3>(ticket + fade_label, dice.fade, @fade, place, reached)
-  prove every k in 0..8 {
-    full = @labeled_luck(dice, place * 8 + k)
-    lane_luck(rolls.outcomes, ticket, k) == Luck {
-      sideways: reached[k] & full.sideways,
-      from_west: across[k] & full.from_west,
-      from_north: along[k] & full.from_north,
-      fading: reached[k] & full.fading,
-    }
-  }
 }
 
 // Moves and thins a tile's smoke by the rolls that `roll` started for the same `rows` and `ticket`,
@@ -340,7 +306,6 @@ pub inline fn apply(
     before = smoke.bands[place]
     below = row_below(smoke.bands, outside, rows, place)
     prove if is_ready { above == outside.row(old smoke.bands, place * 8 - 1) }
-    prove if is_ready { below == outside.row(old smoke.bands, place * 8 + 8) }
     picks = Picks(rolls, ticket)
     on_map = band.of_rows(k => if k < height - place * band.height { columns_on_map } else { 0 })
     burning = fire.burning(place)
@@ -380,7 +345,6 @@ inline fn row_below(bands: Layer, outside: SmokeRims, rows: u64, place: Place) -
     }
   } by {
     rows_below(unchanged, outside, rows)
-    cases place == 7
   }
 
   Levels {

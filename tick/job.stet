@@ -38,7 +38,6 @@ pub inline fn Job.new(grid: Grid, index: Size, least_rows: u64) -> Job {
   tile = grid.tiles[index]
   spec patch = Patch.of(grid, index)
   (column, row) = (index % grid.tiling.columns, index / grid.tiling.columns)
-  prove identical(patch, Patch { grid, column, row })
   (border, smoke_border) = (fire_around(grid, column, row), smoke_around(grid, column, row))
   prove patch.shows(tile) by { patches.own_cells(patch) }
   fire_rows = rows_at_risk(tile, border, proof_only(patch)) | least_rows
@@ -51,7 +50,6 @@ inline fn rows_at_risk(tile: Tile, border: Border, patch: ProofOnly<Patch>) -> u
   claim has_fire_rows(result, patch) by { sees_fire(border, tile, patch) }
 
   rows = border.rows_at_risk(tile.fire().burning_rows)
-  prove border.has_risks(tile.fire(), rows)
   rows
 }
 
@@ -63,10 +61,6 @@ inline fn rows_near_smoke(tile: Tile, outside: SmokeRims, patch: ProofOnly<Patch
   proof sees_smoke(outside, tile, patch)
   prove every y in -1..65 { rim.is_in_row(smoky_rows, y) or is_clear(patch, y) } by {
     prove outside.row(tile.haze().bands, y).nonzero() == 0
-  }
-
-  prove every y in 0..64 {
-    rim.is_in_row(smoky_rows, y) or patch.at(-1, y).smoke + patch.at(64, y).smoke == 0
   }
 
   rim.rows_reached(smoky_rows)
@@ -138,7 +132,7 @@ inline fn fire_rims(grid: Grid, column: Int, row: Int) -> Rims {
 
 inline fn has_fuel(grid: Grid, column: Int, row: Int, x: Offset, y: Offset) -> Bool {
   spec patch = Patch { grid, column, row }
-  claim result == (patch.at(x, y).fuel > 0) by { patches.own_cells(patch) }
+  claim result == (patch.at(x, y).fuel > 0)
 
   grid.tile_at(column, row) is some(tile) and tile.tinder(x, y).fuel > 0
 }

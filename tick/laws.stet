@@ -35,20 +35,16 @@ pub proof fn only_beside_fire(tick: Tick, grid: Grid, point: Point) {
   }
 
   prove plain.before_embers(tick, grid, point).burn_age > 0
-  prove grid.tiling.tile_of(point.x, point.y) >= 0
 
   (patch, x, y) =
     (Patch.of(grid, grid.tiling.tile_of(point.x, point.y)), point.x % 64, point.y % 64)
   prove patch.at(x, y).burn_age > 0 or plain.catches(tick, patch, x, y)
-  prove patch.at(x, y).burn_age == 0 or is_exposed_from(grid, point.x, point.y, 0, 0) by {
-    same_cell(grid, point, 0, 0)
-  }
+  prove patch.at(x, y).burn_age == 0 or is_exposed_from(grid, point.x, point.y, 0, 0)
 
   prove every source: Direction {
     patch.exposes(x, y, source.dx, source.dy)
       == is_exposed_from(grid, point.x, point.y, source.dx, source.dy)
   } by {
-    same_cell(grid, point, source.dx, source.dy)
     same_cell(grid, point, source.dx, 0)
     same_cell(grid, point, 0, source.dy)
   }
@@ -102,18 +98,11 @@ proof fn same_tile(tick: Tick, grid: Grid, other: Grid, index: Size) {
 
   prove every y in -1..65 {
     every x in -1..65 { first.at(x, y) == second.at(x, y) }
-  } by {
-    point = Point(first.column * 64 + x, first.row * 64 + y)
-    prove grid.at(point.x, point.y) == other.at(point.x, point.y)
   }
 
   prove every y in 0..64 {
     every x in 0..64 {
       plain.catches(tick, first, x, y) == plain.catches(tick, second, x, y)
-    }
-  } by {
-    prove every source: Direction {
-      first.exposes(x, y, source.dx, source.dy) == second.exposes(x, y, source.dx, source.dy)
     }
   }
 

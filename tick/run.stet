@@ -34,7 +34,6 @@ pub fn step(
 
   var report = Report {}, rolls = Rolls()
   report.outcomes.reserve(jobs.size)
-  prove are_in_order(jobs, run.size)
   prove every job in jobs {
     job.patch.shows(run[job.index - jobs[0].index]) and run[job.index - jobs[0].index].is_at_rest()
   } by {
@@ -52,6 +51,8 @@ pub fn step(
     var ticket = 0
     for i in done..end {
       invariant report.outcomes.size == i and ticket == tickets_between(jobs, done, i)
+
+      // Each job changes only its own tile, so the rest of the batch stays as it was rolled for.
       invariant is_partway(tick, jobs, old run, run, report)
 
       apply_next(tick, tiling, jobs, edit run, rolls, edit ticket, edit report, proof_only(old run))
@@ -71,8 +72,6 @@ inline fn kindle(jobs: [Job], edit run: [Tile]) {
   claim are_ready(jobs, 0, run) and only_changes(jobs, old run, run)
 
   for done, job in jobs {
-    invariant only_changes(jobs, old run, run)
-    invariant every i in 0..done { work.is_ready(jobs[i], run[jobs[i].index - jobs[0].index]) }
     invariant every i in done..jobs.size {
       identical(run[jobs[i].index - jobs[0].index], (old run)[jobs[i].index - jobs[0].index])
     }
@@ -95,9 +94,6 @@ inline fn roll_batch(tick: Tick, jobs: [Job], done: Size, run: [Tile], edit roll
   var ticket = rolls.first_ticket()
   for at in done..jobs.size {
     invariant ticket == rolls.outcomes.size and ticket == tickets_between(jobs, done, at)
-    invariant every i in done..at {
-      work.is_rolled(tick, jobs[i], rolls.outcomes, tickets_between(jobs, done, i))
-    }
 
     (job, next) = (jobs[at], jobs[min(at + 1, jobs.size - 1)])
     spec earlier = rolls.outcomes

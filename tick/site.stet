@@ -97,8 +97,6 @@ simd fn burn(
   claim burning.has_burned(old fire, fire)
 
   for place in band.places(rows) {
-    invariant burning.has_burned(old fire, fire)
-
     events = burning.apply(edit fire, place, rolls, edit ticket)
     for k in 0..band.height { scar[place * band.height + k] |= events.burning[k] }
     if not band.is_empty(events.thrown) {

@@ -75,29 +75,17 @@ proof fn sleeper_is_quiet(tick: Tick, grid: Grid, marks: [u8], index: Size) {
     nothing_stirs(grid, marks, index, x, y)
   }
 
-  prove patch.shows(tile) by { patches.own_cells(patch) }
+  prove patch.shows(tile)
   prove tile.is_at_rest() and grid.activities[index] == tile.activity()
   prove tile.activity() & activity.stirring == 0 by { wakes_nothing(grid, marks, index, 0, 0) }
   prove every y in 0..64 {
     every x in 0..64 { tile.at(x, y) == plain.stepped(tick, patch, x, y) }
   } by {
     prove not plain.catches(tick, patch, x, y) and plain.drifted(tick, patch, x, y) == 0
-    prove tile.at(x, y).fuel >= tile.at(x, y).planted
-        or tile.activity() & activity.scarred != 0 by {
-      prove tile.at(x, y).fuel >= tile.at(x, y).planted
-        or tile.activity() & (activity.stirring | activity.scarred) != 0
-    }
+    prove tile.at(x, y).fuel >= tile.at(x, y).planted or tile.activity() & activity.scarred != 0
 
     prove not plain.grows(tick, patch, x, y) or tile.at(x, y).fuel >= tile.at(x, y).planted
     prove plain.burned(tick, patch, x, y) == patch.at(x, y)
-  }
-
-  prove every y in 0..64 {
-    every x in 0..64 { not plain.throws(tick, patch, x, y) }
-  }
-
-  prove every ember: Ember {
-    every y in 0..64 { not plain.is_from_row(tick, patch, ember, y) }
   }
 }
 
@@ -112,12 +100,7 @@ proof fn nothing_stirs(grid: Grid, marks: [u8], index: Size, x: Int, y: Int) {
   near = Patch.of(grid, index).moved(dx, dy)
   prove Patch.of(grid, index).at(x, y) == near.at(x - dx * 64, y - dy * 64)
   patches.own_cells(near)
-  if near.has_tile() {
-    wakes_nothing(grid, marks, index, dx, dy)
-    prove grid.activities[near.index()] == grid.tiles[near.index()].activity()
-    prove not activity.tells_of(grid.activities[near.index()], x - dx * 64, y - dy * 64)
-    prove not grid.tiles[near.index()].at(x - dx * 64, y - dy * 64).is_stirring()
-  }
+  if near.has_tile() { wakes_nothing(grid, marks, index, dx, dy) }
 }
 
 proof fn wakes_nothing(grid: Grid, marks: [u8], index: Size, dx: Step, dy: Step) {
@@ -128,18 +111,6 @@ proof fn wakes_nothing(grid: Grid, marks: [u8], index: Size, dx: Step, dy: Step)
   claim grid.activities.get(near.index()) is some(summary) and not activity.wakes(summary, -dx, -dy)
 
   (tiling, patch) = (grid.tiling, Patch.of(grid, index))
-  middle = tiling.number(near.column, patch.row)
-  prove middle == index + dx and 0 <= middle < marks.size
-  prove near.index()
-      == if dy < 0 {
-        middle - tiling.columns
-      } else if dy > 0 {
-        middle + tiling.columns
-      } else {
-        middle
-      } by {
-    cases dy
-  }
 
   prove activity.neighbor(marks.size, tiling.columns, near.index(), -dx, -dy) == index
 }

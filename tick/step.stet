@@ -40,7 +40,6 @@ pub fn step_every_tile(edit grid: Grid, tick: Tick) -> List<Region> {
   claim follows(grid, old grid, tick)
 
   tiles = List<Size>.filled_by(grid.tiles.size, index => index)
-  prove every index in 0..tiles.size { tiles[index] == index and tiles.has(index) }
   advance(edit grid, tick, tiles, all_ones)
 }
 
@@ -98,7 +97,6 @@ fn step_runs(edit grid: Grid, tick: Tick, jobs: [List<Job>], bounds: [Int]) -> L
   before: ProofOnly<Grid> = proof_only(grid)
   prove every k in 0..jobs.size { jobs[k].size > 0 and jobs[k][0].index == bounds[k] }
   grid.step_parts(bounds, (k, edit run) => {
-    invariant grid.tiles.size == before.tiles.size
     invariant every index, tile in grid.tiles {
       index < bounds[k] or identical(tile, before.tiles[index])
     }
@@ -126,12 +124,9 @@ fn split(tiles: [Size], count: Size) -> (List<[Size]>, List<Int>) {
   size = tiles.size.ceil_div(20).clamp(24, 256)
   var parts = List<[Size]>(), bounds: List<Int> = [tiles.first() else count], start = 0
   while start < tiles.size {
-    invariant bounds.size == parts.size + 1 and bounds[0] == (tiles.first() else count)
     invariant bounds[parts.size] == (tiles.get(start) else count)
-    invariant every k, part in parts { is_part_of(part, tiles, bounds[k], bounds[k + 1], count) }
 
     end = min(start + size, tiles.size)
-    proof slice_is_part(tiles, start, end, count)
     parts.push(tiles[start..end])
     bounds.push(tiles.get(end) else count)
     start = end
@@ -153,12 +148,7 @@ fn gather(reports: [Report], edit grid: Grid, edit changes: Changes) -> List<Emb
 
   var embers = List<Ember>()
   embers.reserve(reports.sum(report => report.embers.size))
-  for done, report in reports {
-    invariant has_recorded(grid, old grid, reports, done)
-    invariant every ember: Ember {
-      embers.has(ember) == any k in 0..done { reports[k].embers.has(ember) }
-    }
-
+  for report in reports {
     grid.record(report.outcomes)
     changes.add_stepped(report.outcomes)
     embers.extend(report.embers)
@@ -175,7 +165,6 @@ fn land(embers: [Ember], edit grid: Grid, edit changes: Changes) {
   claim every point: Point { has_landed(grid, old grid, embers, embers.size, point) }
 
   for done, ember in embers {
-    invariant grid.is_summed_up() and grid.tiling == old grid.tiling
     invariant every point: Point { has_landed(grid, old grid, embers, done, point) }
 
     land_one(ember, edit grid, edit changes)

@@ -75,13 +75,6 @@ pub fn Tick.throw(
   }
 
   for k in 0..band.height {
-    invariant every ember: Ember {
-      flying.has(ember)
-        == ((old flying).has(ember) or any done in 0..k {
-          @is_from_row(ember, tiling, index, thrown[done], place * 8 + done)
-        })
-    }
-
     @throw_row(tiling, index, thrown[k], place * band.height + k, edit flying)
   }
 }
@@ -99,7 +92,6 @@ inline fn Tick.throw_row(
   }
 
   for x in plane.bits_of(thrown) {
-    invariant _rest.word == thrown
     invariant every ember: Ember {
       flying.has(ember)
         == ((old flying).has(ember) or any done in 0.._rest.passed {

@@ -185,7 +185,6 @@ simd fn burn(
   var burning_cells = 0
   spec var passed = 0
   for place in band.places(job.fire_rows) {
-    invariant _rest.rows == job.fire_rows and burning.has_burned(old fire, fire)
     invariant _rest.passed == passed
       and burning_cells == fire.count_before(passed)
       and has_all_fire(job.fire_rows, fire)

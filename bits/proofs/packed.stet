@@ -27,12 +27,7 @@ proof fn counts_bits(word: u64, n: Int) {
 
   top_bit_counts(word <<% (64 - n))
   prove has_bit(word <<% (64 - n), 63) == has_bit(word, n - 1) by bits
-  if n > 1 {
-    counts_bits(word, n - 1)
-    prove (word <<% (64 - n)) <<% 1 == word <<% (64 - (n - 1)) by bits
-  } else {
-    prove (word <<% 63) <<% 1 == 0 by bits
-  }
+  if n > 1 { counts_bits(word, n - 1) } else { prove (word <<% 63) <<% 1 == 0 by bits }
 }
 
 proof fn top_bit_counts(word: u64) {

@@ -67,31 +67,6 @@ spec fn Queue.holds(self, at: Int, undecided: Band, counters: Band, tags: Band) 
   }
 }
 
-proof fn more_rows(
-  queue: Queue,
-  size: Int,
-  count: Int,
-  undecided: Band,
-  counters: Band,
-  tags: Band,
-) {
-  require 0 <= count <= 8, queue.holds(size, undecided, counters, tags)
-
-  claim every stage: Stage {
-    every spot: Spot {
-      queue.wins(size + count, stage, spot)
-        == (queue.wins(size, stage, spot)
-          or rows_win(count, undecided, counters, tags, stage, spot))
-    }
-  }
-
-  prove every i in size..size + 8 {
-    queue.undecided[i] == undecided[i - size]
-      and queue.counters[i] == counters[i - size]
-      and queue.tags[i] == tags[i - size]
-  }
-}
-
 proof fn more_winners(queue: Queue, size: Int, count: Int, won: Band, tags: Band) {
   require 0 <= count <= 8, 0 <= size <= capacity
   require every k in 0..8 {
@@ -101,10 +76,6 @@ proof fn more_winners(queue: Queue, size: Int, count: Int, won: Band, tags: Band
   claim every spot: Spot {
     queue.has_won(size + count, spot)
       == (queue.has_won(size, spot) or rows_have(count, won, tags, spot))
-  }
-
-  prove every i in size..size + 8 {
-    queue.undecided[i] == won[i - size] and queue.tags[i] == tags[i - size]
   }
 }
 
@@ -130,11 +101,4 @@ proof fn same_winners(before: Standing, stage: Stage, after: Standing, next: Sta
         == before.undecided[k] & rolls_below(before.counters[k], odds_at(tags[k], stage))
     }
   }
-}
-
-proof fn tag_parts(odds: u64, first_row: WinnerRow, lane: u64) {
-  require first_row % 8 == 0, odds & odds_bits == odds, lane < 8
-
-  spec tag = odds | u64(first_row) | lane
-  claim tag & odds_bits == odds and tag & row_bits == first_row + lane
 }

@@ -201,8 +201,6 @@ proof fn skipped_bands_are_dark(fire: Fire, border: Border, rows: u64) {
     every y in place * 8 - 1..place * 8 + 9 {
       band.has_any(rows, place) or (border.is_dark(fire, y) and border.lit_row(fire, y) == 0)
     }
-  } by {
-    prove band.has_any(rows, place) or not has_bit(rows, min(max(y, place * 8), place * 8 + 7))
   }
 }
 

@@ -163,8 +163,6 @@ proof fn luck_is_right(
   require luck.agrees_with(drift.labeled_luck(DriftDice(dice), y), horizontal, vertical)
 
   claim drift.is_right(luck, bands, outside, dice, y)
-
-  prove drift.luck(dice, y) == drift.labeled_luck(DriftDice(dice), y)
 }
 
 // The first row after a skipped band is clear, and so is the first row of one.

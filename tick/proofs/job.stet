@@ -116,19 +116,6 @@ pub proof fn sees_fire(border: Border, tile: Tile, patch: Patch) {
       has_bit(border.lit_row(tile.fire(), y), x) == (patch.at(x, y).burn_age > 0)
     }
   }
-
-  prove every y in -1..65 {
-    every x in -1..65 {
-      border.is_lit(tile.fire(), x, y) == (patch.at(x, y).burn_age > 0)
-    }
-  }
-
-  prove every y in -1..65 {
-    if patch.is_dark(y) { border.is_dark(tile.fire(), y) }
-  } by {
-    plane.same_bits(border.lit_row(tile.fire(), y), 0)
-    prove patch.at(-1, y).burn_age == 0 and patch.at(64, y).burn_age == 0
-  }
 }
 
 pub proof fn sees_exposure(

@@ -102,10 +102,6 @@ proof fn all_are_stepped(
     has_job(jobs, index) or identical(run[index - first], grid.tiles[index])
   }
 
-  prove every i, job in jobs {
-    report.outcomes[i].index == job.index and report.has(job.index)
-  }
-
   prove every index in first..end {
     work.is_stepped(tick, Patch.of(grid, index), run[index - first])
   } by {

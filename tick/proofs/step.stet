@@ -22,16 +22,6 @@ spec fn is_part_of(part: [Size], tiles: [Size], first: Int, end: Int, count: Int
     }
 }
 
-proof fn slice_is_part(tiles: [Size], start: Int, end: Int, count: Size) {
-  require is_in_order(tiles, count), 0 <= start < end <= tiles.size
-
-  claim is_part_of(tiles[start..end], tiles, tiles[start], tiles.get(end) else count, count)
-
-  prove every i in start..end {
-    tiles[start..end][i - start] == tiles[i] and tiles[start..end].has(tiles[i])
-  }
-}
-
 spec fn are_jobs_of(jobs: [Job], part: [Size], grid: Grid) -> Bool {
   jobs.size == part.size and every i, index in part {
     jobs[i].index == index and identical(jobs[i].patch, Patch.of(grid, index))

@@ -191,17 +191,6 @@ proof fn smoke_rows_suffice(job: Job, tile: Tile) {
     prove every x in 0..64 { not has_bit(outside.row(bands, y).nonzero(), x) } by {
       prove outside.level(bands, x, y) == 0
     }
-
-    plane.same_bits(outside.row(bands, y).nonzero(), 0)
-  }
-
-  prove every place in 0..8 {
-    every y in place * 8 - 1..place * 8 + 9 {
-      band.has_any(job.smoke_rows, place) or jobs.is_clear(job.patch, y)
-    }
-  } by {
-    prove band.has_any(job.smoke_rows, place)
-      or not has_bit(job.smoke_rows, min(max(y, place * 8), place * 8 + 7))
   }
 }
 
@@ -255,11 +244,6 @@ proof fn fire_stays_rolled(
   require is_fire_rolled(tick, job, outcomes, ticket), outcomes.is_prefix_of(later)
 
   claim is_fire_rolled(tick, job, later, ticket)
-
-  prove every y in 0..64 {
-    burning.row_luck(later, ticket, job.fire_rows, y)
-      == burning.row_luck(outcomes, ticket, job.fire_rows, y)
-  }
 }
 
 spec fn has_all_fire(rows: u64, fire: Fire) -> Bool {
@@ -278,8 +262,6 @@ proof fn no_fire_is_skipped(tick: Tick, job: Job, tile: Tile) {
     prove every x in 0..64 { not has_bit(tile.fire().row(y).burning(), x) } by {
       prove tile.at(x, y).burn_age == 0
     }
-
-    plane.same_bits(tile.fire().row(y).burning(), 0)
   }
 }
 
@@ -375,28 +357,8 @@ proof fn embers_are_right(tick: Tick, job: Job, outcomes: [band.Band], ticket: I
       thrown = burning.row_luck(outcomes, ticket, job.fire_rows, y).thrown
       tick.is_from_row(ember, job.patch.grid.tiling, job.index, thrown, y)
         == plain.is_from_row(tick, job.patch, ember, y)
-    } by {
-      row_throws(burning.row_luck(outcomes, ticket, job.fire_rows, y), tick, job.patch, ember, y)
-    }
-
-    prove every y in 0..64 {
-      if plain.is_from_row(tick, job.patch, ember, y) {
-        band.has_any(job.fire_rows, y / 8)
-          and is_from_band(ember, tick, job, outcomes, ticket, y / 8)
-      }
-    } by {
-      prove y / 8 * 8 + y % 8 == y
     }
   }
-}
-
-proof fn row_throws(luck: burning.Luck, tick: Tick, patch: Patch, ember: Ember, y: Offset) {
-  require is_fire_luck(luck, tick, patch, y)
-
-  claim tick.is_from_row(ember, patch.grid.tiling, patch.index(), luck.thrown, y)
-    == plain.is_from_row(tick, patch, ember, y)
-
-  prove every x in 0..64 { has_bit(luck.thrown, x) == plain.throws(tick, patch, x, y) }
 }
 
 // Whether a region is the part of the map that a tile covers.
