@@ -111,6 +111,17 @@ test "a forecast's fire finds all that has grown, however long it takes to get t
   expect_to_come_true(world, 740)
 }
 
+test "a forecast's ember finds the fuel that a sleeping scar has grown in that same tick" {
+  var world = forest(200, 40)
+  scar = Region(64, 0, 200, 40)
+  burn_out(edit world, [scar])
+  world.rules = Rules { spread: 0.0, burn: 0.0, regrowth: 1.0, embers: 1.0, ember_reach: 160 }
+  world.wind = Wind { east: 1.0 }
+  world.ignite(Region(10, 15, 20, 25))
+  expect world.forecast(20).mean_burned(scar) > 100.0
+  expect_to_come_true(world, 20)
+}
+
 // A fire at one of the four cells where tiles meet, in a gale that blows toward the opposite one.
 fn light_corner(edit world: World, from: Point, regrowth: F64) {
   world.rules = Rules { spread: 1.0, burn: 0.0, regrowth, embers: 0.0 }
