@@ -33,5 +33,6 @@
   cells that didn't change. A new world reports nothing, so the game draws all of it once.
 - A forecast's first future has the real world's luck, so a forecast of one future tells exactly what
   will happen. To hide that from the player, forecast from `future(1)`.
+- A firebreak follows the cells nearest to each straight line. A tie goes to the east or the south.
 - A forecast counts the cells that are already burning, and not those that a firebreak cleared.
 - A chance is rounded up to a multiple of 2^-24, so only zero never happens. A spark's is at most 1.

@@ -86,25 +86,42 @@ draws a view of 1920 by 1080 cells, and makes six forecasts of 8 futures and 200
 that takes 5 to 6 seconds and 110 MB. A tick is about 1 ms of it, and a forecast 0.6 s.
 
 ## What's proved, and what's tested
-Proved:
-- A cell without fuel never burns, whatever the game does. That's proved of how cells are stored and
-  of what `cell` returns. That `each_cell` gives the same cells is only tested.
-- Fuel never drops below zero. Burning takes one level, from just the burning cells that were picked
-  to lose one. Picking them is only tested.
-- The line that a firebreak follows reaches both of its ends, and has no gaps. Clearing the cells
-  along it is only tested. A firebreak is refused just when a point of its path is off the map, and
-  then nothing changes.
+The main claims are in wildfire.stet and proved.stet. tick/plain.stet states a tick's rules for one
+cell, and the folders named proofs hold lemmas. A proof covers the calls that return.
+
+Proved, for every map and whatever the game does:
+- **Fuel.** A cell without fuel never burns. Fuel never drops below zero, and never grows past what
+  was planted.
+- **Drawing.** Each cell that `each_cell` gives is in the region, and is what `cell` returns, so it
+  keeps those rules too. That it gives every cell, once and in order, is only tested.
+- **Firebreaks.** Without embers, a cell catches only beside a fire, and `step` never takes fire
+  across an unbroken firebreak, in any weather and any number of ticks. Unbroken means that no step
+  to the north, south, east or west leads from the fire's side onto planted ground. That a ring, or a
+  path from edge to edge, closes off a side in that way is only tested.
+- **Cutting one.** `cut_firebreak` clears each cell within `radius` of its trail, and changes no
+  other. The trail goes through each point of the path, and has no gaps. That it's straight is only
+  tested. A firebreak is refused just when a point of its path is off the map, and then nothing
+  changes.
+- **Other edits** change each cell of their region as they should, and no other.
+- **Sleep.** `step` and `step_every_tile` give the same cells, for any number of ticks, embers
+  included. That they report the same regions, and leave worlds that are `==`, is only tested.
+- **Summaries.** What a tile keeps about its cells is never stale: its activity, its burning and
+  smoky rows, its rims and its count of burning cells. Packing its ground loses no level.
+- **A tick** gives each cell what tick/plain.stet says, which depends only on the cells before it and
+  on the dice. A chance of zero never wins. Those rules share the package's own dice, chances and
+  ember flights, so the proof doesn't show that these are right.
 
 Only tested:
-- No cell has more fuel than was planted.
-- Without embers, fire never crosses an unbroken firebreak, even a diagonal one that's one cell wide.
-- Skipping sleeping tiles gives exactly the same world as `step_every_tile()`, in random games and on
-  16 million cells.
-- Each tick follows the rules above. Random games are compared, cell by cell, with a plain model, and
-  counts of what happens are compared with the chances. The long game is compared with what an
-  earlier, plainer version of the package printed.
+- The dice are fair, and the chances and the flights are those above. Random games, with firebreaks,
+  futures and edits of any size, are compared cell by cell with a model that shares no code with the
+  package. Counts of what happens are compared with the chances. The long game is compared with what
+  an earlier, plainer version of the package printed.
+- A forecast matches what happens in its futures, stays behind a firebreak, and leaves the real world
+  alone. It burns a tile by the proved code, but has its own way of waking tiles, finding their
+  borders and growing scars, and the proofs about `step` don't cover that.
 - The changed regions hold every changed cell.
-- A forecast matches what happens in its futures, and leaves the real world alone.
+- A new map has the ground that it was given.
+- Quiet tiles do sleep.
 
 Chances, wind speeds, levels and the map's size have ranges in their types. Passing a value that's
 outside one panics. Indexes and sums that aren't proved safe are checked at run time.
