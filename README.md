@@ -67,7 +67,8 @@ A cell's fuel, dampness, burn age and smoke are each a level from 0 to 7.
 Memory goes mostly to what's happening. A quiet tile of 64 by 64 cells takes about 200 bytes where
 its ground is level, and up to about 3 KB where every row differs. A scar adds 1.5 KB to its tile
 until it heals. A fire adds 4.7 KB in place of that, and smoke 1.6 KB. While a forecast runs, each
-core has its own copy of the tiles that are burning.
+core has its own copy of the tiles that are burning. Each tile that its fire reaches also takes 0.5 KB
+for each future up to 32, and 0.5 KB for each binary digit of their number.
 
 These times are for 4096 by 4096 cells on a shared server with AVX-512. With only AVX2, a large fire
 takes about twice as long. To measure your own, run

@@ -1,5 +1,6 @@
 // Where fire went, in each of several futures.
 
+import parallel
 import ./bits/dice { Chance }
 import ./bits/plane { side }
 import ./map/geometry { Point, Region }
@@ -21,35 +22,50 @@ pub type Forecast {
   digits: Size,
 }
 
-// It's a plain function so that the package's users, who get Forecast's methods, don't get it.
-pub fn combine(tiling: Tiling, scars: [List<Scar>]) -> Forecast {
-  digits = scars.size.bit_width()
+// How many futures' scars are held at once. It's enough to keep a machine's cores busy.
+const futures_per_round = 32
+
+// Runs the futures on all cores. It's a plain function so that the package's users, who get
+// Forecast's methods, don't get it.
+pub fn combine(
+  tiling: Tiling,
+  futures: FutureCount,
+  scars_of: pure fn(Size) -> List<Scar>,
+) -> Forecast {
   var forecast = Forecast {
-    futures: scars.size,
+    futures,
     tiling,
     starts: List.filled(tiling.count(), 0),
-    digits,
+    digits: futures.bit_width(),
   }
 
-  for future in scars {
-    for scar in future {
-      if forecast.starts[scar.index] != 0 { continue }
-      forecast.threatened.push(scar.index)
-      forecast.starts[scar.index] = forecast.threatened.size * side * digits
-    }
-  }
-
-  forecast.words = List.filled((forecast.threatened.size + 1) * side * digits, u64(0))
-  for future in scars {
-    for scar in future {
-      for y in 0..side {
-        start = forecast.starts[scar.index] + y * digits
-        add_one(edit forecast.words[start..start + digits], scar.cells[y])
-      }
-    }
+  for first in 0..futures by futures_per_round {
+    count = min(futures - first, futures_per_round)
+    forecast.add(parallel.filled_by(count, k => scars_of(first + k)))
   }
 
   forecast
+}
+
+// Counts the scars of some futures.
+fn Forecast.add(edit self, scars: [List<Scar>]) {
+  for future in scars {
+    for scar in future {
+      if @starts[scar.index] != 0 { continue }
+      @threatened.push(scar.index)
+      @starts[scar.index] = @threatened.size * side * @digits
+    }
+  }
+
+  @words.grow_to((@threatened.size + 1) * side * @digits, 0)
+  for future in scars {
+    for scar in future {
+      for y in 0..side {
+        start = @starts[scar.index] + y * @digits
+        add_one(edit @words[start..start + @digits], scar.cells[y])
+      }
+    }
+  }
 }
 
 inline fn add_one(edit counts: [u64], cells: u64) {

@@ -4,7 +4,6 @@ pub module
 
 part proofs/wildfire
 
-import parallel
 import ./bits/dice
 import ./bits/levels
 import ./forecast as forecasts
@@ -237,7 +236,7 @@ fn World.seed_of(self, number: Size) -> u64 {
 // see what a firebreak would do, cut it in `future()`, and forecast that too. Both forecasts then
 // roll the same dice, so they only differ by the firebreak.
 pub fn World.forecast(self, ticks: Size, futures: FutureCount = 1) -> Forecast {
-  forecasts.combine(@grid.tiling, parallel.filled_by(futures, number => {
+  forecasts.combine(@grid.tiling, futures, number => {
     future.scars_after(@grid, Tick(@seed_of(number), @ticks, @rules, @wind), ticks)
-  }))
+  })
 }

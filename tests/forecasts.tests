@@ -84,6 +84,28 @@ test "a forecast's regions are in the order that fire reaches them, future by fu
   expect world.forecast(9, 2).regions() == reached
 }
 
+// Few embers land on so thin a map, so later futures still reach new tiles.
+test "a forecast of many futures adds up the forecast of each" (seed: u64) {
+  set_time_limit(120s)
+  var world = forest(640, 1, seed)
+  world.rules = Rules { spread: 0.3, burn: 0.0, embers: 1.0, ember_reach: 600 }
+  world.wind = Wind { east: 1.0 }
+  world.ignite(Region(0, 0, 10, 1))
+  run(edit world, 3)
+
+  futures = [31, 32, 33, 64, 100][Int(seed % 5)]
+  forecast = world.forecast(2, futures)
+  singles = List.filled_by(futures, number => world.future(number).forecast(2))
+  for x in 0..640 {
+    times = singles.sum(single => single.risk(Point(x, 0)))
+    expect forecast.risk(Point(x, 0)) == times / F64(futures)
+  }
+
+  var reached = List<Region>()
+  for region in singles.flat_map(single => single.regions()) { reached.push_unique(region) }
+  expect forecast.regions() == reached
+}
+
 test "a forecast's fire finds the fuel that has grown back in its way" (seed: u64) {
   set_time_limit(120s)
   var world = World(200, 3, seed, _ => Ground { fuel: 7 })
