@@ -1,10 +1,11 @@
-// What a call may cost.
+// What a call may cost. A test's CPU time is counted in calls and passes of loops, so these limits
+// are the same on every machine.
 
 import random
 import tasks { Limits }
 import wildfire { Point, Region }
 import ./games { any_actions, any_world, play }
-import ./helpers { forest }
+import ./helpers { count, forest }
 
 test "a forecast of a thousand futures doesn't keep them all" {
   var world = forest(512, 1)
@@ -34,4 +35,15 @@ test "a forecast's memory depends on its map, and not on how much it simulates" 
   )
 
   expect burned >= F64(world.burning_cells())
+}
+
+test "a wide firebreak doesn't stall the game" {
+  world = forest(2, 4096)
+  cleared = tasks.isolated(limits: Limits { cpu: :total(20ms) }, () => {
+    var plan = world.future()
+    plan.cut_firebreak([Point(0, 0), Point(0, 4095)], radius: 4096)
+    plan
+  })
+
+  expect count(cleared, (_, cell) => cell.fuel > 0) == 0
 }
