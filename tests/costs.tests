@@ -4,7 +4,7 @@
 import random
 import tasks { Limits }
 import wildfire { Point, Region }
-import ./games { any_actions, any_world, play }
+import ./games { Action, any_actions, any_point_on, any_world, play }
 import ./helpers { count, forest }
 
 test "a forecast of a thousand futures doesn't keep them all" {
@@ -46,4 +46,29 @@ test "a wide firebreak doesn't stall the game" {
   })
 
   expect count(cleared, (_, cell) => cell.fuel > 0) == 0
+}
+
+// The map is long and thin, so that going over its tiles again and again would show.
+test "an edit's time is in proportion to the map, however far the edit reaches" (seed: u64) {
+  set_time_limit(120s)
+  var rng = random.new(seed)
+  (width, height) = [(2048, 2), (2, 2048)][rng.below(2)]
+  world = forest(width, height)
+  path = List.filled_by(3, _ => any_point_on(edit rng, world.bounds()))
+  radius = 1 << rng.below(16)
+  square = Region.around(path[0], radius)
+  edits: List<Action> = [
+    :cut_firebreak(path, radius),
+    :ignite(square),
+    :extinguish(square),
+    :plant(square, 3),
+    :set_dampness(square, 3),
+  ]
+
+  for action in edits {
+    tasks.isolated(limits: Limits { cpu: :total(2us * (width * height)) }, () => {
+      var plan = world.future()
+      action.apply(edit plan)
+    })
+  }
 }
