@@ -57,6 +57,26 @@ pub fn Region.hull(self, other: Region) -> Region {
   }
 }
 
+// The parts of a region to the north, west, east and south of a hole. Some may be empty.
+pub inline fn parts_outside(region: Region, hole: Region) -> [Region; 4] {
+  claim every point: Point {
+    (any k in 0..4 { result[k].has(point) }) == (region.has(point) and not hole.has(point))
+  }
+
+  middle = Region {
+    ..region,
+    top: max(region.top, hole.top),
+    bottom: min(region.bottom, hole.bottom),
+  }
+
+  [
+    Region { ..region, bottom: min(region.bottom, hole.top) },
+    Region { ..middle, right: min(region.right, hole.left) },
+    Region { ..middle, left: max(region.left, hole.right) },
+    Region { ..region, top: max(region.top, hole.bottom) },
+  ]
+}
+
 // The cells along the lines from each point of a path to the next.
 pub fn trail(path: [Point]) -> List<Point> {
   claim result.first() == path.first() and result.last() == path.last()

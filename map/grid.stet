@@ -153,7 +153,9 @@ pub fn Grid.edit_regions(edit self, regions: [Region], change: Edit) {
       is_chosen(@tiling, chosen, point) == any i in 0..done { @tiling.clips(regions[i], point) }
     }
 
-    choose(@tiling, region, edit chosen, edit @edits)
+    // Each of a firebreak's squares lies mostly on the one before it.
+    previous = regions.get(done - 1) else Region(0, 0, 0, 0)
+    choose_outside(@tiling, region, previous, edit chosen, edit @edits)
   }
 
   for index, cells in chosen {
@@ -207,6 +209,30 @@ fn choose(
       note_edit(edit edits, index, part)
       add_part(edit chosen.get_or_insert(index, plane.empty), part)
     }
+  }
+}
+
+// The same, but it skips those of a hole.
+inline fn choose_outside(
+  tiling: Tiling,
+  region: Region,
+  hole: Region,
+  edit chosen: Map<Size, Plane>,
+  edit edits: Map<Size, Region>,
+) {
+  claim every point: Point {
+    is_added = tiling.clips(region, point) and not hole.has(point)
+    is_chosen(tiling, chosen, point) == (is_chosen(tiling, old chosen, point) or is_added)
+  }
+
+  parts = geometry.parts_outside(region, hole)
+  for done, part in parts {
+    invariant every point: Point {
+      is_added = any k in 0..done { tiling.clips(parts[k], point) }
+      is_chosen(tiling, chosen, point) == (is_chosen(tiling, old chosen, point) or is_added)
+    }
+
+    choose(tiling, part, edit chosen, edit edits)
   }
 }
 
