@@ -3,7 +3,7 @@
 
 import random
 import tasks { Limits }
-import wildfire { Point, Region }
+import wildfire { Point, Region, World }
 import ./games { Action, any_actions, any_point_on, any_world, play }
 import ./helpers { count, forest }
 
@@ -71,4 +71,21 @@ test "an edit's time is in proportion to the map, however far the edit reaches" 
       action.apply(edit plan)
     })
   }
+}
+
+// A thousand tiles in a row, all on fire.
+fn long_fire() -> World {
+  var world = forest(64_000, 1)
+  world.ignite(world.bounds())
+  world
+}
+
+test "asking a forecast about each of its regions doesn't stall the game" {
+  forecast = long_fire().forecast(0)
+  burned = tasks.isolated(
+    limits: Limits { cpu: :total(2ms) },
+    () => forecast.regions().sum(region => forecast.mean_burned(region)),
+  )
+
+  expect burned == 64_000.0
 }
