@@ -89,3 +89,24 @@ test "asking a forecast about each of its regions doesn't stall the game" {
 
   expect burned == 64_000.0
 }
+
+// Each call has 4 us, which is too little to go through the tiles.
+test "reading one cell is quick, however large the map and the fire are" (seed: u64) {
+  set_time_limit(120s)
+  var rng = random.new(seed)
+  world = long_fire()
+  forecast = world.forecast(0, rng.between(1, 3))
+  points = List.filled_by(250, _ => any_point_on(edit rng, world.bounds()))
+  for way in 0..4 {
+    tasks.isolated(limits: Limits { cpu: :total(4us * points.size) }, () => {
+      for point in points {
+        match way {
+          0 => expect world.cell(point) is some(cell) and cell.is_burning()
+          1 => world.each_cell(Region.around(point), (_, cell) => { expect cell.is_burning() })
+          2 => expect forecast.risk(point) == 1.0
+          else => expect forecast.mean_burned(Region.around(point)) == 1.0
+        }
+      }
+    })
+  }
+}
