@@ -96,16 +96,26 @@ pub inline fn Forecast.risk(self, point: Point) -> Chance {
 // How many of a region's cells were on fire at any time, on average.
 pub fn Forecast.mean_burned(self, region: Region) -> F64 {
   var burned = 0
-  for index in @threatened {
-    part = @tiling.area_of(index).intersection(region)
-    if part.is_empty() { continue }
-    columns = tilings.columns_of(part)
-    for y in part.top..part.bottom {
-      for power, digit in @counts(index, y) { burned += (digit & columns).count_ones() << power }
+  touched = @tiling.tiles_under(region)
+  for row in touched.top..touched.bottom {
+    for column in touched.left..touched.right {
+      (index, part) = @tiling.part(region, column, row)
+      if @starts[index] != 0 { burned += @total(index, part) }
     }
   }
 
   F64(burned) / F64(@futures)
+}
+
+// Adds up the counts in a part of one tile.
+inline fn Forecast.total(self, index: Size, part: Region) -> Int {
+  columns = tilings.columns_of(part)
+  var total = 0
+  for y in part.top..part.bottom {
+    for power, digit in @counts(index, y) { total += (digit & columns).count_ones() << power }
+  }
+
+  total
 }
 
 // Regions that hold every cell with any risk. They're on the map, and don't overlap.

@@ -218,6 +218,15 @@ test "nothing is at risk off the map" {
   expect forecast.regions() == [world.bounds()]
 }
 
+test "mean_burned adds up the risks of the part of any region that's on the map" (region: Region) {
+  var world = forest(130, 3)
+  world.ignite(Region(0, 0, 100, 2))
+  forecast = world.forecast(3, futures: 4)
+  var total = 0.0
+  world.each_cell(region, (point, _) => { total += forecast.risk(point) })
+  expect forecast.mean_burned(region) == total
+}
+
 test "a copy stays as it was while the real world is stepped and edited in place" {
   var world = windy_fire()
   expected = windy_fire()
