@@ -123,6 +123,9 @@ Only tested:
 - The changed regions hold every changed cell.
 - A new map has the ground that it was given.
 - Quiet tiles do sleep.
+- A tick never panics. One part of that is proved: each roll has room in the queue when it starts.
+- A forecast's memory is bounded by its map, an edit's time is in proportion to the map, and reading
+  a cell doesn't go through the map.
 
 Chances, wind speeds, levels and the map's size have ranges in their types. Passing a value that's
 outside one panics. Indexes and sums that aren't proved safe are checked at run time.

@@ -54,6 +54,7 @@ pub inline fn Queue.add_band(
   odds: u64,
 ) {
   proved require first_row % 8 == 0 and odds & odds_bits == odds
+  claim size <= old size + 8
   claim every stage: Stage {
     every spot: Spot {
       k = spot.row % 8

@@ -29,6 +29,11 @@ pub type Rolls {
 
 pub spec fn Rolls.is_settled(self) -> Bool { @table.is_settled() }
 
+// How many more rolls are sure to fit in the queues.
+pub spec fn Rolls.room(self) -> Int {
+  (queue.capacity - @table.long_shot_count - @table.other_count).floor_div(band.height)
+}
+
 pub inline fn Rolls.new() -> Rolls { Rolls {} }
 
 // Returns the first ticket. Once the rolls are settled, the tickets can all be taken again.
@@ -58,7 +63,7 @@ pub inline fn Rolls.winners_of(self, ticket: Ticket) -> Band {
 // Takes the next ticket, whose cells win with no roll.
 pub inline fn Rolls.set_winners(edit self, ticket: Ticket, cells: Band) {
   proved require ticket == @outcomes.size
-  claim @outcomes == old @outcomes + [cells]
+  claim @outcomes == old @outcomes + [cells] and @room() == (old self).room()
 
   set_winners(edit @table.winners, ticket, cells)
   @outcomes = proof_only(@outcomes + [cells])
@@ -66,7 +71,8 @@ pub inline fn Rolls.set_winners(edit self, ticket: Ticket, cells: Band) {
 
 // Call this before every few rolls, with their number.
 pub inline fn Rolls.make_room(edit self, rolls: Int) {
-  claim @outcomes == old @outcomes
+  proved require rolls * band.height <= queue.capacity
+  claim @outcomes == old @outcomes and @room() >= rolls
 
   if @table.long_shot_count + @table.other_count > queue.capacity - rolls * band.height {
     @settle()
@@ -83,7 +89,8 @@ pub inline fn Rolls.roll<eager>(
   place: Place,
   among: Band,
 ) -> ignorable Standing {
-  proved require ticket == @outcomes.size
+  proved require ticket == @outcomes.size and @room() >= 1
+  claim @room() >= (old self).room() - 1
   claim @outcomes == old @outcomes + [winning_cells(dice, odds, place, among)]
   claim result.allows(winning_cells(dice, odds, place, among))
 
@@ -102,7 +109,8 @@ pub inline fn Rolls.add_roll(
   place: Place,
   among: Band,
 ) {
-  proved require ticket < @outcomes.size
+  proved require ticket < @outcomes.size and @room() >= 1
+  claim @room() >= (old self).room() - 1
   claim @outcomes == (old @outcomes).with_item_at(
     ticket,
     either((old @outcomes)[ticket], winning_cells(dice, odds, place, among)),

@@ -108,6 +108,7 @@ pub simd fn Burning.roll(
   for place in band.places(rows) {
     invariant _rest.rows == rows
       and ticket == old ticket + 3 * band.count_before(rows, _rest.passed)
+    invariant rolls.room() >= rolls_per_band * (band.count - _rest.passed)
     invariant burning_above == border.lit_row(fire, _rest.passed * 8 - 1)
     invariant fueled_above == border.fueled_row(fire, _rest.passed * 8 - 1)
     invariant every y in 0.._rest.passed * 8 {
@@ -178,6 +179,8 @@ inline fn Burning.roll_band(
   ticket: Int,
 ) {
   proved require ticket == rolls.outcomes.size and spark_dice == dice.spread.first_eight()
+  proved require rolls.room() >= rolls_per_band
+  claim rolls.room() >= (old rolls).room() - rolls_per_band
   claim rolls.outcomes.size == ticket + 3 and (old rolls.outcomes).is_prefix_of(rolls.outcomes)
   claim every k in 0..8 {
     @is_rolled(lane_luck(rolls.outcomes, ticket, k), cells, ready, sources, dice, place, k)
@@ -188,6 +191,7 @@ inline fn Burning.roll_band(
   rolls.roll<4>(ticket + thrown_ticket, dice.throw, @throw, place, cells.blazing())
   spec unsparked = rolls.outcomes
   for source in 0..8 {
+    invariant rolls.room() >= (old rolls).room() - 2 - source
     invariant rolls.outcomes.size == ticket + 3
     invariant every other in 0..ticket + 3 {
       other == ticket or rolls.outcomes[other] == unsparked[other]

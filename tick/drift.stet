@@ -113,6 +113,7 @@ pub simd fn Drift.roll(
   for place in band.places(rows) {
     invariant _rest.rows == rows
       and ticket == old ticket + 4 * band.count_before(rows, _rest.passed)
+    invariant rolls.room() >= tickets_per_band * (band.count - _rest.passed)
     invariant above == outside.row(smoke.bands, _rest.passed * 8 - 1).nonzero()
     invariant every y in 0.._rest.passed * 8 {
       if is_covered and band.has_any(rows, y / 8) {
@@ -222,6 +223,8 @@ inline fn Drift.roll_band(
   ticket: Int,
 ) {
   proved require ticket == rolls.outcomes.size
+  proved require rolls.room() >= tickets_per_band
+  claim rolls.room() >= (old rolls).room() - tickets_per_band
   claim rolls.outcomes.size == ticket + 4 and (old rolls.outcomes).is_prefix_of(rolls.outcomes)
   claim every k in 0..8 {
     lane_luck(rolls.outcomes, ticket, k)
