@@ -91,6 +91,7 @@ The main claims are in wildfire.stet and proved.stet. tick/plain.stet states a t
 cell, and the folders named proofs hold lemmas. A proof covers the calls that return.
 
 Proved, for every map and whatever the game does:
+- **A new world** has the size and the seed that it was given. It's fully grown, with no fire or smoke.
 - **Fuel.** A cell without fuel never burns. Fuel never drops below zero, and never grows past what
   was planted.
 - **Drawing.** Each cell that `each_cell` gives is in the region, and is what `cell` returns, so it
@@ -103,7 +104,8 @@ Proved, for every map and whatever the game does:
   other. The trail goes through each point of the path, and has no gaps. That it's straight is only
   tested. A firebreak is refused just when a point of its path is off the map, and then nothing
   changes.
-- **Other edits** change each cell of their region as they should, and no other.
+- **Other edits** change each cell of their region as they should, and no other. No edit changes the
+  map's size, its luck, the wind or the rules.
 - **Sleep.** `step` and `step_every_tile` give the same cells, for any number of ticks, embers
   included. That they report the same regions, and leave worlds that are `==`, is only tested.
 - **Summaries.** What a tile keeps about its cells is never stale: its activity, its burning and

@@ -53,13 +53,18 @@ pub type World {
 
 World is Equal
 
-// Makes a fully grown map with no fire. `ground_at` is called once for each cell.
+// Makes a fully grown map with no fire. `ground_at` is called once for each cell, a tile at a time,
+// and not in the order of the map's rows.
 pub fn World.new(
   width: Extent,
   height: Extent,
   seed: u64,
   ground_at: fn(Point) -> Ground,
 ) -> World {
+  claim result.bounds() == Region(0, 0, width, height)
+  claim result.seed == seed and result.ticks == 0
+  claim every point: Point { result.at(point).is_untouched() }
+
   World { seed, grid: Grid(width, height, ground_at) }
 }
 
@@ -162,9 +167,14 @@ pub spec fn World.is_exposed(self, point: Point) -> Bool {
 
 fn World.next_tick(self) -> Tick { Tick(@seed, @ticks, @rules, @wind) }
 
+// Whether it has the size, the luck, the wind and the rules of another world.
+spec fn World.has_setting_of(self, other: World) -> Bool {
+  @bounds() == other.bounds() and identical(self, World { ..other, grid: @grid })
+}
+
 // Whether its cells are those of `before`, with an edit made to just those in a region.
 spec fn World.is_edited(self, before: World, change: cells.Edit, region: Region) -> Bool {
-  @bounds() == before.bounds() and every point: Point {
+  @has_setting_of(before) and every point: Point {
     @grid.is_edited(before.grid, change, point, region.has(point) and @bounds().has(point))
   }
 }
@@ -200,7 +210,7 @@ pub fn World.set_dampness(edit self, region: Region, dampness: Level) {
 // cells to each side. It stays bare until it's planted. Only embers can cross it, even at radius 0.
 pub fn World.cut_firebreak(edit self, path: [Point], radius: Size = 0) fails OffMap {
   claim fails == path.any(point => not (old self).bounds().has(point))
-  claim if fails { identical(self, old self) }
+  claim if fails { identical(self, old self) } else { @has_setting_of(old self) }
 
   // It clears each cell that's within `radius` of its trail, and changes no other.
   claim if succeeds and geometry.trail(path) returns trail {

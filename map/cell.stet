@@ -50,3 +50,5 @@ pub spec fn Cell.burned(self, uses_fuel: Bool, catches: Bool) -> Cell {
 }
 
 pub spec fn Cell.is_stirring(self) -> Bool { @burn_age > 0 or @smoke > 0 }
+
+pub spec fn Cell.is_untouched(self) -> Bool { @fuel == @planted and not @is_stirring() }

@@ -56,6 +56,7 @@ Grid is Equal
 pub fn Grid.new(width: Extent, height: Extent, ground_at: fn(Point) -> Ground) -> Grid {
   claim result.is_summed_up()
   claim result.is_bare_off_map()
+  claim every point: Point { result.at(point.x, point.y).is_untouched() }
 
   tiling = Tiling(width, height)
   Grid {
@@ -68,6 +69,9 @@ pub fn Grid.new(width: Extent, height: Extent, ground_at: fn(Point) -> Ground) -
 
 simd fn new_tile(area: Region, ground_at: fn(Point) -> Ground) -> Tile {
   claim result.is_at_rest() and sums_up(activity.asleep, 0, result)
+  claim every y in 0..64 {
+    every x in 0..64 { result.at(x, y).is_untouched() }
+  }
 
   claim every y in 0..64 {
     every x in 0..64 {

@@ -101,6 +101,9 @@ pub fn Tile.new(fuel: Layer, dampness: Layer) -> Tile {
   claim result.is_at_rest() and result.activity() == activity.asleep
   claim result.fire().count() == 0 by { fires.skipped_count(result.fire(), 0, 0, 8) }
   claim every y in 0..64 { result.planted_row(y) == row_of(fuel, y) }
+  claim every y in 0..64 {
+    every x in 0..64 { result.at(x, y).is_untouched() }
+  }
 
   Tile { terrain: Frozen.of(Terrain { planted: Packed(fuel), dampness: Packed(dampness) }) }
 }
