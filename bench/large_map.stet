@@ -1,5 +1,6 @@
 // Checks the rules on 16 million cells, with the vector code and threads that tests don't use.
 
+import parallel
 import wildfire { Ground, Point, Region, Rules, Wind, World }
 
 const side = 4096
@@ -16,6 +17,14 @@ fn divided_map() -> World {
 
 fn check(holds: Bool, rule: Str) {
   if not holds { panic("broken: {rule}") }
+}
+
+// Edits, steps and forecasts a copy, which begins by sharing every tile with the world.
+fn try_plan(world: World, number: Size) -> F64 {
+  var plan = world.future(number)
+  plan.set_dampness(plan.bounds(), number % 8)
+  for _ in 0..10 { plan.step() }
+  plan.forecast(10, futures: 2).mean_burned(plan.bounds())
 }
 
 fn main() {
@@ -41,4 +50,9 @@ fn main() {
   check(world == sleepless, "sleep doesn't change the world")
   check(world.burning_cells() > 100_000, "the fire is large")
   check(world.awake_tiles() < 1024, "most tiles sleep")
+
+  together = parallel.filled_by(8, number => try_plan(world, number))
+  in_turn = List.filled_by(8, number => try_plan(world, number))
+  check(together == in_turn, "futures that run at the same time don't change each other")
+  check(world == sleepless, "futures don't change the world")
 }

@@ -81,6 +81,40 @@ test "without embers, fire stays on its side of a ring, as it burns out and grow
   }
 }
 
+// Whether a line due east from a point crosses a closed path an odd number of times.
+fn is_enclosed(point: Point, path: [Point]) -> Bool {
+  var crossings = 0
+  for i in 1..path.size {
+    (a, b) = if path[i - 1].y < path[i].y { (path[i - 1], path[i]) } else { (path[i], path[i - 1]) }
+    is_west = (point.x - a.x) * (b.y - a.y) < (b.x - a.x) * (point.y - a.y)
+    if a.y <= point.y < b.y and is_west { crossings += 1 }
+  }
+
+  crossings % 2 == 1
+}
+
+// The sides come from the exact lines, so a gap that the model shared would still show.
+test "any ring closes off its inside from its outside, even one that crosses itself" (seed: u64) {
+  set_time_limit(120s)
+  var rng = random.new(seed)
+  var world = forest(80, 72, seed)
+  world.rules = fiercest
+  var path = List.filled_by(rng.between(3, 8), _ => any_point_on(edit rng, world.bounds()))
+  path.push(path[0])
+  world.cut_firebreak(path)
+
+  is_fire_inside = rng.chance(0.5)
+  for i in 0..80 * 72 {
+    point = Point(i % 80, i / 80)
+    if is_enclosed(point, path) == is_fire_inside { world.ignite(Region.around(point)) }
+  }
+
+  lit = world.burning_cells()
+  expect world.forecast(10).mean_burned(world.bounds()) == F64(lit)
+  run(edit world, 10)
+  expect world.burning_cells() == lit
+}
+
 test "fire fills a diamond of thin diagonal firebreaks, and stays in it" {
   var world = forest(128, 128)
   world.rules = fiercest

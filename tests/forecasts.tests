@@ -1,6 +1,6 @@
 import random
 import wildfire { Ground, Point, Region, Rules, Wind, World }
-import ./games { any_actions, any_world, play }
+import ./games { any_actions, any_rules, any_wind, any_world, play }
 import ./helpers { cells_of, forest, is_likely, run }
 
 // Steps a world, and returns whether each of its cells was ever on fire.
@@ -56,6 +56,16 @@ test "a forecast tells what happens in each future" (seed: u64) {
   })
 
   expect forecast.mean_burned(region) == F64(in_region) / F64(futures)
+}
+
+// Every band of eight tiles is alight, so a tick's rolls take several batches.
+test "a forecast of a dense fire comes true" (seed: u64) {
+  set_time_limit(120s)
+  var rng = random.new(seed)
+  var world = forest(8, 512, seed)
+  (world.rules, world.wind) = (any_rules(edit rng), any_wind(edit rng))
+  for x in [1, 5] { world.ignite(Region(x, 0, x + 1, 512)) }
+  expect_to_come_true(world, 2)
 }
 
 test "a forecast's regions are in the order that fire reaches them, future by future" (seed: u64) {
@@ -205,7 +215,9 @@ test "each future has luck of its own" {
   var world = forest(2, 1)
   world.rules = Rules { spread: 0.3 }
   world.ignite(Region.around(Point(0, 0)))
-  caught = world.forecast(1, 1024).risk(Point(1, 0)) * 1024.0
+  forecast = world.forecast(1, 1024)
+  expect forecast.risk(Point(0, 0)) == 1.0
+  caught = forecast.risk(Point(1, 0)) * 1024.0
   expect caught.to_int() is some(wins) and is_likely(wins, 1024, 0.3)
 }
 
