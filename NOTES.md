@@ -4,6 +4,9 @@
 - **Is a firebreak unbroken if its cells touch only at their corners?** We say yes, since a thin
   diagonal line looks unbroken to a player. So fire never passes diagonally between two cells that
   have no fuel.
+- **Should two burned-out cells stop fire passing diagonally between them too?** We say yes, until one
+  grows back. It's the one case where a fire's neighbor has fuel and gets no chance without a
+  firebreak in the way. The alternative is to stop it only where nothing is planted.
 - **Does a firebreak grow back?** We say no, or it would break by itself. It stays bare until the
   game plants it. A burn scar does grow back, so it only stops fire for a while.
 - **Does dampness change by itself?** We say no. The game sets it, for rain or a water drop.
@@ -26,7 +29,6 @@
 - `ignite` lights any cell with fuel, however damp. Dampness never puts a fire out.
 - `plant` sets both the fuel that a cell has and the fuel that it grows back to.
 - A firebreak's `radius` is a square around each cell of its line, so a diagonal one is wider.
-- Fire can't pass diagonally between two cells without fuel, even if they're only burned out.
 - Smoke and embers that leave the map are gone. Smoke affects nothing else.
 - A cell that the game or an ember lights starts to smoke in the next tick.
 - An edit is reported by the next `step`, even if it changed nothing. A reported region may also hold

@@ -53,7 +53,7 @@ A cell's fuel, dampness, burn age and smoke are each a level from 0 to 7.
 - **Spread.** Each of a cell's eight neighbors that's burning sparks it with a chance of
   `spread × (1 + tailwind / 2)³`, halved for a diagonal. The tailwind is the part of the wind that
   blows from that neighbor to the cell. A sparked cell that has fuel then catches with a chance of
-  `(fuel + 1) / 8 × (8 − dampness) / 8`.
+  `(fuel + 1) / 8 × (8 − dampness) / 8`. No spark passes diagonally between two cells without fuel.
 - **Burning.** A burning cell loses a level of fuel with the chance `burn`, and goes out with its last.
 - **Embers.** A cell whose burn age is 4 or more throws one with the chance `embers`. It lands up to
   `ember_reach × wind` cells downwind, give or take an eighth of `ember_reach`, and catches as a
@@ -66,9 +66,12 @@ A cell's fuel, dampness, burn age and smoke are each a level from 0 to 7.
 ## Speed
 Memory goes mostly to what's happening. A quiet tile of 64 by 64 cells takes about 200 bytes where
 its ground is level, and up to about 3 KB where every row differs. A scar adds 1.5 KB to its tile
-until it heals. A fire adds 4.7 KB in place of that, and smoke 1.6 KB. While a forecast runs, each
-core has its own copy of the tiles that are burning. Each tile that its fire reaches also takes 0.5 KB
-for each future up to 32, and 0.5 KB for each binary digit of their number.
+until it heals. A fire adds 4.7 KB in place of that, and smoke 1.6 KB. An ember takes about 64 bytes
+during its tick, which matters only if `embers` is far above its default.
+
+A forecast runs on up to 32 cores, and each has its own copy of the tiles that are burning. Each tile
+that its fire reaches also takes 0.5 KB for each future up to 32, and 0.5 KB for each binary digit of
+their number.
 
 These times are for 4096 by 4096 cells on a shared server with AVX-512. With only AVX2, a large fire
 takes about twice as long. To measure your own, run
