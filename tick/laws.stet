@@ -45,8 +45,8 @@ pub proof fn only_beside_fire(tick: Tick, grid: Grid, point: Point) {
     patch.exposes(x, y, source.dx, source.dy)
       == is_exposed_from(grid, point.x, point.y, source.dx, source.dy)
   } by {
-    same_cell(grid, point, source.dx, 0)
-    same_cell(grid, point, 0, source.dy)
+    same_cell(grid, point, source.dx, 0)  // The cell between them in this row.
+    same_cell(grid, point, 0, source.dy)  // The one in this column.
   }
 }
 

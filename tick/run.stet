@@ -43,6 +43,8 @@ pub fn step(
   kindle(jobs, edit run)
   while report.outcomes.size < jobs.size {
     decreases jobs.size - report.outcomes.size
+
+    // Between batches no roll is waiting, and just the jobs in the report have been stepped.
     invariant rolls.is_settled() and is_partway(tick, jobs, old run, run, report)
 
     done = report.outcomes.size
