@@ -2,7 +2,17 @@
 // that their claims hold for every world.
 
 import ./map/geometry { share_side }
-import ./wildfire { Cell, Point, Region, Rules, Wind, World }
+import ./wildfire { Cell, Extent, Ground, Point, Region, Rules, Wind, World }
+
+// The claims of `World.new` are proved just for the closures that it's given. This one can describe
+// any map.
+pub fn any_new_world(width: Extent, height: Extent, seed: u64, rows: [List<Ground>]) -> World {
+  claim result.bounds() == Region { left: 0, top: 0, right: width, bottom: height }
+  claim result.seed == seed and result.ticks == 0
+  claim every point: Point { result.at(point).is_untouched() }
+
+  World(width, height, seed, point => rows[point.y][point.x])
+}
 
 // What a game draws is what `cell` returns, so it keeps the same rules.
 pub fn drawn_cells(world: World, region: Region) -> List<(Point, Cell)> {

@@ -69,9 +69,7 @@ pub fn Grid.new(width: Extent, height: Extent, ground_at: fn(Point) -> Ground) -
 
 simd fn new_tile(area: Region, ground_at: fn(Point) -> Ground) -> Tile {
   claim result.is_at_rest() and sums_up(activity.asleep, 0, result)
-  claim every y in 0..64 {
-    every x in 0..64 { result.at(x, y).is_untouched() }
-  }
+  claim result.is_untouched()
 
   claim every y in 0..64 {
     every x in 0..64 {

@@ -94,6 +94,14 @@ pub spec fn Tile.has_cells_of(self, other: Tile) -> Bool {
     and every y in 0..64 { @fire_row(y) == other.fire_row(y) }
 }
 
+pub spec fn Tile.is_untouched(self) -> Bool {
+  opaque
+
+  every y in 0..64 {
+    every x in 0..64 { @at(x, y).is_untouched() }
+  }
+}
+
 Tile is Equal
 
 // A tile that's fully grown, with no fire or smoke.
@@ -101,9 +109,7 @@ pub fn Tile.new(fuel: Layer, dampness: Layer) -> Tile {
   claim result.is_at_rest() and result.activity() == activity.asleep
   claim result.fire().count() == 0 by { fires.skipped_count(result.fire(), 0, 0, 8) }
   claim every y in 0..64 { result.planted_row(y) == row_of(fuel, y) }
-  claim every y in 0..64 {
-    every x in 0..64 { result.at(x, y).is_untouched() }
-  }
+  claim result.is_untouched()
 
   Tile { terrain: Frozen.of(Terrain { planted: Packed(fuel), dampness: Packed(dampness) }) }
 }
