@@ -199,11 +199,17 @@ inline fn Burning.roll_band(
 
     invariant every k in 0..8 {
       every x in 0..64 {
-        is_sparked = any done in 0..source {
-          has_bit(sources[done][k], x) and @sparks_from(done, dice, x, place * 8 + k)
-        }
-
+        is_sparked = @is_sparked_by(source, sources, dice, place, k, x)
         has_bit(rolls.outcomes[ticket][k], x) == (has_bit(ready[k], x) and is_sparked)
+      }
+    }
+
+    // Each direction adds just its own sparks.
+    prove every k in 0..8 {
+      every x in 0..64 {
+        @is_sparked_by(source + 1, sources, dice, place, k, x)
+          == (@is_sparked_by(source, sources, dice, place, k, x)
+            or (has_bit(sources[source][k], x) and @sparks_from(source, dice, x, place * 8 + k)))
       }
     }
 

@@ -141,13 +141,29 @@ spec fn Burning.is_rolled(
 
   y = place * 8 + k
   every x in 0..64 {
-    is_sparked = any source in 0..8 {
-      has_bit(sources[source][k], x) and @sparks_from(source, dice, x, y)
-    }
-
+    is_sparked = @is_sparked_by(8, sources, dice, place, k, x)
     has_bit(luck.caught, x) == (has_bit(ready[k], x) and is_sparked)
       and has_bit(luck.consumed, x) == (cells.row(k).age.at(x) > 0 and @consumes(dice, x, y))
       and has_bit(luck.thrown, x) == (cells.row(k).age.at(x) >= 4 and @throws(dice, x, y))
+  }
+}
+
+// Whether a cell is sparked from one of the first `count` directions.
+spec fn Burning.is_sparked_by(
+  self,
+  count: Int,
+  sources: [Band; 8],
+  dice: FireDice,
+  place: Place,
+  k: band.Lane,
+  x: Offset,
+) -> Bool {
+  opaque
+
+  any source in 0..8 {
+    source < count
+      and has_bit(sources[source][k], x)
+      and @sparks_from(source, dice, x, place * 8 + k)
   }
 }
 
