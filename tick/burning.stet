@@ -191,7 +191,7 @@ inline fn Burning.roll_band(
   rolls.roll<4>(ticket + thrown_ticket, dice.throw, @throw, place, cells.blazing())
   spec unsparked = rolls.outcomes
   for source in 0..8 {
-    invariant rolls.room() >= (old rolls).room() - 2 - source
+    invariant rolls.room() >= (old rolls).room() - 2 - source  // Fuel and embers took two.
     invariant rolls.outcomes.size == ticket + 3
     invariant every other in 0..ticket + 3 {
       other == ticket or rolls.outcomes[other] == unsparked[other]
