@@ -129,8 +129,8 @@ Only tested:
 - A new map has the ground that it was given.
 - Quiet tiles do sleep.
 - A tick never panics. One part of that is proved: each roll has room in the queue when it starts.
-- A forecast's memory is bounded by its map, an edit's time is in proportion to the map, and reading
-  a cell doesn't go through the map.
+- A forecast's memory doesn't grow with each future or tick. An edit, or one line of a firebreak,
+  takes time at most in proportion to the map. Reading a cell doesn't go through the map.
 
 Chances, wind speeds, levels and the map's size have ranges in their types. Passing a value that's
 outside one panics. Indexes and sums that aren't proved safe are checked at run time.
