@@ -1,17 +1,12 @@
 # Notes
 
 ## Open questions
-- **Is a firebreak unbroken if its cells touch only at their corners?** We say yes, since a thin
-  diagonal line looks unbroken to a player. So fire never passes diagonally between two cells that
-  have no fuel.
-- **Should two burned-out cells stop fire passing diagonally between them too?** We say yes, until one
-  grows back. It's the one case where a fire's neighbor has fuel and gets no chance without a
-  firebreak in the way. The alternative is to stop it only where nothing is planted.
-- **Does a firebreak grow back?** We say no, or it would break by itself. It stays bare until the
-  game plants it. A burn scar does grow back, so it only stops fire for a while.
-- **Does dampness change by itself?** We say no. The game sets it, for rain or a water drop.
-- **How does a map get saved?** The spec doesn't ask, so there's no format. A game can replay its
-  actions from the seed.
+- **How many ticks may a save claim?** The ticket gives no limit, but a count that's forged to be
+  near 2^56 would overflow in a later step. We refuse one above 2^55 as damaged, since ten million
+  ticks a second wouldn't reach it in a century. So a world that's forged to be just under that, and
+  is stepped past it, plays on but can't be loaded again.
+- **Which worlds "can't exist"?** We refuse those that break a rule of a cell, or a range. We don't
+  ask whether some game could have led there, so a forged scar at tick 0 loads.
 
 ## Rules that must always hold
 1. A cell without fuel never burns.
@@ -23,8 +18,17 @@
 6. A game that redraws only the changed regions never shows a stale cell.
 7. Trying a future never changes the real world, and a forecast comes true if the game does what
    the forecast did.
+8. Saving and loading, by either kind of save, never changes what happens next.
+9. Whatever bytes it came from, a loaded world keeps every rule that other worlds keep.
+10. A save that's cut short, or has any one byte changed, never loads.
+11. Loading never crashes or hangs.
+12. A save depends only on the cells, the size, the seed, the count of ticks, the wind and the rules.
+13. A save that any version wrote loads in every later one.
 
 ## Other rules
+- A firebreak whose cells touch only at their corners is unbroken. Two burned-out cells also stop a
+  diagonal spark, until one grows back.
+- A firebreak stays bare until the game plants it. Only the game changes dampness.
 - An edit's region may reach off the map, and that part is ignored. A firebreak's path may not.
 - `ignite` lights any cell with fuel, however damp. Dampness never puts a fire out.
 - `plant` sets both the fuel that a cell has and the fuel that it grows back to.
@@ -32,9 +36,13 @@
 - Smoke and embers that leave the map are gone. Smoke affects nothing else.
 - A cell that the game or an ember lights starts to smoke in the next tick.
 - An edit is reported by the next `step`, even if it changed nothing. A reported region may also hold
-  cells that didn't change. A new world reports nothing, so the game draws all of it once.
+  cells that didn't change. A new or loaded world reports nothing, so the game draws all of it once.
 - A forecast's first future has the real world's luck, so a forecast of one future tells exactly what
   will happen. To hide that from the player, forecast from `future(1)`.
 - A firebreak follows the cells nearest to each straight line. A tie goes to the east or the south.
 - A forecast counts the cells that are already burning, and not those that a firebreak cleared.
 - A chance is rounded up to a multiple of 2^-24, so only zero never happens. A spark's is at most 1.
+- A wind or a chance of -0.0 is saved as 0.0, which is equal and acts the same.
+- A save whose check doesn't match is damaged, whatever version, size or base it names. One that's cut
+  within its first eight bytes is damaged too, but one with any of those changed is not a save.
+- A full save that's loaded against a base is refused as the wrong base, since it was made with none.
