@@ -173,6 +173,12 @@ pub spec fn row_of(layer: Layer, y: Offset) -> Levels {
   layer[y / band.height].row(y % band.height)
 }
 
+pub fn layer_of(rows: [Levels; side]) -> Layer {
+  var layer = blank
+  for y in 0..side { set_row(edit layer, y, rows[y]) }
+  layer
+}
+
 pub inline fn set_row(edit layer: Layer, y: Offset, row: Levels) {
   claim every other in 0..64 {
     row_of(layer, other) == if other == y { row } else { row_of(old layer, other) }

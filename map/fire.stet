@@ -191,6 +191,17 @@ pub simd fn Fire.unlit(fuel: Layer, dampness: Layer) -> Fire {
   fire
 }
 
+pub fn Fire.of_layers(fuel: Layer, age: Layer, dampness: Layer) -> Fire {
+  proved require every y in 0..64 { is_sound(row_of(fuel, y), row_of(age, y)) }
+
+  var fire = Fire()
+  for place in 0..band.count {
+    fire.set_band(place, FireBand { fuel: fuel[place], age: age[place], dampness: dampness[place] })
+  }
+
+  fire
+}
+
 pub inline fn Fire.set_band(edit self, place: Place, cells: FireBand) {
   claim @bands == (old @bands).with_item_at(place, cells)
   claim every y in 0..64 {

@@ -74,6 +74,12 @@ Smoke is Equal
 
 pub fn Smoke.new() -> Smoke { Smoke {} }
 
+pub fn Smoke.of_layer(layer: Layer) -> Smoke {
+  var smoke = Smoke()
+  for place in 0..band.count { smoke.set_band(place, layer[place]) }
+  smoke
+}
+
 pub inline fn Smoke.set_band(edit self, place: Place, smoke: LevelBand) {
   claim every other in 0..8 {
     @bands[other] == if other == place { smoke } else { (old @bands)[other] }

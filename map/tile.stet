@@ -9,6 +9,7 @@ import ../bits/plane { Offset, Plane, side }
 import ./activity { Activity }
 import ./cell { Cell, Edit }
 import ./fire as fires { Fire, Row }
+import ./sheet { Sheet }
 import ./smoke { Smoke }
 
 // `edit_value` copies what's in a Frozen even if it has one owner, so this makes that one pointer.
@@ -112,6 +113,33 @@ pub fn Tile.new(fuel: Layer, dampness: Layer) -> Tile {
   claim result.is_untouched()
 
   Tile { terrain: Frozen.of(Terrain { planted: Packed(fuel), dampness: Packed(dampness) }) }
+}
+
+// A tile with a sheet's cells, which takes no more memory than any other with those cells.
+pub fn Tile.of_sheet(sheet: Sheet) -> Tile {
+  (fuel, planted) = (levels.layer_of(sheet.fuel), levels.layer_of(sheet.planted))
+  (dampness, age) = (levels.layer_of(sheet.dampness), levels.layer_of(sheet.burn_age))
+  smoke = levels.layer_of(sheet.smoke)
+  Tile {
+    terrain: Frozen.of(Terrain { planted: Packed(planted), dampness: Packed(dampness) }),
+    land: if age == levels.blank {
+      Land.unlit(fuel, planted)
+    } else {
+      :alight(Frozen.of(Box.of(Fire.of_layers(fuel, age, dampness))))
+    },
+    smoke: if smoke == levels.blank { none } else { Frozen.of(Box.of(Smoke.of_layer(smoke))) },
+  }
+}
+
+pub fn Tile.sheet(self) -> Sheet {
+  var sheet = Sheet {}
+  for y in 0..side {
+    row = @row(y)
+    (sheet.fuel[y], sheet.burn_age[y]) = (row.fire.fuel, row.fire.age)
+    (sheet.planted[y], sheet.dampness[y], sheet.smoke[y]) = (row.planted, row.dampness, row.smoke)
+  }
+
+  sheet
 }
 
 // All that there is to know about one row.
