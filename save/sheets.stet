@@ -1,0 +1,95 @@
+// The bytes of one tile's cells. If they're all alike, that's one cell's five levels. Otherwise
+// it's the rows of each of the five layers, with a run of equal rows written once.
+
+import ../bits/levels { Level, Levels }
+import ../bits/plane { side }
+import ../map/cell { Cell }
+import ../map/geometry { Region }
+import ../map/sheet as sheets { Rows, Sheet }
+
+const layers = 5
+
+// A count of rows, and the three words that each of them has.
+const run_size = 25
+
+// The tile covers `area` of the map.
+pub fn encode(sheet: Sheet, area: Region) -> List<u8> {
+  cell = sheet.at(0, 0)
+  if sheet == Sheet.filled(cell, area) {
+    return [u8(cell.fuel), u8(cell.planted), u8(cell.dampness), u8(cell.burn_age), u8(cell.smoke)]
+  }
+
+  var bytes = List<u8>()
+  put_rows(edit bytes, sheet.fuel)
+  put_rows(edit bytes, sheet.planted)
+  put_rows(edit bytes, sheet.dampness)
+  put_rows(edit bytes, sheet.burn_age)
+  put_rows(edit bytes, sheet.smoke)
+  bytes
+}
+
+fn put_rows(edit bytes: List<u8>, rows: Rows) {
+  var first = 0
+  for y in 0..side {
+    if y + 1 < side and rows[y + 1] == rows[y] { continue }
+    put_run(edit bytes, u8(y + 1 - first), rows[y])
+    first = y + 1
+  }
+}
+
+inline fn put_run(edit bytes: List<u8>, count: u8, row: Levels) {
+  bytes.push(count)
+  bytes.put_le64(row.ones)
+  bytes.put_le64(row.twos)
+  bytes.put_le64(row.fours)
+}
+
+// Returns none unless the bytes describe cells that the tile could have.
+pub fn decode(bytes: [u8], area: Region) -> Sheet? {
+  sheet = if bytes.size == layers {
+    Sheet.filled(try read_cell(bytes), area)
+  } else {
+    try read_runs(bytes)
+  }
+
+  if sheet.can_exist(area) { sheet } else { none }
+}
+
+fn read_cell(bytes: [u8]) -> Cell? {
+  require bytes.size == layers
+
+  Cell {
+    fuel: try Level.of(bytes[0]),
+    planted: try Level.of(bytes[1]),
+    dampness: try Level.of(bytes[2]),
+    burn_age: try Level.of(bytes[3]),
+    smoke: try Level.of(bytes[4]),
+  }
+}
+
+fn read_runs(bytes: [u8]) -> Sheet? {
+  if bytes.size % run_size != 0 { return none }
+  var rows = List<Levels>()
+  rows.reserve(layers * side)
+  for run in 0..bytes.size / run_size {
+    at = run * run_size
+    if bytes[at] == 0 or bytes[at] > layers * side - rows.size { return none }
+    rows.grow_by(bytes[at], Levels {
+      ones: bytes.load_le64(at + 1),
+      twos: bytes.load_le64(at + 9),
+      fours: bytes.load_le64(at + 17),
+    })
+  }
+
+  if rows.size != layers * side { return none }
+  var sheet = Sheet {}
+  for y in 0..side {
+    sheet.fuel[y] = rows[y]
+    sheet.planted[y] = rows[side + y]
+    sheet.dampness[y] = rows[2 * side + y]
+    sheet.burn_age[y] = rows[3 * side + y]
+    sheet.smoke[y] = rows[4 * side + y]
+  }
+
+  sheet
+}
