@@ -11,6 +11,9 @@ import ./map/cell as cells
 import ./map/geometry { share_side, touch }
 import ./map/grid { Grid }
 import ./map/tiling
+import ./save/envelope
+import ./save/header { Header }
+import ./save/save as saves { Loaded }
 import ./tick/future
 import ./tick/laws
 import ./tick/rules
@@ -30,6 +33,7 @@ pub type Level = levels.Level
 pub type Point = geometry.Point
 pub type Region = geometry.Region
 pub type Rules = rules.Rules
+pub type SaveError = envelope.SaveError
 pub type Speed = rules.Speed
 pub type Wind = rules.Wind
 
@@ -249,4 +253,24 @@ pub fn World.forecast(self, ticks: Size, futures: FutureCount = 1) -> Forecast {
   forecasts.combine(@grid.tiling, futures, number => {
     future.scars_after(@grid, Tick(@seed_of(number), @ticks, @rules, @wind), ticks)
   })
+}
+
+// Returns bytes that `World.load` makes this world from. They depend only on its cells, its size,
+// its seed, its count of ticks, the wind and the rules.
+pub fn World.save(self) -> List<u8> { saves.full(@header(), @grid) }
+
+// Makes a world from a full save, unless its map is wider or higher than the game accepts. It has
+// no edits to report, so draw all of it once.
+pub fn World.load(save: [u8], max_width: Size, max_height: Size) -> World fails SaveError {
+  World.of_loaded(saves.load_full(save, max_width, max_height))
+}
+
+fn World.header(self) -> Header {
+  Region { right, bottom, .. } = @bounds()
+  Header { width: right, height: bottom, seed: @seed, ticks: @ticks, wind: @wind, rules: @rules }
+}
+
+fn World.of_loaded(take loaded: Loaded) -> World {
+  Loaded { header, grid } = take loaded
+  World { wind: header.wind, rules: header.rules, ticks: header.ticks, seed: header.seed, grid }
 }

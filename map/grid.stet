@@ -67,6 +67,15 @@ pub fn Grid.new(width: Extent, height: Extent, ground_at: fn(Point) -> Ground) -
   }
 }
 
+// A grid with no edits to report.
+pub fn Grid.of_tiles(tiling: Tiling, take tiles: List<Tile>) -> Grid {
+  require tiles.size == tiling.count()
+
+  activities = tiles.map(tile => tile.activity())
+  burning = tiles.map(tile => tile.fire().burning_cells())
+  Grid { tiling, tiles, activities, burning }
+}
+
 simd fn new_tile(area: Region, ground_at: fn(Point) -> Ground) -> Tile {
   claim result.is_at_rest() and sums_up(activity.asleep, 0, result)
   claim result.is_untouched()
