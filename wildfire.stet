@@ -265,6 +265,22 @@ pub fn World.load(save: [u8], max_width: Size, max_height: Size) -> World fails 
   World.of_loaded(saves.load_full(save, max_width, max_height))
 }
 
+// Returns bytes that say just how this world differs from `base`, which may be an earlier world or
+// a later one. A base of another size is the wrong base.
+pub fn World.save_changes(self, base: World) -> List<u8> fails SaveError {
+  if @bounds() != base.bounds() { fail :wrong_base }
+  saves.changes(@header(), @grid, base.grid, base.check())
+}
+
+// Makes a world from a change save. Any base will serve whose full save is the same as that of the
+// one it was made against.
+pub fn World.load_changes(save: [u8], base: World) -> World fails SaveError {
+  World.of_loaded(saves.load_changes(save, base.grid, base.check()))
+}
+
+// What a change save knows its base by.
+fn World.check(self) -> u64 { envelope.check_of(@save()) }
+
 fn World.header(self) -> Header {
   Region { right, bottom, .. } = @bounds()
   Header { width: right, height: bottom, seed: @seed, ticks: @ticks, wind: @wind, rules: @rules }

@@ -13,6 +13,7 @@ pub data Loaded { header: Header, grid: Grid }
 
 // A body begins with its kind and its base's check, and then has the header and the entries.
 const full_kind = 0
+const changes_kind = 1
 const header_at = 16
 const entries_at = header_at + headers.size
 
@@ -20,6 +21,20 @@ pub fn full(header: Header, grid: Grid) -> List<u8> {
   var body = begin(full_kind, 0, header)
   for index, tile in grid.tiles {
     entries.put(edit body, index, sheets.encode(tile.sheet(), grid.tiling.area_of(index)))
+  }
+
+  envelope.seal(body)
+}
+
+// `base_check` is the check of the base's full save.
+pub fn changes(header: Header, grid: Grid, base: Grid, base_check: u64) -> List<u8> {
+  proved require grid.tiling == base.tiling
+
+  var body = begin(changes_kind, base_check, header)
+  for index, tile in grid.tiles {
+    sheet = tile.sheet()
+    if sheet == base.tiles[index].sheet() { continue }
+    entries.put(edit body, index, sheets.encode(sheet, grid.tiling.area_of(index)))
   }
 
   envelope.seal(body)
@@ -33,19 +48,50 @@ fn begin(kind: u64, base_check: u64, header: Header) -> List<u8> {
   body
 }
 
-pub fn load_full(save: [u8], max_width: Size, max_height: Size) -> Loaded fails SaveError {
+// A full save has no base.
+data Contents { base_check: u64?, header: Header, entries: [u8] }
+
+fn open(save: [u8]) -> Contents fails SaveError {
   body = envelope.open(save)
   if body.size < entries_at { fail :damaged }
-  header = headers.decode(body[header_at..entries_at]) else fail :damaged
-  if (body.load_le64(0), body.load_le64(8)) != (full_kind, 0) { fail :damaged }
+  (kind, base_check) = (body.load_le64(0), body.load_le64(8))
+  if not (kind == changes_kind or (kind == full_kind and base_check == 0)) { fail :damaged }
+  Contents {
+    base_check: if kind == changes_kind { base_check } else { none },
+    header: headers.decode(body[header_at..entries_at]) else fail :damaged,
+    entries: body[entries_at..],
+  }
+}
+
+pub fn load_full(save: [u8], max_width: Size, max_height: Size) -> Loaded fails SaveError {
+  contents = open(save)
+  header = contents.header
+  if contents.base_check is not none { fail :wrong_base }
   if header.width > max_width or header.height > max_height { fail :too_large }
 
   // No memory is taken for a tile unless the save has bytes for it. The entries are in order, so if
   // there are enough and all are on the map, there's one for each tile.
   tiling = Tiling(header.width, header.height)
-  listed = entries.split(body[entries_at..]) else fail :damaged
+  listed = entries.split(contents.entries) else fail :damaged
   if tiling.columns.checked_mul(tiling.rows) != listed.size { fail :damaged }
   Loaded { header, grid: Grid.of_tiles(tiling, listed.map(entry => read_tile(entry, tiling))) }
+}
+
+// The result shares each tile that the save doesn't list with the base.
+pub fn load_changes(save: [u8], base: Grid, base_check: u64) -> Loaded fails SaveError {
+  contents = open(save)
+  header = contents.header
+  if contents.base_check != base_check { fail :wrong_base }
+  if Tiling(header.width, header.height) != base.tiling { fail :damaged }
+
+  listed = entries.split(contents.entries) else fail :damaged
+  var tiles = copy base.tiles
+  for entry in listed {
+    tile = read_tile(entry, base.tiling)
+    tiles[entry.index] = tile
+  }
+
+  Loaded { header, grid: Grid.of_tiles(base.tiling, tiles) }
 }
 
 fn read_tile(entry: Entry, tiling: Tiling) -> Tile fails SaveError {

@@ -16,17 +16,26 @@ test "a game that's saved and loaded again and again goes as one that never is" 
   var rng = random.new(seed)
   (width, height) = [(72, 70), (135, 6), (5, 135), (128, 64), (1, 1)][rng.below(5)]
   var world = any_world(edit rng, width, height)
+  first = world.future()
   var resumed = copy world
   for action in any_actions(edit rng, world.bounds(), 30) {
     action.apply(edit world)
     action.apply(edit resumed)
-    if rng.chance(0.3) { resumed = reloaded(resumed) }
+    match rng.below(6) {
+      0 => resumed = reloaded(resumed)
+      1 => resumed = World.load_changes(resumed.save_changes(first), first)
+      else => {}
+    }
+
     world.step()
     resumed.step()
 
     // Equal worlds also store their tiles in the same way, and have the same ones asleep.
     expect resumed == world
   }
+
+  // A base may be the later world.
+  expect World.load_changes(first.save_changes(world), resumed) == first
 
   resumed = reloaded(resumed)
   expect cells_of(resumed) == cells_of(world) and resumed.save() == world.save()
@@ -63,6 +72,12 @@ test "a save doesn't depend on a world's history" {
   replanted.plant(Region(10, 10, 65, 66), 5)
   expect replanted.save() == plain.save()
 
+  var later = plain.future(1)
+  later.plant(Region(0, 0, 3, 3), 2)
+  later.step()
+  expect World.load_changes(later.save_changes(plain), replanted) == later
+  expect World.load_changes(later.save_changes(replanted), plain) == later
+
   plain.ignite(Region.around(Point(63, 63)))
   replanted.ignite(Region.around(Point(63, 63)))
   for _ in 0..50 {
@@ -95,4 +110,58 @@ test "a loaded world's quiet tiles sleep, and take little memory" {
   save = World(64_000, 1, 1, _ => Ground { fuel: 6, dampness: 1 }).save()
   loaded = tasks.isolated(limits: Limits { memory: 1000 * 400 }, () => World.load(save, 64_000, 1))
   expect loaded.awake_tiles() == 0
+}
+
+test "a change save lists just the tiles that differ" {
+  base = ragged()
+  var world = copy base
+  world.plant(world.bounds(), 5)
+  world.wind.east = 0.5
+  unchanged = base.save_changes(base).size
+  expect unchanged <= 1024 and world.save_changes(base).size == unchanged
+
+  world.set_dampness(Region(64, 64, 65, 66), 1)
+  expect unchanged < world.save_changes(base).size <= unchanged + 16
+}
+
+test "a loaded world reports none of its base's edits, and leaves the base alone" {
+  var base = ragged()
+  base.ignite(Region(0, 0, 2, 2))
+  before = base.save()
+  var loaded = World.load_changes(base.save_changes(base), base)
+  loaded.extinguish(Region(0, 0, 1, 1))
+  run(edit loaded, 5)
+  expect base.save() == before
+
+  base.extinguish(base.bounds())
+  loaded = World.load_changes(base.save_changes(base), base)
+  expect loaded.step().is_empty() and not base.step().is_empty()
+}
+
+test "a base that differs in any way is the wrong base" {
+  save = ragged().future(1).save_changes(ragged())
+  var other = ragged()
+  match each(0..9) {
+    0 => other.set_dampness(Region.around(Point(64, 65)), 1)
+    1 => other.plant(Region.around(Point(0, 0)), 4)
+    2 => other.ignite(Region.around(Point(64, 0)))
+    3 => other = other.future(1)
+    4 => other.step()
+    5 => other.wind.south = 0.1
+    6 => other.rules.ember_reach += 1
+    7 => other = World(66, 66, 1, _ => Ground { fuel: 5 })
+    else => other = World(1, 1, 1, _ => Ground { fuel: 5 })
+  }
+
+  expect World.load_changes(save, other) fails :wrong_base
+}
+
+test "a change save needs its base, and a full save has none" {
+  expect World.load(ragged().save_changes(ragged()), 65, 66) fails :wrong_base
+  expect World.load_changes(ragged().save(), ragged()) fails :wrong_base
+}
+
+test "a base of another size is refused, even if it has as many tiles" {
+  (width, height) = each((66, 66), (65, 65), (1, 1))
+  expect ragged().save_changes(World(width, height, 1, _ => Ground { fuel: 5 })) fails :wrong_base
 }
