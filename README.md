@@ -43,10 +43,93 @@ fn main() {
 | Change the weather or the rates | Set `wind` or `rules` (tick/rules.stet has the defaults) |
 | Get a cheap copy to try things on | `future()`, or `future(n)` for other luck |
 | See where the fire may go | `forecast(ticks, futures)`, and its `risk(point)`, `mean_burned(region)` and `regions()` |
+| Save all of it, and load that | `save()`, `World.load(bytes, max_width, max_height)` |
+| Save how it differs from a base, and load that | `save_changes(base)`, `World.load_changes(bytes, base)` |
 
 The demo forecasts a fire with and without a firebreak, plays it out, and draws all that in a picture:
 
     stet build demo/main.stet -o tmp/demo && tmp/demo tmp/fire.bmp
+
+## Saving
+A save is bytes, which the game stores. This autosave holds just how the world differs from the map
+as it was first made.
+
+```stet
+import io
+import games/wildfire { Ground, Point, Region, World }
+
+fn new_map() -> World { World(2048, 2048, seed: 7, ground_at: _ => Ground { fuel: 6 }) }
+
+fn main() {
+  base = new_map()
+  var world = base.future()
+  if io.exists("autosave") {
+    // A refusal ends this game with its reason, and leaves the file alone.
+    world = World.load_changes(io.read("autosave"), base)
+  } else {
+    world.ignite(Region.around(Point(900, 1000), 2))
+  }
+
+  // A loaded world reports no earlier edits, so a game draws all of it here.
+  for _ in 0..1000 {
+    world.step()
+    if world.ticks % 500 == 0 { io.save("autosave", world.save_changes(base)) }
+  }
+
+  Console.print("{world.burning_cells()} cells are burning at tick {world.ticks}")
+}
+```
+
+A base has to match in everything that a full save holds, including its seed, its count of ticks, the
+wind and the rules. Loading fails with a `SaveError`, which prints as a sentence:
+
+| Reason | When |
+|-|-|
+| `:not_a_save` | It's empty, or doesn't begin as a save does |
+| `:newer_version` | It's sound, but its version is higher than 1 |
+| `:damaged` | It was cut short, lengthened or altered, or describes a world that can't exist |
+| `:too_large` | A full save's map is wider than `max_width` or higher than `max_height` |
+| `:wrong_base` | A change save was given another base or none, or a full save was given one |
+
+`save_changes` fails with `:wrong_base` if the base is of another size. The checks catch accidents.
+A player can still forge a save, and it loads if its world keeps the rules.
+
+### The format
+A *word* is 8 bytes. Integers are unsigned and little-endian. A speed or a chance is a word that holds
+an IEEE 754 double, and zero is written without a sign.
+
+| Offset | Holds |
+|-|-|
+| 0 | `WILDFIRE`, in ASCII |
+| 8 | The version, which is 1 |
+| 16 | The length of the whole save, in bytes |
+| 24 | 0 in a full save, and 1 in a change save |
+| 32 | 0 in a full save. In a change save, the check of the base's full save |
+| 40, 48 | The width and the height, from 1 to 2^56 |
+| 56 | The seed |
+| 64 | The count of ticks, up to 2^55 |
+| 72, 80 | The wind's `east` and `south`, from -1 to 1 |
+| 88, 96, 104, 112, 120 | `spread`, `burn`, `smoke_fade`, `regrowth` and `embers`, from 0 to 1 |
+| 128 | `ember_reach`, up to 2^56 |
+| 136 | The tiles' entries, one after another |
+| The last word | The check, which is the CRC-64/XZ of all the bytes before it |
+
+Every version will keep the first three words and the check. Test the signature, the length and the
+check before the version.
+
+Tiles are numbered from 0, row by row from the north-west, with `ceil(width / 64)` to a row. Entries
+are in rising order of those numbers. A full save has one for each tile, and a change save has one for
+each tile whose cells differ from the base's. An entry is the tile's number in a word, the size of its
+cells in 2 bytes, and then its cells. Those have five *layers*, in the order fuel, planted, dampness,
+burn age and smoke, and take one of two forms:
+- **5 bytes,** whenever all of the tile's cells that are on the map are alike. Each is a layer's level.
+- **Runs of 25 bytes** otherwise. A run is a byte that counts its rows, which is at least 1, and three
+  words. Bit x of those words, counting from the lowest, adds 1, 2 and 4 to the level in column x of
+  each of its rows. The runs make 320 rows in all, which are the 64 of each layer from north to south.
+  A run is written for as long as the rows are equal, but never past the end of a layer.
+
+No cell has a level above 7, more fuel than was planted, or a burn age with no fuel. One whose burn age
+is 2 or more has smoke 7. Where a tile reaches past the map, every level is 0.
 
 ## The rules of a tick
 A cell's fuel, dampness, burn age and smoke are each a level from 0 to 7.
