@@ -25,6 +25,10 @@ data Times {
   editing: Duration = 0s,
   forecasting: Duration = 0s,
   reading_risk: Duration = 0s,
+  saving: Duration = 0s,
+  loading: Duration = 0s,
+  saving_changes: Duration = 0s,
+  loading_changes: Duration = 0s,
 }
 
 fn timed<T: Owned, E>(edit total: Duration, work: fn() -> T fails E) -> T fails E {
@@ -82,6 +86,22 @@ fn report(name: Str, world: World, view: Region, town: Region, edit times: Times
   Console.print("  {name} the firebreak, {risk} cells of the view burn, and {lost} of the town")
 }
 
+// Saves the game both ways, and loads each. The base is the map as it was first made.
+fn save_and_load(world: World, edit times: Times) {
+  full = timed(edit times.saving, () => world.save())
+  if timed(edit times.loading, () => World.load(full, side, side)).save() != full {
+    panic("a full save loaded as another world")
+  }
+
+  base = World(side, side, 7, ground_at)
+  changes = timed(edit times.saving_changes, () => world.save_changes(base))
+  if timed(edit times.loading_changes, () => World.load_changes(changes, base)).save() != full {
+    panic("a change save loaded as another world")
+  }
+
+  Log.line("A full save takes {full.size} bytes, and a change save {changes.size}")
+}
+
 fn main() {
   var times = Times {}, rng = random.new(1)
   var world = timed(edit times.making, () => World(side, side, 7, ground_at))
@@ -124,5 +144,6 @@ fn main() {
     }
   }
 
+  save_and_load(world, edit times)
   Log.line("{times}")
 }

@@ -1,5 +1,5 @@
 #!/bin/sh
-# Runs optimized builds of the large map's checks, the demo and the long game.
+# Runs optimized builds of the large map's checks, the large saves, the demo and the long game.
 set -e
 
 work=$(mktemp -d)
@@ -7,6 +7,12 @@ trap 'rm -r "$work"' EXIT
 
 stet build bench/large_map.stet -o "$work/large_map"
 "$work/large_map"
+
+# A world has the same saves on any machine, and any number of cores.
+stet build bench/saves.stet -o "$work/saves"
+"$work/saves" > "$work/report"
+cmp "$work/report" test/saves.txt
+STET_CORES=1 "$work/saves" | cmp - test/saves.txt
 
 # A seed gives the same picture on any number of cores.
 stet build demo/main.stet -o "$work/demo"
