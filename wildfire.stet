@@ -54,6 +54,7 @@ pub type World {
   // Each tile's summary matches its cells.
   claim @grid.is_summed_up()
   claim @grid.is_bare_off_map()
+  claim @grid.is_sound()
 
 World is Equal
 
@@ -127,7 +128,9 @@ pub fn World.step(edit self) -> ignorable List<Region> {
 
   tick = @next_tick()
   @ticks += 1
-  stepping.step(edit @grid, tick)
+  changed = stepping.step(edit @grid, tick)
+  proof laws.stays_sound(tick, old @grid, @grid)
+  changed
 }
 
 // Gives the same world as `step`, but lets no tile sleep. It's there to check `step` against.
@@ -136,7 +139,9 @@ pub fn World.step_every_tile(edit self) -> ignorable List<Region> {
 
   tick = @next_tick()
   @ticks += 1
-  stepping.step_every_tile(edit @grid, tick)
+  changed = stepping.step_every_tile(edit @grid, tick)
+  proof laws.stays_sound(tick, old @grid, @grid)
+  changed
 }
 
 // Whether it's one tick on from `before`, with each cell as tick/plain.stet says.
@@ -262,6 +267,9 @@ pub fn World.save(self) -> List<u8> { saves.full(@header(), @grid) }
 // Makes a world from a full save, unless its map is wider or higher than the game accepts. It has
 // no edits to report, so draw all of it once.
 pub fn World.load(save: [u8], max_width: Size, max_height: Size) -> World fails SaveError {
+  claim never panics
+  claim terminates
+
   World.of_loaded(saves.load_full(save, max_width, max_height))
 }
 
@@ -275,6 +283,9 @@ pub fn World.save_changes(self, base: World) -> List<u8> fails SaveError {
 // Makes a world from a change save. Any base will serve whose full save is the same as that of the
 // one it was made against.
 pub fn World.load_changes(save: [u8], base: World) -> World fails SaveError {
+  claim never panics
+  claim terminates
+
   World.of_loaded(saves.load_changes(save, base.grid, base.check()))
 }
 
@@ -287,6 +298,8 @@ fn World.header(self) -> Header {
 }
 
 fn World.of_loaded(take loaded: Loaded) -> World {
+  proved require loaded.grid.is_summed_up() and loaded.grid.is_sound()
+
   Loaded { header, grid } = take loaded
   World { wind: header.wind, rules: header.rules, ticks: header.ticks, seed: header.seed, grid }
 }

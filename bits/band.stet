@@ -316,6 +316,7 @@ pub inline fn occupied_rows(cells: Plane) -> u64 {
 }
 
 pub inline fn count_cells(cells: Band) -> Int {
+  claim 0 <= result <= height * side
   claim result == size_of(cells)
 
   cells.sum(row => row.count_ones())

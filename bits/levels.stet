@@ -173,7 +173,21 @@ pub spec fn row_of(layer: Layer, y: Offset) -> Levels {
   layer[y / band.height].row(y % band.height)
 }
 
+pub proof fn blank_rows(layer: Layer) {
+  claim if every y in 0..64 { row_of(layer, y).nonzero() == 0 } { layer == blank }
+
+  if every y in 0..64 { row_of(layer, y).nonzero() == 0 } {
+    prove every place in 0..8 { layer[place] == blank[place] } by {
+      prove every k in 0..8 { layer[place].row(k) == zeros } by {
+        prove row_of(layer, place * 8 + k).nonzero() == 0
+      }
+    }
+  }
+}
+
 pub fn layer_of(rows: [Levels; side]) -> Layer {
+  claim every y in 0..64 { row_of(result, y) == rows[y] }
+
   var layer = blank
   for y in 0..side { set_row(edit layer, y, rows[y]) }
   layer

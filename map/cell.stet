@@ -52,3 +52,8 @@ pub spec fn Cell.burned(self, uses_fuel: Bool, catches: Bool) -> Cell {
 pub spec fn Cell.is_stirring(self) -> Bool { @burn_age > 0 or @smoke > 0 }
 
 pub spec fn Cell.is_untouched(self) -> Bool { @fuel == @planted and not @is_stirring() }
+
+// Whether it keeps the rules of a cell. One that has burned through a tick has smoke 7.
+pub spec fn Cell.can_exist(self) -> Bool {
+  @fuel <= @planted and (@burn_age == 0 or @fuel > 0) and (@burn_age < 2 or @smoke == 7)
+}

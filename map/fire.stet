@@ -14,7 +14,15 @@ pub type Row { pub readonly fuel: Levels, pub readonly age: Levels }
   claim is_sound(@fuel, @age)
 
 // No cell burns without fuel.
-spec fn is_sound(fuel: Levels, age: Levels) -> Bool { age.nonzero() & ~fuel.nonzero() == 0 }
+pub spec fn is_sound(fuel: Levels, age: Levels) -> Bool { age.nonzero() & ~fuel.nonzero() == 0 }
+
+pub proof fn sound_cells(fuel: Levels, age: Levels) {
+  require every x in 0..64 { age.at(x) == 0 or fuel.at(x) > 0 }
+
+  claim is_sound(fuel, age)
+
+  plane.same_bits(age.nonzero() & ~fuel.nonzero(), 0)
+}
 
 pub inline fn Row.unlit(fuel: Levels) -> Row { Row { fuel, age: Levels.filled(0) } }
 
@@ -193,9 +201,18 @@ pub simd fn Fire.unlit(fuel: Layer, dampness: Layer) -> Fire {
 
 pub fn Fire.of_layers(fuel: Layer, age: Layer, dampness: Layer) -> Fire {
   proved require every y in 0..64 { is_sound(row_of(fuel, y), row_of(age, y)) }
+  claim every y in 0..64 { result.dampness_row(y) == row_of(dampness, y) }
+  claim every y in 0..64 {
+    result.row(y).fuel == row_of(fuel, y) and result.row(y).age == row_of(age, y)
+  }
 
   var fire = Fire()
   for place in 0..band.count {
+    invariant every y in 0..place * 8 { fire.dampness_row(y) == row_of(dampness, y) }
+    invariant every y in 0..place * 8 {
+      fire.row(y).fuel == row_of(fuel, y) and fire.row(y).age == row_of(age, y)
+    }
+
     fire.set_band(place, FireBand { fuel: fuel[place], age: age[place], dampness: dampness[place] })
   }
 
@@ -347,6 +364,7 @@ pub proof fn skipped_count(fire: Fire, rows: u64, first: Int, end: Int) {
 }
 
 pub simd fn Fire.burning_cells(self) -> u16 {
+  claim never panics
   claim result == @count()
 
   var cells = 0
@@ -355,6 +373,7 @@ pub simd fn Fire.burning_cells(self) -> u16 {
     invariant _rest.rows == @burning_rows
       and _rest.passed == passed
       and cells == @count_before(passed)
+    invariant 0 <= cells <= passed * 512
 
     proof skipped_count(self, @burning_rows, passed, place)
     cells += band.count_cells(@bands[place].burning())

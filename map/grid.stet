@@ -8,6 +8,7 @@ import ../bits/plane { Plane, side }
 import ./activity { Activity }
 import ./cell { Cell, Edit, Ground }
 import ./geometry { Point, Region }
+import ./sheet
 import ./tile { Tile }
 import ./tiling as tilings { Extent, Tiling, is_part, part_has }
 
@@ -41,6 +42,11 @@ pub spec fn Grid.is_bare_off_map(self) -> Bool {
   every point: Point { @bounds().has(point) or @at(point.x, point.y).planted == 0 }
 }
 
+// Whether each cell keeps the rules that loading asks of it, and is blank if it's off the map.
+pub spec fn Grid.is_sound(self) -> Bool {
+  every point: Point { sheet.cell_fits(@at(point.x, point.y), @bounds().has(point)) }
+}
+
 pub spec fn Grid.is_current(self, index: Int) -> Bool {
   0 <= index < @tiles.size and sums_up(@activities[index], @burning[index], @tiles[index])
 }
@@ -56,6 +62,7 @@ Grid is Equal
 pub fn Grid.new(width: Extent, height: Extent, ground_at: fn(Point) -> Ground) -> Grid {
   claim result.is_summed_up()
   claim result.is_bare_off_map()
+  claim result.is_sound()
   claim every point: Point { result.at(point.x, point.y).is_untouched() }
 
   tiling = Tiling(width, height)
@@ -69,11 +76,38 @@ pub fn Grid.new(width: Extent, height: Extent, ground_at: fn(Point) -> Ground) -
 
 // A grid with no edits to report.
 pub fn Grid.of_tiles(tiling: Tiling, take tiles: List<Tile>) -> Grid {
-  require tiles.size == tiling.count()
+  proved require tiles.size == tiling.columns * tiling.rows
+  proved require every index, tile in tiles { tile.is_at_rest() and fits(tiling, index, tile) }
+  claim result.is_summed_up() and result.is_sound()
+  claim result.tiling == tiling and identical(result.tiles, tiles)
 
   activities = tiles.map(tile => tile.activity())
   burning = tiles.map(tile => tile.fire().burning_cells())
   Grid { tiling, tiles, activities, burning }
+}
+
+// Whether a tile's cells keep the rules, and are blank where it reaches past the map.
+pub spec fn fits(tiling: Tiling, index: Int, tile: Tile) -> Bool {
+  opaque
+
+  every y in 0..64 {
+    every x in 0..64 { sheet.cell_fits(tile.at(x, y), tiling.has_cell(index, x, y)) }
+  }
+}
+
+pub proof fn tiles_fit(grid: Grid) {
+  require grid.is_sound()
+
+  claim every index, tile in grid.tiles { fits(grid.tiling, index, tile) } by {
+    prove every y in 0..64 {
+      every x in 0..64 {
+        sheet.cell_fits(tile.at(x, y), grid.tiling.has_cell(index, x, y))
+      }
+    } by {
+      point = grid.tiling.point_in(index, x, y)
+      prove sheet.cell_fits(grid.at(point.x, point.y), grid.bounds().has(point))
+    }
+  }
 }
 
 simd fn new_tile(area: Region, ground_at: fn(Point) -> Ground) -> Tile {
@@ -82,7 +116,7 @@ simd fn new_tile(area: Region, ground_at: fn(Point) -> Ground) -> Tile {
 
   claim every y in 0..64 {
     every x in 0..64 {
-      (x < area.right - area.left and y < area.bottom - area.top) or result.at(x, y).planted == 0
+      (x < area.right - area.left and y < area.bottom - area.top) or result.at(x, y) == Cell {}
     }
   }
 
@@ -90,10 +124,16 @@ simd fn new_tile(area: Region, ground_at: fn(Point) -> Ground) -> Tile {
   var fuels = levels.blank, dampnesses = levels.blank
   var fuel = [u8(0); side], dampness = [u8(0); side]
   for y in 0..area.bottom - area.top {
-    invariant every x in 0..64 { x < width or fuel[x] == 0 }
+    invariant every x in 0..64 { x < width or (fuel[x] == 0 and dampness[x] == 0) }
     invariant every row in 0..64 {
       every x in 0..64 {
         (x < width and row < y) or levels.row_of(fuels, row).at(x) == 0
+      }
+    }
+
+    invariant every row in 0..64 {
+      every x in 0..64 {
+        (x < width and row < y) or levels.row_of(dampnesses, row).at(x) == 0
       }
     }
 

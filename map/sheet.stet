@@ -6,6 +6,7 @@ import ../bits/levels { Levels }
 import ../bits/plane { Offset, side }
 import ./cell { Cell }
 import ./geometry { Region }
+import ./tiling { is_part }
 
 pub type Rows = [Levels; side]
 
@@ -32,6 +33,8 @@ pub fn Sheet.at(self, x: Offset, y: Offset) -> Cell {
 // A sheet whose cells are all alike, for a tile that covers `area` of the map. Any that are past
 // the map's edges are blank.
 pub fn Sheet.filled(cell: Cell, area: Region) -> Sheet {
+  proved require is_part(area)
+
   var sheet = Sheet {}
   for y in 0..side {
     cells = cells_on_map(area, y)
@@ -47,14 +50,39 @@ pub fn Sheet.filled(cell: Cell, area: Region) -> Sheet {
 
 // Whether a tile that covers `area` of the map could have these cells.
 pub fn Sheet.can_exist(self, area: Region) -> Bool {
+  proved require is_part(area)
+  claim result == @fits(area)
+
   for y in 0..side {
+    invariant every row in 0..y {
+      every x in 0..64 { cell_fits(@at(x, row), is_on_map(area, x, row)) }
+    }
+
     if @impossible_cells(y, cells_on_map(area, y)) != 0 { return false }
   }
 
   true
 }
 
+pub spec fn Sheet.fits(self, area: Region) -> Bool {
+  every y in 0..64 {
+    every x in 0..64 { cell_fits(@at(x, y), is_on_map(area, x, y)) }
+  }
+}
+
+pub spec fn cell_fits(cell: Cell, is_on: Bool) -> Bool {
+  if is_on { cell.can_exist() } else { cell == Cell {} }
+}
+
+pub spec fn is_on_map(area: Region, x: Int, y: Int) -> Bool {
+  x < area.right - area.left and y < area.bottom - area.top
+}
+
 inline fn Sheet.impossible_cells(self, y: Offset, on_map: u64) -> u64 {
+  claim every x in 0..64 {
+    has_bit(result, x) == not cell_fits(@at(x, y), has_bit(on_map, x))
+  }
+
   (fuel, planted, age, smoke) = (@fuel[y], @planted[y], @burn_age[y], @smoke[y])
   overgrown = planted.below(fuel)
   unfueled = age.nonzero() & ~fuel.nonzero()
@@ -64,5 +92,8 @@ inline fn Sheet.impossible_cells(self, y: Offset, on_map: u64) -> u64 {
 }
 
 inline fn cells_on_map(area: Region, y: Offset) -> u64 {
+  proved require is_part(area)
+  claim every x in 0..64 { has_bit(result, x) == is_on_map(area, x, y) }
+
   if y < area.bottom - area.top { plane.span(0, area.right - area.left - 1) } else { 0 }
 }

@@ -75,6 +75,8 @@ Smoke is Equal
 pub fn Smoke.new() -> Smoke { Smoke {} }
 
 pub fn Smoke.of_layer(layer: Layer) -> Smoke {
+  claim every y in 0..64 { row_of(result.bands, y) == row_of(layer, y) }
+
   var smoke = Smoke()
   for place in 0..band.count { smoke.set_band(place, layer[place]) }
   smoke

@@ -110,6 +110,7 @@ pub fn Tile.new(fuel: Layer, dampness: Layer) -> Tile {
   claim result.is_at_rest() and result.activity() == activity.asleep
   claim result.fire().count() == 0 by { fires.skipped_count(result.fire(), 0, 0, 8) }
   claim every y in 0..64 { result.planted_row(y) == row_of(fuel, y) }
+  claim every y in 0..64 { result.dampness_row(y) == row_of(dampness, y) }
   claim result.is_untouched()
 
   Tile { terrain: Frozen.of(Terrain { planted: Packed(fuel), dampness: Packed(dampness) }) }
@@ -117,21 +118,69 @@ pub fn Tile.new(fuel: Layer, dampness: Layer) -> Tile {
 
 // A tile with a sheet's cells, which takes no more memory than any other with those cells.
 pub fn Tile.of_sheet(sheet: Sheet) -> Tile {
+  proved require every y in 0..64 {
+    every x in 0..64 { sheet.at(x, y).can_exist() }
+  }
+
+  claim result.is_at_rest() and result.shows(sheet)
+
   (fuel, planted) = (levels.layer_of(sheet.fuel), levels.layer_of(sheet.planted))
   (dampness, age) = (levels.layer_of(sheet.dampness), levels.layer_of(sheet.burn_age))
-  smoke = levels.layer_of(sheet.smoke)
-  Tile {
-    terrain: Frozen.of(Terrain { planted: Packed(planted), dampness: Packed(dampness) }),
-    land: if age == levels.blank {
-      Land.unlit(fuel, planted)
-    } else {
-      :alight(Frozen.of(Box.of(Fire.of_layers(fuel, age, dampness))))
-    },
-    smoke: if smoke == levels.blank { none } else { Frozen.of(Box.of(Smoke.of_layer(smoke))) },
+  smoke = Smoke.of_layer(levels.layer_of(sheet.smoke))
+  prove every y in 0..64 { fires.is_sound(sheet.fuel[y], sheet.burn_age[y]) } by {
+    prove every x in 0..64 { sheet.at(x, y).can_exist() }
+    fires.sound_cells(sheet.fuel[y], sheet.burn_age[y])
+  }
+
+  prove every y in 0..64 { sheet.fuel[y].is_at_most(sheet.planted[y]) } by {
+    prove every x in 0..64 { sheet.at(x, y).can_exist() }
+  }
+
+  land = if age == levels.blank {
+    Land.unlit(fuel, planted)
+  } else {
+    Land.alight(Frozen.of(Box.of(Fire.of_layers(fuel, age, dampness))))
+  }
+
+  terrain = Terrain { planted: Packed(planted), dampness: Packed(dampness) }
+  prove every y in 0..64 {
+    land.row(y, terrain.planted).fuel == sheet.fuel[y]
+      and land.row(y, terrain.planted).age == sheet.burn_age[y]
+  }
+
+  prove age == levels.blank or any y in 0..64 { row_of(age, y).nonzero() != 0 } by {
+    levels.blank_rows(age)
+  }
+
+  tile = Tile {
+    terrain: Frozen.of(terrain),
+    land,
+    smoke: if smoke.smoky_rows == 0 { none } else { Frozen.of(Box.of(smoke)) },
+  }
+
+  prove tile.has_rows_of(sheet)
+  tile
+}
+
+spec fn Tile.has_rows_of(self, sheet: Sheet) -> Bool {
+  every y in 0..64 {
+    @fire_row(y).fuel == sheet.fuel[y]
+      and @planted_row(y) == sheet.planted[y]
+      and @dampness_row(y) == sheet.dampness[y]
+      and @fire_row(y).age == sheet.burn_age[y]
+      and @smoke_row(y) == sheet.smoke[y]
+  }
+}
+
+pub spec fn Tile.shows(self, sheet: Sheet) -> Bool {
+  every y in 0..64 {
+    every x in 0..64 { @at(x, y) == sheet.at(x, y) }
   }
 }
 
 pub fn Tile.sheet(self) -> Sheet {
+  claim @shows(result)
+
   var sheet = Sheet {}
   for y in 0..side {
     row = @row(y)

@@ -1,7 +1,7 @@
 // How a map is cut into tiles, which are numbered row by row. Those on the east and south edges may
 // reach past the map, and their cells there stay blank.
 
-import ../bits/plane { side }
+import ../bits/plane { Offset, side }
 import ./geometry { Point, Region }
 
 // A map's width or height, in cells.
@@ -36,6 +36,23 @@ pub spec fn Tiling.tile_of(self, x: Int, y: Int) -> Int {
   if x >= 0 and y >= 0 and @has_tile(x / side, y / side) { @number(x / side, y / side) } else { -1 }
 }
 
+// Whether the cell at (x, y) within a tile is on the map.
+pub spec fn Tiling.has_cell(self, index: Int, x: Int, y: Int) -> Bool {
+  index % @columns * side + x < @width and index / @columns * side + y < @height
+}
+
+// Where that cell is on the map.
+pub spec fn Tiling.point_in(self, index: Int, x: Offset, y: Offset) -> Point {
+  opaque
+
+  require 0 <= index < @columns * @rows
+
+  claim @tile_of(result.x, result.y) == index and result.x % side == x and result.y % side == y
+  claim @bounds().has(result) == @has_cell(index, x, y)
+
+  Point { x: index % @columns * side + x, y: index / @columns * side + y }
+}
+
 pub fn Tiling.new(width: Extent, height: Extent) -> Tiling {
   Tiling { width, height, columns: width.ceil_div(side), rows: height.ceil_div(side) }
 }
@@ -46,6 +63,8 @@ pub fn Tiling.bounds(self) -> Region { Region(0, 0, @width, @height) }
 
 // The part of the map that a tile covers.
 pub inline fn Tiling.area_of(self, index: Size) -> Region {
+  claim if index < @columns * @rows { is_part(result) }
+
   left = index % @columns * side
   top = index / @columns * side
   Region(left, top, min(left + side, @width), min(top + side, @height))

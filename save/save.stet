@@ -1,7 +1,7 @@
 // Turns a world into bytes, and back. README.md gives the format, which later versions have to
 // read.
 
-import ../map/grid { Grid }
+import ../map/grid as grids { Grid }
 import ../map/tile { Tile }
 import ../map/tiling as tilings { Tiling }
 import ./entries { Entry }
@@ -64,21 +64,32 @@ fn open(save: [u8]) -> Contents fails SaveError {
 }
 
 pub fn load_full(save: [u8], max_width: Size, max_height: Size) -> Loaded fails SaveError {
+  claim if succeeds { result.grid.is_summed_up() and result.grid.is_sound() }
+
   contents = open(save)
   header = contents.header
   if contents.base_check is not none { fail :wrong_base }
   if header.width > max_width or header.height > max_height { fail :too_large }
 
-  // No memory is taken for a tile unless the save has bytes for it. The entries are in order, so if
-  // there are enough and all are on the map, there's one for each tile.
+  // No memory is taken for a tile unless the save has bytes for it.
   tiling = Tiling(header.width, header.height)
   listed = entries.split(contents.entries) else fail :damaged
   if tiling.columns.checked_mul(tiling.rows) != listed.size { fail :damaged }
-  Loaded { header, grid: Grid.of_tiles(tiling, listed.map(entry => read_tile(entry, tiling))) }
+  var tiles = List<Tile>()
+  tiles.reserve(listed.size)
+  for index, entry in listed {
+    if entry.index != index { fail :damaged }
+    tiles.push(read_tile(entry, tiling))
+  }
+
+  Loaded { header, grid: Grid.of_tiles(tiling, tiles) }
 }
 
 // The result shares each tile that the save doesn't list with the base.
 pub fn load_changes(save: [u8], base: Grid, base_check: u64) -> Loaded fails SaveError {
+  proved require base.is_summed_up() and base.is_sound()
+  claim if succeeds { result.grid.is_summed_up() and result.grid.is_sound() }
+
   contents = open(save)
   header = contents.header
   if contents.base_check != base_check { fail :wrong_base }
@@ -86,7 +97,13 @@ pub fn load_changes(save: [u8], base: Grid, base_check: u64) -> Loaded fails Sav
 
   listed = entries.split(contents.entries) else fail :damaged
   var tiles = copy base.tiles
+  proof grids.tiles_fit(base)
   for entry in listed {
+    invariant tiles.size == base.tiles.size
+    invariant every index, tile in tiles {
+      tile.is_at_rest() and grids.fits(base.tiling, index, tile)
+    }
+
     tile = read_tile(entry, base.tiling)
     tiles[entry.index] = tile
   }
@@ -95,6 +112,14 @@ pub fn load_changes(save: [u8], base: Grid, base_check: u64) -> Loaded fails Sav
 }
 
 fn read_tile(entry: Entry, tiling: Tiling) -> Tile fails SaveError {
+  proved require tiling.columns * tiling.rows <= Size.largest()
+  claim never panics
+  claim if succeeds {
+    result.is_at_rest() and grids.fits(tiling, entry.index, result)
+  }
+
+  claim if succeeds { entry.index < tiling.columns * tiling.rows }
+
   if entry.index >= tiling.count() { fail :damaged }
   Tile.of_sheet(sheets.decode(entry.cells, tiling.area_of(entry.index)) else fail :damaged)
 }

@@ -6,6 +6,7 @@ import ../bits/plane { side }
 import ../map/cell { Cell }
 import ../map/geometry { Region }
 import ../map/sheet as sheets { Rows, Sheet }
+import ../map/tiling { is_part }
 
 const layers = 5
 
@@ -14,6 +15,8 @@ const run_size = 25
 
 // The tile covers `area` of the map.
 pub fn encode(sheet: Sheet, area: Region) -> List<u8> {
+  proved require is_part(area)
+
   cell = sheet.at(0, 0)
   if sheet == Sheet.filled(cell, area) {
     return [u8(cell.fuel), u8(cell.planted), u8(cell.dampness), u8(cell.burn_age), u8(cell.smoke)]
@@ -46,6 +49,9 @@ inline fn put_run(edit bytes: List<u8>, count: u8, row: Levels) {
 
 // Returns none unless the bytes describe cells that the tile could have.
 pub fn decode(bytes: [u8], area: Region) -> Sheet? {
+  proved require is_part(area)
+  claim if result is some(sheet) { sheet.fits(area) }
+
   sheet = if bytes.size == layers {
     Sheet.filled(try read_cell(bytes), area)
   } else {

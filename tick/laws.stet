@@ -4,6 +4,7 @@ import ../map/direction { Direction }
 import ../map/geometry { Point }
 import ../map/grid { Grid }
 import ../map/patch { Patch, same_cell }
+import ../map/sheet { cell_fits }
 import ./embers { Ember }
 import ./plain
 import ./tick { Tick }
@@ -48,6 +49,38 @@ pub proof fn only_beside_fire(tick: Tick, grid: Grid, point: Point) {
     same_cell(grid, point, source.dx, 0)  // The cell between them in this row.
     same_cell(grid, point, 0, source.dy)  // The one in this column.
   }
+}
+
+// A tick leaves no cell that loading would refuse.
+pub proof fn stays_sound(tick: Tick, grid: Grid, next: Grid) {
+  require grid.is_sound(), next.tiling == grid.tiling
+  require every point: Point {
+    next.at(point.x, point.y) == plain.next_cell(tick, grid, point)
+  }
+
+  claim next.is_sound()
+
+  prove every point: Point {
+    cell_fits(plain.next_cell(tick, grid, point), grid.bounds().has(point))
+  } by {
+    cell_stays_sound(tick, grid, point)
+  }
+}
+
+proof fn cell_stays_sound(tick: Tick, grid: Grid, point: Point) {
+  require cell_fits(grid.at(point.x, point.y), grid.bounds().has(point))
+
+  claim cell_fits(plain.next_cell(tick, grid, point), grid.bounds().has(point))
+
+  index = grid.tiling.tile_of(point.x, point.y)
+  if index >= 0 {
+    (patch, x, y) = (Patch.of(grid, index), point.x % 64, point.y % 64)
+    same_cell(grid, point, 0, 0)
+    prove patch.is_on_map(x, y) == grid.bounds().has(point)
+    prove cell_fits(plain.stepped(tick, patch, x, y), grid.bounds().has(point))
+  }
+
+  prove cell_fits(plain.before_embers(tick, grid, point), grid.bounds().has(point))
 }
 
 // A tick only depends on a map's cells, and not on how they're stored.
