@@ -2,6 +2,7 @@
 // that their claims hold for every world.
 
 import ./map/geometry { share_side }
+import ./save/envelope
 import ./wildfire { Cell, Extent, Ground, Point, Region, Rules, Wind, World }
 
 // The claims of `World.new` are proved just for the closures that it's given. This one can describe
@@ -85,3 +86,45 @@ pub spec fn has_all_fire(world: World, inside: SpecSet<Point>) -> Bool {
     if world.at(point).burn_age > 0 { inside.has(point) }
   }
 }
+
+// A save of either kind never loads once it's cut short, lengthened or has one byte changed,
+// however the game tries to load it.
+pub fn loads_when_damaged(world: World, base: World?, damage: Damage, attempt: Attempt) -> Bool {
+  claim not result
+
+  var save = if base is some(known) {
+    world.save_changes(known) catch _ { return false }
+  } else {
+    world.save()
+  }
+
+  prove envelope.is_intact(save)
+  match damage {
+    :cut(size) if size < save.size => {
+      proof envelope.shows_cut(save, size)
+      save.truncate(size)
+    }
+    :lengthened(extra) if not extra.is_empty() => {
+      proof envelope.shows_addition(save, extra)
+      save.extend(extra)
+    }
+    :changed(at, byte) if at < save.size and byte != save[at] => {
+      proof envelope.shows_change(save, at, byte)
+      save[at] = byte
+    }
+    else => return false
+  }
+
+  prove not envelope.is_intact(save)
+  match attempt {
+    :alone(max_width, max_height) => _ = World.load(save, max_width, max_height) catch _ {
+      return false
+    }
+    :against(other) => _ = World.load_changes(save, other) catch _ { return false }
+  }
+
+  true
+}
+
+pub type Damage = cut(Size) | lengthened(List<u8>) | changed(Size, u8)
+pub type Attempt = alone(Size, Size) | against(World)

@@ -18,6 +18,8 @@ const header_at = 16
 const entries_at = header_at + headers.size
 
 pub fn full(header: Header, grid: Grid) -> List<u8> {
+  claim envelope.is_sealed(result)
+
   var body = begin(full_kind, 0, header)
   for index, tile in grid.tiles {
     entries.put(edit body, index, sheets.encode(tile.sheet(), grid.tiling.area_of(index)))
@@ -29,6 +31,7 @@ pub fn full(header: Header, grid: Grid) -> List<u8> {
 // `base_check` is the check of the base's full save.
 pub fn changes(header: Header, grid: Grid, base: Grid, base_check: u64) -> List<u8> {
   proved require grid.tiling == base.tiling
+  claim envelope.is_sealed(result)
 
   var body = begin(changes_kind, base_check, header)
   for index, tile in grid.tiles {
@@ -64,6 +67,7 @@ fn open(save: [u8]) -> Contents fails SaveError {
 }
 
 pub fn load_full(save: [u8], max_width: Size, max_height: Size) -> Loaded fails SaveError {
+  claim if succeeds { envelope.is_sealed(save) }
   claim if succeeds { result.grid.is_summed_up() and result.grid.is_sound() }
 
   contents = open(save)
@@ -88,6 +92,7 @@ pub fn load_full(save: [u8], max_width: Size, max_height: Size) -> Loaded fails 
 // The result shares each tile that the save doesn't list with the base.
 pub fn load_changes(save: [u8], base: Grid, base_check: u64) -> Loaded fails SaveError {
   proved require base.is_summed_up() and base.is_sound()
+  claim if succeeds { envelope.is_sealed(save) }
   claim if succeeds { result.grid.is_summed_up() and result.grid.is_sound() }
 
   contents = open(save)
