@@ -34,6 +34,11 @@ pub fn Sheet.at(self, x: Offset, y: Offset) -> Cell {
 // the map's edges are blank.
 pub fn Sheet.filled(cell: Cell, area: Region) -> Sheet {
   proved require is_part(area)
+  claim every y in 0..64 {
+    every x in 0..64 {
+      result.at(x, y) == if is_on_map(area, x, y) { cell } else { Cell {} }
+    }
+  }
 
   var sheet = Sheet {}
   for y in 0..side {

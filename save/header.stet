@@ -14,6 +14,9 @@ pub const size = 96
 pub const most_ticks = 1 << 55
 
 pub fn encode(header: Header) -> List<u8> {
+  claim result.size == size
+  claim decode(result) == if header.ticks <= most_ticks { some(header) } else { none }
+
   Header { width, height, seed, ticks, wind, rules } = header
   words = [
     u64(width),
@@ -31,7 +34,12 @@ pub fn encode(header: Header) -> List<u8> {
   ]
 
   var bytes = List<u8>()
-  for word in words { bytes.put_le64(word) }
+  for done, word in words {
+    invariant bytes.size == 8 * done and every k in 0..done { bytes.load_le64(8 * k) == words[k] }
+
+    bytes.put_le64(word)
+  }
+
   bytes
 }
 
