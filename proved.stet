@@ -87,6 +87,51 @@ pub spec fn has_all_fire(world: World, inside: SpecSet<Point>) -> Bool {
   }
 }
 
+// Every world's full save loads, unless the game accepts only smaller maps, and gives the same
+// cells, luck, wind and rules.
+pub fn by_full_save(world: World, max_width: Size, max_height: Size) -> World {
+  proved require world.ticks <= 1 << 55
+  claim fails == (world.bounds().right > max_width or world.bounds().bottom > max_height)
+  claim if succeeds { result.agrees_with(world) } else { fails :too_large }
+
+  save = world.save()
+  loaded = World.load(save, max_width, max_height)
+  proof wildfire.agree_by_full_save(save, world, loaded)
+  loaded
+}
+
+// So does a change save, against any base of the world's size, and with any other whose full save
+// is the same.
+pub fn by_change_save(world: World, base: World, same_base: World) -> World {
+  proved require world.ticks <= 1 << 55 and base.ticks <= 1 << 55
+  require base.save() == same_base.save()
+
+  claim fails == (world.bounds() != base.bounds())
+  claim if succeeds { result.agrees_with(world) }
+
+  spec base_save = base.save()
+  proof wildfire.agree_if_saved_alike(base_save, base, same_base)
+  save = world.save_changes(base)
+  loaded = World.load_changes(save, same_base)
+  proof wildfire.agree_by_change_save(save, world, base, loaded, same_base)
+  loaded
+}
+
+// Worlds that agree like that go on agreeing, in any weather and for any number of ticks.
+pub fn play_on(edit saved: World, edit loaded: World, weather: [(Rules, Wind)]) {
+  proved require loaded.looks_like(saved)
+  claim loaded.looks_like(saved)
+
+  for (rules, wind) in weather {
+    (saved.rules, saved.wind) = (rules, wind)
+    (loaded.rules, loaded.wind) = (rules, wind)
+    spec (first, second) = (loaded, saved)
+    loaded.step()
+    saved.step()
+    proof wildfire.still_alike(first, second, loaded, saved)
+  }
+}
+
 // A save of either kind never loads once it's cut short, lengthened or has one byte changed,
 // however the game tries to load it.
 pub fn loads_when_damaged(world: World, base: World?, damage: Damage, attempt: Attempt) -> Bool {

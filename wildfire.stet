@@ -160,6 +160,11 @@ pub spec fn World.looks_like(self, other: World) -> Bool {
     and every point: Point { @at(point) == other.at(point) }
 }
 
+// Whether two worlds agree in all that a save holds.
+pub spec fn World.agrees_with(self, other: World) -> Bool {
+  @looks_like(other) and @wind == other.wind and @rules == other.rules
+}
+
 // Whether a cell is burning, or one of its eight neighbors is. Fire needs fuel on its `way`, so a
 // diagonal neighbor only counts if one of the two cells between them has some.
 pub spec fn World.is_exposed(self, point: Point) -> Bool {
@@ -262,7 +267,11 @@ pub fn World.forecast(self, ticks: Size, futures: FutureCount = 1) -> Forecast {
 
 // Returns bytes that `World.load` makes this world from. They depend only on its cells, its size,
 // its seed, its count of ticks, the wind and the rules.
-pub fn World.save(self) -> List<u8> { saves.full(@header(), @grid) }
+pub fn World.save(self) -> List<u8> {
+  claim @is_saved_in(result)
+
+  saves.full(@header(), @grid)
+}
 
 // Makes a world from a full save, unless its map is wider or higher than the game accepts. It has
 // no edits to report, so draw all of it once.

@@ -40,3 +40,52 @@ proof fn is_exposed_on_grid(world: World, point: Point) {
     prove world.at(fire).burn_age > 0 and touch(fire, point) and world.at(way).fuel > 0
   }
 }
+
+pub spec fn World.is_saved_in(self, save: [u8]) -> Bool {
+  envelope.is_sealed(save)
+    and saves.header_of(save) == saves.read_back(@header())
+    and saves.is_full(save, @grid.tiling)
+    and saves.gives_all(save, @grid)
+}
+
+pub spec fn World.is_loaded_from(self, save: [u8]) -> Bool { saves.header_of(save) == @header() }
+
+pub proof fn agree_by_full_save(save: [u8], world: World, loaded: World) {
+  require world.is_saved_in(save), loaded.is_loaded_from(save), saves.gives_all(save, loaded.grid)
+
+  claim loaded.agrees_with(world)
+
+  saves.same_by_full(save, loaded.grid, world.grid)
+}
+
+pub proof fn agree_by_change_save(
+  save: [u8],
+  world: World,
+  base: World,
+  loaded: World,
+  other_base: World,
+) {
+  require saves.header_of(save) == saves.read_back(world.header()), loaded.is_loaded_from(save)
+  require saves.gives_changes(save, world.grid, base.grid),
+    saves.gives_changes(save, loaded.grid, other_base.grid)
+  require base.looks_like(other_base)
+
+  claim loaded.agrees_with(world)
+
+  prove every point: Point {
+    base.grid.at(point.x, point.y) == other_base.grid.at(point.x, point.y)
+  } by {
+    prove base.at(point) == other_base.at(point)
+  }
+
+  saves.same_by_changes(save, world.grid, base.grid, loaded.grid, other_base.grid)
+}
+
+// Worlds with the same full save agree.
+pub proof fn agree_if_saved_alike(save: [u8], world: World, other: World) {
+  require world.is_saved_in(save), other.is_saved_in(save), world.ticks <= 1 << 55
+
+  claim world.agrees_with(other)
+
+  saves.same_by_full(save, world.grid, other.grid)
+}

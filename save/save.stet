@@ -1,10 +1,13 @@
 // Turns a world into bytes, and back. README.md gives the format, which later versions have to
 // read.
 
+part proofs/save
+
 import ../map/grid as grids { Grid }
 import ../map/tile { Tile }
 import ../map/tiling as tilings { Tiling }
-import ./entries { Entry }
+import ../tick/laws
+import ./entries { Entry, Listed }
 import ./envelope { SaveError }
 import ./header as headers { Header }
 import ./sheets
@@ -18,11 +21,23 @@ const header_at = 16
 const entries_at = header_at + headers.size
 
 pub fn full(header: Header, grid: Grid) -> List<u8> {
-  claim envelope.is_sealed(result)
+  proved require grid.is_sound()
+  claim envelope.is_sealed(result) and header_of(result) == read_back(header)
+  claim is_full(result, grid.tiling) and gives_all(result, grid)
 
   var body = begin(full_kind, 0, header)
-  for index, tile in grid.tiles {
-    entries.put(edit body, index, sheets.encode(tile.sheet(), grid.tiling.area_of(index)))
+  spec front = body
+  for index in 0..grid.tiles.size {
+    spec list = list_in(body)
+
+    invariant front.is_prefix_of(body) and entries.is_whole(body[entries_at..])
+    invariant list.size == index and every done, entry in list {
+      entry.index == done
+        and gives(entry, grid.tiling, grid.tiles[done])
+        and is_sound(entry, grid.tiling)
+    }
+
+    put_tile(edit body, grid, index)
   }
 
   envelope.seal(body)
@@ -30,20 +45,32 @@ pub fn full(header: Header, grid: Grid) -> List<u8> {
 
 // `base_check` is the check of the base's full save.
 pub fn changes(header: Header, grid: Grid, base: Grid, base_check: u64) -> List<u8> {
-  proved require grid.tiling == base.tiling
-  claim envelope.is_sealed(result)
+  proved require grid.tiling == base.tiling and grid.is_sound()
+  claim envelope.is_sealed(result) and header_of(result) == read_back(header)
+  claim is_changes(result, grid.tiling, base_check) and gives_changes(result, grid, base)
 
   var body = begin(changes_kind, base_check, header)
+  spec front = body
   for index, tile in grid.tiles {
-    sheet = tile.sheet()
-    if sheet == base.tiles[index].sheet() { continue }
-    entries.put(edit body, index, sheets.encode(sheet, grid.tiling.area_of(index)))
+    spec list = list_in(body)
+
+    invariant front.is_prefix_of(body) and entries.is_whole(body[entries_at..])
+    invariant entries.is_in_order(list) and lists(list, grid.tiling, grid.tiles)
+    invariant every entry in list { entry.index < index and is_sound(entry, grid.tiling) }
+    invariant every done in 0..index {
+      is_listed(list, done) or are_alike(grid.tiles[done], base.tiles[done])
+    }
+
+    if tile.sheet() != base.tiles[index].sheet() { put_tile(edit body, grid, index) }
   }
 
   envelope.seal(body)
 }
 
 fn begin(kind: u64, base_check: u64, header: Header) -> List<u8> {
+  claim result.size == entries_at and body_begins(result, kind, base_check)
+  claim headers.decode(result[header_at..entries_at]) == read_back(header)
+
   var body = List<u8>()
   body.put_le64(kind)
   body.put_le64(base_check)
@@ -51,10 +78,46 @@ fn begin(kind: u64, base_check: u64, header: Header) -> List<u8> {
   body
 }
 
+fn put_tile(edit body: List<u8>, grid: Grid, index: Size) {
+  proved require index < grid.tiles.size and grid.is_sound()
+  proved require body.size >= entries_at and entries.is_whole(body[entries_at..])
+  claim (old body).is_prefix_of(body) and entries.is_whole(body[entries_at..])
+
+  claim list_in(body).last() is some(entry)
+    and list_in(body) == list_in(old body) + [entry]
+    and entry.index == index
+    and gives(entry, grid.tiling, grid.tiles[index])
+    and is_sound(entry, grid.tiling)
+
+  cells = sheets.encode(grid.tiles[index].sheet(), grid.tiling.area_of(index))
+  entries.put(edit body, index, cells)
+  proof entries.adds(old body, body, entries_at, index, cells)
+  proof grids.tiles_fit(grid)
+  prove grids.fits(grid.tiling, index, grid.tiles[index])
+  prove gives(Listed { index, cells }, grid.tiling, grid.tiles[index])
+  prove is_sound(Listed { index, cells }, grid.tiling)
+}
+
 // A full save has no base.
 data Contents { base_check: u64?, header: Header, entries: [u8] }
 
 fn open(save: [u8]) -> Contents fails SaveError {
+  claim if succeeds {
+    header_of(save) == result.header and result.entries == entries_of(save)
+  }
+
+  claim every check: u64 {
+    if header_of(save) is not none and begins(save, changes_kind, check) {
+      succeeds and result.base_check == check
+    }
+  }
+
+  claim if header_of(save) is not none and begins(save, full_kind, 0) {
+    succeeds and result.base_check is none
+  }
+
+  claim if succeeds { envelope.is_sealed(save) }
+
   body = envelope.open(save)
   if body.size < entries_at { fail :damaged }
   (kind, base_check) = (body.load_le64(0), body.load_le64(8))
@@ -67,6 +130,11 @@ fn open(save: [u8]) -> Contents fails SaveError {
 }
 
 pub fn load_full(save: [u8], max_width: Size, max_height: Size) -> Loaded fails SaveError {
+  claim if header_of(save) is some(header) and is_full(save, Tiling(header.width, header.height)) {
+    if header.width > max_width or header.height > max_height { fails :too_large } else { succeeds }
+  }
+
+  claim if succeeds { result.is_from(save) and gives_all(save, result.grid) }
   claim if succeeds { envelope.is_sealed(save) }
   claim if succeeds { result.grid.is_summed_up() and result.grid.is_sound() }
 
@@ -82,6 +150,13 @@ pub fn load_full(save: [u8], max_width: Size, max_height: Size) -> Loaded fails 
   var tiles = List<Tile>()
   tiles.reserve(listed.size)
   for index, entry in listed {
+    invariant tiles.size == index and every done, tile in tiles {
+      tile.is_at_rest()
+        and grids.fits(tiling, done, tile)
+        and gives(list_of(save)[done], tiling, tile)
+    }
+
+    prove list_of(save)[index] == Listed { index: entry.index, cells: entry.cells }
     if entry.index != index { fail :damaged }
     tiles.push(read_tile(entry, tiling))
   }
@@ -92,6 +167,16 @@ pub fn load_full(save: [u8], max_width: Size, max_height: Size) -> Loaded fails 
 // The result shares each tile that the save doesn't list with the base.
 pub fn load_changes(save: [u8], base: Grid, base_check: u64) -> Loaded fails SaveError {
   proved require base.is_summed_up() and base.is_sound()
+  claim if header_of(save) is some(header)
+      and Tiling(header.width, header.height) == base.tiling
+      and is_changes(save, base.tiling, base_check) {
+    succeeds
+  }
+
+  claim if succeeds {
+    result.is_from(save) and gives_changes(save, result.grid, base)
+  }
+
   claim if succeeds { envelope.is_sealed(save) }
   claim if succeeds { result.grid.is_summed_up() and result.grid.is_sound() }
 
@@ -103,12 +188,18 @@ pub fn load_changes(save: [u8], base: Grid, base_check: u64) -> Loaded fails Sav
   listed = entries.split(contents.entries) else fail :damaged
   var tiles = copy base.tiles
   proof grids.tiles_fit(base)
-  for entry in listed {
+  for done, entry in listed {
+    invariant lists(list_of(save)[..done], base.tiling, tiles)
+    invariant every index, tile in tiles {
+      is_listed(list_of(save), index) or identical(tile, base.tiles[index])
+    }
+
     invariant tiles.size == base.tiles.size
     invariant every index, tile in tiles {
       tile.is_at_rest() and grids.fits(base.tiling, index, tile)
     }
 
+    prove list_of(save)[done] == Listed { index: entry.index, cells: entry.cells }
     tile = read_tile(entry, base.tiling)
     tiles[entry.index] = tile
   }
@@ -124,6 +215,11 @@ fn read_tile(entry: Entry, tiling: Tiling) -> Tile fails SaveError {
   }
 
   claim if succeeds { entry.index < tiling.columns * tiling.rows }
+  claim if succeeds {
+    gives(Listed { index: entry.index, cells: entry.cells }, tiling, result)
+  }
+
+  claim if is_sound(Listed { index: entry.index, cells: entry.cells }, tiling) { succeeds }
 
   if entry.index >= tiling.count() { fail :damaged }
   Tile.of_sheet(sheets.decode(entry.cells, tiling.area_of(entry.index)) else fail :damaged)

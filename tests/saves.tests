@@ -1,6 +1,6 @@
 import random
 import tasks { Limits }
-import wildfire { Cell, Ground, Point, Region, Rules, World }
+import wildfire { Cell, Ground, Point, Region, Rules, Wind, World }
 import ./games { any_actions, any_world, play }
 import ./helpers { cells_of, count, run }
 
@@ -86,6 +86,27 @@ test "a save doesn't depend on a world's history" {
   }
 
   expect replanted.save() == plain.save()
+}
+
+test "a zero's sign, which a save drops, changes nothing that happens" {
+  var world = ragged()
+  world.wind = Wind { east: -0.0, south: -0.0 }
+  world.rules = Rules {
+    spread: each(-0.0, 0.5),
+    burn: -0.0,
+    smoke_fade: -0.0,
+    regrowth: -0.0,
+    embers: each(-0.0, 0.5),
+  }
+
+  world.ignite(Region.around(Point(60, 60), 2))
+  var loaded = reloaded(world)
+  for _ in 0..20 {
+    world.step()
+    loaded.step()
+  }
+
+  expect loaded == world and loaded.save() == world.save()
 }
 
 test "a map is too large just when the game accepts less of either side" {

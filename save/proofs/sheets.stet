@@ -38,7 +38,7 @@ proof fn rows_only_grow(bytes: [u8], end: Int) {
 }
 
 // Whether the bytes take one of the two forms.
-spec fn is_whole(bytes: [u8]) -> Bool {
+pub spec fn is_whole(bytes: [u8]) -> Bool {
   if bytes.size == layers {
     every level in bytes { level <= 7 }
   } else {
@@ -47,7 +47,7 @@ spec fn is_whole(bytes: [u8]) -> Bool {
 }
 
 // The cell that they give at (x, y), for a tile that covers `area`.
-spec fn cell_in(bytes: [u8], area: Region, x: Offset, y: Offset) -> Cell {
+pub spec fn cell_in(bytes: [u8], area: Region, x: Offset, y: Offset) -> Cell {
   opaque
 
   if not is_whole(bytes) { return Cell {} }
@@ -72,13 +72,13 @@ spec fn cell_in(bytes: [u8], area: Region, x: Offset, y: Offset) -> Cell {
   }
 }
 
-spec fn describes(bytes: [u8], area: Region, sheet: Sheet) -> Bool {
+pub spec fn describes(bytes: [u8], area: Region, sheet: Sheet) -> Bool {
   is_whole(bytes) and every y in 0..64 {
     every x in 0..64 { cell_in(bytes, area, x, y) == sheet.at(x, y) }
   }
 }
 
-spec fn is_sound(bytes: [u8], area: Region) -> Bool {
+pub spec fn is_sound(bytes: [u8], area: Region) -> Bool {
   is_whole(bytes) and every y in 0..64 {
     every x in 0..64 {
       sheets.cell_fits(cell_in(bytes, area, x, y), sheets.is_on_map(area, x, y))

@@ -1,0 +1,154 @@
+part of save
+
+// Whether a save is intact, and begins in this way.
+spec fn begins(save: [u8], kind: u64, base_check: u64) -> Bool {
+  envelope.is_sealed(save) and body_begins(envelope.body_of(save), kind, base_check)
+}
+
+spec fn body_begins(body: [u8], kind: u64, base_check: u64) -> Bool {
+  body.size >= entries_at and body.load_le64(0) == kind and body.load_le64(8) == base_check
+}
+
+pub spec fn header_of(save: [u8]) -> Header? {
+  body = envelope.body_of(save)
+  if body.size >= entries_at { headers.decode(body[header_at..entries_at]) } else { none }
+}
+
+// What `header_of` gives for a save that was written with this header.
+pub spec fn read_back(header: Header) -> Header? {
+  if header.ticks <= headers.most_ticks { header } else { none }
+}
+
+spec fn entries_of(save: [u8]) -> [u8] {
+  body = envelope.body_of(save)
+  if body.size >= entries_at { body[entries_at..] } else { [] }
+}
+
+spec fn list_in(body: [u8]) -> List<Listed> {
+  if body.size >= entries_at { entries.listed(body[entries_at..]) } else { [] }
+}
+
+spec fn list_of(save: [u8]) -> List<Listed> { entries.listed(entries_of(save)) }
+
+// Whether an entry gives just a tile's cells.
+spec fn gives(entry: Listed, tiling: Tiling, tile: Tile) -> Bool {
+  opaque
+
+  0 <= entry.index <= Size.largest() and sheets.is_whole(entry.cells) and every y in 0..64 {
+    every x in 0..64 {
+      sheets.cell_in(entry.cells, tiling.area_of(entry.index), x, y) == tile.at(x, y)
+    }
+  }
+}
+
+spec fn is_sound(entry: Listed, tiling: Tiling) -> Bool {
+  opaque
+
+  0 <= entry.index < tiling.columns * tiling.rows
+    and entry.index <= Size.largest()
+    and sheets.is_sound(entry.cells, tiling.area_of(entry.index))
+}
+
+spec fn are_alike(tile: Tile, other: Tile) -> Bool {
+  opaque
+
+  every y in 0..64 {
+    every x in 0..64 { tile.at(x, y) == other.at(x, y) }
+  }
+}
+
+// Whether each entry gives its tile's cells.
+spec fn lists(list: [Listed], tiling: Tiling, tiles: [Tile]) -> Bool {
+  every entry in list {
+    0 <= entry.index < tiles.size and gives(entry, tiling, tiles[entry.index])
+  }
+}
+
+spec fn is_listed(list: [Listed], index: Int) -> Bool {
+  any entry in list { entry.index == index }
+}
+
+spec fn has_sound_entries(save: [u8], tiling: Tiling) -> Bool {
+  entries.is_whole(entries_of(save))
+    and entries.is_in_order(list_of(save))
+    and every entry in list_of(save) { is_sound(entry, tiling) }
+}
+
+// Whether `load_full` has to accept it, where the game accepts its size.
+pub spec fn is_full(save: [u8], tiling: Tiling) -> Bool {
+  opaque
+
+  begins(save, full_kind, 0)
+    and has_sound_entries(save, tiling)
+    and list_of(save).size == tiling.columns * tiling.rows
+    and every index, entry in list_of(save) { entry.index == index }
+}
+
+// Whether `load_changes` has to.
+pub spec fn is_changes(save: [u8], tiling: Tiling, base_check: u64) -> Bool {
+  opaque
+
+  begins(save, changes_kind, base_check) and has_sound_entries(save, tiling)
+}
+
+// Whether a save gives every cell of a grid.
+pub spec fn gives_all(save: [u8], grid: Grid) -> Bool {
+  opaque
+
+  list_of(save).size == grid.tiles.size
+    and every index, entry in list_of(save) { gives(entry, grid.tiling, grid.tiles[index]) }
+}
+
+// Whether it gives the cells of each tile that isn't as it is in `base`.
+pub spec fn gives_changes(save: [u8], grid: Grid, base: Grid) -> Bool {
+  opaque
+
+  grid.tiling == base.tiling
+    and lists(list_of(save), grid.tiling, grid.tiles)
+    and every index, tile in grid.tiles {
+      is_listed(list_of(save), index) or are_alike(tile, base.tiles[index])
+    }
+}
+
+// One full save describes just one map.
+pub proof fn same_by_full(save: [u8], grid: Grid, other: Grid) {
+  require grid.tiling == other.tiling, gives_all(save, grid), gives_all(save, other)
+
+  claim laws.have_same_cells(grid, other)
+
+  prove every index, tile in grid.tiles { are_alike(tile, other.tiles[index]) } by {
+    prove gives(list_of(save)[index], grid.tiling, tile)
+    prove gives(list_of(save)[index], grid.tiling, other.tiles[index])
+  }
+}
+
+// So does one change save, if its bases have the same cells.
+pub proof fn same_by_changes(save: [u8], grid: Grid, base: Grid, other: Grid, other_base: Grid) {
+  require gives_changes(save, grid, base), gives_changes(save, other, other_base)
+  require laws.have_same_cells(base, other_base)
+
+  claim laws.have_same_cells(grid, other)
+
+  prove every index, tile in grid.tiles { are_alike(tile, other.tiles[index]) } by {
+    prove every y in 0..64 {
+      every x in 0..64 {
+        base.tiles[index].at(x, y) == other_base.tiles[index].at(x, y)
+      }
+    } by {
+      point = grid.tiling.point_in(index, x, y)
+      prove base.at(point.x, point.y) == other_base.at(point.x, point.y)
+    }
+
+    if list_of(save).first_where(entry => entry.index == index) is some(entry) {
+      prove gives(entry, grid.tiling, tile) and gives(entry, grid.tiling, other.tiles[index])
+    } else {
+      prove not is_listed(list_of(save), index)
+      prove are_alike(tile, base.tiles[index])
+        and are_alike(other.tiles[index], other_base.tiles[index])
+    }
+  }
+}
+
+pub spec fn Loaded.is_from(self, save: [u8]) -> Bool {
+  header_of(save) == @header and @grid.tiling == Tiling(@header.width, @header.height)
+}
