@@ -149,10 +149,7 @@ pub fn loads_when_damaged(world: World, base: World?, damage: Damage, attempt: A
       proof envelope.shows_cut(save, size)
       save.truncate(size)
     }
-    :lengthened(extra) if not extra.is_empty() => {
-      proof envelope.shows_addition(save, extra)
-      save.extend(extra)
-    }
+    :lengthened(extra) if not extra.is_empty() => save.extend(extra)
     :changed(at, byte) if at < save.size and byte != save[at] => {
       proof envelope.shows_change(save, at, byte)
       save[at] = byte
@@ -160,7 +157,6 @@ pub fn loads_when_damaged(world: World, base: World?, damage: Damage, attempt: A
     else => return false
   }
 
-  prove not envelope.is_intact(save)
   match attempt {
     :alone(max_width, max_height) => _ = World.load(save, max_width, max_height) catch _ {
       return false

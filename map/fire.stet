@@ -20,8 +20,6 @@ pub proof fn sound_cells(fuel: Levels, age: Levels) {
   require every x in 0..64 { age.at(x) == 0 or fuel.at(x) > 0 }
 
   claim is_sound(fuel, age)
-
-  plane.same_bits(age.nonzero() & ~fuel.nonzero(), 0)
 }
 
 pub inline fn Row.unlit(fuel: Levels) -> Row { Row { fuel, age: Levels.filled(0) } }
@@ -373,7 +371,6 @@ pub simd fn Fire.burning_cells(self) -> u16 {
     invariant _rest.rows == @burning_rows
       and _rest.passed == passed
       and cells == @count_before(passed)
-    invariant 0 <= cells <= passed * 512
 
     proof skipped_count(self, @burning_rows, passed, place)
     cells += band.count_cells(@bands[place].burning())

@@ -59,10 +59,6 @@ pub fn Sheet.can_exist(self, area: Region) -> Bool {
   claim result == @fits(area)
 
   for y in 0..side {
-    invariant every row in 0..y {
-      every x in 0..64 { cell_fits(@at(x, row), is_on_map(area, x, row)) }
-    }
-
     if @impossible_cells(y, cells_on_map(area, y)) != 0 { return false }
   }
 

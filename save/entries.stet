@@ -13,9 +13,6 @@ pub fn put(edit bytes: List<u8>, index: Size, cells: [u8]) {
   bytes.put_le64(u64(index))
   bytes.put_le16(u16(cells.size))
   bytes.extend(cells)
-  spec added = bytes[old bytes.size..]
-  prove added.load_le64(0) == index and added.load_le16(8) == cells.size and added[10..] == cells
-  prove first_end(added) == added.size
 }
 
 // Returns none unless the bytes are whole entries, in order of their tiles, with none twice.
@@ -26,17 +23,15 @@ pub fn split(bytes: [u8]) -> List<Entry>? {
   var entries = List<Entry>(), at = 0
   spec var done: List<Listed> = []
   while at < bytes.size {
+    // The entries that have been found, and those that are left, make the whole list.
     invariant 0 <= at <= bytes.size and is_whole(bytes) == is_whole(bytes[at..])
     invariant listed(bytes) == done + listed(bytes[at..])
     invariant are_same(entries, done) and is_in_order(done)
 
-    spec rest = bytes[at..]
-    prove if first_end(rest) > 0 { listed(bytes)[done.size].index == bytes.load_le64(at) }
     index = try Size.of(try bytes.le64(at))
     end = at + prefix_size + Int(try bytes.le16(at + 8))
     if entries.last() is some(last) and last.index >= index { return none }
     entries.push(Entry { index, cells: try bytes.slice(at + prefix_size, end) })
-    prove first_end(rest) == end - at and rest[end - at..] == bytes[end..]
     spec done = done + [Listed { index, cells: bytes[at + prefix_size..end] }]
     at = end
   }

@@ -26,11 +26,9 @@ pub fn full(header: Header, grid: Grid) -> List<u8> {
   claim is_full(result, grid.tiling) and gives_all(result, grid)
 
   var body = begin(full_kind, 0, header)
-  spec front = body
   for index in 0..grid.tiles.size {
     spec list = list_in(body)
 
-    invariant front.is_prefix_of(body) and entries.is_whole(body[entries_at..])
     invariant list.size == index and every done, entry in list {
       entry.index == done
         and gives(entry, grid.tiling, grid.tiles[done])
@@ -50,11 +48,9 @@ pub fn changes(header: Header, grid: Grid, base: Grid, base_check: u64) -> List<
   claim is_changes(result, grid.tiling, base_check) and gives_changes(result, grid, base)
 
   var body = begin(changes_kind, base_check, header)
-  spec front = body
   for index, tile in grid.tiles {
     spec list = list_in(body)
 
-    invariant front.is_prefix_of(body) and entries.is_whole(body[entries_at..])
     invariant entries.is_in_order(list) and lists(list, grid.tiling, grid.tiles)
     invariant every entry in list { entry.index < index and is_sound(entry, grid.tiling) }
     invariant every done in 0..index {
@@ -94,7 +90,6 @@ fn put_tile(edit body: List<u8>, grid: Grid, index: Size) {
   proof entries.adds(old body, body, entries_at, index, cells)
   proof grids.tiles_fit(grid)
   prove grids.fits(grid.tiling, index, grid.tiles[index])
-  prove gives(Listed { index, cells }, grid.tiling, grid.tiles[index])
   prove is_sound(Listed { index, cells }, grid.tiling)
 }
 
@@ -156,7 +151,6 @@ pub fn load_full(save: [u8], max_width: Size, max_height: Size) -> Loaded fails 
         and gives(list_of(save)[done], tiling, tile)
     }
 
-    prove list_of(save)[index] == Listed { index: entry.index, cells: entry.cells }
     if entry.index != index { fail :damaged }
     tiles.push(read_tile(entry, tiling))
   }
@@ -194,12 +188,6 @@ pub fn load_changes(save: [u8], base: Grid, base_check: u64) -> Loaded fails Sav
       is_listed(list_of(save), index) or identical(tile, base.tiles[index])
     }
 
-    invariant tiles.size == base.tiles.size
-    invariant every index, tile in tiles {
-      tile.is_at_rest() and grids.fits(base.tiling, index, tile)
-    }
-
-    prove list_of(save)[done] == Listed { index: entry.index, cells: entry.cells }
     tile = read_tile(entry, base.tiling)
     tiles[entry.index] = tile
   }

@@ -49,7 +49,6 @@ fn put_rows(edit bytes: List<u8>, rows: Rows) {
     invariant bytes.size <= old bytes.size + first * run_size
 
     if y + 1 < side and rows[y + 1] == rows[y] { continue }
-    prove rows[..y + 1] == rows[..first] + repeated(rows[y], y + 1 - first)
     put_run(edit bytes, u8(y + 1 - first), rows[y])
     first = y + 1
   }
@@ -64,7 +63,6 @@ inline fn put_run(edit bytes: List<u8>, count: u8, row: Levels) {
   bytes.put_le64(row.ones)
   bytes.put_le64(row.twos)
   bytes.put_le64(row.fours)
-  prove bytes[..old bytes.size] == old bytes and row_at(bytes, old bytes.size) == row
 }
 
 // Returns none unless the bytes describe cells that the tile could have.
@@ -107,7 +105,6 @@ fn read_runs(bytes: [u8]) -> Sheet? {
 
     at = run * run_size
     proof rows_only_grow(bytes, at + run_size)
-    prove rows_in(bytes[..at + run_size]) == rows + repeated(row_at(bytes, at), bytes[at])
     if bytes[at] == 0 or bytes[at] > layers * side - rows.size { return none }
     rows.grow_by(bytes[at], Levels {
       ones: bytes.load_le64(at + 1),

@@ -75,12 +75,8 @@ proof fn cell_stays_sound(tick: Tick, grid: Grid, point: Point) {
   index = grid.tiling.tile_of(point.x, point.y)
   if index >= 0 {
     (patch, x, y) = (Patch.of(grid, index), point.x % 64, point.y % 64)
-    same_cell(grid, point, 0, 0)
-    prove patch.is_on_map(x, y) == grid.bounds().has(point)
     prove cell_fits(plain.stepped(tick, patch, x, y), grid.bounds().has(point))
   }
-
-  prove cell_fits(plain.before_embers(tick, grid, point), grid.bounds().has(point))
 }
 
 // A tick only depends on a map's cells, and not on how they're stored.

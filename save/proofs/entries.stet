@@ -47,12 +47,7 @@ proof fn joins(first: [u8], second: [u8]) {
   claim listed(first + second) == listed(first) + listed(second)
 
   end = first_end(first)
-  if end > 0 {
-    prove first_end(first + second) == end and (first + second)[end..] == first[end..] + second
-    joins(first[end..], second)
-  } else {
-    prove first + second == second
-  }
+  if end > 0 { joins(first[end..], second) }
 }
 
 // Whether `after` is `before` with one more entry.
@@ -70,8 +65,6 @@ pub proof fn adds(before: [u8], after: [u8], start: Int, index: Int, cells: [u8]
 
   claim is_whole(after[start..])
   claim listed(after[start..]) == listed(before[start..]) + [Listed { index, cells }]
-
-  prove after[start..] == before[start..] + after[before.size..]
 
   joins(before[start..], after[before.size..])
 }

@@ -117,7 +117,6 @@ pub proof fn same_by_full(save: [u8], grid: Grid, other: Grid) {
   claim laws.have_same_cells(grid, other)
 
   prove every index, tile in grid.tiles { are_alike(tile, other.tiles[index]) } by {
-    prove gives(list_of(save)[index], grid.tiling, tile)
     prove gives(list_of(save)[index], grid.tiling, other.tiles[index])
   }
 }
