@@ -52,7 +52,7 @@ The demo forecasts a fire with and without a firebreak, plays it out, and draws 
 
 ## Saving
 A save is bytes, which the game stores. This autosave holds just how the world differs from the map
-as it was first made.
+as it was first made. If the game's package.stet has limits, add `may edit autosave` to them.
 
 ```stet
 import io
@@ -172,6 +172,22 @@ bench/long_game.stet plays 1,500 ticks on 8192 by 8192 cells, with up to 440,000
 draws a view of 1920 by 1080 cells, and makes six forecasts of 8 futures and 200 ticks. On 4 cores
 that takes 5 to 6 seconds and 110 MB. A tick is about 1 ms of it, and a forecast 0.6 s.
 
+A save takes 144 bytes, and 15 to 8,010 more for each tile that it lists. These are for 8192 by 8192
+cells, against the map as it was first made. Saving and loading use one core.
+
+| | Size | Saving | Loading |
+|-|-:|-:|-:|
+| The end of the long game, in full | 15.2 MB | 60 ms | 50 ms |
+| The same, as changes | 12.7 MB | 70 ms | 60 ms |
+| Ground that differs in each cell, with no fire, in full | 80 MB | 100 ms | 80 ms |
+| The same, as changes | 144 bytes | 140 ms | 90 ms |
+| That ground with fire in every tile, in full | 122 MB | 150 ms | 130 ms |
+| The same, as changes | 122 MB | 310 ms | 270 ms |
+
+A new map of that size whose ground is level takes 245,904 bytes in full. Saving briefly takes two or
+three times the save's size in memory. Saving or loading changes also makes the base's full save, to
+find its check, so its time and memory go with the whole map, however little has changed.
+
 ## What's proved, and what's tested
 The main claims are in wildfire.stet and proved.stet. tick/plain.stet states a tick's rules for one
 cell, and the folders named proofs hold lemmas. A proof covers the calls that return.
@@ -199,6 +215,13 @@ Proved, for every map and whatever the game does:
 - **A tick** gives each cell what tick/plain.stet says, which depends only on the cells before it and
   on the dice. A chance of zero never wins. Those rules share the package's own dice, chances and
   ember flights, so the proof doesn't show that these are right.
+- **Saving and loading.** A world's save loads, by either kind, and gives the same size, cells, seed,
+  count of ticks, wind and rules. That holds up to 2^55 ticks, where the game accepts the map's size,
+  and for any base whose full save is the same. Given the same weather, the two worlds then have the
+  same cells after any number of ticks. That their futures and forecasts match too is only tested.
+- **Loading any bytes** ends without a panic. If it gives a world, the rules above hold for it, apart
+  from those of a new world.
+- **Damage.** A save that's cut short, lengthened or has any one byte changed never loads.
 
 Only tested:
 - The dice are fair, and the chances and the flights are those above. Random games, with firebreaks,
@@ -211,6 +234,11 @@ Only tested:
 - The changed regions hold every changed cell.
 - A new map has the ground that it was given.
 - Quiet tiles do sleep.
+- A save has just the bytes that the format above gives, so it depends on no history and keeps to its
+  sizes. They're compared with those of a plain writer, and saves from version 1 are kept and loaded.
+- Each refusal has the right reason, a wrong base is refused, and a forged size takes no memory.
+- A loaded world reports no earlier edits, and stores its tiles as the saved one did. A wind or a
+  chance of -0.0, which is saved as 0.0, acts the same.
 - A tick never panics. One part of that is proved: each roll has room in the queue when it starts.
 - A forecast's memory doesn't grow with each future or tick. An edit, or one line of a firebreak,
   takes time at most in proportion to the map. Reading a cell doesn't go through the map.
