@@ -107,6 +107,24 @@ pub inline fn Levels.lowered(self, cells: u64) -> Levels {
   }
 }
 
+// Takes `amount` from each of `cells`, or all that it has if that's less.
+pub inline fn Levels.lowered_by(self, cells: u64, amount: Level) -> Levels {
+  claim every x in 0..64 {
+    result.at(x) == if has_bit(cells, x) { max(@at(x) - amount, 0) } else { @at(x) }
+  }
+
+  taken = Levels.filled(amount).only(cells)
+  from_twos = ~@ones & taken.ones
+  from_fours = choose(@twos ^ taken.twos, taken.twos, from_twos)
+  difference = Levels {
+    ones: @ones ^ taken.ones,
+    twos: @twos ^ taken.twos ^ from_twos,
+    fours: @fours ^ taken.fours ^ from_fours,
+  }
+
+  difference.only(~@below(taken))
+}
+
 // A row's levels with a byte for each, which is quicker for going through them one at a time.
 pub type LevelBytes = [u8; side]
 

@@ -20,6 +20,13 @@ test "a level stops at each end of its range" {
   expect low.raised(all_ones).at(7) == 7 and low.raised(all_ones).at(3) == 4
 }
 
+test "any amount can be taken from any level, in just the chosen cells" {
+  amount = each(0..=max_level)
+  left = low.lowered_by(0xffff_ffff, amount)
+  for x in 0..32 { expect left.at(x) == max(x % 8 - amount, 0) }
+  for x in 32..64 { expect left.at(x) == x % 8 }
+}
+
 test "a band keeps its rows apart" {
   var rows = LevelBand {}
   rows.set_row(0, low)
