@@ -39,7 +39,7 @@ fn main() {
 |-|-|
 | Advance a tick, and get the regions that changed | `step()` |
 | Read the map | `cell(point)`, `each_cell(region, visit)`, `burning_cells()`, `awake_tiles()` |
-| Change the map | `ignite`, `extinguish`, `plant`, `set_dampness`, `cut_firebreak` |
+| Change the map | `ignite`, `extinguish`, `plant`, `thin`, `set_dampness`, `cut_firebreak` |
 | Change the weather or the rates | Set `wind` or `rules` (tick/rules.stet has the defaults) |
 | Get a cheap copy to try things on | `future()`, or `future(n)` for other luck |
 | See where the fire may go | `forecast(ticks, futures)`, and its `risk(point)`, `mean_burned(region)` and `regions()` |
@@ -49,6 +49,15 @@ fn main() {
 The demo forecasts a fire with and without a firebreak, plays it out, and draws all that in a picture:
 
     stet build demo/main.stet -o tmp/demo && tmp/demo tmp/fire.bmp
+
+## Thinning
+`thin(region, amount)` slows a fire for a while. Each cell of the region loses `amount` levels of the
+fuel that it has now, from 0 to 7, or all of it if it has fewer. What was planted, its dampness and its
+smoke stay as they are, and it grows back as burned ground does. A burning cell goes on burning at the
+same burn age, unless it's left with no fuel, and then it goes out.
+
+To see what thinning would do for the town above, call `plan.thin(Region(1020, 700, 1080, 1300), 4)`
+in place of `cut_firebreak`. A forecast counts a thinned cell as burned only if fire reaches it.
 
 ## Saving
 A save is bytes, which the game stores. This autosave holds just how the world differs from the map

@@ -214,6 +214,14 @@ pub fn World.plant(edit self, region: Region, fuel: Level) {
   @grid.edit_region(region, :plant(fuel))
 }
 
+// Takes `amount` levels of fuel from each cell of a region, or all that it has if that's less. It
+// grows back to what was planted. A burning cell goes on burning, unless it's left with no fuel.
+pub fn World.thin(edit self, region: Region, amount: Level) {
+  claim @is_edited(old self, :thin(amount), region)
+
+  @grid.edit_region(region, :thin(amount))
+}
+
 pub fn World.set_dampness(edit self, region: Region, dampness: Level) {
   claim @is_edited(old self, :dampen(dampness), region)
 

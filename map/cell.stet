@@ -14,7 +14,7 @@ pub data Cell {
 pub fn Cell.is_burning(self) -> Bool { @burn_age > 0 }
 
 // What a game can do to a cell.
-pub type Edit = ignite | extinguish | plant(Level) | dampen(Level)
+pub type Edit = ignite | extinguish | plant(Level) | dampen(Level) | thin(Level)
 
 pub spec fn Cell.after(self, change: Edit) -> Cell {
   match change {
@@ -27,6 +27,11 @@ pub spec fn Cell.after(self, change: Edit) -> Cell {
       burn_age: if fuel > 0 { @burn_age } else { 0 },
     }
     :dampen(dampness) => Cell { ..self, dampness }
+    :thin(amount) => Cell {
+      ..self,
+      fuel: max(@fuel - amount, 0),
+      burn_age: if @fuel > amount { @burn_age } else { 0 },
+    }
   }
 }
 

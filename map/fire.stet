@@ -108,6 +108,22 @@ pub inline fn Row.refueled(self, cells: u64, level: Level) -> Row {
   Row { fuel, age: @age.only(fuel.nonzero()) }
 }
 
+// Takes fuel from `cells`. A fire goes out only if it's left with none.
+pub inline fn Row.thinned(self, cells: u64, amount: Level) -> Row {
+  claim every x in 0..64 {
+    result.fuel.at(x) == if has_bit(cells, x) { max(@fuel.at(x) - amount, 0) } else { @fuel.at(x) }
+  }
+
+  claim every x in 0..64 {
+    result.age.at(x) == if result.fuel.at(x) > 0 { @age.at(x) } else { 0 }
+  }
+
+  claim if cells == 0 { result == self }
+
+  fuel = @fuel.lowered_by(cells, amount)
+  Row { fuel, age: @age.only(fuel.nonzero()) }
+}
+
 // The cells that aren't the same in `other`.
 pub inline fn Row.differing(self, other: Row) -> u64 {
   claim every x in 0..64 {
@@ -287,6 +303,13 @@ pub simd fn Fire.refuel(edit self, cells: Plane, level: Level) {
   claim every y in 0..64 { @row(y) == (old self).row(y).refueled(cells[y], level) }
 
   @edit_rows(cells, (row, chosen) => row.refueled(chosen, level))
+}
+
+pub simd fn Fire.thin(edit self, cells: Plane, amount: Level) {
+  claim @is_as_damp_as(old self)
+  claim every y in 0..64 { @row(y) == (old self).row(y).thinned(cells[y], amount) }
+
+  @edit_rows(cells, (row, chosen) => row.thinned(chosen, amount))
 }
 
 pub fn Fire.set_dampness(edit self, dampness: Layer) {

@@ -465,6 +465,7 @@ pub fn Tile.apply(edit self, change: Edit, cells: Plane) {
     :extinguish => @extinguish(cells)
     :plant(level) => @plant(cells, level)
     :dampen(level) => @dampen(cells, level)
+    :thin(amount) => @thin(cells, amount)
   }
 }
 
@@ -547,6 +548,19 @@ fn Tile.dampen(edit self, cells: Plane, level: Level) {
   prove every y in 0..64 { @fire_row(y) == (old self).fire_row(y) }
   prove every y in 0..64 {
     @dampness_row(y) == (old self).dampness_row(y).replaced(cells[y], Levels.filled(level))
+  }
+}
+
+// A tile with no fire is kindled too, and comes to rest as a scar if it has fuel to grow back.
+fn Tile.thin(edit self, cells: Plane, amount: Level) {
+  claim if (old self).is_at_rest() { @is_at_rest() }
+  claim @is_edited(old self, :thin(amount), cells)
+
+  @kindle()
+  @land.edit_fire((edit fire) => fire.thin(cells, amount))
+  @rest()
+  prove every y in 0..64 {
+    @fire_row(y) == (old self).fire_row(y).thinned(cells[y], amount)
   }
 }
 

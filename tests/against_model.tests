@@ -12,6 +12,10 @@ fn apply(action: Action, edit plain: Model) {
     })
     :extinguish(region) => plain.edit_cells(region, (edit cell) => { cell.burn_age = 0 })
     :plant(region, fuel) => plain.plant(region, fuel)
+    :thin(region, amount) => plain.edit_cells(region, (edit cell) => {
+      cell.fuel -= min(amount, cell.fuel)
+      if cell.fuel == 0 { cell.burn_age = 0 }
+    })
     :set_dampness(region, level) =>
       plain.edit_cells(region, (edit cell) => { cell.dampness = level })
     :set_weather(rules, wind) => (plain.rules, plain.wind) = (rules, wind)

@@ -62,6 +62,7 @@ test "an edit's time is in proportion to the map, however far the edit reaches" 
     :ignite(square),
     :extinguish(square),
     :plant(square, 3),
+    :thin(square, 3),
     :set_dampness(square, 3),
   ]
 

@@ -8,6 +8,7 @@ pub type Action =
   | ignite(Region)
   | extinguish(Region)
   | plant(Region, Level)
+  | thin(Region, Level)
   | set_dampness(Region, Level)
   | set_weather(Rules, Wind)
   | cut_firebreak(List<Point>, Size)
@@ -35,6 +36,7 @@ pub fn any_actions(edit rng: Rng, bounds: Region, ticks: Size) -> List<Action> {
     5 => :set_weather(any_rules(edit rng), any_wind(edit rng))
     6 => :cut_firebreak(any_path(edit rng, bounds), [0, 0, 0, 1, 2, 40][rng.below(6)])
     7 => :switch_to_future(rng.below(3))
+    8 | 9 => :thin(any_region(edit rng, bounds), rng.below(8))
     else => :wait
   })
 }
@@ -45,6 +47,7 @@ pub fn Action.apply(self, edit world: World) {
     :ignite(region) => world.ignite(region)
     :extinguish(region) => world.extinguish(region)
     :plant(region, fuel) => world.plant(region, fuel)
+    :thin(region, amount) => world.thin(region, amount)
     :set_dampness(region, dampness) => world.set_dampness(region, dampness)
     :set_weather(rules, wind) => (world.rules, world.wind) = (rules, wind)
     :cut_firebreak(path, radius) => world.cut_firebreak(path, radius)
