@@ -1,5 +1,5 @@
 #!/bin/sh
-# Runs optimized builds of the large map's checks, the large saves, the demo and the long game.
+# Runs optimized builds of the checks on large maps, saves and thinning, the demo and the long game.
 set -e
 
 work=$(mktemp -d)
@@ -13,6 +13,9 @@ stet build bench/saves.stet -o "$work/saves"
 "$work/saves" > "$work/report"
 cmp "$work/report" test/saves.txt
 STET_CORES=1 "$work/saves" | cmp - test/saves.txt
+
+stet build bench/thinning.stet -o "$work/thinning"
+"$work/thinning"
 
 # A seed gives the same picture on any number of cores.
 stet build demo/main.stet -o "$work/demo"
