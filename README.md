@@ -215,6 +215,10 @@ Proved, for every map and whatever the game does:
   other. The trail goes through each point of the path, and has no gaps. That it's straight is only
   tested. A firebreak is refused just when a point of its path is off the map, and then nothing
   changes.
+- **Thinning** takes its amount of fuel from each cell of its region, or all that the cell has. It never
+  adds fuel, changes what was planted or changes a cell outside the region. It puts a fire out just
+  where it leaves no fuel, and changes nothing else in a cell. With no tick between, thinning a region
+  by two amounts gives the same cells as thinning it once by their sum, or by 7 if that's less.
 - **Other edits** change each cell of their region as they should, and no other. No edit changes the
   map's size, its luck, the wind or the rules.
 - **Sleep.** `step` and `step_every_tile` give the same cells, for any number of ticks, embers

@@ -3,7 +3,7 @@
 
 import ./map/geometry { share_side }
 import ./save/envelope
-import ./wildfire { Cell, Extent, Ground, Point, Region, Rules, Wind, World }
+import ./wildfire { Cell, Extent, Ground, Level, Point, Region, Rules, Wind, World }
 
 // The claims of `World.new` are proved just for the closures that it's given. This one can describe
 // any map.
@@ -85,6 +85,23 @@ pub spec fn has_all_fire(world: World, inside: SpecSet<Point>) -> Bool {
   every point: Point {
     if world.at(point).burn_age > 0 { inside.has(point) }
   }
+}
+
+// With no tick between, thinning by two amounts gives the same cells as thinning once by their sum,
+// or by 7 if that's less.
+pub fn thin_both_ways(
+  edit twice: World,
+  edit once: World,
+  region: Region,
+  first: Level,
+  second: Level,
+) {
+  proved require twice.looks_like(once)
+  claim twice.looks_like(once)
+
+  twice.thin(region, first)
+  twice.thin(region, second)
+  once.thin(region, min(first + second, 7))
 }
 
 // Every world's full save loads, unless the game accepts only smaller maps, and gives the same

@@ -219,6 +219,17 @@ pub fn World.plant(edit self, region: Region, fuel: Level) {
 pub fn World.thin(edit self, region: Region, amount: Level) {
   claim @is_edited(old self, :thin(amount), region)
 
+  // It never adds fuel, changes what was planted or reaches outside its region.
+  claim every point: Point {
+    (was, now) = ((old self).at(point), @at(point))
+    now.fuel <= was.fuel and now.planted == was.planted and (region.has(point) or now == was)
+  }
+
+  // It isn't water, so a fire that has any fuel left burns on.
+  claim every point: Point {
+    if @at(point).fuel > 0 { @at(point).burn_age == (old self).at(point).burn_age }
+  }
+
   @grid.edit_region(region, :thin(amount))
 }
 
