@@ -157,9 +157,9 @@ A cell's fuel, dampness, burn age and smoke are each a level from 0 to 7.
 
 ## Speed
 Memory goes mostly to what's happening. A quiet tile of 64 by 64 cells takes about 200 bytes where
-its ground is level, and up to about 3 KB where every row differs. A scar adds 1.5 KB to its tile
-until it heals. A fire adds 4.7 KB in place of that, and smoke 1.6 KB. An ember takes about 64 bytes
-during its tick, which matters only if `embers` is far above its default.
+its ground is level, and up to about 3 KB where every row differs. Burned or thinned ground adds
+1.5 KB to its tile until it has grown back. A fire adds 4.7 KB in place of that, and smoke 1.6 KB. An
+ember takes about 64 bytes during its tick, which matters only if `embers` is far above its default.
 
 A forecast runs on up to 32 cores, and each has its own copy of the tiles that are burning. Each tile
 that its fire reaches also takes 0.5 KB for each future up to 32, and 0.5 KB for each binary digit of
@@ -180,6 +180,9 @@ takes about twice as long. To measure your own, run
 bench/long_game.stet plays 1,500 ticks on 8192 by 8192 cells, with up to 440,000 burning at once. It
 draws a view of 1920 by 1080 cells, and makes six forecasts of 8 futures and 200 ticks. On 4 cores
 that takes 5 to 6 seconds and 110 MB. A tick is about 1 ms of it, and a forecast 0.6 s.
+
+Thinning all of a map that size takes about 20 ms on one core, whether or not it's burning. Each thinned
+tile then wakes once in 16 ticks until it has grown back, so a tick with no fire takes about 0.3 ms.
 
 A save takes 144 bytes, and 15 to 8,010 more for each tile that it lists. These are for 8192 by 8192
 cells, against the map as it was first made. Saving and loading use one core.
@@ -254,7 +257,8 @@ Only tested:
   chance of -0.0, which is saved as 0.0, acts the same.
 - A tick never panics. One part of that is proved: each roll has room in the queue when it starts.
 - A forecast's memory doesn't grow with each future or tick. An edit, or one line of a firebreak,
-  takes time at most in proportion to the map. Reading a cell doesn't go through the map.
+  takes time at most in proportion to the map, and thinning's goes with the part of its region that's
+  on the map. Reading a cell doesn't go through the map.
 
 Chances, wind speeds, levels and the map's size have ranges in their types. Passing a value that's
 outside one panics. Indexes and sums that aren't proved safe are checked at run time.

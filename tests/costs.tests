@@ -74,6 +74,19 @@ test "an edit's time is in proportion to the map, however far the edit reaches" 
   }
 }
 
+// Each call has 40 us, which is enough to edit only a few of the thousand tiles.
+test "thinning's time goes with the part of its region that's on the map" {
+  world = forest(64_000, 1)
+  far = 1 << 40
+  thinned = tasks.isolated(limits: Limits { cpu: :total(40us * 250) }, () => {
+    var plan = world.future()
+    for _ in 0..250 { plan.thin(Region(-far, -far, 10, far), 1) }
+    plan
+  })
+
+  expect count(thinned, (_, cell) => cell.fuel == 0) == 10
+}
+
 // A thousand tiles in a row, all on fire.
 fn long_fire() -> World {
   var world = forest(64_000, 1)
