@@ -135,18 +135,21 @@ proof fn same_tile(tick: Tick, grid: Grid, other: Grid, index: Size) {
     }
   }
 
+  // The same cells catch, so both tiles burn alike.
   prove every y in 0..64 {
     every x in 0..64 {
       plain.burned(tick, first, x, y) == plain.burned(tick, second, x, y)
     }
   }
 
+  // They have the same burn ages and dice, so the same cells throw embers.
   prove every y in 0..64 {
     every x in 0..64 {
       plain.throws(tick, first, x, y) == plain.throws(tick, second, x, y)
     }
   }
 
+  // An ember's flight doesn't depend on the cells.
   prove every ember: Ember {
     every y in 0..64 {
       plain.is_from_row(tick, first, ember, y) == plain.is_from_row(tick, second, ember, y)
