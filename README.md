@@ -202,7 +202,8 @@ find its check, so its time and memory go with the whole map, however little has
 
 ## What's proved, and what's tested
 The main claims are in wildfire.stet and proved.stet. tick/plain.stet states a tick's rules for one
-cell, and the folders named proofs hold lemmas. A proof covers the calls that return.
+cell, and the folders named proofs hold lemmas. The proofs say what a call does if it returns. Unless
+a rule says so, they don't show that it can't panic.
 
 Proved, for every map and whatever the game does:
 - **A new world** has the size and the seed that it was given. It's fully grown, with no fire or smoke.
@@ -211,42 +212,43 @@ Proved, for every map and whatever the game does:
 - **Drawing.** Each cell that `each_cell` gives is in the region, and is what `cell` returns, so it
   keeps those rules too. That it gives every cell, once and in order, is only tested.
 - **Firebreaks.** Without embers, a cell catches only beside a fire, and `step` never takes fire
-  across an unbroken firebreak, in any weather and any number of ticks. Unbroken means that no step
-  to the north, south, east or west leads from the fire's side onto planted ground. That a ring, or a
-  path from edge to edge, closes off a side in that way is only tested.
-- **Cutting one.** `cut_firebreak` clears each cell within `radius` of its trail, and changes no
-  other. The trail goes through each point of the path, and has no gaps. That it's straight is only
-  tested. A firebreak is refused just when a point of its path is off the map, and then nothing
-  changes.
+  across an unbroken firebreak, in any weather and any number of ticks. Unbroken means that no move
+  to the north, south, east or west leads out of the fire's side onto planted ground. That a ring, or
+  a path from edge to edge, closes off a side in that way is only tested.
+- **Cutting one.** `cut_firebreak` clears each cell within `radius` of its line, and changes no other.
+  The line goes through each point of the path, and has no gaps. That it runs straight from point to
+  point is only tested. A firebreak is refused just when a point of its path is off the map, and then
+  nothing changes.
 - **Thinning** takes its amount of fuel from each cell of its region, or all that the cell has. It never
   adds fuel, changes what was planted or changes a cell outside the region. It puts a fire out just
   where it leaves no fuel, and changes nothing else in a cell. With no tick between, thinning a region
   by two amounts gives the same cells as thinning it once by their sum, or by 7 if that's less.
-- **Other edits** change each cell of their region as they should, and no other. No edit changes the
-  map's size, its luck, the wind or the rules.
+- **Other edits** change just the cells of their region. `ignite` lights each one that has fuel,
+  `extinguish` puts each out, `plant` sets its fuel and what it grows back to, and `set_dampness` sets
+  its dampness. No edit changes the map's size, its seed, the count of ticks, the wind or the rules.
 - **Sleep.** `step` and `step_every_tile` give the same cells, for any number of ticks, embers
   included. That they report the same regions, and leave worlds that are `==`, is only tested.
-- **Summaries.** What a tile keeps about its cells is never stale: its activity, its burning and
-  smoky rows, its rims and its count of burning cells. Packing its ground loses no level.
-- **A tick** gives each cell what tick/plain.stet says, which depends only on the cells before it and
-  on the dice. A chance of zero never wins. Those rules share the package's own dice, chances and
-  ember flights, so the proof doesn't show that these are right.
+- **Counting.** Each tile's count of its burning cells is always right. That `burning_cells()` adds
+  those up is only tested.
+- **A tick** grows, burns and smokes each cell as tick/plain.stet says, given how the dice fall. How a
+  tile is stored makes no difference. That the dice follow the game's `rules` and `wind` is only
+  tested, even for a chance of 0 or 1. The exception is `embers: 0.0`, which is proved to stop embers.
 - **Saving and loading.** A world's save loads, by either kind, and gives the same size, cells, seed,
-  count of ticks, wind and rules. That holds up to 2^55 ticks, where the game accepts the map's size,
-  and for any base whose full save is the same. Given the same weather, the two worlds then have the
-  same cells after any number of ticks. That their futures and forecasts match too is only tested.
+  count of ticks, wind and rules. The world must have at most 2^55 ticks, and a size that the game
+  accepts. A change save needs its base, or one with the same full save. Given the same weather, the
+  saved world and the loaded one then have the same cells after any number of ticks. That their
+  futures and forecasts match too is only tested.
 - **Loading any bytes** ends without a panic. If it gives a world, the rules above hold for it, apart
   from those of a new world.
 - **Damage.** A save that's cut short, lengthened or has any one byte changed never loads.
 
 Only tested:
-- The dice are fair, and the chances and the flights are those above. Random games, with firebreaks,
-  futures and edits of any size, are compared cell by cell with a model that shares no code with the
-  package. Counts of what happens are compared with the chances. The long game is compared with what
-  an earlier, plainer version of the package printed.
+- The dice are fair, and the chances and the embers' flights are those in "The rules of a tick". Random
+  games, with firebreaks, futures and edits of any size, are compared cell by cell with a model that
+  shares no code with the package. Counts of what happens are compared with the chances. The long game
+  is compared with what an earlier, plainer version of the package printed.
 - A forecast matches what happens in its futures, stays behind a firebreak, and leaves the real world
-  alone. It burns a tile by the proved code, but has its own way of waking tiles, finding their
-  borders and growing scars, and the proofs about `step` don't cover that.
+  alone. A forecast steps the map in its own way, so the proofs about `step` don't cover it.
 - The changed regions hold every changed cell.
 - A new map has the ground that it was given.
 - Quiet tiles do sleep.
@@ -255,7 +257,7 @@ Only tested:
 - Each refusal has the right reason, a wrong base is refused, and a forged size takes no memory.
 - A loaded world reports no earlier edits, and stores its tiles as the saved one did. A wind or a
   chance of -0.0, which is saved as 0.0, acts the same.
-- A tick never panics. One part of that is proved: each roll has room in the queue when it starts.
+- Ticks, edits, forecasts and saving don't panic.
 - A forecast's memory doesn't grow with each future or tick. An edit, or one line of a firebreak,
   takes time at most in proportion to the map, and thinning's goes with the part of its region that's
   on the map. Reading a cell doesn't go through the map.
