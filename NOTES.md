@@ -24,6 +24,8 @@
 14. Thinning never adds fuel, never changes what was planted, and changes no cell outside its region.
 15. With no tick between, thinning by two amounts gives the same cells as thinning once by their sum,
     or by 7 if that's less.
+16. A game that adds the package as README.md says can be released at the first try, whichever calls
+    it uses.
 
 ## Other rules
 - A firebreak whose cells touch only at their corners is unbroken. Two cells that are burned out or

@@ -8,6 +8,13 @@ package=$PWD
 work=$(mktemp -d)
 trap 'rm -rf "$work"' EXIT
 
+for call in $(sed -nE 's/^pub (inline |simd )?fn (World|Forecast)\.([a-z_]+).*/\3/p' ./*.stet); do
+  if [ "$call" != new ] && ! grep -q "\.$call(" slow/every_call.stet; then
+    echo "slow/every_call.stet has to call $call" >&2
+    exit 1
+  fi
+done
+
 # Prints the nth example of README.md.
 example() {
   awk -v wanted="$1" '/^```/ { inside = /stet/ && ++count == wanted; next } inside' README.md
@@ -46,3 +53,6 @@ fn main() {
 }
 END
 grep -x 1 "$work/printed"
+
+sed 's|^import wildfire|import games/wildfire|' slow/every_call.stet | release every_call
+test "$(grep -cx 'Both saves load the world: true' "$work/printed")" = 4
