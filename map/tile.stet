@@ -383,8 +383,21 @@ pub inline fn Tile.put_fire(edit self, take fire: Shared<Fire>) {
 
 // Changes the smoke, given the tile's fire.
 pub inline fn Tile.edit_smoke(edit self, change: nonblocking fn(edit Smoke, Fire)) {
-  var smoke = @smoke.take() else Frozen.of(Box.of(Smoke()))
+  var smoke = @take_smoke()
   smoke.edit_value((edit boxed) => change(edit boxed.value, @fire()))
+  @put_smoke(smoke)
+}
+
+inline fn Tile.take_smoke(edit self) -> Shared<Smoke> {
+  claim result.bands == (old self).haze().bands and @smoke is none
+
+  @smoke.take() else Frozen.of(Box.of(Smoke()))
+}
+
+inline fn Tile.put_smoke(edit self, take smoke: Shared<Smoke>) {
+  proved require @smoke is none
+  claim every y in 0..64 { @smoke_row(y) == row_of(smoke.bands, y) }
+
   if smoke.smoky_rows != 0 { @smoke = smoke }
 }
 
@@ -558,10 +571,36 @@ fn Tile.thin(edit self, cells: Plane, amount: Level) {
 
   @kindle()
   @land.edit_fire((edit fire) => fire.thin(cells, amount))
-  @rest()
+
+  // Each row is thinned, so none has more fuel than was planted. A game's release searches for this
+  // proof again, and can run out of steps if it isn't told that.
   prove every y in 0..64 {
-    @fire_row(y) == (old self).fire_row(y).thinned(cells[y], amount)
+    @land.row(y, @terrain.planted) == (old self).fire_row(y).thinned(cells[y], amount)
   }
+
+  prove every y in 0..64 {
+    @land.row(y, @terrain.planted).fuel.is_at_most(@terrain.planted.at(y))
+  } by {
+    thins_within((old self).fire_row(y), cells[y], amount, @terrain.planted.at(y))
+  }
+
+  @rest()
+  proof is_thinned(old self, self, cells, amount)
+}
+
+proof fn thins_within(row: Row, cells: u64, amount: Level, planted: Levels) {
+  require row.fuel.is_at_most(planted)
+
+  claim row.thinned(cells, amount).fuel.is_at_most(planted)
+}
+
+proof fn is_thinned(before: Tile, after: Tile, cells: Plane, amount: Level) {
+  require after.has_terrain_of(before), identical(after.smoke, before.smoke)
+  require every y in 0..64 {
+    after.fire_row(y) == before.fire_row(y).thinned(cells[y], amount)
+  }
+
+  claim after.is_edited(before, :thin(amount), cells)
 }
 
 // Gives `cells` a level.

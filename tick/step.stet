@@ -56,7 +56,8 @@ fn advance(edit grid: Grid, tick: Tick, tiles: [Size], least_rows: u64) -> List<
   changes.regions()
 }
 
-fn step_tiles(edit grid: Grid, tick: Tick, tiles: [Size], least_rows: u64) -> List<Report> {
+// It's inline since a game's release can't otherwise prove which parts of the grid it leaves alone.
+inline fn step_tiles(edit grid: Grid, tick: Tick, tiles: [Size], least_rows: u64) -> List<Report> {
   proved require grid.is_summed_up() and skips_only_quiet(tiles, tick, grid)
   claim grid.tiling == old grid.tiling and grid.activities == old grid.activities
   claim grid.burning == old grid.burning
