@@ -26,6 +26,7 @@
     or by 7 if that's less.
 16. A game that adds the package as README.md says can be released at the first try, whichever calls
     it uses.
+17. A step's or a forecast's memory goes with the tiles that it works on, however many embers fly.
 
 ## Other rules
 - A firebreak whose cells touch only at their corners is unbroken. Two cells that are burned out or

@@ -4,8 +4,8 @@
 import random
 import tasks { Limits }
 import wildfire { Point, Region, World }
-import ./games { Action, any_actions, any_point_on, any_world, play }
-import ./helpers { count, forest }
+import ./games { Action, any_actions, any_point_on, any_rules, any_wind, any_world, play }
+import ./helpers { count, forest, run }
 
 test "a forecast of a thousand futures doesn't keep them all" {
   var world = forest(512, 1)
@@ -35,6 +35,25 @@ test "a forecast's memory depends on its map, and not on how much it simulates" 
   )
 
   expect burned >= F64(world.burning_cells())
+}
+
+// The rolls take about 400 KB, and each tile may have 16 KB. A list of its embers could take 128
+// KB.
+test "a tick's memory goes with its tiles, whatever the wind and the rules are" (seed: u64) {
+  set_time_limit(120s)
+  var rng = random.new(seed)
+  (columns, rows) = (rng.between(1, 4), rng.between(1, 3))
+  var world = forest(64 * columns, 64 * rows, seed)
+  world.rules.burn = 0.0
+  world.ignite(Region(0, 0, 64 * rng.between(1, columns), 64 * rows))
+  run(edit world, 3)
+  (world.rules, world.wind) = (any_rules(edit rng), any_wind(edit rng))
+  for way in 0..2 {
+    tasks.isolated(limits: Limits { memory: (512 + 16 * columns * rows) << 10 }, () => {
+      var plan = world.future()
+      if way == 0 { _ = plan.step() } else { _ = plan.forecast(2) }
+    })
+  }
 }
 
 test "a wide firebreak doesn't stall the game" {
