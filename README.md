@@ -158,8 +158,8 @@ A cell's fuel, dampness, burn age and smoke are each a level from 0 to 7.
 ## Speed
 Memory goes mostly to what's happening. A quiet tile of 64 by 64 cells takes about 200 bytes where
 its ground is level, and up to about 3 KB where every row differs. Burned or thinned ground adds
-1.5 KB to its tile until it has grown back. A fire adds 4.7 KB in place of that, and smoke 1.6 KB. An
-ember takes about 64 bytes during its tick, which matters only if `embers` is far above its default.
+1.5 KB to its tile until it has grown back. A fire adds 4.7 KB in place of that, and smoke 1.6 KB. A
+tile's embers take up to about 3 KB during a tick, however many it throws.
 
 A forecast runs on up to 32 cores, and each has its own copy of the tiles that are burning. Each tile
 that its fire reaches also takes 0.5 KB for each future up to 32, and 0.5 KB for each binary digit of
@@ -258,6 +258,7 @@ Only tested:
 - A loaded world reports no earlier edits, and stores its tiles as the saved one did. A wind or a
   chance of -0.0, which is saved as 0.0, acts the same.
 - Ticks, edits, forecasts and saving don't panic.
+- A step's or a forecast's memory goes with its tiles, whatever the wind and the rules are.
 - A forecast's memory doesn't grow with each future or tick. An edit, or one line of a firebreak,
   takes time at most in proportion to the map, and thinning's goes with the part of its region that's
   on the map. Reading a cell doesn't go through the map.

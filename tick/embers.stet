@@ -1,12 +1,41 @@
 // Embers, which carry fire over the cells in between. They're rare, so once a word of rolls has
 // picked the cells that throw one, each is followed by itself.
 
+import ../bits/band { Band, Place }
 import ../bits/dice { Dice }
 import ../bits/levels { Level }
 import ../bits/plane { Offset, side }
 import ../map/cell { Cell }
 import ../map/geometry { Point, Region }
 import ./rules { Wind }
+
+// The cells of one row of a tile that throw an ember. A tick holds these until every tile has
+// burned, and only then works out their flights. So it holds at most 64 for a tile, however many
+// embers fly.
+pub data Volley { index: Size, y: Offset, cells: u64 }
+
+// Adds a volley for each of a band's rows that has any cell in `thrown`.
+pub fn throw(index: Size, place: Place, thrown: Band, edit volleys: List<Volley>) {
+  claim every volley: Volley {
+    volleys.has(volley) == ((old volleys).has(volley) or volley.is_from(index, place, thrown))
+  }
+
+  for k in 0..band.height {
+    invariant every volley: Volley {
+      volleys.has(volley)
+        == ((old volleys).has(volley)
+          or (volley.is_from(index, place, thrown) and volley.y % 8 < k))
+    }
+
+    if thrown[k] != 0 {
+      volleys.push(Volley { index, y: place * band.height + k, cells: thrown[k] })
+    }
+  }
+}
+
+pub spec fn Volley.is_from(self, index: Size, place: Place, thrown: Band) -> Bool {
+  @index == index and @y / 8 == place and @cells == thrown[@y % 8] and @cells != 0
+}
 
 pub data Ember {
   lands_at: Point,  // This may be off the map.

@@ -9,7 +9,7 @@ import ../map/activity { Activity }
 import ../map/grid { Grid }
 import ./border as borders { Border, each_corner }
 import ./burning
-import ./embers { Ember }
+import ./embers { Ember, Volley }
 import ./site { Site }
 import ./tick { Tick }
 
@@ -83,7 +83,7 @@ fn Future.advance(edit self, now: Tick, awake: [Size], edit rolls: Rolls) {
     @sites[place].grow(now.number, now)
   }
 
-  var jobs = List<Job>(), embers = List<Ember>(), done = 0
+  var jobs = List<Job>(), volleys = List<Volley>(), done = 0
   jobs.reserve(awake.size)
   for index in awake {
     job = @job(index)
@@ -92,7 +92,6 @@ fn Future.advance(edit self, now: Tick, awake: [Size], edit rolls: Rolls) {
     jobs.push(job)
   }
 
-  tiling = @grid.tiling
   while done < jobs.size {
     invariant rolls.is_settled()
 
@@ -107,14 +106,18 @@ fn Future.advance(edit self, now: Tick, awake: [Size], edit rolls: Rolls) {
     for job in jobs[done..end] {
       edit site = @sites[job.place]
       site.grow(now.number + 1, now)
-      site.burn(now, tiling, job.rows, rolls, edit ticket, edit embers)
+      site.burn(job.rows, rolls, edit ticket, edit volleys)
       @activities[site.index] = site.review(now.number + 1)
     }
 
     done = end
   }
 
-  for ember in embers { @land(ember, now) }
+  var flying = List<Ember>()
+  for volley in volleys {
+    now.fly(@grid.tiling, volley, edit flying)
+    for ember in flying { @land(ember, now) }
+  }
 }
 
 inline fn Future.roll(self, now: Tick, job: Job, next: Job, edit rolls: Rolls, edit ticket: Int) {

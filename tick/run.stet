@@ -9,7 +9,7 @@ import ../map/tile { Tile }
 import ../map/tiling { Tiling }
 import ./burning
 import ./drift
-import ./embers { Ember }
+import ./embers { Ember, Volley }
 import ./job { Job }
 import ./plain
 import ./sleep
@@ -17,7 +17,7 @@ import ./tick { Tick }
 import ./work
 
 // The outcome of each job so far, and the embers that their tiles threw.
-pub data Report { outcomes: List<Outcome> = [], embers: List<Ember> = [] }
+pub data Report { outcomes: List<Outcome> = [], volleys: List<Volley> = [] }
 
 // Steps a run of tiles, which begins with the first job's. `grid` is the map as the tick began.
 pub fn step(
@@ -134,13 +134,13 @@ inline fn apply_next(
   spec done = old report.outcomes.size
   proved require done < jobs.size and is_partway(tick, jobs, before, run, report)
   proved require rolls.is_settled() and work.is_rolled(tick, jobs[done], rolls.outcomes, ticket)
-  proved require tiling == jobs[done].patch.grid.tiling
+  proved require tiling == jobs[done].patch.grid.tiling and tiling == jobs[0].patch.grid.tiling
   claim report.outcomes.size == done + 1 and ticket == old ticket + work.tickets_of(jobs[done])
   claim is_partway(tick, jobs, before, run, report)
 
   job = jobs[report.outcomes.size]
   edit tile = run[job.index - jobs[0].index]
   report.outcomes.push(
-    work.apply(tick, tiling, job, edit tile, rolls, edit ticket, edit report.embers)
+    work.apply(tick, tiling, job, edit tile, rolls, edit ticket, edit report.volleys)
   )
 }

@@ -6,9 +6,8 @@ import ../map/activity { Activity }
 import ../map/cell { Cell }
 import ../map/fire { Fire, Rims }
 import ../map/tile { Tile }
-import ../map/tiling { Tiling }
 import ./burning
-import ./embers { Ember }
+import ./embers { Volley }
 import ./tick as ticks { Tick }
 
 // A tile that a future's fire has come near.
@@ -61,47 +60,31 @@ pub inline fn Site.kindled(self) -> read Fire {
 // Acts on the rolls that were started for the same `rows` and `ticket`.
 pub inline fn Site.burn(
   edit self,
-  tick: Tick,
-  tiling: Tiling,
   rows: u64,
   rolls: Rolls,
   edit ticket: Int,
-  edit embers: List<Ember>,
+  edit volleys: List<Volley>,
 ) {
   if edit @fire is some(fire) and edit @scar is some(scar) {
-    burn(
-      tick,
-      tiling,
-      @index,
-      rows,
-      edit fire.value,
-      edit scar.value,
-      rolls,
-      edit ticket,
-      edit embers,
-    )
+    burn(@index, rows, edit fire.value, edit scar.value, rolls, edit ticket, edit volleys)
   }
 }
 
 simd fn burn(
-  tick: Tick,
-  tiling: Tiling,
   index: Size,
   rows: u64,
   edit fire: Fire,
   edit scar: Plane,
   rolls: Rolls,
   edit ticket: Int,
-  edit embers: List<Ember>,
+  edit volleys: List<Volley>,
 ) {
   claim burning.has_burned(old fire, fire)
 
   for place in band.places(rows) {
     events = burning.apply(edit fire, place, rolls, edit ticket)
     for k in 0..band.height { scar[place * band.height + k] |= events.burning[k] }
-    if not band.is_empty(events.thrown) {
-      tick.throw(tiling, index, place, events.thrown, edit embers)
-    }
+    if not band.is_empty(events.thrown) { embers.throw(index, place, events.thrown, edit volleys) }
   }
 }
 

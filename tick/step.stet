@@ -6,12 +6,14 @@ part proofs/step
 import parallel
 import ../bits/plane { all_ones, side }
 import ../map/activity { is_in_order }
+import ../map/cell { Cell }
 import ../map/geometry { Point, Region }
 import ../map/grid as grids { Grid }
 import ../map/patch { Patch }
 import ../map/tile { Tile }
+import ../map/tiling as tilings { Tiling }
 import ./changes { Changes }
-import ./embers { Ember }
+import ./embers { Ember, Volley }
 import ./job { Job }
 import ./plain
 import ./run as runs { Report }
@@ -50,9 +52,10 @@ fn advance(edit grid: Grid, tick: Tick, tiles: [Size], least_rows: u64) -> List<
 
   reports = step_tiles(edit grid, tick, tiles, least_rows)
   var changes = Changes(grid.take_edits())
-  embers = gather(reports, edit grid, edit changes)
+  volleys = gather(reports, edit grid, edit changes)
   proof all_have_stepped(tick, old grid, grid)
-  land(embers, edit grid, edit changes)
+  proof all_are_gathered(tick, old grid, reports, volleys)
+  land_volleys(volleys, tick, edit grid, edit changes)
   changes.regions()
 }
 
@@ -136,26 +139,55 @@ fn split(tiles: [Size], count: Size) -> (List<[Size]>, List<Int>) {
   (parts, bounds)
 }
 
-// Takes note of each tile's outcome, and returns all the embers.
-fn gather(reports: [Report], edit grid: Grid, edit changes: Changes) -> List<Ember> {
+// Takes note of each tile's outcome, and returns all the volleys.
+fn gather(reports: [Report], edit grid: Grid, edit changes: Changes) -> List<Volley> {
   proved require every report in reports {
     every outcome in report.outcomes { outcome.is_of(grid.tiles, 0) }
   }
 
   claim has_recorded(grid, old grid, reports, reports.size)
-  claim every ember: Ember {
-    result.has(ember) == any report in reports { report.embers.has(ember) }
+  claim every volley: Volley {
+    result.has(volley) == any report in reports { report.volleys.has(volley) }
   }
 
-  var embers = List<Ember>()
-  embers.reserve(reports.sum(report => report.embers.size))
+  var volleys = List<Volley>()
+  volleys.reserve(reports.sum(report => report.volleys.size))
   for report in reports {
     grid.record(report.outcomes)
     changes.add_stepped(report.outcomes)
-    embers.extend(report.embers)
+    volleys.extend(report.volleys)
   }
 
-  embers
+  volleys
+}
+
+fn land_volleys(volleys: [Volley], tick: Tick, edit grid: Grid, edit changes: Changes) {
+  proved require grid.is_summed_up()
+  claim grid.is_summed_up() and grid.tiling == old grid.tiling
+  claim every point: Point {
+    grid.is_edited(old grid, :ignite, point, any ember: Ember {
+      tick.is_from_volleys(ember, old grid.tiling, volleys)
+        and ember.lights_at(point, (old grid).at(point.x, point.y))
+    })
+  }
+
+  var flying = List<Ember>()
+  for done, volley in volleys {
+    invariant grid.is_summed_up() and grid.tiling == old grid.tiling
+    invariant every point: Point { have_landed(grid, old grid, tick, volleys, done, point) }
+
+    spec before = grid
+    tick.fly(grid.tiling, volley, edit flying)
+    land(flying, edit grid, edit changes)
+    prove every point: Point {
+      grid.is_edited(
+        before,
+        :ignite,
+        point,
+        lights(tick, before.tiling, volley, point, before.at(point.x, point.y)),
+      )
+    }
+  }
 }
 
 // One ember can't change whether another takes hold in a different cell, so the order in which they

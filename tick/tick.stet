@@ -1,13 +1,12 @@
 // The odds and the dice of one tick. A tile's luck depends only on the seed, the tick and the tile,
 // so tiles can be stepped in any order.
 
-import ../bits/band { Band, Place }
 import ../bits/dice { Dice, Odds, odds_of }
 import ../bits/plane { Offset }
 import ../map/tiling { Tiling }
 import ./burning { Burning, FireDice }
 import ./drift { Drift }
-import ./embers { Ember, Flight }
+import ./embers { Ember, Flight, Volley }
 import ./rules { Rules, Wind }
 
 // Each has dice of its own. Reordering them would change every seed's world.
@@ -59,44 +58,19 @@ pub inline fn Tick.fire_dice(self, index: Size) -> FireDice {
 
 pub inline fn Tick.smoke_dice(self, index: Size) -> Dice { @dice_for(index, :smoke) }
 
-// Adds an ember to `flying` for each of a band's cells in `thrown`.
-pub fn Tick.throw(
-  self,
-  tiling: Tiling,
-  index: Size,
-  place: Place,
-  thrown: Band,
-  edit flying: List<Ember>,
-) {
+// Replaces `flying` with those of a volley's embers that land on the map.
+pub fn Tick.fly(self, tiling: Tiling, volley: Volley, edit flying: List<Ember>) {
   claim every ember: Ember {
-    flying.has(ember)
-      == ((old flying).has(ember)
-        or any k in 0..8 { @is_from_row(ember, tiling, index, thrown[k], place * 8 + k) })
+    flying.has(ember) == @is_from_row(ember, tiling, volley.index, volley.cells, volley.y)
   }
 
-  for k in 0..band.height {
-    @throw_row(tiling, index, thrown[k], place * band.height + k, edit flying)
-  }
-}
-
-inline fn Tick.throw_row(
-  self,
-  tiling: Tiling,
-  index: Size,
-  thrown: u64,
-  y: Offset,
-  edit flying: List<Ember>,
-) {
-  claim every ember: Ember {
-    flying.has(ember) == ((old flying).has(ember) or @is_from_row(ember, tiling, index, thrown, y))
-  }
-
-  for x in plane.bits_of(thrown) {
+  Volley { index, y, cells } = volley
+  flying.clear()
+  for x in plane.bits_of(cells) {
     invariant every ember: Ember {
-      flying.has(ember)
-        == ((old flying).has(ember) or any done in 0.._rest.passed {
-          has_bit(thrown, done) and @is_ember_of(ember, tiling, index, done, y)
-        })
+      flying.has(ember) == any done in 0.._rest.passed {
+        has_bit(cells, done) and @is_ember_of(ember, tiling, index, done, y)
+      }
     }
 
     if @ember_of(tiling, index, x, y) is some(ember) { flying.push(ember) }
@@ -139,6 +113,14 @@ pub spec fn Tick.is_from_row(
 
   any x in 0..64 {
     has_bit(cells, x) and @is_ember_of(ember, tiling, index, x, y)
+  }
+}
+
+pub spec fn Tick.is_from_volleys(self, ember: Ember, tiling: Tiling, volleys: [Volley]) -> Bool {
+  opaque
+
+  any volley in volleys {
+    @is_from_row(ember, tiling, volley.index, volley.cells, volley.y)
   }
 }
 

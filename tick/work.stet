@@ -18,7 +18,7 @@ import ../map/tiling as tilings { Tiling }
 import ./burning
 import ./changes { Footprint }
 import ./drift
-import ./embers { Ember }
+import ./embers { Ember, Volley }
 import ./job as jobs { Job }
 import ./plain
 import ./tick { Tick }
@@ -92,19 +92,19 @@ pub fn apply(
   edit tile: Tile,
   rolls: Rolls,
   edit ticket: Int,
-  edit embers: List<Ember>,
+  edit volleys: List<Volley>,
 ) -> Outcome {
   proved require tiling == job.patch.grid.tiling and is_ready(job, tile)
   proved require rolls.is_settled() and is_rolled(tick, job, rolls.outcomes, ticket)
   claim ticket == old ticket + tickets_of(job)
-  claim is_stepped(tick, job.patch, tile) and has_thrown(tick, job.patch, old embers, embers)
+  claim is_stepped(tick, job.patch, tile) and has_thrown(tick, job.patch, old volleys, volleys)
   claim result.index == job.index and grid.sums_up(result.activity, result.burning, tile)
 
   area = tiling.area_of(job.index)
   var changed = Footprint {}
   grow(tick, job, edit tile, edit changed)
   burning_cells =
-    burn_tile(tick, tiling, job, edit tile, rolls, edit ticket, edit changed, edit embers)
+    burn_tile(proof_only(tick), job, edit tile, rolls, edit ticket, edit changed, edit volleys)
   blow_tile(proof_only(tick), job, area, edit tile, rolls, edit ticket, edit changed)
   Outcome {
     index: job.index,
@@ -125,20 +125,19 @@ inline fn grow(tick: Tick, job: Job, edit tile: Tile, edit changed: Footprint) {
 
 // Returns how many cells are then burning.
 inline fn burn_tile(
-  tick: Tick,
-  tiling: Tiling,
+  tick: ProofOnly<Tick>,
   job: Job,
   edit tile: Tile,
   rolls: Rolls,
   edit ticket: Int,
   edit changed: Footprint,
-  edit embers: List<Ember>,
+  edit volleys: List<Volley>,
 ) -> Int {
-  proved require tiling == job.patch.grid.tiling and has_grown(tick, job, tile)
+  proved require has_grown(tick, job, tile)
   proved require rolls.is_settled() and is_fire_rolled(tick, job, rolls.outcomes, ticket)
   claim ticket == old ticket + fire_tickets(job)
   claim result == tile.fire().count()
-  claim has_burned(tick, job.patch, tile) and has_thrown(tick, job.patch, old embers, embers)
+  claim has_burned(tick, job.patch, tile) and has_thrown(tick, job.patch, old volleys, volleys)
 
   proof embers_are_right(tick, job, rolls.outcomes, ticket)
   proof no_fire_is_skipped(tick, job, tile)
@@ -150,7 +149,7 @@ inline fn burn_tile(
 
   var fire = tile.take_fire()
   burning_cells = fire.edit_value((edit boxed) => {
-    burn(tick, tiling, job, edit boxed.value, rolls, edit ticket, edit changed, edit embers)
+    burn(tick, job, edit boxed.value, rolls, edit ticket, edit changed, edit volleys)
   })
 
   tile.put_fire(fire)
@@ -159,16 +158,15 @@ inline fn burn_tile(
 }
 
 simd fn burn(
-  tick: Tick,
-  tiling: Tiling,
+  tick: ProofOnly<Tick>,
   job: Job,
   edit fire: Fire,
   rolls: Rolls,
   edit ticket: Int,
   edit changed: Footprint,
-  edit embers: List<Ember>,
+  edit volleys: List<Volley>,
 ) -> Int {
-  proved require tiling == job.patch.grid.tiling
+  spec tiling = job.patch.grid.tiling
   proved require rolls.is_settled() and ticket + fire_tickets(job) <= rolls.outcomes.size
   proved require has_all_fire(job.fire_rows, fire)
   claim result == fire.count()
@@ -178,8 +176,9 @@ simd fn burn(
   }
 
   claim every ember: Ember {
-    embers.has(ember)
-      == ((old embers).has(ember) or is_thrown(ember, tick, job, rolls.outcomes, old ticket, 8))
+    tick.is_from_volleys(ember, tiling, volleys)
+      == (tick.is_from_volleys(ember, tiling, old volleys)
+        or is_thrown(ember, tick, job, rolls.outcomes, old ticket, 8))
   }
 
   var burning_cells = 0
@@ -195,8 +194,8 @@ simd fn burn(
 
     invariant every y in _rest.passed * 8..64 { fire.row(y) == (old fire).row(y) }
     invariant every ember: Ember {
-      embers.has(ember)
-        == ((old embers).has(ember)
+      tick.is_from_volleys(ember, tiling, volleys)
+        == (tick.is_from_volleys(ember, tiling, old volleys)
           or is_thrown(ember, tick, job, rolls.outcomes, old ticket, _rest.passed))
     }
 
@@ -207,19 +206,21 @@ simd fn burn(
     burning_cells += band.count_cells(events.burning)
     proof fires.same_count(fire, unburned, place)
     spec passed = place + 1
-    spec earlier = embers
+    spec earlier = volleys
     if not band.is_empty(events.thrown) {
-      tick.throw(tiling, job.index, place, events.thrown, edit embers)
+      embers.throw(job.index, place, events.thrown, edit volleys)
     }
 
+    proof band_is_thrown(tick, tiling, job.index, place, events.thrown, earlier, volleys)
     prove every k in 0..8 {
       events.thrown[k]
         == burning.row_luck(rolls.outcomes, old ticket, job.fire_rows, place * 8 + k).thrown
     }
 
     prove every ember: Ember {
-      embers.has(ember)
-        == (earlier.has(ember) or is_from_band(ember, tick, job, rolls.outcomes, old ticket, place))
+      tick.is_from_volleys(ember, tiling, volleys)
+        == (tick.is_from_volleys(ember, tiling, earlier)
+          or is_from_band(ember, tick, job, rolls.outcomes, old ticket, place))
     }
   }
 

@@ -34,9 +34,11 @@ pub spec fn is_stepped(tick: Tick, patch: Patch, tile: Tile) -> Bool {
 }
 
 // Whether a tile's embers, and no others, have been added to a list.
-pub spec fn has_thrown(tick: Tick, patch: Patch, before: [Ember], after: [Ember]) -> Bool {
+pub spec fn has_thrown(tick: Tick, patch: Patch, before: [Volley], after: [Volley]) -> Bool {
   every ember: Ember {
-    after.has(ember) == (before.has(ember) or plain.is_thrown_from(tick, patch, ember))
+    tick.is_from_volleys(ember, patch.grid.tiling, after)
+      == (tick.is_from_volleys(ember, patch.grid.tiling, before)
+        or plain.is_thrown_from(tick, patch, ember))
   }
 }
 
@@ -344,6 +346,33 @@ spec fn is_from_band(
   any k in 0..8 {
     thrown = burning.row_luck(outcomes, ticket, job.fire_rows, place * 8 + k).thrown
     tick.is_from_row(ember, job.patch.grid.tiling, job.index, thrown, place * 8 + k)
+  }
+}
+
+proof fn band_is_thrown(
+  tick: Tick,
+  tiling: Tiling,
+  index: Size,
+  place: Place,
+  thrown: band.Band,
+  before: [Volley],
+  after: [Volley],
+) {
+  require every volley: Volley {
+    after.has(volley) == (before.has(volley) or volley.is_from(index, place, thrown))
+  }
+
+  claim every ember: Ember {
+    tick.is_from_volleys(ember, tiling, after)
+      == (tick.is_from_volleys(ember, tiling, before) or any k in 0..8 {
+        tick.is_from_row(ember, tiling, index, thrown[k], place * 8 + k)
+      })
+  }
+
+  prove every volley in before { after.has(volley) }
+  prove every volley in after { before.has(volley) or volley.is_from(index, place, thrown) }
+  prove every k in 0..8 {
+    thrown[k] == 0 or after.has(Volley { index, y: place * 8 + k, cells: thrown[k] })
   }
 }
 
