@@ -2,7 +2,7 @@
 // save's size and check, which are the same on any machine.
 
 import random
-import wildfire { Ground, Point, Region, SaveError, Wind, World }
+import wildfire { Ground, Point, Region, Rules, SaveError, Wind, World }
 
 const kilobyte = 1024
 
@@ -42,6 +42,26 @@ fn resume_a_fire() {
   }
 }
 
+fn tune_the_rules() {
+  var base = World(2048, 2048, 7, _ => Ground { fuel: 6 })
+  var world = base.future()
+  world.ignite(Region.around(Point(900, 1000), 2))
+  for _ in 0..1000 { world.step() }
+  save = world.save_changes(base)
+  report("An autosave", save)
+
+  base = World(2048, 2048, 7, _ => Ground { fuel: 6 })
+  (base.rules.regrowth, base.wind.east) = (0.03, 0.5)
+  for (regrowth, burning) in [(0.02, 31_483), (0.03, 31_495)] {
+    var loaded = World.load_changes(save, base)
+    check(loaded.wind == Wind {} and loaded.rules == Rules {}, "a save has its own wind and rules")
+    check(loaded.burning_cells() == 15_026, "and its own fire")
+    loaded.rules.regrowth = regrowth
+    for _ in 0..1000 { loaded.step() }
+    check(loaded.burning_cells() == burning, "the game can tune the rules after loading")
+  }
+}
+
 fn is_wrong_base<T: Owned>(attempt: fn() -> T fails SaveError) -> Bool {
   _ = attempt() catch reason { return reason is :wrong_base }
   false
@@ -77,6 +97,7 @@ fn save_a_quiet_map() {
 
 fn main() {
   resume_a_fire()
+  tune_the_rules()
   save_a_firebreak()
   save_a_quiet_map()
 }

@@ -148,3 +148,35 @@ test "the saves of version 1 still load" {
   expect World.load(from_hex(first_full_save), 130, 3) == first_world()
   expect World.load_changes(from_hex(first_change_save), first_base()) == first_world()
 }
+
+fn windy_base() -> World {
+  var base = World(65, 66, 7, _ => Ground { fuel: 5 })
+  (base.rules.spread, base.wind.east) = (0.2, 0.5)
+  base
+}
+
+// This was written when a change save knew its base by the wind and the rules too. Never change it.
+const windy_change_save = """
+  57494c444649524501000000000000007b0100000000000001000000000000009e6870efb6e84c394100000000000000
+  420000000000000007000000000000000000000000000000000000000000e03f00000000000000009a9999999999c93f
+  000000000000d03f000000000000c03f7b14ae47e17a943ffca9f1d24d62403f20000000000000000300000000000000
+  e100020100000000000000000000000000000001000000000000003e0000000000000000000000000000000000000000
+  00000000020100000000000000000000000000000001000000000000003e000000000000000000000000000000000000
+  000000000000010000000000000000000000000000000000000000000000000101000000000000000100000000000000
+  00000000000000003e000000000000000000000000000000000000000000000000400000000000000000000000000000
+  0000000000000000000040000000000000000000000000000000000000000000000000eba8c3d0ddc3cfd6
+  """
+
+test "a change save that knows its base's wind and rules still loads against that base" {
+  var world = windy_base()
+  world.set_dampness(Region.around(Point(64, 65)), 3)
+  expect World.load_changes(from_hex(windy_change_save), windy_base()).save() == world.save()
+  expect World.load_changes(from_hex(windy_change_save), world) fails :wrong_base
+  expect World.load_changes(from_hex(windy_change_save), windy_base().future(1)) fails :wrong_base
+}
+
+test "an old change save whose base had the default wind and rules loads once they're tuned" {
+  var base = first_base()
+  (base.rules.regrowth, base.wind.east) = (0.03, 0.5)
+  expect World.load_changes(from_hex(first_change_save), base) == first_world()
+}

@@ -159,6 +159,37 @@ test "a loaded world reports none of its base's edits, and leaves the base alone
   expect loaded.step().is_empty() and not base.step().is_empty()
 }
 
+fn damp_corner_base(seed: u64, is_windy: Bool) -> World {
+  var base = World(65, 66, seed, _ => Ground { fuel: 5 })
+  if is_windy { (base.rules.spread, base.wind.east) = (0.2, 0.5) }
+  base
+}
+
+fn damp_corner_save() -> List<u8> {
+  base = damp_corner_base(7, is_windy: true)
+  var world = base.future()
+  world.set_dampness(Region.around(Point(64, 65)), 3)
+  world.save_changes(base)
+}
+
+test "a change save loads after its base's wind and rules have changed, and has its own" {
+  loaded = World.load_changes(damp_corner_save(), damp_corner_base(7, is_windy: false))
+  expect loaded.rules == Rules { spread: 0.2 } and loaded.wind == Wind { east: 0.5 }
+  expect loaded.cell(Point(64, 65)) == Cell { fuel: 5, planted: 5, dampness: 3 }
+}
+
+test "another seed, count of ticks or cell is the wrong base, in either weather" {
+  is_windy = each(false, true)
+  var other = damp_corner_base(7, is_windy)
+  match each(0..3) {
+    0 => other = damp_corner_base(8, is_windy)
+    1 => other.step()
+    else => other.set_dampness(Region(0, 0, 1, 1), 1)
+  }
+
+  expect World.load_changes(damp_corner_save(), other) fails :wrong_base
+}
+
 test "a base that differs in any way is the wrong base" {
   save = ragged().future(1).save_changes(ragged())
   var other = ragged()
