@@ -27,6 +27,8 @@
 16. A game that adds the package as README.md says can be released at the first try, whichever calls
     it uses.
 17. A step's or a forecast's memory goes with the tiles that it works on, however many embers fly.
+18. A change save loads the same world, whatever its base's wind and rules have become. README.md
+    gives the limit for those that earlier versions wrote.
 
 ## Other rules
 - A firebreak whose cells touch only at their corners is unbroken. Two cells that are burned out or

@@ -134,6 +134,20 @@ pub fn by_change_save(world: World, base: World, same_base: World) -> World {
   loaded
 }
 
+// Any base serves that has the same size, cells, seed and count of ticks, whatever its wind and
+// rules are, and however it stores its tiles.
+pub fn against_tuned_base(world: World, base: World, tuned: World) -> World {
+  proved require world.ticks <= 1 << 55 and base.looks_like(tuned)
+
+  claim fails == (world.bounds() != base.bounds())
+  claim if succeeds { result.agrees_with(world) }
+
+  save = world.save_changes(base)
+  loaded = World.load_changes(save, tuned)
+  proof wildfire.agree_by_change_save(save, world, base, loaded, tuned)
+  loaded
+}
+
 // Worlds that agree like that go on agreeing, in any weather and for any number of ticks.
 pub fn play_on(edit saved: World, edit loaded: World, weather: [(Rules, Wind)]) {
   proved require loaded.looks_like(saved)

@@ -1,7 +1,7 @@
 import random
 import tasks { Limits }
 import wildfire { Cell, Ground, Point, Region, Rules, Wind, World }
-import ./games { any_actions, any_world, play }
+import ./games { any_actions, any_point_on, any_rules, any_wind, any_world, play }
 import ./helpers { cells_of, count, run }
 
 fn reloaded(world: World) -> World {
@@ -188,6 +188,31 @@ test "another seed, count of ticks or cell is the wrong base, in either weather"
   }
 
   expect World.load_changes(damp_corner_save(), other) fails :wrong_base
+}
+
+test "a base serves just if it has the same cells, seed and ticks, in any weather" (seed: u64) {
+  set_time_limit(120s)
+  var rng = random.new(seed)
+  var base = any_world(edit rng, 67, 5)
+  play(edit base, any_actions(edit rng, base.bounds(), rng.below(4)))
+  var world = base.future()
+  play(edit world, any_actions(edit rng, world.bounds(), 4))
+  save = world.save_changes(base)
+
+  var other = reloaded(base)
+  if rng.chance(0.7) { other.rules = any_rules(edit rng) }
+  if rng.chance(0.7) { other.wind = any_wind(edit rng) }
+  expect World.load_changes(save, other) == world
+
+  point = any_point_on(edit rng, other.bounds())
+  cell = other.cell(point) else panic("it's on the map")
+  match rng.below(3) {
+    0 => other = other.future(1)
+    1 => other.step()
+    else => other.set_dampness(Region.around(point), (cell.dampness + 1) % 8)
+  }
+
+  expect World.load_changes(save, other) fails :wrong_base
 }
 
 test "a base that differs in any way is the wrong base" {
