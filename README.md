@@ -89,8 +89,15 @@ fn main() {
 }
 ```
 
-A base has to match in everything that a full save holds, including its seed, its count of ticks, the
-wind and the rules. Loading fails with a `SaveError`, which prints as a sentence:
+A base serves if it has the same size, cells, seed and count of ticks, whatever its wind and rules are.
+The loaded world has the save's wind and rules, so to tune a game that's under way, set them after
+loading.
+
+There's one limit. If a change save was written before that rule, and its base had a wind, or rules
+other than the defaults, it still needs a base with that wind and those rules. Load it against such a
+base, and its next save will follow the rule.
+
+Loading fails with a `SaveError`, which prints as a sentence:
 
 | Reason | When |
 |-|-|
@@ -113,7 +120,7 @@ an IEEE 754 double, and zero is written without a sign.
 | 8 | The version, which is 1 |
 | 16 | The length of the whole save, in bytes |
 | 24 | 0 in a full save, and 1 in a change save |
-| 32 | 0 in a full save. In a change save, the check of the base's full save |
+| 32 | 0 in a full save. In a change save, the base's check |
 | 40, 48 | The width and the height, from 1 to 2^56 |
 | 56 | The seed |
 | 64 | The count of ticks, up to 2^55 |
@@ -122,6 +129,11 @@ an IEEE 754 double, and zero is written without a sign.
 | 128 | `ember_reach`, up to 2^56 |
 | 136 | The tiles' entries, one after another |
 | The last word | The check, which is the CRC-64/XZ of all the bytes before it |
+
+The *base's check* is the check that its full save would have with still air, and with the rules 0.1,
+0.25, 0.125, 0.02, 0.0005 and 32, in the order above. Those are today's defaults, and stay fixed here
+if the defaults change. Earlier versions of the package wrote the check of the base's own full save,
+and loading accepts that too. Nothing else in their saves differs, so the version is still 1.
 
 Every version will keep the first three words and the check. Test the signature, the length and the
 check before the version.
@@ -235,9 +247,10 @@ Proved, for every map and whatever the game does:
   tested, even for a chance of 0 or 1. The exception is `embers: 0.0`, which is proved to stop embers.
 - **Saving and loading.** A world's save loads, by either kind, and gives the same size, cells, seed,
   count of ticks, wind and rules. The world must have at most 2^55 ticks, and a size that the game
-  accepts. A change save needs its base, or one with the same full save. Given the same weather, the
-  saved world and the loaded one then have the same cells after any number of ticks. That their
-  futures and forecasts match too is only tested.
+  accepts. A change save loads against any base with the same size, cells, seed and count of ticks as
+  its own, whatever that one's wind and rules are. Given the same weather, the saved world and the
+  loaded one then have the same cells after any number of ticks. That their futures and forecasts
+  match too is only tested.
 - **Loading any bytes** ends without a panic. If it gives a world, the rules above hold for it, apart
   from those of a new world.
 - **Damage.** A save that's cut short, lengthened or has any one byte changed never loads.
@@ -253,7 +266,7 @@ Only tested:
 - A new map has the ground that it was given.
 - Quiet tiles do sleep.
 - A save has just the bytes that the format above gives, so it depends on no history and keeps to its
-  sizes. They're compared with those of a plain writer, and saves from version 1 are kept and loaded.
+  sizes. They're compared with those of a plain writer, and earlier saves are kept and loaded.
 - Each refusal has the right reason, a wrong base is refused, and a forged size takes no memory.
 - A loaded world reports no earlier edits, and stores its tiles as the saved one did. A wind or a
   chance of -0.0, which is saved as 0.0, acts the same.

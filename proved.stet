@@ -128,10 +128,7 @@ pub fn by_change_save(world: World, base: World, same_base: World) -> World {
 
   spec base_save = base.save()
   proof wildfire.agree_if_saved_alike(base_save, base, same_base)
-  save = world.save_changes(base)
-  loaded = World.load_changes(save, same_base)
-  proof wildfire.agree_by_change_save(save, world, base, loaded, same_base)
-  loaded
+  against_tuned_base(world, base, same_base)
 }
 
 // Any base serves that has the same size, cells, seed and count of ticks, whatever its wind and
@@ -142,6 +139,7 @@ pub fn against_tuned_base(world: World, base: World, tuned: World) -> World {
   claim fails == (world.bounds() != base.bounds())
   claim if succeeds { result.agrees_with(world) }
 
+  proof wildfire.serve_alike(base, tuned)
   save = world.save_changes(base)
   loaded = World.load_changes(save, tuned)
   proof wildfire.agree_by_change_save(save, world, base, loaded, tuned)

@@ -81,6 +81,29 @@ pub proof fn agree_by_change_save(
   saves.same_by_changes(save, world.grid, base.grid, loaded.grid, other_base.grid)
 }
 
+// A change save can't tell two bases apart by their wind, their rules or how they're stored.
+pub proof fn serve_alike(base: World, other: World) {
+  require base.looks_like(other)
+
+  claim base.checks().untuned == other.checks().untuned
+
+  prove every point: Point {
+    base.grid.at(point.x, point.y) == other.grid.at(point.x, point.y)
+  } by {
+    prove base.at(point) == other.at(point)
+  }
+
+  prove identical(base.header().untuned(), other.header().untuned())
+
+  saves.same_check(
+    base.header().untuned(),
+    base.checks().untuned,
+    base.grid,
+    other.checks().untuned,
+    other.grid,
+  )
+}
+
 // Worlds with the same full save agree.
 pub proof fn agree_if_saved_alike(save: [u8], world: World, other: World) {
   require world.is_saved_in(save), other.is_saved_in(save), world.ticks <= 1 << 55

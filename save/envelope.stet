@@ -31,14 +31,23 @@ const check_size = 8
 pub fn seal(body: [u8]) -> List<u8> {
   claim is_sealed(result) and body_of(result) == body
 
-  length = body_at + body.size + check_size
-  var save = copy signature
-  save.reserve(length)
-  save.put_le64(version)
-  save.put_le64(u64(length))
+  var save = front(body.size)
+  save.reserve(body.size + check_size)
   save.extend(body)
   save.put_le64(crc.crc64(0, save))
   save
+}
+
+// The check that `seal` would give a body that has these two parts.
+pub fn check_for(first: [u8], rest: [u8]) -> u64 {
+  crc.crc64(crc.crc64(crc.crc64(0, front(first.size + rest.size)), first), rest)
+}
+
+fn front(body_size: Size) -> List<u8> {
+  var bytes = copy signature
+  bytes.put_le64(version)
+  bytes.put_le64(u64(body_at + body_size + check_size))
+  bytes
 }
 
 // Returns the body.
@@ -60,7 +69,7 @@ pub fn open(save: [u8]) -> [u8] fails SaveError {
   save[body_at..end]
 }
 
-pub fn check_of(save: [u8]) -> u64 {
+fn check_of(save: [u8]) -> u64 {
   require save.size >= check_size
 
   save.load_le64(save.size - check_size)

@@ -13,6 +13,23 @@ pub const size = 96
 // overflow in a later step or forecast.
 pub const most_ticks = 1 << 55
 
+// A change save knows its base by this header, so that a game can tune the base's wind and rules.
+// The numbers are part of the format, and have to stay as they are if the defaults change.
+pub fn Header.untuned(self) -> Header {
+  Header {
+    ..self,
+    wind: Wind { east: 0.0, south: 0.0 },
+    rules: Rules {
+      spread: 0.1,
+      burn: 0.25,
+      smoke_fade: 0.125,
+      regrowth: 0.02,
+      embers: 0.0005,
+      ember_reach: 32,
+    },
+  }
+}
+
 pub fn encode(header: Header) -> List<u8> {
   claim result.size == size
   claim decode(result) == if header.ticks <= most_ticks { some(header) } else { none }

@@ -4,6 +4,7 @@
 part proofs/save
 
 import ../map/grid as grids { Grid }
+import ../map/sheet { same_sheet }
 import ../map/tile { Tile }
 import ../map/tiling as tilings { Tiling }
 import ../tick/laws
@@ -25,23 +26,42 @@ pub fn full(header: Header, grid: Grid) -> List<u8> {
   claim envelope.is_sealed(result) and header_of(result) == read_back(header)
   claim is_full(result, grid.tiling) and gives_all(result, grid)
 
+  envelope.seal(full_body(header, grid))
+}
+
+fn full_body(header: Header, grid: Grid) -> List<u8> {
+  proved require grid.is_sound()
+  claim body_begins(result, full_kind, 0)
+  claim headers.decode(result[header_at..entries_at]) == read_back(header)
+  claim are_first_tiles(result[entries_at..], grid, grid.tiles.size)
+
   var body = begin(full_kind, 0, header)
   for index in 0..grid.tiles.size {
-    spec list = list_in(body)
-
-    invariant list.size == index and every done, entry in list {
-      entry.index == done
-        and gives(entry, grid.tiling, grid.tiles[done])
-        and is_sound(entry, grid.tiling)
-    }
+    invariant body.size >= entries_at and are_first_tiles(body[entries_at..], grid, index)
 
     put_tile(edit body, grid, index)
   }
 
-  envelope.seal(body)
+  body
 }
 
-// `base_check` is the check of the base's full save.
+// A change save holds the check that its base's full save would have with an untuned header. Those
+// that earlier versions wrote hold the check of the base's own full save.
+pub data BaseChecks { untuned: u64, own: u64 }
+
+pub fn base_checks(header: Header, grid: Grid) -> BaseChecks {
+  proved require grid.is_sound()
+  claim is_check_of(result.untuned, header.untuned(), grid)
+
+  body = full_body(header, grid)
+  tiles = body[entries_at..]
+  BaseChecks { untuned: full_check(header.untuned(), tiles), own: full_check(header, tiles) }
+}
+
+fn full_check(header: Header, tiles: [u8]) -> u64 {
+  envelope.check_for(begin(full_kind, 0, header), tiles)
+}
+
 pub fn changes(header: Header, grid: Grid, base: Grid, base_check: u64) -> List<u8> {
   proved require grid.tiling == base.tiling and grid.is_sound()
   claim envelope.is_sealed(result) and header_of(result) == read_back(header)
@@ -83,6 +103,7 @@ fn put_tile(edit body: List<u8>, grid: Grid, index: Size) {
     and list_in(body) == list_in(old body) + [entry]
     and entry.index == index
     and gives(entry, grid.tiling, grid.tiles[index])
+    and is_encoded(entry, grid.tiling, grid.tiles[index])
     and is_sound(entry, grid.tiling)
 
   cells = sheets.encode(grid.tiles[index].sheet(), grid.tiling.area_of(index))
@@ -159,11 +180,11 @@ pub fn load_full(save: [u8], max_width: Size, max_height: Size) -> Loaded fails 
 }
 
 // The result shares each tile that the save doesn't list with the base.
-pub fn load_changes(save: [u8], base: Grid, base_check: u64) -> Loaded fails SaveError {
+pub fn load_changes(save: [u8], base: Grid, checks: BaseChecks) -> Loaded fails SaveError {
   proved require base.is_summed_up() and base.is_sound()
   claim if header_of(save) is some(header)
       and Tiling(header.width, header.height) == base.tiling
-      and is_changes(save, base.tiling, base_check) {
+      and is_changes(save, base.tiling, checks.untuned) {
     succeeds
   }
 
@@ -176,7 +197,10 @@ pub fn load_changes(save: [u8], base: Grid, base_check: u64) -> Loaded fails Sav
 
   contents = open(save)
   header = contents.header
-  if contents.base_check != base_check { fail :wrong_base }
+  if contents.base_check != checks.untuned and contents.base_check != checks.own {
+    fail :wrong_base
+  }
+
   if Tiling(header.width, header.height) != base.tiling { fail :damaged }
 
   listed = entries.split(contents.entries) else fail :damaged

@@ -10,9 +10,7 @@ import ./helpers { run }
 fn plain_save(world: World, base: World?) -> List<u8> {
   var save = copy "WILDFIRE".bytes
   for word in [1, 0, Int(base is not none)] { save.put_le64(u64(word)) }
-  save.put_le64(
-    if base is some(known) { plain_save(known, none).last_items(8).load_le64(0) } else { 0 }
-  )
+  save.put_le64(if base is some(known) { base_check(known) } else { 0 })
 
   Region { right, bottom, .. } = world.bounds()
   for word in [u64(right), u64(bottom), world.seed, u64(world.ticks)] { save.put_le64(word) }
@@ -43,6 +41,20 @@ fn plain_save(world: World, base: World?) -> List<u8> {
   save.store_le64(16, u64(save.size + 8))
   save.put_le64(crc.crc64(0, save))
   save
+}
+
+fn base_check(take base: World) -> u64 {
+  base.wind = Wind { east: 0.0, south: 0.0 }
+  base.rules = Rules {
+    spread: 0.1,
+    burn: 0.25,
+    smoke_fade: 0.125,
+    regrowth: 0.02,
+    embers: 0.0005,
+    ember_reach: 32,
+  }
+
+  plain_save(base, none).last_items(8).load_le64(0)
 }
 
 // Row by row, with none past the map's edges.

@@ -215,18 +215,16 @@ test "a base serves just if it has the same cells, seed and ticks, in any weathe
   expect World.load_changes(save, other) fails :wrong_base
 }
 
-test "a base that differs in any way is the wrong base" {
+test "a base that differs in more than its wind and rules is the wrong base" {
   save = ragged().future(1).save_changes(ragged())
   var other = ragged()
-  match each(0..9) {
+  match each(0..7) {
     0 => other.set_dampness(Region.around(Point(64, 65)), 1)
     1 => other.plant(Region.around(Point(0, 0)), 4)
     2 => other.ignite(Region.around(Point(64, 0)))
     3 => other = other.future(1)
     4 => other.step()
-    5 => other.wind.south = 0.1
-    6 => other.rules.ember_reach += 1
-    7 => other = World(66, 66, 1, _ => Ground { fuel: 5 })
+    5 => other = World(66, 66, 1, _ => Ground { fuel: 5 })
     else => other = World(1, 1, 1, _ => Ground { fuel: 5 })
   }
 

@@ -50,6 +50,27 @@ proof fn joins(first: [u8], second: [u8]) {
   if end > 0 { joins(first[end..], second) }
 }
 
+// A list of entries has just one encoding.
+pub proof fn same_bytes(bytes: [u8], others: [u8]) {
+  require is_whole(bytes), is_whole(others), listed(bytes) == listed(others)
+  decreases bytes.size
+
+  claim bytes == others
+
+  end = first_end(bytes)
+  if end > 0 {
+    prove first_end(others) > 0 and listed(bytes)[0] == listed(others)[0]
+    prove first_end(others) == end
+    prove bytes.load_le64(0) == others.load_le64(0) and bytes.load_le16(8) == others.load_le16(8)
+    prove bytes[..8] == others[..8]
+    prove bytes[8..10] == others[8..10]
+    prove bytes[10..end] == others[10..end]
+    prove listed(bytes[end..]) == listed(bytes)[1..]
+      and listed(others[end..]) == listed(others)[1..]
+    same_bytes(bytes[end..], others[end..])
+  }
+}
+
 // Whether `after` is `before` with one more entry.
 pub spec fn is_added(before: [u8], after: [u8], index: Int, cells: [u8]) -> Bool {
   before.is_prefix_of(after)

@@ -41,6 +41,31 @@ spec fn gives(entry: Listed, tiling: Tiling, tile: Tile) -> Bool {
   }
 }
 
+// Whether it gives them in just the bytes that `sheets.encode` does.
+spec fn is_encoded(entry: Listed, tiling: Tiling, tile: Tile) -> Bool {
+  opaque
+
+  0 <= entry.index < tiling.columns * tiling.rows
+    and entry.index <= Size.largest()
+    and tile.sheet() returns _
+    and sheets.encode(tile.sheet(), tiling.area_of(entry.index)) returns _
+    and entry.cells == sheets.encode(tile.sheet(), tiling.area_of(entry.index))
+}
+
+// Whether the bytes are the entries of a grid's first n tiles.
+spec fn are_first_tiles(bytes: [u8], grid: Grid, n: Int) -> Bool {
+  list = entries.listed(bytes)
+  entries.is_whole(bytes)
+    and list.size == n
+    and n <= grid.tiles.size
+    and every index, entry in list {
+      entry.index == index
+        and gives(entry, grid.tiling, grid.tiles[index])
+        and is_encoded(entry, grid.tiling, grid.tiles[index])
+        and is_sound(entry, grid.tiling)
+    }
+}
+
 spec fn is_sound(entry: Listed, tiling: Tiling) -> Bool {
   opaque
 
@@ -128,22 +153,86 @@ pub proof fn same_by_changes(save: [u8], grid: Grid, base: Grid, other: Grid, ot
 
   claim laws.have_same_cells(grid, other)
 
+  tiles_are_alike(base, other_base)
   prove every index, tile in grid.tiles { are_alike(tile, other.tiles[index]) } by {
-    prove every y in 0..64 {
-      every x in 0..64 {
-        base.tiles[index].at(x, y) == other_base.tiles[index].at(x, y)
-      }
-    } by {
-      point = grid.tiling.point_in(index, x, y)
-      prove base.at(point.x, point.y) == other_base.at(point.x, point.y)
-    }
-
+    prove are_alike(base.tiles[index], other_base.tiles[index])
     if list_of(save).first_where(entry => entry.index == index) is some(entry) {
       prove gives(entry, grid.tiling, tile) and gives(entry, grid.tiling, other.tiles[index])
     } else {
       prove not is_listed(list_of(save), index)
       prove are_alike(tile, base.tiles[index])
         and are_alike(other.tiles[index], other_base.tiles[index])
+    }
+  }
+}
+
+// Whether it's the check of the full save that has this header and these cells.
+pub spec fn is_check_of(check: u64, header: Header, grid: Grid) -> Bool {
+  any tiles: List<u8> {
+    are_first_tiles(tiles, grid, grid.tiles.size)
+      and full_check(header, tiles) returns _
+      and full_check(header, tiles) == check
+  }
+}
+
+// A check depends on the cells, and not on how they're stored.
+pub proof fn same_check(header: Header, check: u64, grid: Grid, other_check: u64, other: Grid) {
+  require is_check_of(check, header, grid), is_check_of(other_check, header, other)
+  require laws.have_same_cells(grid, other)
+
+  claim check == other_check
+
+  prove every tiles: List<u8> {
+    every others: List<u8> {
+      if are_first_tiles(tiles, grid, grid.tiles.size)
+          and are_first_tiles(others, other, other.tiles.size) {
+        tiles == others
+      }
+    }
+  } by {
+    same_entries(tiles, grid, others, other)
+  }
+}
+
+proof fn same_entries(tiles: [u8], grid: Grid, others: [u8], other: Grid) {
+  require are_first_tiles(tiles, grid, grid.tiles.size),
+    are_first_tiles(others, other, other.tiles.size)
+  require laws.have_same_cells(grid, other)
+
+  claim tiles == others
+
+  tiles_are_alike(grid, other)
+  prove every index, entry in entries.listed(tiles) { entry == entries.listed(others)[index] } by {
+    same_entry(
+      grid.tiling,
+      entry,
+      grid.tiles[index],
+      entries.listed(others)[index],
+      other.tiles[index],
+    )
+  }
+
+  entries.same_bytes(tiles, others)
+}
+
+proof fn same_entry(tiling: Tiling, entry: Listed, tile: Tile, other_entry: Listed, other: Tile) {
+  require is_encoded(entry, tiling, tile), is_encoded(other_entry, tiling, other)
+  require entry.index == other_entry.index, are_alike(tile, other)
+
+  claim entry == other_entry
+
+  same_sheet(tile.sheet(), other.sheet())
+}
+
+proof fn tiles_are_alike(grid: Grid, other: Grid) {
+  require laws.have_same_cells(grid, other)
+
+  claim every index, tile in grid.tiles { are_alike(tile, other.tiles[index]) } by {
+    prove every y in 0..64 {
+      every x in 0..64 { tile.at(x, y) == other.tiles[index].at(x, y) }
+    } by {
+      point = grid.tiling.point_in(index, x, y)
+      prove grid.at(point.x, point.y) == other.at(point.x, point.y)
     }
   }
 }
