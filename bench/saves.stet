@@ -95,9 +95,38 @@ fn save_a_quiet_map() {
   check(World.load(save, 8192, 8192).awake_tiles() == 0, "quiet tiles sleep once they're loaded")
 }
 
+// It's the best of several tries, since the machine may be busy.
+fn time_of<T: Owned>(work: fn() -> T fails SaveError) -> Duration {
+  var best = 1h
+  for _ in 0..5 {
+    start = Clock.monotonic()
+    _ = work()
+    best = min(best, Clock.monotonic() - start)
+  }
+
+  best
+}
+
+fn autosave_a_huge_map() {
+  base = level_map(32_768)
+  check(base.save_changes(base).size <= kilobyte, "a huge map doesn't differ from itself")
+
+  var world = base.future()
+  world.wind = Wind { east: 0.7 }
+  world.ignite(Region.around(Point(900, 1000), 2))
+  for _ in 0..100 { world.step() }
+  save = world.save_changes(base)
+  check(World.load_changes(save, base).burning_cells() == 1343, "its fire is saved")
+
+  check(time_of(() => base.save_changes(base)) <= 130ms, "saving no changes is quick")
+  check(time_of(() => world.save_changes(base)) <= 130ms, "saving a small fire is quick")
+  check(time_of(() => World.load_changes(save, base)) <= 68ms, "loading it is quick")
+}
+
 fn main() {
   resume_a_fire()
   tune_the_rules()
   save_a_firebreak()
   save_a_quiet_map()
+  autosave_a_huge_map()
 }
