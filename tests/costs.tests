@@ -3,7 +3,7 @@
 
 import random
 import tasks { Limits }
-import wildfire { Point, Region, World }
+import wildfire { Ground, Point, Region, World }
 import ./games { Action, any_actions, any_point_on, any_rules, any_wind, any_world, play }
 import ./helpers { count, forest, run }
 
@@ -104,6 +104,24 @@ test "thinning's time goes with the part of its region that's on the map" {
   })
 
   expect count(thinned, (_, cell) => cell.fuel == 0) == 10
+}
+
+// The time is too little to unpack the rows of a hundred tiles. The base shares none with the
+// world.
+test "quiet, level ground costs a change save little, whatever the map's shape" (seed: u64) {
+  set_time_limit(120s)
+  var rng = random.new(seed)
+  thin = rng.between(1, 64)
+  (width, height) = [(6400, thin), (thin, 6400), (576 + thin, 640)][rng.below(3)]
+  ground = Ground { fuel: rng.below(8), dampness: rng.below(8) }
+  var world = World(width, height, seed, _ => ground)
+  world.plant(Region(0, 0, 64 * rng.below(100), 64 * rng.below(100)), rng.below(8))
+  (world.rules, world.wind) = (any_rules(edit rng), any_wind(edit rng))
+  base = World.load(world.save(), width, height)
+
+  limits = Limits { cpu: :total(30us) }
+  save = tasks.isolated(limits: limits, () => world.save_changes(base))
+  tasks.isolated(limits: limits, () => { _ = World.load_changes(save, base) })
 }
 
 // A thousand tiles in a row, all on fire.
