@@ -204,13 +204,26 @@ cells, against the map as it was first made. Saving and loading use one core.
 | The end of the long game, in full | 15.2 MB | 60 ms | 50 ms |
 | The same, as changes | 12.7 MB | 70 ms | 60 ms |
 | Ground that differs in each cell, with no fire, in full | 80 MB | 100 ms | 80 ms |
-| The same, as changes | 144 bytes | 140 ms | 90 ms |
+| The same, as changes | 144 bytes | 100 ms | 90 ms |
 | That ground with fire in every tile, in full | 122 MB | 150 ms | 130 ms |
 | The same, as changes | 122 MB | 310 ms | 270 ms |
 
 A new map of that size whose ground is level takes 245,904 bytes in full. Saving briefly takes two or
-three times the save's size in memory. Saving or loading changes also makes the base's full save, to
-find its check, so its time and memory go with the whole map, however little has changed.
+three times the save's size in memory.
+
+Quiet, level ground costs a save very little. That's a tile that's fully grown, with no fire or smoke,
+and one fuel and one dampness in all of its cells. These are for 32,768 by 32,768 cells of it:
+
+| | Size | Saving | Loading |
+|-|-:|-:|-:|
+| No changes | 144 bytes | 17 ms | 28 ms |
+| The changes from one fire of 1,343 cells | 10.5 KB | 17 ms | 28 ms |
+
+Some of a change save's cost still goes with the whole map, however little has changed:
+- Saving and loading both encode each of the base's tiles, to find its check. That takes about 0.06 µs
+  for a quiet, level tile, and 2 to 10 µs for any other, including one that's burned or thinned. It
+  briefly takes up to twice the size of the base's full save in memory.
+- Saving compares each tile with the base's, and loading makes a new list of all the tiles.
 
 ## What's proved, and what's tested
 The main claims are in wildfire.stet and proved.stet. tick/plain.stet states a tick's rules for one
@@ -271,6 +284,7 @@ Only tested:
 - A loaded world reports no earlier edits, and stores its tiles as the saved one did. A wind or a
   chance of -0.0, which is saved as 0.0, acts the same.
 - Ticks, edits, forecasts and saving don't panic.
+- Quiet, level ground costs a change save little, on a map of any shape.
 - A step's or a forecast's memory goes with its tiles, whatever the wind and the rules are.
 - A forecast's memory doesn't grow with each future or tick. An edit, or one line of a firebreak,
   takes time at most in proportion to the map, and thinning's goes with the part of its region that's

@@ -119,6 +119,22 @@ pub inline fn Packed.band(self, place: Place) -> LevelBand {
   LevelBand { ones: @rows(@ones, place), twos: @rows(@twos, place), fours: @rows(@fours, place) }
 }
 
+// Whether its first `height` rows are `row`, and any others are blank. It reads just two of them.
+pub inline fn Packed.repeats(self, row: Levels, height: Int) -> Bool {
+  proved require 1 <= height <= side
+  claim every y in 0..64 {
+    if result {
+      @at(y) == if y < height { row } else { levels.zeros }
+    }
+  } by {
+    if y < height { same_row(self, 0, y) } else { same_row(self, height, y) }
+  }
+
+  starts = @ones.starts | @twos.starts | @fours.starts
+  if height == side { return starts == 1 and @row(0) == row }
+  starts & ~(u64(1) << height) == 1 and @row(0) == row and @row(height) == levels.zeros
+}
+
 pub inline fn Packed.prefetch(self) { @words.prefetch(0) }
 
 pub simd fn Packed.unpacked(self) -> Layer {

@@ -115,7 +115,7 @@ inline fn Sheet.impossible_cells(self, y: Offset, on_map: u64) -> u64 {
   overgrown | unfueled | smokeless | off_map
 }
 
-inline fn cells_on_map(area: Region, y: Offset) -> u64 {
+pub inline fn cells_on_map(area: Region, y: Offset) -> u64 {
   proved require is_part(area)
   claim every x in 0..64 { has_bit(result, x) == is_on_map(area, x, y) }
 

@@ -9,8 +9,10 @@ import ../bits/plane { Offset, Plane, side }
 import ./activity { Activity }
 import ./cell { Cell, Edit }
 import ./fire as fires { Fire, Row }
-import ./sheet { Sheet }
+import ./geometry { Region }
+import ./sheet { Sheet, cells_on_map, is_on_map }
 import ./smoke { Smoke }
+import ./tiling { is_part }
 
 // `edit_value` copies what's in a Frozen even if it has one owner, so this makes that one pointer.
 pub type Shared<T> = Frozen<Box<T>>
@@ -189,6 +191,41 @@ pub fn Tile.sheet(self) -> Sheet {
   }
 
   sheet
+}
+
+// The cell that fills a tile of quiet, level ground, which covers `area` of the map. It's none for
+// any other tile. That takes far less time to find than a sheet does.
+pub fn Tile.level_cell(self, area: Region) -> Cell? {
+  proved require is_part(area)
+  claim if result is some(cell) {
+    every y in 0..64 {
+      every x in 0..64 {
+        @at(x, y) == if is_on_map(area, x, y) { cell } else { Cell {} }
+      }
+    }
+  }
+
+  if @land is not :grown or @smoke is not none { return none }
+  cell = @cell(0, 0)
+  (columns, height) = (cells_on_map(area, 0), area.bottom - area.top)
+  planted = Levels.filled(cell.planted).only(columns)
+  dampness = Levels.filled(cell.dampness).only(columns)
+  if not @terrain.planted.repeats(planted, height) { return none }
+  if not @terrain.dampness.repeats(dampness, height) { return none }
+
+  prove cell.is_untouched()
+  prove every y in 0..64 {
+    every x in 0..64 {
+      @at(x, y) == if is_on_map(area, x, y) { cell } else { Cell {} }
+    }
+  } by {
+    prove @at(x, y).is_untouched()
+    prove is_on_map(area, x, y) == (y < height and has_bit(columns, x))
+    prove @planted_row(y).at(x) == if is_on_map(area, x, y) { cell.planted } else { 0 }
+    prove @dampness_row(y).at(x) == if is_on_map(area, x, y) { cell.dampness } else { 0 }
+  }
+
+  cell
 }
 
 // All that there is to know about one row.

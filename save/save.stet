@@ -77,6 +77,8 @@ pub fn changes(header: Header, grid: Grid, base: Grid, base_check: u64) -> List<
       is_listed(list, done) or are_alike(grid.tiles[done], base.tiles[done])
     }
 
+    // Most tiles are stored just as the base's are, and then they needn't be unpacked.
+    if tile == base.tiles[index] { continue }
     if tile.sheet() != base.tiles[index].sheet() { put_tile(edit body, grid, index) }
   }
 
@@ -106,7 +108,7 @@ fn put_tile(edit body: List<u8>, grid: Grid, index: Size) {
     and is_encoded(entry, grid.tiling, grid.tiles[index])
     and is_sound(entry, grid.tiling)
 
-  cells = sheets.encode(grid.tiles[index].sheet(), grid.tiling.area_of(index))
+  cells = sheets.encode_tile(grid.tiles[index], grid.tiling.area_of(index))
   entries.put(edit body, index, cells)
   proof entries.adds(old body, body, entries_at, index, cells)
   proof grids.tiles_fit(grid)

@@ -8,6 +8,7 @@ import ../bits/plane { Offset, side }
 import ../map/cell { Cell }
 import ../map/geometry { Region }
 import ../map/sheet as sheets { Rows, Sheet }
+import ../map/tile { Tile }
 import ../map/tiling { is_part }
 
 const layers = 5
@@ -15,16 +16,23 @@ const layers = 5
 // A count of rows, and the three words that each of them has.
 const run_size = 25
 
-// The tile covers `area` of the map.
+// The tile covers `area` of the map. Quiet, level ground needs no sheet, and gives the same bytes.
+pub fn encode_tile(tile: Tile, area: Region) -> List<u8> {
+  proved require is_part(area)
+  claim result == encode(tile.sheet(), area)
+
+  cell = tile.level_cell(area) else return encode(tile.sheet(), area)
+  proof sheets.same_sheet(tile.sheet(), Sheet.filled(cell, area))
+  encode_cell(cell)
+}
+
 pub fn encode(sheet: Sheet, area: Region) -> List<u8> {
   proved require is_part(area)
   claim describes(result, area, sheet)
   claim result.size <= 8000
 
   cell = sheet.at(0, 0)
-  if sheet == Sheet.filled(cell, area) {
-    return [u8(cell.fuel), u8(cell.planted), u8(cell.dampness), u8(cell.burn_age), u8(cell.smoke)]
-  }
+  if sheet == Sheet.filled(cell, area) { return encode_cell(cell) }
 
   var bytes = List<u8>()
   put_rows(edit bytes, sheet.fuel)
@@ -34,6 +42,10 @@ pub fn encode(sheet: Sheet, area: Region) -> List<u8> {
   put_rows(edit bytes, sheet.smoke)
   prove has_rows(rows_in(bytes), sheet)
   bytes
+}
+
+fn encode_cell(cell: Cell) -> List<u8> {
+  [u8(cell.fuel), u8(cell.planted), u8(cell.dampness), u8(cell.burn_age), u8(cell.smoke)]
 }
 
 fn put_rows(edit bytes: List<u8>, rows: Rows) {

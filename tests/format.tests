@@ -161,6 +161,8 @@ test "the saves of version 1 still load" {
   expect World.load_changes(from_hex(first_change_save), first_base()) == first_world()
 }
 
+test "a full save keeps its bytes" { expect first_world().save() == from_hex(first_full_save) }
+
 fn windy_base() -> World {
   var base = World(65, 66, 7, _ => Ground { fuel: 5 })
   (base.rules.spread, base.wind.east) = (0.2, 0.5)

@@ -33,3 +33,16 @@ proof fn counts_bits(word: u64, n: Int) {
 proof fn top_bit_counts(word: u64) {
   claim word.count_ones() == (word <<% 1).count_ones() + Int(has_bit(word, 63)) by bits
 }
+
+proof fn same_row(packed: Packed, first: Offset, y: Offset) {
+  require first <= y
+  require every row in first + 1..y + 1 {
+    not has_bit(packed.ones.starts | packed.twos.starts | packed.fours.starts, row)
+  }
+
+  decreases y
+
+  claim packed.at(y) == packed.at(first)
+
+  if first < y { same_row(packed, first, y - 1) }
+}
