@@ -1,9 +1,7 @@
 # Notes
 
 ## Open questions
-- **Does a burning cell go on burning if thinning takes all of its fuel?** The ticket says that only
-  its fuel changes, but a cell without fuel never burns (rule 1). We keep that rule, so it goes out, as
-  it does when it burns its last level. Its burn age becomes 0, and its smoke stays.
+None.
 
 ## Rules that must always hold
 1. A cell without fuel never burns.

@@ -54,7 +54,7 @@ The demo forecasts a fire with and without a firebreak, plays it out, and draws 
 `thin(region, amount)` slows a fire for a while. Each cell of the region loses `amount` levels of the
 fuel that it has now, from 0 to 7, or all of it if it has fewer. What was planted, its dampness and its
 smoke stay as they are, and it grows back as burned ground does. A burning cell goes on burning at the
-same burn age, unless it's left with no fuel, and then it goes out.
+same burn age, unless it's left with no fuel, and then it goes out and its smoke stays.
 
 To see what thinning would do for the town above, call `plan.thin(Region(1020, 700, 1080, 1300), 4)`
 in place of `cut_firebreak`. A forecast counts a thinned cell as burned only if fire reaches it.
