@@ -175,6 +175,7 @@ pub fn loads_when_damaged(world: World, base: World?, damage: Damage, attempt: A
   prove envelope.is_intact(save)
   match damage {
     :cut(size) if size < save.size => {
+      // What's left no longer has the length that it gives.
       proof envelope.shows_cut(save, size)
       save.truncate(size)
     }

@@ -34,18 +34,6 @@ pub proof fn same_levels(row: Levels, other: Levels) {
   require every x in 0..64 { row.at(x) == other.at(x) }
 
   claim row == other
-
-  prove every x in 0..64 {
-    has_bit(row.ones, x) == has_bit(other.ones, x)
-      and has_bit(row.twos, x) == has_bit(other.twos, x)
-      and has_bit(row.fours, x) == has_bit(other.fours, x)
-  } by {
-    prove row.at(x) == other.at(x)
-  }
-
-  plane.same_bits(row.ones, other.ones)
-  plane.same_bits(row.twos, other.twos)
-  plane.same_bits(row.fours, other.fours)
 }
 
 pub inline fn Levels.nonzero(self) -> u64 {

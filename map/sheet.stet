@@ -44,7 +44,6 @@ pub proof fn same_sheet(sheet: Sheet, other: Sheet) {
       and sheet.burn_age[y] == other.burn_age[y]
       and sheet.smoke[y] == other.smoke[y]
   } by {
-    prove every x in 0..64 { sheet.at(x, y) == other.at(x, y) }
     levels.same_levels(sheet.fuel[y], other.fuel[y])
     levels.same_levels(sheet.planted[y], other.planted[y])
     levels.same_levels(sheet.dampness[y], other.dampness[y])

@@ -220,7 +220,6 @@ pub fn Tile.level_cell(self, area: Region) -> Cell? {
     }
   } by {
     prove @at(x, y).is_untouched()
-    prove is_on_map(area, x, y) == (y < height and has_bit(columns, x))
     prove @planted_row(y).at(x) == if is_on_map(area, x, y) { cell.planted } else { 0 }
     prove @dampness_row(y).at(x) == if is_on_map(area, x, y) { cell.dampness } else { 0 }
   }

@@ -87,14 +87,6 @@ pub proof fn serve_alike(base: World, other: World) {
 
   claim base.checks().untuned == other.checks().untuned
 
-  prove every point: Point {
-    base.grid.at(point.x, point.y) == other.grid.at(point.x, point.y)
-  } by {
-    prove base.at(point) == other.at(point)
-  }
-
-  prove identical(base.header().untuned(), other.header().untuned())
-
   saves.same_check(
     base.header().untuned(),
     base.checks().untuned,

@@ -21,6 +21,7 @@ pub fn throw(index: Size, place: Place, thrown: Band, edit volleys: List<Volley>
   }
 
   for k in 0..band.height {
+    // Just the rows above this one have been added.
     invariant every volley: Volley {
       volleys.has(volley)
         == ((old volleys).has(volley)

@@ -173,7 +173,6 @@ fn land_volleys(volleys: [Volley], tick: Tick, edit grid: Grid, edit changes: Ch
 
   var flying = List<Ember>()
   for done, volley in volleys {
-    invariant grid.is_summed_up() and grid.tiling == old grid.tiling
     invariant every point: Point { have_landed(grid, old grid, tick, volleys, done, point) }
 
     spec before = grid

@@ -58,17 +58,7 @@ pub proof fn same_bytes(bytes: [u8], others: [u8]) {
   claim bytes == others
 
   end = first_end(bytes)
-  if end > 0 {
-    prove first_end(others) > 0 and listed(bytes)[0] == listed(others)[0]
-    prove first_end(others) == end
-    prove bytes.load_le64(0) == others.load_le64(0) and bytes.load_le16(8) == others.load_le16(8)
-    prove bytes[..8] == others[..8]
-    prove bytes[8..10] == others[8..10]
-    prove bytes[10..end] == others[10..end]
-    prove listed(bytes[end..]) == listed(bytes)[1..]
-      and listed(others[end..]) == listed(others)[1..]
-    same_bytes(bytes[end..], others[end..])
-  }
+  if end > 0 { same_bytes(bytes[end..], others[end..]) }
 }
 
 // Whether `after` is `before` with one more entry.

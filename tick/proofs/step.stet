@@ -202,12 +202,4 @@ proof fn all_are_gathered(tick: Tick, before: Grid, reports: [Report], volleys: 
     tick.is_from_volleys(ember, before.tiling, volleys)
       == any report in reports { tick.is_from_volleys(ember, before.tiling, report.volleys) }
   }
-
-  prove every report in reports {
-    every volley in report.volleys { volleys.has(volley) }
-  }
-
-  prove every volley in volleys {
-    any report in reports { report.volleys.has(volley) }
-  }
 }
