@@ -5,7 +5,8 @@ bit planes in tiles of 64 by 64 cells, rolls each chance for 64 cells at once, a
 sleep. The same seed and the same actions give the same world, on any number of cores.
 
 ## Using it
-Add it to your program with `stet add PATH_TO_THIS_FOLDER games/wildfire`.
+Add it to your program with `stet add PATH_TO_THIS_FOLDER games/wildfire`. Your game's first
+`stet release` proves the package's claims that it depends on, which takes about 4 minutes on 4 cores.
 
 ```stet
 import games/wildfire { Ground, Point, Region, Wind, World }
@@ -284,6 +285,10 @@ Only tested:
 - A loaded world reports no earlier edits, and stores its tiles as the saved one did. A wind or a
   chance of -0.0, which is saved as 0.0, acts the same.
 - Ticks, edits, forecasts and saving don't panic.
+- A game that uses the package can be released. slow/released.sh releases both examples above, a game
+  with one cell and one that makes every call. It takes about 20 minutes, so `stet test` doesn't run it.
+  Run it after changing the code, a proof or the version of Stet, since a game's release can miss a
+  proof that `stet prove` finds here.
 - Quiet, level ground costs a change save little, on a map of any shape.
 - A step's or a forecast's memory goes with its tiles, whatever the wind and the rules are.
 - A forecast's memory doesn't grow with each future or tick. An edit, or one line of a firebreak,
