@@ -50,8 +50,6 @@ None.
 - A wind or a chance of -0.0 is saved as 0.0, which is equal and acts the same.
 - A save whose check doesn't match is damaged, whatever version, size or base it names. One that's cut
   within its first eight bytes is damaged too, but one with any of those changed is not a save.
-- Quiet, level ground that's the same as the base's costs a change save very little time. That's a tile
-  that's fully grown, with no fire or smoke, and one fuel and one dampness in all of its cells.
 - A full save that's loaded against a base is refused as the wrong base, since it was made with none.
 - Loading doesn't ask whether some game could have led to its world, so a forged scar at tick 0 loads.
 - A save that claims more than 2^55 ticks is damaged. So a world that's forged to be just under that,
