@@ -1,4 +1,4 @@
-import ./tests/helpers { forest }
+import ./tests/helpers { forest, run }
 
 fn patchwork(point: Point) -> Ground {
   Ground { fuel: (point.x + 3 * point.y) % 8, dampness: (point.x / 5 + point.y) % 7 }
@@ -80,6 +80,13 @@ test "a firebreak follows its path, and puts out the fire on it" {
   expect world.picture(world.bounds()) == ["0*****", "707777", "770777", "777000"]
 }
 
+test "a firebreak's tie goes to the east or the south, from either end" {
+  (end, picture) = each((Point(2, 1), "066 600 666"), (Point(1, 2), "066 606 606"))
+  var world = World(3, 3, 7, _ => Ground { fuel: 6 })
+  world.cut_firebreak(each([Point(0, 0), end], [end, Point(0, 0)]))
+  expect world.picture(world.bounds()).join(" ") == picture
+}
+
 test "a firebreak of one point is a square" {
   var world = forest(4, 4)
   world.cut_firebreak([])
@@ -92,6 +99,39 @@ test "a firebreak that leaves the map is refused" {
   expect world.cut_firebreak([Point(0, 0), Point(4, 0)]) fails OffMap {
     point: Point { x: 4, y: 0 },
   }
+}
+
+test "a refused firebreak names its first point that's off the map, and cuts nothing" {
+  var world = World(4, 4, 7, _ => Ground { fuel: 6 })
+  expect world.cut_firebreak([Point(1, 1), Point(2, 2), Point(4, 0), Point(-1, 2)]) fails reason
+    and "{reason}" == "(4, 0) is off the map"
+  expect world.picture(world.bounds()) == ["6666", "6666", "6666", "6666"]
+  expect world.step().is_empty()
+}
+
+test "edits to a burning cell leave its smoke, and its burn age unless they put it out" {
+  var world = World(1, 1, 7, _ => Ground { fuel: 6, dampness: 7 })
+  (all, point) = (world.bounds(), Point(0, 0))
+  world.rules.burn = 0.0
+  world.ignite(all)
+  expect world.cell(point) == Cell { fuel: 6, planted: 6, dampness: 7, burn_age: 1 }
+
+  run(edit world, 3)
+  expect world.cell(point) == Cell { fuel: 6, planted: 6, dampness: 7, burn_age: 4, smoke: 7 }
+
+  world.ignite(all)
+  world.plant(all, 3)
+  expect world.cell(point) == Cell { fuel: 3, planted: 3, dampness: 7, burn_age: 4, smoke: 7 }
+
+  world.extinguish(all)
+  world.ignite(all)
+  expect world.cell(point) == Cell { fuel: 3, planted: 3, dampness: 7, burn_age: 1, smoke: 7 }
+
+  world.plant(all, 0)
+  expect world.cell(point) == Cell { dampness: 7, smoke: 7 }
+
+  world.step()
+  expect world.cell(point) == Cell { dampness: 7 }
 }
 
 test "worlds with the same cells are equal, however they got there" {

@@ -95,6 +95,17 @@ test "other bytes are not a save, and a higher version is newer" {
   expect kind.load(with_word(kind.save(burned(), base()), 8, 2), base()) fails :newer_version
 }
 
+test "a save's check, its version and its kind are tested before its size" {
+  world = World(65, 66, 7, _ => Ground { fuel: 5 })
+  var save = world.save()
+  expect World.load(save, 1, 1) fails :too_large
+
+  save.store_le64(8, 2)
+  expect World.load(save, 1, 1) fails :damaged
+  expect World.load(resealed(save), 1, 1) fails :newer_version
+  expect World.load(world.save_changes(world), 1, 1) fails :wrong_base
+}
+
 test "a forged cell that can't exist is damaged" {
   kind = each(Kind.all)
   expect kind.load(with_last_tile(kind, grown), base()) == base()

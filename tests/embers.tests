@@ -38,3 +38,13 @@ test "embers that leave the map are gone" {
   run(edit world, 10)
   expect burning_in(world, world.bounds()) == 10
 }
+
+test "embers with no reach light nothing, even in a gale" {
+  var world = World(130, 70, 7, _ => Ground { fuel: 6 })
+  world.rules = Rules { ..only_embers, ember_reach: 0 }
+  world.wind = Wind { east: 1.0, south: 1.0 }
+  world.ignite(Region(60, 60, 70, 70))
+  expect world.forecast(20, futures: 3).mean_burned(world.bounds()) == 100.0
+  run(edit world, 20)
+  expect world.burning_cells() == 100
+}

@@ -189,6 +189,18 @@ test "a change save that knows its base's wind and rules still loads against tha
   expect World.load_changes(from_hex(windy_change_save), windy_base().future(1)) fails :wrong_base
 }
 
+test "an old change save needs its base's wind and rules, until it's saved again" {
+  calm_base = World(65, 66, 7, _ => Ground { fuel: 5 })
+  expect World.load_changes(from_hex(windy_change_save), calm_base) fails :wrong_base
+
+  save = World.load_changes(from_hex(windy_change_save), windy_base()).save_changes(windy_base())
+  expect save.size == 379
+
+  loaded = World.load_changes(save, calm_base)
+  expect loaded.rules == Rules { spread: 0.2 } and loaded.wind == Wind { east: 0.5 }
+  expect loaded.cell(Point(64, 65)) == Cell { fuel: 5, planted: 5, dampness: 3 }
+}
+
 test "an old change save whose base had the default wind and rules loads once they're tuned" {
   var base = first_base()
   (base.rules.regrowth, base.wind.east) = (0.03, 0.5)

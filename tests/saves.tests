@@ -145,6 +145,22 @@ test "a change save lists just the tiles that differ" {
   expect unchanged < world.save_changes(base).size <= unchanged + 16
 }
 
+test "a change save lists thinned tiles only until they've grown back" {
+  base = World(65, 66, 7, _ => Ground { fuel: 5 })
+  var world = base.future()
+  world.rules.regrowth = 1.0
+  world.thin(world.bounds(), 1)
+  expect world.save_changes(base).size == 204
+
+  run(edit world, 16)
+  save = world.save_changes(base)
+  expect save.size == 144
+
+  loaded = World.load_changes(save, base)
+  expect loaded.ticks == 16 and loaded.awake_tiles() == 0
+  expect count(loaded, (_, cell) => cell.fuel == 5) == 65 * 66
+}
+
 test "a loaded world reports none of its base's edits, and leaves the base alone" {
   var base = ragged()
   base.ignite(Region(0, 0, 2, 2))
