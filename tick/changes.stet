@@ -35,7 +35,7 @@ pub inline fn Footprint.region(self, area: Region) -> Region? {
 pub type Changes {
   edited: Map<Size, Region>,
   stepped: List<(Size, Region)> = [],  // In order of their tiles.
-  sparked: Map<Size, Region> = Map(),
+  lit_by_embers: Map<Size, Region> = Map(),
 }
 
 pub fn Changes.new(take edited: Map<Size, Region>) -> Changes { Changes { edited } }
@@ -51,22 +51,23 @@ pub fn Changes.add_stepped(edit self, outcomes: [Outcome]) {
   }
 }
 
-pub fn Changes.add(edit self, index: Size, region: Region) {
+// Notes a cell that an ember has lit.
+pub fn Changes.add_lit(edit self, index: Size, region: Region) {
   at = @stepped.partition_point(((tile, _)) => tile < index)
   if edit @edited.get(index) is some(noted) {
     noted = noted.hull(region)
   } else if at < @stepped.size and @stepped[at].0 == index {
     @stepped[at].1 = @stepped[at].1.hull(region)
   } else {
-    edit noted = @sparked.get_or_insert(index, region)
+    edit noted = @lit_by_embers.get_or_insert(index, region)
     noted = noted.hull(region)
   }
 }
 
 pub fn Changes.regions(self) -> List<Region> {
   var regions = @edited.values()
-  regions.reserve(@stepped.size + @sparked.size)
+  regions.reserve(@stepped.size + @lit_by_embers.size)
   for (_, region) in @stepped { regions.push(region) }
-  for _, region in @sparked { regions.push(region) }
+  for _, region in @lit_by_embers { regions.push(region) }
   regions
 }

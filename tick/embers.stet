@@ -1,23 +1,23 @@
-// Embers, which carry fire over the cells in between. They're rare, so once a word of rolls has
-// picked the cells that throw one, each is followed by itself.
+// Embers, which carry fire over the cells in between. While a tile burns, `throw` notes the cells
+// that throw one. Once every tile has burned, `fly` says where each lands, and `Ember.lights` says
+// whether it takes hold there.
 
 import ../bits/band { Band, Place }
-import ../bits/dice { Dice }
 import ../bits/levels { Level }
 import ../bits/plane { Offset, side }
 import ../map/cell { Cell }
-import ../map/geometry { Point, Region }
-import ./rules { Wind }
+import ../map/geometry { Point }
+import ../map/tiling { Tiling }
+import ./tick { Tick }
 
-// The cells of one row of a tile that throw an ember. A tick holds these until every tile has
-// burned, and only then works out their flights. So it holds at most 64 for a tile, however many
-// embers fly.
+// The cells of one row of a tile that throw an ember. A tick holds these in place of the embers, so
+// it holds at most 64 for a tile, however many embers fly.
 pub data Volley { index: Size, y: Offset, cells: u64 }
 
 // Adds a volley for each of a band's rows that has any cell in `thrown`.
 pub fn throw(index: Size, place: Place, thrown: Band, edit volleys: List<Volley>) {
   claim every volley: Volley {
-    volleys.has(volley) == ((old volleys).has(volley) or volley.is_from(index, place, thrown))
+    volleys.has(volley) == ((old volleys).has(volley) or volley.is_row_of(index, place, thrown))
   }
 
   for k in 0..band.height {
@@ -25,7 +25,7 @@ pub fn throw(index: Size, place: Place, thrown: Band, edit volleys: List<Volley>
     invariant every volley: Volley {
       volleys.has(volley)
         == ((old volleys).has(volley)
-          or (volley.is_from(index, place, thrown) and volley.y % 8 < k))
+          or (volley.is_row_of(index, place, thrown) and volley.y % 8 < k))
     }
 
     if thrown[k] != 0 {
@@ -34,14 +34,60 @@ pub fn throw(index: Size, place: Place, thrown: Band, edit volleys: List<Volley>
   }
 }
 
-pub spec fn Volley.is_from(self, index: Size, place: Place, thrown: Band) -> Bool {
+pub spec fn Volley.is_row_of(self, index: Size, place: Place, thrown: Band) -> Bool {
   @index == index and @y / 8 == place and @cells == thrown[@y % 8] and @cells != 0
 }
 
-pub data Ember {
-  lands_at: Point,  // This may be off the map.
-  least_fuel: Level,
-  most_dampness: Level,
+pub data Ember { lands_at: Point, least_fuel: Level, most_dampness: Level }
+
+// Replaces `flying` with those of a volley's embers that land on the map. The list is there for
+// speed. Landing each ember as soon as its flight is known takes up to twice as long.
+pub fn fly(tick: Tick, tiling: Tiling, volley: Volley, edit flying: List<Ember>) {
+  claim every ember: Ember {
+    flying.has(ember) == ember.is_from_volley(tick, tiling, volley)
+  }
+
+  Volley { index, y, cells } = volley
+  flying.clear()
+  for x in plane.bits_of(cells) {
+    invariant every ember: Ember {
+      flying.has(ember) == any done in 0.._rest.passed {
+        has_bit(cells, done) and ember.is_from_cell(tick, tiling, index, done, y)
+      }
+    }
+
+    if ember_of(tick, tiling, index, x, y) is some(ember) { flying.push(ember) }
+  }
+}
+
+// The ember that a cell of a tile would throw, unless that would leave the map.
+fn ember_of(tick: Tick, tiling: Tiling, index: Size, x: Offset, y: Offset) -> Ember? {
+  claim never panics
+
+  (area, dice) = (tiling.area_of(index), tick.flight_dice(index).derive(y * side + x))
+  carried = dice.fraction(0)
+  lands_at = Point(
+    area.left + x + distance(tick.ember_reach, carried * tick.wind.east, dice.fraction(1)),
+    area.top + y + distance(tick.ember_reach, carried * tick.wind.south, dice.fraction(2)),
+  )
+
+  if not tiling.bounds().has(lands_at) { return none }
+  Ember { lands_at, least_fuel: dice.level(3), most_dampness: dice.level(4) }
+}
+
+// How far an ember may stray from the wind's line, as a part of its reach.
+const scatter = 0.125
+
+// No reach carries an ember this far, and no map is this large. The limit only shows the prover
+// that working out a flight can't panic.
+const furthest = 1 << 58
+
+// The cells that an ember travels along one axis.
+fn distance(reach: F64, carried: F64, stray: F64) -> Int {
+  claim -furthest <= result <= furthest
+
+  cells = reach * (carried + scatter * (2.0 * stray - 1.0))
+  cells.round().to_int_clamped(-furthest, furthest)
 }
 
 // An ember has the same chance of taking hold as a spark does.
@@ -56,44 +102,32 @@ pub spec fn Ember.lights_at(self, point: Point, cell: Cell) -> Bool {
   @lands_at == point and @lights(cell)
 }
 
-pub type Flight { reach: F64, wind: Wind }
+// Whether it's the ember that a cell would throw.
+pub spec fn Ember.is_from_cell(
+  self,
+  tick: Tick,
+  tiling: Tiling,
+  index: Size,
+  x: Offset,
+  y: Offset,
+) -> Bool {
+  opaque
 
-// How far an ember may stray from the wind's line, as a part of its reach.
-const scatter = 0.125
-
-// No reach carries an ember this far, and no map is this large. The limit only shows the prover
-// that working out a flight can't panic.
-const furthest = 1 << 58
-
-const throw_label = 0
-const path_label = 1
-
-pub fn Flight.new(reach: Size, wind: Wind) -> Flight { Flight { reach: F64(reach), wind } }
-
-// The dice that pick the cells that throw one.
-pub inline fn throw_dice(dice: Dice) -> Dice { dice.derive(throw_label) }
-
-// The ember that a cell would throw. Its tile covers `area` of the map.
-pub inline fn Flight.ember_of(self, area: Region, x: Offset, y: Offset, dice: Dice) -> Ember {
-  @ember(Point(area.left + x, area.top + y), dice.derive(path_label).derive(y * side + x))
+  ember_of(tick, tiling, index, x, y) == self
 }
 
-fn Flight.ember(self, start: Point, dice: Dice) -> Ember {
-  carried = dice.fraction(0)
-  Ember {
-    lands_at: Point(
-      start.x + @distance(carried * @wind.east, dice.fraction(1)),
-      start.y + @distance(carried * @wind.south, dice.fraction(2)),
-    ),
-    least_fuel: dice.level(3),
-    most_dampness: dice.level(4),
+pub spec fn Ember.is_from_volley(self, tick: Tick, tiling: Tiling, volley: Volley) -> Bool {
+  opaque
+
+  claim if result { volley.cells != 0 }
+
+  any x in 0..64 {
+    has_bit(volley.cells, x) and @is_from_cell(tick, tiling, volley.index, x, volley.y)
   }
 }
 
-// The cells that an ember travels along one axis.
-fn Flight.distance(self, carried: F64, stray: F64) -> Int {
-  claim -furthest <= result <= furthest
+pub spec fn Ember.is_from_volleys(self, tick: Tick, tiling: Tiling, volleys: [Volley]) -> Bool {
+  opaque
 
-  cells = @reach * (carried + scatter * (2.0 * stray - 1.0))
-  cells.round().to_int_clamped(-furthest, furthest)
+  any volley in volleys { @is_from_volley(tick, tiling, volley) }
 }

@@ -115,7 +115,7 @@ fn Future.advance(edit self, now: Tick, awake: [Size], edit rolls: Rolls) {
 
   var flying = List<Ember>()
   for volley in volleys {
-    now.fly(@grid.tiling, volley, edit flying)
+    embers.fly(now, @grid.tiling, volley, edit flying)
     for ember in flying { @land(ember, now) }
   }
 }

@@ -31,7 +31,9 @@ pub proof fn only_beside_fire(tick: Tick, grid: Grid, point: Point) {
 
   prove every ember: Ember { not plain.is_thrown(tick, grid, 0, grid.tiles.size, ember) } by {
     prove every index in 0..grid.tiles.size {
-      every y in 0..64 { not plain.is_from_row(tick, Patch.of(grid, index), ember, y) }
+      every y in 0..64 {
+        not plain.is_thrown_from_row(tick, Patch.of(grid, index), ember, y)
+      }
     }
   }
 
@@ -152,7 +154,8 @@ proof fn same_tile(tick: Tick, grid: Grid, other: Grid, index: Size) {
   // An ember's flight doesn't depend on the cells.
   prove every ember: Ember {
     every y in 0..64 {
-      plain.is_from_row(tick, first, ember, y) == plain.is_from_row(tick, second, ember, y)
+      plain.is_thrown_from_row(tick, first, ember, y)
+        == plain.is_thrown_from_row(tick, second, ember, y)
     }
   }
 }

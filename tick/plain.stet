@@ -110,13 +110,13 @@ pub spec fn is_thrown(tick: Tick, grid: Grid, first: Int, end: Int, ember: Ember
 pub spec fn is_thrown_from(tick: Tick, patch: Patch, ember: Ember) -> Bool {
   opaque
 
-  any y in 0..64 { is_from_row(tick, patch, ember, y) }
+  any y in 0..64 { is_thrown_from_row(tick, patch, ember, y) }
 }
 
-pub spec fn is_from_row(tick: Tick, patch: Patch, ember: Ember, y: Offset) -> Bool {
+pub spec fn is_thrown_from_row(tick: Tick, patch: Patch, ember: Ember, y: Offset) -> Bool {
   opaque
 
   any x in 0..64 {
-    throws(tick, patch, x, y) and tick.is_ember_of(ember, patch.grid.tiling, patch.index(), x, y)
+    throws(tick, patch, x, y) and ember.is_from_cell(tick, patch.grid.tiling, patch.index(), x, y)
   }
 }

@@ -55,7 +55,7 @@ fn advance(edit grid: Grid, tick: Tick, tiles: [Size], least_rows: u64) -> List<
   volleys = gather(reports, edit grid, edit changes)
   proof all_have_stepped(tick, old grid, grid)
   proof all_are_gathered(tick, old grid, reports, volleys)
-  land_volleys(volleys, tick, edit grid, edit changes)
+  land_embers(volleys, tick, edit grid, edit changes)
   changes.regions()
 }
 
@@ -161,49 +161,47 @@ fn gather(reports: [Report], edit grid: Grid, edit changes: Changes) -> List<Vol
   volleys
 }
 
-fn land_volleys(volleys: [Volley], tick: Tick, edit grid: Grid, edit changes: Changes) {
+// One ember can't change whether another takes hold in a different cell, so the order in which they
+// land doesn't matter to the cells.
+fn land_embers(volleys: [Volley], tick: Tick, edit grid: Grid, edit changes: Changes) {
   proved require grid.is_summed_up()
   claim grid.is_summed_up() and grid.tiling == old grid.tiling
   claim every point: Point {
     grid.is_edited(old grid, :ignite, point, any ember: Ember {
-      tick.is_from_volleys(ember, old grid.tiling, volleys)
+      ember.is_from_volleys(tick, old grid.tiling, volleys)
         and ember.lights_at(point, (old grid).at(point.x, point.y))
     })
   }
 
   var flying = List<Ember>()
   for done, volley in volleys {
-    invariant every point: Point { have_landed(grid, old grid, tick, volleys, done, point) }
+    invariant every point: Point {
+      cell = (old grid).at(point.x, point.y)
+      grid.is_edited(old grid, :ignite, point, any i, earlier in volleys {
+        i < done and lights(tick, old grid.tiling, earlier, point, cell)
+      })
+    }
 
     spec before = grid
-    tick.fly(grid.tiling, volley, edit flying)
-    land(flying, edit grid, edit changes)
+    embers.fly(tick, grid.tiling, volley, edit flying)
+    for landed, ember in flying {
+      invariant every point: Point {
+        grid.is_edited(before, :ignite, point, any i, earlier in flying {
+          i < landed and earlier.lights_at(point, before.at(point.x, point.y))
+        })
+      }
+
+      land(ember, edit grid, edit changes)
+    }
+
     prove every point: Point {
-      grid.is_edited(
-        before,
-        :ignite,
-        point,
-        lights(tick, before.tiling, volley, point, before.at(point.x, point.y)),
-      )
+      is_lit = lights(tick, before.tiling, volley, point, before.at(point.x, point.y))
+      grid.is_edited(before, :ignite, point, is_lit)
     }
   }
 }
 
-// One ember can't change whether another takes hold in a different cell, so the order in which they
-// land doesn't matter to the cells.
-fn land(embers: [Ember], edit grid: Grid, edit changes: Changes) {
-  proved require grid.is_summed_up()
-  claim grid.is_summed_up() and grid.tiling == old grid.tiling
-  claim every point: Point { has_landed(grid, old grid, embers, embers.size, point) }
-
-  for done, ember in embers {
-    invariant every point: Point { has_landed(grid, old grid, embers, done, point) }
-
-    land_one(ember, edit grid, edit changes)
-  }
-}
-
-inline fn land_one(ember: Ember, edit grid: Grid, edit changes: Changes) {
+inline fn land(ember: Ember, edit grid: Grid, edit changes: Changes) {
   proved require grid.is_summed_up()
   claim grid.is_summed_up() and grid.tiling == old grid.tiling
   claim every point: Point {
@@ -227,5 +225,5 @@ inline fn land_one(ember: Ember, edit grid: Grid, edit changes: Changes) {
   }
 
   grid.edit_tile(index, :ignite, cell)
-  changes.add(index, Region.around(ember.lands_at))
+  changes.add_lit(index, Region.around(ember.lands_at))
 }

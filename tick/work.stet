@@ -176,9 +176,9 @@ simd fn burn(
   }
 
   claim every ember: Ember {
-    tick.is_from_volleys(ember, tiling, volleys)
-      == (tick.is_from_volleys(ember, tiling, old volleys)
-        or is_thrown(ember, tick, job, rolls.outcomes, old ticket, 8))
+    ember.is_from_volleys(tick, tiling, volleys)
+      == (ember.is_from_volleys(tick, tiling, old volleys)
+        or is_from_first_bands(ember, tick, job, rolls.outcomes, old ticket, 8))
   }
 
   var burning_cells = 0
@@ -194,9 +194,9 @@ simd fn burn(
 
     invariant every y in _rest.passed * 8..64 { fire.row(y) == (old fire).row(y) }
     invariant every ember: Ember {
-      tick.is_from_volleys(ember, tiling, volleys)
-        == (tick.is_from_volleys(ember, tiling, old volleys)
-          or is_thrown(ember, tick, job, rolls.outcomes, old ticket, _rest.passed))
+      ember.is_from_volleys(tick, tiling, volleys)
+        == (ember.is_from_volleys(tick, tiling, old volleys)
+          or is_from_first_bands(ember, tick, job, rolls.outcomes, old ticket, _rest.passed))
     }
 
     proof fires.skipped_count(fire, job.fire_rows, passed, place)
@@ -218,8 +218,8 @@ simd fn burn(
     }
 
     prove every ember: Ember {
-      tick.is_from_volleys(ember, tiling, volleys)
-        == (tick.is_from_volleys(ember, tiling, earlier)
+      ember.is_from_volleys(tick, tiling, volleys)
+        == (ember.is_from_volleys(tick, tiling, earlier)
           or is_from_band(ember, tick, job, rolls.outcomes, old ticket, place))
     }
   }

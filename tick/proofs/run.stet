@@ -25,7 +25,7 @@ pub spec fn has_stepped(tick: Tick, grid: Grid, first: Int, run: [Tile], report:
     })
     and (every outcome in report.outcomes { outcome.is_of(run, first) })
     and every ember: Ember {
-      tick.is_from_volleys(ember, grid.tiling, report.volleys)
+      ember.is_from_volleys(tick, grid.tiling, report.volleys)
         == plain.is_thrown(tick, grid, first, first + run.size, ember)
     }
 }
@@ -74,7 +74,7 @@ spec fn is_partway(tick: Tick, jobs: [Job], before: [Tile], run: [Tile], report:
       work.is_stepped(tick, jobs[i].patch, run[jobs[i].index - jobs[0].index])
     })
     and every ember: Ember {
-      tick.is_from_volleys(ember, jobs[0].patch.grid.tiling, report.volleys)
+      ember.is_from_volleys(tick, jobs[0].patch.grid.tiling, report.volleys)
         == any i in 0..done { plain.is_thrown_from(tick, jobs[i].patch, ember) }
     }
 }
@@ -110,7 +110,7 @@ proof fn all_are_stepped(
   }
 
   prove every ember: Ember {
-    tick.is_from_volleys(ember, grid.tiling, report.volleys)
+    ember.is_from_volleys(tick, grid.tiling, report.volleys)
       == plain.is_thrown(tick, grid, first, end, ember)
   }
 }

@@ -59,7 +59,7 @@ spec fn are_reported(tick: Tick, before: Grid, tiles: [Tile], reports: [Report])
     })
     and every ember: Ember {
       plain.is_thrown(tick, before, 0, tiles.size, ember)
-        == any report in reports { tick.is_from_volleys(ember, before.tiling, report.volleys) }
+        == any report in reports { ember.is_from_volleys(tick, before.tiling, report.volleys) }
     }
 }
 
@@ -115,7 +115,7 @@ proof fn parts_make_whole(
 
   prove every k, report in reports {
     every ember: Ember {
-      tick.is_from_volleys(ember, before.tiling, report.volleys)
+      ember.is_from_volleys(tick, before.tiling, report.volleys)
         == plain.is_thrown(tick, before, bounds[k], bounds[k + 1], ember)
     }
   }
@@ -123,7 +123,7 @@ proof fn parts_make_whole(
   prove every ember: Ember {
     every index in 0..tiles.size {
       if plain.is_thrown_from(tick, Patch.of(before, index), ember) {
-        any report in reports { tick.is_from_volleys(ember, before.tiling, report.volleys) }
+        any report in reports { ember.is_from_volleys(tick, before.tiling, report.volleys) }
       }
     }
   } by {
@@ -133,7 +133,7 @@ proof fn parts_make_whole(
 
     k = part_with(bounds, index, reports.size)
     prove plain.is_thrown(tick, before, bounds[k], bounds[k + 1], ember)
-      and tick.is_from_volleys(ember, before.tiling, reports[k].volleys)
+      and ember.is_from_volleys(tick, before.tiling, reports[k].volleys)
   }
 }
 
@@ -159,37 +159,14 @@ proof fn all_have_stepped(tick: Tick, before: Grid, grid: Grid) {
   }
 }
 
-// Whether a cell has been lit just if one of the first n embers takes hold in it.
-spec fn has_landed(grid: Grid, before: Grid, embers: [Ember], n: Int, point: Point) -> Bool {
-  cell = before.at(point.x, point.y)
-  grid.is_edited(before, :ignite, point, any i, ember in embers {
-    i < n and ember.lights_at(point, cell)
-  })
-}
-
-// The same, for the embers of the first n volleys.
-spec fn have_landed(
-  grid: Grid,
-  before: Grid,
-  tick: Tick,
-  volleys: [Volley],
-  n: Int,
-  point: Point,
-) -> Bool {
-  cell = before.at(point.x, point.y)
-  grid.is_edited(before, :ignite, point, any i, volley in volleys {
-    i < n and lights(tick, before.tiling, volley, point, cell)
-  })
-}
-
+// Whether one of a volley's embers takes hold in the cell at a point.
 spec fn lights(tick: Tick, tiling: Tiling, volley: Volley, point: Point, cell: Cell) -> Bool {
   opaque
 
   claim if result { cell.fuel > 0 and cell.burn_age == 0 }
 
   any ember: Ember {
-    tick.is_from_row(ember, tiling, volley.index, volley.cells, volley.y)
-      and ember.lights_at(point, cell)
+    ember.is_from_volley(tick, tiling, volley) and ember.lights_at(point, cell)
   }
 }
 
@@ -199,7 +176,7 @@ proof fn all_are_gathered(tick: Tick, before: Grid, reports: [Report], volleys: 
   }
 
   claim every ember: Ember {
-    tick.is_from_volleys(ember, before.tiling, volleys)
-      == any report in reports { tick.is_from_volleys(ember, before.tiling, report.volleys) }
+    ember.is_from_volleys(tick, before.tiling, volleys)
+      == any report in reports { ember.is_from_volleys(tick, before.tiling, report.volleys) }
   }
 }

@@ -36,8 +36,8 @@ pub spec fn is_stepped(tick: Tick, patch: Patch, tile: Tile) -> Bool {
 // Whether a tile's embers, and no others, have been added to a list.
 pub spec fn has_thrown(tick: Tick, patch: Patch, before: [Volley], after: [Volley]) -> Bool {
   every ember: Ember {
-    tick.is_from_volleys(ember, patch.grid.tiling, after)
-      == (tick.is_from_volleys(ember, patch.grid.tiling, before)
+    ember.is_from_volleys(tick, patch.grid.tiling, after)
+      == (ember.is_from_volleys(tick, patch.grid.tiling, before)
         or plain.is_thrown_from(tick, patch, ember))
   }
 }
@@ -318,7 +318,7 @@ proof fn cell_burns(luck: burning.Luck, before: Tile, after: Tile, x: Offset, y:
 }
 
 // Whether the rolls throw an ember from one of a tile's first n bands.
-spec fn is_thrown(
+spec fn is_from_first_bands(
   ember: Ember,
   tick: Tick,
   job: Job,
@@ -345,7 +345,8 @@ spec fn is_from_band(
 
   any k in 0..8 {
     thrown = burning.row_luck(outcomes, ticket, job.fire_rows, place * 8 + k).thrown
-    tick.is_from_row(ember, job.patch.grid.tiling, job.index, thrown, place * 8 + k)
+    volley = Volley { index: job.index, y: place * 8 + k, cells: thrown }
+    ember.is_from_volley(tick, job.patch.grid.tiling, volley)
   }
 }
 
@@ -359,18 +360,18 @@ proof fn band_is_thrown(
   after: [Volley],
 ) {
   require every volley: Volley {
-    after.has(volley) == (before.has(volley) or volley.is_from(index, place, thrown))
+    after.has(volley) == (before.has(volley) or volley.is_row_of(index, place, thrown))
   }
 
   claim every ember: Ember {
-    tick.is_from_volleys(ember, tiling, after)
-      == (tick.is_from_volleys(ember, tiling, before) or any k in 0..8 {
-        tick.is_from_row(ember, tiling, index, thrown[k], place * 8 + k)
+    ember.is_from_volleys(tick, tiling, after)
+      == (ember.is_from_volleys(tick, tiling, before) or any k in 0..8 {
+        ember.is_from_volley(tick, tiling, Volley { index, y: place * 8 + k, cells: thrown[k] })
       })
   }
 
   prove every volley in before { after.has(volley) }
-  prove every volley in after { before.has(volley) or volley.is_from(index, place, thrown) }
+  prove every volley in after { before.has(volley) or volley.is_row_of(index, place, thrown) }
   prove every k in 0..8 {
     thrown[k] == 0 or after.has(Volley { index, y: place * 8 + k, cells: thrown[k] })
   }
@@ -380,12 +381,14 @@ proof fn embers_are_right(tick: Tick, job: Job, outcomes: [band.Band], ticket: I
   require is_fire_rolled(tick, job, outcomes, ticket)
 
   claim every ember: Ember {
-    is_thrown(ember, tick, job, outcomes, ticket, 8) == plain.is_thrown_from(tick, job.patch, ember)
+    is_from_first_bands(ember, tick, job, outcomes, ticket, 8)
+      == plain.is_thrown_from(tick, job.patch, ember)
   } by {
     prove every y in 0..64 {
       thrown = burning.row_luck(outcomes, ticket, job.fire_rows, y).thrown
-      tick.is_from_row(ember, job.patch.grid.tiling, job.index, thrown, y)
-        == plain.is_from_row(tick, job.patch, ember, y)
+      volley = Volley { index: job.index, y, cells: thrown }
+      ember.is_from_volley(tick, job.patch.grid.tiling, volley)
+        == plain.is_thrown_from_row(tick, job.patch, ember, y)
     }
   }
 }
