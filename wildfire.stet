@@ -53,8 +53,7 @@ pub type World {
 }
   // Each tile's summary matches its cells.
   claim @grid.is_summed_up()
-  claim @grid.is_bare_off_map()
-  claim @grid.is_sound()
+  claim @grid.has_valid_cells()
 
 World is Equal
 
@@ -129,7 +128,7 @@ pub fn World.step(edit self) -> ignorable List<Region> {
   tick = @next_tick()
   @ticks += 1
   changed = stepping.step(edit @grid, tick)
-  proof laws.stays_sound(tick, old @grid, @grid)
+  proof laws.cells_stay_valid(tick, old @grid, @grid)
   changed
 }
 
@@ -140,7 +139,7 @@ pub fn World.step_every_tile(edit self) -> ignorable List<Region> {
   tick = @next_tick()
   @ticks += 1
   changed = stepping.step_every_tile(edit @grid, tick)
-  proof laws.stays_sound(tick, old @grid, @grid)
+  proof laws.cells_stay_valid(tick, old @grid, @grid)
   changed
 }
 
@@ -326,7 +325,7 @@ fn World.header(self) -> Header {
 }
 
 fn World.of_loaded(take loaded: Loaded) -> World {
-  proved require loaded.grid.is_summed_up() and loaded.grid.is_sound()
+  proved require loaded.grid.is_summed_up() and loaded.grid.has_valid_cells()
 
   Loaded { header, grid } = take loaded
   World { wind: header.wind, rules: header.rules, ticks: header.ticks, seed: header.seed, grid }

@@ -58,7 +58,13 @@ pub spec fn Cell.is_stirring(self) -> Bool { @burn_age > 0 or @smoke > 0 }
 
 pub spec fn Cell.is_untouched(self) -> Bool { @fuel == @planted and not @is_stirring() }
 
-// Whether it keeps the rules of a cell. One that has burned through a tick has smoke 7.
-pub spec fn Cell.can_exist(self) -> Bool {
-  @fuel <= @planted and (@burn_age == 0 or @fuel > 0) and (@burn_age < 2 or @smoke == 7)
+// This is the rule for what a cell may hold, which every world keeps and loading checks. A sheet's,
+// a tile's or a grid's `has_valid_cells` just asks it of each cell.
+pub spec fn Cell.is_valid(self, is_on_map: Bool) -> Bool {
+  if is_on_map {
+    // One that has burned through a tick has smoke 7.
+    @fuel <= @planted and (@burn_age == 0 or @fuel > 0) and (@burn_age < 2 or @smoke == 7)
+  } else {
+    self == Cell {}  // Otherwise fire could go round a firebreak where a tile reaches past the map.
+  }
 }

@@ -11,15 +11,17 @@ import ./rim { Rim }
 
 // The fuel and the burn ages of one row.
 pub type Row { pub readonly fuel: Levels, pub readonly age: Levels }
-  claim is_sound(@fuel, @age)
+  claim burns_only_fuel(@fuel, @age)
 
-// No cell burns without fuel.
-pub spec fn is_sound(fuel: Levels, age: Levels) -> Bool { age.nonzero() & ~fuel.nonzero() == 0 }
+// No cell burns without fuel. It's the part of `Cell.is_valid` that a row of a fire can keep alone.
+pub spec fn burns_only_fuel(fuel: Levels, age: Levels) -> Bool {
+  age.nonzero() & ~fuel.nonzero() == 0
+}
 
-pub proof fn sound_cells(fuel: Levels, age: Levels) {
+pub proof fn cells_burn_only_fuel(fuel: Levels, age: Levels) {
   require every x in 0..64 { age.at(x) == 0 or fuel.at(x) > 0 }
 
-  claim is_sound(fuel, age)
+  claim burns_only_fuel(fuel, age)
 }
 
 pub inline fn Row.unlit(fuel: Levels) -> Row { Row { fuel, age: Levels.filled(0) } }
@@ -138,7 +140,7 @@ pub type FireBand {
   age: LevelBand = LevelBand {},
   pub dampness: LevelBand = LevelBand {},
 }
-  claim every k in 0..band.height { is_sound(@fuel.row(k), @age.row(k)) }
+  claim every k in 0..band.height { burns_only_fuel(@fuel.row(k), @age.row(k)) }
 
 FireBand is Equal
 
@@ -214,7 +216,7 @@ pub simd fn Fire.unlit(fuel: Layer, dampness: Layer) -> Fire {
 }
 
 pub fn Fire.of_layers(fuel: Layer, age: Layer, dampness: Layer) -> Fire {
-  proved require every y in 0..64 { is_sound(row_of(fuel, y), row_of(age, y)) }
+  proved require every y in 0..64 { burns_only_fuel(row_of(fuel, y), row_of(age, y)) }
   claim every y in 0..64 { result.dampness_row(y) == row_of(dampness, y) }
   claim every y in 0..64 {
     result.row(y).fuel == row_of(fuel, y) and result.row(y).age == row_of(age, y)

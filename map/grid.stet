@@ -8,7 +8,6 @@ import ../bits/plane { Plane, side }
 import ./activity { Activity }
 import ./cell { Cell, Edit, Ground }
 import ./geometry { Point, Region }
-import ./sheet
 import ./tile { Tile }
 import ./tiling as tilings { Extent, Tiling, is_part, part_has }
 
@@ -36,15 +35,8 @@ pub spec fn Grid.is_summed_up(self) -> Bool {
   every index, tile in @tiles { @is_current(index) and tile.is_at_rest() }
 }
 
-// Whether nothing is planted where the tiles reach past the map. Fire could go round a firebreak
-// there.
-pub spec fn Grid.is_bare_off_map(self) -> Bool {
-  every point: Point { @bounds().has(point) or @at(point.x, point.y).planted == 0 }
-}
-
-// Whether each cell keeps the rules that loading asks of it, and is blank if it's off the map.
-pub spec fn Grid.is_sound(self) -> Bool {
-  every point: Point { sheet.cell_fits(@at(point.x, point.y), @bounds().has(point)) }
+pub spec fn Grid.has_valid_cells(self) -> Bool {
+  every point: Point { @at(point.x, point.y).is_valid(@bounds().has(point)) }
 }
 
 pub spec fn Grid.is_current(self, index: Int) -> Bool {
@@ -61,8 +53,7 @@ Grid is Equal
 
 pub fn Grid.new(width: Extent, height: Extent, ground_at: fn(Point) -> Ground) -> Grid {
   claim result.is_summed_up()
-  claim result.is_bare_off_map()
-  claim result.is_sound()
+  claim result.has_valid_cells()
   claim every point: Point { result.at(point.x, point.y).is_untouched() }
 
   tiling = Tiling(width, height)
@@ -77,8 +68,11 @@ pub fn Grid.new(width: Extent, height: Extent, ground_at: fn(Point) -> Ground) -
 // A grid with no edits to report.
 pub fn Grid.of_tiles(tiling: Tiling, take tiles: List<Tile>) -> Grid {
   proved require tiles.size == tiling.columns * tiling.rows
-  proved require every index, tile in tiles { tile.is_at_rest() and fits(tiling, index, tile) }
-  claim result.is_summed_up() and result.is_sound()
+  proved require every index, tile in tiles {
+    tile.is_at_rest() and tile.has_valid_cells(tiling, index)
+  }
+
+  claim result.is_summed_up() and result.has_valid_cells()
   claim result.tiling == tiling and identical(result.tiles, tiles)
 
   activities = tiles.map(tile => tile.activity())
@@ -86,26 +80,15 @@ pub fn Grid.of_tiles(tiling: Tiling, take tiles: List<Tile>) -> Grid {
   Grid { tiling, tiles, activities, burning }
 }
 
-// Whether a tile's cells keep the rules, and are blank where it reaches past the map.
-pub spec fn fits(tiling: Tiling, index: Int, tile: Tile) -> Bool {
-  opaque
+pub proof fn tiles_are_valid(grid: Grid) {
+  require grid.has_valid_cells()
 
-  every y in 0..64 {
-    every x in 0..64 { sheet.cell_fits(tile.at(x, y), tiling.has_cell(index, x, y)) }
-  }
-}
-
-pub proof fn tiles_fit(grid: Grid) {
-  require grid.is_sound()
-
-  claim every index, tile in grid.tiles { fits(grid.tiling, index, tile) } by {
+  claim every index, tile in grid.tiles { tile.has_valid_cells(grid.tiling, index) } by {
     prove every y in 0..64 {
-      every x in 0..64 {
-        sheet.cell_fits(tile.at(x, y), grid.tiling.has_cell(index, x, y))
-      }
+      every x in 0..64 { tile.at(x, y).is_valid(grid.tiling.has_cell(index, x, y)) }
     } by {
       point = grid.tiling.point_in(index, x, y)
-      prove sheet.cell_fits(grid.at(point.x, point.y), grid.bounds().has(point))
+      prove grid.at(point.x, point.y).is_valid(grid.bounds().has(point))
     }
   }
 }

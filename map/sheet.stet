@@ -75,35 +75,31 @@ pub fn Sheet.filled(cell: Cell, area: Region) -> Sheet {
   sheet
 }
 
-// Whether a tile that covers `area` of the map could have these cells.
-pub fn Sheet.can_exist(self, area: Region) -> Bool {
+// Checks a row at a time, for a tile that covers `area` of the map.
+pub fn Sheet.has_invalid_cell(self, area: Region) -> Bool {
   proved require is_part(area)
-  claim result == @fits(area)
+  claim result == not @has_valid_cells(area)
 
   for y in 0..side {
-    if @impossible_cells(y, cells_on_map(area, y)) != 0 { return false }
+    if @invalid_cells(y, cells_on_map(area, y)) != 0 { return true }
   }
 
-  true
+  false
 }
 
-pub spec fn Sheet.fits(self, area: Region) -> Bool {
+pub spec fn Sheet.has_valid_cells(self, area: Region) -> Bool {
   every y in 0..64 {
-    every x in 0..64 { cell_fits(@at(x, y), is_on_map(area, x, y)) }
+    every x in 0..64 { @at(x, y).is_valid(is_on_map(area, x, y)) }
   }
-}
-
-pub spec fn cell_fits(cell: Cell, is_on: Bool) -> Bool {
-  if is_on { cell.can_exist() } else { cell == Cell {} }
 }
 
 pub spec fn is_on_map(area: Region, x: Int, y: Int) -> Bool {
   x < area.right - area.left and y < area.bottom - area.top
 }
 
-inline fn Sheet.impossible_cells(self, y: Offset, on_map: u64) -> u64 {
+inline fn Sheet.invalid_cells(self, y: Offset, on_map: u64) -> u64 {
   claim every x in 0..64 {
-    has_bit(result, x) == not cell_fits(@at(x, y), has_bit(on_map, x))
+    has_bit(result, x) == not @at(x, y).is_valid(has_bit(on_map, x))
   }
 
   (fuel, planted, age, smoke) = (@fuel[y], @planted[y], @burn_age[y], @smoke[y])

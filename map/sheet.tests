@@ -2,24 +2,24 @@ import ./tile { Tile }
 
 const whole = Region(0, 0, 64, 64)
 
-test "a cell can exist just when it keeps the rules" {
+test "a cell is valid just when it keeps the rules" {
   (fuel, planted) = (each(0..8), each(0..8))
   for burn_age in 0..8 {
     for smoke in 0..8 {
       cell = Cell { fuel, planted, dampness: 3, burn_age, smoke }
-      expect Sheet.filled(cell, whole).can_exist(whole)
-        == (fuel <= planted and (burn_age == 0 or fuel > 0) and (burn_age < 2 or smoke == 7))
+      expect Sheet.filled(cell, whole).has_invalid_cell(whole)
+        != (fuel <= planted and (burn_age == 0 or fuel > 0) and (burn_age < 2 or smoke == 7))
     }
   }
 }
 
-test "nothing can exist past the map's edges" {
+test "only a blank cell is valid past the map's edges" {
   cell = each(Cell { planted: 1 }, Cell { dampness: 2 }, Cell { smoke: 4 })
   sheet = Sheet.filled(cell, Region(64, 128, 70, 130))
   expect sheet.at(5, 1) == cell and sheet.at(6, 1) == Cell {} and sheet.at(5, 2) == Cell {}
-  expect sheet.can_exist(Region(64, 128, 70, 130))
-  expect not sheet.can_exist(Region(64, 128, 69, 130))
-  expect not sheet.can_exist(Region(64, 128, 70, 129))
+  expect not sheet.has_invalid_cell(Region(64, 128, 70, 130))
+  expect sheet.has_invalid_cell(Region(64, 128, 69, 130))
+  expect sheet.has_invalid_cell(Region(64, 128, 70, 129))
 }
 
 test "a tile has the cells of its sheet" {

@@ -12,7 +12,7 @@ import ./fire as fires { Fire, Row }
 import ./geometry { Region }
 import ./sheet { Sheet, cells_on_map, is_on_map }
 import ./smoke { Smoke }
-import ./tiling { is_part }
+import ./tiling { Tiling, is_part }
 
 // `edit_value` copies what's in a Frozen even if it has one owner, so this makes that one pointer.
 pub type Shared<T> = Frozen<Box<T>>
@@ -105,6 +105,15 @@ pub spec fn Tile.is_untouched(self) -> Bool {
   }
 }
 
+// It's tile number `index` of the map.
+pub spec fn Tile.has_valid_cells(self, tiling: Tiling, index: Int) -> Bool {
+  opaque
+
+  every y in 0..64 {
+    every x in 0..64 { @at(x, y).is_valid(tiling.has_cell(index, x, y)) }
+  }
+}
+
 Tile is Equal
 
 // A tile that's fully grown, with no fire or smoke.
@@ -121,7 +130,7 @@ pub fn Tile.new(fuel: Layer, dampness: Layer) -> Tile {
 // A tile with a sheet's cells, which takes no more memory than any other with those cells.
 pub fn Tile.of_sheet(sheet: Sheet) -> Tile {
   proved require every y in 0..64 {
-    every x in 0..64 { sheet.at(x, y).can_exist() }
+    every x in 0..64 { sheet.at(x, y).is_valid(is_on_map: true) }
   }
 
   claim result.is_at_rest() and result.shows(sheet)
@@ -129,13 +138,13 @@ pub fn Tile.of_sheet(sheet: Sheet) -> Tile {
   (fuel, planted) = (levels.layer_of(sheet.fuel), levels.layer_of(sheet.planted))
   (dampness, age) = (levels.layer_of(sheet.dampness), levels.layer_of(sheet.burn_age))
   smoke = Smoke.of_layer(levels.layer_of(sheet.smoke))
-  prove every y in 0..64 { fires.is_sound(sheet.fuel[y], sheet.burn_age[y]) } by {
-    prove every x in 0..64 { sheet.at(x, y).can_exist() }
-    fires.sound_cells(sheet.fuel[y], sheet.burn_age[y])
+  prove every y in 0..64 { fires.burns_only_fuel(sheet.fuel[y], sheet.burn_age[y]) } by {
+    prove every x in 0..64 { sheet.at(x, y).is_valid(is_on_map: true) }
+    fires.cells_burn_only_fuel(sheet.fuel[y], sheet.burn_age[y])
   }
 
   prove every y in 0..64 { sheet.fuel[y].is_at_most(sheet.planted[y]) } by {
-    prove every x in 0..64 { sheet.at(x, y).can_exist() }
+    prove every x in 0..64 { sheet.at(x, y).is_valid(is_on_map: true) }
   }
 
   land = if age == levels.blank {

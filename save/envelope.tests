@@ -36,7 +36,7 @@ fn of_version(number: u64) -> List<u8> {
   save
 }
 
-test "a sound save of a higher version is from a newer version" {
+test "an intact save of a higher version is from a newer version" {
   expect open(of_version(each(2, 256, u64.max_value()))) fails :newer_version
   expect open(of_version(0)) fails :damaged
 }

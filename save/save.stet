@@ -22,7 +22,7 @@ const header_at = 16
 const entries_at = header_at + headers.size
 
 pub fn full(header: Header, grid: Grid) -> List<u8> {
-  proved require grid.is_sound()
+  proved require grid.has_valid_cells()
   claim envelope.is_sealed(result) and header_of(result) == read_back(header)
   claim is_full(result, grid.tiling) and gives_all(result, grid)
 
@@ -30,7 +30,7 @@ pub fn full(header: Header, grid: Grid) -> List<u8> {
 }
 
 fn full_body(header: Header, grid: Grid) -> List<u8> {
-  proved require grid.is_sound()
+  proved require grid.has_valid_cells()
   claim body_begins(result, full_kind, 0)
   claim headers.decode(result[header_at..entries_at]) == read_back(header)
   claim are_first_tiles(result[entries_at..], grid, grid.tiles.size)
@@ -50,7 +50,7 @@ fn full_body(header: Header, grid: Grid) -> List<u8> {
 pub data BaseChecks { untuned: u64, own: u64 }
 
 pub fn base_checks(header: Header, grid: Grid) -> BaseChecks {
-  proved require grid.is_sound()
+  proved require grid.has_valid_cells()
   claim is_check_of(result.untuned, header.untuned(), grid)
 
   body = full_body(header, grid)
@@ -63,7 +63,7 @@ fn full_check(header: Header, tiles: [u8]) -> u64 {
 }
 
 pub fn changes(header: Header, grid: Grid, base: Grid, base_check: u64) -> List<u8> {
-  proved require grid.tiling == base.tiling and grid.is_sound()
+  proved require grid.tiling == base.tiling and grid.has_valid_cells()
   claim envelope.is_sealed(result) and header_of(result) == read_back(header)
   claim is_changes(result, grid.tiling, base_check) and gives_changes(result, grid, base)
 
@@ -72,7 +72,10 @@ pub fn changes(header: Header, grid: Grid, base: Grid, base_check: u64) -> List<
     spec list = list_in(body)
 
     invariant entries.is_in_order(list) and lists(list, grid.tiling, grid.tiles)
-    invariant every entry in list { entry.index < index and is_sound(entry, grid.tiling) }
+    invariant every entry in list {
+      entry.index < index and gives_valid_cells(entry, grid.tiling)
+    }
+
     invariant every done in 0..index {
       is_listed(list, done) or are_alike(grid.tiles[done], base.tiles[done])
     }
@@ -97,7 +100,7 @@ fn begin(kind: u64, base_check: u64, header: Header) -> List<u8> {
 }
 
 fn put_tile(edit body: List<u8>, grid: Grid, index: Size) {
-  proved require index < grid.tiles.size and grid.is_sound()
+  proved require index < grid.tiles.size and grid.has_valid_cells()
   proved require body.size >= entries_at and entries.is_whole(body[entries_at..])
   claim (old body).is_prefix_of(body) and entries.is_whole(body[entries_at..])
 
@@ -106,14 +109,14 @@ fn put_tile(edit body: List<u8>, grid: Grid, index: Size) {
     and entry.index == index
     and gives(entry, grid.tiling, grid.tiles[index])
     and is_encoded(entry, grid.tiling, grid.tiles[index])
-    and is_sound(entry, grid.tiling)
+    and gives_valid_cells(entry, grid.tiling)
 
   cells = sheets.encode_tile(grid.tiles[index], grid.tiling.area_of(index))
   entries.put(edit body, index, cells)
   proof entries.adds(old body, body, entries_at, index, cells)
-  proof grids.tiles_fit(grid)
-  prove grids.fits(grid.tiling, index, grid.tiles[index])
-  prove is_sound(Listed { index, cells }, grid.tiling)
+  proof grids.tiles_are_valid(grid)
+  prove grid.tiles[index].has_valid_cells(grid.tiling, index)
+  prove gives_valid_cells(Listed { index, cells }, grid.tiling)
 }
 
 // A full save has no base.
@@ -154,7 +157,7 @@ pub fn load_full(save: [u8], max_width: Size, max_height: Size) -> Loaded fails 
 
   claim if succeeds { result.is_from(save) and gives_all(save, result.grid) }
   claim if succeeds { envelope.is_sealed(save) }
-  claim if succeeds { result.grid.is_summed_up() and result.grid.is_sound() }
+  claim if succeeds { result.grid.is_summed_up() and result.grid.has_valid_cells() }
 
   contents = open(save)
   header = contents.header
@@ -170,7 +173,7 @@ pub fn load_full(save: [u8], max_width: Size, max_height: Size) -> Loaded fails 
   for index, entry in listed {
     invariant tiles.size == index and every done, tile in tiles {
       tile.is_at_rest()
-        and grids.fits(tiling, done, tile)
+        and tile.has_valid_cells(tiling, done)
         and gives(list_of(save)[done], tiling, tile)
     }
 
@@ -183,7 +186,7 @@ pub fn load_full(save: [u8], max_width: Size, max_height: Size) -> Loaded fails 
 
 // The result shares each tile that the save doesn't list with the base.
 pub fn load_changes(save: [u8], base: Grid, checks: BaseChecks) -> Loaded fails SaveError {
-  proved require base.is_summed_up() and base.is_sound()
+  proved require base.is_summed_up() and base.has_valid_cells()
   claim if header_of(save) is some(header)
       and Tiling(header.width, header.height) == base.tiling
       and is_changes(save, base.tiling, checks.untuned) {
@@ -195,7 +198,7 @@ pub fn load_changes(save: [u8], base: Grid, checks: BaseChecks) -> Loaded fails 
   }
 
   claim if succeeds { envelope.is_sealed(save) }
-  claim if succeeds { result.grid.is_summed_up() and result.grid.is_sound() }
+  claim if succeeds { result.grid.is_summed_up() and result.grid.has_valid_cells() }
 
   contents = open(save)
   header = contents.header
@@ -207,7 +210,7 @@ pub fn load_changes(save: [u8], base: Grid, checks: BaseChecks) -> Loaded fails 
 
   listed = entries.split(contents.entries) else fail :damaged
   var tiles = copy base.tiles
-  proof grids.tiles_fit(base)
+  proof grids.tiles_are_valid(base)
   for done, entry in listed {
     invariant lists(list_of(save)[..done], base.tiling, tiles)
     invariant every index, tile in tiles {
@@ -225,7 +228,7 @@ fn read_tile(entry: Entry, tiling: Tiling) -> Tile fails SaveError {
   proved require tiling.columns * tiling.rows <= Size.largest()
   claim never panics
   claim if succeeds {
-    result.is_at_rest() and grids.fits(tiling, entry.index, result)
+    result.is_at_rest() and result.has_valid_cells(tiling, entry.index)
   }
 
   claim if succeeds { entry.index < tiling.columns * tiling.rows }
@@ -233,7 +236,7 @@ fn read_tile(entry: Entry, tiling: Tiling) -> Tile fails SaveError {
     gives(Listed { index: entry.index, cells: entry.cells }, tiling, result)
   }
 
-  claim if is_sound(Listed { index: entry.index, cells: entry.cells }, tiling) { succeeds }
+  claim if gives_valid_cells(Listed { index: entry.index, cells: entry.cells }, tiling) { succeeds }
 
   if entry.index >= tiling.count() { fail :damaged }
   Tile.of_sheet(sheets.decode(entry.cells, tiling.area_of(entry.index)) else fail :damaged)

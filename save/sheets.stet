@@ -80,8 +80,11 @@ inline fn put_run(edit bytes: List<u8>, count: u8, row: Levels) {
 // Returns none unless the bytes describe cells that the tile could have.
 pub fn decode(bytes: [u8], area: Region) -> Sheet? {
   proved require is_part(area)
-  claim if result is some(sheet) { sheet.fits(area) and describes(bytes, area, sheet) }
-  claim if is_sound(bytes, area) { result is not none }
+  claim if result is some(sheet) {
+    sheet.has_valid_cells(area) and describes(bytes, area, sheet)
+  }
+
+  claim if describes_valid_cells(bytes, area) { result is not none }
 
   sheet = if bytes.size == layers {
     Sheet.filled(try read_cell(bytes), area)
@@ -89,7 +92,7 @@ pub fn decode(bytes: [u8], area: Region) -> Sheet? {
     try read_runs(bytes)
   }
 
-  if sheet.can_exist(area) { sheet } else { none }
+  if sheet.has_invalid_cell(area) { none } else { sheet }
 }
 
 fn read_cell(bytes: [u8]) -> Cell? {

@@ -4,7 +4,6 @@ import ../map/direction { Direction }
 import ../map/geometry { Point }
 import ../map/grid { Grid }
 import ../map/patch { Patch, same_cell }
-import ../map/sheet { cell_fits }
 import ./embers { Ember }
 import ./plain
 import ./tick { Tick }
@@ -54,30 +53,30 @@ pub proof fn only_beside_fire(tick: Tick, grid: Grid, point: Point) {
 }
 
 // A tick leaves no cell that loading would refuse.
-pub proof fn stays_sound(tick: Tick, grid: Grid, next: Grid) {
-  require grid.is_sound(), next.tiling == grid.tiling
+pub proof fn cells_stay_valid(tick: Tick, grid: Grid, next: Grid) {
+  require grid.has_valid_cells(), next.tiling == grid.tiling
   require every point: Point {
     next.at(point.x, point.y) == plain.next_cell(tick, grid, point)
   }
 
-  claim next.is_sound()
+  claim next.has_valid_cells()
 
   prove every point: Point {
-    cell_fits(plain.next_cell(tick, grid, point), grid.bounds().has(point))
+    plain.next_cell(tick, grid, point).is_valid(grid.bounds().has(point))
   } by {
-    cell_stays_sound(tick, grid, point)
+    cell_stays_valid(tick, grid, point)
   }
 }
 
-proof fn cell_stays_sound(tick: Tick, grid: Grid, point: Point) {
-  require cell_fits(grid.at(point.x, point.y), grid.bounds().has(point))
+proof fn cell_stays_valid(tick: Tick, grid: Grid, point: Point) {
+  require grid.at(point.x, point.y).is_valid(grid.bounds().has(point))
 
-  claim cell_fits(plain.next_cell(tick, grid, point), grid.bounds().has(point))
+  claim plain.next_cell(tick, grid, point).is_valid(grid.bounds().has(point))
 
   index = grid.tiling.tile_of(point.x, point.y)
   if index >= 0 {
     (patch, x, y) = (Patch.of(grid, index), point.x % 64, point.y % 64)
-    prove cell_fits(plain.stepped(tick, patch, x, y), grid.bounds().has(point))
+    prove plain.stepped(tick, patch, x, y).is_valid(grid.bounds().has(point))
   }
 }
 

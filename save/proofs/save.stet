@@ -62,16 +62,16 @@ spec fn are_first_tiles(bytes: [u8], grid: Grid, n: Int) -> Bool {
       entry.index == index
         and gives(entry, grid.tiling, grid.tiles[index])
         and is_encoded(entry, grid.tiling, grid.tiles[index])
-        and is_sound(entry, grid.tiling)
+        and gives_valid_cells(entry, grid.tiling)
     }
 }
 
-spec fn is_sound(entry: Listed, tiling: Tiling) -> Bool {
+spec fn gives_valid_cells(entry: Listed, tiling: Tiling) -> Bool {
   opaque
 
   0 <= entry.index < tiling.columns * tiling.rows
     and entry.index <= Size.largest()
-    and sheets.is_sound(entry.cells, tiling.area_of(entry.index))
+    and sheets.describes_valid_cells(entry.cells, tiling.area_of(entry.index))
 }
 
 spec fn are_alike(tile: Tile, other: Tile) -> Bool {
@@ -93,10 +93,10 @@ spec fn is_listed(list: [Listed], index: Int) -> Bool {
   any entry in list { entry.index == index }
 }
 
-spec fn has_sound_entries(save: [u8], tiling: Tiling) -> Bool {
+spec fn lists_valid_cells(save: [u8], tiling: Tiling) -> Bool {
   entries.is_whole(entries_of(save))
     and entries.is_in_order(list_of(save))
-    and every entry in list_of(save) { is_sound(entry, tiling) }
+    and every entry in list_of(save) { gives_valid_cells(entry, tiling) }
 }
 
 // Whether `load_full` has to accept it, where the game accepts its size.
@@ -104,7 +104,7 @@ pub spec fn is_full(save: [u8], tiling: Tiling) -> Bool {
   opaque
 
   begins(save, full_kind, 0)
-    and has_sound_entries(save, tiling)
+    and lists_valid_cells(save, tiling)
     and list_of(save).size == tiling.columns * tiling.rows
     and every index, entry in list_of(save) { entry.index == index }
 }
@@ -113,7 +113,7 @@ pub spec fn is_full(save: [u8], tiling: Tiling) -> Bool {
 pub spec fn is_changes(save: [u8], tiling: Tiling, base_check: u64) -> Bool {
   opaque
 
-  begins(save, changes_kind, base_check) and has_sound_entries(save, tiling)
+  begins(save, changes_kind, base_check) and lists_valid_cells(save, tiling)
 }
 
 // Whether a save gives every cell of a grid.

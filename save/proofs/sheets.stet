@@ -78,10 +78,10 @@ pub spec fn describes(bytes: [u8], area: Region, sheet: Sheet) -> Bool {
   }
 }
 
-pub spec fn is_sound(bytes: [u8], area: Region) -> Bool {
+pub spec fn describes_valid_cells(bytes: [u8], area: Region) -> Bool {
   is_whole(bytes) and every y in 0..64 {
     every x in 0..64 {
-      sheets.cell_fits(cell_in(bytes, area, x, y), sheets.is_on_map(area, x, y))
+      cell_in(bytes, area, x, y).is_valid(sheets.is_on_map(area, x, y))
     }
   }
 }
