@@ -1,6 +1,8 @@
 // A byte for each tile that says what's going on in it. A tick reads these to find out which tiles
 // can sleep, without touching their cells.
 
+part proofs/activity
+
 import masks
 import ../bits/plane
 import ./direction { Step }
@@ -72,12 +74,6 @@ pub inline fn of(rows: u64, rim: Rim) -> Activity {
     | flag(rim.east != 0, at_east)
     | flag(rim.north != 0, at_north)
     | flag(rim.south != 0, at_south)
-}
-
-pub proof fn tells_of_row(rows: u64, rim: Rim, cells: u64, x: Int, y: Int) {
-  require has_bit(rows, y), rim.matches(y, cells), has_bit(cells, x)
-
-  claim tells_of(of(rows, rim), x, y)
 }
 
 // A tile's activity, given those of its fire and its smoke.

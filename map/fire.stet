@@ -1,6 +1,8 @@
 // What a fire needs of a tile, laid out by bands. Only this module can change those cells, so its
 // claims hold for every fire.
 
+part proofs/fire
+
 import ../bits/band { Band, Lane, Place }
 import ../bits/dice { Dice, Odds }
 import ../bits/levels { Layer, Level, LevelBand, Levels, row_of }
@@ -16,12 +18,6 @@ pub type Row { pub readonly fuel: Levels, pub readonly age: Levels }
 // No cell burns without fuel. It's the part of `Cell.is_valid` that a row of a fire can keep alone.
 pub spec fn burns_only_fuel(fuel: Levels, age: Levels) -> Bool {
   age.nonzero() & ~fuel.nonzero() == 0
-}
-
-pub proof fn cells_burn_only_fuel(fuel: Levels, age: Levels) {
-  require every x in 0..64 { age.at(x) == 0 or fuel.at(x) > 0 }
-
-  claim burns_only_fuel(fuel, age)
 }
 
 pub inline fn Row.unlit(fuel: Levels) -> Row { Row { fuel, age: Levels.filled(0) } }
@@ -362,28 +358,6 @@ pub spec fn Fire.count_before(self, n: Int) -> Int {
   opaque
 
   if 0 < n <= band.count { @count_before(n - 1) + band.size_of(@bands[n - 1].burning()) } else { 0 }
-}
-
-pub proof fn same_count(fire: Fire, other: Fire, n: Int) {
-  require every place in 0..8 { place >= n or fire.bands[place] == other.bands[place] }
-
-  claim fire.count_before(n) == other.count_before(n)
-}
-
-// The bands that a loop skips add nothing, if `rows` has all the fire.
-pub proof fn skipped_count(fire: Fire, rows: u64, first: Int, end: Int) {
-  require 0 <= first <= end <= 8
-  require every place in first..end { not band.has_any(rows, place) }
-  require every y in 0..64 { band.has_any(rows, y / 8) or fire.row(y).burning() == 0 }
-
-  claim fire.count_before(end) == fire.count_before(first)
-
-  if first < end {
-    skipped_count(fire, rows, first, end - 1)
-    prove every k in 0..8 {
-      fire.bands[end - 1].burning()[k] == fire.row((end - 1) * 8 + k).burning()
-    }
-  }
 }
 
 pub simd fn Fire.burning_cells(self) -> u16 {

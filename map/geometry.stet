@@ -1,3 +1,5 @@
+part proofs/geometry
+
 // x grows to the east and y to the south, from (0, 0) in the map's north-west corner.
 pub data Point { x: Int, y: Int }
 
@@ -131,15 +133,6 @@ pub fn line(start: Point, end: Point) -> List<Point> {
 
 fn partway(start: Int, end: Int, step: Int, steps: Int) -> Int {
   start + (2 * (end - start) * step + steps).floor_div(2 * steps)
-}
-
-proof fn moves_by_one(distance: Int, step: Int, steps: Int) {
-  require steps > 0, -steps <= distance <= steps
-
-  claim -1
-    <= (2 * distance * step + steps).floor_div(2 * steps)
-      - (2 * distance * (step - 1) + steps).floor_div(2 * steps)
-    <= 1
 }
 
 expect line(Point(3, 0), Point(0, 1)) == [Point(3, 0), Point(2, 0), Point(1, 1), Point(0, 1)]

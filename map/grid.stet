@@ -1,6 +1,8 @@
 // A map's tiles, a summary of each, and the edits that haven't been reported yet. A copy of a grid
 // shares the tiles' cells.
 
+part proofs/grid
+
 import parallel
 import ../bits/band
 import ../bits/levels { Levels }
@@ -78,19 +80,6 @@ pub fn Grid.of_tiles(tiling: Tiling, take tiles: List<Tile>) -> Grid {
   activities = tiles.map(tile => tile.activity())
   burning = tiles.map(tile => tile.fire().burning_cells())
   Grid { tiling, tiles, activities, burning }
-}
-
-pub proof fn tiles_are_valid(grid: Grid) {
-  require grid.has_valid_cells()
-
-  claim every index, tile in grid.tiles { tile.has_valid_cells(grid.tiling, index) } by {
-    prove every y in 0..64 {
-      every x in 0..64 { tile.at(x, y).is_valid(grid.tiling.has_cell(index, x, y)) }
-    } by {
-      point = grid.tiling.point_in(index, x, y)
-      prove grid.at(point.x, point.y).is_valid(grid.bounds().has(point))
-    }
-  }
 }
 
 simd fn new_tile(area: Region, ground_at: fn(Point) -> Ground) -> Tile {

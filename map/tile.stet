@@ -1,6 +1,8 @@
 // The cells of a 64 by 64 square. Most tiles have no fire, smoke or scar, and hold only their
 // packed terrain. Each part is shared with the world's copies until one of them changes it.
 
+part proofs/tile
+
 import ../bits/band
 import ../bits/dice { Dice, Odds }
 import ../bits/levels { Layer, Level, LevelBand, Levels, row_of }
@@ -496,12 +498,6 @@ fn Land.grow(edit self, packed: Packed, dice: Dice, odds: Odds) -> Plane {
   grown
 }
 
-proof fn scar_grows(fuel: Levels, planted: Levels, winners: u64) {
-  claim Row.unlit(fuel.raised(fuel.below(planted) & winners))
-    == Row.unlit(fuel).grown(planted, winners)
-  claim fuel.raised(0) == fuel
-}
-
 simd fn grow_scar(edit fuel: Layer, planted: Layer, dice: Dice, odds: Odds) -> Plane {
   claim every y in 0..64 { row_of(fuel, y) == row_of(old fuel, y).raised(result[y]) }
   claim every y in 0..64 {
@@ -581,21 +577,6 @@ fn Tile.plant(edit self, cells: Plane, level: Level) {
   proof is_planted(old self, self, cells, level)
 }
 
-proof fn is_planted(before: Tile, after: Tile, cells: Plane, level: Level) {
-  require every y in 0..64 {
-    after.fire_row(y) == before.fire_row(y).refueled(cells[y], level)
-  }
-
-  require every y in 0..64 {
-    after.planted_row(y) == before.planted_row(y).replaced(cells[y], Levels.filled(level))
-  }
-
-  require identical(after.terrain.dampness, before.terrain.dampness),
-    identical(after.smoke, before.smoke)
-
-  claim after.is_edited(before, :plant(level), cells)
-}
-
 fn Tile.dampen(edit self, cells: Plane, level: Level) {
   claim if (old self).is_at_rest() { @is_at_rest() }
   claim @is_edited(old self, :dampen(level), cells)
@@ -631,21 +612,6 @@ fn Tile.thin(edit self, cells: Plane, amount: Level) {
 
   @rest()
   proof is_thinned(old self, self, cells, amount)
-}
-
-proof fn thins_within(row: Row, cells: u64, amount: Level, planted: Levels) {
-  require row.fuel.is_at_most(planted)
-
-  claim row.thinned(cells, amount).fuel.is_at_most(planted)
-}
-
-proof fn is_thinned(before: Tile, after: Tile, cells: Plane, amount: Level) {
-  require after.has_terrain_of(before), identical(after.smoke, before.smoke)
-  require every y in 0..64 {
-    after.fire_row(y) == before.fire_row(y).thinned(cells[y], amount)
-  }
-
-  claim after.is_edited(before, :thin(amount), cells)
 }
 
 // Gives `cells` a level.

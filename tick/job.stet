@@ -9,7 +9,7 @@ import ../map/cell { Cell }
 import ../map/direction { Step }
 import ../map/fire { Fire, Rims }
 import ../map/grid { Grid }
-import ../map/patch as patches { Patch }
+import ../map/proofs/patch as patches { Patch }
 import ../map/rim { Rim }
 import ../map/smoke { Smoke, SmokeRims }
 import ../map/tile { Tile }

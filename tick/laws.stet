@@ -3,7 +3,7 @@
 import ../map/direction { Direction }
 import ../map/geometry { Point }
 import ../map/grid { Grid }
-import ../map/patch { Patch, same_cell }
+import ../map/proofs/patch { Patch, same_cell }
 import ./embers { Ember }
 import ./plain
 import ./tick { Tick }

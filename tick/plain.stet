@@ -6,7 +6,7 @@ import ../map/cell { Cell }
 import ../map/direction { Direction }
 import ../map/geometry { Point }
 import ../map/grid { Grid }
-import ../map/patch { Patch, same_cell }
+import ../map/proofs/patch { Patch, same_cell }
 import ./embers { Ember }
 import ./tick { Tick }
 

@@ -4,7 +4,7 @@ part proofs/run
 
 import ../bits/rolls as rolling { Rolls }
 import ../map/grid as grids { Grid, Outcome }
-import ../map/patch as patches { Patch }
+import ../map/proofs/patch as patches { Patch }
 import ../map/tile { Tile }
 import ../map/tiling { Tiling }
 import ./burning

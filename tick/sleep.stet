@@ -3,7 +3,7 @@
 import ../map/activity
 import ../map/direction { Step }
 import ../map/grid { Grid }
-import ../map/patch as patches { Patch }
+import ../map/proofs/patch as patches { Patch }
 import ./embers { Ember }
 import ./plain
 import ./tick as ticks { Tick }

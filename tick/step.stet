@@ -9,7 +9,7 @@ import ../map/activity { is_in_order }
 import ../map/cell { Cell }
 import ../map/geometry { Point, Region }
 import ../map/grid as grids { Grid }
-import ../map/patch { Patch }
+import ../map/proofs/patch { Patch }
 import ../map/tile { Tile }
 import ../map/tiling as tilings { Tiling }
 import ./changes { Changes }

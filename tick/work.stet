@@ -11,7 +11,7 @@ import ../map/cell { Cell }
 import ../map/fire as fires { Fire }
 import ../map/geometry { Region }
 import ../map/grid { Outcome }
-import ../map/patch { Patch }
+import ../map/proofs/patch { Patch }
 import ../map/smoke { Smoke }
 import ../map/tile { Tile }
 import ../map/tiling as tilings { Tiling }

@@ -1,10 +1,10 @@
 // What proofs see of a map from one of its tiles. None of this is compiled.
 
-import ../bits/plane { side }
-import ./cell { Cell }
-import ./geometry { Point }
-import ./grid { Grid }
-import ./tile { Tile }
+import ../../bits/plane { side }
+import ../cell { Cell }
+import ../geometry { Point }
+import ../grid { Grid }
+import ../tile { Tile }
 
 pub spec data Patch { grid: Grid, column: Int, row: Int }
 
