@@ -117,22 +117,9 @@ pub fn by_full_save(world: World, max_width: Size, max_height: Size) -> World {
   loaded
 }
 
-// So does a change save, against any base of the world's size, and with any other whose full save
-// is the same.
-pub fn by_change_save(world: World, base: World, same_base: World) -> World {
-  proved require world.ticks <= 1 << 55 and base.ticks <= 1 << 55
-  require base.save() == same_base.save()
-
-  claim fails == (world.bounds() != base.bounds())
-  claim if succeeds { result.agrees_with(world) }
-
-  spec base_save = base.save()
-  proof wildfire.agree_if_saved_alike(base_save, base, same_base)
-  against_tuned_base(world, base, same_base)
-}
-
-// Any base serves that has the same size, cells, seed and count of ticks, whatever its wind and
-// rules are, and however it stores its tiles.
+// So does a change save, against any base of the world's size. It then loads against any base that
+// has the same size, cells, seed and count of ticks as that one, whatever its wind and rules are,
+// and however it stores its tiles.
 pub fn against_tuned_base(world: World, base: World, tuned: World) -> World {
   proved require world.ticks <= 1 << 55 and base.looks_like(tuned)
 

@@ -13,7 +13,7 @@ import ./map/grid { Grid }
 import ./map/tiling
 import ./save/envelope
 import ./save/header { Header }
-import ./save/save as saves { BaseChecks, Loaded }
+import ./save/save as saves { Loaded }
 import ./tick/future
 import ./tick/laws
 import ./tick/rules
@@ -304,7 +304,7 @@ pub fn World.load(save: [u8], max_width: Size, max_height: Size) -> World fails 
 // a later one. A base of another size is the wrong base.
 pub fn World.save_changes(self, base: World) -> List<u8> fails SaveError {
   if @bounds() != base.bounds() { fail :wrong_base }
-  saves.changes(@header(), @grid, base.grid, base.checks().untuned)
+  saves.changes(@header(), @grid, base.grid, saves.check_of_base(base.header(), base.grid))
 }
 
 // Makes a world from a change save, with the save's wind and rules. Any base will serve that has
@@ -313,11 +313,8 @@ pub fn World.load_changes(save: [u8], base: World) -> World fails SaveError {
   claim never panics
   claim terminates
 
-  World.of_loaded(saves.load_changes(save, base.grid, base.checks()))
+  World.of_loaded(saves.load_changes(save, base.header(), base.grid))
 }
-
-// What a change save knows its base by.
-fn World.checks(self) -> BaseChecks { saves.base_checks(@header(), @grid) }
 
 fn World.header(self) -> Header {
   Region { right, bottom, .. } = @bounds()

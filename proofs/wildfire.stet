@@ -85,22 +85,11 @@ pub proof fn agree_by_change_save(
 pub proof fn serve_alike(base: World, other: World) {
   require base.looks_like(other)
 
-  claim base.checks().untuned == other.checks().untuned
-
-  saves.same_check(
-    base.header().untuned(),
-    base.checks().untuned,
-    base.grid,
-    other.checks().untuned,
-    other.grid,
-  )
-}
-
-// Worlds with the same full save agree.
-pub proof fn agree_if_saved_alike(save: [u8], world: World, other: World) {
-  require world.is_saved_in(save), other.is_saved_in(save), world.ticks <= 1 << 55
-
-  claim world.agrees_with(other)
-
-  saves.same_by_full(save, world.grid, other.grid)
+  claim every check: u64 {
+    if saves.is_check_of(check, base.header().untuned(), base.grid) {
+      saves.is_check_of(check, other.header().untuned(), other.grid)
+    }
+  } by {
+    saves.serves_both(check, base.header().untuned(), base.grid, other.grid)
+  }
 }

@@ -45,17 +45,32 @@ fn full_body(header: Header, grid: Grid) -> List<u8> {
   body
 }
 
-// A change save holds the check that its base's full save would have with an untuned header. Those
-// that earlier versions wrote hold the check of the base's own full save.
-pub data BaseChecks { untuned: u64, own: u64 }
-
-pub fn base_checks(header: Header, grid: Grid) -> BaseChecks {
+// What a change save knows its base by. It's the check that the base's full save would have with an
+// untuned header.
+pub fn check_of_base(header: Header, grid: Grid) -> u64 {
   proved require grid.has_valid_cells()
-  claim is_check_of(result.untuned, header.untuned(), grid)
+  claim is_check_of(result, header.untuned(), grid)
 
+  full_check(header.untuned(), full_body(header, grid)[entries_at..])
+}
+
+// Whether a change save that holds `check` was made against this base.
+fn is_base_for(check: u64, header: Header, grid: Grid) -> Bool {
+  proved require grid.has_valid_cells()
+  claim if is_check_of(check, header.untuned(), grid) { result }
+
+  // This doesn't call `check_of_base`, so that an old save's base is still encoded only once.
   body = full_body(header, grid)
   tiles = body[entries_at..]
-  BaseChecks { untuned: full_check(header.untuned(), tiles), own: full_check(header, tiles) }
+  untuned = full_check(header.untuned(), tiles)
+  proof if is_check_of(check, header.untuned(), grid) {
+    same_check(header.untuned(), grid, check, untuned)
+  }
+
+  if check == untuned { return true }
+
+  // An old change save holds the check of its base's own full save, with the wind and the rules.
+  check == full_check(header, tiles)
 }
 
 fn full_check(header: Header, tiles: [u8]) -> u64 {
@@ -185,12 +200,15 @@ pub fn load_full(save: [u8], max_width: Size, max_height: Size) -> Loaded fails 
 }
 
 // The result shares each tile that the save doesn't list with the base.
-pub fn load_changes(save: [u8], base: Grid, checks: BaseChecks) -> Loaded fails SaveError {
+pub fn load_changes(save: [u8], base_header: Header, base: Grid) -> Loaded fails SaveError {
   proved require base.is_summed_up() and base.has_valid_cells()
-  claim if header_of(save) is some(header)
-      and Tiling(header.width, header.height) == base.tiling
-      and is_changes(save, base.tiling, checks.untuned) {
-    succeeds
+  claim every check: u64 {
+    if header_of(save) is some(header)
+        and Tiling(header.width, header.height) == base.tiling
+        and is_changes(save, base.tiling, check)
+        and is_check_of(check, base_header.untuned(), base) {
+      succeeds
+    }
   }
 
   claim if succeeds {
@@ -202,10 +220,8 @@ pub fn load_changes(save: [u8], base: Grid, checks: BaseChecks) -> Loaded fails 
 
   contents = open(save)
   header = contents.header
-  if contents.base_check != checks.untuned and contents.base_check != checks.own {
-    fail :wrong_base
-  }
-
+  check = contents.base_check else fail :wrong_base
+  if not is_base_for(check, base_header, base) { fail :wrong_base }
   if Tiling(header.width, header.height) != base.tiling { fail :damaged }
 
   listed = entries.split(contents.entries) else fail :damaged

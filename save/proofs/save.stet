@@ -175,51 +175,63 @@ pub spec fn is_check_of(check: u64, header: Header, grid: Grid) -> Bool {
   }
 }
 
-// A check depends on the cells, and not on how they're stored.
-pub proof fn same_check(header: Header, check: u64, grid: Grid, other_check: u64, other: Grid) {
-  require is_check_of(check, header, grid), is_check_of(other_check, header, other)
-  require laws.have_same_cells(grid, other)
+// One map has just one check.
+proof fn same_check(header: Header, grid: Grid, check: u64, other: u64) {
+  require is_check_of(check, header, grid), is_check_of(other, header, grid)
 
-  claim check == other_check
+  claim check == other
 
   prove every tiles: List<u8> {
     every others: List<u8> {
       if are_first_tiles(tiles, grid, grid.tiles.size)
-          and are_first_tiles(others, other, other.tiles.size) {
+          and are_first_tiles(others, grid, grid.tiles.size) {
         tiles == others
       }
     }
   } by {
-    same_entries(tiles, grid, others, other)
+    same_entries(grid, tiles, others)
   }
 }
 
-proof fn same_entries(tiles: [u8], grid: Grid, others: [u8], other: Grid) {
+proof fn same_entries(grid: Grid, tiles: [u8], others: [u8]) {
   require are_first_tiles(tiles, grid, grid.tiles.size),
-    are_first_tiles(others, other, other.tiles.size)
-  require laws.have_same_cells(grid, other)
+    are_first_tiles(others, grid, grid.tiles.size)
 
   claim tiles == others
 
-  tiles_are_alike(grid, other)
   prove every index, entry in entries.listed(tiles) { entry == entries.listed(others)[index] } by {
-    same_entry(
-      grid.tiling,
-      entry,
-      grid.tiles[index],
-      entries.listed(others)[index],
-      other.tiles[index],
-    )
+    prove is_encoded(entry, grid.tiling, grid.tiles[index])
+    prove is_encoded(entries.listed(others)[index], grid.tiling, grid.tiles[index])
   }
 
   entries.same_bytes(tiles, others)
 }
 
-proof fn same_entry(tiling: Tiling, entry: Listed, tile: Tile, other_entry: Listed, other: Tile) {
-  require is_encoded(entry, tiling, tile), is_encoded(other_entry, tiling, other)
-  require entry.index == other_entry.index, are_alike(tile, other)
+// A check depends on the cells, and not on how they're stored.
+pub proof fn serves_both(check: u64, header: Header, grid: Grid, other: Grid) {
+  require is_check_of(check, header, grid), laws.have_same_cells(grid, other)
 
-  claim entry == other_entry
+  claim is_check_of(check, header, other)
+
+  tiles_are_alike(grid, other)
+  prove every tiles: List<u8> {
+    if are_first_tiles(tiles, grid, grid.tiles.size) {
+      are_first_tiles(tiles, other, other.tiles.size)
+    }
+  } by {
+    prove every index, entry in entries.listed(tiles) {
+      gives(entry, other.tiling, other.tiles[index])
+        and is_encoded(entry, other.tiling, other.tiles[index])
+    } by {
+      entry_serves_both(entry, grid.tiling, grid.tiles[index], other.tiles[index])
+    }
+  }
+}
+
+proof fn entry_serves_both(entry: Listed, tiling: Tiling, tile: Tile, other: Tile) {
+  require gives(entry, tiling, tile), is_encoded(entry, tiling, tile), are_alike(tile, other)
+
+  claim gives(entry, tiling, other) and is_encoded(entry, tiling, other)
 
   same_sheet(tile.sheet(), other.sheet())
 }
