@@ -21,8 +21,6 @@ import ./tick/sleep
 import ./tick/step as stepping
 import ./tick/tick { Tick }
 
-pub type Edit = cells.Edit
-
 pub type Cell = cells.Cell
 pub type Chance = dice.Chance
 pub type Extent = tiling.Extent
@@ -36,6 +34,10 @@ pub type Rules = rules.Rules
 pub type SaveError = envelope.SaveError
 pub type Speed = rules.Speed
 pub type Wind = rules.Wind
+
+// No call of a game's takes an Edit. The compiler asks for it to be exported along with Cell, since
+// `Cell.after` takes one. That's the spec function by which the edits' claims say what they do.
+pub type Edit = cells.Edit
 
 pub data OffMap { point: Point }
 

@@ -148,7 +148,8 @@ pub inline fn Tile.fire(self) -> read Fire {
   if @land is :alight(fire) { fire.value.value } else { no_fire }
 }
 
-pub inline fn Tile.haze(self) -> read Smoke {
+// It's blank if the tile stores none.
+pub inline fn Tile.smoke(self) -> read Smoke {
   claim every y in 0..64 { row_of(result.bands, y) == @smoke_row(y) }
 
   if @smoke is some(smoke) { smoke.value.value } else { no_smoke }
@@ -160,10 +161,10 @@ pub inline fn Tile.activity(self) -> Activity {
       if @at(x, y).is_stirring() { activity.tells_of(result, x, y) }
     }
   } by {
-    prove has_bit(@fire().row(y).burning(), x) or has_bit(row_of(@haze().bands, y).nonzero(), x)
+    prove has_bit(@fire().row(y).burning(), x) or has_bit(row_of(@smoke().bands, y).nonzero(), x)
     prove if has_bit(@fire().row(y).burning(), x) { activity.tells_of(@fire().activity(), x, y) }
-    prove if has_bit(row_of(@haze().bands, y).nonzero(), x) {
-      activity.tells_of(@haze().activity(), x, y)
+    prove if has_bit(row_of(@smoke().bands, y).nonzero(), x) {
+      activity.tells_of(@smoke().activity(), x, y)
     }
   }
 
@@ -177,7 +178,7 @@ pub inline fn Tile.activity(self) -> Activity {
     prove @fire_row(y).fuel.at(x) < @planted_row(y).at(x) and @land is not :grown
   }
 
-  activity.joined(@fire().activity(), @haze().activity(), @land is :scarred(_))
+  activity.joined(@fire().activity(), @smoke().activity(), @land is :scarred(_))
 }
 
 // Unpacks what a fire needs. Call `rest` once the tick or the edit is over.
@@ -252,7 +253,7 @@ pub inline fn Tile.edit_smoke(edit self, change: nonblocking fn(edit Smoke, Fire
 }
 
 inline fn Tile.take_smoke(edit self) -> Shared<Smoke> {
-  claim result.bands == (old self).haze().bands and @smoke is none
+  claim result.bands == (old self).smoke().bands and @smoke is none
 
   @smoke.take() else Frozen.of(Box.of(Smoke()))
 }

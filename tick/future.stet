@@ -71,7 +71,8 @@ inline fn Future.place_of(edit self, index: Size) -> Size {
   @places[index]
 }
 
-data Job { place: Size, rows: u64, border: Border }
+// The rows of a site that could change in this tick, and the fire around it.
+data SiteJob { place: Size, rows: u64, border: Border }
 
 fn Future.advance(edit self, now: Tick, awake: [Size], edit rolls: Rolls) {
   proved require rolls.is_settled()
@@ -83,7 +84,7 @@ fn Future.advance(edit self, now: Tick, awake: [Size], edit rolls: Rolls) {
     @sites[place].grow(now.number, now)
   }
 
-  var jobs = List<Job>(), volleys = List<Volley>(), done = 0
+  var jobs = List<SiteJob>(), volleys = List<Volley>(), done = 0
   jobs.reserve(awake.size)
   for index in awake {
     job = @job(index)
@@ -120,7 +121,14 @@ fn Future.advance(edit self, now: Tick, awake: [Size], edit rolls: Rolls) {
   }
 }
 
-inline fn Future.roll(self, now: Tick, job: Job, next: Job, edit rolls: Rolls, edit ticket: Int) {
+inline fn Future.roll(
+  self,
+  now: Tick,
+  job: SiteJob,
+  next: SiteJob,
+  edit rolls: Rolls,
+  edit ticket: Int,
+) {
   proved require ticket == rolls.outcomes.size
   claim ticket == rolls.outcomes.size
 
@@ -143,7 +151,7 @@ inline fn Future.roll(self, now: Tick, job: Job, next: Job, edit rolls: Rolls, e
   )
 }
 
-inline fn Future.job(self, index: Size) -> Job {
+inline fn Future.job(self, index: Size) -> SiteJob {
   tiling = @grid.tiling
   (column, row) = (index % tiling.columns, index / tiling.columns)
   var border = Border((dx, dy) => {
@@ -157,7 +165,7 @@ inline fn Future.job(self, index: Size) -> Job {
   }))
 
   place = @places[index]
-  Job { place, rows: border.rows_at_risk(@sites[place].burning_rows), border }
+  SiteJob { place, rows: border.rows_at_risk(@sites[place].burning_rows), border }
 }
 
 fn Future.land(edit self, ember: Ember, now: Tick) {

@@ -49,18 +49,17 @@ inline fn rows_at_risk(tile: Tile, border: Border, patch: ProofOnly<Patch>) -> u
   proved require patch.shows(tile) and is_fire_around(border, patch)
   claim has_fire_rows(result, patch) by { sees_fire(border, tile, patch) }
 
-  rows = border.rows_at_risk(tile.fire().burning_rows)
-  rows
+  border.rows_at_risk(tile.fire().burning_rows)
 }
 
 inline fn rows_near_smoke(tile: Tile, outside: SmokeRims, patch: ProofOnly<Patch>) -> u64 {
   proved require patch.shows(tile) and is_smoke_around(outside, patch)
   claim has_smoke_rows(result, patch)
 
-  (rim, smoky_rows) = (outside.nonzero(), tile.haze().smoky_rows)
+  (rim, smoky_rows) = (outside.nonzero(), tile.smoke().smoky_rows)
   proof sees_smoke(outside, tile, patch)
   prove every y in -1..65 { rim.is_in_row(smoky_rows, y) or is_clear(patch, y) } by {
-    prove outside.row(tile.haze().bands, y).nonzero() == 0
+    prove outside.row(tile.smoke().bands, y).nonzero() == 0
   }
 
   rim.rows_reached(smoky_rows)
@@ -149,6 +148,6 @@ inline fn smoke_rims(grid: Grid, column: Int, row: Int) -> SmokeRims {
 
   proof patches.own_cells(patch)
   tile = grid.tile_at(column, row) else return SmokeRims {}
-  proof rims_of_smoke(tile.haze())
-  tile.haze().rims
+  proof rims_of_smoke(tile.smoke())
+  tile.smoke().rims
 }

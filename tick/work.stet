@@ -69,13 +69,13 @@ pub inline fn roll(
     dice = tick.smoke_dice(job.index)
     proof smoke_rows_suffice(job, tile)
     tick.drift.roll(
-      tile.haze(),
+      tile.smoke(),
       job.smoke_border,
       job.smoke_rows,
       dice,
       edit rolls,
       edit ticket,
-      next.haze(),
+      next.smoke(),
       next_job.smoke_rows,
     )
   }

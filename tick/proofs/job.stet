@@ -167,7 +167,7 @@ pub proof fn sees_smoke(outside: SmokeRims, tile: Tile, patch: Patch) {
   claim every y in -1..65 {
     every x in -1..65 {
       if 0 <= x < 64 or 0 <= y < 64 {
-        outside.level(tile.haze().bands, x, y) == patch.at(x, y).smoke
+        outside.level(tile.smoke().bands, x, y) == patch.at(x, y).smoke
       }
     }
   }

@@ -183,9 +183,9 @@ proof fn smoke_rows_suffice(job: Job, tile: Tile) {
     every x in 0..64 { tile.at(x, y).smoke == job.patch.at(x, y).smoke }
   }
 
-  claim job.smoke_border.skips_none(tile.haze().bands, job.smoke_rows)
+  claim job.smoke_border.skips_none(tile.smoke().bands, job.smoke_rows)
 
-  (outside, bands) = (job.smoke_border, tile.haze().bands)
+  (outside, bands) = (job.smoke_border, tile.smoke().bands)
   jobs.sees_smoke(outside, tile, job.patch)
   prove every y in -1..65 {
     if jobs.is_clear(job.patch, y) { outside.row(bands, y) == levels.zeros }
@@ -202,7 +202,7 @@ proof fn smoke_is_rolled(tick: Tick, job: Job, tile: Tile, outcomes: [band.Band]
     if band.has_any(job.smoke_rows, y / 8) {
       tick.drift.is_right(
         drift.row_luck(outcomes, ticket, job.smoke_rows, y),
-        tile.haze().bands,
+        tile.smoke().bands,
         job.smoke_border,
         tick.smoke_dice(job.index),
         y,
@@ -419,7 +419,7 @@ proof fn blowing_is_right(
   require every y in 0..64 {
     drift.has_blown(
       after.smoke_row(y),
-      before.haze().bands,
+      before.smoke().bands,
       before.fire(),
       job.smoke_border,
       job.smoke_rows,
@@ -443,7 +443,7 @@ proof fn blowing_is_right(
     prove after.at(x, y) == Cell { ..before.at(x, y), smoke: after.smoke_row(y).at(x) }
     if band.has_any(job.smoke_rows, y / 8) {
       luck = drift.row_luck(outcomes, ticket, job.smoke_rows, y)
-      prove luck.level(before.haze().bands, job.smoke_border, x, y)
+      prove luck.level(before.smoke().bands, job.smoke_border, x, y)
           == plain.drifted(tick, job.patch, x, y) by {
         jobs.sees_smoke(job.smoke_border, before, job.patch)
         prove is_smoke_luck(luck, tick, job.patch, y)
