@@ -5,16 +5,16 @@ set -e
 work=$(mktemp -d)
 trap 'rm -r "$work"' EXIT
 
-stet build bench/large_map.stet -o "$work/large_map"
+stet build test/programs/large_map.stet -o "$work/large_map"
 "$work/large_map"
 
 # A world has the same saves on any machine, and any number of cores.
-stet build bench/saves.stet -o "$work/saves"
+stet build test/programs/saves.stet -o "$work/saves"
 "$work/saves" > "$work/report"
 cmp "$work/report" test/saves.txt
 STET_CORES=1 "$work/saves" | cmp - test/saves.txt
 
-stet build bench/thinning.stet -o "$work/thinning"
+stet build test/programs/thinning.stet -o "$work/thinning"
 "$work/thinning"
 
 # A seed gives the same picture on any number of cores.
@@ -25,6 +25,6 @@ cmp "$work/one.bmp" "$work/many.bmp"
 grep -q '^With no firebreak: .* burn, [1-9][0-9,]* of them in the village' "$work/report"
 grep -q '^With the firebreak: .* burn, 0 of them in the village' "$work/report"
 
-# The long game has the answers that it had before the package was tuned.
+# The long game is a benchmark, but its answers have to stay as they are.
 stet build bench/long_game.stet -o "$work/long_game"
 "$work/long_game" | cmp - test/long_game.txt

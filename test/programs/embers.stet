@@ -3,12 +3,9 @@
 
 import unix
 import wildfire { Ground, Region, Rules, Wind, World }
+import ./checks { check }
 
 const side = 8192
-
-fn check(holds: Bool, rule: Str) {
-  if not holds { panic("broken: {rule}") }
-}
 
 // Its fires are `width` cells across, and old enough to throw embers in the next tick.
 fn stormy_save(width: Int, spread: F64, wind: Wind, ember_reach: Size) -> List<u8> {

@@ -2,6 +2,7 @@
 
 import parallel
 import wildfire { Ground, Point, Region, Rules, Wind, World }
+import ./checks { check }
 
 const side = 4096
 const ticks = 300
@@ -13,10 +14,6 @@ fn divided_map() -> World {
   world.cut_firebreak([Point(0, 0), Point(side - 1, side - 1)])
   for y in 30..side by 200 { world.ignite(Region.around(Point(y - 20, y), 2)) }
   world
-}
-
-fn check(holds: Bool, rule: Str) {
-  if not holds { panic("broken: {rule}") }
 }
 
 // Edits, steps and forecasts a copy, which begins by sharing every tile with the world.

@@ -3,12 +3,9 @@
 
 import random
 import wildfire { Ground, Point, Region, Rules, SaveError, Wind, World }
+import ./checks { check }
 
 const kilobyte = 1024
-
-fn check(holds: Bool, rule: Str) {
-  if not holds { panic("broken: {rule}") }
-}
 
 fn report(name: Str, save: [u8]) {
   Console.print("{name}: {save.size} bytes, check {save.load_le64(save.size - 8).hex(16)}")
