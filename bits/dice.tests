@@ -1,19 +1,8 @@
+import ../tests/helpers { is_likely }
+import ./plain { plain_roll }
 import ./plane { all_ones }
 
 const everywhere: Plane = [all_ones; side]
-
-// A cell's whole roll, put together a digit at a time.
-fn Dice.plain_roll(self, x: Offset, y: Offset) -> Int {
-  var roll = 0
-  for digit in 0..digits { roll = 2 * roll + Int(plane.is_set(@digit(u8(digit), y), x)) }
-  roll
-}
-
-// Whether a count is within five standard deviations of its mean.
-fn is_likely(wins: Int, tries: Int, chance: F64) -> Bool {
-  mean = F64(tries) * chance
-  (F64(wins) - mean).abs() <= 5.0 * (mean * (1.0 - chance)).sqrt()
-}
 
 test "the words are SplitMix64's" {
   dice = Dice { key: 1_234_567 }
@@ -33,7 +22,7 @@ test "a cell wins exactly when its roll is below the odds" (seed: u64, odds: Odd
   winners = dice.winners(odds, among)
   for y in 0..side {
     for x in 0..side {
-      should_win = plane.is_set(among[y], x) and dice.plain_roll(x, y) < odds
+      should_win = plane.is_set(among[y], x) and plain_roll(dice, x, y) < odds
       expect plane.is_set(winners[y], x) == should_win
     }
   }
@@ -41,7 +30,7 @@ test "a cell wins exactly when its roll is below the odds" (seed: u64, odds: Odd
 
 test "a roll that equals the odds loses" (seed: u64, x: Offset, y: Offset) {
   dice = Dice(seed)
-  roll = dice.plain_roll(x, y)
+  roll = plain_roll(dice, x, y)
   expect not plane.is_set(dice.winners(roll, everywhere)[y], x)
   expect plane.is_set(dice.winners(roll + 1, everywhere)[y], x)
 }

@@ -1,4 +1,5 @@
 import masks
+import ./plain { plain_roll }
 import ./plane { all_ones }
 
 // Whether a cell's whole roll, put together a digit at a time, is below the odds.
@@ -6,15 +7,6 @@ fn plain_winners(dice: Dice, odds: Odds, place: Place, among: Band) -> Band {
   band.of_rows(k => masks.bitmask_x64(x => {
     plane.is_set(among[k], x) and plain_roll(dice, x, place * band.height + k) < odds
   }))
-}
-
-fn plain_roll(dice: Dice, x: Int, y: Int) -> Int {
-  var roll = 0
-  for digit in 0..digits {
-    roll = 2 * roll + Int(plane.is_set(dice.digit(u8(digit), y), x))
-  }
-
-  roll
 }
 
 const everywhere: Band = [all_ones; band.height]

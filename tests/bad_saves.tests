@@ -3,14 +3,12 @@
 import crc
 import random
 import tasks { Limits }
-import wildfire { Ground, Point, Region, SaveError, World }
+import wildfire { Point, Region, SaveError, World }
 import ./games { any_actions, any_world, play }
-import ./helpers { cells_of, run }
-
-fn base() -> World { World(65, 66, 1, _ => Ground { fuel: 5 }) }
+import ./helpers { cells_of, ragged, run }
 
 fn burned() -> World {
-  var world = base()
+  var world = ragged()
   world.ignite(Region.around(Point(63, 63)))
   run(edit world, 50)
   world
@@ -39,9 +37,9 @@ fn with_word(take save: List<u8>, at: Size, word: u64) -> List<u8> {
   resealed(save)
 }
 
-// A save of `base()`'s header, with these tiles.
+// A save of `ragged()`'s header, with these tiles.
 fn with_tiles(kind: Kind, tiles: [(u64, List<u8>)]) -> List<u8> {
-  var save = copy kind.save(base(), base())[..136]
+  var save = copy kind.save(ragged(), ragged())[..136]
   for (index, cells) in tiles {
     save.put_le64(index)
     save.put_le16(u16(cells.size))
@@ -74,7 +72,7 @@ fn marked(layer: u8, rows: u8, cells: u64) -> List<u8> {
 
 test "a save that's cut short, lengthened or has a byte changed is refused" {
   set_time_limit(120s)
-  (kind, against) = (each(Kind.all), base())
+  (kind, against) = (each(Kind.all), ragged())
   save = kind.save(burned(), against)
   expect kind.load(save, against) == burned()
   expect kind.load(save + [0], against) fails :damaged
@@ -91,12 +89,12 @@ test "a save that's cut short, lengthened or has a byte changed is refused" {
 
 test "other bytes are not a save, and a higher version is newer" {
   kind = each(Kind.all)
-  expect kind.load("hello, this is no wildfire".bytes, base()) fails :not_a_save
-  expect kind.load(with_word(kind.save(burned(), base()), 8, 2), base()) fails :newer_version
+  expect kind.load("hello, this is no wildfire".bytes, ragged()) fails :not_a_save
+  expect kind.load(with_word(kind.save(burned(), ragged()), 8, 2), ragged()) fails :newer_version
 }
 
 test "a save's check, its version and its kind are tested before its size" {
-  world = World(65, 66, 7, _ => Ground { fuel: 5 })
+  world = ragged(seed: 7)
   var save = world.save()
   expect World.load(save, 1, 1) fails :too_large
 
@@ -108,7 +106,7 @@ test "a save's check, its version and its kind are tested before its size" {
 
 test "a forged cell that can't exist is damaged" {
   kind = each(Kind.all)
-  expect kind.load(with_last_tile(kind, grown), base()) == base()
+  expect kind.load(with_last_tile(kind, grown), ragged()) == ragged()
 
   impossible: List<List<u8>> = [
     [0, 5, 0, 1, 7],  // It burns without fuel.
@@ -118,15 +116,15 @@ test "a forged cell that can't exist is damaged" {
   ]
 
   for cells in impossible {
-    expect kind.load(with_last_tile(kind, cells), base()) fails :damaged
+    expect kind.load(with_last_tile(kind, cells), ragged()) fails :damaged
   }
 }
 
 test "forged ground, dampness or smoke past the map's edge is damaged" {
   (kind, layer) = (each(Kind.all), each(u8(1), 2, 4))
-  expect kind.load(with_last_tile(kind, marked(layer, 2, 1)), base()) succeeds
-  expect kind.load(with_last_tile(kind, marked(layer, 2, 3)), base()) fails :damaged
-  expect kind.load(with_last_tile(kind, marked(layer, 3, 1)), base()) fails :damaged
+  expect kind.load(with_last_tile(kind, marked(layer, 2, 1)), ragged()) succeeds
+  expect kind.load(with_last_tile(kind, marked(layer, 2, 3)), ragged()) fails :damaged
+  expect kind.load(with_last_tile(kind, marked(layer, 3, 1)), ragged()) fails :damaged
 }
 
 test "a forged kind, size, count of ticks, wind or rule that can't exist is damaged" {
@@ -141,22 +139,22 @@ test "a forged kind, size, count of ticks, wind or rule that can't exist is dama
     (88, (0.0 / 0.0).bits()),
   )
 
-  expect kind.load(with_word(kind.save(burned(), base()), at, word), base()) fails :damaged
+  expect kind.load(with_word(kind.save(burned(), ragged()), at, word), ragged()) fails :damaged
 }
 
 test "a forged tile that's off the map, missing or given twice is damaged" {
   kind = each(Kind.all)
   for last in [u64(2), 4, 1 << 56, u64.max_value()] {
     save = with_tiles(kind, [(0, grown), (1, grown), (2, grown), (last, grown)])
-    expect kind.load(save, base()) fails :damaged
+    expect kind.load(save, ragged()) fails :damaged
   }
 
-  expect Kind.full.load(with_tiles(:full, [(0, grown), (1, grown)]), base()) fails :damaged
+  expect Kind.full.load(with_tiles(:full, [(0, grown), (1, grown)]), ragged()) fails :damaged
 }
 
 test "a forged map of a billion cells each way is refused at once, whatever the game accepts" {
   extent = each(u64(1_000_000_000), 1 << 56)
-  save = with_word(with_word(base().save(), 40, extent), 48, extent)
+  save = with_word(with_word(ragged().save(), 40, extent), 48, extent)
   tasks.isolated(limits: Limits { cpu: :total(1ms), memory: 1 << 16 }, () => {
     expect World.load(save, 8192, 8192) fails :too_large
     expect World.load(save, Size.largest(), Size.largest()) fails :damaged

@@ -1,7 +1,7 @@
 // Counts how often things happen, against chances that were worked out by hand.
 
 import wildfire { Ground, Point, Region, Rules, Wind, World }
-import ./helpers { count, forest, is_likely, run }
+import ./helpers { burn_out, count, forest, is_likely, run }
 
 const blocks = 10_000
 
@@ -84,16 +84,9 @@ test "smoke blows downwind, over bare ground, and clears when the fire is out" {
   expect count(world, (_, cell) => cell.smoke > 0) == 0
 }
 
-// Burns all of a map's fuel.
-fn burn_down(edit world: World) {
-  world.rules = Rules { burn: 1.0, regrowth: 0.0 }
-  world.ignite(world.bounds())
-  run(edit world, 7)
-}
-
 test "a scar grows at the rules' rate" {
   var world = forest(100, 100)
-  burn_down(edit world)
+  burn_out(edit world, [world.bounds()])
   world.rules.regrowth = 0.3
   run(edit world, 32)
   for fuel, chance in [0.49, 0.42, 0.09] {
@@ -104,7 +97,7 @@ test "a scar grows at the rules' rate" {
 test "a scar grows back to what was planted, and a firebreak stays bare" {
   var world = World(70, 8, 1, point => Ground { fuel: point.y })
   world.cut_firebreak([Point(64, 0), Point(64, 7)])
-  burn_down(edit world)
+  burn_out(edit world, [world.bounds()])
   expect count(world, (_, cell) => cell.fuel > 0) == 0
 
   world.rules.regrowth = 1.0

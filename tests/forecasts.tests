@@ -1,7 +1,7 @@
 import random
 import wildfire { Ground, Point, Region, Rules, Wind, World }
 import ./games { any_actions, any_rules, any_wind, any_world, play }
-import ./helpers { cells_of, forest, is_likely, run }
+import ./helpers { burn_out, cells_of, forest, is_likely, run }
 
 // Steps a world, and returns whether each of its cells was ever on fire.
 fn ever_burning(take world: World, ticks: Size) -> List<Bool> {
@@ -20,13 +20,6 @@ fn expect_to_come_true(world: World, ticks: Size) {
   for i, has_burned in ever_burning(world, ticks) {
     expect forecast.risk(Point(i % width, i / width)) == if has_burned { 1.0 } else { 0.0 }
   }
-}
-
-// Burns up the fuel of some regions, and no other.
-fn burn_out(edit world: World, regions: [Region]) {
-  world.rules = Rules { spread: 0.0, burn: 1.0, regrowth: 0.0, embers: 0.0 }
-  for region in regions { world.ignite(region) }
-  run(edit world, 7)
 }
 
 test "a forecast tells what happens in each future" (seed: u64) {

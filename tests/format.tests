@@ -5,7 +5,7 @@ import crc
 import random
 import wildfire { Cell, Ground, Point, Region, Rules, Wind, World }
 import ./games { any_actions, any_world, play }
-import ./helpers { run }
+import ./helpers { ragged, run, windy }
 
 fn plain_save(world: World, base: World?) -> List<u8> {
   var save = copy "WILDFIRE".bytes
@@ -163,12 +163,6 @@ test "the saves of version 1 still load" {
 
 test "a full save keeps its bytes" { expect first_world().save() == from_hex(first_full_save) }
 
-fn windy_base() -> World {
-  var base = World(65, 66, 7, _ => Ground { fuel: 5 })
-  (base.rules.spread, base.wind.east) = (0.2, 0.5)
-  base
-}
-
 // This was written when a change save knew its base by the wind and the rules too. Never change it.
 const windy_change_save = """
   57494c444649524501000000000000007b0100000000000001000000000000009e6870efb6e84c394100000000000000
@@ -182,18 +176,19 @@ const windy_change_save = """
   """
 
 test "a change save that knows its base's wind and rules still loads against that base" {
-  var world = windy_base()
+  (save, base) = (from_hex(windy_change_save), windy(ragged(seed: 7)))
+  var world = base.future()
   world.set_dampness(Region.around(Point(64, 65)), 3)
-  expect World.load_changes(from_hex(windy_change_save), windy_base()).save() == world.save()
-  expect World.load_changes(from_hex(windy_change_save), world) fails :wrong_base
-  expect World.load_changes(from_hex(windy_change_save), windy_base().future(1)) fails :wrong_base
+  expect World.load_changes(save, base).save() == world.save()
+  expect World.load_changes(save, world) fails :wrong_base
+  expect World.load_changes(save, base.future(1)) fails :wrong_base
 }
 
 test "an old change save needs its base's wind and rules, until it's saved again" {
-  calm_base = World(65, 66, 7, _ => Ground { fuel: 5 })
+  (calm_base, windy_base) = (ragged(seed: 7), windy(ragged(seed: 7)))
   expect World.load_changes(from_hex(windy_change_save), calm_base) fails :wrong_base
 
-  save = World.load_changes(from_hex(windy_change_save), windy_base()).save_changes(windy_base())
+  save = World.load_changes(from_hex(windy_change_save), windy_base).save_changes(windy_base)
   expect save.size == 379
 
   loaded = World.load_changes(save, calm_base)

@@ -2,14 +2,11 @@ import random
 import tasks { Limits }
 import wildfire { Cell, Ground, Point, Region, Rules, Wind, World }
 import ./games { any_actions, any_point_on, any_rules, any_wind, any_world, play }
-import ./helpers { cells_of, count, run }
+import ./helpers { cells_of, count, ragged, run, windy }
 
 fn reloaded(world: World) -> World {
   World.load(world.save(), world.bounds().right, world.bounds().bottom)
 }
-
-// Four tiles, of which three reach past the map.
-fn ragged() -> World { World(65, 66, 1, _ => Ground { fuel: 5 }) }
 
 test "a game that's saved and loaded again and again goes as one that never is" (seed: u64) {
   set_time_limit(120s)
@@ -146,7 +143,7 @@ test "a change save lists just the tiles that differ" {
 }
 
 test "a change save lists thinned tiles only until they've grown back" {
-  base = World(65, 66, 7, _ => Ground { fuel: 5 })
+  base = ragged(seed: 7)
   var world = base.future()
   world.rules.regrowth = 1.0
   world.thin(world.bounds(), 1)
@@ -175,35 +172,26 @@ test "a loaded world reports none of its base's edits, and leaves the base alone
   expect loaded.step().is_empty() and not base.step().is_empty()
 }
 
-fn damp_corner_base(seed: u64, is_windy: Bool) -> World {
-  var base = World(65, 66, seed, _ => Ground { fuel: 5 })
-  if is_windy { (base.rules.spread, base.wind.east) = (0.2, 0.5) }
-  base
-}
-
 fn damp_corner_save() -> List<u8> {
-  base = damp_corner_base(7, is_windy: true)
+  base = windy(ragged(seed: 7))
   var world = base.future()
   world.set_dampness(Region.around(Point(64, 65)), 3)
   world.save_changes(base)
 }
 
 test "a change save loads after its base's wind and rules have changed, and has its own" {
-  loaded = World.load_changes(damp_corner_save(), damp_corner_base(7, is_windy: false))
+  loaded = World.load_changes(damp_corner_save(), ragged(seed: 7))
   expect loaded.rules == Rules { spread: 0.2 } and loaded.wind == Wind { east: 0.5 }
   expect loaded.cell(Point(64, 65)) == Cell { fuel: 5, planted: 5, dampness: 3 }
 }
 
-test "another seed, count of ticks or cell is the wrong base, in either weather" {
-  is_windy = each(false, true)
-  var other = damp_corner_base(7, is_windy)
-  match each(0..3) {
-    0 => other = damp_corner_base(8, is_windy)
-    1 => other.step()
-    else => other.set_dampness(Region(0, 0, 1, 1), 1)
-  }
-
-  expect World.load_changes(damp_corner_save(), other) fails :wrong_base
+// Worlds that differ from a base in just its seed, its count of ticks or the dampness at a point.
+fn wrong_bases(base: World, point: Point) -> List<World> {
+  var later = base.future(), damper = base.future()
+  later.step()
+  cell = base.cell(point) else panic("it's on the map")
+  damper.set_dampness(Region.around(point), (cell.dampness + 1) % 8)
+  [base.future(1), later, damper]
 }
 
 test "a base serves just if it has the same cells, seed and ticks, in any weather" (seed: u64) {
@@ -220,31 +208,25 @@ test "a base serves just if it has the same cells, seed and ticks, in any weathe
   if rng.chance(0.7) { other.wind = any_wind(edit rng) }
   expect World.load_changes(save, other) == world
 
-  point = any_point_on(edit rng, other.bounds())
-  cell = other.cell(point) else panic("it's on the map")
-  match rng.below(3) {
-    0 => other = other.future(1)
-    1 => other.step()
-    else => other.set_dampness(Region.around(point), (cell.dampness + 1) % 8)
+  for wrong in wrong_bases(other, any_point_on(edit rng, other.bounds())) {
+    expect World.load_changes(save, wrong) fails :wrong_base
   }
-
-  expect World.load_changes(save, other) fails :wrong_base
 }
 
-test "a base that differs in more than its wind and rules is the wrong base" {
-  save = ragged().future(1).save_changes(ragged())
-  var other = ragged()
-  match each(0..7) {
-    0 => other.set_dampness(Region.around(Point(64, 65)), 1)
-    1 => other.plant(Region.around(Point(0, 0)), 4)
-    2 => other.ignite(Region.around(Point(64, 0)))
-    3 => other = other.future(1)
-    4 => other.step()
-    5 => other = World(66, 66, 1, _ => Ground { fuel: 5 })
-    else => other = World(1, 1, 1, _ => Ground { fuel: 5 })
-  }
+test "a base that differs in more than its wind and rules is the wrong base, in either weather" {
+  base = ragged(seed: 7)
+  save = each(damp_corner_save(), base.future(1).save_changes(base))
+  var replanted = base.future(), alight = base.future()
+  replanted.plant(Region.around(Point(0, 0)), 4)
+  alight.ignite(Region.around(Point(64, 0)))
+  var others = wrong_bases(base, each(Point(0, 0), Point(64, 65)))
+  others.append([replanted, alight, ragged(seed: 8)])
+  for side in [66, 1] { others.push(World(side, side, 7, _ => Ground { fuel: 5 })) }
 
-  expect World.load_changes(save, other) fails :wrong_base
+  for other in others {
+    expect World.load_changes(save, other) fails :wrong_base
+    expect World.load_changes(save, windy(other)) fails :wrong_base
+  }
 }
 
 test "a change save needs its base, and a full save has none" {
