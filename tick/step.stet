@@ -194,6 +194,7 @@ fn land_embers(volleys: [Volley], tick: Tick, edit grid: Grid, edit changes: Cha
       land(ember, edit grid, edit changes)
     }
 
+    // Those were all of the volley's embers.
     prove every point: Point {
       is_lit = lights(tick, before.tiling, volley, point, before.at(point.x, point.y))
       grid.is_edited(before, :ignite, point, is_lit)
@@ -215,10 +216,14 @@ inline fn land(ember: Ember, edit grid: Grid, edit changes: Changes) {
 
   index = grid.tiling.index_at(ember.lands_at)
   (x, y) = (ember.lands_at.x % side, ember.lands_at.y % side)
+
+  // That's the cell that it lands in.
   prove grid.at(ember.lands_at.x, ember.lands_at.y) == grid.tiles[index].at(x, y)
   if not ember.lights(grid.tiles[index].tinder(x, y)) { return }
 
   cell = plane.of_cell(x, y)
+
+  // The edit picks no other cell.
   prove every point: Point {
     (grid.tiling.tile_of(point.x, point.y) == index and grids.has_point(cell, point))
       == (point == ember.lands_at)

@@ -199,11 +199,6 @@ proof fn same_entries(grid: Grid, tiles: [u8], others: [u8]) {
 
   claim tiles == others
 
-  prove every index, entry in entries.listed(tiles) { entry == entries.listed(others)[index] } by {
-    prove is_encoded(entry, grid.tiling, grid.tiles[index])
-    prove is_encoded(entries.listed(others)[index], grid.tiling, grid.tiles[index])
-  }
-
   entries.same_bytes(tiles, others)
 }
 

@@ -372,6 +372,8 @@ proof fn band_is_thrown(
 
   prove every volley in before { after.has(volley) }
   prove every volley in after { before.has(volley) or volley.is_row_of(index, place, thrown) }
+
+  // Each row that throws anything has its volley.
   prove every k in 0..8 {
     thrown[k] == 0 or after.has(Volley { index, y: place * 8 + k, cells: thrown[k] })
   }
