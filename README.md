@@ -71,16 +71,16 @@ for 64 cells at once. A tile where nothing can happen *sleeps*, and a tick skips
 ## The rules of a tick
 The world's `wind` has a speed to the `east` and one to the `south`, each from -1 to 1, and starts
 still. Its `rules` hold the numbers that are named below, and each is given here with its default.
-- **Spread.** Each of a cell's eight neighbors that's burning sparks it with a chance of
-  `spread × (1 + tailwind / 2)³`, halved for a diagonal, where `spread` is 0.1. The tailwind is the
-  part of the wind that blows from that neighbor to the cell. A sparked cell that has fuel then catches
-  with a chance of `(fuel + 1) / 8 × (8 − dampness) / 8`. No spark passes diagonally between two cells
-  without fuel.
+- **Spread.** Each of a cell's eight neighbors that's burning may spark it. In still air, one that's
+  beside it does so with the chance `spread` (0.1). In a wind, that's `spread × (1 + tailwind / 2)³`,
+  where the tailwind is the part of the wind that blows from that neighbor to the cell. A diagonal
+  neighbor has half the chance, and no spark passes diagonally between two cells without fuel. A
+  sparked cell that has fuel then catches with a chance of `(fuel + 1) / 8 × (8 − dampness) / 8`.
 - **Burning.** A burning cell loses a level of fuel with the chance `burn` (0.25), and goes out with
   its last.
 - **Embers.** A cell whose burn age is 4 or more throws an ember with the chance `embers` (0.0005). It
-  lands up to `ember_reach × wind` cells downwind, give or take an eighth of `ember_reach` (32), and
-  catches as a spark does. `embers: 0.0` turns them off.
+  lands up to `ember_reach × wind` cells downwind, give or take an eighth of `ember_reach` (32 cells),
+  and catches as a spark does. `embers: 0.0` turns them off.
 - **Smoke.** A burning cell has smoke 7. Any other takes the smoke of a cell beside it, most likely
   the one upwind, and that thins by a level with the chance `smoke_fade` (0.125).
 - **Regrowth.** Once in 16 ticks, a cell that has less fuel than was planted, and isn't burning,
