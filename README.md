@@ -353,7 +353,8 @@ is 2 or more has smoke 7. Where a tile reaches past the map, every level is 0.
 | save/ | It writes and reads saves. |
 | proofs/, here and in those four | These hold most lemmas. proofs/found/ keeps the prover's long searches. |
 | tests/ | It has the tests of the public calls, and the slow model that they're compared with. A module's own tests are beside it. |
-| test/ | It has the scripts that `stet test --scripts` runs. They build and run the checks in test/programs/, which are too large for an unoptimized test. |
+| checks/ | It has programs that check maps too large for those tests, in an optimized build. |
+| test/ | It has the shell scripts that `stet test --scripts` runs, and what they should print. They run those checks, the demo, the long game and the first example above. |
 | slow/ | It has the check that a game can be released. |
 | bench/, demo/ | These have the two benchmarks and the demo. |
 

@@ -5,16 +5,16 @@ set -e
 work=$(mktemp -d)
 trap 'rm -r "$work"' EXIT
 
-stet build test/programs/large_map.stet -o "$work/large_map"
+stet build checks/large_map.stet -o "$work/large_map"
 "$work/large_map"
 
 # A world has the same saves on any machine, and any number of cores.
-stet build test/programs/saves.stet -o "$work/saves"
+stet build checks/saves.stet -o "$work/saves"
 "$work/saves" > "$work/report"
 cmp "$work/report" test/saves.txt
 STET_CORES=1 "$work/saves" | cmp - test/saves.txt
 
-stet build test/programs/thinning.stet -o "$work/thinning"
+stet build checks/thinning.stet -o "$work/thinning"
 "$work/thinning"
 
 # A seed gives the same picture on any number of cores.

@@ -5,5 +5,5 @@ set -e
 work=$(mktemp -d)
 trap 'rm -r "$work"' EXIT
 
-stet build test/programs/embers.stet -o "$work/embers"
+stet build checks/embers.stet -o "$work/embers"
 STET_CORES=4 "$work/embers"

@@ -3,7 +3,7 @@
 
 import random
 import wildfire { Ground, Point, Region, Rules, SaveError, Wind, World }
-import ./checks { check }
+import ./shared { check }
 
 const kilobyte = 1024
 

@@ -1,7 +1,7 @@
 // Checks thinning on large maps, with the vector code and threads that tests don't use.
 
 import wildfire { Cell, Ground, Point, Region, Wind, World }
-import ./checks { check }
+import ./shared { check }
 
 fn town_losses(world: World) -> F64 {
   world.forecast(400, futures: 8).mean_burned(Region(300, 206, 400, 306))

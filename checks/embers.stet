@@ -3,7 +3,7 @@
 
 import unix
 import wildfire { Ground, Region, Rules, Wind, World }
-import ./checks { check }
+import ./shared { check }
 
 const side = 8192
 

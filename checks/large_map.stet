@@ -2,7 +2,7 @@
 
 import parallel
 import wildfire { Ground, Point, Region, Rules, Wind, World }
-import ./checks { check }
+import ./shared { check }
 
 const side = 4096
 const ticks = 300
